@@ -1,0 +1,138 @@
+// Reads and writes Newick, the usual text for a tree, as in "((Bat,Whale),Eagle);".
+import scan
+import ./names
+import ./trees { Node, Tree }
+
+// Every edit recounts the whole grid, and beyond this many rows the page would feel slow.
+pub const max_species = 500
+
+const name_enders = ascii_set("()[]:;,\r\n")
+const length_characters = ascii_set("0123456789.eE+-")
+const needing_quotes = ascii_set("()[]':;,_")
+
+type Reader { input: scan.Scanner, seen: Set<Text> = Set() }
+
+// Branch lengths, comments and the labels of ancestors are read and left out.
+pub fn parse(text: Str) -> Tree fails scan.ParseError {
+  comments = scan.Comments { open: "[", close: "]" }
+  var reader = Reader { input: scan.new(text.strip_prefix("\u{feff}") else text, comments) }
+  if reader.input.skip_to_token() != '(' {
+    fail reader.input.error("A tree starts with “(”, as in ((Bat, Whale), Eagle);")
+  }
+
+  var nodes = reader.read_branch() catch TooDeep {} {
+    fail reader.input.error("The brackets are nested too deeply.")
+  }
+
+  reader.read_end()
+  if reader.seen.size < 2 {
+    fail reader.input.error_at(0, "A tree needs at least two species.")
+  }
+
+  for position, edit node in nodes { node.id = position }
+  Tree(nodes)
+}
+
+fn Reader.read_end(edit self) fails scan.ParseError {
+  has_ended = @input.eat_token(";")
+  next = @input.skip_to_token() else return
+  fail @input.error(match next {
+    ')' => "This “)” has no “(” to match it."
+    _ if has_ended => "There's more after the “;”. Paste one tree at a time."
+    else => "This is outside the tree. Put one pair of brackets round all of it."
+  })
+}
+
+// Returns the outline of one branch, whose own depth is 0.
+fn Reader.read_branch(edit self) -> List<Node> {
+  max_depth 600
+
+  if not @input.eat_token("(") { return [@read_tip()] }
+  opening = @input.offset() - 1
+  var branches: List<List<Node>> = [@read_branch()]
+  while @input.eat_token(",") { branches.push(@read_branch()) }
+  if not @input.eat_token(")") {
+    if @input.skip_to_token() is none | some(';') {
+      fail @input.error_at(opening, "This “(” is never closed.")
+    }
+
+    fail @input.error("A “,” or a “)” is missing here.")
+  }
+
+  _ = @read_label()
+  @skip_length()
+
+  // Brackets round a single branch don't make a fork.
+  if branches is [only] { return only }
+  var nodes: List<Node> = [Node { id: 0, depth: 0, species: none }]
+  for branch in branches { nodes.append(trees.deepened(branch, 1)) }
+  nodes
+}
+
+fn Reader.read_tip(edit self) -> Node fails scan.ParseError {
+  _ = @input.skip_to_token()
+  start = @input.offset()
+  name = @read_label()
+  if name.is_empty() {
+    fail @input.error_at(start, "A species' name is missing here.")
+  }
+
+  if @seen.has(names.key_of(name)) {
+    fail @input.error_at(start, "“{name}” is in the tree twice.")
+  }
+
+  if @seen.size == max_species {
+    fail @input.error_at(start, "This page takes up to {max_species} species.")
+  }
+
+  @seen.add(names.key_of(name))
+  @skip_length()
+  Node { id: 0, depth: 0, species: name }
+}
+
+fn Reader.read_label(edit self) -> Text fails scan.ParseError {
+  if not @input.eat_token("'") {
+    return names.tidy(@input.eat_until_one_of(name_enders).replace("_", " "))
+  }
+
+  opening = @input.offset() - 1
+  var label = ""
+  loop {
+    label.add(@input.eat_until('\''))
+    if not @input.eat("'") { fail @input.error_at(opening, "This quote is never closed.") }
+
+    // Inside quotes, a quote is written twice.
+    if not @input.eat("'") { return names.tidy(label) }
+    label.add("'")
+  }
+}
+
+fn Reader.skip_length(edit self) fails scan.ParseError {
+  if not @input.eat_token(":") { return }
+  start = @input.offset()
+  if @input.eat_word(length_characters).to_float() is none {
+    fail @input.error_at(start, "A “:” has to be followed by a branch length.")
+  }
+}
+
+pub fn write(tree: Tree) -> Text {
+  var text = ""
+  for position, node in tree.nodes {
+    species = node.species else {
+      text.add("(")
+      continue
+    }
+
+    next = tree.nodes.get(position + 1)
+    text.add(label_for(species))
+    text.add(")".repeat(node.depth - (next?.depth else 0)))
+    text.add(if next is none { ";" } else { ", " })
+  }
+
+  text
+}
+
+fn label_for(name: Str) -> Text {
+  if name.find_in(needing_quotes) is none { return name.replace(" ", "_") }
+  "'{name.replace("'", "''")}'"
+}

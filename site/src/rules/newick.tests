@@ -1,0 +1,68 @@
+import ./helpers { grown_tree, tree_of }
+
+type Count = Int where 2 <= it <= 12
+
+fn rewritten(text: Str) -> Text { write(tree_of(text)) }
+
+// The column at which the text is refused, and why.
+fn refusal(text: Str) -> (Int, Text)? {
+  _ = parse(text) catch e { return (e.column, e.message) }
+  none
+}
+
+test "a tree is read as an outline" {
+  tree = tree_of("((Bat,Whale),Frog,(Eagle,Gecko));")
+  expect tree.species() == ["Bat", "Whale", "Frog", "Eagle", "Gecko"]
+  expect tree.parents[1..] == [0, 1, 1, 0, 0, 5, 5]
+  expect tree.children(0) == [1, 4, 5]
+  expect tree.species_under(5) == ["Eagle", "Gecko"]
+}
+
+test "lengths, support values, comments and line breaks are left out" {
+  expect rewritten("\u{feff}[&R] ((A:0.1,B : 2e-3)95/100:1[&&NHX:S=x],\r\n  C[note]:4)root:0.0;\n")
+    == "((A, B), C);"
+}
+
+test "names can have spaces, underscores, quotes and accents" {
+  tree = tree_of("(Sea turtle, Homo_sapiens, 'a_b (wild), ''x''', Darwin's finch, Émeu)")
+  expect tree.species()
+    == ["Sea turtle", "Homo sapiens", "a_b (wild), 'x'", "Darwin's finch", "Émeu"]
+  expect tree_of(write(tree)) == tree
+}
+
+test "brackets round one branch make no fork" {
+  expect rewritten("((((A),B)),((C)));") == "((A, B), C);"
+}
+
+test "a mistake is explained where it is" {
+  expect refusal("") == (1, "A tree starts with “(”, as in ((Bat, Whale), Eagle);")
+  expect refusal("(A);") == (1, "A tree needs at least two species.")
+  expect refusal("(A,(B,C);") == (1, "This “(” is never closed.")
+  expect refusal("(A,B));") == (6, "This “)” has no “(” to match it.")
+  expect refusal("(A,,B)") == (4, "A species' name is missing here.")
+  expect refusal("(A(B,C))") == (3, "A “,” or a “)” is missing here.")
+  expect refusal("(Bat, bat)") == (7, "“bat” is in the tree twice.")
+  expect refusal("(A,'B)") == (4, "This quote is never closed.")
+  expect refusal("(A:x,B)") == (4, "A “:” has to be followed by a branch length.")
+  expect refusal("(A,B);(C,D);") == (7, "There's more after the “;”. Paste one tree at a time.")
+  expect refusal("(A,B),C")
+    == (6, "This is outside the tree. Put one pair of brackets round all of it.")
+  expect refusal("(".repeat(5000))?.1 == "The brackets are nested too deeply."
+}
+
+test "the deepest tree that's allowed is read, and one more species is refused" {
+  var text = "s1"
+  for number in 2..=500 { text = "({text},s{number})" }
+  expect tree_of(text).species().size == 500
+  expect refusal("({text},extra)")?.1 == "This page takes up to 500 species."
+}
+
+test "a tree reads back as it was written" (count: Count, choices: List<u8>) {
+  tree = grown_tree(count, choices)
+  expect tree_of(write(tree)) == tree
+}
+
+test "any text is either refused or reads back" (first: Text, second: Text) {
+  tree = parse("({first},{second})") catch _ { return }
+  expect tree_of(write(tree)) == tree
+}
