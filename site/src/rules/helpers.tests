@@ -1,5 +1,6 @@
-// Small trees for the rules' tests.
+// Small trees and traits for the rules' tests, and a slow model that tries every history.
 import ./newick
+import ./traits { State, Trait }
 import ./trees { Tree }
 
 pub fn tree_of(text: Str) -> Tree {
@@ -25,4 +26,46 @@ pub fn grown_tree(count: Int, choices: [u8]) -> Tree {
   }
 
   tree_of(branches[0])
+}
+
+// Makes a trait from a cell for each of A, B, C and so on, as in "01?1".
+pub fn trait_of(cells: Str, state_count: Int = 2) -> Trait {
+  var column = Trait("Trait", List.filled_by(state_count, state => "state {state}"))
+  for number, cell in cells.bytes {
+    if cell != '?' { column.paint(species_name(number), State(cell - '0')) }
+  }
+
+  column
+}
+
+pub type Cell = zero | one | two | unknown
+
+pub fn spelled(cells: [Cell]) -> Text {
+  cells.map(cell => if cell == :unknown { "?" } else { "{Int(cell)}" }).join("")
+}
+
+pub fn count_changes(tree: Tree, history: [State]) -> Int {
+  var count = 0
+  for node in 1..tree.size() {
+    if history[node] != history[tree.parents[node]] { count += 1 }
+  }
+
+  count
+}
+
+pub fn shortest_by_trying_all(tree: Tree, column: Trait) -> List<List<State>> {
+  var histories: List<List<State>> = [[]]
+  for node in tree.nodes {
+    var longer = List<List<State>>()
+    known = column.cells.get(node.species else "")
+    for state in 0..column.states.size {
+      if known is not none and known != state { continue }
+      for history in histories { longer.push(history + [state]) }
+    }
+
+    histories = longer
+  }
+
+  least = histories.map(history => count_changes(tree, history)).min()
+  histories.filter(history => count_changes(tree, history) == least)
 }

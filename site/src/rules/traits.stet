@@ -1,0 +1,33 @@
+// A trait is one column of the grid.
+
+// The page has a color for each state, and more than this many are hard to tell apart.
+pub const max_states = 8
+
+// A state's position among its trait's states.
+pub type State = Size
+
+// `cells` has the state of each species, by name. A species that isn't there is unknown.
+pub type Trait {
+  pub name: Text,
+  pub readonly states: List<Text>,
+  pub readonly cells: Map<Text, State> = Map(),
+}
+  claim 2 <= @states.size <= max_states
+  claim every _, state in @cells { state < @states.size }
+
+pub fn Trait.new(name: Str, states: [Text]) -> Trait {
+  require 2 <= states.size <= max_states
+
+  Trait { name, states }
+}
+
+pub fn Trait.state_of(self, species: Str) -> State? { @cells.get(species) }
+
+// Sets one cell, or makes it unknown.
+pub fn Trait.paint(edit self, species: Str, state: State?) {
+  require (state else 0) < @states.size
+  claim @state_of(species) == state and @states == old @states
+  claim every other: Text { other == species or @state_of(other) == old @state_of(other) }
+
+  if state is some(known) { @cells[species] = known } else { _ = @cells.swap_remove(species) }
+}
