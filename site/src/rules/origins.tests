@@ -1,0 +1,51 @@
+import ./helpers { Cell, grown_tree, shortest_by_trying_all, spelled, trait_of, tree_of }
+
+fn finding(newick: Str, cells: Str) -> Finding { examine(tree_of(newick), trait_of(cells)) }
+
+test "each kind of verdict is reached" {
+  expect finding("((A,B),(C,D))", "1?11") == Finding { changes: 0, floor: 0, verdict: :constant }
+  expect finding("((A,B),(C,D))", "1100") == Finding { changes: 1, floor: 1, verdict: :fits }
+  expect finding("(A,(B,C),(D,E))", "01010").verdict
+    == :convergent([Origins { state: 1, least: 2, most: 2 }])
+  expect finding("(A,B,(C,(D,(E,F))))", "001110").verdict == :reversed
+  expect finding("(A,B,(C,(D,E)))", "00110").verdict
+    == :unclear([Origins { state: 1, least: 1, most: 2 }])
+}
+
+test "a cell for a species that isn't in the tree doesn't count" {
+  expect finding("(A,B)", "001") == Finding { changes: 0, floor: 0, verdict: :constant }
+}
+
+fn gains(tree: Tree, history: [State], state: State) -> Int {
+  var count = 0
+  for node in 1..tree.size() {
+    if history[node] == state and history[tree.parents[node]] != state { count += 1 }
+  }
+
+  count
+}
+
+test "origins are what trying every history finds" (cells: [Cell; 7], choices: List<u8>) {
+  tree = grown_tree(7, choices)
+  column = trait_of(spelled(cells), state_count: 3)
+  shortest = shortest_by_trying_all(tree, column)
+  for state in 0..3 {
+    counts = shortest.map(history => gains(tree, history, state))
+    found = origins_of(tree, parsimony.tally(tree, column), state)
+    expect counts.min() == found.least and counts.max() == found.most
+  }
+}
+
+test "a reversal is only reported if every shortest history returns to the root's state" {
+  tree = tree_of("(A,B,(C,(D,(E,(F,G)))))")
+  var reversals = 0
+  for pattern in 0..128 {
+    column = trait_of(List.filled_by(7, bit => "{(pattern >> bit) & 1}").join(""))
+    if examine(tree, column).verdict is not :reversed { continue }
+    reversals += 1
+    expect shortest_by_trying_all(tree, column)
+      .all(history => gains(tree, history, history[0]) == 1)
+  }
+
+  expect reversals > 0
+}
