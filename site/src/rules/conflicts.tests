@@ -1,0 +1,55 @@
+import ./helpers { Cell, species_name, spelled, trait_of, tree_of }
+import ./origins
+import ./trees { Tree }
+
+fn conflicts_in(columns: [Str]) -> List<Conflict> {
+  species = List.filled_by(columns[0].size, number => species_name(number))
+  find_all(species, columns.map(cells => trait_of(cells, state_count: 4)))
+}
+
+test "two traits disagree when all four combinations are seen" {
+  found = conflicts_in(["0011", "0001", "0101"])
+  expect found.map(conflict => (conflict.first, conflict.second)) == [(0, 2)]
+  expect found[0].knot.size == 4
+}
+
+test "an unknown cell is no evidence" { expect conflicts_in(["0011", "010?"]).is_empty() }
+
+test "a loop through three states is found, without its loose end" {
+  found = conflicts_in(["0011223", "0112200"])
+  expect found[0].knot.map(one => (one.first, one.second))
+    == [(0, 0), (0, 1), (1, 1), (1, 2), (2, 0), (2, 2)]
+  expect conflicts_in(["001122", "01122?"]).is_empty()
+}
+
+// Every way to join these branches two at a time. Some shapes come more than once.
+fn joinings(branches: [Text]) -> List<Text> {
+  if branches.size <= 3 { return ["({branches.join(",")})"] }
+  var all = List<Text>()
+  for later in 1..branches.size {
+    for earlier in 0..later {
+      var rest: List<Text> = branches
+      rest[earlier] = "({branches[earlier]},{branches[later]})"
+      _ = rest.remove(later)
+      all.append(joinings(rest))
+    }
+  }
+
+  all
+}
+
+fn fits(tree: Tree, cells: Str) -> Bool {
+  origins.examine(tree, trait_of(cells, state_count: 3)).extra() == 0
+}
+
+test "traits disagree just when no tree fits them both" (first: [Cell; 5], second: [Cell; 5]) {
+  all_trees = joinings(["A", "B", "C", "D", "E"]).map(text => tree_of(text))
+  expect conflicts_in([spelled(first), spelled(second)]).is_empty()
+    == all_trees.any(tree => fits(tree, spelled(first)) and fits(tree, spelled(second)))
+}
+
+test "no tree fits a loop through three states" {
+  all_trees = joinings(["A", "B", "C", "D", "E", "F"]).map(text => tree_of(text))
+  expect not all_trees.any(tree => fits(tree, "001122") and fits(tree, "011220"))
+  expect all_trees.any(tree => fits(tree, "001122") and fits(tree, "01122?"))
+}
