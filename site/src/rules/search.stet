@@ -1,0 +1,63 @@
+// Tries each swap of neighboring branches, and keeps those that lower the total. It goes one swap
+// at a time, so that the page can stay responsive on a large tree.
+import ./parsimony { is_minimum }
+import ./swaps { Swap, swapped }
+import ./traits { Trait }
+import ./trees { Tree }
+
+// `counts` has each trait's fewest changes once the swap is made.
+pub data Suggestion { swap: Swap, counts: List<Int> }
+
+pub spec fn are_minimums(tree: Tree, columns: [Trait], counts: [Int]) -> Bool {
+  counts.size == columns.size
+    and every column in 0..columns.size { is_minimum(tree, columns[column], counts[column]) }
+}
+
+pub fn count_all(tree: Tree, columns: [Trait]) -> List<Int> {
+  claim are_minimums(tree, columns, result)
+
+  columns.map(column => parsimony.fewest_changes(tree, column))
+}
+
+pub type Search {
+  pub readonly tree: Tree,
+  pub readonly columns: List<Trait>,
+  pub readonly counts: List<Int>,
+  pub readonly candidates: List<Swap>,
+  pub readonly tried: Size = 0,
+  pub readonly found: List<Suggestion> = [],
+}
+  claim are_minimums(@tree, @columns, @counts) and @tried <= @candidates.size
+  // A suggestion keeps every species, its counts are exact, and their total is lower.
+  claim every suggestion in @found {
+    swapped(@tree, suggestion.swap) is some(after)
+      and is_permutation(after.species(), @tree.species())
+      and are_minimums(after, @columns, suggestion.counts)
+      and suggestion.counts.sum() < @counts.sum()
+  }
+
+pub fn Search.new(tree: Tree, columns: [Trait]) -> Search {
+  Search { tree, columns, counts: count_all(tree, columns), candidates: swaps.neighbors(tree) }
+}
+
+pub fn Search.is_done(self) -> Bool { @tried == @candidates.size }
+
+pub fn Search.try_next(edit self) {
+  require not @is_done()
+
+  swap = @candidates[@tried]
+  after = swapped(@tree, swap) else panic("neighbors can be swapped")
+  counts = count_all(after, @columns)
+  if counts.sum() < @counts.sum() { @found.push(Suggestion { swap, counts }) }
+  @tried += 1
+}
+
+// The suggestions so far, with the greatest saving first.
+pub fn Search.ranked(self) -> List<Suggestion> {
+  claim is_permutation(result, @found)
+  claim every place in 1..result.size {
+    result[place - 1].counts.sum() <= result[place].counts.sum()
+  }
+
+  @found.sorted_by(suggestion => suggestion.counts.sum())
+}

@@ -1,0 +1,36 @@
+import ./helpers {
+  Cell, count_changes, grown_tree, shortest_by_trying_all, spelled, trait_of, tree_of,
+}
+import ./newick
+
+fn finished(tree: Tree, columns: [Trait]) -> Search {
+  var search = Search(tree, columns)
+  while not search.is_done() { search.try_next() }
+  search
+}
+
+test "the greatest saving comes first, and a tie is no suggestion" {
+  tree = tree_of("((A,B),(C,D))")
+  ranked = finished(tree, ["1010", "1001", "1001"].map(cells => trait_of(cells))).ranked()
+  expect ranked.map(suggestion => suggestion.counts) == [[2, 1, 1], [1, 2, 2]]
+  expect swapped(tree, ranked[0].swap).map(after => newick.write(after)) == "((A, D), (C, B));"
+  expect finished(tree, [trait_of("1100"), trait_of("1010")]).found.is_empty()
+  expect finished(tree, []).found.is_empty()
+}
+
+fn slow_total(tree: Tree, columns: [Trait]) -> Int {
+  columns.sum(column => count_changes(tree, shortest_by_trying_all(tree, column)[0]))
+}
+
+test "every neighbor with a lower total is suggested" (
+  first: [Cell; 5],
+  second: [Cell; 5],
+  choices: List<u8>,
+) {
+  tree = grown_tree(5, choices)
+  columns = [first, second].map(cells => trait_of(spelled(cells), state_count: 3))
+  total = slow_total(tree, columns)
+  better = swaps.neighbors(tree)
+    .filter(swap => swapped(tree, swap) is some(after) and slow_total(after, columns) < total)
+  expect finished(tree, columns).found.map(suggestion => suggestion.swap) == better
+}

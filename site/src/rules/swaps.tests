@@ -1,0 +1,71 @@
+import ./helpers { grown_tree, tree_of }
+import ./newick
+
+fn neighbors_of(text: Str) -> List<Text> {
+  tree = tree_of(text)
+  neighbors(tree).map(swap => newick.write(swapped(tree, swap) else panic("it's a neighbor")))
+}
+
+test "a branch trades places with its parent's sibling" {
+  expect neighbors_of("(((A,B),C),D)")
+    == ["((D, C), (A, B));", "(((A, B), D), C);", "(((C, B), A), D);", "(((A, C), B), D);"]
+  expect neighbors_of("(A,B,C)").is_empty()
+}
+
+test "cousins on either side of the root are neighbors" {
+  expect neighbors_of("((A,B),(C,D))")[4..] == ["((A, C), (B, D));", "((A, D), (C, B));"]
+}
+
+test "a branch can't trade places with itself, or with a part of itself" {
+  tree = tree_of("((A,B),C)")
+  expect swapped(tree, Swap.between(1, 1)) is none
+  expect swapped(tree, Swap.between(3, 1)) is none
+  expect swapped(tree, Swap.between(0, 4)) is none
+}
+
+fn parent_id(tree: Tree, id: Int) -> Int? { tree.nodes[tree.parents[try tree.position_of(id)]].id }
+
+test "a swap changes the parents of its two nodes, and nothing else" (
+  choices: List<u8>,
+  one: u8,
+  other: u8,
+) {
+  tree = grown_tree(8, choices)
+  swap = Swap.between(one % tree.size(), other % tree.size())
+  after = swapped(tree, swap) else return
+
+  // A tree that has just been read has each node's position as its id.
+  for id in 1..tree.size() {
+    source = if id == swap.upper { swap.lower } else if id == swap.lower { swap.upper } else { id }
+    expect parent_id(after, id) == parent_id(tree, source)
+  }
+
+  expect tree_of(newick.write(after)).parents == after.parents
+}
+
+// The ways in which a tree's inner branches divide its species, which don't depend on the root.
+fn splits(tree: Tree) -> List<Text> {
+  all = tree.species().sorted()
+  var found = Set<Text>()
+  for node in 1..tree.size() {
+    under = tree.species_under(node)
+    side = all.filter(species => under.has(species) == under.has("A"))
+    if 2 <= side.size <= all.size - 2 { found.add(side.join("")) }
+  }
+
+  var sides = List<Text>()
+  for side in found { sides.push(side) }
+  sides.sorted()
+}
+
+test "all 2(n - 3) nearest-neighbor interchanges are tried" (choices: List<u8>) {
+  // Even choices make only forks of two.
+  tree = grown_tree(8, choices.map(choice => choice & 0xfe))
+  reached = Set.of(
+    neighbors_of(newick.write(tree))
+      .map(text => splits(tree_of(text)))
+      .filter(other => other != splits(tree))
+  )
+  expect reached.size == 10
+  for other in reached { expect other.count(side => not splits(tree).has(side)) == 1 }
+}
