@@ -1,0 +1,31 @@
+// Ways to read the page back, for its tests.
+import test_tabs { BrowserTab, css }
+
+pub fn counts(tab: BrowserTab) -> Text { tab.texts(css(".count")).join(" ") }
+
+pub fn total(tab: BrowserTab) -> Text { tab.texts(css(".total strong")).join("") }
+
+pub fn rows(tab: BrowserTab) -> List<Text> { tab.texts(css("tbody .species")) }
+
+// A column of the grid from top to bottom, as in "0110?". The first column is 1.
+pub fn column(tab: BrowserTab, number: Int) -> Text {
+  tab.texts(css(".grid td:nth-of-type({number})")).join("")
+}
+
+// The branches whose change is "certain" or "possible".
+pub fn marked(tab: BrowserTab, change: Str) -> List<Text> {
+  selector = ".branch[data-change={change}]:has(.change)"
+  List
+    .filled_by(
+      tab.count(css(selector)),
+      index => tab.attribute(css(":nth-child({index + 1} of {selector})"), "data-branch") else "",
+    )
+    .sorted()
+}
+
+// The states whose colors are in the pie that has this label.
+pub fn colors(tab: BrowserTab, label: Str) -> List<Int> {
+  List
+    .filled_by(8, state => state)
+    .filter(state => tab.count(css(".node[aria-label='{label}'] [data-state='{state}']")) > 0)
+}

@@ -1,0 +1,36 @@
+.board {
+  --heading-height: 132px;
+  display: flex;
+  flex: 1;
+  align-items: flex-start;
+  min-height: 0;
+  padding-bottom: 16px;
+  overflow: auto;
+}
+
+.tree-side { flex: 1 0 var(--tree-width); max-width: max(var(--tree-width), 640px); margin-left: 20px }
+
+.key {
+  position: sticky;
+  top: 0;
+  z-index: 1;
+  display: flex;
+  flex-direction: column;
+  justify-content: center;
+  gap: 4px;
+  height: var(--heading-height);
+  overflow: hidden;
+  background: var(--paper);
+  contain: inline-size;
+}
+
+.key h2 { margin: 0; overflow: hidden; font-size: 1.15rem; text-overflow: ellipsis; white-space: nowrap }
+.total { margin: 0; color: var(--muted-foreground) }
+.total strong { margin-right: 2px; color: var(--foreground); font: 600 2rem/1.1 var(--font-heading) }
+
+.key ul { display: flex; flex-wrap: wrap; gap: 0 14px; margin: 0; padding: 0; color: var(--muted-foreground); font-size: 0.78rem }
+.key li { display: flex; align-items: center; gap: 6px; margin: 0 }
+
+.sample { box-sizing: border-box; width: 9px; height: 9px; border: 1.5px solid var(--foreground); rotate: 45deg }
+.sample.certain { background: var(--foreground) }
+.sample.ambiguous { width: 13px; height: 13px; border-radius: 50%; background: linear-gradient(90deg, #ee8a1f 50%, #a3adb3 50%); rotate: none }

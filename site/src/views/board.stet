@@ -1,0 +1,34 @@
+// The tree and the grid, side by side in one box that scrolls.
+import ../layout
+import ../state/editor
+import ../state/results
+import ./drawing { Drawing }
+import ./grid { Grid }
+
+pub view Board() {
+  // A deep tree needs more room, but it mustn't push the grid far out of sight.
+  live tree_width = (layout.heights(editor.study.tree)[0] * 32).clamp(200, 760)
+
+  <div class="board" style.--row-height="{layout.row_height}px">
+    <div class="tree-side" style.--tree-width="{@tree_width}px">
+      <Key/>
+      <Drawing/>
+    </div>
+    <Grid/>
+  </div>
+}
+
+view Key() {
+  <div class="key">
+    <h2>{editor.study.title}</h2>
+    <p class="total">
+      <strong>"{results.total}"</strong>
+      if results.total == 1 { " change in all" } else { " changes in all" }
+    </p>
+    <ul>
+      <li><i class="sample certain"></i>"a change"</li>
+      <li><i class="sample possible"></i>"a possible change"</li>
+      <li><i class="sample ambiguous"></i>"ambiguous"</li>
+    </ul>
+  </div>
+}

@@ -1,0 +1,64 @@
+.grid {
+  --column-width: 32px;
+  flex: none;
+  width: auto;
+  margin: 0 64px 0 0;
+  border: 0;
+  border-collapse: separate;
+  border-spacing: 0;
+  user-select: none;
+}
+
+th, td { box-sizing: border-box; height: var(--row-height); padding: 0; border: 0; line-height: 1; vertical-align: middle }
+td { width: var(--column-width); min-width: var(--column-width); text-align: center }
+td :global(.swatch) { display: grid; width: 26px; height: 24px; margin: auto }
+td.selected { background: var(--wash) }
+
+.species {
+  position: sticky;
+  left: 0;
+  z-index: 1;
+  max-width: 14rem;
+  padding: 0 14px 0 6px;
+  overflow: hidden;
+  background: var(--paper);
+  color: var(--foreground);
+  font-size: 0.9rem;
+  font-weight: 450;
+  text-align: left;
+  text-overflow: ellipsis;
+  white-space: nowrap;
+}
+
+/* The headings' backdrop runs past the last column, since their names lean over it. */
+thead { position: sticky; top: 0; z-index: 2; background: var(--paper); box-shadow: 64px 0 var(--paper) }
+thead th { height: var(--heading-height); background: none; vertical-align: bottom }
+thead .species { padding-bottom: 10px; background: var(--paper); color: var(--muted-foreground); font-size: 0.78rem; text-align: right }
+
+thead button { position: relative; display: grid; place-items: center; width: var(--column-width); height: 32px; min-height: 0; padding: 0; border-radius: 8px 8px 0 0; overflow: visible }
+thead .selected button { background: var(--wash) }
+
+.name {
+  position: absolute;
+  bottom: 24px;
+  left: 16px;
+  max-width: 116px;
+  padding: 4px 6px;
+  overflow: hidden;
+  border-radius: 6px;
+  color: var(--foreground);
+  font-size: 0.84rem;
+  font-weight: 450;
+  text-overflow: ellipsis;
+  white-space: nowrap;
+  rotate: -55deg;
+  transform-origin: 0 50%;
+}
+
+button:hover .name { background: var(--wash) }
+.selected button .name { background: var(--primary); color: var(--primary-foreground); font-weight: 600 }
+
+.count { min-width: 22px; padding: 4px 2px; border-radius: 11px; color: var(--foreground); font-size: 0.82rem; font-weight: 600; text-align: center }
+.count.repeats { background: var(--repeat-wash); color: var(--repeat-ink) }
+
+td:not(.selected) :global(.swatch) { opacity: 0.62 }

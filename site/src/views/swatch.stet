@@ -1,0 +1,20 @@
+import ../rules/traits { State, Trait }
+import ../wording
+
+// A small tile in a state's color, as in the grid.
+pub view Swatch(column: Trait, state: State?) {
+  <span
+    class="swatch"
+    data-state={if state is some(known) { "{known}" } else { "unknown" }}
+    aria-hidden="true"
+  >
+    {wording.symbol(column, state)}
+  </span>
+}
+
+pub view NamedSwatch(column: Trait, state: State?) {
+  <span class="named-swatch">
+    <Swatch column={column} state={state}/>
+    <span>{wording.state_name(column, state)}</span>
+  </span>
+}
