@@ -60,3 +60,4 @@
 }
 
 .top-bar h1 { display: flex; align-items: center; gap: 8px; margin: 0 auto 0 0; font-size: 1.3rem }
+.top-bar h1 svg { color: var(--primary-text); rotate: 90deg }

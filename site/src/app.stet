@@ -1,11 +1,38 @@
 import site
+import widgets/shortcuts { Command }
+import widgets/tooltips
+import ./state/editor
+import ./state/painting
 import ./views/board { Board }
+import ./views/top_bar { TopBar }
 
 const config = site.Config { base: "./" }
 
+type Shortcut = undo | redo | cancel
+
+const commands: List<Command<Shortcut>> = [
+  Command { id: :undo, label: "Undo", keys: "mod+z" },
+  Command { id: :redo, label: "Redo", keys: "mod+shift+z" },
+  Command { id: :cancel, label: "Cancel a stroke or a selection", keys: "escape" },
+]
+
+fn run(shortcut: Shortcut) {
+  match shortcut {
+    :undo => editor.step_back()
+    :redo => editor.step_forward()
+    :cancel => painting.cancel()
+  }
+}
+
 view Page() {
-  <div class="app">
-    <header class="top-bar"><h1>"Traits on a Tree"</h1></header>
+  var listener = shortcuts.Listener()
+
+  <div
+    class="app"
+    on.keydown={if @listener.press(event, commands) is some(shortcut) { run(shortcut) }}
+  >
+    <TopBar/>
     <main><Board/></main>
+    <tooltips.Tooltips/>
   </div>
 }

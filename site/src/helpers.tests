@@ -29,3 +29,13 @@ pub fn colors(tab: BrowserTab, label: Str) -> List<Int> {
     .filled_by(8, state => state)
     .filter(state => tab.count(css(".node[aria-label='{label}'] [data-state='{state}']")) > 0)
 }
+
+// Both numbers count from 1.
+pub fn cell(row: Int, column: Int) -> Text { css("#cell-{row - 1}-{column - 1}") }
+
+// Presses on one cell and moves to another, without letting go.
+pub fn hold_and_move(tab: BrowserTab, from: Str, to: Str) {
+  tab.hover(from)
+  tab.pointer_down()
+  tab.hover(to)
+}

@@ -1,10 +1,38 @@
-// The study that's open, and which of its traits is traced on the tree.
+// The study that's open, its history, and which of its traits is traced on the tree.
+import extra/undo
 import ../examples { Example }
 import ../rules/studies { Study }
+import ./painting
 
 pub var study: Study = Example.animals.study()
 pub var selected: Size = 0
 
+// Each step is a whole copy of the study.
+var history = undo.History<Study>.new(max_steps: 200)
+
 pub live species = @study.tree.species()
+pub live can_undo = @history.can_undo()
+pub live can_redo = @history.can_redo()
 
 pub fn select(column: Size) { @selected = column }
+
+// Every edit comes through here, and is one step to undo.
+pub fn change_to(take next: Study) {
+  if next == @study { return }
+  @history.record(replace(edit @study, next))
+  after_change()
+}
+
+pub fn step_back() {
+  if @history.undo(edit @study) { after_change() }
+}
+
+pub fn step_forward() {
+  if @history.redo(edit @study) { after_change() }
+}
+
+// Lets go of everything that pointed into the study as it was.
+fn after_change() {
+  @selected = min(@selected, max(@study.columns.size - 1, 0))
+  painting.cancel()
+}

@@ -1,3 +1,5 @@
+.easel { display: flex; flex-direction: column; height: 100%; min-width: 0 }
+
 .board {
   --heading-height: 132px;
   display: flex;
@@ -6,6 +8,7 @@
   min-height: 0;
   padding-bottom: 16px;
   overflow: auto;
+  scroll-padding: var(--heading-height) 0 0 14rem;
 }
 
 .tree-side { flex: 1 0 var(--tree-width); max-width: max(var(--tree-width), 640px); margin-left: 20px }

@@ -2,6 +2,7 @@
 import ../layout
 import ../state/editor
 import ../state/results
+import ./brushes { Brushes }
 import ./drawing { Drawing }
 import ./grid { Grid }
 
@@ -9,12 +10,15 @@ pub view Board() {
   // A deep tree needs more room, but it mustn't push the grid far out of sight.
   live tree_width = (layout.heights(editor.study.tree)[0] * 32).clamp(200, 760)
 
-  <div class="board" style.--row-height="{layout.row_height}px">
-    <div class="tree-side" style.--tree-width="{@tree_width}px">
-      <Key/>
-      <Drawing/>
+  <div class="easel">
+    <div id="board" class="board" style.--row-height="{layout.row_height}px">
+      <div class="tree-side" style.--tree-width="{@tree_width}px">
+        <Key/>
+        <Drawing/>
+      </div>
+      <Grid/>
     </div>
-    <Grid/>
+    if results.traced is some(column) { <Brushes column={column}/> }
   </div>
 }
 

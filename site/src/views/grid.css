@@ -10,9 +10,15 @@
 }
 
 th, td { box-sizing: border-box; height: var(--row-height); padding: 0; border: 0; line-height: 1; vertical-align: middle }
-td { width: var(--column-width); min-width: var(--column-width); text-align: center }
+td { width: var(--column-width); min-width: var(--column-width); text-align: center; cursor: pointer }
 td :global(.swatch) { display: grid; width: 26px; height: 24px; margin: auto }
 td.selected { background: var(--wash) }
+td:not(.selected, :hover) :global(.swatch) { opacity: 0.62 }
+tbody tr:hover .species { color: var(--primary-text) }
+
+/* The cursor shows where the focus is, so the grid needs no ring of its own. */
+.grid:focus-visible { outline: none }
+td:hover :global(.swatch), .grid:focus .at-cursor .selected :global(.swatch) { outline: 2px solid var(--foreground) }
 
 .species {
   position: sticky;
@@ -60,5 +66,3 @@ button:hover .name { background: var(--wash) }
 
 .count { min-width: 22px; padding: 4px 2px; border-radius: 11px; color: var(--foreground); font-size: 0.82rem; font-weight: 600; text-align: center }
 .count.repeats { background: var(--repeat-wash); color: var(--repeat-ink) }
-
-td:not(.selected) :global(.swatch) { opacity: 0.62 }

@@ -1,35 +1,42 @@
 // The grid of species and traits, whose rows line up with the tips of the tree.
+import unicode
+import extra/data_table/cells
+import ../layout
 import ../rules/origins { Finding }
-import ../rules/traits { Trait }
+import ../rules/traits { State, Trait }
 import ../state/editor
+import ../state/painting
 import ../state/results
 import ../wording
 import ./swatch { Swatch }
 
 pub view Grid() {
-  <table class="grid" aria-label="Traits of each species">
+  <table
+    id="grid"
+    class="grid"
+    role="grid"
+    tabindex="0"
+    aria-label="Traits of each species"
+    aria-activedescendant="cell-{painting.cursor.line}-{painting.cursor.column}"
+    on.keydown={if event.target_is_self and press(event) { event.prevent_default() }}
+  >
     <thead>
       <tr>
         <th class="species" scope="col">"Changes"</th>
-        for position, column in editor.study.columns key position {
+        for position, column in results.columns key position {
           <Heading position={position} column={column} finding={results.findings[position]}/>
         }
       </tr>
     </thead>
-    <tbody>
-      for species in editor.species row_height 30 {
-        <tr>
-          <th class="species" scope="row">{species}</th>
-          for position, column in editor.study.columns key position {
-            state = column.state_of(species)
-            <td
-              class.selected={position == editor.selected}
-              aria-label="{species}, {column.name}: {wording.state_name(column, state)}"
-            >
-              <Swatch column={column} state={state}/>
-            </td>
-          }
-        </tr>
+    // With both of these handlers, the body follows a drag even outside its edges.
+    <tbody
+      on.pointerdown={Window.focus("grid")}
+      on.pointermove={painting.drag_to(row_at(event.y))}
+      on.pointerup={painting.finish()}
+      on.pointercancel={painting.cancel()}
+    >
+      for row, species in editor.species key row row_height 30 {
+        <Row row={row} species={species}/>
       }
     </tbody>
   </table>
@@ -47,4 +54,60 @@ view Heading(position: Size, column: Trait, finding: Finding) {
       <span class="count" class.repeats={finding.extra() > 0}>"{finding.changes}"</span>
     </button>
   </th>
+}
+
+view Row(row: Size, species: Str) {
+  <tr class.at-cursor={row == painting.cursor.line}>
+    <th class="species" scope="row">{species}</th>
+    for position, column in results.columns key position {
+      state = column.state_of(species)
+      <td
+        id="cell-{row}-{position}"
+        class.selected={position == editor.selected}
+        aria-label="{species}, {column.name}: {wording.state_name(column, state)}"
+        on.pointerdown={if event.button == 0 { painting.begin(position, row) }}
+      >
+        <Swatch column={column} state={state}/>
+      </td>
+    }
+  </tr>
+}
+
+fn row_at(y: F64) -> Int {
+  (y / F64(layout.row_height)).to_int_clamped(0, editor.species.size)
+}
+
+// Returns false if the key means nothing in the grid.
+fn press(key: KeyEvent) -> Bool {
+  column = results.traced else return false
+  if painting.stroke is not none { return false }
+  if cells.move_for(key.key, key.ctrl or key.meta, false) is some(move) {
+    move_cursor(move)
+    return true
+  }
+
+  if key.ctrl or key.meta or key.alt { return false }
+  if key.key is " " | "Enter" {
+    painting.paint_at_cursor(painting.brushed())
+    return true
+  }
+
+  state = state_typed(column, key.key)
+  if state is none and key.key is not "?" | "Delete" | "Backspace" { return false }
+
+  // Moving on lets a whole column be typed in one go.
+  painting.paint_at_cursor(state)
+  move_cursor(:down)
+  true
+}
+
+fn state_typed(column: Trait, key: Str) -> State? {
+  symbols = List.filled_by(column.states.size, state => wording.symbol(column, state))
+  symbols.find_where(symbol => unicode.equals_no_case(symbol, key))
+}
+
+fn move_cursor(move: cells.Move) {
+  painting.move_cursor(move)
+  Window.reveal_row("board", "{painting.cursor.line}")
+  Window.scroll_into_view("cell-{painting.cursor.line}-{painting.cursor.column}")
 }

@@ -1,0 +1,77 @@
+// Painting the grid, by pointer or by keys.
+import extra/data_table/cells { Cell, Move }
+import ../rules/studies { Stroke, Study }
+import ../rules/traits { State, Trait }
+import ./editor
+
+// `next` moves a cell on to its next state, and from the last one to unknown.
+pub type Brush = next | state(State) | unknown
+
+var chosen_brush = Brush.next
+var cursor_row: Size = 0
+
+// The stroke that's being dragged. It's shown at once, but isn't an edit until it's finished.
+pub var stroke: Stroke? = none
+
+// A state that the selected trait doesn't have can't be painted with.
+pub live brush: Brush = match @chosen_brush {
+  :state(state) if state >= (editor.study.columns.get(editor.selected)?.states.size else 0) => :next
+  else => @chosen_brush
+}
+
+pub live cursor = Cell { line: min(@cursor_row, editor.species.size - 1), column: editor.selected }
+
+pub fn choose(brush: Brush) { @chosen_brush = brush }
+
+pub fn begin(column: Size, row: Size) {
+  @chosen_brush = @brush
+  editor.select(column)
+  @cursor_row = row
+
+  // This trait doesn't have the brush's state, so the press only selects it.
+  if @brush != @chosen_brush { return }
+  @stroke = Stroke { column, start: row, end: row, state: brushed() }
+}
+
+pub fn drag_to(row: Int) {
+  if edit @stroke is some(stroke) { stroke.end = row.clamp(0, editor.species.size - 1) }
+}
+
+pub fn finish() {
+  if @stroke.take() is some(stroke) { editor.change_to(painted(stroke)) }
+}
+
+pub fn cancel() { @stroke = none }
+
+pub fn painted(stroke: Stroke) -> Study {
+  var study = copy editor.study
+  study.paint(stroke)
+  study
+}
+
+pub fn move_cursor(move: Move) {
+  last = Cell { line: editor.species.size - 1, column: editor.study.columns.size - 1 }
+  next = @cursor.after(move, last, 10)
+  @cursor_row = next.line
+  editor.select(next.column)
+}
+
+pub fn paint_at_cursor(state: State?) {
+  Cell { line, column } = @cursor
+  editor.change_to(painted(Stroke { column, start: line, end: line, state }))
+}
+
+// What the brush would put in the cell at the cursor.
+pub fn brushed() -> State? {
+  column = editor.study.columns[editor.selected]
+  match @brush {
+    :next => state_after(column, column.state_of(editor.species[@cursor.line]))
+    :state(state) => state
+    :unknown => none
+  }
+}
+
+fn state_after(column: Trait, state: State?) -> State? {
+  known = state else return 0
+  if known + 1 < column.states.size { known + 1 } else { none }
+}

@@ -1,0 +1,17 @@
+.brushes {
+  display: flex;
+  flex: none;
+  align-items: center;
+  gap: 4px;
+  padding: 8px 20px;
+  overflow-x: auto;
+  border-top: 1px solid var(--border);
+  background: var(--margin-paper);
+  font-size: 0.85rem;
+  white-space: nowrap;
+}
+
+.brushes > :first-child { margin-right: 6px }
+.hint { margin-left: auto; padding-left: 16px }
+button { flex: none }
+button[aria-pressed="true"] { background: var(--paper); box-shadow: inset 0 0 0 2px var(--primary) }

@@ -1,0 +1,88 @@
+import test_tabs { css, open_tab, role }
+import ../helpers { cell, column, counts, hold_and_move, marked, total }
+
+with test_tabs
+
+const wings = "000001000000000111"
+
+test "a click moves a cell through its states, and the tree follows" {
+  tab = open_tab("/")
+  tab.click(cell(1, 1))
+  expect column(tab, 1) == "100001000000000111" and total(tab) == "24"
+  expect marked(tab, "possible") == ["Frog", "Platypus + 16 more"]
+
+  // An unknown cell never forces a change.
+  tab.click(cell(1, 1))
+  expect column(tab, 1) == "?00001000000000111" and total(tab) == "23"
+  tab.click(cell(1, 1))
+  expect column(tab, 1) == wings
+}
+
+test "a drag paints one column, and is one step to undo" {
+  tab = open_tab("/")
+  hold_and_move(tab, cell(5, 1), cell(1, 3))
+  tab.hover(cell(2, 2))
+  expect column(tab, 1) == "011111000000000111" and counts(tab) == "3 4 2 2 1 1 3 2 2 4"
+  tab.pointer_up()
+  tab.hover(cell(12, 1))
+  expect column(tab, 1) == "011111000000000111" and column(tab, 2) == "000000010010100010"
+  tab.click("Undo")
+  expect column(tab, 1) == wings and tab.is_disabled("Undo")
+  tab.press("ctrl+shift+z")
+  expect column(tab, 1) == "011111000000000111"
+}
+
+test "a drag that ends outside the grid stops at its last row" {
+  tab = open_tab("/")
+  hold_and_move(tab, cell(3, 1), css("h1"))
+  tab.pointer_up()
+  expect column(tab, 1) == "111001000000000111"
+}
+
+test "Escape or Undo in the middle of a drag drops the stroke" {
+  tab = open_tab("/")
+  tab.click(cell(1, 2))
+  for key in ["escape", "ctrl+z"] {
+    hold_and_move(tab, cell(1, 1), cell(3, 1))
+    tab.press(key)
+    tab.pointer_up()
+    expect column(tab, 1) == wings
+  }
+
+  expect total(tab) == "23"
+}
+
+test "a brush paints its own state, and only in a trait that has it" {
+  tab = open_tab("/")
+  tab.click("Trace Covering")
+  tab.click(role(:button, "feathers"))
+  tab.click(cell(15, 10))
+  expect column(tab, 10) == "011111111002223333"
+  tab.click(cell(1, 1))
+  expect column(tab, 1) == wings
+  expect tab.texts(css(".brushes [aria-pressed=true]")) == ["the next state"]
+  tab.click(role(:button, "unknown"))
+  tab.click(cell(6, 1))
+  expect column(tab, 1) == "00000?000000000111" and counts(tab).starts_with("1 4")
+}
+
+test "a column can be typed" {
+  tab = open_tab("/")
+  tab.focus(css("#grid"))
+  for key in ["right", "1", "?", "7", "down", "space", "ctrl+down", "delete", "1"] {
+    tab.press(key)
+  }
+
+  expect column(tab, 2) == "1?0100010010100011" and column(tab, 1) == wings
+}
+
+test "a finger paints by tapping, and paints nothing by scrolling" {
+  tab = test_tabs.open_blank_tab()
+  tab.add_touch_screen()
+  tab.visit("/")
+  tab.finger_down(cell(1, 1), 5.0, 5.0)
+  tab.cancel_touch()
+  expect column(tab, 1) == wings
+  tab.tap(cell(2, 1))
+  expect column(tab, 1) == "010001000000000111"
+}
