@@ -1,5 +1,6 @@
 import site
 import widgets/shortcuts { Command }
+import widgets/toasts
 import widgets/tooltips
 import ./state/editor
 import ./state/painting
@@ -33,6 +34,7 @@ view Page() {
   >
     <TopBar/>
     <main><Board/></main>
+    <toasts.ToastList/>
     <tooltips.Tooltips/>
   </div>
 }

@@ -1,4 +1,5 @@
 // A trait is one column of the grid.
+import json { Json }
 
 // The page has a color for each state, and more than this many are hard to tell apart.
 pub const max_states = 8
@@ -14,6 +15,8 @@ pub type Trait {
 }
   claim 2 <= @states.size <= max_states
   claim every _, state in @cells { state < @states.size }
+
+pub Trait is Json
 
 pub fn Trait.new(name: Str, states: [Text]) -> Trait {
   require 2 <= states.size <= max_states

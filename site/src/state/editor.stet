@@ -3,8 +3,9 @@ import extra/undo
 import ../examples { Example }
 import ../rules/studies { Study }
 import ./painting
+import ./saving
 
-pub var study: Study = Example.animals.study()
+pub var study: Study = saving.load() else Example.animals.study()
 pub var selected: Size = 0
 
 // Each step is a whole copy of the study.
@@ -20,19 +21,36 @@ pub fn select(column: Size) { @selected = column }
 pub fn change_to(take next: Study) {
   if next == @study { return }
   @history.record(replace(edit @study, next))
-  after_change()
+  after_edit()
+}
+
+pub fn open(take next: Study) {
+  change_to(next)
+  @selected = 0
 }
 
 pub fn step_back() {
-  if @history.undo(edit @study) { after_change() }
+  if @history.undo(edit @study) { after_edit() }
 }
 
 pub fn step_forward() {
-  if @history.redo(edit @study) { after_change() }
+  if @history.redo(edit @study) { after_edit() }
+}
+
+// Undo would erase the other tab's work, so the history starts over.
+pub fn follow_other_tab() {
+  @study = saving.load() else return
+  @history.clear()
+  drop_selections()
+}
+
+fn after_edit() {
+  saving.save(@study)
+  drop_selections()
 }
 
 // Lets go of everything that pointed into the study as it was.
-fn after_change() {
+fn drop_selections() {
   @selected = min(@selected, max(@study.columns.size - 1, 0))
   painting.cancel()
 }

@@ -1,9 +1,13 @@
 import icons { Icon }
+import widgets/menus
+import widgets/toasts
+import ../examples { Example }
 import ../state/editor
 
 pub view TopBar() {
   <header class="top-bar">
     <h1><Icon name={icons.git_fork}/>"Traits on a Tree"</h1>
+    <ExamplesMenu/>
     <button
       class="ghost icon"
       aria-label="Undo"
@@ -23,4 +27,21 @@ pub view TopBar() {
       <Icon name={icons.redo_2}/>
     </button>
   </header>
+}
+
+view ExamplesMenu() {
+  <menus.Menu class="ghost">
+    view label() { <Icon name={icons.book_open}/>"Examples" }
+    for example in Example.all {
+      <menus.MenuItem on.click={open_example(example)}>{example.title}</menus.MenuItem>
+    }
+  </menus.Menu>
+}
+
+fn open_example(example: Example) {
+  was_edited = Example.all.all(other => other.study() != editor.study)
+  editor.open(example.study())
+  if was_edited {
+    toasts.show("The example replaced your study. Undo brings yours back.")
+  }
 }

@@ -1,0 +1,50 @@
+import test_tabs { open_tab }
+import ../helpers { cell, column, counts, hold_and_move, rows, total }
+
+with test_tabs
+
+test "work is still there after a reload" {
+  tab = open_tab("/")
+  tab.click("Examples")
+  tab.click("Plants that eat animals")
+  expect counts(tab) == "9 6 2 2 1 1"
+  tab.click(cell(3, 1))
+  painted = column(tab, 1)
+  tab.reload()
+  expect rows(tab)[0] == "Rice" and column(tab, 1) == painted and painted.starts_with("002")
+}
+
+test "an example that replaces someone's work can be undone" {
+  tab = open_tab("/")
+  tab.click(cell(1, 1))
+  tab.click("Examples")
+  tab.click("A scrambled tree of primates")
+  expect tab.is_visible("The example replaced your study. Undo brings yours back.")
+  expect column(tab, 1) == "AAAAAAGAG"
+  tab.click("Undo")
+  expect total(tab) == "24"
+}
+
+test "another tab's edit is shown, and can't be erased by Undo or by a stroke under way" {
+  (first, second) = (open_tab("/"), open_tab("/"))
+  first.click(cell(1, 1))
+  hold_and_move(first, cell(17, 9), cell(18, 9))
+  second.click("Examples")
+  second.click("A scrambled tree of primates")
+  first.pointer_up()
+  expect rows(first)[0] == "Lemur" and first.is_disabled("Undo")
+  expect counts(first) == counts(second)
+}
+
+test "a damaged save gives the first example" {
+  for saved in [
+    `not json`,
+    `{"title":"x","newick":"(A,","columns":[]}`,
+    `{"title":"x","newick":"(A,B)","columns":[{"name":"n","states":["a","b"],"cells":{"A":5}}]}`,
+  ] {
+    tab = open_tab("/")
+    tab.store(:local, "traits-on-a-tree", saved, is_heard: false)
+    tab.reload()
+    expect total(tab) == "23"
+  }
+}
