@@ -61,3 +61,36 @@
 
 .top-bar h1 { display: flex; align-items: center; gap: 8px; margin: 0 auto 0 0; font-size: 1.3rem }
 .top-bar h1 svg { color: var(--primary-text); rotate: 90deg }
+
+/* The marks for a change, as on the tree. */
+.diamond { display: inline-block; box-sizing: border-box; width: 9px; height: 9px; margin: 2px; border: 1.5px solid var(--foreground); background: var(--foreground); rotate: 45deg }
+.diamond.hollow { background: var(--paper) }
+
+.panel { display: flex; flex-direction: column; height: 100%; background: var(--paper) }
+.panel [role="tablist"] { flex: none; padding: 4px 20px 0 }
+.panel .panel-body { display: flex; flex-direction: column; gap: 18px; margin: 0; padding: 20px; overflow: auto }
+.panel-body > * { flex: none; margin: 0 }
+.panel-body h3 { margin: 0 0 6px; color: var(--muted-foreground); font: 600 0.75rem/1.4 var(--font-sans); letter-spacing: 0.05em; text-transform: uppercase }
+.panel-body .lead { color: var(--muted-foreground); font-size: 0.9rem }
+
+/* The panel is narrower than a data table expects. */
+.panel table { width: 100% !important; min-width: 0 !important; table-layout: auto }
+.panel :is(th, td, col) { width: auto !important; min-width: 0 }
+.panel tr { --row-background: transparent }
+.panel thead th { background: none }
+
+.summary small { display: block; color: var(--muted-foreground) }
+.summary tr:has([aria-pressed="true"]) { --row-background: var(--wash) }
+
+/* A list of results, each of which can be shown on the board. */
+.choices { padding: 0; list-style: none }
+.choices li { margin: 0 -10px; border-radius: var(--radius) }
+.choices li:hover, .choices li.open { background: var(--margin-paper) }
+.choices .choice { display: block; width: 100%; padding: 10px; background: none; text-align: left; white-space: normal }
+.choices .evidence { padding: 0 10px 10px; font-size: 0.85rem }
+.choices .evidence p { margin: 0 0 8px }
+
+@media (width < 900px) {
+  .app { height: auto; min-height: 100dvh }
+  .panel { border-top: 1px solid var(--border) }
+}

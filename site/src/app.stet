@@ -4,8 +4,9 @@ import widgets/toasts
 import widgets/tooltips
 import ./state/editor
 import ./state/painting
-import ./views/board { Board }
+import ./state/spotlight
 import ./views/top_bar { TopBar }
+import ./views/workspace { Workspace }
 
 const config = site.Config { base: "./" }
 
@@ -21,7 +22,10 @@ fn run(shortcut: Shortcut) {
   match shortcut {
     :undo => editor.step_back()
     :redo => editor.step_forward()
-    :cancel => painting.cancel()
+    :cancel => {
+      painting.cancel()
+      spotlight.clear()
+    }
   }
 }
 
@@ -33,7 +37,7 @@ view Page() {
     on.keydown={if @listener.press(event, commands) is some(shortcut) { run(shortcut) }}
   >
     <TopBar/>
-    <main><Board/></main>
+    <Workspace/>
     <toasts.ToastList/>
     <tooltips.Tooltips/>
   </div>

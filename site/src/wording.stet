@@ -1,4 +1,5 @@
 // How the page puts the rules' answers into words.
+import ./rules/origins { Origins, Verdict }
 import ./rules/traits { State, Trait }
 import ./rules/trees { Tree }
 
@@ -8,11 +9,13 @@ pub fn listed(items: [Text], conjunction: Str) -> Text {
   "{items[..items.size - 1].join(", ")} {conjunction} {items[items.size - 1]}"
 }
 
-// Names a branch by the species at its tips.
-pub fn branch_name(tree: Tree, node: Size) -> Text {
-  species = tree.species_under(node)
-  if species.size <= 3 { species.join(" + ") } else { "{species[0]} + {species.size - 1} more" }
+// Names up to three species, or else the first and how many more there are.
+pub fn group_name(species: [Text], separator: Str) -> Text {
+  if species.size <= 3 { species.join(separator) } else { "{species[0]} + {species.size - 1} more" }
 }
+
+// Names a branch by the species at its tips.
+pub fn branch_name(tree: Tree, node: Size) -> Text { group_name(tree.species_under(node), " + ") }
 
 pub fn node_name(tree: Tree, node: Size) -> Text {
   if node == 0 { return "The root" }
@@ -36,3 +39,47 @@ pub fn symbol(column: Trait, state: State?) -> Text {
 
 expect listed(["a"], "or") == "a"
 expect listed(["a", "b", "c"], "or") == "a, b or c"
+
+pub fn changes(count: Int) -> Text { count.with_noun("change", "changes") }
+
+// A few words on what a trait says about the tree.
+pub fn headline(column: Trait, verdict: Verdict) -> Text {
+  phrase: Text = match verdict {
+    :constant => "no change needed"
+    :fits => "fits the tree"
+    :convergent(states) =>
+      listed(states.map(origins => "{arose(column.states[origins.state])} {times(origins)}"), "and")
+    :reversed => "went back to the ancestral state"
+    :unclear(states) => "{listed(states.map(origins => may_have_arisen(column.states[origins.state])), "or")} more than once"
+  }
+
+  if phrase.starts_with("“") { phrase } else { phrase[..1].upper_ascii() + phrase[1..] }
+}
+
+table arose(state: Str) -> Text {
+  "present" => "arose"
+  "absent"  => "was lost"
+  else      => "“{state}” arose"
+}
+
+table may_have_arisen(state: Str) -> Text {
+  "present" => "may have arisen"
+  "absent"  => "may have been lost"
+  else      => "“{state}” may have arisen"
+}
+
+fn times(origins: Origins) -> Text {
+  count = if origins.least == 2 { "twice" } else { "{origins.least} times" }
+  if origins.least == origins.most { count } else { "at least {count}" }
+}
+
+pub fn explanation(verdict: Verdict) -> Str {
+  match verdict {
+    :constant => "No two species are known to differ. Paint some cells to give the trait a history."
+    :fits => "Each state appears just once, and is inherited from there. No tree could do better."
+    :convergent(_) => "Every shortest history has separate origins. On this tree, the likeness doesn't all come from one ancestor."
+    :reversed =>
+      "In every shortest history, a lineage left the root's state and later returned to it."
+    :unclear(_) => "Some state has to appear more than once, but equally short histories tell that in different ways."
+  }
+}

@@ -103,3 +103,18 @@ fn has_step(extra: [Int], above: [State], below: [State], differs: Bool) -> Bool
 
   above.any(from => below.any(to => (from != to) == differs and is_best_step(extra, from, to)))
 }
+
+// The same picture for just one history, in which nothing is in doubt.
+pub fn along(tree: Tree, history: [State]) -> Ancestry {
+  Ancestry {
+    states: history.map(state => [state]),
+    changes: List.filled_by(
+      tree.size(),
+      node => if history[node] == history[tree.parents[node]] or node == 0 {
+        :none_needed
+      } else {
+        :certain
+      },
+    ),
+  }
+}

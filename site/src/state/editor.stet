@@ -4,6 +4,7 @@ import ../examples { Example }
 import ../rules/studies { Study }
 import ./painting
 import ./saving
+import ./spotlight
 
 pub var study: Study = saving.load() else Example.animals.study()
 pub var selected: Size = 0
@@ -15,7 +16,11 @@ pub live species = @study.tree.species()
 pub live can_undo = @history.can_undo()
 pub live can_redo = @history.can_redo()
 
-pub fn select(column: Size) { @selected = column }
+pub fn select(column: Size) {
+  if column == @selected { return }
+  @selected = column
+  spotlight.follow_selection(column)
+}
 
 // Every edit comes through here, and is one step to undo.
 pub fn change_to(take next: Study) {
@@ -26,7 +31,7 @@ pub fn change_to(take next: Study) {
 
 pub fn open(take next: Study) {
   change_to(next)
-  @selected = 0
+  select(0)
 }
 
 pub fn step_back() {
@@ -53,4 +58,5 @@ fn after_edit() {
 fn drop_selections() {
   @selected = min(@selected, max(@study.columns.size - 1, 0))
   painting.cancel()
+  spotlight.clear()
 }

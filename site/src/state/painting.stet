@@ -3,6 +3,7 @@ import extra/data_table/cells { Cell, Move }
 import ../rules/studies { Stroke, Study }
 import ../rules/traits { State, Trait }
 import ./editor
+import ./spotlight
 
 // `next` moves a cell on to its next state, and from the last one to unknown.
 pub type Brush = next | state(State) | unknown
@@ -30,6 +31,7 @@ pub fn begin(column: Size, row: Size) {
 
   // This trait doesn't have the brush's state, so the press only selects it.
   if @brush != @chosen_brush { return }
+  spotlight.clear()
   @stroke = Stroke { column, start: row, end: row, state: brushed() }
 }
 

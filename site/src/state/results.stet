@@ -1,9 +1,12 @@
 // What the rules say about the study, with any stroke that's still being dragged.
 import ../rules/ancestors { Ancestry }
+import ../rules/conflicts { Conflict, find_all, witnesses }
+import ../rules/histories
 import ../rules/origins { Finding }
 import ../rules/traits { Trait }
 import ./editor
 import ./painting
+import ./spotlight
 
 pub live columns: List<Trait> = match painting.stroke {
   some(stroke) => painting.painted(stroke).columns
@@ -28,3 +31,30 @@ pub live findings: List<Finding> = {
 pub live total = @findings.sum(finding => finding.changes)
 
 pub live ancestry: Ancestry? = @traced.map(column => ancestors.trace(editor.study.tree, column))
+
+pub live history_count = @traced.map(column => histories.count(editor.study.tree, column)) else 0
+
+// What the branches show. That's one history if one is picked, though the ancestors' pies always
+// have all of their possible states.
+pub live on_branches: Ancestry? = match (spotlight.current, @traced) {
+  (:history(number), some(column)) =>
+    ancestors.along(editor.study.tree, histories.nth(editor.study.tree, column, number))
+  else => @ancestry
+}
+
+pub live disagreements: List<Conflict> = find_all(editor.species, editor.study.columns)
+
+// The cells, as a row and a column, of one species for each combination in the chosen conflict.
+pub live evidence: List<(Size, Size)> = {
+  var cells = List<(Size, Size)>()
+  if spotlight.current is :conflict(conflict) {
+    (first, second) = (editor.study.columns[conflict.first], editor.study.columns[conflict.second])
+    for shared in conflict.knot {
+      row = editor.species.find(witnesses(editor.species, first, second, shared)[0])
+        else panic("a witness has a row")
+      cells.extend([(row, conflict.first), (row, conflict.second)])
+    }
+  }
+
+  cells
+}

@@ -34,6 +34,4 @@
 .key ul { display: flex; flex-wrap: wrap; gap: 0 14px; margin: 0; padding: 0; color: var(--muted-foreground); font-size: 0.78rem }
 .key li { display: flex; align-items: center; gap: 6px; margin: 0 }
 
-.sample { box-sizing: border-box; width: 9px; height: 9px; border: 1.5px solid var(--foreground); rotate: 45deg }
-.sample.certain { background: var(--foreground) }
-.sample.ambiguous { width: 13px; height: 13px; border-radius: 50%; background: linear-gradient(90deg, #ee8a1f 50%, #a3adb3 50%); rotate: none }
+.pie { width: 11px; height: 11px; border: 1px solid var(--foreground); border-radius: 50%; background: linear-gradient(90deg, #ee8a1f 50%, #a3adb3 50%) }

@@ -30,9 +30,9 @@ view Key() {
       if results.total == 1 { " change in all" } else { " changes in all" }
     </p>
     <ul>
-      <li><i class="sample certain"></i>"a change"</li>
-      <li><i class="sample possible"></i>"a possible change"</li>
-      <li><i class="sample ambiguous"></i>"ambiguous"</li>
+      <li><i class="diamond"></i>"a change"</li>
+      <li><i class="diamond hollow"></i>"a possible change"</li>
+      <li><i class="pie"></i>"ambiguous"</li>
     </ul>
   </div>
 }

@@ -14,7 +14,9 @@ const pie_radius = 7.0
 fn x_of(point: Point) -> F64 { 4.0 + point.across * 93.0 }
 fn y_of(point: Point) -> F64 { (point.row + 0.5) * F64(row_height) }
 
-fn states_at(node: Size) -> List<State> { results.ancestry?.states.get(node) else [] }
+fn states_at(node: Size) -> List<State> { results.on_branches?.states.get(node) else [] }
+
+fn possible_at(node: Size) -> List<State> { results.ancestry?.states.get(node) else [] }
 
 pub view Drawing() {
   live tree = editor.study.tree
@@ -29,7 +31,7 @@ pub view Drawing() {
         to={@points[node]}
         above={states_at(parent)}
         below={states_at(node)}
-        change={results.ancestry?.changes.get(node) else :none_needed}
+        change={results.on_branches?.changes.get(node) else :none_needed}
         name={wording.branch_name(@tree, node)}
       />
     }
@@ -78,7 +80,7 @@ view Stroke(from: Point, to: Point, states: [State]) {
 // A pie with an equal slice for each possible state. It's hollow for a species whose cell is
 // unknown.
 view NodeMark(node: Size, at: Point) {
-  live states = states_at(node)
+  live states = possible_at(node)
   live species = editor.study.tree.nodes[node].species
   live is_unknown = @species is some(name) and results.traced?.state_of(name) is none
 
@@ -110,7 +112,7 @@ fn describe(node: Size) -> Text {
     return "{name}: {wording.state_name(column, column.state_of(species))}"
   }
 
-  "{name}: {wording.either_state(column, states_at(node))}"
+  "{name}: {wording.either_state(column, possible_at(node))}"
 }
 
 fn slice_path(slice: Int, count: Int) -> Text {

@@ -16,6 +16,11 @@ td.selected { background: var(--wash) }
 td:not(.selected, :hover) :global(.swatch) { opacity: 0.62 }
 tbody tr:hover .species { color: var(--primary-text) }
 
+/* While a conflict is open, only the cells that prove it stand out. */
+.weighing td:not(:hover) :global(.swatch) { opacity: 0.3 }
+.weighing td.evidence :global(.swatch) { outline: 2px solid var(--foreground); opacity: 1 }
+tr:has(.evidence) .species { font-weight: 700 }
+
 /* The cursor shows where the focus is, so the grid needs no ring of its own. */
 .grid:focus-visible { outline: none }
 td:hover :global(.swatch), .grid:focus .at-cursor .selected :global(.swatch) { outline: 2px solid var(--foreground) }
@@ -61,7 +66,7 @@ thead .selected button { background: var(--wash) }
   transform-origin: 0 50%;
 }
 
-button:hover .name { background: var(--wash) }
+button:hover .name, .in-conflict .name { background: var(--wash) }
 .selected button .name { background: var(--primary); color: var(--primary-foreground); font-weight: 600 }
 
 .count { min-width: 22px; padding: 4px 2px; border-radius: 11px; color: var(--foreground); font-size: 0.82rem; font-weight: 600; text-align: center }

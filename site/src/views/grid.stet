@@ -7,6 +7,7 @@ import ../rules/traits { State, Trait }
 import ../state/editor
 import ../state/painting
 import ../state/results
+import ../state/spotlight
 import ../wording
 import ./swatch { Swatch }
 
@@ -14,6 +15,7 @@ pub view Grid() {
   <table
     id="grid"
     class="grid"
+    class.weighing={not results.evidence.is_empty()}
     role="grid"
     tabindex="0"
     aria-label="Traits of each species"
@@ -43,7 +45,11 @@ pub view Grid() {
 }
 
 view Heading(position: Size, column: Trait, finding: Finding) {
-  <th scope="col" class.selected={position == editor.selected}>
+  <th
+    scope="col"
+    class.selected={position == editor.selected}
+    class.in-conflict={spotlight.current is :conflict(conflict) and conflict.involves(position)}
+  >
     <button
       class="plain"
       aria-label="Trace {column.name}"
@@ -64,6 +70,7 @@ view Row(row: Size, species: Str) {
       <td
         id="cell-{row}-{position}"
         class.selected={position == editor.selected}
+        class.evidence={results.evidence.has((row, position))}
         aria-label="{species}, {column.name}: {wording.state_name(column, state)}"
         on.pointerdown={if event.button == 0 { painting.begin(position, row) }}
       >

@@ -1,0 +1,53 @@
+import test_tabs { BrowserTab, css, open_tab, role }
+import ../helpers { cell }
+
+with test_tabs
+
+fn open_conflicts() -> BrowserTab {
+  tab = open_tab("/")
+  tab.click(css("[role=tab]:nth-child(3)"))
+  tab
+}
+
+test "a trait's disagreements are listed" {
+  tab = open_conflicts()
+  tab.click("Only pairs with Wings")
+  expect tab.texts(css(".choice"))
+    == ["Flippers", "Milk", "Live birth", "Two-legged", "Horny beak", "Sonar"].map(
+      other => "Wings against {other}"
+    )
+  tab.click("Trace Hooves")
+  expect tab.texts(css(".choice")) == ["Hooves against Covering"]
+}
+
+test "a pair's evidence is shown, and is marked in the grid" {
+  tab = open_conflicts()
+  tab.click("Wings against Milk")
+  expect tab.texts(css(".evidence p"))
+    == ["All 4 of these combinations occur. This tree sides with Milk."]
+  expect tab.texts(css(".evidence td:first-child"))
+    == ["Frog + 3 more", "Platypus + 8 more", "Ostrich, Penguin, Eagle", "Bat"]
+  expect tab.texts(css(".evidence .named-swatch > :last-child")).join(" ")
+    == "absent absent absent present present absent present present"
+  expect tab.texts(css(".grid tr:has(.evidence) .species"))
+    == ["Frog", "Platypus", "Bat", "Ostrich"]
+  expect tab.texts(css(".in-conflict .name")) == ["Wings", "Milk"]
+  tab.click("Wings against Flippers")
+  expect tab.has_text(css(".evidence p"), "This tree fits neither trait.")
+}
+
+test "making the only witness unknown ends a conflict" {
+  tab = open_conflicts()
+  tab.click("Wings against Milk")
+  tab.click(cell(6, 1))
+  expect tab.count(css(".evidence")) == 0
+  expect not tab.is_visible("Wings against Milk") and tab.is_visible("Wings against Flippers")
+}
+
+test "traits that all fit one tree have no conflicts, however wrong the tree is" {
+  tab = open_conflicts()
+  tab.click("Examples")
+  tab.click("A scrambled tree of primates")
+  expect tab.has_text(role(:tabpanel), "No two traits disagree.")
+  expect tab.texts(css("[role=tab]:nth-child(3) .badge")) == ["0"]
+}

@@ -1,0 +1,51 @@
+// The side panel, with a tab for each kind of result.
+import widgets/tabs
+import ../state/results
+import ../state/spotlight
+import ./conflicts_panel { ConflictsPanel }
+import ./summary_panel { SummaryPanel }
+import ./trace_panel { TracePanel }
+
+table Section | label: Str {
+  tracing     | "Trace"
+  summary     | "Summary"
+  conflicts   | "Conflicts"
+}
+
+var section = Section.tracing
+
+fn open(next: Section) {
+  @section = next
+  spotlight.clear()
+}
+
+fn badge(item: Section) -> Size? {
+  match item {
+    :conflicts => results.disagreements.size
+    else => none
+  }
+}
+
+pub view Panel() {
+  <aside class="panel" aria-label="Results">
+    <tabs.Tabs
+      id="results"
+      aria-label="Results"
+      items={Section.all}
+      selected={@section}
+      on.select={open(value)}
+    >
+      view label(item) {
+        {item.label}
+        if badge(item) is some(count) { " " <span class="badge">"{count}"</span> }
+      }
+    </tabs.Tabs>
+    <tabs.Panel id="results" class="panel-body">
+      match @section {
+        :tracing => <TracePanel/>
+        :summary => <SummaryPanel/>
+        :conflicts => <ConflictsPanel/>
+      }
+    </tabs.Panel>
+  </aside>
+}

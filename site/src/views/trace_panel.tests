@@ -1,0 +1,71 @@
+import test_tabs { BrowserTab, css, open_tab }
+import ../helpers { cell, colors, marked }
+
+with test_tabs
+
+fn headline(tab: BrowserTab) -> Text { tab.texts(css(".verdict strong")).join("") }
+
+fn listed_changes(tab: BrowserTab) -> List<Text> {
+  whats = tab.texts(css(".changes .what"))
+  places = tab.texts(css(".changes .where"))
+  List.filled_by(places.size, row => "{places[row]}: {whats[row]}")
+}
+
+test "it says how often a state arose, and where" {
+  tab = open_tab("/")
+  expect tab.texts(css(".score")) == ["2 changes on this tree, and 1 on an ideal one"]
+  expect headline(tab) == "Arose twice"
+  expect listed_changes(tab)
+    == ["Bat: absent → present", "Ostrich + Penguin + Eagle: absent → present"]
+  tab.click("Trace Flippers")
+  expect headline(tab) == "Arose 4 times"
+  tab.click("Trace Covering")
+  expect headline(tab) == "“bare” may have arisen more than once"
+  expect listed_changes(tab)[..2] == ["Hippo + Dolphin: hair → bare", "Frog: in some histories"]
+  tab.click("Trace Milk")
+  expect headline(tab) == "Fits the tree" and tab.texts(css(".score")) == ["1 change on this tree"]
+  tab.click("Trace Hooves")
+  expect headline(tab) == "May have arisen more than once"
+}
+
+test "a loss is told as a return to the ancestral state" {
+  tab = open_tab("/")
+  tab.click(cell(5, 5))
+  tab.press("0")
+  expect headline(tab) == "Went back to the ancestral state"
+  expect listed_changes(tab) == ["Platypus + 9 more: absent → present", "Mouse: present → absent"]
+  tab.click(cell(8, 5))
+  tab.press("0")
+  expect headline(tab) == "Was lost twice"
+}
+
+test "equally short histories can be seen one at a time" {
+  tab = open_tab("/")
+  tab.click("Trace Hooves")
+  expect tab.texts(css(".panel h3"))[0].lower_ascii() == "2 equally short histories"
+  tab.click("Next history")
+  expect marked(tab, "certain") == ["Cow", "Hippo"] and marked(tab, "possible").is_empty()
+  tab.click("Next history")
+  expect listed_changes(tab)
+    == ["Cow + Hippo + Dolphin: absent → present", "Dolphin: present → absent"]
+
+  // One history doesn't make an ancestor certain.
+  expect colors(tab, "Ancestor of Hippo + Dolphin: absent or present") == [0, 1]
+  tab.click("Next history")
+  expect tab.texts(css(".position")) == ["History 1"]
+  tab.click("Show all")
+  expect marked(tab, "possible").size == 4
+}
+
+test "a history is let go when its trait is changed or left" {
+  tab = open_tab("/")
+  tab.click("Trace Hooves")
+  tab.click("Previous history")
+  expect tab.texts(css(".position")) == ["History 2"]
+  tab.click("Trace Wings")
+  tab.click("Trace Hooves")
+  expect tab.texts(css(".position")) == ["All of them at once"]
+  tab.click("Previous history")
+  tab.click(cell(11, 3))
+  expect listed_changes(tab) == ["Cow + Hippo + Dolphin: absent → present"]
+}
