@@ -8,6 +8,8 @@
   --paper: light-dark(#fffdf8, #191a18);
   --margin-paper: light-dark(#f6f2e8, #212320);
   --wash: light-dark(#e3efe8, #263b34);
+  --upper-wash: light-dark(#dcebfb, #1f3550);
+  --lower-wash: light-dark(#f3e1f7, #432a4c);
   --repeat-wash: light-dark(#fde3c8, #55341a);
   --repeat-ink: light-dark(#8a3c00, #ffc999);
 }

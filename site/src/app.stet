@@ -5,6 +5,7 @@ import widgets/tooltips
 import ./state/editor
 import ./state/painting
 import ./state/spotlight
+import ./state/swapping
 import ./views/top_bar { TopBar }
 import ./views/workspace { Workspace }
 
@@ -24,6 +25,7 @@ fn run(shortcut: Shortcut) {
     :redo => editor.step_forward()
     :cancel => {
       painting.cancel()
+      swapping.stop_climbing()
       spotlight.clear()
     }
   }

@@ -5,7 +5,7 @@ with test_tabs
 
 test "the first screen counts each trait of the example" {
   tab = open_tab("/")
-  expect counts(tab) == "2 4 2 2 1 1 3 2 2 4" and total(tab) == "23"
+  expect counts(tab) == "2 4 2 2 1 1 3 2 2 4 3" and total(tab) == "26"
   expect rows(tab)[..3] == ["Frog", "Platypus", "Kangaroo"]
   expect column(tab, 1) == "000001000000000111" and column(tab, 10) == "01111111100222?333"
   expect tab.texts(css(".count:not(.repeats)")) == ["1", "1"]

@@ -52,6 +52,7 @@ fn animals() -> (Tree, List<Trait>) {
         ],
         unknown: fossil,
       ),
+      feature(tree, "Grazes", "Kangaroo, Cow, Hippo"),
     ],
   )
 }

@@ -39,3 +39,10 @@ pub fn hold_and_move(tab: BrowserTab, from: Str, to: Str) {
   tab.pointer_down()
   tab.hover(to)
 }
+
+pub fn open_swaps(tab: BrowserTab) { tab.click(css("[role=tab]:nth-child(4)")) }
+
+pub fn open_example(tab: BrowserTab, title: Str) {
+  tab.click("Examples")
+  tab.click(title)
+}

@@ -37,3 +37,9 @@ pub fn place(tree: Tree) -> List<Point> {
     row: rows[node],
   })
 }
+
+// The rows of the species under a node, from the first to just after the last.
+pub fn rows_under(tree: Tree, node: Size) -> (Size, Size) {
+  first = tree.nodes[..node].count(earlier => earlier.species is not none)
+  (first, first + tree.species_under(node).size)
+}

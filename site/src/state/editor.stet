@@ -5,6 +5,7 @@ import ../rules/studies { Study }
 import ./painting
 import ./saving
 import ./spotlight
+import ./swapping
 
 pub var study: Study = saving.load() else Example.animals.study()
 pub var selected: Size = 0
@@ -46,17 +47,18 @@ pub fn step_forward() {
 pub fn follow_other_tab() {
   @study = saving.load() else return
   @history.clear()
-  drop_selections()
+  follow_study()
 }
 
 fn after_edit() {
   saving.save(@study)
-  drop_selections()
+  follow_study()
 }
 
-// Lets go of everything that pointed into the study as it was.
-fn drop_selections() {
+// Lets go of everything that pointed into the study as it was, and works it out afresh.
+fn follow_study() {
   @selected = min(@selected, max(@study.columns.size - 1, 0))
   painting.cancel()
   spotlight.clear()
+  swapping.search_again()
 }

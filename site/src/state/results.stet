@@ -19,6 +19,8 @@ pub live traced: Trait? = @columns.get(editor.selected)
 live settled_findings =
   editor.study.columns.map(column => origins.examine(editor.study.tree, column))
 
+pub live settled_counts = @settled_findings.map(finding => finding.changes)
+
 pub live findings: List<Finding> = {
   var all = copy @settled_findings
   if painting.stroke is some(stroke) {
@@ -57,4 +59,10 @@ pub live evidence: List<(Size, Size)> = {
   }
 
   cells
+}
+
+// The nodes whose branches are shaded on the board, as the two halves of a swap.
+pub live shaded: List<Size> = match spotlight.current {
+  :swap(swap) => [swap.upper, swap.lower]
+  else => []
 }

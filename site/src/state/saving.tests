@@ -22,7 +22,7 @@ test "an example that replaces someone's work can be undone" {
   expect tab.is_visible("The example replaced your study. Undo brings yours back.")
   expect column(tab, 1) == "AAAAAAGAG"
   tab.click("Undo")
-  expect total(tab) == "24"
+  expect total(tab) == "27"
 }
 
 test "another tab's edit is shown, and can't be erased by Undo or by a stroke under way" {
@@ -45,6 +45,6 @@ test "a damaged save gives the first example" {
     tab = open_tab("/")
     tab.store(:local, "traits-on-a-tree", saved, is_heard: false)
     tab.reload()
-    expect total(tab) == "23"
+    expect total(tab) == "26"
   }
 }

@@ -1,9 +1,10 @@
 // The one thing that's picked out on the board. It's dropped at every edit, since it holds
 // positions in the study as it was.
 import ../rules/conflicts { Conflict }
+import ../rules/swaps { Swap }
 
 // `history` is one of the traced trait's shortest histories, counted from 0.
-pub type Spotlight = nothing | history(Size) | conflict(Conflict)
+pub type Spotlight = nothing | history(Size) | conflict(Conflict) | swap(Swap)
 
 pub var current = Spotlight.nothing
 

@@ -13,3 +13,6 @@ line.stripe { stroke-linecap: butt }
 .node.ambiguous:not(.tip) { scale: 1.15 }
 .node.ambiguous:not(.tip) circle { stroke: var(--foreground); stroke-width: 2; paint-order: stroke }
 .node circle.unknown { fill: var(--paper); stroke: var(--muted-foreground); stroke-width: 2; stroke-dasharray: 3.5 2 }
+
+.shade { fill: var(--upper-wash) }
+.shade + .shade { fill: var(--lower-wash) }

@@ -23,6 +23,7 @@ pub view Drawing() {
   live points = layout.place(@tree)
 
   <svg class="drawing" height={editor.species.size * row_height} role="group" aria-label="The tree">
+    for node in results.shaded { <Shade node={node} at={@points[node]}/> }
     <Stroke from={Point { ..@points[0], across: -0.04 }} to={@points[0]} states={states_at(0)}/>
     for node in 1..@tree.size() {
       parent = @tree.parents[node]
@@ -39,6 +40,21 @@ pub view Drawing() {
       <NodeMark node={node} at={@points[node]}/>
     }
   </svg>
+}
+
+// A wash of color behind a whole branch.
+view Shade(node: Size, at: Point) {
+  (first, end) = layout.rows_under(editor.study.tree, node)
+  left = x_of(at) - 4.0
+
+  <rect
+    class="shade"
+    x="{left}%"
+    y={first * row_height}
+    width="{110.0 - left}%"
+    height={(end - first) * row_height}
+    rx="12"
+  />
 }
 
 // A branch has its parent's colors as far as its middle, where any change is marked.

@@ -16,6 +16,9 @@ td.selected { background: var(--wash) }
 td:not(.selected, :hover) :global(.swatch) { opacity: 0.62 }
 tbody tr:hover .species { color: var(--primary-text) }
 
+[data-shade="0"] :is(td, .species) { background: var(--upper-wash) }
+[data-shade="1"] :is(td, .species) { background: var(--lower-wash) }
+
 /* While a conflict is open, only the cells that prove it stand out. */
 .weighing td:not(:hover) :global(.swatch) { opacity: 0.3 }
 .weighing td.evidence :global(.swatch) { outline: 2px solid var(--foreground); opacity: 1 }

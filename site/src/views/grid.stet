@@ -12,6 +12,8 @@ import ../wording
 import ./swatch { Swatch }
 
 pub view Grid() {
+  live shaded_rows = results.shaded.map(node => layout.rows_under(editor.study.tree, node))
+
   <table
     id="grid"
     class="grid"
@@ -38,7 +40,7 @@ pub view Grid() {
       on.pointercancel={painting.cancel()}
     >
       for row, species in editor.species key row row_height 30 {
-        <Row row={row} species={species}/>
+        <Row row={row} species={species} shaded_rows={@shaded_rows}/>
       }
     </tbody>
   </table>
@@ -62,8 +64,11 @@ view Heading(position: Size, column: Trait, finding: Finding) {
   </th>
 }
 
-view Row(row: Size, species: Str) {
-  <tr class.at-cursor={row == painting.cursor.line}>
+view Row(row: Size, species: Str, shaded_rows: [(Size, Size)]) {
+  <tr
+    class.at-cursor={row == painting.cursor.line}
+    data-shade={shaded_rows.find_where(((first, end)) => first <= row < end)}
+  >
     <th class="species" scope="row">{species}</th>
     for position, column in results.columns key position {
       state = column.state_of(species)

@@ -8,12 +8,12 @@ const wings = "000001000000000111"
 test "a click moves a cell through its states, and the tree follows" {
   tab = open_tab("/")
   tab.click(cell(1, 1))
-  expect column(tab, 1) == "100001000000000111" and total(tab) == "24"
+  expect column(tab, 1) == "100001000000000111" and total(tab) == "27"
   expect marked(tab, "possible") == ["Frog", "Platypus + 16 more"]
 
   // An unknown cell never forces a change.
   tab.click(cell(1, 1))
-  expect column(tab, 1) == "?00001000000000111" and total(tab) == "23"
+  expect column(tab, 1) == "?00001000000000111" and total(tab) == "26"
   tab.click(cell(1, 1))
   expect column(tab, 1) == wings
 }
@@ -22,7 +22,7 @@ test "a drag paints one column, and is one step to undo" {
   tab = open_tab("/")
   hold_and_move(tab, cell(5, 1), cell(1, 3))
   tab.hover(cell(2, 2))
-  expect column(tab, 1) == "011111000000000111" and counts(tab) == "3 4 2 2 1 1 3 2 2 4"
+  expect column(tab, 1) == "011111000000000111" and counts(tab) == "3 4 2 2 1 1 3 2 2 4 3"
   tab.pointer_up()
   tab.hover(cell(12, 1))
   expect column(tab, 1) == "011111000000000111" and column(tab, 2) == "000000010010100010"
@@ -49,7 +49,7 @@ test "Escape or Undo in the middle of a drag drops the stroke" {
     expect column(tab, 1) == wings
   }
 
-  expect total(tab) == "23"
+  expect total(tab) == "26"
 }
 
 test "a brush paints its own state, and only in a trait that has it" {

@@ -2,26 +2,31 @@
 import widgets/tabs
 import ../state/results
 import ../state/spotlight
+import ../state/swapping
 import ./conflicts_panel { ConflictsPanel }
 import ./summary_panel { SummaryPanel }
+import ./swaps_panel { SwapsPanel }
 import ./trace_panel { TracePanel }
 
 table Section | label: Str {
   tracing     | "Trace"
   summary     | "Summary"
   conflicts   | "Conflicts"
+  swaps       | "Swaps"
 }
 
 var section = Section.tracing
 
 fn open(next: Section) {
   @section = next
+  swapping.stop_climbing()
   spotlight.clear()
 }
 
 fn badge(item: Section) -> Size? {
   match item {
     :conflicts => results.disagreements.size
+    :swaps => swapping.suggestions?.size
     else => none
   }
 }
@@ -45,6 +50,7 @@ pub view Panel() {
         :tracing => <TracePanel/>
         :summary => <SummaryPanel/>
         :conflicts => <ConflictsPanel/>
+        :swaps => <SwapsPanel/>
       }
     </tabs.Panel>
   </aside>

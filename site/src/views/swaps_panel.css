@@ -1,0 +1,11 @@
+.suggestion { display: flex; align-items: center; justify-content: space-between; gap: 12px; padding: 10px }
+.suggestion p { margin: 0 }
+.suggestion button { flex: none }
+
+.pair { line-height: 1.7 }
+mark { padding: 2px 6px; border-radius: 5px; color: inherit; box-decoration-break: clone }
+mark.upper { background: var(--upper-wash) }
+mark.lower { background: var(--lower-wash) }
+
+.suggestion .saving { margin-top: 4px; color: var(--primary-text); font-weight: 600 }
+.effects { color: var(--muted-foreground); font-size: 0.85rem }
