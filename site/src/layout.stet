@@ -43,3 +43,25 @@ pub fn rows_under(tree: Tree, node: Size) -> (Size, Size) {
   first = tree.nodes[..node].count(earlier => earlier.species is not none)
   (first, first + tree.species_under(node).size)
 }
+
+// Where each node of `after` was in `before`, or none if it isn't the same nodes rearranged.
+pub fn former_places(before: Tree, after: Tree) -> List<Point>? {
+  places = place(before)
+  var found = List<Point>()
+  for node in after.nodes {
+    position = try before.position_of(node.id)
+    if before.nodes[position].species != node.species { return none }
+    found.push(places[position])
+  }
+
+  found
+}
+
+// A point on the way from one to another, which starts and stops gently.
+pub fn between(from: Point, to: Point, progress: F64) -> Point {
+  eased = progress * progress * (3.0 - 2.0 * progress)
+  Point {
+    across: from.across + (to.across - from.across) * eased,
+    row: from.row + (to.row - from.row) * eased,
+  }
+}

@@ -2,6 +2,8 @@
 import extra/undo
 import ../examples { Example }
 import ../rules/studies { Study }
+import ../rules/trees { Tree }
+import ./motion
 import ./painting
 import ./saving
 import ./spotlight
@@ -26,8 +28,9 @@ pub fn select(column: Size) {
 // Every edit comes through here, and is one step to undo.
 pub fn change_to(take next: Study) {
   if next == @study { return }
+  before = copy @study.tree
   @history.record(replace(edit @study, next))
-  after_edit()
+  after_edit(before)
 }
 
 pub fn open(take next: Study) {
@@ -36,29 +39,32 @@ pub fn open(take next: Study) {
 }
 
 pub fn step_back() {
-  if @history.undo(edit @study) { after_edit() }
+  before = copy @study.tree
+  if @history.undo(edit @study) { after_edit(before) }
 }
 
 pub fn step_forward() {
-  if @history.redo(edit @study) { after_edit() }
+  before = copy @study.tree
+  if @history.redo(edit @study) { after_edit(before) }
 }
 
 // Undo would erase the other tab's work, so the history starts over.
 pub fn follow_other_tab() {
-  @study = saving.load() else return
+  before = replace(edit @study, saving.load() else return)
   @history.clear()
-  follow_study()
+  follow_study(before.tree)
 }
 
-fn after_edit() {
+fn after_edit(before: Tree) {
   saving.save(@study)
-  follow_study()
+  follow_study(before)
 }
 
 // Lets go of everything that pointed into the study as it was, and works it out afresh.
-fn follow_study() {
+fn follow_study(before: Tree) {
   @selected = min(@selected, max(@study.columns.size - 1, 0))
   painting.cancel()
   spotlight.clear()
+  motion.slide_from(before)
   swapping.search_again()
 }

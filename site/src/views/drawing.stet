@@ -4,6 +4,7 @@ import ../layout { Point, row_height }
 import ../rules/ancestors { Change }
 import ../rules/traits { State }
 import ../state/editor
+import ../state/motion
 import ../state/results
 import ../wording
 
@@ -20,16 +21,19 @@ fn possible_at(node: Size) -> List<State> { results.ancestry?.states.get(node) e
 
 pub view Drawing() {
   live tree = editor.study.tree
-  live points = layout.place(@tree)
 
   <svg class="drawing" height={editor.species.size * row_height} role="group" aria-label="The tree">
-    for node in results.shaded { <Shade node={node} at={@points[node]}/> }
-    <Stroke from={Point { ..@points[0], across: -0.04 }} to={@points[0]} states={states_at(0)}/>
+    for node in results.shaded { <Shade node={node} at={motion.points[node]}/> }
+    <Stroke
+      from={Point { ..motion.points[0], across: -0.04 }}
+      to={motion.points[0]}
+      states={states_at(0)}
+    />
     for node in 1..@tree.size() {
       parent = @tree.parents[node]
       <Branch
-        from={@points[parent]}
-        to={@points[node]}
+        from={motion.points[parent]}
+        to={motion.points[node]}
         above={states_at(parent)}
         below={states_at(node)}
         change={results.on_branches?.changes.get(node) else :none_needed}
@@ -37,7 +41,7 @@ pub view Drawing() {
       />
     }
     for node in 0..@tree.size() {
-      <NodeMark node={node} at={@points[node]}/>
+      <NodeMark node={node} at={motion.points[node]}/>
     }
   </svg>
 }

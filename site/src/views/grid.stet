@@ -5,6 +5,7 @@ import ../layout
 import ../rules/origins { Finding }
 import ../rules/traits { State, Trait }
 import ../state/editor
+import ../state/motion
 import ../state/painting
 import ../state/results
 import ../state/spotlight
@@ -65,7 +66,10 @@ view Heading(position: Size, column: Trait, finding: Finding) {
 }
 
 view Row(row: Size, species: Str, shaded_rows: [(Size, Size)]) {
+  offset = (motion.row_offsets.get(row) else 0.0) * F64(layout.row_height)
+
   <tr
+    style.translate={if offset == 0.0 { "none" } else { "0 {offset}px" }}
     class.at-cursor={row == painting.cursor.line}
     data-shade={shaded_rows.find_where(((first, end)) => first <= row < end)}
   >

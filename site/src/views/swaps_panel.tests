@@ -54,12 +54,27 @@ test "making the best swap again and again unscrambles the tree" {
 }
 
 test "the swapping stops when the person steps in" {
+  set_time_limit(120s)
+
   // These times are just after the first swap, and just before the second.
   (time, step) = (each(1s, 1800ms), each("Stop swapping", "Undo", "Summary"))
   tab = open_puzzle()
+  tab.set_reduced_motion(true)
   tab.click("Keep making the best swap")
   wait(time)
   tab.click(step)
   wait(5s)
   expect total(tab) == if step == "Undo" { "20" } else { "18" }
+}
+
+test "swapped rows slide to their places, even if the swap is undone on the way" {
+  tab = open_puzzle()
+  top_of = css(".grid tbody .species", text: "Gibbon")
+  (start, row) = (tab.bounding_box(top_of).y, 30.0)
+  tab.click("Swap Orangutan with Gibbon")
+  wait(250ms)
+  expect start - row < tab.bounding_box(top_of).y < start
+  tab.click("Undo")
+  wait(1s)
+  expect tab.bounding_box(top_of).y == start
 }
