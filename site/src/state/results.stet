@@ -61,8 +61,10 @@ pub live evidence: List<(Size, Size)> = {
   cells
 }
 
-// The nodes whose branches are shaded on the board, as the two halves of a swap.
+// The nodes whose branches are shaded on the board: the two halves of a swap, or one that is
+// picked.
 pub live shaded: List<Size> = match spotlight.current {
   :swap(swap) => [swap.upper, swap.lower]
+  :node(node) | :trading(node) => [node]
   else => []
 }

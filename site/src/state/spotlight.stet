@@ -3,8 +3,15 @@
 import ../rules/conflicts { Conflict }
 import ../rules/swaps { Swap }
 
-// `history` is one of the traced trait's shortest histories, counted from 0.
-pub type Spotlight = nothing | history(Size) | conflict(Conflict) | swap(Swap)
+// `history` is one of the traced trait's shortest histories, counted from 0. `trading` is a picked
+// node that is waiting for another to swap with.
+pub type Spotlight =
+  | nothing
+  | history(Size)
+  | conflict(Conflict)
+  | swap(Swap)
+  | node(Size)
+  | trading(Size)
 
 pub var current = Spotlight.nothing
 

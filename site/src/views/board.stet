@@ -2,9 +2,9 @@
 import ../layout
 import ../state/editor
 import ../state/results
-import ./brushes { Brushes }
 import ./drawing { Drawing }
 import ./grid { Grid }
+import ./tool_bar { ToolBar }
 
 pub view Board() {
   // A deep tree needs more room, but it mustn't push the grid far out of sight.
@@ -18,7 +18,7 @@ pub view Board() {
       </div>
       <Grid/>
     </div>
-    if results.traced is some(column) { <Brushes column={column}/> }
+    <ToolBar/>
   </div>
 }
 

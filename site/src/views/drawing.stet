@@ -7,17 +7,15 @@ import ../state/editor
 import ../state/motion
 import ../state/results
 import ../wording
+import ./node_mark { NodeMark }
 
 const stripe_length = 6
-const pie_radius = 7.0
 
 // Room is left for the root's stem at the left, and for the tips' dots at the right.
 fn x_of(point: Point) -> F64 { 4.0 + point.across * 93.0 }
 fn y_of(point: Point) -> F64 { (point.row + 0.5) * F64(row_height) }
 
 fn states_at(node: Size) -> List<State> { results.on_branches?.states.get(node) else [] }
-
-fn possible_at(node: Size) -> List<State> { results.ancestry?.states.get(node) else [] }
 
 pub view Drawing() {
   live tree = editor.study.tree
@@ -41,7 +39,9 @@ pub view Drawing() {
       />
     }
     for node in 0..@tree.size() {
-      <NodeMark node={node} at={motion.points[node]}/>
+      <svg x="{x_of(motion.points[node])}%" y={y_of(motion.points[node])}>
+        <NodeMark node={node}/>
+      </svg>
     }
   </svg>
 }
@@ -95,51 +95,4 @@ view Stroke(from: Point, to: Point, states: [State]) {
       stroke-dashoffset={stripe_length * stripe}
     />
   }
-}
-
-// A pie with an equal slice for each possible state. It's hollow for a species whose cell is
-// unknown.
-view NodeMark(node: Size, at: Point) {
-  live states = possible_at(node)
-  live species = editor.study.tree.nodes[node].species
-  live is_unknown = @species is some(name) and results.traced?.state_of(name) is none
-
-  <svg x="{x_of(at)}%" y={y_of(at)}>
-    <g
-      class="node"
-      class.tip={@species is not none}
-      class.ambiguous={@states.size > 1}
-      role="img"
-      aria-label={describe(node)}
-    >
-      if @is_unknown {
-        <circle class="unknown" r={pie_radius}/>
-      } else {
-        <circle r={pie_radius} data-state={@states.first()}/>
-        for slice in 1..max(@states.size, 1) {
-          <path d={slice_path(slice, @states.size)} data-state={@states[slice]}/>
-        }
-      }
-    </g>
-  </svg>
-}
-
-fn describe(node: Size) -> Text {
-  tree = editor.study.tree
-  name = wording.node_name(tree, node)
-  column = results.traced else return name
-  if tree.nodes[node].species is some(species) {
-    return "{name}: {wording.state_name(column, column.state_of(species))}"
-  }
-
-  "{name}: {wording.either_state(column, possible_at(node))}"
-}
-
-fn slice_path(slice: Int, count: Int) -> Text {
-  "M0 0 L{on_rim(slice, count)} A{pie_radius} {pie_radius} 0 0 1 {on_rim(slice + 1, count)} Z"
-}
-
-fn on_rim(slice: Int, count: Int) -> Text {
-  angle = (360.0 * F64(slice) / F64(count)).to_radians()
-  "{(pie_radius * angle.sin()).to_fixed(2)} {(-pie_radius * angle.cos()).to_fixed(2)}"
 }

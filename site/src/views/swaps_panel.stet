@@ -24,6 +24,7 @@ pub view SwapsPanel() {
     </p>
     some(found) => <SuggestionList found={found}/>
   }
+  <p class="lead">"To try a swap of your own, click a dot on the tree."</p>
 }
 
 view SuggestionList(found: [Suggestion]) {
@@ -43,9 +44,11 @@ view SuggestionRow(suggestion: Suggestion) {
   live lower = wording.branch_name(editor.study.tree, suggestion.swap.lower)
   live is_shown = spotlight.current == :swap(suggestion.swap)
 
-  // While the best swaps are being made, the board shows those and no other.
+  // Passing over the list mustn't interrupt a swap that's already being shown or chosen.
   fn preview() {
-    if not swapping.climb.running { spotlight.show(:swap(suggestion.swap)) }
+    if not swapping.climb.running and spotlight.current is not :trading(_) {
+      spotlight.show(:swap(suggestion.swap))
+    }
   }
 
   fn end_preview() {

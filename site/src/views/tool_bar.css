@@ -1,9 +1,10 @@
-.brushes {
+.tool-bar {
   display: flex;
   flex: none;
   align-items: center;
   gap: 4px;
-  padding: 8px 20px;
+  min-height: 46px;
+  padding: 6px 20px;
   overflow-x: auto;
   border-top: 1px solid var(--border);
   background: var(--margin-paper);
@@ -11,7 +12,9 @@
   white-space: nowrap;
 }
 
-.brushes > :first-child { margin-right: 6px }
+.tool-bar > :first-child { margin-right: 6px }
+.picked { background: var(--upper-wash); white-space: normal }
+.picked > :first-child { flex: 1 }
 .hint { margin-left: auto; padding-left: 16px }
 button { flex: none }
 button[aria-pressed="true"] { background: var(--paper); box-shadow: inset 0 0 0 2px var(--primary) }
