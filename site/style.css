@@ -92,6 +92,15 @@
 .choices .evidence { padding: 0 10px 10px; font-size: 0.85rem }
 .choices .evidence p { margin: 0 0 8px }
 
+dialog.paste-dialog { width: min(42rem, 100vw - 24px); max-width: none }
+dialog h2 { font: 600 1.4rem/1.2 var(--font-heading) }
+.paste-box { display: grid; gap: 8px }
+.paste-box textarea { height: 11rem; font: 0.85rem/1.5 var(--font-mono, monospace); field-sizing: fixed; tab-size: 14 }
+.preview { min-height: 5rem }
+.preview p { margin: 0 }
+.preview code { padding: 0; background: none; white-space: pre-wrap; overflow-wrap: anywhere }
+.preview mark { background: var(--destructive); color: var(--paper) }
+
 @media (width < 900px) {
   .app { height: auto; min-height: 100dvh }
   .panel { border-top: 1px solid var(--border) }

@@ -6,6 +6,7 @@ import ./state/editor
 import ./state/painting
 import ./state/spotlight
 import ./state/swapping
+import ./views/dialogs { Dialogs }
 import ./views/top_bar { TopBar }
 import ./views/workspace { Workspace }
 
@@ -40,6 +41,7 @@ view Page() {
   >
     <TopBar/>
     <Workspace/>
+    <Dialogs/>
     <toasts.ToastList/>
     <tooltips.Tooltips/>
   </div>

@@ -46,3 +46,9 @@ pub fn open_example(tab: BrowserTab, title: Str) {
   tab.click("Examples")
   tab.click(title)
 }
+
+pub fn paste_tree(tab: BrowserTab, newick: Str) {
+  tab.click("Paste a tree")
+  tab.type("Newick", newick)
+  tab.click("Use this tree")
+}

@@ -1,4 +1,5 @@
 // A study is the whole document: a tree, and the grid of traits beside it.
+import ./names
 import ./traits { State, Trait }
 import ./trees { Tree }
 
@@ -10,4 +11,28 @@ pub data Stroke { column: Size, start: Size, end: Size, state: State? }
 pub fn Study.paint(edit self, stroke: Stroke) {
   rows = @tree.species()[min(stroke.start, stroke.end)..=max(stroke.start, stroke.end)]
   for species in rows { @columns[stroke.column].paint(species, stroke.state) }
+}
+
+// A study with one trait, which is ready to paint.
+pub fn Study.blank(tree: Tree) -> Study {
+  Study { title: "My tree", tree, columns: [Trait("Trait 1", ["absent", "present"])] }
+}
+
+// For each of `wanted` that's a species in this study, its name here, which may be spelled a little differently.
+pub fn Study.matches(self, wanted: [Text]) -> Map<Text, Text> {
+  by_key = Map.of(@tree.species(), species => (names.key_of(species), species))
+  var found = Map<Text, Text>()
+  for name in wanted {
+    if by_key.get(names.key_of(name)) is some(species) { found[name] = species }
+  }
+
+  found
+}
+
+// Species that stay keep their cells, and new ones are unknown. If none stays, the old traits would
+// be no use, so the study starts over.
+pub fn Study.with_tree(self, tree: Tree) -> Study {
+  staying = @matches(tree.species())
+  if staying.is_empty() { return Study.blank(tree) }
+  Study { title: @title, tree, columns: @columns.map(column => column.carried_to(staying)) }
 }

@@ -34,3 +34,10 @@ pub fn Trait.paint(edit self, species: Str, state: State?) {
 
   if state is some(known) { @cells[species] = known } else { _ = @cells.swap_remove(species) }
 }
+
+// Gives each species the cell that it had under its former name, and forgets all the others.
+pub fn Trait.carried_to(self, former_names: Map<Text, Text>) -> Trait {
+  var carried = Trait(@name, @states)
+  for species, former in former_names { carried.paint(species, @state_of(former)) }
+  carried
+}

@@ -27,7 +27,8 @@
   contain: inline-size;
 }
 
-.key h2 { margin: 0; overflow: hidden; font-size: 1.15rem; text-overflow: ellipsis; white-space: nowrap }
+.title { width: 100%; min-height: 0; padding: 2px 0; border: 0; border-radius: 0; background: none; box-shadow: none; font-size: 1.15rem; font-weight: 600; text-overflow: ellipsis }
+.title:hover, .title:focus { outline: none; box-shadow: 0 2px var(--primary-text) }
 .total { margin: 0; color: var(--muted-foreground) }
 .total strong { margin-right: 2px; color: var(--foreground); font: 600 2rem/1.1 var(--font-heading) }
 

@@ -1,5 +1,7 @@
 // The tree and the grid, side by side in one box that scrolls.
 import ../layout
+import ../rules/names
+import ../rules/studies { Study }
 import ../state/editor
 import ../state/results
 import ./drawing { Drawing }
@@ -24,7 +26,7 @@ pub view Board() {
 
 view Key() {
   <div class="key">
-    <h2>{editor.study.title}</h2>
+    <input class="title" aria-label="Title of the study" placeholder="Untitled" value={editor.study.title} on.change={editor.change_to(Study { ..editor.study, title: names.tidy(value) })}/>
     <p class="total">
       <strong>"{results.total}"</strong>
       if results.total == 1 { " change in all" } else { " changes in all" }

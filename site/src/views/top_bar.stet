@@ -3,10 +3,12 @@ import widgets/menus
 import widgets/toasts
 import ../examples { Example }
 import ../state/editor
+import ./dialogs
 
 pub view TopBar() {
   <header class="top-bar">
     <h1><Icon name={icons.git_fork}/>"Traits on a Tree"</h1>
+    <button class="primary" on.click={dialogs.open(:tree)}><Icon name={icons.clipboard_paste}/>"Paste a tree"</button>
     <ExamplesMenu/>
     <button
       class="ghost icon"

@@ -1,0 +1,92 @@
+// Takes a tree in Newick, and says what it will do to the grid before it's used.
+import scan
+import widgets/dialog
+import ../rules/newick
+import ../rules/trees { Tree }
+import ../state/editor
+import ../wording
+import ./dialogs
+import ./paste_box { PasteBox }
+
+type Reading = blank | read(Tree) | refused(scan.ParseError)
+
+const excerpt_length = 24
+
+fn reading_of(text: Str) -> Reading {
+  if text.is_blank() { return :blank }
+  :read(newick.parse(text) catch mistake { return :refused(mistake) })
+}
+
+pub view TreeDialog() {
+  var text = newick.write(editor.study.tree)
+  live reading = reading_of(@text)
+
+  fn use_tree() {
+    :read(tree) = @reading else return
+    editor.change_to(editor.study.with_tree(tree))
+    dialogs.close()
+  }
+
+  <dialog.AlertDialog class="paste-dialog" aria-label="Paste a tree" on.close={dialogs.close()}>
+    <form on.submit={use_tree()}>
+      <h2>"Paste a tree"</h2>
+      <p class="muted">
+        "Edit the tree that's open, or replace it with your own. In Newick format, brackets group the closest relatives. Branch lengths and ancestors' labels are left out."
+      </p>
+      <PasteBox label="Newick" placeholder="((Bat, Whale), (Eagle, Gecko));" text={edit @text}/>
+      <div class="preview" role="status">
+        match @reading {
+          :blank => {}
+          :read(tree) => <p class="alert">{consequences(tree)}</p>
+          :refused(mistake) => <Mistake text={@text} mistake={mistake}/>
+        }
+      </div>
+      <footer>
+        <button type="button" on.click={dialogs.close()}>"Cancel"</button>
+        <button class="primary" disabled={@reading is not :read(_)}>"Use this tree"</button>
+      </footer>
+    </form>
+  </dialog.AlertDialog>
+}
+
+fn consequences(tree: Tree) -> Text {
+  species = tree.species()
+  staying = editor.study.matches(species)
+  var report = "{species.size} species."
+  if staying.is_empty() {
+    return "{report} None is in the study that's open, so this starts a new grid."
+  }
+
+  added = species.filter(name => not staying.has(name))
+  kept = staying.values()
+  dropped = editor.species.filter(name => not kept.has(name))
+  if not added.is_empty() {
+    report.add(" Added as unknown: {wording.group_name(added, ", ")}.")
+  }
+
+  if not dropped.is_empty() {
+    report.add(" Removed from the grid: {wording.group_name(dropped, ", ")}.")
+  }
+
+  report
+}
+
+// A tree is often one long line, so this quotes the place as well as numbering it.
+view Mistake(text: Str, mistake: scan.ParseError) {
+  line = text.lines().get(mistake.line - 1) else ""
+  characters = line.chars.list().map(character => "{character}")
+  at = min(mistake.column - 1, characters.size)
+
+  <div class="alert danger">
+    <div>
+      <p>"Line {mistake.line}, column {mistake.column}: {mistake.message}"</p>
+      <code>
+        {characters[max(at - excerpt_length, 0)..at].join("")}
+        <mark>{characters.get(at) else " "}</mark>
+        {characters[min(at + 1, characters.size)..min(at + excerpt_length, characters.size)].join(
+          ""
+        )}
+      </code>
+    </div>
+  </div>
+}

@@ -1,0 +1,64 @@
+import test_tabs { css, open_tab, role, wait }
+import ../helpers { cell, column, counts, paste_tree, rows, total }
+
+with test_tabs
+
+test "a tree of new species starts a blank grid, which can be painted" {
+  tab = open_tab("/")
+  paste_tree(tab, "((Oak:1.5,Beech),(Fir,Larch,Pine)95);")
+  expect rows(tab) == ["Oak", "Beech", "Fir", "Larch", "Pine"]
+  expect column(tab, 1) == "?????" and counts(tab) == "0"
+  expect tab.value("Title of the study") == "My tree"
+  tab.focus(css("#grid"))
+  for key in ["1", "0", "0", "1", "0"] { tab.press(key) }
+  expect total(tab) == "2"
+}
+
+test "species that stay keep their cells, and it says who comes and goes" {
+  tab = open_tab("/")
+  tab.click(cell(18, 11))
+  tab.click("Paste a tree")
+  tab.type("Newick", "((eagle, Bat), (Moth, sea_turtle));")
+  expect tab.texts(css(".preview"))
+    == ["4 species. Added as unknown: Moth. Removed from the grid: Frog + 14 more."]
+  tab.click("Use this tree")
+  expect column(tab, 1) == "11?0" and column(tab, 10) == "31?2"
+  tab.focus(css("#grid"))
+  tab.press("0")
+  expect column(tab, 11) == "10?0"
+}
+
+test "a mistake is pointed out, and the tree can't be used" {
+  tab = open_tab("/")
+  tab.click("Paste a tree")
+  expect tab.value("Newick").starts_with("(Frog, ((Platypus, (Kangaroo")
+  tab.type("Newick", "((Émeu, Bat),\n (Émeu, Cow));")
+  expect tab.texts(css(".preview p")) == ["Line 2, column 3: “Émeu” is in the tree twice."]
+  expect tab.texts(css(".preview mark")) == ["É"] and tab.is_disabled("Use this tree")
+  tab.click("Clear")
+  expect tab.is_disabled("Use this tree")
+  tab.press("escape")
+  expect tab.count(role(:dialog)) == 0 and total(tab) == "26" and tab.is_disabled("Undo")
+}
+
+test "a tree can come from a file, if that's text" {
+  tab = open_tab("/")
+  tab.add_file("photo.png", "image/png", [0xff, 0xfe, 0x80])
+  tab.add_file("trees.nwk", "text/plain", "(Oak,(Fir,Pine));".bytes)
+  tab.click("Paste a tree")
+  tab.drop_files(css(".paste-box"), ["photo.png"])
+  wait(100ms)
+  expect tab.is_visible("That file is too large, or isn't plain text.")
+  tab.drop_files(css(".paste-box"), ["trees.nwk"])
+  wait(100ms)
+  tab.click("Use this tree")
+  expect rows(tab) == ["Oak", "Fir", "Pine"]
+}
+
+test "the title can be changed, and is kept" {
+  tab = open_tab("/")
+  tab.type("Title of the study", "Amniotes")
+  tab.press("enter")
+  tab.reload()
+  expect tab.value("Title of the study") == "Amniotes"
+}
