@@ -3,6 +3,9 @@ import ./names
 import ./traits { State, Trait }
 import ./trees { Tree }
 
+// Each edit compares every pair of traits, which takes a noticeable moment at this many.
+pub const max_traits = 200
+
 pub data Study { title: Text, tree: Tree, columns: List<Trait> }
 
 // One state painted down a column, from one row to another in either order. None is unknown.

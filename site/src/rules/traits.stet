@@ -41,3 +41,18 @@ pub fn Trait.carried_to(self, former_names: Map<Text, Text>) -> Trait {
   for species, former in former_names { carried.paint(species, @state_of(former)) }
   carried
 }
+
+// Whether a word in a table is a way to write "unknown", given all the words in its column.
+pub fn means_unknown(word: Str, column: [Text]) -> Bool {
+  match word.lower_ascii() {
+    "" | "?" | "na" | "n/a" | "unknown" => true
+    "-" => not column.has("+")
+    "n" => column.any(other => is_base(other)) and column.all(other => is_base(other) or other is "" | "?" | "-" | "n" | "N")
+    else => false
+  }
+}
+
+fn is_base(word: Str) -> Bool { word.upper_ascii() is "A" | "C" | "G" | "T" }
+
+expect means_unknown("-", ["0", "1", "-"]) and not means_unknown("-", ["+", "-"])
+expect means_unknown("N", ["A", "G", "N"]) and not means_unknown("N", ["Y", "N"])

@@ -2,6 +2,7 @@
 import extra/undo
 import ../examples { Example }
 import ../rules/studies { Study }
+import ../rules/traits { Trait }
 import ../rules/trees { Tree }
 import ./motion
 import ./painting
@@ -36,6 +37,19 @@ pub fn change_to(take next: Study) {
 pub fn open(take next: Study) {
   change_to(next)
   select(0)
+}
+
+// Puts a trait in place of the one with this name, or else at the end, and selects it.
+pub fn put_column(former_name: Str?, take column: Trait) {
+  var next = copy @study
+  position = next.columns.find_where(other => other.name == former_name) else next.columns.size
+  if position == next.columns.size { next.columns.push(column) } else { next.columns[position] = column }
+  change_to(next)
+  select(position)
+}
+
+pub fn remove_column(name: Str) {
+  change_to(Study { ..@study, columns: @study.columns.filter(column => column.name != name) })
 }
 
 pub fn step_back() {

@@ -1,8 +1,9 @@
 // Which dialog is open.
 import ../state/swapping
+import ./trait_dialog { TraitDialog }
 import ./tree_dialog { TreeDialog }
 
-pub type Dialog = tree
+pub type Dialog = tree | new_trait | edit_trait(Text)
 
 var current: Dialog? = none
 
@@ -17,6 +18,8 @@ pub fn close() { @current = none }
 pub view Dialogs() {
   match @current {
     some(:tree) => <TreeDialog/>
+    some(:new_trait) => <TraitDialog former_name={none}/>
+    some(:edit_trait(name)) => <TraitDialog former_name={name}/>
     none => {}
   }
 }

@@ -2,6 +2,7 @@ import icons { Icon }
 import widgets/menus
 import widgets/toasts
 import ../examples { Example }
+import ../rules/studies { max_traits }
 import ../state/editor
 import ./dialogs
 
@@ -9,6 +10,7 @@ pub view TopBar() {
   <header class="top-bar">
     <h1><Icon name={icons.git_fork}/>"Traits on a Tree"</h1>
     <button class="primary" on.click={dialogs.open(:tree)}><Icon name={icons.clipboard_paste}/>"Paste a tree"</button>
+    <button class="ghost" disabled={editor.study.columns.size >= max_traits} on.click={dialogs.open(:new_trait)}><Icon name={icons.plus}/>"Add a trait"</button>
     <ExamplesMenu/>
     <button
       class="ghost icon"

@@ -1,0 +1,47 @@
+// A trait's name and states while they're being edited.
+import ./names
+import ./traits { State, Trait, max_states, means_unknown }
+
+// `source` is the state that this one was before the edit, or none if it's new.
+pub data StateDraft { key id: Int, name: Text, source: State? }
+
+pub data Draft { name: Text, states: List<StateDraft> }
+
+pub fn Draft.of(column: Trait) -> Draft {
+  states = List.filled_by(column.states.size, state => StateDraft { id: state, name: column.states[state], source: State(state) })
+  Draft { name: column.name, states }
+}
+
+pub fn Draft.add_state(edit self) {
+  id = (@states.map(state => state.id).max() else 0) + 1
+  @states.push(StateDraft { id, name: "", source: none })
+}
+
+fn Draft.state_names(self) -> List<Text> { @states.map(state => names.tidy(state.name)) }
+
+// Says what has to be mended first, if anything does. `taken` has the other traits' names.
+pub fn Draft.problem(self, taken: [Text]) -> Text? {
+  states = @state_names()
+  if names.key_of(@name).is_empty() { return "Give the trait a name." }
+  if taken.any(other => names.key_of(other) == names.key_of(@name)) { return "Another trait has that name." }
+  if not 2 <= states.size <= max_states { return "A trait has from 2 to {max_states} states." }
+  if states.any(state => state.is_empty()) { return "Give each state a name." }
+  if names.first_repeat(states) is some(state) { return "Two states are called “{state}”." }
+  if states.first_where(state => means_unknown(state, states)) is some(state) {
+    return "“{state}” stands for an unknown cell, which every trait can have already."
+  }
+
+  none
+}
+
+// A cell follows its state to that state's new place. If the state is gone, it becomes unknown.
+pub fn Draft.applied_to(self, original: Trait) -> Trait {
+  require 2 <= @states.size <= max_states
+
+  var revised = Trait(names.tidy(@name), @state_names())
+  for species, state in original.cells {
+    revised.paint(species, @states.find_where(draft => draft.source == state))
+  }
+
+  revised
+}

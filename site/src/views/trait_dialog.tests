@@ -1,0 +1,74 @@
+import test_tabs { css, open_tab, role }
+import ../helpers { cell, column, counts, paste_tree, total }
+
+with test_tabs
+
+test "a new trait starts unknown, and is traced" {
+  tab = open_tab("/")
+  tab.click("Add a trait")
+  tab.type("Name", "  Habitat ")
+  tab.type("State 0", "land")
+  tab.type("State 1", "sea")
+  tab.click("Add a state")
+  expect tab.is_focused("State 2")
+  tab.type("State 2", "air")
+  tab.click("Save")
+  expect column(tab, 12) == "?".repeat(18) and total(tab) == "26"
+  expect tab.texts(css(".panel h2")) == ["Habitat"]
+  tab.click(role(:button, "air"))
+  tab.click(cell(6, 12))
+  expect column(tab, 12) == "?????2????????????"
+}
+
+test "a form that's half filled says what it lacks" {
+  tab = open_tab("/")
+  tab.click("Add a trait")
+  tab.click("Save")
+  expect tab.texts(css("dialog [role=alert]")) == ["Give the trait a name."]
+  for (field, text, problem) in [
+    ("Name", "wings", "Another trait has that name."),
+    ("State 1", " ", "Another trait has that name."),
+    ("Name", "Tail", "Give each state a name."),
+    ("State 1", "Absent", "Two states are called “Absent”."),
+    ("State 1", "?", "“?” stands for an unknown cell, which every trait can have already."),
+  ] {
+    tab.type(field, text)
+    expect tab.texts(css("dialog [role=alert]")) == [problem]
+  }
+
+  tab.click("Cancel")
+  expect tab.is_disabled("Undo")
+}
+
+test "removing a state makes its cells unknown, and the others keep their meaning" {
+  tab = open_tab("/")
+  tab.click("Trace Covering")
+  tab.click("Edit Covering")
+  tab.click("Remove state 1")
+  expect tab.is_visible("8 cells will become unknown.")
+  tab.type("State 2", "plumage")
+  tab.click("Save")
+  expect column(tab, 10) == "0????????00111?222"
+  expect tab.attribute(cell(18, 10), "aria-label") == "Eagle, Covering: plumage"
+}
+
+test "the last trait can be deleted, and brought back" {
+  tab = open_tab("/")
+  paste_tree(tab, "(Oak,(Fir,Pine))")
+  tab.click("Edit Trait 1")
+  tab.click("Delete trait")
+  expect counts(tab) == "" and total(tab) == "0"
+  expect tab.is_visible("There are no traits yet. Add one, and then paint its column.")
+  tab.press_in(css("#grid"), "down")
+  tab.click("Undo")
+  expect counts(tab) == "0"
+}
+
+test "an edit keeps the cells that another tab painted while the form was open" {
+  (first, second) = (open_tab("/"), open_tab("/"))
+  first.click("Edit Wings")
+  first.type("Name", "Flight")
+  second.click(cell(1, 1))
+  first.click("Save")
+  expect column(first, 1) == "100001000000000111" and first.is_visible("Trace Flight")
+}
