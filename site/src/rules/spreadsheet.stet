@@ -1,0 +1,151 @@
+// Reads and writes the grid as a table, with a row for each species and a column for each trait.
+import csv
+import unicode
+import ./names
+import ./studies { Study, max_traits }
+import ./traits { Trait, max_states, means_unknown }
+
+pub data Refusal { message: Text }
+
+// `strangers` are the table's species that aren't in the tree, and `missing` are the tree's that
+// aren't in the table.
+pub data Reading { columns: List<Trait>, strangers: List<Text>, missing: List<Text> }
+
+// The first of each pair means that a feature is absent, so it's given the quiet color.
+const opposites: List<(Text, Text)> = [
+  ("absent", "present"), ("no", "yes"), ("n", "y"), ("false", "true"), ("-", "+"), ("0", "1"),
+  ("none", "some"),
+]
+
+const list_marks = ascii_set(`/&{}(), `)
+
+pub fn read(text: Str, study: Study) -> Reading fails Refusal {
+  rows = rows_of(text)
+  header = rows.first() else fail Refusal { message: "The table is empty." }
+  body = rows[1..]
+  if shape_problem(header, body) is some(message) { fail Refusal { message } }
+
+  listed = body.map(row => row[0])
+  in_tree = study.matches(listed)
+  if in_tree.is_empty() {
+    fail Refusal { message: "No species in the first column is in the tree. Paste the tree first." }
+  }
+
+  used = body.filter(row => in_tree.has(row[0]))
+  species = used.map(row => in_tree.get(row[0]) else panic("it was just found"))
+  var columns = List<Trait>()
+  for position in 1..header.size {
+    columns.push(read_column(header[position], species, used.map(row => row.get(position) else "")))
+  }
+
+  Reading {
+    columns,
+    strangers: listed.filter(name => not in_tree.has(name)),
+    missing: study.tree.species().filter(name => not species.has(name)),
+  }
+}
+
+// The rows that have anything in them, without the empty cells at their ends.
+fn rows_of(text: Str) -> List<List<Text>> fails Refusal {
+  var rows = csv.rows(text, csv.guess_separator(text)) catch e {
+    fail Refusal { message: "The table can't be read: {e}." }
+  }
+
+  for edit row in rows {
+    row = row.map(cell => names.tidy(csv.unescape_formula(cell)))
+    while row.last() == "" { _ = row.pop() }
+  }
+
+  rows.filter(row => not row.is_empty())
+}
+
+fn shape_problem(header: [Text], body: [List<Text>]) -> Text? {
+  if header.size < 2 {
+    return "The first row needs a heading for the species, and then the traits' names."
+  }
+
+  if header.size - 1 > max_traits { return "This page takes up to {max_traits} traits." }
+  if header[1..].has("") { return "A column has no name in the first row." }
+  if names.first_repeat(header[1..]) is some(name) { return "Two columns are called “{name}”." }
+  if body.is_empty() { return "There are no species under the first row." }
+  if body.any(row => row[0].is_empty()) { return "A row has no species in its first column." }
+  if names.first_repeat(body.map(row => row[0])) is some(name) { return "“{name}” has two rows." }
+  long_row = try body.first_where(row => row.size > header.size)
+  "The row for “{long_row[0]}” has more cells than the first row."
+}
+
+fn read_column(name: Str, species: [Text], cells: [Text]) -> Trait fails Refusal {
+  states = states_among(cells)
+  if states.first_where(state => is_several(state)) is some(cell) {
+    fail Refusal {
+      message: "“{name}” has a cell with several states, {cell}. Choose one, or write “?”.",
+    }
+  }
+
+  if states.size > max_states {
+    fail Refusal {
+      message: "“{name}” has {states.size} states, and a trait can have up to {max_states}.",
+    }
+  }
+
+  var column = Trait(name, with_at_least_two(states))
+  keys = column.states.map(state => unicode.name_key(state))
+  for row, cell in cells {
+    if not means_unknown(cell, cells) {
+      column.paint(species[row], keys.find(unicode.name_key(cell)))
+    }
+  }
+
+  column
+}
+
+// A column's states, once each whatever their case. Codes are sorted, and words stay in the order
+// they came, after any that means "absent".
+fn states_among(cells: [Text]) -> List<Text> {
+  var by_key = Map<Text, Text>()
+  for cell in cells {
+    if not means_unknown(cell, cells) { _ = by_key.get_or_insert(unicode.name_key(cell), cell) }
+  }
+
+  var states = by_key.values()
+  if states.all(state => state.size == 1) { states.sort() }
+  states.sorted_by(state => not opposites.any(pair => pair.0 == state.lower_ascii()))
+}
+
+// Matrices write a species that has several states as 0/1, 0&1, {01} or (01). To take that for a
+// state of its own would give a wrong count.
+fn is_several(cell: Str) -> Bool {
+  cell.bytes.count(byte => byte.is_digit()) >= 2
+    and cell.find_in(list_marks) is not none
+    and cell.bytes.all(byte => byte.is_digit() or list_marks.has(byte))
+}
+
+// A column in which every species is alike still needs a second state to paint with.
+fn with_at_least_two(states: [Text]) -> List<Text> {
+  if states.is_empty() { return ["absent", "present"] }
+  [only] = states else return states
+  for (absent, present) in opposites {
+    if only.lower_ascii() == absent { return [only, present] }
+    if only.lower_ascii() == present { return [absent, only] }
+  }
+
+  [only, "not {only}"]
+}
+
+pub fn write(study: Study) -> Text {
+  var writer = csv.Writer.for_people(',')
+  writer.write_row(["Species"] + study.columns.map(column => column.name))
+  for species in study.tree.species() {
+    writer.write_cell(species)
+    for column in study.columns {
+      writer.write_cell(
+        if column.state_of(species) is some(state) { column.states[state] } else { "?" }
+      )
+    }
+
+    writer.end_row()
+  }
+
+  // Excel needs this mark to read the file as UTF-8.
+  "\u{feff}{writer.take_text()}"
+}

@@ -1,0 +1,85 @@
+import ./helpers { Cell, spelled, trait_of, tree_of }
+
+fn study() -> Study { Study.blank(tree_of("(A,(B,(C,Sea_turtle)))")) }
+
+// The states of a table's first trait, and its cells from the top of the tree.
+fn first_column(text: Str) -> (List<Text>, Text) {
+  column = (read(text, study()) catch e { panic("{e.message}") }).columns[0]
+  (
+    column.states,
+    study().tree
+      .species()
+      .map(name => column.state_of(name).map(state => "{state}") else "?")
+      .join(""),
+  )
+}
+
+fn refusal(text: Str) -> Text? {
+  _ = read(text, study()) catch e { return e.message }
+  none
+}
+
+test "rows are matched by name, in any order and with any usual separator" {
+  separator = each(",", "\t", ";")
+  text =
+    "Species,Wings,Legs\nsea_turtle,No,4\n\nB,Yes,2\nMoth,yes,6\nA, no ,\n".replace(",", separator)
+  expect first_column(text) == (["No", "Yes"], "01?0")
+  reading = read(text, study())
+  expect reading.strangers == ["Moth"] and reading.missing == ["C"]
+  expect reading.columns[1].states == ["2", "4"]
+}
+
+test "the ways to write unknown aren't states" {
+  expect first_column(",x\nA,?\nB,NA\nC,-\nSea turtle\n") == (["absent", "present"], "????")
+  expect first_column(",x\nA,G\nB,N\nC,-\nSea turtle,A") == (["A", "G"], "1??0")
+  expect first_column(",x\nA,+\nB,-\nC,?") == (["-", "+"], "10??")
+  expect first_column(",x\nA,Y\nB,N") == (["N", "Y"], "10??")
+}
+
+test "a column with one state gets a second" {
+  expect first_column(",x\nA,present") == (["absent", "present"], "1???")
+  expect first_column(",x\nA,red") == (["red", "not red"], "0???")
+}
+
+test "a table that would be misread is refused" {
+  expect refusal("\n") == "The table is empty."
+  expect refusal("A\nB")
+    == "The first row needs a heading for the species, and then the traits' names."
+  expect refusal("s,x") == "There are no species under the first row."
+  expect refusal("s,,y\nA,0,1") == "A column has no name in the first row."
+  expect refusal("s,x,X\nA,0,1") == "Two columns are called “X”."
+  expect refusal("s,x\nA,0\na,1") == "“a” has two rows."
+  expect refusal("s,x\nA,0\n,1") == "A row has no species in its first column."
+  expect refusal("s,x\nB,1\nA,0,1") == "The row for “A” has more cells than the first row."
+  expect refusal("s,x\nMoth,0")
+    == "No species in the first column is in the tree. Paste the tree first."
+  expect refusal("s,x\nA,0/1")
+    == "“x” has a cell with several states, 0/1. Choose one, or write “?”."
+  expect refusal("s{List.filled_by(201, n => ",t{n}").join("")}\nA")
+    == "This page takes up to 200 traits."
+}
+
+test "a trait can't have more states than there are colors" {
+  nine = List.filled_by(9, n => "s{n}")
+  table_text = "s,x\n" + nine.map(name => "{name},{name}").join("\n")
+  expect read(table_text, Study.blank(tree_of("({nine.join(",")})"))) fails Refusal {
+    message: "“x” has 9 states, and a trait can have up to 8.",
+  }
+}
+
+test "a written grid reads back with the same cells" (cells: [Cell; 4]) {
+  var column = trait_of(spelled(cells), state_count: 3)
+  column.name = `=Tail, "long"`
+  original = Study { title: "", tree: tree_of("((A,B),(C,D))"), columns: [column] }
+  again = read(write(original), original).columns[0]
+  expect again.name == column.name
+  for species in original.tree.species() {
+    expect again.state_of(species).map(state => again.states[state])
+      == column.state_of(species).map(state => column.states[state])
+  }
+}
+
+test "any text is either refused or read" (header: Text, first: Text, second: Text) {
+  reading = read("s,{header}\nA,{first}\nB,{second}", study()) catch _ { return }
+  expect not reading.columns.is_empty()
+}
