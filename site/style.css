@@ -61,7 +61,8 @@
   background: var(--margin-paper);
 }
 
-.top-bar h1 { display: flex; align-items: center; gap: 8px; margin: 0 auto 0 0; font-size: 1.3rem }
+.top-bar h1 { display: flex; align-items: center; gap: 8px; margin: 0 20px 0 0; font-size: 1.3rem; white-space: nowrap }
+.top-bar .inputs { display: flex; gap: 6px; margin-right: auto }
 .top-bar h1 svg { color: var(--primary-text); rotate: 90deg }
 
 /* The marks for a change, as on the tree. */
@@ -98,6 +99,8 @@ dialog h2 { font: 600 1.4rem/1.2 var(--font-heading) }
 .paste-box textarea { height: 11rem; font: 0.85rem/1.5 var(--font-mono, monospace); field-sizing: fixed; tab-size: 14 }
 .preview { min-height: 5rem }
 .preview p { margin: 0 }
+.preview ul { max-height: 7rem; margin: 8px 0 0; padding: 0; overflow: auto; font-size: 0.88rem; list-style: none }
+.preview li { margin: 0 }
 .preview code { padding: 0; background: none; white-space: pre-wrap; overflow-wrap: anywhere }
 .preview mark { background: var(--destructive); color: var(--paper) }
 

@@ -52,3 +52,9 @@ pub fn paste_tree(tab: BrowserTab, newick: Str) {
   tab.type("Newick", newick)
   tab.click("Use this tree")
 }
+
+pub fn paste_table(tab: BrowserTab, text: Str) {
+  tab.click("Paste a table")
+  tab.type("Table", text)
+  tab.click("Use this table")
+}

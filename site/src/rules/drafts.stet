@@ -8,7 +8,12 @@ pub data StateDraft { key id: Int, name: Text, source: State? }
 pub data Draft { name: Text, states: List<StateDraft> }
 
 pub fn Draft.of(column: Trait) -> Draft {
-  states = List.filled_by(column.states.size, state => StateDraft { id: state, name: column.states[state], source: State(state) })
+  states = List.filled_by(column.states.size, state => StateDraft {
+    id: state,
+    name: column.states[state],
+    source: State(state),
+  })
+
   Draft { name: column.name, states }
 }
 
@@ -23,7 +28,10 @@ fn Draft.state_names(self) -> List<Text> { @states.map(state => names.tidy(state
 pub fn Draft.problem(self, taken: [Text]) -> Text? {
   states = @state_names()
   if names.key_of(@name).is_empty() { return "Give the trait a name." }
-  if taken.any(other => names.key_of(other) == names.key_of(@name)) { return "Another trait has that name." }
+  if taken.any(other => names.key_of(other) == names.key_of(@name)) {
+    return "Another trait has that name."
+  }
+
   if not 2 <= states.size <= max_states { return "A trait has from 2 to {max_states} states." }
   if states.any(state => state.is_empty()) { return "Give each state a name." }
   if names.first_repeat(states) is some(state) { return "Two states are called “{state}”." }

@@ -21,7 +21,8 @@ pub fn Study.blank(tree: Tree) -> Study {
   Study { title: "My tree", tree, columns: [Trait("Trait 1", ["absent", "present"])] }
 }
 
-// For each of `wanted` that's a species in this study, its name here, which may be spelled a little differently.
+// For each of `wanted` that's a species in this study, its name here, which may be spelled a little
+// differently.
 pub fn Study.matches(self, wanted: [Text]) -> Map<Text, Text> {
   by_key = Map.of(@tree.species(), species => (names.key_of(species), species))
   var found = Map<Text, Text>()

@@ -47,7 +47,8 @@ pub fn means_unknown(word: Str, column: [Text]) -> Bool {
   match word.lower_ascii() {
     "" | "?" | "na" | "n/a" | "unknown" => true
     "-" => not column.has("+")
-    "n" => column.any(other => is_base(other)) and column.all(other => is_base(other) or other is "" | "?" | "-" | "n" | "N")
+    "n" => column.any(other => is_base(other))
+      and column.all(other => is_base(other) or other is "" | "?" | "-" | "n" | "N")
     else => false
   }
 }

@@ -43,7 +43,12 @@ pub fn open(take next: Study) {
 pub fn put_column(former_name: Str?, take column: Trait) {
   var next = copy @study
   position = next.columns.find_where(other => other.name == former_name) else next.columns.size
-  if position == next.columns.size { next.columns.push(column) } else { next.columns[position] = column }
+  if position == next.columns.size {
+    next.columns.push(column)
+  } else {
+    next.columns[position] = column
+  }
+
   change_to(next)
   select(position)
 }

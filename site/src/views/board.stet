@@ -26,7 +26,13 @@ pub view Board() {
 
 view Key() {
   <div class="key">
-    <input class="title" aria-label="Title of the study" placeholder="Untitled" value={editor.study.title} on.change={editor.change_to(Study { ..editor.study, title: names.tidy(value) })}/>
+    <input
+      class="title"
+      aria-label="Title of the study"
+      placeholder="Untitled"
+      value={editor.study.title}
+      on.change={editor.change_to(Study { ..editor.study, title: names.tidy(value) })}
+    />
     <p class="total">
       <strong>"{results.total}"</strong>
       if results.total == 1 { " change in all" } else { " changes in all" }

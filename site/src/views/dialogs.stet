@@ -1,9 +1,10 @@
 // Which dialog is open.
 import ../state/swapping
+import ./table_dialog { TableDialog }
 import ./trait_dialog { TraitDialog }
 import ./tree_dialog { TreeDialog }
 
-pub type Dialog = tree | new_trait | edit_trait(Text)
+pub type Dialog = tree | grid | new_trait | edit_trait(Text)
 
 var current: Dialog? = none
 
@@ -18,6 +19,7 @@ pub fn close() { @current = none }
 pub view Dialogs() {
   match @current {
     some(:tree) => <TreeDialog/>
+    some(:grid) => <TableDialog/>
     some(:new_trait) => <TraitDialog former_name={none}/>
     some(:edit_trait(name)) => <TraitDialog former_name={name}/>
     none => {}

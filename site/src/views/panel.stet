@@ -47,7 +47,9 @@ pub view Panel() {
     </tabs.Tabs>
     <tabs.Panel id="results" class="panel-body">
       match @section {
-        _ if results.traced is none => <p class="empty">"There are no traits yet. Add one, and then paint its column."</p>
+        _ if results.traced is none => <p class="empty">
+          "There are no traits yet. Add one, and then paint its column."
+        </p>
         :tracing => <TracePanel/>
         :summary => <SummaryPanel/>
         :conflicts => <ConflictsPanel/>

@@ -13,7 +13,12 @@ pub view PasteBox(label: Str, placeholder: Str, edit text: Text) {
 
     file = files.first() else return
     contents = if Files.size(file) <= max_file_bytes { await Files.read_text(file) } else { none }
-    @file_problem = if contents is none { "That file is too large, or isn't plain text." } else { "" }
+    @file_problem = if contents is none {
+      "That file is too large, or isn't plain text."
+    } else {
+      ""
+    }
+
     if contents is some(loaded) { @text = loaded }
   }
 
@@ -31,10 +36,17 @@ pub view PasteBox(label: Str, placeholder: Str, edit text: Text) {
       <uploads.FileButton class="small" multiple={false} on.files={read(value)}>
         <Icon name={icons.folder_open}/>"Open a file"
       </uploads.FileButton>
-      <button type="button" class="ghost small" disabled={@text.is_empty()} on.click={
-        @text = ""
-        Window.focus("paste-box")
-      }>"Clear"</button>
+      <button
+        type="button"
+        class="ghost small"
+        disabled={@text.is_empty()}
+        on.click={
+          @text = ""
+          Window.focus("paste-box")
+        }
+      >
+        "Clear"
+      </button>
       <span class="danger" role="alert">{@file_problem}</span>
     </div>
   </uploads.DropZone>

@@ -1,3 +1,4 @@
+// The page's name, and the commands that act on the whole study.
 import icons { Icon }
 import widgets/menus
 import widgets/toasts
@@ -5,37 +6,52 @@ import ../examples { Example }
 import ../rules/studies { max_traits }
 import ../state/editor
 import ./dialogs
+import ./export_menu { ExportMenu }
 
 pub view TopBar() {
   <header class="top-bar">
     <h1><Icon name={icons.git_fork}/>"Traits on a Tree"</h1>
-    <button class="primary" on.click={dialogs.open(:tree)}><Icon name={icons.clipboard_paste}/>"Paste a tree"</button>
-    <button class="ghost" disabled={editor.study.columns.size >= max_traits} on.click={dialogs.open(:new_trait)}><Icon name={icons.plus}/>"Add a trait"</button>
+    <div class="inputs">
+      <button class="primary" on.click={dialogs.open(:tree)}>
+        <Icon name={icons.clipboard_paste}/>"Paste a tree"
+      </button>
+      <button class="ghost" on.click={dialogs.open(:grid)}>
+        <Icon name={icons.table}/>"Paste a table"
+      </button>
+      <button
+        class="ghost"
+        disabled={editor.study.columns.size >= max_traits}
+        on.click={dialogs.open(:new_trait)}
+      >
+        <Icon name={icons.plus}/>"Add a trait"
+      </button>
+    </div>
     <ExamplesMenu/>
-    <button
-      class="ghost icon"
-      aria-label="Undo"
-      data-tip="Undo"
+    <ExportMenu/>
+    <IconButton
+      label="Undo"
+      icon={icons.undo_2}
       disabled={not editor.can_undo}
       on.click={editor.step_back()}
-    >
-      <Icon name={icons.undo_2}/>
-    </button>
-    <button
-      class="ghost icon"
-      aria-label="Redo"
-      data-tip="Redo"
+    />
+    <IconButton
+      label="Redo"
+      icon={icons.redo_2}
       disabled={not editor.can_redo}
       on.click={editor.step_forward()}
-    >
-      <Icon name={icons.redo_2}/>
-    </button>
+    />
   </header>
 }
 
+view IconButton(label: Str, icon: icons.Drawing, ...button) {
+  <button class="ghost icon" aria-label={label} data-tip={label} ...><Icon name={icon}/></button>
+}
+
 view ExamplesMenu() {
-  <menus.Menu class="ghost">
-    view label() { <Icon name={icons.book_open}/>"Examples" }
+  <menus.Menu class="ghost" aria-label="Examples">
+    view label() {
+      <Icon name={icons.book_open}/><span class="wide-only">"Examples"</span>
+    }
     for example in Example.all {
       <menus.MenuItem on.click={open_example(example)}>{example.title}</menus.MenuItem>
     }

@@ -19,7 +19,13 @@ pub view TracePanel() {
       <h2>{column.name}</h2>
       <p class="score">{score(finding)}</p>
     </hgroup>
-    <button class="ghost small" aria-label="Edit {column.name}" on.click={dialogs.open(:edit_trait(column.name))}><Icon name={icons.pencil}/>"Edit"</button>
+    <button
+      class="ghost small"
+      aria-label="Edit {column.name}"
+      on.click={dialogs.open(:edit_trait(column.name))}
+    >
+      <Icon name={icons.pencil}/>"Edit"
+    </button>
   </header>
   <div class="verdict" class.repeats={finding.extra() > 0} role="status">
     <strong>{wording.headline(column, finding.verdict)}</strong>

@@ -1,0 +1,38 @@
+// The ways to take a study elsewhere.
+import browser
+import icons { Icon }
+import widgets/menus
+import widgets/toasts
+import ../rules/newick
+import ../rules/spreadsheet
+import ../state/editor
+
+pub view ExportMenu() {
+  <menus.Menu class="ghost" aria-label="Export">
+    view label() {
+      <Icon name={icons.download}/><span class="wide-only">"Export"</span>
+    }
+    <menus.MenuItem on.click={copy_tree()}>"Copy the tree as Newick"</menus.MenuItem>
+    <menus.MenuItem on.click={download("{newick.write(editor.study.tree)}\n", "nwk")}>
+      "Download the tree"
+    </menus.MenuItem>
+    <menus.MenuItem on.click={download(spreadsheet.write(editor.study), "csv")}>
+      "Download the grid as CSV"
+    </menus.MenuItem>
+  </menus.Menu>
+}
+
+action copy_tree() {
+  skip if running
+
+  if await Clipboard.write(newick.write(editor.study.tree)) {
+    toasts.show("The tree was copied.", kind: :success)
+  } else {
+    toasts.show("This browser wouldn't copy the tree. You can download it instead.", kind: :error)
+  }
+}
+
+fn download(text: Str, extension: Str) {
+  name = if editor.study.title.is_empty() { "Untitled" } else { editor.study.title }
+  Files.download(File([text], "{name}.{extension}"))
+}
