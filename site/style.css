@@ -104,7 +104,15 @@ dialog h2 { font: 600 1.4rem/1.2 var(--font-heading) }
 .preview code { padding: 0; background: none; white-space: pre-wrap; overflow-wrap: anywhere }
 .preview mark { background: var(--destructive); color: var(--paper) }
 
+dialog.help-dialog { width: min(36rem, 100vw - 24px); max-width: none }
+.help-dialog h2 { outline: none }
+
 @media (width < 900px) {
   .app { height: auto; min-height: 100dvh }
   .panel { border-top: 1px solid var(--border) }
+  .top-bar { gap: 6px 0; padding: 8px 12px }
+  .top-bar h1 { margin-right: auto; font-size: 1.1rem }
+  .top-bar > button { min-width: 34px; width: auto; padding-inline: 8px }
+  .top-bar .inputs { order: 1; width: 100%; overflow-x: auto }
+  .top-bar .inputs button { flex: 1 0 auto; padding-inline: 8px }
 }

@@ -40,3 +40,21 @@ test "each tip is level with its row" {
     expect (tip.y + tip.height / 2.0 - row.y - row.height / 2.0).abs() < 1.0
   }
 }
+
+test "the help opens and closes" {
+  tab = open_tab("/")
+  tab.click("How it works")
+  expect tab.has_text(css("dialog"), "The slices aren't probabilities.")
+  tab.press("escape")
+  expect tab.count(css("dialog")) == 0
+}
+
+test "the page fits a phone, and keeps its place when that's turned" {
+  tab = open_tab("/")
+  tab.resize(390, 800)
+  tab.click("Trace Flippers")
+  tab.click("Summary")
+  expect not tab.overflows_horizontally(css("html"))
+  tab.resize(1000, 390)
+  expect tab.texts(css(".summary [aria-pressed=true]")) == ["Flippers"]
+}

@@ -11,7 +11,7 @@
   scroll-padding: var(--heading-height) 0 0 14rem;
 }
 
-.tree-side { flex: 1 0 var(--tree-width); max-width: max(var(--tree-width), 640px); margin-left: 20px }
+.tree-side { flex: 1 0 var(--tree-width); max-width: max(var(--tree-width), 640px); margin: 0 6px 0 20px }
 
 .key {
   position: sticky;
@@ -36,3 +36,12 @@
 .key li { display: flex; align-items: center; gap: 6px; margin: 0 }
 
 .pie { width: 11px; height: 11px; border: 1px solid var(--foreground); border-radius: 50%; background: linear-gradient(90deg, #ee8a1f 50%, #a3adb3 50%) }
+
+/* The panel follows below, so some of it has to be in sight. */
+@media (width < 900px) {
+  .easel { height: auto; max-height: 88dvh }
+  .board { flex: 0 1 auto }
+  .tree-side { flex-basis: calc(var(--tree-width) * 0.66); margin-left: 12px; --mark-scale: 0.75 }
+  .title { font-size: 0.9rem }
+  .total strong { font-size: 1.5rem }
+}

@@ -1,10 +1,11 @@
 // Which dialog is open.
 import ../state/swapping
+import ./help_dialog { HelpDialog }
 import ./table_dialog { TableDialog }
 import ./trait_dialog { TraitDialog }
 import ./tree_dialog { TreeDialog }
 
-pub type Dialog = tree | grid | new_trait | edit_trait(Text)
+pub type Dialog = tree | grid | new_trait | edit_trait(Text) | help
 
 var current: Dialog? = none
 
@@ -22,6 +23,7 @@ pub view Dialogs() {
     some(:grid) => <TableDialog/>
     some(:new_trait) => <TraitDialog former_name={none}/>
     some(:edit_trait(name)) => <TraitDialog former_name={name}/>
+    some(:help) => <HelpDialog/>
     none => {}
   }
 }

@@ -79,7 +79,7 @@ view Row(row: Size, species: Str, shaded_rows: [(Size, Size)]) {
       <td
         id="cell-{row}-{position}"
         class.selected={position == editor.selected}
-        class.evidence={results.evidence.has((row, position))}
+        class.evidence={results.evidence.has((row, Size(position)))}
         aria-label="{species}, {column.name}: {wording.state_name(column, state)}"
         on.pointerdown={if event.button == 0 { painting.begin(position, row) }}
       >

@@ -1,6 +1,6 @@
 .node { outline: none; cursor: pointer }
 
-.pie { scale: 0.85 }
+.pie { scale: 0.85; transform: scale(var(--mark-scale, 1)) }
 .pie > * { fill: var(--state); transition: fill 0.25s }
 .tip .pie { scale: 0.7 }
 .ambiguous:not(.tip) .pie { scale: 1.15 }

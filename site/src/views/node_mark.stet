@@ -32,7 +32,7 @@ pub view NodeMark(node: Size) {
     on.click={pick(node)}
     on.keydown={if press(node, event.key) { event.prevent_default() }}
   >
-    <circle class="halo" r="13"/>
+    <circle class="halo" r="12"/>
     <g class="pie">
       if @is_unknown {
         <circle class="unknown" r={radius}/>

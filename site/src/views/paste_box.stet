@@ -1,11 +1,12 @@
-// A box for text that's typed, pasted, dropped as a file or opened from one.
+// A box for text that's typed, pasted, dropped as a file or opened from one. `children` are more
+// buttons.
 import icons { Icon }
 import uploads
 
 // The largest grid that the page takes is well under this.
 const max_file_bytes = 5_000_000
 
-pub view PasteBox(label: Str, placeholder: Str, edit text: Text) {
+pub view PasteBox(label: Str, placeholder: Str, edit text: Text, children: view()) {
   var file_problem = ""
 
   action read(files: List<File>) {
@@ -24,7 +25,6 @@ pub view PasteBox(label: Str, placeholder: Str, edit text: Text) {
 
   <uploads.DropZone class="paste-box" on.files={read(value)}>
     <textarea
-      id="paste-box"
       aria-label={label}
       placeholder={placeholder}
       spellcheck="false"
@@ -36,17 +36,7 @@ pub view PasteBox(label: Str, placeholder: Str, edit text: Text) {
       <uploads.FileButton class="small" multiple={false} on.files={read(value)}>
         <Icon name={icons.folder_open}/>"Open a file"
       </uploads.FileButton>
-      <button
-        type="button"
-        class="ghost small"
-        disabled={@text.is_empty()}
-        on.click={
-          @text = ""
-          Window.focus("paste-box")
-        }
-      >
-        "Clear"
-      </button>
+      children()
       <span class="danger" role="alert">{@file_problem}</span>
     </div>
   </uploads.DropZone>

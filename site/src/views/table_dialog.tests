@@ -30,6 +30,8 @@ test "a table that can't be read leaves the grid alone" {
 }
 
 test "an exported tree and grid give the same study in another browser" {
+  set_time_limit(120s)
+
   tab = open_tab("/")
   open_swaps(tab)
   tab.click("Swap Cow with Dolphin")

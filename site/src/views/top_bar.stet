@@ -40,6 +40,7 @@ pub view TopBar() {
       disabled={not editor.can_redo}
       on.click={editor.step_forward()}
     />
+    <IconButton label="How it works" icon={icons.circle_help} on.click={dialogs.open(:help)}/>
   </header>
 }
 

@@ -38,8 +38,8 @@ pub view TracePanel() {
 }
 
 fn score(finding: Finding) -> Text {
-  needed = "{wording.changes(finding.changes)} on this tree"
-  if finding.extra() == 0 { needed } else { "{needed}, and {finding.floor} on an ideal one" }
+  needed = wording.changes(finding.changes)
+  if finding.extra() == 0 { needed } else { "{needed}; an ideal tree needs {finding.floor}" }
 }
 
 view HistoryStepper(count: Int) {

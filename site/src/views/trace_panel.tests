@@ -13,7 +13,7 @@ fn listed_changes(tab: BrowserTab) -> List<Text> {
 
 test "it says how often a state arose, and where" {
   tab = open_tab("/")
-  expect tab.texts(css(".score")) == ["2 changes on this tree, and 1 on an ideal one"]
+  expect tab.texts(css(".score")) == ["2 changes; an ideal tree needs 1"]
   expect headline(tab) == "Arose twice"
   expect listed_changes(tab)
     == ["Bat: absent → present", "Ostrich + Penguin + Eagle: absent → present"]
@@ -23,7 +23,7 @@ test "it says how often a state arose, and where" {
   expect headline(tab) == "“bare” may have arisen more than once"
   expect listed_changes(tab)[..2] == ["Hippo + Dolphin: hair → bare", "Frog: in some histories"]
   tab.click("Trace Milk")
-  expect headline(tab) == "Fits the tree" and tab.texts(css(".score")) == ["1 change on this tree"]
+  expect headline(tab) == "Fits the tree" and tab.texts(css(".score")) == ["1 change"]
   tab.click("Trace Hooves")
   expect headline(tab) == "May have arisen more than once"
 }

@@ -18,7 +18,7 @@ fn reading_of(text: Str) -> Reading {
 }
 
 pub view TreeDialog() {
-  var text = newick.write(editor.study.tree)
+  var text = ""
   live reading = reading_of(@text)
 
   fn use_tree() {
@@ -31,9 +31,13 @@ pub view TreeDialog() {
     <form on.submit={use_tree()}>
       <h2>"Paste a tree"</h2>
       <p class="muted">
-        "Edit the tree that's open, or replace it with your own. In Newick format, brackets group the closest relatives. Branch lengths and ancestors' labels are left out."
+        "Write it in Newick format, where brackets group the closest relatives. Branch lengths and ancestors' labels are left out."
       </p>
-      <PasteBox label="Newick" placeholder="((Bat, Whale), (Eagle, Gecko));" text={edit @text}/>
+      <PasteBox label="Newick" placeholder="((Bat, Whale), (Eagle, Gecko));" text={edit @text}>
+        <button type="button" class="small" on.click={@text = newick.write(editor.study.tree)}>
+          "Start from the open tree"
+        </button>
+      </PasteBox>
       <div class="preview" role="status">
         match @reading {
           :blank => {}

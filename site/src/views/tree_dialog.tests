@@ -31,11 +31,12 @@ test "species that stay keep their cells, and it says who comes and goes" {
 test "a mistake is pointed out, and the tree can't be used" {
   tab = open_tab("/")
   tab.click("Paste a tree")
+  tab.click("Start from the open tree")
   expect tab.value("Newick").starts_with("(Frog, ((Platypus, (Kangaroo")
   tab.type("Newick", "((Émeu, Bat),\n (Émeu, Cow));")
   expect tab.texts(css(".preview p")) == ["Line 2, column 3: “Émeu” is in the tree twice."]
   expect tab.texts(css(".preview mark")) == ["É"] and tab.is_disabled("Use this tree")
-  tab.click("Clear")
+  tab.type("Newick", " ")
   expect tab.is_disabled("Use this tree")
   tab.press("escape")
   expect tab.count(role(:dialog)) == 0 and total(tab) == "26" and tab.is_disabled("Undo")
