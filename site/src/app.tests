@@ -58,3 +58,11 @@ test "the page fits a phone, and keeps its place when that's turned" {
   tab.resize(1000, 390)
   expect tab.texts(css(".summary [aria-pressed=true]")) == ["Flippers"]
 }
+
+test "random use never breaks the page" {
+  set_time_limit(180s)
+
+  tab = open_tab("/")
+  tab.set_reduced_motion(true)
+  tab.run_random_steps(150)
+}

@@ -49,12 +49,12 @@ pub fn open_example(tab: BrowserTab, title: Str) {
 
 pub fn paste_tree(tab: BrowserTab, newick: Str) {
   tab.click("Paste a tree")
-  tab.type("Newick", newick)
+  tab.paste("Newick", newick)
   tab.click("Use this tree")
 }
 
 pub fn paste_table(tab: BrowserTab, text: Str) {
   tab.click("Paste a table")
-  tab.type("Table", text)
+  tab.paste("Table", text)
   tab.click("Use this table")
 }

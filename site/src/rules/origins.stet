@@ -16,7 +16,7 @@ pub data Origins { state: State, least: Int, most: Int }
 pub type Verdict = constant | fits | convergent(List<Origins>) | reversed | unclear(List<Origins>)
 
 // `floor` is what the trait would need on a tree that suited it perfectly.
-pub data Finding { changes: Int, floor: Int, verdict: Verdict }
+pub data Finding { changes: Int, floor: Int }
 
 pub fn Finding.extra(self) -> Int { @changes - @floor }
 
@@ -25,16 +25,14 @@ pub fn examine(tree: Tree, column: Trait) -> Finding {
 
   changes = parsimony.fewest_changes(tree, column)
   seen = Set.of(tree.species().filter_map(species => column.state_of(species)))
-  floor = max(seen.size - 1, 0)
-  verdict: Verdict = if changes == 0 {
-    :constant
-  } else if changes == floor {
-    :fits
-  } else {
-    repeats(tree, column)
-  }
+  Finding { changes, floor: max(seen.size - 1, 0) }
+}
 
-  Finding { changes, floor, verdict }
+// This takes many times longer than the count, so it's only asked of the traits that are in view.
+pub fn verdict_on(tree: Tree, column: Trait) -> Verdict {
+  finding = examine(tree, column)
+  if finding.changes == 0 { return :constant }
+  if finding.extra() == 0 { :fits } else { repeats(tree, column) }
 }
 
 fn repeats(tree: Tree, column: Trait) -> Verdict {

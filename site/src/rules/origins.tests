@@ -2,18 +2,22 @@ import ./helpers { Cell, grown_tree, shortest_by_trying_all, spelled, trait_of, 
 
 fn finding(newick: Str, cells: Str) -> Finding { examine(tree_of(newick), trait_of(cells)) }
 
+fn verdict(newick: Str, cells: Str) -> Verdict { verdict_on(tree_of(newick), trait_of(cells)) }
+
 test "each kind of verdict is reached" {
-  expect finding("((A,B),(C,D))", "1?11") == Finding { changes: 0, floor: 0, verdict: :constant }
-  expect finding("((A,B),(C,D))", "1100") == Finding { changes: 1, floor: 1, verdict: :fits }
-  expect finding("(A,(B,C),(D,E))", "01010").verdict
+  expect finding("((A,B),(C,D))", "1?11") == Finding { changes: 0, floor: 0 }
+  expect verdict("((A,B),(C,D))", "1?11") == :constant
+  expect finding("((A,B),(C,D))", "1100") == Finding { changes: 1, floor: 1 }
+  expect verdict("((A,B),(C,D))", "1100") == :fits
+  expect verdict("(A,(B,C),(D,E))", "01010")
     == :convergent([Origins { state: 1, least: 2, most: 2 }])
-  expect finding("(A,B,(C,(D,(E,F))))", "001110").verdict == :reversed
-  expect finding("(A,B,(C,(D,E)))", "00110").verdict
-    == :unclear([Origins { state: 1, least: 1, most: 2 }])
+  expect verdict("(A,B,(C,(D,(E,F))))", "001110") == :reversed
+  expect verdict("(A,B,(C,(D,E)))", "00110") == :unclear([Origins { state: 1, least: 1, most: 2 }])
 }
 
 test "a cell for a species that isn't in the tree doesn't count" {
-  expect finding("(A,B)", "001") == Finding { changes: 0, floor: 0, verdict: :constant }
+  expect finding("(A,B)", "001") == Finding { changes: 0, floor: 0 }
+  expect verdict("(A,B)", "001") == :constant
 }
 
 fn gains(tree: Tree, history: [State], state: State) -> Int {
@@ -41,7 +45,7 @@ test "a reversal is only reported if every shortest history returns to the root'
   var reversals = 0
   for pattern in 0..128 {
     column = trait_of(List.filled_by(7, bit => "{(pattern >> bit) & 1}").join(""))
-    if examine(tree, column).verdict is not :reversed { continue }
+    if verdict_on(tree, column) is not :reversed { continue }
     reversals += 1
     expect shortest_by_trying_all(tree, column)
       .all(history => gains(tree, history, history[0]) == 1)

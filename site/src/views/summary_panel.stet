@@ -1,11 +1,12 @@
 // Every trait's count and verdict in one table.
 import fields
 import extra/data_table
+import ../rules/origins
 import ../state/editor
 import ../state/results
 import ../wording
 
-data Line { position: Size, name: Text, changes: Int, extra: Int, headline: Text }
+data Line { position: Size, name: Text, changes: Int, extra: Int }
 Line is fields.Fields
 
 pub view SummaryPanel() {
@@ -34,7 +35,7 @@ pub view SummaryPanel() {
         >
           {line.name}
         </button>
-        <small>{line.headline}</small>
+        <Headline position={line.position}/>
       } else {
         "{@table.cell_text(line, field)}"
       }
@@ -42,14 +43,21 @@ pub view SummaryPanel() {
   </data_table.Table>
 }
 
+view Headline(position: Size) {
+  live column = results.columns.get(position)
+
+  if @column is some(shown) {
+    <small>{wording.headline(shown, origins.verdict_on(editor.study.tree, shown))}</small>
+  }
+}
+
 fn line_for(position: Size) -> Line {
-  (column, finding) = (results.columns[position], results.findings[position])
+  finding = results.findings[position]
   Line {
     position,
-    name: column.name,
+    name: results.columns[position].name,
     changes: finding.changes,
     extra: finding.extra(),
-    headline: wording.headline(column, finding.verdict),
   }
 }
 

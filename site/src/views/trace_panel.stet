@@ -13,6 +13,7 @@ import ./dialogs
 pub view TracePanel() {
   column = results.traced else return
   finding = results.findings[editor.selected]
+  verdict = origins.verdict_on(editor.study.tree, column)
 
   <header class="trait-heading">
     <hgroup>
@@ -28,8 +29,8 @@ pub view TracePanel() {
     </button>
   </header>
   <div class="verdict" class.repeats={finding.extra() > 0} role="status">
-    <strong>{wording.headline(column, finding.verdict)}</strong>
-    <p>{wording.explanation(finding.verdict)}</p>
+    <strong>{wording.headline(column, verdict)}</strong>
+    <p>{wording.explanation(verdict)}</p>
   </div>
   if finding.changes > 0 and results.on_branches is some(ancestry) {
     if results.history_count > 1 { <HistoryStepper count={results.history_count}/> }
