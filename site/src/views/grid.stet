@@ -33,12 +33,14 @@ pub view Grid() {
         }
       </tr>
     </thead>
-    // With both of these handlers, the body follows a drag even outside its edges.
+    // With both of these handlers, the body follows a drag even outside its edges. A finger's drag
+    // is left to scroll.
     <tbody
-      on.pointerdown={Window.focus("grid")}
-      on.pointermove={painting.drag_to(row_at(event.y))}
+      on.pointerdown={}
+      on.pointermove={if not event.touch { painting.drag_to(row_at(event.y)) }}
       on.pointerup={painting.finish()}
       on.pointercancel={painting.cancel()}
+      on.lostpointercapture={if event.target_is_self { painting.cancel() }}
     >
       for row, species in editor.species key row row_height 30 {
         <Row row={row} species={species} shaded_rows={@shaded_rows}/>
@@ -66,6 +68,7 @@ view Heading(position: Size, column: Trait, finding: Finding) {
 }
 
 view Row(row: Size, species: Str, shaded_rows: [(Size, Size)]) {
+  // A row that's still sliding can't be painted, since a drag goes by where the rows will end up.
   offset = (motion.row_offsets.get(row) else 0.0) * F64(layout.row_height)
 
   <tr
@@ -81,13 +84,18 @@ view Row(row: Size, species: Str, shaded_rows: [(Size, Size)]) {
         class.selected={position == editor.selected}
         class.evidence={results.evidence.has((row, Size(position)))}
         aria-label="{species}, {column.name}: {wording.state_name(column, state)}"
-        on.pointerdown={if event.button == 0 { painting.begin(position, row) }}
+        on.pointerdown={
+          if is_plain_press(event) and offset == 0.0 { painting.begin(position, row) }
+        }
       >
         <Swatch column={column} state={state}/>
       </td>
     }
   </tr>
 }
+
+// On a Mac, a click with Control opens a menu, as the right button does.
+fn is_plain_press(pointer: PointerEvent) -> Bool { pointer.button == 0 and not pointer.ctrl }
 
 fn row_at(y: F64) -> Int {
   (y / F64(layout.row_height)).to_int_clamped(0, editor.species.size)

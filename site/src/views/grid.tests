@@ -86,3 +86,16 @@ test "a finger paints by tapping, and paints nothing by scrolling" {
   tab.tap(cell(2, 1))
   expect column(tab, 1) == "010001000000000111"
 }
+
+test "a click paints one cell when the board is scrolled, and a right click paints none" {
+  tab = open_tab("/")
+  tab.resize(1000, 420)
+  tab.scroll_by(css("#board"), 0.0, 200.0)
+  place = tab.bounding_box(cell(10, 1))
+  tab.right_click(cell(9, 1))
+  hold_and_move(tab, cell(10, 1), cell(10, 2))
+  tab.pointer_up()
+  expect tab.bounding_box(cell(10, 1)).y == place.y
+  tab.resize(1000, 900)
+  expect column(tab, 1) == "000001000100000111"
+}
