@@ -19,6 +19,26 @@ test "wings are drawn as arising twice" {
   expect colors(tab, "The root: absent") == [0]
 }
 
+test "a branch runs from its parent to its own node, and changes color at its diamond" {
+  tab = open_tab("/")
+  lines = [1, 2, 3].map(number => css("[data-branch='Bat'] line:nth-of-type({number})"))
+  expect lines.map(line => tab.attribute(line, "data-state") else "") == ["0", "0", "1"]
+  parent = css("svg:has(> .node[aria-label='Ancestor of Bat + 5 more: absent'])")
+  tip = css("svg:has(> .node[aria-label='Bat: present'])")
+  for axis in ["x", "y"] {
+    expect tab.attribute(lines[0], "{axis}1") == tab.attribute(parent, axis)
+    expect tab.attribute(lines[2], "{axis}2") == tab.attribute(tip, axis)
+  }
+}
+
+test "an unknown cell has a hollow tip, and no change on its branch" {
+  tab = open_tab("/")
+  tab.click("Trace Warm blood")
+  expect tab.count(css(".node .unknown")) == 1
+  expect tab.count(css(".node[aria-label='Tyrannosaurus: unknown'] .unknown")) == 1
+  expect marked(tab, "possible") == ["Ostrich + Penguin + Eagle", "Tyrannosaurus + 3 more"]
+}
+
 test "an ambiguous ancestor has a slice for each state, and stripes on its branches" {
   tab = open_tab("/")
   tab.click("Trace Hooves")

@@ -34,6 +34,9 @@ test "a large tree is searched in the background, and an edit starts the search 
   tab.click(cell(9, 1))
   expect total(tab) == "9" and tab.count(css(".pair")) == 0
   wait(1s)
+  tab.click(css(".upper button"))
+  expect tab.bounding_box(css(".node[aria-label='s250: 0']"))
+    .overlaps(tab.bounding_box(css("#board")))
   expect tab.texts(css(".pair"))[0] == "s250 ⇄ s251"
     and tab.texts(css(".saving"))[0] == "9 → 5 changes"
 }

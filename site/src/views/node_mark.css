@@ -9,4 +9,7 @@
 
 .halo { fill: transparent; stroke-width: 2 }
 .partner .halo { stroke: var(--primary-text); stroke-width: 1; stroke-dasharray: 3 3 }
-.node:is(:hover, :focus-visible) .halo { stroke: var(--primary-text); stroke-width: 2; stroke-dasharray: none }
+.node:is(:hover, :focus) .halo { stroke: var(--primary-text); stroke-width: 2; stroke-dasharray: none }
+
+.branch-link { display: inline; min-height: 0; padding: 0; background: none; font: inherit; text-align: left; white-space: normal }
+.branch-link:hover { text-decoration: underline }

@@ -91,6 +91,13 @@ pub fn focus(node: Size) {
   Window.focus("node-{node}")
 }
 
+// A branch's name, which scrolls to that branch when it's pressed.
+pub view BranchLink(node: Size) {
+  <button class="plain branch-link" on.click={focus(node)}>
+    {wording.branch_name(editor.study.tree, node)}
+  </button>
+}
+
 fn slice_path(slice: Int, count: Int) -> Text {
   "M0 0 L{on_rim(slice, count)} A{radius} {radius} 0 0 1 {on_rim(slice + 1, count)} Z"
 }

@@ -3,7 +3,7 @@
 .suggestion button { flex: none }
 
 .pair { line-height: 1.7 }
-mark { padding: 2px 6px; border-radius: 5px; color: inherit; box-decoration-break: clone }
+mark { display: inline-block; margin: 1px 0; padding: 0 6px; border-radius: 5px; color: inherit }
 mark.upper { background: var(--upper-wash) }
 mark.lower { background: var(--lower-wash) }
 

@@ -6,6 +6,7 @@ import ../state/results
 import ../state/spotlight
 import ../state/swapping
 import ../wording
+import ./node_mark { BranchLink }
 
 pub view SwapsPanel() {
   if swapping.climb.running {
@@ -63,7 +64,9 @@ view SuggestionRow(suggestion: Suggestion) {
   >
     <div>
       <p class="pair">
-        <mark class="upper">{@upper}</mark>" ⇄ "<mark class="lower">{@lower}</mark>
+        <mark class="upper"><BranchLink node={suggestion.swap.upper}/></mark>
+        " ⇄ "
+        <mark class="lower"><BranchLink node={suggestion.swap.lower}/></mark>
       </p>
       <p class="saving">
         "{results.settled_counts.sum()} → {wording.changes(suggestion.counts.sum())}"

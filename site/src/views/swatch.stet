@@ -13,8 +13,10 @@ pub view Swatch(column: Trait, state: State?) {
 }
 
 pub view NamedSwatch(column: Trait, state: State?) {
+  name = wording.state_name(column, state)
+
   <span class="named-swatch">
     <Swatch column={column} state={state}/>
-    <span>{wording.state_name(column, state)}</span>
+    <span class.sr-only={name == wording.symbol(column, state)}>{name}</span>
   </span>
 }

@@ -9,6 +9,7 @@ import ../state/results
 import ../state/spotlight
 import ../wording
 import ./dialogs
+import ./node_mark { BranchLink }
 
 pub view TracePanel() {
   column = results.traced else return
@@ -98,7 +99,7 @@ view ChangeList(column: Trait, ancestry: Ancestry) {
         change = ancestry.changes[node]
         <li>
           <i class="diamond" class.hollow={change == :possible}></i>
-          <span class="where">{wording.branch_name(tree, node)}</span>
+          <span class="where"><BranchLink node={node}/></span>
           <span class="what">
             if change == :certain {
               <States column={column} states={ancestry.states[tree.parents[node]]}/>
