@@ -37,6 +37,8 @@ pub type Search {
   }
 
 pub fn Search.new(tree: Tree, columns: [Trait]) -> Search {
+  claim identical(result.tree, tree) and identical(result.columns, columns)
+
   Search { tree, columns, counts: count_all(tree, columns), candidates: swaps.neighbors(tree) }
 }
 
@@ -44,6 +46,7 @@ pub fn Search.is_done(self) -> Bool { @tried == @candidates.size }
 
 pub fn Search.try_next(edit self) {
   require not @is_done()
+  claim identical(self, Search { ..old self, tried: old @tried + 1, found: @found })
 
   swap = @candidates[@tried]
   after = swapped(@tree, swap) else panic("neighbors can be swapped")
