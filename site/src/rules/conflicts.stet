@@ -65,7 +65,6 @@ fn knot_in(seen: [Combination]) -> List<Combination> {
 
   var left: List<Combination> = seen
   while left.find_where(one => not is_tied(one, left)) is some(loose) {
-    invariant every one in left { seen.has(one) }
     invariant every ring: List<Combination> {
       if every one in ring { seen.has(one) and is_tied(one, ring) } {
         every one in ring { left.has(one) }

@@ -58,7 +58,6 @@ pub proof fn unknown_tip_never_changes(tree: Tree, column: Trait, history: List<
   claim history[tip] == history[tree.parents[tip]]
 
   inheriting = history[..tip] + [history[tree.parents[tip]]] + history[tip + 1..]
-  prove is_history(tree, column, inheriting)
   inheriting_saves_a_change(tree, history, inheriting, tip, tree.size())
 }
 
@@ -74,10 +73,6 @@ pub proof fn knowing_less_never_costs_more(
   require every species, state in less.cells { more.state_of(species) == state }
   require is_minimum(tree, more, before) and is_minimum(tree, less, after)
   claim after <= before
-
-  prove every history: List<State> {
-    if is_history(tree, more, history) { is_history(tree, less, history) }
-  }
 }
 
 // `extra[node][state]` is how many more changes than necessary it takes to explain the node's own
@@ -94,18 +89,15 @@ pub fn tally(tree: Tree, column: Trait) -> Tally {
 
   var extra = List.filled(tree.size(), List.filled(column.states.size, 0))
   var fewest = 0
-  prove every history: List<State> {
-    if is_history(tree, column, history) { pending(extra, history, tree.size()) == 0 }
-  } by {
-    nothing_pending(extra, history, tree.size())
-  }
 
   for node in reverse 0..tree.size() {
-    invariant has_shape(tree, column, extra)
+    // The nodes that are done have their final costs.
     invariant every done in node..tree.size() {
       is_settled(extra[done], observed(tree, column, done))
     }
 
+    // Whatever a history has paid on the finished branches is in `fewest`, or waits at a node
+    // above.
     invariant every history: List<State> {
       if is_history(tree, column, history) {
         fewest + pending(extra, history, max(node, 1)) == paid(tree, extra, history, max(node, 1))

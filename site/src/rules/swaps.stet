@@ -29,6 +29,8 @@ pub fn swapped(tree: Tree, swap: Swap) -> Tree? {
   between = tree.nodes[upper_end..swap.lower]
   lower = tree.nodes[swap.lower..lower_end]
   after = tree.nodes[lower_end..]
+
+  // The new outline is these same five parts, in another order.
   prove tree.nodes == before + upper + between + lower + after
   (raised, lowered) = (deepened(lower, -drop), deepened(upper, drop))
   proof same_species(raised, lower)

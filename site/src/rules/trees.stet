@@ -16,15 +16,8 @@ pub fn Tree.new(take nodes: List<Node>) -> Tree {
 
   var parents: List<Size> = [0]
   for node in 1..nodes.size {
-    invariant parents.size == node
-    invariant every earlier in 1..node { parents[earlier] < earlier }
-
     var parent: Size = node - 1
-    while parent > 0 and nodes[parent].depth >= nodes[node].depth {
-      invariant parent < node
-
-      parent = parents[parent]
-    }
+    while parent > 0 and nodes[parent].depth >= nodes[node].depth { parent = parents[parent] }
 
     parents.push(parent)
   }

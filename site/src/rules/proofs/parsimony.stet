@@ -69,14 +69,6 @@ pub spec fn is_thrifty(tree: Tree, extra: [List<Int>], states: [State]) -> Bool 
     }
 }
 
-proof fn nothing_pending(extra: [List<Int>], history: [State], end: Int) {
-  require every row in extra {
-    every cost in row { cost == 0 }
-  }
-
-  claim pending(extra, history, end) == 0
-}
-
 proof fn pending_after(
   before: [List<Int>],
   after: [List<Int>],
@@ -100,21 +92,6 @@ proof fn pending_after(
   decreases end
 
   if end > 0 { pending_after(before, after, history, changed, end - 1) }
-}
-
-proof fn paid_is_unchanged(
-  tree: Tree,
-  before: [List<Int>],
-  after: [List<Int>],
-  history: [State],
-  start: Int,
-) {
-  require start >= 0 and before.size == after.size
-  require every node in start..before.size { before[node] == after[node] }
-  claim paid(tree, before, history, start) == paid(tree, after, history, start)
-  decreases tree.size() - start
-
-  if start < tree.size() { paid_is_unchanged(tree, before, after, history, start + 1) }
 }
 
 proof fn step_keeps_account(
@@ -145,7 +122,6 @@ proof fn step_keeps_account(
       - paid(tree, after, history, max(node, 1))
     == pending(before, history, node + 1) - paid(tree, before, history, node + 1)
 
-  paid_is_unchanged(tree, before, after, history, node + 1)
   if node > 0 {
     pending_after(before, after, history, tree.parents[node], node)
   }
@@ -235,10 +211,6 @@ pub proof fn shortest_is_thrifty(tree: Tree, column: Trait, counted: Tally, hist
     }
   } by {
     waste_is_never_negative(tree, column, counted, other)
-  }
-
-  if history.size == tree.size() and is_thrifty(tree, counted.extra, history) {
-    thrifty_is_history(tree, column, counted, history)
   }
 }
 
