@@ -7,7 +7,7 @@ import ./rules/trees { Tree }
 pub table Example | title: Str {
   animals         | "Wings and flippers"
   plants          | "Plants that eat animals"
-  puzzle          | "A scrambled tree of primates"
+  puzzle          | "Scrambled primates (made-up DNA)"
 }
 
 pub fn Example.study(self) -> Study {

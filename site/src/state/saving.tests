@@ -18,7 +18,7 @@ test "an example that replaces someone's work can be undone" {
   tab = open_tab("/")
   tab.click(cell(1, 1))
   tab.click("Examples")
-  tab.click("A scrambled tree of primates")
+  tab.click("Scrambled primates (made-up DNA)")
   expect tab.is_visible("The example replaced your study. Undo brings yours back.")
   expect column(tab, 1) == "AAAAAAGAG"
   tab.click("Undo")
@@ -30,7 +30,7 @@ test "another tab's edit is shown, and can't be erased by Undo or by a stroke un
   first.click(cell(1, 1))
   hold_and_move(first, cell(17, 9), cell(18, 9))
   second.click("Examples")
-  second.click("A scrambled tree of primates")
+  second.click("Scrambled primates (made-up DNA)")
   first.pointer_up()
   expect rows(first)[0] == "Lemur" and first.is_disabled("Undo")
   expect counts(first) == counts(second)

@@ -47,7 +47,7 @@ test "making the only witness unknown ends a conflict" {
 test "traits that all fit one tree have no conflicts, however wrong the tree is" {
   tab = open_conflicts()
   tab.click("Examples")
-  tab.click("A scrambled tree of primates")
+  tab.click("Scrambled primates (made-up DNA)")
   expect tab.has_text(role(:tabpanel), "No two traits disagree.")
   expect tab.texts(css("[role=tab]:nth-child(3) .badge")) == ["0"]
 }

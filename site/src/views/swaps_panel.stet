@@ -84,14 +84,14 @@ view SuggestionRow(suggestion: Suggestion) {
   </li>
 }
 
-// The traits whose counts would change, as in "Hooves −1, Covering +1".
+// The traits whose counts would change, as in "Hooves (−1), Covering (+1)".
 fn effects(suggestion: Suggestion) -> Text {
   var parts = List<Text>()
   for position, count in suggestion.counts {
     rise = count - results.settled_counts[position]
     if rise != 0 {
       parts.push(
-        "{editor.study.columns[position].name} {if rise < 0 { "−" } else { "+" }}{rise.abs()}"
+        "{editor.study.columns[position].name} ({if rise < 0 { "−" } else { "+" }}{rise.abs()})"
       )
     }
   }

@@ -5,7 +5,7 @@ with test_tabs
 
 fn open_puzzle() -> BrowserTab {
   tab = open_tab("/")
-  open_example(tab, "A scrambled tree of primates")
+  open_example(tab, "Scrambled primates (made-up DNA)")
   open_swaps(tab)
   tab
 }
@@ -15,7 +15,7 @@ test "a suggestion gives its saving, and the traits that gain or lose by it" {
   open_swaps(tab)
   expect tab.texts(css(".pair"))[0] == "Cow ⇄ Dolphin"
   expect tab.texts(css(".saving"))[0] == "26 → 25 changes"
-  expect tab.texts(css(".effects"))[0] == "Hooves −1, Covering +1, Grazes −1"
+  expect tab.texts(css(".effects"))[0] == "Hooves (−1), Covering (+1), Grazes (−1)"
 }
 
 test "every swap that helps is listed" {

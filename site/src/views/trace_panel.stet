@@ -37,6 +37,9 @@ pub view TracePanel() {
     if results.history_count > 1 { <HistoryStepper count={results.history_count}/> }
     <ChangeList column={column} ancestry={ancestry}/>
   }
+  if results.columns.size > 1 {
+    <p class="lead">"To trace another trait, click its name above the grid."</p>
+  }
 }
 
 fn score(finding: Finding) -> Text {
