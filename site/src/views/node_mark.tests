@@ -1,5 +1,5 @@
 import test_tabs { css, open_tab, role }
-import ../helpers { column, counts, rows, total }
+import ../helpers { column, counts, paste_tree, rows, total }
 
 with test_tabs
 
@@ -39,4 +39,14 @@ test "a swap can be made by the keys" {
   tab.press_in("Swap with…", "enter")
   for key in ["down", "down", "down", "enter"] { tab.press(key) }
   expect rows(tab)[..2] == ["Platypus", "Frog"]
+}
+
+test "a picked branch is let go when the tree changes under it" {
+  tab = open_tab("/")
+  tab.click(role(:button, birds))
+  tab.click("Swap with…")
+  paste_tree(tab, "(Bat,(Frog,Eagle))")
+  expect tab.count(css(".picked, .partner, .shade")) == 0
+  tab.click(role(:button, "Bat: present"))
+  expect rows(tab) == ["Bat", "Frog", "Eagle"] and tab.count(css(".picked, .shade")) == 2
 }
