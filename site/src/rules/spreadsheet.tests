@@ -1,4 +1,5 @@
-import ./helpers { Cell, spelled, trait_of, tree_of }
+import ./helpers { Cell, species_name, spelled, trait_of, tree_of }
+import ./parsimony
 
 fn study() -> Study { Study.blank(tree_of("(A,(B,(C,Sea_turtle)))")) }
 
@@ -82,4 +83,48 @@ test "a written grid reads back with the same cells" (cells: [Cell; 4]) {
 test "any text is either refused or read" (header: Text, first: Text, second: Text) {
   reading = read("s,{header}\nA,{first}\nB,{second}", study()) catch _ { return }
   expect not reading.columns.is_empty()
+}
+
+fn six_species() -> Study { Study.blank(tree_of("(((A,B),(C,D)),(E,F));")) }
+
+// A table of one trait, X, with these cells from A downward.
+fn table_of(cells: [Text], separator: csv.Separator = '\t') -> Text {
+  var writer = csv.Writer.for_people(separator)
+  writer.write_row(["Species", "X"])
+  for row, cell in cells { writer.write_row([species_name(row), cell]) }
+  writer.take_text()
+}
+
+fn several_states(cell: Str, species: Str) -> Text {
+  "“X” has a cell with several states, “{cell}”, for “{species}”. Choose one, or write “?”."
+}
+
+fn refusal_of_six(text: Str) -> Text? {
+  _ = read(text, six_species()) catch e { return e.message }
+  none
+}
+
+test "the usual ways to list two states are refused" {
+  cell = each("[01]", "[0 1]", "0+1", "0|1", "0 or 1", "0 OR 1", "A/G", "herb & shrub", "0/1")
+  expect refusal_of_six(table_of(["0", "0", cell, "0", "1", "1"])) == several_states(cell, "C")
+}
+
+test "a cell that only looks a little like a list is one state" {
+  cases: List<(List<Text>, List<Text>, Int)> = [
+    (
+      ["orange", "orange", "dark red", "N/A", "blue-green", "blue-green"],
+      ["orange", "dark red", "blue-green"],
+      2,
+    ),
+    (["+", "+", "-", "-", "?", "-"], ["-", "+"], 1),
+    (["2+", "2+", "1", "1", "10", "10"], ["2+", "1", "10"], 2),
+  ]
+  for (cells, states, changes) in cases {
+    column = read(table_of(cells), six_species()).columns[0]
+    expect column.states == states
+    expect parsimony.fewest_changes(six_species().tree, column) == changes
+    for row, cell in cells {
+      expect column.state_of(species_name(row)) == states.find(cell)
+    }
+  }
 }

@@ -1,4 +1,4 @@
-import test_tabs { open_tab }
+import test_tabs { css, open_tab }
 import ../helpers { cell, column, counts, hold_and_move, rows, total }
 
 with test_tabs
@@ -47,4 +47,19 @@ test "a damaged save gives the first example" {
     tab.reload()
     expect total(tab) == "26"
   }
+}
+
+test "a saved state whose name lists several keeps its count, and can be renamed" {
+  tab = open_tab("/")
+  saved = `{"title":"Plants","newick":"(((A,B),(C,D)),(E,F));","columns":[{"name":"Life span",`
+    + `"states":["annual","annual/perennial"],"cells":{"A":0,"B":1,"C":0,"D":0,"E":1,"F":0}}]}`
+  tab.store(:local, "traits-on-a-tree", saved, is_heard: false)
+  tab.reload()
+  expect column(tab, 1) == "010010" and total(tab) == "2"
+  tab.click("Edit Life span")
+  expect tab.value("State 1") == "annual/perennial"
+  tab.type("State 1", "biennial")
+  tab.click("Save")
+  tab.reload()
+  expect tab.texts(css(".verdict strong")) == ["“biennial” arose twice"] and total(tab) == "2"
 }

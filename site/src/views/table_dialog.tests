@@ -52,3 +52,20 @@ test "an exported tree and grid give the same study in another browser" {
   expect rows(other) == rows(tab) and counts(other) == "2 4 1 2 1 1 3 2 2 5 2"
   expect column(other, 4) == column(tab, 4)
 }
+
+test "a cell with two states is refused, and the open study stays as it was" {
+  tab = open_tab("/")
+  paste_tree(tab, "(((A,B),(C,D)),(E,F));")
+  paste_table(tab, "Species,Tall\nA,0\nB,0\nC,1\nD,1\nE,0\nF,0")
+  text = "Species,Life span\nA,annual\nB,annual/perennial\nC,annual\nD,annual\nE,annual/perennial\nF,annual"
+  tab.click("Paste a table")
+  tab.type("Table", text)
+  expect tab.is_disabled("Use this table")
+  expect tab.texts(css(".preview")) == [
+    "“Life span” has a cell with several states, “annual/perennial”, for “B”. Choose one, or write “?”.",
+  ]
+  tab.click("Cancel")
+  expect column(tab, 1) == "001100" and total(tab) == "1"
+  paste_table(tab, text.replace("annual/perennial", "?"))
+  expect column(tab, 1) == "0?00?0" and total(tab) == "0"
+}

@@ -72,3 +72,16 @@ test "an edit keeps the cells that another tab painted while the form was open" 
   first.click("Save")
   expect column(first, 1) == "100001000000000111" and first.is_visible("Trace Flight")
 }
+
+test "a state can't be given a name that lists several" {
+  tab = open_tab("/")
+  tab.click("Edit Wings")
+  tab.type("State 1", "red/brown")
+  tab.click("Save")
+  expect tab.texts(css("dialog [role=alert]")) == [
+    "“red/brown” reads as several states, so a table that has it would be refused. Choose another name.",
+  ]
+  tab.type("State 1", "red-brown")
+  tab.click("Save")
+  expect tab.attribute(cell(6, 1), "aria-label") == "Bat, Wings: red-brown" and total(tab) == "26"
+}
