@@ -1,3 +1,4 @@
+import ./drafts { Draft }
 import ./helpers { Cell, species_name, spelled, trait_of, tree_of }
 import ./parsimony
 
@@ -127,4 +128,109 @@ test "a cell that only looks a little like a list is one state" {
       expect column.state_of(species_name(row)) == states.find(cell)
     }
   }
+}
+
+// Each of these is the name of one state, though most have a piece of a list's spelling.
+const single_names: List<Text> = [
+  "annual", "dark red", "blue-green", "orange", "color morph", "thorn", "OR", "or less",
+  "d'or type", "gold-or-so", "é", "A", "0", "10", "1.5", "2+", "+1", "A+B", "1e+5", "[1]", "[red]",
+  "[10-20]", "[12 mm]", "/a", "a&", "|",
+]
+
+const numbers: List<Text> = ["0", "1", "12", "0.5", "2,5", "-1"]
+
+type Way = slash | ampersand | bar | word | loud_word | aside | plus | brackets | bracketed_commas
+type Gap = tight | space | no_break_space
+
+// A cell that lists two or more states. The numbers choose which.
+data Listing { way: Way, gap: Gap, first: u8, second: u8, more: u8? }
+
+fn pick(choices: [Text], number: u8) -> Text { choices[Int(number) % choices.size] }
+
+fn Listing.cell(self) -> Text {
+  chosen = [@first, @second] + (@more.map(number => List.filled(1, number)) else [])
+  words = chosen.map(number => pick(single_names, number))
+  digits = chosen.map(number => "{number % 10}")
+  gap = match @gap {
+    :tight => ""
+    :space => " "
+    :no_break_space => "\u{a0}"
+  }
+
+  space = if @gap == :tight { " " } else { gap }
+  match @way {
+    :slash => words.join("{gap}/{gap}")
+    :ampersand => words.join("{gap}&{gap}")
+    :bar => words.join("{gap}|{gap}")
+    :word => words.join("{space}or{space}")
+    :loud_word => words.join("{space}OR{space}")
+    :aside => "{words[0]}{gap}(Or{space}{words[1]})"
+    :plus => chosen.map(number => pick(numbers, number)).join("{gap}+{gap}")
+    :brackets => "[{digits.join(gap)}]"
+    :bracketed_commas => "[{gap}{digits.join(",{gap}")}{gap}]"
+  }
+}
+
+type Entry = single(u8) | unknown | several(Listing)
+
+test "a column is refused at its first list, and otherwise has a state for each name" (
+  entries: [Entry; 6],
+) {
+  cells: List<Text> = entries.map(entry => match entry {
+    :single(number) => pick(single_names, number)
+    :unknown => "N/A"
+    :several(listing) => listing.cell()
+  })
+
+  text = table_of(cells, each(',', '\t', ';'))
+  if entries.find_where(entry => entry is :several(_)) is some(row) {
+    expect refusal_of_six(text) == several_states(cells[row], species_name(row))
+    return
+  }
+
+  column = read(text, six_species()).columns[0]
+  for row, cell in cells {
+    expect (column.state_of(species_name(row)).map(state => column.states[state]) else "N/A")
+      == cell
+  }
+}
+
+test "every way of listing is refused, in a table and in the trait editor" (listing: Listing) {
+  cell = listing.cell()
+  expect refusal_of_six(table_of(["x", cell])) == several_states(cell, "B")
+  expect Draft.of(Trait("X", ["x", cell])).problem([]) is not none
+}
+
+// With its second state painted too, since the page makes that one up if the table has no other.
+test "any trait that a table gives can be saved in the editor, exported and pasted back" {
+  name = single_names[each(0..single_names.size)]
+  var study = six_species()
+  study.columns = read(table_of([name]), study).columns
+  expect study.columns[0].states.has(name) and Draft.of(study.columns[0]).problem([]) is none
+  study.columns[0].paint("B", 0)
+  study.columns[0].paint("C", 1)
+  expect read(write(study), study).columns[0].states.sorted() == study.columns[0].states.sorted()
+}
+
+const pieces: List<Text> = ["0", "1", "a", "or", " ", "/", "&", "|", "+", "-", "[", "]", "(", ","]
+
+type Pieces = List<u8> where it.size <= 7
+
+test "the editor takes a state's name just if its exported grid can be pasted back" (
+  chosen: Pieces,
+) {
+  name = names.tidy(chosen.map(number => pick(pieces, number)).join(""))
+  if name is "" | "-" { return }
+  var study = Study { ..six_species(), columns: [Trait("X", ["x", name])] }
+  study.columns[0].paint("A", 1)
+  is_taken = Draft.of(study.columns[0]).problem([]) is none
+  expect is_taken == (refusal_of_six(write(study)) is none)
+}
+
+test "a refusal names the table's first such species, as the table spells it" {
+  expect refusal("s,X\nsea_turtle,b/c\nA,a/b") == several_states("b/c", "sea_turtle")
+
+  // A row that's left out has no cells to count.
+  expect refusal("s,X\nMoth,a/b\nB,a") is none
+  expect refusal("s,X\nMoth,a/b\nB,a/b") == several_states("a/b", "B")
 }
