@@ -53,14 +53,31 @@ These are only tested:
 - That every neighboring swap that helps is listed, and that a swap moves just its two branches.
 - What the proofs start from: reading Newick and tables, working out each node's parent, and
   looking up a species' cell.
+- That a cell which lists several states is refused, and that the trait editor refuses the same
+  names. Both are tried on generated cells.
 - All that the page draws and does, including that it shows the proved answers for the study that's
   open. Page tests read back the counts, colors, marks and lists.
 
 ## Choices and limits
 
-- States are unordered, so any change counts as one. A cell has one state or is unknown. A table
-  with a cell such as `0/1` is refused. In a table, a blank, `?`, `NA`, `N/A` and `unknown` are
-  unknown, as are `-` in a column with no `+`, and `N` in a column of DNA.
+- States are unordered, so any change counts as one. A cell has one state or is unknown. In a table,
+  a blank, `?`, `NA`, `N/A` and `unknown` are unknown, as are `-` in a column with no `+`, and `N`
+  in a column of DNA.
+- A table is refused if any other cell is spelled as a list of states. The refusal names the trait,
+  the cell, and the first species in that column to have one. Rows for species that aren't in the
+  tree are left out, whatever their cells say. These are the spellings:
+  - `/`, `&`, `|` or the separate word "or", in any case, with other text on both sides, as in
+    `annual/perennial` or `red (or brown)`.
+  - Two or more digits in square brackets, with nothing else but spaces, `,`, `;` or `+`, as in
+    `[01]`.
+  - Numbers joined by `+`, as in `0+1`.
+  - Two or more digits with spaces, commas, parentheses, braces, `/` or `&`, and nothing else, as in
+    `{01}` or `0 1`.
+- That rule goes by spelling alone. "blue-green" is one state, whatever its author meant, and so
+  are `red-or-brown`, `red, brown` and `[10-20]`, while `km/h` is refused.
+- The trait editor refuses the same spellings as a state's name, so that an exported grid can be
+  pasted back. A saved study that has such a name opens with the same counts. Rename the state
+  before you make another edit in that trait's editor, or export the grid to paste it back.
 - A fork of three or more branches is counted as it's drawn. It isn't split to save changes.
 - Branch lengths and ancestors' labels are left out, and so aren't exported.
 - Species are matched by name, ignoring case and underscores. One that's renamed in the Newick is a

@@ -1,6 +1,6 @@
 // A trait's name and states while they're being edited.
 import ./names
-import ./traits { State, Trait, max_states, means_unknown }
+import ./traits { State, Trait, lists_several, max_states, means_unknown }
 
 // `source` is the state that this one was before the edit, or none if it's new.
 pub data StateDraft { key id: Int, name: Text, source: State? }
@@ -37,6 +37,10 @@ pub fn Draft.problem(self, taken: [Text]) -> Text? {
   if names.first_repeat(states) is some(state) { return "Two states are called “{state}”." }
   if states.first_where(state => means_unknown(state, states)) is some(state) {
     return "“{state}” stands for an unknown cell, which every trait can have already."
+  }
+
+  if states.first_where(state => lists_several(state)) is some(state) {
+    return "“{state}” reads as several states, so a table that has it would be refused. Choose another name."
   }
 
   none

@@ -3,7 +3,7 @@ import csv
 import unicode
 import ./names
 import ./studies { Study, max_traits }
-import ./traits { Trait, max_states, means_unknown }
+import ./traits { Trait, lists_several, max_states, means_unknown }
 
 pub data Refusal { message: Text }
 
@@ -16,8 +16,6 @@ const opposites: List<(Text, Text)> = [
   ("absent", "present"), ("no", "yes"), ("n", "y"), ("false", "true"), ("-", "+"), ("0", "1"),
   ("none", "some"),
 ]
-
-const list_marks = ascii_set(`/&{}(), `)
 
 pub fn read(text: Str, study: Study) -> Reading fails Refusal {
   rows = rows_of(text)
@@ -33,9 +31,11 @@ pub fn read(text: Str, study: Study) -> Reading fails Refusal {
 
   used = body.filter(row => in_tree.has(row[0]))
   species = used.map(row => in_tree.get(row[0]) else panic("it was just found"))
+  as_spelled = used.map(row => row[0])
   var columns = List<Trait>()
   for position in 1..header.size {
-    columns.push(read_column(header[position], species, used.map(row => row.get(position) else "")))
+    cells: List<Text> = used.map(row => row.get(position) else "")
+    columns.push(read_column(header[position], species, as_spelled, cells))
   }
 
   Reading {
@@ -74,11 +74,14 @@ fn shape_problem(header: [Text], body: [List<Text>]) -> Text? {
   "The row for “{long_row[0]}” has more cells than the first row."
 }
 
-fn read_column(name: Str, species: [Text], cells: [Text]) -> Trait fails Refusal {
+// `species` has each row's name in the tree, and `as_spelled` has it as the table spells it.
+fn read_column(name: Str, species: [Text], as_spelled: [Text], cells: [Text]) -> Trait
+    fails Refusal {
   states = states_among(cells)
-  if states.first_where(state => is_several(state)) is some(cell) {
+  lists = states.filter(state => lists_several(state))
+  if cells.find_where(cell => lists.has(cell)) is some(row) {
     fail Refusal {
-      message: "“{name}” has a cell with several states, {cell}. Choose one, or write “?”.",
+      message: "“{name}” has a cell with several states, “{cells[row]}”, for “{as_spelled[row]}”. Choose one, or write “?”.",
     }
   }
 
@@ -112,14 +115,6 @@ fn states_among(cells: [Text]) -> List<Text> {
   states.sorted_by(state => not opposites.any(pair => pair.0 == state.lower_ascii()))
 }
 
-// Matrices write a species that has several states as 0/1, 0&1, {01} or (01). To take that for a
-// state of its own would give a wrong count.
-fn is_several(cell: Str) -> Bool {
-  cell.bytes.count(byte => byte.is_digit()) >= 2
-    and cell.find_in(list_marks) is not none
-    and cell.bytes.all(byte => byte.is_digit() or list_marks.has(byte))
-}
-
 // A column in which every species is alike still needs a second state to paint with.
 fn with_at_least_two(states: [Text]) -> List<Text> {
   if states.is_empty() { return ["absent", "present"] }
@@ -129,7 +124,8 @@ fn with_at_least_two(states: [Text]) -> List<Text> {
     if only.lower_ascii() == present { return [absent, only] }
   }
 
-  [only, "not {only}"]
+  // After "not", a name such as "or less" would read as a list.
+  [only, if lists_several("not {only}") { "other" } else { "not {only}" }]
 }
 
 pub fn write(study: Study) -> Text {

@@ -56,7 +56,7 @@ test "a table that would be misread is refused" {
   expect refusal("s,x\nMoth,0")
     == "No species in the first column is in the tree. Paste the tree first."
   expect refusal("s,x\nA,0/1")
-    == "“x” has a cell with several states, 0/1. Choose one, or write “?”."
+    == "“x” has a cell with several states, “0/1”, for “A”. Choose one, or write “?”."
   expect refusal("s{List.filled_by(201, n => ",t{n}").join("")}\nA")
     == "This page takes up to 200 traits."
 }

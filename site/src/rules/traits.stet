@@ -1,5 +1,6 @@
 // A trait is one column of the grid.
 import json { Json }
+import unicode
 
 // The page has a color for each state, and more than this many are hard to tell apart.
 pub const max_states = 8
@@ -57,3 +58,51 @@ fn is_base(word: Str) -> Bool { word.upper_ascii() is "A" | "C" | "G" | "T" }
 
 expect means_unknown("-", ["0", "1", "-"]) and not means_unknown("-", ["+", "-"])
 expect means_unknown("N", ["A", "G", "N"]) and not means_unknown("N", ["Y", "N"])
+
+// Whether a tidied name is spelled as a list of states. To take that for a state of its own would
+// give a wrong count. Ask `means_unknown` first, since N/A is spelled like a list.
+pub fn lists_several(name: Str) -> Bool {
+  spaced = unicode.words(name).join(" ")
+  is_digit_list(name) or is_bracketed_list(spaced) or is_sum(spaced) or has_joiner(spaced)
+}
+
+const list_marks = ascii_set(`/&{}(), `)
+
+// As in 0/1, 0&1, {01} or (01).
+fn is_digit_list(name: Str) -> Bool {
+  name.find_in(list_marks) is not none and is_digits_among(name, list_marks)
+}
+
+const marks_in_brackets = ascii_set(" ,;+")
+
+// As in [01] or [0 1].
+fn is_bracketed_list(name: Str) -> Bool {
+  inside = name.strip_prefix("[")?.strip_suffix("]") else return false
+  is_digits_among(inside, marks_in_brackets)
+}
+
+// Whether the text has two or more digits, and otherwise only these marks.
+fn is_digits_among(text: Str, marks: AsciiSet) -> Bool {
+  text.bytes.count(byte => byte.is_digit()) >= 2
+    and text.bytes.all(byte => byte.is_digit() or marks.has(byte))
+}
+
+// As in 0+1. A number may have a decimal comma.
+fn is_sum(name: Str) -> Bool {
+  parts = name.replace(",", ".").split('+').list()
+  parts.size >= 2 and parts.all(part => part.trim().to_float() is not none)
+}
+
+// As in A/G, "herb & shrub", 0|1 or "red (or brown)". A hyphen doesn't set a word apart.
+fn has_joiner(name: Str) -> Bool {
+  words = unicode
+    .split_where(name, c => c is ' ' | ',' | ';' | '(' | ')' | '[' | ']' | '{' | '}')
+    .filter(word => not word.is_empty())
+  has_inside(name.bytes, byte => byte is '/' | '&' | '|')
+    or has_inside(words, word => word.lower_ascii() == "or")
+}
+
+// Whether any item but the first and the last is wanted.
+fn has_inside<T>(items: [T], is_wanted: fn(T) -> Bool) -> Bool {
+  items.size >= 3 and items[1..items.size - 1].any(is_wanted)
+}
