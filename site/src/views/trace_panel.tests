@@ -1,5 +1,5 @@
 import test_tabs { BrowserTab, css, open_tab }
-import ../helpers { cell, colors, marked }
+import ../helpers { cell, colors, marked, paste_table, paste_tree, total }
 
 with test_tabs
 
@@ -68,4 +68,28 @@ test "a history is let go when its trait is changed or left" {
   tab.click("Previous history")
   tab.click(cell(11, 3))
   expect listed_changes(tab) == ["Cow + Hippo + Dolphin: absent → present"]
+}
+
+test "a verdict on several states lists them, and says the rest once" {
+  tab = open_tab("/")
+  paste_tree(tab, "(((A,B),(C,D)),(E,F));")
+  for (cells, changes, verdict) in [
+    ("1 0 1 0 ? ?", "2", "“0” or “1” may have arisen more than once"),
+    (
+      "present absent present absent ? ?",
+      "2",
+      "May have been lost more than once, or arisen more than once",
+    ),
+    ("a b c a b c", "4", "“a”, “b” or “c” may have arisen more than once"),
+  ] {
+    words = cells.words().list()
+    paste_table(
+      tab,
+      "Species,X\n" + List.filled_by(6, row => "{"ABCDEF"[row..=row]},{words[row]}").join("\n"),
+    )
+    tab.click("Trace")
+    expect total(tab) == changes and headline(tab) == verdict
+    tab.click("Summary")
+    expect tab.texts(css(".summary td small")) == [verdict]
+  }
 }
