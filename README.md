@@ -82,7 +82,10 @@ These are only tested:
 - Branch lengths and ancestors' labels are left out, and so aren't exported.
 - Species are matched by name, ignoring case and underscores. One that's renamed in the Newick is a
   new species, whose cells are unknown. A tree with no species in common starts a new grid.
-- A state *arose twice* if it's gained on two branches. The root's own state isn't a gain.
+- A state *arose twice* if it's gained on two branches. The root's own state isn't a gain. If
+  that's so in only some of the shortest histories, the verdict lists the states in doubt, as in
+  "“0” or “1” may have arisen more than once". For just absent and present, in any case, it's "May
+  have been lost more than once, or arisen more than once".
 - Swaps look just one step away, so they can stop short of the best tree.
 - It takes up to 500 species, 200 traits and 8 states to a trait. At that size an edit takes most
   of a second, and the search for swaps goes on in the background for a while.

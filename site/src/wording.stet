@@ -50,7 +50,7 @@ pub fn headline(column: Trait, verdict: Verdict) -> Text {
     :convergent(states) =>
       listed(states.map(origins => "{arose(column.states[origins.state])} {times(origins)}"), "and")
     :reversed => "went back to the ancestral state"
-    :unclear(states) => "{listed(states.map(origins => may_have_arisen(column.states[origins.state])), "or")} more than once"
+    :unclear(states) => in_doubt(states.map(origins => column.states[origins.state]))
   }
 
   if phrase.starts_with("“") { phrase } else { phrase[..1].upper_ascii() + phrase[1..] }
@@ -60,6 +60,16 @@ table arose(state: Str) -> Text {
   "present" => "arose"
   "absent"  => "was lost"
   else      => "“{state}” arose"
+}
+
+// Each of these states may have arisen more than once.
+fn in_doubt(states: [Text]) -> Text {
+  if states is [only] { return "{may_have_arisen(only)} more than once" }
+  if states.map(state => state.lower_ascii()).sorted() == ["absent", "present"] {
+    return "may have been lost more than once, or arisen more than once"
+  }
+
+  "{listed(states.map(state => "“{state}”"), "or")} may have arisen more than once"
 }
 
 table may_have_arisen(state: Str) -> Text {

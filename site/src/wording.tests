@@ -1,6 +1,6 @@
 const state_names: List<Text> = ["absent", "present", "Absent", "Present", "0", "dark red"]
 
-fn in_doubt(names: [Text]) -> Text {
+fn headline_for(names: [Text]) -> Text {
   // The trait has one more state, which isn't in doubt.
   column = Trait("X", ["certain"] + names)
   doubts = List.filled_by(names.size, index => Origins { state: index + 1, least: 1, most: 2 })
@@ -8,9 +8,9 @@ fn in_doubt(names: [Text]) -> Text {
 }
 
 test "a verdict on one state in doubt" {
-  expect in_doubt(["present"]) == "May have arisen more than once"
-  expect in_doubt(["absent"]) == "May have been lost more than once"
-  expect in_doubt(["bare"]) == "“bare” may have arisen more than once"
+  expect headline_for(["present"]) == "May have arisen more than once"
+  expect headline_for(["absent"]) == "May have been lost more than once"
+  expect headline_for(["bare"]) == "“bare” may have arisen more than once"
 }
 
 type Choices = List<u8> where 2 <= it.size <= 5
@@ -22,7 +22,7 @@ test "whichever states are in doubt, each thing that may have happened is said t
   var names = List<Text>()
   for choice in choices { names.push(left.remove(Int(choice) % left.size)) }
 
-  verdict = in_doubt(names)
+  verdict = headline_for(names)
   for verb in ["arisen", "lost"] {
     for position, rest in verdict.split_text(verb).list() {
       expect position == 0 or rest.starts_with(" more than once")
