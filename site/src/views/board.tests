@@ -1,0 +1,68 @@
+import test_tabs { BoundingBox, BrowserTab, css, open_tab }
+import ../helpers { cell, paste_table, paste_tree }
+
+with test_tabs
+
+// Opens a tree that's shaped like a ladder, with the root near its top.
+fn open_ladder(width: Int, species: [Text], trait_count: Size) -> BrowserTab {
+  tab = open_tab("/")
+  tab.resize(width, 800)
+  last = species.size - 1
+  paste_tree(
+    tab,
+    species[..last].map(name => "({name},").join("") + species[last] + ")".repeat(last),
+  )
+  var text = "Species" + List.filled_by(trait_count, column => ",Trait {column + 1}").join("")
+  for row, name in species {
+    text.add(
+      "\n{name}" + List.filled_by(trait_count, column => ",{row / (column % 7 + 2) % 2}").join("")
+    )
+  }
+
+  paste_table(tab, text)
+  tab
+}
+
+fn numbered(name: Str, count: Size) -> List<Text> {
+  List.filled_by(count, row => "{name}{row + 1}")
+}
+
+fn right_of(box: BoundingBox) -> F64 { box.x + box.width }
+
+fn is_between(box: BoundingBox, left: F64, right: F64) -> Bool {
+  left - 1.0 <= box.x and right_of(box) <= right + 1.0
+}
+
+// The edges of the part of the board in which traits can be seen.
+fn traits_room(tab: BrowserTab) -> (F64, F64) {
+  (right_of(tab.bounding_box(css("thead .species"))), right_of(tab.bounding_box(css("#board"))))
+}
+
+fn is_uncovered(tab: BrowserTab, target: Str) -> Bool {
+  (left, right) = traits_room(tab)
+  is_between(tab.bounding_box(target), left, right)
+}
+
+fn is_cursor_in_view(tab: BrowserTab) -> Bool { is_uncovered(tab, css(".at-cursor .selected")) }
+
+// Whether the total and every dot are between the board's left edge and the names.
+fn is_tree_in_view(tab: BrowserTab) -> Bool {
+  (left, right) = (tab.bounding_box(css("#board")).x, tab.bounding_box(css("thead .species")).x)
+  tab.bounding_boxes(css(".total, .node .pie")).all(box => is_between(box, left, right))
+}
+
+test "the tree, the names and the total stay in view beside the last of 80 traits" {
+  set_time_limit(120s)
+
+  tab = open_ladder(1200, numbered("Species_", 40), 80)
+  tab.scroll_by(css("#board"), 5000.0, 0.0)
+  tab.click("Trace Trait 80")
+  expect is_tree_in_view(tab) and is_uncovered(tab, cell(1, 80))
+  tab.focus(css("#grid"))
+  for _ in 0..79 {
+    tab.press("left")
+    expect is_cursor_in_view(tab)
+  }
+
+  expect tab.texts(css(".panel h2")) == ["Trait 1"]
+}
