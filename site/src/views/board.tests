@@ -66,3 +66,75 @@ test "the tree, the names and the total stay in view beside the last of 80 trait
 
   expect tab.texts(css(".panel h2")) == ["Trait 1"]
 }
+
+const long_name = "Pseudotyrannochthonius_octospinosus_of_the_western_caves_"
+
+fn expect_room_for_all(tab: BrowserTab) {
+  (left, right) = traits_room(tab)
+  columns = tab.bounding_boxes(css("thead th:not(.species)"))
+  expect is_tree_in_view(tab) and columns.count(box => is_between(box, left, right)) >= 6
+  expect tab.bounding_box(css(".drawing")).width >= 150.0
+  tips = tab.bounding_boxes(css(".tip .pie"))
+  for row in tab.bounding_boxes(css("tbody .species")) {
+    expect tips.any(tip => (tip.y + tip.height / 2.0 - row.y - row.height / 2.0).abs() < 1.0)
+  }
+}
+
+test "any wide window has room for the tree, the names and six columns, however it's scrolled" {
+  set_time_limit(240s)
+
+  tab = open_ladder(1000, numbered(each("S", long_name), 26), 50)
+  for width in [1200, 1400, 1920] {
+    // The divider starts as far to the left as a narrower window lets it go.
+    tab.resize(1000, 800)
+    tab.press_in(css("[role=separator]"), "home")
+    tab.resize(width, 800)
+    for divider_key in ["shift", "home", "end"] {
+      tab.press_in(css("[role=separator]"), divider_key)
+      for (across, down) in [(-5000.0, -5000.0), (333.0, 70.0), (5000.0, 5000.0)] {
+        tab.scroll_by(css("#board"), across, down)
+        expect_room_for_all(tab)
+      }
+    }
+  }
+}
+
+test "no key leaves the cursor hidden" {
+  set_time_limit(120s)
+
+  tab = open_ladder(1200, numbered(each("S", long_name), 26), 50)
+  tab.focus(css("#grid"))
+  for key in ["end", "ctrl+down", "home", "right", "ctrl+right", "ctrl+left"] {
+    tab.press(key)
+    expect is_cursor_in_view(tab)
+  }
+
+  for keys in ["down", "right", "1", "space", "enter", "shift+tab tab"] {
+    tab.scroll_by(css("#board"), 400.0, 0.0)
+    expect not is_cursor_in_view(tab)
+    for key in keys.words() { tab.press(key) }
+    expect is_cursor_in_view(tab)
+  }
+
+  // Tab also goes through the traits' names.
+  tab.focus("Trace Trait 30")
+  for number in reverse 18..30 {
+    tab.press("shift+tab")
+    expect tab.is_focused("Trace Trait {number}") and is_uncovered(tab, "Trace Trait {number}")
+  }
+}
+
+test "the tree can be used without losing the traced column" {
+  set_time_limit(120s)
+
+  tab = open_ladder(1200, numbered("Species_", 12), 50)
+  tab.scroll_by(css("#board"), 5000.0, 0.0)
+  tab.click("Trace Trait 50")
+  place = tab.bounding_box(cell(1, 50))
+  tab.click(css(".changes li:first-child .branch-link"))
+  tab.press("left")
+  tab.focus("Title of the study")
+  tab.click(css("#node-1"))
+  expect tab.texts(css("[data-shade] .species")) == ["Species 1"]
+  expect tab.bounding_box(cell(1, 50)) == place
+}
