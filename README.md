@@ -18,6 +18,8 @@ It's written in Stet, whose pages are experimental. It has been tried only in Ch
   or `?`. You can also **paste a table** from a spreadsheet. Every edit can be undone.
 - **Trace** a trait by clicking its name. A solid diamond is a change that all of its shortest
   histories have, and a hollow one is in only some. You can step through those histories.
+- In a window at least 1200 wide, the tree, the species' names and the total **stay in view** while
+  the traits scroll sideways.
 - **Summary** has each trait's count and verdict.
 - **Conflicts** lists the pairs of traits that no tree fits, with the species that show it.
 - **Swaps** lists the swaps of neighboring branches that lower the total, and can keep making the
@@ -87,6 +89,11 @@ These are only tested:
   "“0” or “1” may have arisen more than once". For just absent and present, in any case, it's "May
   have been lost more than once, or arisen more than once".
 - Swaps look just one step away, so they can stop short of the best tree.
+- In a window at least 1200 wide there's always room for six columns, and the keys scroll the
+  cursor clear of the tree and the names. To make that room the tree is drawn narrower, a very long
+  name is cut short, and the divider stops 640 from the left. In a deep tree the dots may then cover
+  the diamonds on inner branches, which Trace still lists. In a narrower window the tree scrolls
+  with the traits.
 - It takes up to 500 species, 200 traits and 8 states to a trait. At that size an edit takes most
   of a second, and the search for swaps goes on in the background for a while.
 - The browser keeps one study, which its tabs share. Another tab's edit clears Undo.

@@ -2,13 +2,14 @@
 
 .board {
   --heading-height: 132px;
+  --names-width: 14rem;
   display: flex;
   flex: 1;
   align-items: flex-start;
   min-height: 0;
   padding-bottom: 16px;
   overflow: auto;
-  scroll-padding: var(--heading-height) 0 0 14rem;
+  scroll-padding: var(--heading-height) 0 0 var(--names-width);
 }
 
 .tree-side { flex: 1 0 var(--tree-width); max-width: max(var(--tree-width), 640px); margin: 0 6px 0 20px }
@@ -36,6 +37,41 @@
 .key li { display: flex; align-items: center; gap: 6px; margin: 0 }
 
 .pie { width: 11px; height: 11px; border: 1px solid var(--foreground); border-radius: 50%; background: linear-gradient(90deg, #ee8a1f 50%, #a3adb3 50%) }
+
+/* The tree stays put, and the traits scroll under it. */
+@media (width >= 1200px) {
+  .easel { container-type: inline-size }
+
+  .board {
+    --names-width: min(14rem, 28cqw);
+    /* This is six columns, the margin after the last one, and a scroll bar. */
+    --traits-room: 276px;
+    --pinned-width: min(var(--tree-width) + 26px, 100cqw - var(--names-width) - var(--traits-room));
+    --covered-width: calc(var(--pinned-width) + var(--names-width));
+    /* The tree would be in this padding, and the browser would scroll the traits to show a dot. */
+    scroll-padding-left: 0;
+  }
+
+  /* The cells have a scroll margin instead, but Tab ignores that when it goes to a trait's name. */
+  .board:has(:global(th :focus-visible)) { scroll-padding-left: var(--covered-width) }
+
+  .tree-side {
+    position: sticky;
+    left: 0;
+    z-index: 3;
+    flex-basis: var(--pinned-width);
+    box-sizing: border-box;
+    min-width: 0;
+    max-width: calc(max(var(--tree-width), 640px) + 26px);
+    margin: 0;
+    padding: 0 6px 0 20px;
+    overflow-x: clip;
+    background: var(--paper);
+  }
+
+  /* The key's backdrop covers the tree's padding too. */
+  .key { box-shadow: -20px 0 var(--paper), 6px 0 var(--paper) }
+}
 
 /* The panel follows below, so some of it has to be in sight. */
 @media (width < 900px) {

@@ -13,8 +13,13 @@ pub view Board() {
   live tree_width = (layout.heights(editor.study.tree)[0] * 32).clamp(200, 760)
 
   <div class="easel">
-    <div id="board" class="board" style.--row-height="{layout.row_height}px">
-      <div class="tree-side" style.--tree-width="{@tree_width}px">
+    <div
+      id="board"
+      class="board"
+      style.--row-height="{layout.row_height}px"
+      style.--tree-width="{@tree_width}px"
+    >
+      <div class="tree-side">
         <Key/>
         <Drawing/>
       </div>

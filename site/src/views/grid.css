@@ -32,7 +32,7 @@ td:hover :global(.swatch), .grid:focus .at-cursor .selected :global(.swatch) { o
   position: sticky;
   left: 0;
   z-index: 1;
-  max-width: 14rem;
+  max-width: var(--names-width);
   padding: 0 14px 0 6px;
   overflow: hidden;
   background: var(--paper);
@@ -74,3 +74,9 @@ button:hover .name, .in-conflict .name { background: var(--wash) }
 
 .count { min-width: 22px; padding: 4px 2px; border-radius: 11px; color: var(--foreground); font-size: 0.82rem; font-weight: 600; text-align: center }
 .count.repeats { background: var(--repeat-wash); color: var(--repeat-ink) }
+
+/* The tree stays in view at this width, and the names stay beside it. */
+@media (width >= 1200px) {
+  .species { left: var(--pinned-width) }
+  td { scroll-margin-left: var(--covered-width) }
+}

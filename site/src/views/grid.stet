@@ -24,6 +24,7 @@ pub view Grid() {
     aria-label="Traits of each species"
     aria-activedescendant="cell-{painting.cursor.line}-{painting.cursor.column}"
     on.keydown={if event.target_is_self and press(event) { event.prevent_default() }}
+    on.keyup={if event.target_is_self and event.key == "Tab" { show_cursor() }}
   >
     <thead>
       <tr>
@@ -113,6 +114,7 @@ fn press(key: KeyEvent) -> Bool {
   if key.ctrl or key.meta or key.alt { return false }
   if key.key is " " | "Enter" {
     painting.paint_at_cursor(painting.brushed())
+    show_cursor()
     return true
   }
 
@@ -132,6 +134,10 @@ fn state_typed(column: Trait, key: Str) -> State? {
 
 fn move_cursor(move: cells.Move) {
   painting.move_cursor(move)
+  show_cursor()
+}
+
+fn show_cursor() {
   Window.reveal_row("board", "{painting.cursor.line}")
   Window.scroll_into_view("cell-{painting.cursor.line}-{painting.cursor.column}")
 }
