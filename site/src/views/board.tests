@@ -139,3 +139,14 @@ test "the tree can be used without losing the traced column" {
   tab.focus("Title of the study")
   expect tab.bounding_box(cell(1, 50)) == place
 }
+
+// Only the rows near the visible ones are drawn, so the long name isn't at first.
+test "a long name far down the grid doesn't push the cursor's column out of view" {
+  set_time_limit(120s)
+
+  tab = open_ladder(1200, numbered("S", 399) + numbered(long_name, 1), 20)
+  tab.press_in(css("#grid"), "end")
+  expect is_uncovered(tab, cell(1, 20))
+  tab.scroll_by(css("#board"), 0.0, 20000.0)
+  expect is_uncovered(tab, cell(400, 20))
+}
