@@ -79,4 +79,7 @@ button:hover .name, .in-conflict .name { background: var(--wash) }
 @media (width >= 1200px) {
   .species { left: var(--pinned-width) }
   td { scroll-margin-left: var(--covered-width) }
+
+  /* This makes room for the names of rows that aren't drawn, or the columns would shift later. */
+  thead .species::before { display: block; height: 0; overflow: hidden; font-size: 0.9rem; font-weight: 450; white-space: pre; visibility: hidden; content: attr(data-names) }
 }

@@ -28,7 +28,7 @@ pub view Grid() {
   >
     <thead>
       <tr>
-        <th class="species" scope="col">"Changes"</th>
+        <th class="species" scope="col" data-names={editor.species.join("\n")}>"Changes"</th>
         for position, column in results.columns key position {
           <Heading position={position} column={column} finding={results.findings[position]}/>
         }
