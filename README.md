@@ -78,16 +78,16 @@ These are only tested:
 - That rule goes by spelling alone. "blue-green" is one state, whatever its author meant, and so
   are `red-or-brown`, `red, brown` and `[10-20]`, while `km/h` is refused.
 - The trait editor refuses the same spellings as a state's name, so that an exported grid can be
-  pasted back. A saved study that has such a name opens with the same counts. Rename the state
-  before you make another edit in that trait's editor, or export the grid to paste it back.
+  pasted back. A saved study that has such a name opens with the same counts. Until that state is
+  renamed, the editor won't save its trait, and an export that has it can't be pasted back.
 - A fork of three or more branches is counted as it's drawn. It isn't split to save changes.
 - Branch lengths and ancestors' labels are left out, and so aren't exported.
 - Species are matched by name, ignoring case and underscores. One that's renamed in the Newick is a
   new species, whose cells are unknown. A tree with no species in common starts a new grid.
-- A state *arose twice* if it's gained on two branches. The root's own state isn't a gain. If
-  that's so in only some of the shortest histories, the verdict lists the states in doubt, as in
-  "“0” or “1” may have arisen more than once". For just absent and present, in any case, it's "May
-  have been lost more than once, or arisen more than once".
+- A state *arose twice* if it's gained on two branches. The root's own state isn't a gain.
+- If several states arose twice in only some of the shortest histories, the verdict lists them, as
+  in "“0” or “1” may have arisen more than once". For just absent and present, in any case, it's
+  "May have been lost more than once, or arisen more than once".
 - Swaps look just one step away, so they can stop short of the best tree.
 - In a window at least 1200 wide there's always room for six columns, and the keys scroll the
   cursor clear of the tree and the names. To make that room the tree is drawn narrower, a very long
