@@ -20,7 +20,7 @@ pub fn parse(text: Str) -> Tree fails scan.ParseError {
     fail reader.input.error("A tree starts with “(”, as in ((Bat, Whale), Eagle);")
   }
 
-  var nodes = reader.read_branch() catch TooDeep {} {
+  nodes = reader.read_branch() catch TooDeep {} {
     fail reader.input.error("The brackets are nested too deeply.")
   }
 
@@ -29,8 +29,7 @@ pub fn parse(text: Str) -> Tree fails scan.ParseError {
     fail reader.input.error_at(0, "A tree needs at least two species.")
   }
 
-  for position, edit node in nodes { node.id = position }
-  Tree(nodes)
+  Tree(trees.numbered(nodes))
 }
 
 fn Reader.read_end(edit self) fails scan.ParseError {
@@ -46,6 +45,7 @@ fn Reader.read_end(edit self) fails scan.ParseError {
 // Returns the outline of one branch, whose own depth is 0.
 fn Reader.read_branch(edit self) -> List<Node> {
   max_depth 600
+  claim if succeeds { trees.is_outline(result) }
 
   if not @input.eat_token("(") { return [@read_tip()] }
   opening = @input.offset() - 1
@@ -64,9 +64,7 @@ fn Reader.read_branch(edit self) -> List<Node> {
 
   // Brackets round a single branch don't make a fork.
   if branches is [only] { return only }
-  var nodes: List<Node> = [Node { id: 0, depth: 0, species: none }]
-  for branch in branches { nodes.append(trees.deepened(branch, 1)) }
-  nodes
+  trees.joined(branches)
 }
 
 fn Reader.read_tip(edit self) -> Node fails scan.ParseError {

@@ -66,3 +66,49 @@ test "any text is either refused or reads back" (first: Text, second: Text) {
   tree = parse("({first},{second})") catch _ { return }
   expect tree_of(write(tree)) == tree
 }
+
+// The ways in which a branch can be written.
+type Style = bare | with_length | with_comment | in_extra_brackets | on_a_new_line
+
+type Shape = tip(Style) | fork(Style, Shape, Shape, List<Shape>)
+
+// A node's parent and its species, in the order in which the text has them.
+type Listing = List<(Size, Text?)>
+
+// Returns a shape's Newick, and lists its nodes. This shares nothing with the outline's depths.
+fn spell(shape: Shape, parent: Size, edit listing: Listing) -> Text {
+  position = listing.size
+  (style, text) = match shape {
+    :tip(style) => {
+      listing.push((parent, "tip {position}"))
+      (style, "tip_{position}")
+    }
+    :fork(style, first, second, others) => {
+      listing.push((parent, none))
+      var parts = List<Text>()
+      for child in [first, second] + others { parts.push(spell(child, position, edit listing)) }
+      (style, "({parts.join(",")})")
+    }
+  }
+
+  match style {
+    :bare => text
+    :with_length => "{text}:0.5"
+    :with_comment => "[a, (b]{text}[c)]"
+    :in_extra_brackets => "({text})label"
+    :on_a_new_line => "\r\n  {text}"
+  }
+}
+
+test "each node gets the parent that its brackets give it" (first: Shape, second: Shape) {
+  var listing: Listing = []
+  text = spell(:fork(:bare, first, second, []), 0, edit listing)
+  if listing.count(node => node.1 is not none) > 500 {
+    expect refusal(text)?.1 == "This page takes up to 500 species."
+    return
+  }
+
+  tree = tree_of(text)
+  expect tree.parents == listing.map(node => node.0)
+  expect tree.nodes.map(node => node.species) == listing.map(node => node.1)
+}

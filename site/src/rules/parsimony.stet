@@ -10,6 +10,8 @@ part proofs/parsimony
 // What the grid says about a node. That's none for an ancestor, and for an unknown cell.
 pub fn observed(tree: Tree, column: Trait, node: Size) -> State? {
   require node < tree.size()
+  claim result
+    == if tree.nodes[node].species is some(species) { column.cells.get(species) } else { none }
 
   column.state_of(try tree.nodes[node].species)
 }
@@ -53,8 +55,7 @@ pub fn fewest_changes(tree: Tree, column: Trait) -> Int {
 // No shortest history has a change on the branch that leads to an unknown cell.
 pub proof fn unknown_tip_never_changes(tree: Tree, column: Trait, history: List<State>, tip: Size) {
   require is_shortest(tree, column, history) and 0 < tip < tree.size()
-  require every node in 1..tree.size() { tree.parents[node] != tip }
-  require observed(tree, column, tip) is none
+  require tree.nodes[tip].species is some(species) and not column.cells.has(species)
   claim history[tip] == history[tree.parents[tip]]
 
   inheriting = history[..tip] + [history[tree.parents[tip]]] + history[tip + 1..]

@@ -1,5 +1,5 @@
-// Why a swap keeps every species. It cuts the outline into five parts, and two of them trade
-// places.
+// Why a swap keeps every species, and moves just its two branches. It cuts the outline into five
+// parts, and two of them trade places.
 part of swaps
 
 proof fn same_species(moved: [Node], original: [Node]) {
@@ -21,4 +21,120 @@ proof fn species_of_parts(a: [Node], b: [Node], c: [Node], d: [Node], e: [Node])
 
 proof fn trading_places(a: [Text], b: [Text], c: [Text], d: [Text], e: [Text]) {
   claim is_permutation(a + d + c + b + e, a + b + c + d + e)
+}
+
+// Where the node at this position came from.
+spec fn unshifted(cuts: Cuts, at: Int) -> Int {
+  if at < cuts.swap.upper or at >= cuts.lower_end { return at }
+  if at < cuts.swap.upper + cuts.lower_end - cuts.swap.lower {
+    return at + cuts.swap.lower - cuts.swap.upper
+  }
+
+  if at >= cuts.swap.upper + cuts.lower_end - cuts.upper_end {
+    return at - cuts.lower_end + cuts.upper_end
+  }
+
+  at - (cuts.lower_end - cuts.swap.lower) + (cuts.upper_end - cuts.swap.upper)
+}
+
+// These are all of `foot`'s descendants.
+spec fn is_branch(nodes: [Node], foot: Int, end: Int) -> Bool {
+  0 < foot < end <= nodes.size
+    and (every inner in foot + 1..end { nodes[inner].depth > nodes[foot].depth })
+    and (end == nodes.size or nodes[end].depth <= nodes[foot].depth)
+}
+
+spec fn are_cuts(tree: Tree, cuts: Cuts) -> Bool {
+  is_branch(tree.nodes, cuts.swap.upper, cuts.upper_end)
+    and is_branch(tree.nodes, cuts.swap.lower, cuts.lower_end)
+    and cuts.upper_end <= cuts.swap.lower
+}
+
+spec fn new_depth(tree: Tree, cuts: Cuts, node: Int) -> Int {
+  require are_cuts(tree, cuts) and 0 <= node < tree.size()
+
+  drop = tree.nodes[cuts.swap.lower].depth - tree.nodes[cuts.swap.upper].depth
+  tree.nodes[node].depth
+    + if cuts.swap.upper <= node < cuts.upper_end {
+      drop
+    } else if cuts.swap.lower <= node < cuts.lower_end {
+      -drop
+    } else {
+      0
+    }
+}
+
+// `nodes` is the tree's outline once the two parts have traded places.
+spec fn is_shifted(tree: Tree, cuts: Cuts, nodes: [Node]) -> Bool {
+  are_cuts(tree, cuts) and nodes.size == tree.size() and every at in 0..nodes.size {
+    nodes[at].depth == new_depth(tree, cuts, unshifted(cuts, at))
+      and nodes[at].species == tree.nodes[unshifted(cuts, at)].species
+      and nodes[at].id == tree.nodes[unshifted(cuts, at)].id
+  }
+}
+
+proof fn parts_are_shifted(tree: Tree, cuts: Cuts, raised: [Node], lowered: [Node], nodes: [Node]) {
+  require are_cuts(tree, cuts)
+
+  spec drop = tree.nodes[cuts.swap.lower].depth - tree.nodes[cuts.swap.upper].depth
+
+  require trees.is_moved(tree.nodes[cuts.swap.lower..cuts.lower_end], raised, -drop)
+  require trees.is_moved(tree.nodes[cuts.swap.upper..cuts.upper_end], lowered, drop)
+  require nodes
+    == tree.nodes[..cuts.swap.upper]
+      + raised
+      + tree.nodes[cuts.upper_end..cuts.swap.lower]
+      + lowered
+      + tree.nodes[cuts.lower_end..]
+
+  claim is_shifted(tree, cuts, nodes)
+}
+
+proof fn parent_is_shifted(tree: Tree, cuts: Cuts, nodes: [Node], node: Int) {
+  require is_shifted(tree, cuts, nodes) and 0 < node < tree.size()
+  claim trees.is_parent(
+    nodes,
+    shifted(cuts, tree.parents[partner(cuts.swap, node)]),
+    shifted(cuts, node),
+  )
+
+  spec parent = tree.parents[partner(cuts.swap, node)]
+  prove trees.is_parent(tree.nodes, parent, partner(cuts.swap, node))
+}
+
+proof fn shifted_is_outline(tree: Tree, cuts: Cuts, nodes: [Node]) {
+  require is_shifted(tree, cuts, nodes)
+  claim trees.is_outline(nodes)
+
+  prove every at in 1..nodes.size { nodes[at].depth > 0 and trees.has_parent(nodes, at) } by {
+    parent_is_shifted(tree, cuts, nodes, unshifted(cuts, at))
+  }
+
+  prove every at in 0..nodes.size { nodes[at].species is not none or trees.is_fork(nodes, at) } by {
+    prove every child in 0..nodes.size {
+      if trees.is_parent(tree.nodes, unshifted(cuts, at), child) {
+        trees.is_parent(nodes, at, shifted(cuts, partner(cuts.swap, child)))
+      }
+    } by {
+      trees.parent_is_listed(tree, unshifted(cuts, at), child)
+      parent_is_shifted(tree, cuts, nodes, partner(cuts.swap, child))
+    }
+  }
+}
+
+proof fn shifted_is_swap(tree: Tree, swap: Swap, after: Tree) {
+  require swap.is_possible(tree) and is_shifted(tree, cuts_of(tree, swap), after.nodes)
+  claim is_swap_of(tree, swap, after)
+
+  spec cuts = cuts_of(tree, swap)
+  prove every node in 1..tree.size() {
+    after.parents[shifted(cuts, node)] == shifted(cuts, tree.parents[partner(swap, node)])
+  } by {
+    parent_is_shifted(tree, cuts, after.nodes, node)
+    trees.parent_is_listed(
+      after,
+      shifted(cuts, tree.parents[partner(swap, node)]),
+      shifted(cuts, node),
+    )
+  }
 }
