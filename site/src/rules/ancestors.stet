@@ -42,6 +42,13 @@ pub fn trace(tree: Tree, column: Trait) -> Ancestry {
       and (result.changes[node] != :certain) == can_differ(tree, column, node, false)
   }
 
+  // No change is ever marked on the branch to an unknown cell.
+  claim every node in 1..tree.size() {
+    if tree.nodes[node].species is some(species) and not column.cells.has(species) {
+      result.changes[node] == :none_needed
+    }
+  }
+
   counted = parsimony.tally(tree, column)
   states = possible_states(tree, column, counted)
   var changes: List<Change> = [:none_needed]
@@ -66,6 +73,7 @@ pub fn trace(tree: Tree, column: Trait) -> Ancestry {
     node_is_exact(tree, column, counted, states, node)
   }
 
+  proof unknown_tips_never_differ(tree, column)
   Ancestry { states, changes }
 }
 
@@ -106,6 +114,14 @@ fn has_step(extra: [Int], above: [State], below: [State], differs: Bool) -> Bool
 
 // The same picture for just one history, in which nothing is in doubt.
 pub fn along(tree: Tree, history: [State]) -> Ancestry {
+  require history.size == tree.size()
+  claim result.states.size == tree.size() and result.changes.size == tree.size()
+  claim every node in 0..tree.size() { result.states[node] == [history[node]] }
+  claim every node in 1..tree.size() {
+    result.changes[node] != :possible
+      and (result.changes[node] == :certain) == (history[node] != history[tree.parents[node]])
+  }
+
   Ancestry {
     states: history.map(state => [state]),
     changes: List.filled_by(

@@ -169,3 +169,17 @@ proof fn branch_is_exact(
     shortest_stays_reached(tree, column, counted, states, history, tree.parents[node])
   }
 }
+
+proof fn unknown_tips_never_differ(tree: Tree, column: Trait) {
+  claim every node in 1..tree.size() {
+    if tree.nodes[node].species is some(species) and not column.cells.has(species) {
+      not can_differ(tree, column, node, true)
+    }
+  } by {
+    prove every history: List<State> {
+      if is_shortest(tree, column, history) { history[node] == history[tree.parents[node]] }
+    } by {
+      parsimony.unknown_tip_never_changes(tree, column, history, node)
+    }
+  }
+}
