@@ -88,31 +88,148 @@ pub fn swapped(tree: Tree, swap: Swap) -> Tree? {
   rearranged
 }
 
-// Every swap of two branches that are one inner branch apart. With forks of two, these are the
-// nearest-neighbor interchanges.
-pub fn neighbors(tree: Tree) -> List<Swap> {
-  var found = List<Swap>()
-  for node in 1..tree.size() {
-    children = tree.children(node)
-    if children.is_empty() { continue }
-    for sibling in tree.children(tree.parents[node]) {
-      if sibling != node {
-        found.append(children.map(child => Swap.between(child, sibling)))
-      }
-    }
-  }
+// `uncle` is a sibling of `nephew`'s parent.
+pub spec fn is_uncle(tree: Tree, uncle: Size, nephew: Size) -> Bool {
+  0 < uncle < tree.size()
+    and 0 < nephew < tree.size()
+    and tree.parents[nephew] != 0
+    and tree.parents[nephew] != uncle
+    and tree.parents[tree.parents[nephew]] == tree.parents[uncle]
+}
 
-  found + across_root(tree)
+// These two are the node's children, and it has no others.
+pub spec fn are_only_children(tree: Tree, parent: Size, one: Size, other: Size) -> Bool {
+  0 < one < tree.size()
+    and 0 < other < tree.size()
+    and one != other
+    and tree.parents[one] == parent
+    and tree.parents[other] == parent
+    and every node in 1..tree.size() {
+      tree.parents[node] != parent or node == one or node == other
+    }
 }
 
 // A root with two children only marks a point on the one branch that joins them, so their own
 // children are neighbors too.
+pub spec fn crosses_root(tree: Tree, swap: Swap) -> Bool {
+  0 < swap.upper < swap.lower < tree.size()
+    and are_only_children(tree, 0, tree.parents[swap.upper], tree.parents[swap.lower])
+}
+
+// The two branches are one inner branch apart. With forks of two, these swaps are the
+// nearest-neighbor interchanges.
+pub spec fn is_neighboring(tree: Tree, swap: Swap) -> Bool {
+  swap.upper < swap.lower
+    and (is_uncle(tree, swap.upper, swap.lower)
+      or is_uncle(tree, swap.lower, swap.upper)
+      or crosses_root(tree, swap))
+}
+
+// In ((A,B),(C,D)), swapping A with C gives the same tree as swapping B with D, though it's drawn
+// in another order. Those two swaps are alike, and otherwise a swap is only like itself.
+pub spec fn are_alike(tree: Tree, one: Swap, other: Swap) -> Bool {
+  one == other
+    or (crosses_root(tree, one)
+      and are_only_children(tree, tree.parents[one.upper], one.upper, other.upper)
+      and are_only_children(tree, tree.parents[one.lower], one.lower, other.lower))
+}
+
+pub spec fn covers_neighbors(tree: Tree, listed: [Swap]) -> Bool {
+  opaque
+
+  every swap: Swap {
+    if is_neighboring(tree, swap) {
+      any other in listed { are_alike(tree, swap, other) }
+    }
+  }
+}
+
+// Every swap of neighboring branches, or else one that's like it.
+pub fn neighbors(tree: Tree) -> List<Swap> {
+  claim every swap in result { is_neighboring(tree, swap) and swap.is_possible(tree) }
+  claim covers_neighbors(tree, result)
+
+  var found = List<Swap>()
+  for node in 1..tree.size() {
+    invariant every swap in found { is_neighboring(tree, swap) }
+    invariant every uncle: Size {
+      every nephew: Size {
+        if is_uncle(tree, uncle, nephew) and tree.parents[nephew] < node {
+          found.has(Swap.between(nephew, uncle))
+        }
+      }
+    }
+
+    found.append(with_uncles(tree, node))
+  }
+
+  found.append(across_root(tree))
+  prove every swap in found { swap.is_possible(tree) } by { neighbors_can_be_swapped(tree, swap) }
+  found
+}
+
+// The swaps of this node's children with its siblings.
+fn with_uncles(tree: Tree, node: Size) -> List<Swap> {
+  require 0 < node < tree.size()
+  claim every swap in result { is_neighboring(tree, swap) }
+  claim every uncle: Size {
+    every nephew: Size {
+      if is_uncle(tree, uncle, nephew) and tree.parents[nephew] == node {
+        result.has(Swap.between(nephew, uncle))
+      }
+    }
+  }
+
+  children = tree.children(node)
+  if children.is_empty() { return [] }
+  pairings(tree.children(tree.parents[node]).filter(sibling => sibling != node), children)
+}
+
 fn across_root(tree: Tree) -> List<Swap> {
+  claim every swap in result { crosses_root(tree, swap) }
+  claim every swap: Swap {
+    if crosses_root(tree, swap) {
+      any other in result { are_alike(tree, swap, other) }
+    }
+  }
+
   [top, bottom] = tree.children(0) else return []
-  var uppers = tree.children(top)
+  prove are_only_children(tree, 0, top, bottom)
+  uppers = tree.children(top)
   lowers = tree.children(bottom)
+  prove every swap: Swap {
+    if crosses_root(tree, swap) { uppers.has(swap.upper) and lowers.has(swap.lower) }
+  } by {
+    parents_are_in_order(tree, swap.upper, swap.lower)
+  }
+
+  prove every upper in uppers {
+    every lower in lowers { upper < lower }
+  }
 
   // With two on each side, the first child's swaps give the same trees as the second's.
-  if uppers.size == 2 and lowers.size == 2 { _ = uppers.remove(0) }
-  uppers.flat_map(upper => lowers.map(lower => Swap { upper, lower }))
+  if uppers is [first, second] and lowers is [left, right] {
+    prove are_only_children(tree, top, first, second)
+      and are_only_children(tree, bottom, left, right)
+    return [Swap { upper: second, lower: left }, Swap { upper: second, lower: right }]
+  }
+
+  pairings(uppers, lowers)
+}
+
+// The swap of each of `ones` with each of `others`.
+fn pairings(ones: [Size], others: [Size]) -> List<Swap> {
+  claim every one in ones {
+    every other in others { result.has(Swap.between(one, other)) }
+  }
+
+  claim every swap in result {
+    ((ones.has(swap.upper) and others.has(swap.lower))
+        or (ones.has(swap.lower) and others.has(swap.upper)))
+      and swap.upper <= swap.lower
+  }
+
+  var found = List<Swap>()
+  for one in ones { found.append(others.map(other => Swap.between(one, other))) }
+  found
 }

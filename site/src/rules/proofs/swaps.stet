@@ -138,3 +138,22 @@ proof fn shifted_is_swap(tree: Tree, swap: Swap, after: Tree) {
     )
   }
 }
+
+// Cousins come in the same order as their parents.
+proof fn parents_are_in_order(tree: Tree, upper: Size, lower: Size) {
+  require crosses_root(tree, Swap { upper, lower })
+  claim tree.parents[upper] < tree.parents[lower]
+
+  prove trees.is_parent(tree.nodes, tree.parents[upper], upper)
+    and trees.is_parent(tree.nodes, tree.parents[lower], lower)
+}
+
+proof fn neighbors_can_be_swapped(tree: Tree, swap: Swap) {
+  require is_neighboring(tree, swap)
+  claim swap.is_possible(tree)
+
+  spec above = tree.parents[swap.lower]
+  prove trees.is_parent(tree.nodes, above, swap.lower)
+  prove trees.is_parent(tree.nodes, tree.parents[swap.upper], swap.upper)
+  prove above == 0 or trees.is_parent(tree.nodes, tree.parents[above], above)
+}
