@@ -1,9 +1,11 @@
 // Tries each swap of neighboring branches, and keeps those that lower the total. It goes one swap
 // at a time, so that the page can stay responsive on a large tree.
 import ./parsimony { is_minimum }
-import ./swaps { Swap, swapped }
-import ./traits { Trait }
+import ./swaps { Swap, are_alike, is_neighboring, is_swap_of, swapped }
+import ./traits { State, Trait }
 import ./trees { Tree }
+
+part proofs/search
 
 // `counts` has each trait's fewest changes once the swap is made.
 pub data Suggestion { swap: Swap, counts: List<Int> }
@@ -17,6 +19,28 @@ pub fn count_all(tree: Tree, columns: [Trait]) -> List<Int> {
   claim are_minimums(tree, columns, result)
 
   columns.map(column => parsimony.fewest_changes(tree, column))
+}
+
+// Once the swap is made, the traits' fewest changes add up to less than `total`.
+pub spec fn helps(tree: Tree, columns: [Trait], swap: Swap, total: Int) -> Bool {
+  opaque
+
+  any after: Tree {
+    is_swap_of(tree, swap, after) and any counts: List<Int> {
+      are_minimums(after, columns, counts) and counts.sum() < total
+    }
+  }
+}
+
+// Once the swap is made, they add up to `total` or more.
+pub spec fn is_no_help(tree: Tree, columns: [Trait], swap: Swap, total: Int) -> Bool {
+  opaque
+
+  any after: Tree {
+    is_swap_of(tree, swap, after) and any counts: List<Int> {
+      are_minimums(after, columns, counts) and counts.sum() >= total
+    }
+  }
 }
 
 pub type Search {
@@ -34,6 +58,15 @@ pub type Search {
       and is_permutation(after.species(), @tree.species())
       and are_minimums(after, @columns, suggestion.counts)
       and suggestion.counts.sum() < @counts.sum()
+  }
+  // The candidates are the swaps of neighboring branches, and only they are suggested.
+  claim swaps.covers_neighbors(@tree, @candidates)
+  claim every swap in @candidates { is_neighboring(@tree, swap) and swap.is_possible(@tree) }
+  claim every suggestion in @found { @candidates.has(suggestion.swap) }
+  // Each one that has been tried is suggested, or doesn't help.
+  claim every swap in @candidates[..@tried] {
+    @found.any(suggestion => suggestion.swap == swap)
+      or is_no_help(@tree, @columns, swap, @counts.sum())
   }
 
 pub fn Search.new(tree: Tree, columns: [Trait]) -> Search {
@@ -55,12 +88,23 @@ pub fn Search.try_next(edit self) {
   @tried += 1
 }
 
-// The suggestions so far, with the greatest saving first.
+// The suggestions, with the greatest saving first.
 pub fn Search.ranked(self) -> List<Suggestion> {
+  proved require @is_done()
+
+  // Every swap of neighboring branches that lowers the total is listed, or else one that gives the
+  // same tree in another order.
+  claim every swap: Swap {
+    if is_neighboring(@tree, swap) and helps(@tree, @columns, swap, @counts.sum()) {
+      result.any(suggestion => are_alike(@tree, swap, suggestion.swap))
+    }
+  }
+
   claim is_permutation(result, @found)
   claim every place in 1..result.size {
     result[place - 1].counts.sum() <= result[place].counts.sum()
   }
 
+  proof finds_all_that_help(self)
   @found.sorted_by(suggestion => suggestion.counts.sum())
 }

@@ -134,6 +134,28 @@ pub spec fn are_alike(tree: Tree, one: Swap, other: Swap) -> Bool {
       and are_only_children(tree, tree.parents[one.lower], one.lower, other.lower))
 }
 
+pub proof fn alike_swaps_give_one_tree(
+  tree: Tree,
+  one: Swap,
+  other: Swap,
+  first: Tree,
+  second: Tree,
+) {
+  require are_alike(tree, one, other)
+    and is_swap_of(tree, one, first)
+    and is_swap_of(tree, other, second)
+  claim trees.are_same_tree(first, second)
+
+  // The two children of the root change roles, unless the swaps are the very same.
+  mirror = if one == other {
+    Swap { upper: 0, lower: 0 }
+  } else {
+    Swap { upper: tree.parents[one.upper], lower: tree.parents[one.lower] }
+  }
+
+  mirroring_redraws(tree, one, other, mirror, first, second)
+}
+
 pub spec fn covers_neighbors(tree: Tree, listed: [Swap]) -> Bool {
   opaque
 

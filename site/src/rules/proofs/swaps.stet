@@ -157,3 +157,70 @@ proof fn neighbors_can_be_swapped(tree: Tree, swap: Swap) {
   prove trees.is_parent(tree.nodes, tree.parents[swap.upper], swap.upper)
   prove above == 0 or trees.is_parent(tree.nodes, tree.parents[above], above)
 }
+
+// `result` has each node's position once the swap is made, and where each position's node was.
+spec fn are_places(tree: Tree, swap: Swap, after: Tree, places: [Size], origins: [Size]) -> Bool {
+  after.size() == tree.size()
+    and places.size == tree.size()
+    and origins.size == tree.size()
+    and places[0] == 0
+    and (every node in 0..tree.size() {
+      origins[node] < tree.size() and places[origins[node]] == node
+    })
+    and swap.upper < tree.size()
+    and swap.lower < tree.size()
+    and every node in 0..tree.size() {
+      places[node] < tree.size()
+        and origins[places[node]] == node
+        and after.nodes[places[node]].species == tree.nodes[node].species
+        and (node == 0 or after.parents[places[node]] == places[tree.parents[partner(swap, node)]])
+    }
+}
+
+spec fn places_in(tree: Tree, swap: Swap, after: Tree) -> (List<Size>, List<Size>) {
+  opaque
+
+  require is_swap_of(tree, swap, after)
+  claim are_places(tree, swap, after, result.0, result.1)
+
+  cuts = cuts_of(tree, swap)
+  prove are_cuts(tree, cuts)
+  nodes = range_list(0, tree.size())
+  (nodes.map(node => Size(shifted(cuts, node))), nodes.map(at => Size(unshifted(cuts, at))))
+}
+
+proof fn mirroring_redraws(
+  tree: Tree,
+  one: Swap,
+  other: Swap,
+  mirror: Swap,
+  first: Tree,
+  second: Tree,
+) {
+  require are_alike(tree, one, other)
+    and is_swap_of(tree, one, first)
+    and is_swap_of(tree, other, second)
+  require mirror
+    == if one == other {
+      Swap { upper: 0, lower: 0 }
+    } else {
+      Swap { upper: tree.parents[one.upper], lower: tree.parents[one.lower] }
+    }
+
+  claim trees.are_same_tree(first, second)
+
+  prove every node in 1..tree.size() {
+    tree.parents[partner(other, partner(mirror, node))]
+      == partner(mirror, tree.parents[partner(one, node)])
+  }
+
+  prove every node in 0..tree.size() {
+    tree.nodes[partner(mirror, node)].species == tree.nodes[node].species
+  }
+
+  (to_first, from_first) = places_in(tree, one, first)
+  (to_second, from_second) = places_in(tree, other, second)
+  places = from_first.map(node => to_second[partner(mirror, node)])
+  origins = from_second.map(node => to_first[partner(mirror, node)])
+  prove trees.is_redrawn(first, second, places, origins)
+}
