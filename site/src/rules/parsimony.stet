@@ -76,29 +76,6 @@ pub proof fn knowing_less_never_costs_more(
   claim after <= before
 }
 
-// The order in which the branches are drawn makes no difference to a count.
-pub proof fn order_does_not_count(one: Tree, other: Tree, column: Trait) {
-  require trees.are_same_tree(one, other)
-  claim every first: Int {
-    every second: Int {
-      if is_minimum(one, column, first) and is_minimum(other, column, second) { first == second }
-    }
-  }
-
-  prove every places: List<Size> {
-    every origins: List<Size> {
-      if trees.is_redrawn(one, other, places, origins) {
-        is_no_longer(other, one, column) and is_no_longer(one, other, column)
-      }
-    }
-  } by {
-    if trees.is_redrawn(one, other, places, origins) {
-      redrawn_is_no_longer(one, other, column, places, origins)
-      redrawn_is_no_longer(other, one, column, origins, places)
-    }
-  }
-}
-
 // `extra[node][state]` is how many more changes than necessary it takes to explain the node's own
 // descendants, if it has that state.
 pub data Tally { fewest: Int, extra: List<List<Int>> }

@@ -1,7 +1,7 @@
 // Tries each swap of neighboring branches, and keeps those that lower the total. It goes one swap
 // at a time, so that the page can stay responsive on a large tree.
-import ./parsimony { is_minimum }
-import ./swaps { Swap, are_alike, is_neighboring, is_swap_of, swapped }
+import ./parsimony { changes, is_history, is_minimum }
+import ./swaps { Swap, are_alike, is_neighboring, is_swap_of, partner, swapped }
 import ./traits { State, Trait }
 import ./trees { Tree }
 
@@ -93,7 +93,7 @@ pub fn Search.ranked(self) -> List<Suggestion> {
   proved require @is_done()
 
   // Every swap of neighboring branches that lowers the total is listed, or else one that gives the
-  // same tree in another order.
+  // same tree, apart from its root and the order of its branches.
   claim every swap: Swap {
     if is_neighboring(@tree, swap) and helps(@tree, @columns, swap, @counts.sum()) {
       result.any(suggestion => are_alike(@tree, swap, suggestion.swap))

@@ -34,3 +34,15 @@ test "every neighbor with a lower total is suggested" (
     .filter(swap => swapped(tree, swap) is some(after) and slow_total(after, columns) < total)
   expect finished(tree, columns).found.map(suggestion => suggestion.swap) == better
 }
+
+test "a swap that helps is found beside a fork of three, wherever the root is" {
+  for text in ["(A,B,(C,D,E))", "(A,(B,(C,D,E)))", "(((C,D,E),B),A)"] {
+    tree = tree_of(text)
+    found = finished(tree, [trait_of("10011")]).ranked()
+    expect found.map(suggestion => suggestion.counts) == [[1]]
+    expect [found[0].swap.upper, found[0].swap.lower]
+        .flat_map(node => tree.species_under(node))
+        .sorted()
+      == ["A", "C"]
+  }
+}

@@ -116,44 +116,50 @@ pub spec fn crosses_root(tree: Tree, swap: Swap) -> Bool {
     and are_only_children(tree, 0, tree.parents[swap.upper], tree.parents[swap.lower])
 }
 
+// For the same reason, each of those two children is a neighbor of the other's grandchildren.
+pub spec fn passes_root(tree: Tree, outer: Size, inner: Size) -> Bool {
+  0 < inner < tree.size()
+    and tree.parents[inner] != 0
+    and are_only_children(tree, 0, outer, tree.parents[tree.parents[inner]])
+}
+
 // The two branches are one inner branch apart. With forks of two, these swaps are the
 // nearest-neighbor interchanges.
 pub spec fn is_neighboring(tree: Tree, swap: Swap) -> Bool {
-  swap.upper < swap.lower
-    and (is_uncle(tree, swap.upper, swap.lower)
-      or is_uncle(tree, swap.lower, swap.upper)
-      or crosses_root(tree, swap))
+  Swap { upper, lower } = swap
+  upper < lower
+    and (is_uncle(tree, upper, lower)
+      or is_uncle(tree, lower, upper)
+      or crosses_root(tree, swap)
+      or passes_root(tree, upper, lower)
+      or passes_root(tree, lower, upper))
 }
 
-// In ((A,B),(C,D)), swapping A with C gives the same tree as swapping B with D, though it's drawn
-// in another order. Those two swaps are alike, and otherwise a swap is only like itself.
+// In ((A,B),(C,D)), swapping A with C gives the same tree as swapping B with D.
+pub spec fn are_mirrored(tree: Tree, one: Swap, other: Swap) -> Bool {
+  crosses_root(tree, one)
+    and are_only_children(tree, tree.parents[one.upper], one.upper, other.upper)
+    and are_only_children(tree, tree.parents[one.lower], one.lower, other.lower)
+}
+
+// `inner` has just one uncle and just one sibling.
+pub spec fn is_in_narrow_forks(tree: Tree, inner: Size, uncle: Size, sibling: Size) -> Bool {
+  0 < inner < tree.size()
+    and are_only_children(tree, tree.parents[inner], inner, sibling)
+    and are_only_children(tree, tree.parents[tree.parents[inner]], tree.parents[inner], uncle)
+}
+
+// In (A,(B,(C,D))), swapping A with C gives the same tree as swapping B with D, but for its root.
+pub spec fn are_rerooted(tree: Tree, one: Swap, other: Swap) -> Bool {
+  inner = if passes_root(tree, one.upper, one.lower) { one.lower } else { one.upper }
+  (passes_root(tree, one.upper, one.lower) or passes_root(tree, one.lower, one.upper))
+    and (is_in_narrow_forks(tree, inner, other.upper, other.lower)
+      or is_in_narrow_forks(tree, inner, other.lower, other.upper))
+}
+
+// Only one of two such swaps has to be tried.
 pub spec fn are_alike(tree: Tree, one: Swap, other: Swap) -> Bool {
-  one == other
-    or (crosses_root(tree, one)
-      and are_only_children(tree, tree.parents[one.upper], one.upper, other.upper)
-      and are_only_children(tree, tree.parents[one.lower], one.lower, other.lower))
-}
-
-pub proof fn alike_swaps_give_one_tree(
-  tree: Tree,
-  one: Swap,
-  other: Swap,
-  first: Tree,
-  second: Tree,
-) {
-  require are_alike(tree, one, other)
-    and is_swap_of(tree, one, first)
-    and is_swap_of(tree, other, second)
-  claim trees.are_same_tree(first, second)
-
-  // The two children of the root change roles, unless the swaps are the very same.
-  mirror = if one == other {
-    Swap { upper: 0, lower: 0 }
-  } else {
-    Swap { upper: tree.parents[one.upper], lower: tree.parents[one.lower] }
-  }
-
-  mirroring_redraws(tree, one, other, mirror, first, second)
+  one == other or are_mirrored(tree, one, other) or are_rerooted(tree, one, other)
 }
 
 pub spec fn covers_neighbors(tree: Tree, listed: [Swap]) -> Bool {
@@ -185,7 +191,29 @@ pub fn neighbors(tree: Tree) -> List<Swap> {
     found.append(with_uncles(tree, node))
   }
 
-  found.append(across_root(tree))
+  spec near = found
+  if tree.children(0) is [top, bottom] {
+    prove are_only_children(tree, 0, top, bottom)
+    found.append(across_root(tree, top, bottom))
+    found.append(past_root(tree, top, bottom))
+    found.append(past_root(tree, bottom, top))
+  }
+
+  prove every swap in near { found.has(swap) }
+  prove every swap: Swap {
+    if is_neighboring(tree, swap) {
+      any other in found { are_alike(tree, swap, other) }
+    }
+  } by {
+    if passes_root(tree, swap.upper, swap.lower) {
+      passing_is_covered(tree, swap.upper, swap.lower, found)
+    }
+
+    if passes_root(tree, swap.lower, swap.upper) {
+      passing_is_covered(tree, swap.lower, swap.upper, found)
+    }
+  }
+
   prove every swap in found { swap.is_possible(tree) } by { neighbors_can_be_swapped(tree, swap) }
   found
 }
@@ -207,7 +235,8 @@ fn with_uncles(tree: Tree, node: Size) -> List<Swap> {
   pairings(tree.children(tree.parents[node]).filter(sibling => sibling != node), children)
 }
 
-fn across_root(tree: Tree) -> List<Swap> {
+fn across_root(tree: Tree, top: Size, bottom: Size) -> List<Swap> {
+  proved require top < bottom and are_only_children(tree, 0, top, bottom)
   claim every swap in result { crosses_root(tree, swap) }
   claim every swap: Swap {
     if crosses_root(tree, swap) {
@@ -215,8 +244,6 @@ fn across_root(tree: Tree) -> List<Swap> {
     }
   }
 
-  [top, bottom] = tree.children(0) else return []
-  prove are_only_children(tree, 0, top, bottom)
   uppers = tree.children(top)
   lowers = tree.children(bottom)
   prove every swap: Swap {
@@ -237,6 +264,41 @@ fn across_root(tree: Tree) -> List<Swap> {
   }
 
   pairings(uppers, lowers)
+}
+
+// The swaps of one of the root's two children with the other's grandchildren.
+fn past_root(tree: Tree, outer: Size, other: Size) -> List<Swap> {
+  proved require are_only_children(tree, 0, outer, other)
+  claim every swap in result { is_neighboring(tree, swap) }
+  claim every inner: Size {
+    if passes_root(tree, outer, inner) {
+      result.has(Swap.between(outer, inner)) or has_narrow_forks(tree, inner)
+    }
+  }
+
+  var found = List<Swap>()
+  middles = tree.children(other)
+  for at, middle in middles {
+    invariant every swap in found { is_neighboring(tree, swap) }
+    invariant every inner in 1..tree.size() {
+      if middles[..at].has(tree.parents[inner]) {
+        found.has(Swap.between(outer, inner)) or has_narrow_forks(tree, inner)
+      }
+    }
+
+    // Between two forks of two, a swap that's already listed gives the same tree but for its root.
+    inners = tree.children(middle)
+    if middles is [first, second] and inners is [left, right] {
+      spec uncle = if middle == first { second } else { first }
+      prove is_in_narrow_forks(tree, left, uncle, right)
+        and is_in_narrow_forks(tree, right, uncle, left)
+      continue
+    }
+
+    found.append(pairings([outer], inners))
+  }
+
+  found
 }
 
 // The swap of each of `ones` with each of `others`.

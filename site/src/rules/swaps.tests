@@ -69,3 +69,21 @@ test "all 2(n - 3) nearest-neighbor interchanges are tried" (choices: List<u8>) 
   expect reached.size == 10
   for other in reached { expect other.count(side => not splits(tree).has(side)) == 1 }
 }
+
+// This goes by how the species are divided, and not by what the code or its claims call neighbors.
+test "any swap that changes just one inner branch is tried, and none is tried twice" (
+  choices: List<u8>,
+) {
+  tree = grown_tree(8, choices)
+  tried = neighbors(tree)
+  expect Set.of(tried).size == tried.size
+  before = splits(tree)
+  reached = tried.filter_map(swap => swapped(tree, swap)).map(after => splits(after))
+  expect reached.all(after => after.count(side => not before.has(side)) <= 1)
+  for lower in 0..tree.size() {
+    for upper in 0..lower {
+      after = splits(swapped(tree, Swap { upper, lower }) else continue)
+      expect after.count(side => not before.has(side)) != 1 or reached.has(after)
+    }
+  }
+}

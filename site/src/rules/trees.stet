@@ -85,32 +85,6 @@ pub fn Tree.new(take nodes: List<Node>) -> Tree {
   Tree { nodes, parents }
 }
 
-// `places` has each node's position in `other`, and `origins` leads back again.
-pub spec fn is_redrawn(one: Tree, other: Tree, places: [Size], origins: [Size]) -> Bool {
-  one.size() == other.size()
-    and places.size == one.size()
-    and origins.size == one.size()
-    and places[0] == 0
-    and (every node in 0..one.size() {
-      origins[node] < one.size() and places[origins[node]] == node
-    })
-    and every node in 0..one.size() {
-      places[node] < one.size()
-        and origins[places[node]] == node
-        and other.nodes[places[node]].species == one.nodes[node].species
-        and (node == 0 or other.parents[places[node]] == places[one.parents[node]])
-    }
-}
-
-// The two differ only in the order in which their branches are drawn.
-pub spec fn are_same_tree(one: Tree, other: Tree) -> Bool {
-  opaque
-
-  any places: List<Size> {
-    any origins: List<Size> { is_redrawn(one, other, places, origins) }
-  }
-}
-
 pub fn Tree.size(self) -> Size { @nodes.size }
 
 pub fn species_in(nodes: [Node]) -> List<Text> { nodes.filter_map(node => node.species) }

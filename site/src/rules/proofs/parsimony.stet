@@ -243,72 +243,3 @@ proof fn inheriting_saves_a_change(
 
   if end > 1 { inheriting_saves_a_change(tree, before, after, tip, end - 1) }
 }
-
-// For each history on `tree`, `rival` has one with as many changes.
-spec fn is_no_longer(rival: Tree, tree: Tree, column: Trait) -> Bool {
-  every history: List<State> {
-    if is_history(tree, column, history) {
-      any matching: List<State> {
-        is_history(rival, column, matching) and changes(rival, matching) == changes(tree, history)
-      }
-    }
-  }
-}
-
-proof fn redrawn_is_no_longer(
-  one: Tree,
-  other: Tree,
-  column: Trait,
-  places: [Size],
-  origins: [Size],
-) {
-  require trees.is_redrawn(one, other, places, origins)
-  claim is_no_longer(other, one, column)
-
-  prove every history: List<State> {
-    if is_history(one, column, history) {
-      any matching: List<State> {
-        is_history(other, column, matching) and changes(other, matching) == changes(one, history)
-      }
-    }
-  } by {
-    matching = origins.map(node => history[node])
-    prove is_history(other, column, matching)
-    redrawn_changes(one, other, places, origins, history, matching, one.size())
-    count_same(
-      range_list(1, one.size()),
-      node => origins[node] < one.size() and matching[node] != matching[other.parents[node]],
-      node => matching[node] != matching[other.parents[node]],
-    )
-    prove changes(other, matching) == changes(one, history)
-  }
-}
-
-// The changes before `end` are also on the redrawn tree.
-proof fn redrawn_changes(
-  one: Tree,
-  other: Tree,
-  places: [Size],
-  origins: [Size],
-  history: [State],
-  matching: [State],
-  end: Int,
-) {
-  require trees.is_redrawn(one, other, places, origins) and 1 <= end <= one.size()
-  require history.size == one.size() and matching.size == one.size()
-  require every node in 0..one.size() { matching[node] == history[origins[node]] }
-  claim range_list(1, end).count(node => history[node] != history[one.parents[node]])
-    == range_list(1, one.size())
-      .count(node => origins[node] < end and matching[node] != matching[other.parents[node]])
-  decreases end
-
-  if end > 1 {
-    redrawn_changes(one, other, places, origins, history, matching, end - 1)
-    count_differs_at(
-      range_list(1, one.size()),
-      places[end - 1] - 1,
-      node => origins[node] < end and matching[node] != matching[other.parents[node]],
-      node => origins[node] < end - 1 and matching[node] != matching[other.parents[node]],
-    )
-  }
-}

@@ -1,5 +1,5 @@
-// Why a finished search has missed nothing. Each neighboring swap is like one that was tried, the
-// two give the same tree, and a count doesn't depend on the order in which a tree is drawn.
+// Why a finished search has missed nothing. Each neighboring swap is like one that was tried, and
+// any history after the first can be turned into one after the second, with no more changes.
 part of search
 
 proof fn finds_all_that_help(search: Search) {
@@ -27,40 +27,224 @@ proof fn alike_swaps_help_alike(tree: Tree, columns: [Trait], one: Swap, other: 
   prove every first: Tree {
     every second: Tree {
       if is_swap_of(tree, one, first) and is_swap_of(tree, other, second) {
-        have_same_counts(first, second, columns)
+        is_no_longer(second, first, columns)
       }
     }
   } by {
-    prove if is_swap_of(tree, one, first) and is_swap_of(tree, other, second) {
-      have_same_counts(first, second, columns)
-    } by {
-      swaps.alike_swaps_give_one_tree(tree, one, other, first, second)
-      redrawing_keeps_counts(first, second, columns)
+    if is_swap_of(tree, one, first) and is_swap_of(tree, other, second) {
+      prove every column in columns { has_rivals(first, second, column) } by {
+        alike_swaps_have_rivals(tree, one, other, first, second, column)
+      }
+
+      rivals_add_up(first, second, columns)
     }
   }
 }
 
-spec fn have_same_counts(one: Tree, other: Tree, columns: [Trait]) -> Bool {
-  every first: List<Int> {
-    every second: List<Int> {
-      if are_minimums(one, columns, first) and are_minimums(other, columns, second) {
-        first == second
+spec fn is_no_longer(rival: Tree, tree: Tree, columns: [Trait]) -> Bool {
+  every counts: List<Int> {
+    every rival_counts: List<Int> {
+      if are_minimums(tree, columns, counts) and are_minimums(rival, columns, rival_counts) {
+        rival_counts.sum() <= counts.sum()
       }
     }
   }
 }
 
-proof fn redrawing_keeps_counts(one: Tree, other: Tree, columns: [Trait]) {
-  require trees.are_same_tree(one, other)
-  claim have_same_counts(one, other, columns)
+// For each history on `tree`, `rival` has one with no more changes.
+spec fn has_rivals(tree: Tree, rival: Tree, column: Trait) -> Bool {
+  every history: List<State> {
+    if is_history(tree, column, history) {
+      any matching: List<State> {
+        is_history(rival, column, matching) and changes(rival, matching) <= changes(tree, history)
+      }
+    }
+  }
+}
 
-  prove every column in columns {
-    every first: Int {
-      every second: Int {
-        if is_minimum(one, column, first) and is_minimum(other, column, second) { first == second }
+proof fn rivals_add_up(tree: Tree, rival: Tree, columns: [Trait]) {
+  require every column in columns { has_rivals(tree, rival, column) }
+  claim is_no_longer(rival, tree, columns)
+
+  prove every counts: List<Int> {
+    every rival_counts: List<Int> {
+      if are_minimums(tree, columns, counts) and are_minimums(rival, columns, rival_counts) {
+        rival_counts.sum() <= counts.sum()
       }
     }
   } by {
-    parsimony.order_does_not_count(one, other, column)
+    if are_minimums(tree, columns, counts) and are_minimums(rival, columns, rival_counts) {
+      smaller_sum(rival_counts, counts)
+    }
+  }
+}
+
+proof fn smaller_sum(smaller: [Int], larger: [Int]) {
+  require smaller.size == larger.size and every at in 0..larger.size { smaller[at] <= larger[at] }
+  claim smaller.sum() <= larger.sum()
+  decreases larger.size
+
+  if larger.size > 0 {
+    smaller_sum(smaller[..larger.size - 1], larger[..larger.size - 1])
+  }
+}
+
+// Whether a node differs from the parent that the swap gives it. `history` goes by the positions
+// before the swap.
+spec fn differs(tree: Tree, swap: Swap, history: [State], node: Int) -> Bool {
+  history.get(node) != history.get(tree.parents.get(partner(swap, node)) else 0)
+}
+
+spec fn changes_after(tree: Tree, swap: Swap, history: [State], end: Int) -> Int {
+  range_list(1, end).count(node => differs(tree, swap, history, node))
+}
+
+proof fn alike_swaps_have_rivals(
+  tree: Tree,
+  one: Swap,
+  other: Swap,
+  first: Tree,
+  second: Tree,
+  column: Trait,
+) {
+  require are_alike(tree, one, other)
+    and is_swap_of(tree, one, first)
+    and is_swap_of(tree, other, second)
+  claim has_rivals(first, second, column)
+
+  (to_first, from_first) = swaps.places_in(tree, one, first)
+  (to_second, from_second) = swaps.places_in(tree, other, second)
+  prove every history: List<State> {
+    if is_history(first, column, history) {
+      any matching: List<State> {
+        is_history(second, column, matching)
+          and changes(second, matching) <= changes(first, history)
+      }
+    }
+  } by {
+    original = to_first.map(at => history[at])
+    prove is_history(tree, column, original)
+    same_changes(tree, one, first, to_first, from_first, original, history)
+    adapted = adapted_history(tree, one, other, column, original)
+    matching = from_second.map(node => adapted[node])
+    prove is_history(second, column, matching)
+    same_changes(tree, other, second, to_second, from_second, adapted, matching)
+  }
+}
+
+// Moving a history along with its nodes keeps its changes.
+proof fn same_changes(
+  tree: Tree,
+  swap: Swap,
+  after: Tree,
+  places: [Size],
+  origins: [Size],
+  history: [State],
+  moved: [State],
+) {
+  require swaps.are_places(tree, swap, after, places, origins)
+    and history.size == tree.size()
+    and moved.size == tree.size()
+  require every node in 0..tree.size() { moved[places[node]] == history[node] }
+  claim changes(after, moved) == changes_after(tree, swap, history, tree.size())
+
+  nodes = range_list(1, tree.size())
+  prove every end in 1..=tree.size() {
+    changes_after(tree, swap, history, end)
+      == nodes.count(at => origins[at] < end and moved[at] != moved[after.parents[at]])
+  } by {
+    if end > 1 {
+      count_differs_at(
+        nodes,
+        places[end - 1] - 1,
+        at => origins[at] < end and moved[at] != moved[after.parents[at]],
+        at => origins[at] < end - 1 and moved[at] != moved[after.parents[at]],
+      )
+    }
+  }
+
+  count_same(
+    nodes,
+    at => origins[at] < tree.size() and moved[at] != moved[after.parents[at]],
+    at => moved[at] != moved[after.parents[at]],
+  )
+}
+
+// The two ancestors that the swaps lie between trade states, which changes at most six branches.
+spec fn adapted_history(
+  tree: Tree,
+  one: Swap,
+  other: Swap,
+  column: Trait,
+  history: List<State>,
+) -> List<State> {
+  opaque
+
+  require are_alike(tree, one, other)
+    and is_history(tree, column, history)
+    and other.upper < other.lower
+  claim is_history(tree, column, result)
+  claim changes_after(tree, other, result, tree.size())
+    <= changes_after(tree, one, history, tree.size())
+
+  if one == other { return history }
+  (near, far) = (tree.parents[other.upper], tree.parents[other.lower])
+  traded = history.with_item_at(near, history[far]).with_item_at(far, history[near])
+  touched = [near, far, one.upper, one.lower, other.upper, other.lower]
+  if swaps.are_mirrored(tree, one, other) {
+    only_these_differ(tree, one, other, history, traded, touched, tree.size())
+    return traded
+  }
+
+  rerooted = traded.with_item_at(0, history[max(near, far)])
+  only_these_differ(tree, one, other, history, rerooted, touched, tree.size())
+  rerooted
+}
+
+spec fn saving_at(
+  tree: Tree,
+  one: Swap,
+  other: Swap,
+  before: [State],
+  after: [State],
+  node: Int,
+  end: Int,
+) -> Int {
+  if node < end {
+    Int(differs(tree, one, before, node)) - Int(differs(tree, other, after, node))
+  } else {
+    0
+  }
+}
+
+proof fn only_these_differ(
+  tree: Tree,
+  one: Swap,
+  other: Swap,
+  before: [State],
+  after: [State],
+  touched: [Size],
+  end: Int,
+) {
+  require 1 <= end <= tree.size() and touched.size == 6
+  require every later in 0..6 {
+    touched[later] > 0 and every earlier in 0..later { touched[earlier] != touched[later] }
+  }
+
+  require every node in 1..tree.size() {
+    touched.has(node) or differs(tree, one, before, node) == differs(tree, other, after, node)
+  }
+
+  claim changes_after(tree, one, before, end) - changes_after(tree, other, after, end)
+    == saving_at(tree, one, other, before, after, touched[0], end)
+      + saving_at(tree, one, other, before, after, touched[1], end)
+      + saving_at(tree, one, other, before, after, touched[2], end)
+      + saving_at(tree, one, other, before, after, touched[3], end)
+      + saving_at(tree, one, other, before, after, touched[4], end)
+      + saving_at(tree, one, other, before, after, touched[5], end)
+  decreases end
+
+  if end > 1 {
+    only_these_differ(tree, one, other, before, after, touched, end - 1)
   }
 }

@@ -156,10 +156,45 @@ proof fn neighbors_can_be_swapped(tree: Tree, swap: Swap) {
   prove trees.is_parent(tree.nodes, above, swap.lower)
   prove trees.is_parent(tree.nodes, tree.parents[swap.upper], swap.upper)
   prove above == 0 or trees.is_parent(tree.nodes, tree.parents[above], above)
+  spec further = tree.parents[above]
+  prove above == 0 or further == 0 or trees.is_parent(tree.nodes, tree.parents[further], further)
 }
 
-// `result` has each node's position once the swap is made, and where each position's node was.
-spec fn are_places(tree: Tree, swap: Swap, after: Tree, places: [Size], origins: [Size]) -> Bool {
+spec fn has_narrow_forks(tree: Tree, inner: Size) -> Bool {
+  any uncle: Size {
+    any sibling: Size { is_in_narrow_forks(tree, inner, uncle, sibling) }
+  }
+}
+
+proof fn passing_is_covered(tree: Tree, outer: Size, inner: Size, found: [Swap]) {
+  require passes_root(tree, outer, inner)
+  require found.has(Swap.between(outer, inner)) or has_narrow_forks(tree, inner)
+  require every uncle: Size {
+    every nephew: Size {
+      if is_uncle(tree, uncle, nephew) { found.has(Swap.between(nephew, uncle)) }
+    }
+  }
+
+  claim any other in found { are_alike(tree, Swap.between(outer, inner), other) }
+
+  prove every uncle: Size {
+    every sibling: Size {
+      if is_in_narrow_forks(tree, inner, uncle, sibling) {
+        is_uncle(tree, uncle, sibling)
+          and are_rerooted(tree, Swap.between(outer, inner), Swap.between(sibling, uncle))
+      }
+    }
+  }
+}
+
+// `places` has each node's position once the swap is made, and `origins` leads back again.
+pub spec fn are_places(
+  tree: Tree,
+  swap: Swap,
+  after: Tree,
+  places: [Size],
+  origins: [Size],
+) -> Bool {
   after.size() == tree.size()
     and places.size == tree.size()
     and origins.size == tree.size()
@@ -167,8 +202,7 @@ spec fn are_places(tree: Tree, swap: Swap, after: Tree, places: [Size], origins:
     and (every node in 0..tree.size() {
       origins[node] < tree.size() and places[origins[node]] == node
     })
-    and swap.upper < tree.size()
-    and swap.lower < tree.size()
+    and 0 < swap.upper < swap.lower < tree.size()
     and every node in 0..tree.size() {
       places[node] < tree.size()
         and origins[places[node]] == node
@@ -177,7 +211,7 @@ spec fn are_places(tree: Tree, swap: Swap, after: Tree, places: [Size], origins:
     }
 }
 
-spec fn places_in(tree: Tree, swap: Swap, after: Tree) -> (List<Size>, List<Size>) {
+pub spec fn places_in(tree: Tree, swap: Swap, after: Tree) -> (List<Size>, List<Size>) {
   opaque
 
   require is_swap_of(tree, swap, after)
@@ -187,40 +221,4 @@ spec fn places_in(tree: Tree, swap: Swap, after: Tree) -> (List<Size>, List<Size
   prove are_cuts(tree, cuts)
   nodes = range_list(0, tree.size())
   (nodes.map(node => Size(shifted(cuts, node))), nodes.map(at => Size(unshifted(cuts, at))))
-}
-
-proof fn mirroring_redraws(
-  tree: Tree,
-  one: Swap,
-  other: Swap,
-  mirror: Swap,
-  first: Tree,
-  second: Tree,
-) {
-  require are_alike(tree, one, other)
-    and is_swap_of(tree, one, first)
-    and is_swap_of(tree, other, second)
-  require mirror
-    == if one == other {
-      Swap { upper: 0, lower: 0 }
-    } else {
-      Swap { upper: tree.parents[one.upper], lower: tree.parents[one.lower] }
-    }
-
-  claim trees.are_same_tree(first, second)
-
-  prove every node in 1..tree.size() {
-    tree.parents[partner(other, partner(mirror, node))]
-      == partner(mirror, tree.parents[partner(one, node)])
-  }
-
-  prove every node in 0..tree.size() {
-    tree.nodes[partner(mirror, node)].species == tree.nodes[node].species
-  }
-
-  (to_first, from_first) = places_in(tree, one, first)
-  (to_second, from_second) = places_in(tree, other, second)
-  places = from_first.map(node => to_second[partner(mirror, node)])
-  origins = from_second.map(node => to_first[partner(mirror, node)])
-  prove trees.is_redrawn(first, second, places, origins)
 }
