@@ -1,11 +1,40 @@
 // How often each state of a trait arose, over all of its shortest histories.
 import ./histories { options_after, root_options }
-import ./parsimony { Tally }
+import ./parsimony { Tally, is_history, is_shortest, observed }
 import ./traits { State, Trait }
 import ./trees { Tree }
 
+part proofs/origins
+
+// The number of branches on which a history changes to a state.
+pub spec fn gains(tree: Tree, history: [State], state: State) -> Int {
+  require history.size == tree.size()
+
+  range_list(1, tree.size())
+    .count(node => history[node] == state and history[tree.parents[node]] != state)
+}
+
 // The least and the most branches on which a shortest history changes to a state.
 pub data Origins { state: State, least: Int, most: Int }
+
+// Some shortest history has each of the two numbers, and none has fewer gains or more.
+pub spec fn are_exact(tree: Tree, column: Trait, origins: Origins) -> Bool {
+  opaque
+
+  can_gain(tree, column, origins.state, origins.least)
+    and can_gain(tree, column, origins.state, origins.most)
+    and every history: List<State> {
+      if is_shortest(tree, column, history) {
+        origins.least <= gains(tree, history, origins.state) <= origins.most
+      }
+    }
+}
+
+pub spec fn can_gain(tree: Tree, column: Trait, state: State, times: Int) -> Bool {
+  any history: List<State> {
+    is_shortest(tree, column, history) and gains(tree, history, state) == times
+  }
+}
 
 // What a trait says about the tree.
 // - `constant`: no two species are known to differ.
@@ -37,34 +66,66 @@ pub fn verdict_on(tree: Tree, column: Trait) -> Verdict {
 
 fn repeats(tree: Tree, column: Trait) -> Verdict {
   counted = parsimony.tally(tree, column)
-  all = List.filled_by(column.states.size, state => origins_of(tree, counted, state))
+  all = List.filled_by(column.states.size, state => origins_of(tree, column, counted, state))
   certain = all.filter(origins => origins.least >= 2)
   if not certain.is_empty() { return :convergent(certain) }
   possible = all.filter(origins => origins.most >= 2)
   if possible.is_empty() { :reversed } else { :unclear(possible) }
 }
 
-fn origins_of(tree: Tree, counted: Tally, target: State) -> Origins {
+fn origins_of(tree: Tree, column: Trait, counted: Tally, target: State) -> Origins {
+  proved require parsimony.is_tally(tree, column, counted)
+  claim result.state == target and are_exact(tree, column, result)
+
   Origins {
     state: target,
-    least: -best_score(tree, counted, target, -1),
-    most: best_score(tree, counted, target, 1),
+    least: -best_score(tree, column, counted, target, -1),
+    most: best_score(tree, column, counted, target, 1),
   }
 }
 
 // The highest score of any shortest history, if each change to `target` scores `points`.
-fn best_score(tree: Tree, counted: Tally, target: State, points: Int) -> Int {
-  var below = counted.extra.map(row => List.filled(row.size, 0))
+fn best_score(tree: Tree, column: Trait, counted: Tally, target: State, points: Int) -> Int {
+  proved require parsimony.is_tally(tree, column, counted) and (points == 1 or points == -1)
+  claim is_best_score(tree, column, target, points, result)
+
+  var below = List.filled(tree.size(), List.filled(column.states.size, 0))
+  spec var through = below
   for node in reverse 1..tree.size() {
-    for inherited in 0..below[node].size {
-      scores = options_after(counted.extra[node], inherited).map(
-        state => below[node][state]
-          + if state == target and state != inherited { points } else { 0 }
-      )
-      below[tree.parents[node]][inherited] += scores.max() else panic("a node has a best state")
-    }
+    invariant is_scored_from(tree, column, counted, target, points, below, through, node)
+
+    best = List.filled_by(
+      column.states.size,
+      inherited => best_after(counted.extra[node], below[node], inherited, target, points),
+    )
+    spec before = below
+    add_row(edit below, tree.parents[node], best)
+    proof step_keeps_score(
+      tree, column, counted, target, points, before, below, through, node, best,
+    )
+    spec through = through.with_item_at(node, best)
   }
 
-  root_options(counted.extra[0]).map(state => below[0][state]).max()
+  score = root_options(counted.extra[0]).map(state => below[0][state]).max()
     else panic("the root has a best state")
+  proof root_has_best_score(tree, column, counted, target, points, below, through, score)
+  score
+}
+
+// The highest score of a node's branch and all below it, if its parent has `inherited`. `extra` and
+// `below` are the node's own rows.
+fn best_after(extra: [Int], below: [Int], inherited: State, target: State, points: Int) -> Int {
+  proved require inherited < extra.size and below.size == extra.size
+  claim is_best_after(extra, below, inherited, target, points, result)
+
+  scores = options_after(extra, inherited)
+    .map(state => below[state] + if state == target and state != inherited { points } else { 0 })
+  scores.max() else panic("a node has a best state")
+}
+
+fn add_row(edit rows: List<List<Int>>, at: Size, added: [Int]) {
+  proved require at < rows.size and rows[at].size == added.size
+  claim is_added(old rows, rows, at, added)
+
+  for state in 0..added.size { rows[at][state] += added[state] }
 }

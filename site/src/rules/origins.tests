@@ -20,7 +20,7 @@ test "a cell for a species that isn't in the tree doesn't count" {
   expect verdict("(A,B)", "001") == :constant
 }
 
-fn gains(tree: Tree, history: [State], state: State) -> Int {
+fn count_gains(tree: Tree, history: [State], state: State) -> Int {
   var count = 0
   for node in 1..tree.size() {
     if history[node] == state and history[tree.parents[node]] != state { count += 1 }
@@ -34,8 +34,8 @@ test "origins are what trying every history finds" (cells: [Cell; 7], choices: L
   column = trait_of(spelled(cells), state_count: 3)
   shortest = shortest_by_trying_all(tree, column)
   for state in 0..3 {
-    counts = shortest.map(history => gains(tree, history, state))
-    found = origins_of(tree, parsimony.tally(tree, column), state)
+    counts = shortest.map(history => count_gains(tree, history, state))
+    found = origins_of(tree, column, parsimony.tally(tree, column), state)
     expect counts.min() == found.least and counts.max() == found.most
   }
 }
@@ -48,7 +48,7 @@ test "a reversal is only reported if every shortest history returns to the root'
     if verdict_on(tree, column) is not :reversed { continue }
     reversals += 1
     expect shortest_by_trying_all(tree, column)
-      .all(history => gains(tree, history, history[0]) == 1)
+      .all(history => count_gains(tree, history, history[0]) == 1)
   }
 
   expect reversals > 0

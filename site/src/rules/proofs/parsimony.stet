@@ -69,7 +69,7 @@ pub spec fn is_thrifty(tree: Tree, extra: [List<Int>], states: [State]) -> Bool 
     }
 }
 
-proof fn pending_after(
+pub proof fn pending_after(
   before: [List<Int>],
   after: [List<Int>],
   history: [State],
