@@ -1,10 +1,11 @@
 // How often each state of a trait arose, over all of its shortest histories.
 import ./histories { options_after, root_options }
-import ./parsimony { Tally, is_history, is_shortest, observed }
+import ./parsimony { Tally, changes, is_history, is_shortest, observed }
 import ./traits { State, Trait }
 import ./trees { Tree }
 
 part proofs/origins
+part proofs/floor
 
 // The number of branches on which a history changes to a state.
 pub spec fn gains(tree: Tree, history: [State], state: State) -> Int {
@@ -12,6 +13,32 @@ pub spec fn gains(tree: Tree, history: [State], state: State) -> Int {
 
   range_list(1, tree.size())
     .count(node => history[node] == state and history[tree.parents[node]] != state)
+}
+
+// No state appears twice: the root's is never gained, and no other is gained more than once.
+pub spec fn is_unrepeated(tree: Tree, history: [State]) -> Bool {
+  require history.size == tree.size()
+
+  every state: State { gains(tree, history, state) + Int(history[0] == state) <= 1 }
+}
+
+pub spec fn fits(tree: Tree, column: Trait) -> Bool {
+  opaque
+
+  any history: List<State> {
+    is_history(tree, column, history) and is_unrepeated(tree, history)
+  }
+}
+
+// Some species in the tree is known to have the state.
+pub spec fn is_seen(tree: Tree, column: Trait, state: Int) -> Bool {
+  any node in 0..tree.size() {
+    observed(tree, column, node) is some(known) and known == state
+  }
+}
+
+pub spec fn seen_count(tree: Tree, column: Trait) -> Int {
+  range_list(0, column.states.size).count(state => is_seen(tree, column, state))
 }
 
 // The least and the most branches on which a shortest history changes to a state.
@@ -51,10 +78,37 @@ pub fn Finding.extra(self) -> Int { @changes - @floor }
 
 pub fn examine(tree: Tree, column: Trait) -> Finding {
   claim parsimony.is_minimum(tree, column, result.changes)
+  claim result.floor == max(seen_count(tree, column) - 1, 0) and result.floor <= result.changes
 
-  changes = parsimony.fewest_changes(tree, column)
-  seen = Set.of(tree.species().filter_map(species => column.state_of(species)))
-  Finding { changes, floor: max(seen.size - 1, 0) }
+  // A count has extra changes just when some state has to appear twice.
+  claim (result.extra() == 0) == fits(tree, column)
+
+  fewest = parsimony.fewest_changes(tree, column)
+  proof floor_is_met_by_fitting(tree, column, fewest)
+  Finding { changes: fewest, floor: max(count_seen(tree, column) - 1, 0) }
+}
+
+fn count_seen(tree: Tree, column: Trait) -> Int {
+  claim result == seen_count(tree, column)
+
+  var marks = List.filled(column.states.size, false)
+  for node in 0..tree.size() {
+    invariant marks.size == column.states.size
+    invariant every state in 0..marks.size {
+      marks[state] == any done in 0..node { observed(tree, column, done) == State(state) }
+    }
+
+    if observed(tree, column, node) is some(state) { marks[state] = true }
+  }
+
+  var count = 0
+  for state in 0..marks.size {
+    invariant count == range_list(0, state).count(other => is_seen(tree, column, other))
+
+    if marks[state] { count += 1 }
+  }
+
+  count
 }
 
 // This takes many times longer than the count, so it's only asked of the traits that are in view.
