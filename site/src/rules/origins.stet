@@ -111,16 +111,90 @@ fn count_seen(tree: Tree, column: Trait) -> Int {
   count
 }
 
+// No two species are known to differ.
+pub spec fn is_constant(tree: Tree, column: Trait) -> Bool {
+  every one in 0..tree.size() {
+    every other in 0..tree.size() {
+      if observed(tree, column, one) is some(first)
+          and observed(tree, column, other) is some(second) {
+        first == second
+      }
+    }
+  }
+}
+
+pub spec fn always_arose_twice(tree: Tree, column: Trait, state: State) -> Bool {
+  every history: List<State> {
+    if is_shortest(tree, column, history) { gains(tree, history, state) >= 2 }
+  }
+}
+
+pub spec fn may_have_arisen_twice(tree: Tree, column: Trait, state: State) -> Bool {
+  any history: List<State> {
+    is_shortest(tree, column, history) and gains(tree, history, state) >= 2
+  }
+}
+
+// The verdicts that `Verdict`'s comment describes, for a trait that doesn't fit the tree.
+pub spec fn tells_repeats(tree: Tree, column: Trait, verdict: Verdict) -> Bool {
+  match verdict {
+    :constant | :fits => false
+    :convergent(listed) => listed.size > 0
+      and (every origins in listed { are_exact(tree, column, origins) })
+      and every state: State {
+        listed.any(origins => origins.state == state) == always_arose_twice(tree, column, state)
+      }
+    :unclear(listed) => listed.size > 0
+      and (every origins in listed { are_exact(tree, column, origins) })
+      and every state: State {
+        not always_arose_twice(tree, column, state)
+          and listed.any(origins => origins.state == state)
+            == may_have_arisen_twice(tree, column, state)
+      }
+    :reversed => (every state: State { not may_have_arisen_twice(tree, column, state) })
+      and every history: List<State> {
+        if is_shortest(tree, column, history) { gains(tree, history, history[0]) == 1 }
+      }
+  }
+}
+
 // This takes many times longer than the count, so it's only asked of the traits that are in view.
 pub fn verdict_on(tree: Tree, column: Trait) -> Verdict {
+  claim (result == :constant) == is_constant(tree, column)
+  claim (result is :constant | :fits) == fits(tree, column)
+  claim fits(tree, column) or tells_repeats(tree, column, result)
+
+  // A state is never said to have arisen more often than it does in some shortest history.
+  claim if result is :convergent(listed) {
+    every origins in listed {
+      every history: List<State> {
+        if is_shortest(tree, column, history) {
+          gains(tree, history, origins.state) >= origins.least >= 2
+        }
+      }
+    }
+  }
+
   finding = examine(tree, column)
+  proof constant_needs_no_change(tree, column, finding.changes)
   if finding.changes == 0 { return :constant }
   if finding.extra() == 0 { :fits } else { repeats(tree, column) }
 }
 
 fn repeats(tree: Tree, column: Trait) -> Verdict {
+  proved require not fits(tree, column)
+  claim tells_repeats(tree, column, result)
+
   counted = parsimony.tally(tree, column)
   all = List.filled_by(column.states.size, state => origins_of(tree, column, counted, state))
+  proof parsimony.tally_is_minimum(tree, column, counted)
+  prove every state: State {
+    always_arose_twice(tree, column, state) == (state < all.size and all[state].least >= 2)
+      and may_have_arisen_twice(tree, column, state) == (state < all.size and all[state].most >= 2)
+  } by {
+    if state >= all.size { missing_state_never_arises(tree, column, state) }
+  }
+
   certain = all.filter(origins => origins.least >= 2)
   if not certain.is_empty() { return :convergent(certain) }
   possible = all.filter(origins => origins.most >= 2)

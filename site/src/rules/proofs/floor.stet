@@ -202,3 +202,29 @@ proof fn floor_is_met_by_fitting(tree: Tree, column: Trait, fewest: Int) {
     prove is_history(tree, column, without_unseen(tree, column, history))
   }
 }
+
+proof fn constant_needs_no_change(tree: Tree, column: Trait, fewest: Int) {
+  require parsimony.is_minimum(tree, column, fewest)
+  claim (fewest == 0) == is_constant(tree, column)
+
+  prove every history: List<State> {
+    if is_history(tree, column, history) and changes(tree, history) == 0 {
+      is_constant(tree, column)
+    }
+  } by {
+    prove every node in 0..tree.size() { history[node] == history[0] } by {
+      if history[node] != history[0] {
+        border = border_of(tree, history, history[0], node)
+        prove range_list(1, tree.size())[border - 1] == border
+      }
+    }
+  }
+
+  if is_constant(tree, column) {
+    known = range_list(0, tree.size()).first_where(node => observed(tree, column, node) is not none)
+    only = observed(tree, column, known else 0) else 0
+    history = tree.nodes.map(_ => only)
+    prove is_history(tree, column, history)
+    prove changes(tree, history) == 0
+  }
+}

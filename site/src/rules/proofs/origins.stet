@@ -301,3 +301,8 @@ proof fn root_has_best_score(
   parsimony.shortest_is_thrifty(tree, column, counted, best)
   gains_are_covered(tree, column, counted, target, points, below, through, best, 1)
 }
+
+proof fn missing_state_never_arises(tree: Tree, column: Trait, state: State) {
+  require state >= column.states.size
+  claim not may_have_arisen_twice(tree, column, state)
+}
