@@ -4,7 +4,12 @@
 // For two states each, that's when all four combinations are seen. In general it's when the
 // combinations form a loop, each sharing a state with the next (Estabrook and McMorris, 1977).
 // A species counts only if both of its cells are known.
+import ./origins { fits, is_unrepeated }
+import ./parsimony { is_history }
 import ./traits { State, Trait, max_states }
+import ./trees { Tree }
+
+part proofs/conflicts
 
 // A state of the first trait and a state of the second.
 pub data Combination { first: State, second: State }
@@ -14,14 +19,78 @@ pub data Conflict { first: Size, second: Size, knot: List<Combination> }
 
 pub fn Conflict.involves(self, column: Size) -> Bool { @first == column or @second == column }
 
+// Some tree of just these species fits both traits.
+pub spec fn can_agree(species: [Text], first: Trait, second: Trait) -> Bool {
+  opaque
+
+  any tree: Tree {
+    is_permutation(tree.species(), species) and fits(tree, first) and fits(tree, second)
+  }
+}
+
+pub spec fn is_witnessed(species: [Text], first: Trait, second: Trait, one: Combination) -> Bool {
+  any name in species {
+    first.cells.get(name) == one.first and second.cells.get(name) == one.second
+  }
+}
+
+// Each combination occurs, and each of its states is also in another of them.
+pub spec fn is_knot(species: [Text], first: Trait, second: Trait, knot: [Combination]) -> Bool {
+  knot.size > 0 and every one in knot {
+    is_witnessed(species, first, second, one) and is_tied(one, knot)
+  }
+}
+
+pub spec fn is_listed(found: [Conflict], first: Int, second: Int) -> Bool {
+  any conflict in found { conflict.first == first and conflict.second == second }
+}
+
 pub fn find_all(species: [Text], columns: [Trait]) -> List<Conflict> {
+  // No tree fits both traits of a pair that's listed, and the pair's evidence is in the grid.
+  claim every conflict in result {
+    conflict.first < conflict.second < columns.size
+      and is_knot(species, columns[conflict.first], columns[conflict.second], conflict.knot)
+      and not can_agree(species, columns[conflict.first], columns[conflict.second])
+  }
+
   cells = columns.map(column => species.map(name => column.state_of(name)))
   var found = List<Conflict>()
   for first in 0..columns.size {
+    invariant are_evident(species, columns, found)
+    invariant every one in 0..first {
+      every other in one + 1..columns.size {
+        is_listed(found, one, other) or has_no_knot(species, columns[one], columns[other])
+      }
+    }
+
+    spec before = found
     for second in first + 1..columns.size {
-      knot = knot_in(combinations(cells[first], cells[second]))
+      invariant are_evident(species, columns, found)
+      invariant every conflict in before { found.has(conflict) }
+      invariant every other in first + 1..second {
+        is_listed(found, first, other) or has_no_knot(species, columns[first], columns[other])
+      }
+
+      seen = combinations(cells[first], cells[second])
+      prove every one: Combination {
+        seen.has(one) == is_witnessed(species, columns[first], columns[second], one)
+      }
+
+      knot = knot_in(seen)
+      prove if knot.is_empty() {
+        has_no_knot(species, columns[first], columns[second])
+      } else {
+        is_knot(species, columns[first], columns[second], knot)
+      }
+
       if not knot.is_empty() { found.push(Conflict { first, second, knot }) }
     }
+  }
+
+  prove every conflict in found {
+    not can_agree(species, columns[conflict.first], columns[conflict.second])
+  } by {
+    no_tree_fits_a_knot(species, columns[conflict.first], columns[conflict.second], conflict.knot)
   }
 
   found
@@ -29,8 +98,20 @@ pub fn find_all(species: [Text], columns: [Trait]) -> List<Conflict> {
 
 // The combinations that occur, in order and once each.
 fn combinations(first_cells: [State?], second_cells: [State?]) -> List<Combination> {
+  proved require first_cells.size == second_cells.size and every row in 0..first_cells.size {
+    (first_cells[row] else 0) < max_states and (second_cells[row] else 0) < max_states
+  }
+
+  claim every one: Combination {
+    result.has(one) == occurs(first_cells, second_cells, one, first_cells.size)
+  }
+
   var is_seen = [false; max_states * max_states]
   for row, cell in first_cells {
+    invariant every code in 0..is_seen.size {
+      is_seen[code] == occurs(first_cells, second_cells, decoded(code), row)
+    }
+
     if cell is some(first) and second_cells[row] is some(second) {
       is_seen[first * max_states + second] = true
     }
@@ -38,12 +119,22 @@ fn combinations(first_cells: [State?], second_cells: [State?]) -> List<Combinati
 
   var seen = List<Combination>()
   for code in 0..is_seen.size {
-    if is_seen[code] {
-      seen.push(Combination { first: code / max_states, second: code % max_states })
+    invariant every one: Combination {
+      seen.has(one)
+        == (one.first < max_states
+          and one.second < max_states
+          and one.first * max_states + one.second < code
+          and is_seen[one.first * max_states + one.second])
     }
+
+    if is_seen[code] { seen.push(decoded(code)) }
   }
 
   seen
+}
+
+fn decoded(code: Size) -> Combination {
+  Combination { first: code / max_states, second: code % max_states }
 }
 
 // Each of the combination's two states is also seen with another partner.
@@ -79,6 +170,13 @@ fn knot_in(seen: [Combination]) -> List<Combination> {
 
 // The species that have a combination.
 pub fn witnesses(species: [Text], first: Trait, second: Trait, shared: Combination) -> List<Text> {
+  claim every name: Text {
+    result.has(name)
+      == (species.has(name)
+        and first.cells.get(name) == shared.first
+        and second.cells.get(name) == shared.second)
+  }
+
   species.filter(
     name => first.state_of(name) == shared.first and second.state_of(name) == shared.second
   )

@@ -1,6 +1,4 @@
 import ./helpers { Cell, species_name, spelled, trait_of, tree_of }
-import ./origins
-import ./trees { Tree }
 
 fn conflicts_in(columns: [Str]) -> List<Conflict> {
   species = List.filled_by(columns[0].size, number => species_name(number))
@@ -38,18 +36,18 @@ fn joinings(branches: [Text]) -> List<Text> {
   all
 }
 
-fn fits(tree: Tree, cells: Str) -> Bool {
+fn is_fitted(tree: Tree, cells: Str) -> Bool {
   origins.examine(tree, trait_of(cells, state_count: 3)).extra() == 0
 }
 
 test "traits disagree just when no tree fits them both" (first: [Cell; 5], second: [Cell; 5]) {
   all_trees = joinings(["A", "B", "C", "D", "E"]).map(text => tree_of(text))
   expect conflicts_in([spelled(first), spelled(second)]).is_empty()
-    == all_trees.any(tree => fits(tree, spelled(first)) and fits(tree, spelled(second)))
+    == all_trees.any(tree => is_fitted(tree, spelled(first)) and is_fitted(tree, spelled(second)))
 }
 
 test "no tree fits a loop through three states" {
   all_trees = joinings(["A", "B", "C", "D", "E", "F"]).map(text => tree_of(text))
-  expect not all_trees.any(tree => fits(tree, "001122") and fits(tree, "011220"))
-  expect all_trees.any(tree => fits(tree, "001122") and fits(tree, "01122?"))
+  expect not all_trees.any(tree => is_fitted(tree, "001122") and is_fitted(tree, "011220"))
+  expect all_trees.any(tree => is_fitted(tree, "001122") and is_fitted(tree, "01122?"))
 }
