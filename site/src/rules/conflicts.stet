@@ -5,11 +5,12 @@
 // combinations form a loop, each sharing a state with the next (Estabrook and McMorris, 1977).
 // A species counts only if both of its cells are known.
 import ./origins { fits, is_unrepeated }
-import ./parsimony { is_history }
+import ./parsimony { is_history, observed }
 import ./traits { State, Trait, max_states }
 import ./trees { Tree }
 
 part proofs/conflicts
+part proofs/agreement
 
 // A state of the first trait and a state of the second.
 pub data Combination { first: State, second: State }
@@ -53,6 +54,15 @@ pub fn find_all(species: [Text], columns: [Trait]) -> List<Conflict> {
       and not can_agree(species, columns[conflict.first], columns[conflict.second])
   }
 
+  // For any other pair, some tree does. The limit only keeps that tree small enough to exist.
+  claim if 0 < species.size <= 1_000_000 {
+    every first in 0..columns.size {
+      every second in first + 1..columns.size {
+        is_listed(result, first, second) or can_agree(species, columns[first], columns[second])
+      }
+    }
+  }
+
   cells = columns.map(column => species.map(name => column.state_of(name)))
   var found = List<Conflict>()
   for first in 0..columns.size {
@@ -91,6 +101,18 @@ pub fn find_all(species: [Text], columns: [Trait]) -> List<Conflict> {
     not can_agree(species, columns[conflict.first], columns[conflict.second])
   } by {
     no_tree_fits_a_knot(species, columns[conflict.first], columns[conflict.second], conflict.knot)
+  }
+
+  prove every first in columns {
+    every second in columns {
+      if 0 < species.size <= 1_000_000 and has_no_knot(species, first, second) {
+        can_agree(species, first, second)
+      }
+    }
+  } by {
+    if 0 < species.size <= 1_000_000 and has_no_knot(species, first, second) {
+      a_tree_fits_without_a_knot(species, first, second)
+    }
   }
 
   found
