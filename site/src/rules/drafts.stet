@@ -46,12 +46,30 @@ pub fn Draft.problem(self, taken: [Text]) -> Text? {
   none
 }
 
+pub spec fn Draft.is_followed(self, before: State?, after: State?) -> Bool {
+  match after {
+    some(state) => before is not none and state < @states.size and @states[state].source == before
+    none => before is none or every draft in @states { draft.source != before }
+  }
+}
+
 // A cell follows its state to that state's new place. If the state is gone, it becomes unknown.
 pub fn Draft.applied_to(self, original: Trait) -> Trait {
   require 2 <= @states.size <= max_states
+  claim every species: Text {
+    @is_followed(original.state_of(species), result.state_of(species))
+  }
 
   var revised = Trait(names.tidy(@name), @state_names())
   for species, state in original.cells {
+    invariant every other: Text {
+      if _rest.has(other) {
+        revised.state_of(other) is none
+      } else {
+        @is_followed(original.state_of(other), revised.state_of(other))
+      }
+    }
+
     revised.paint(species, @states.find_where(draft => draft.source == state))
   }
 

@@ -112,3 +112,49 @@ test "each node gets the parent that its brackets give it" (first: Shape, second
   expect tree.parents == listing.map(node => node.0)
   expect tree.nodes.map(node => node.species) == listing.map(node => node.1)
 }
+
+// Pieces of a name that mean something in Newick, or that may be taken for spaces.
+const awkward: List<Text> = [
+  "a",
+  "_",
+  " ",
+  "'",
+  "\"",
+  "(",
+  ")",
+  "[",
+  "]",
+  ":",
+  ";",
+  ",",
+  "\t",
+  "\n",
+  "\u{0}",
+  "\u{b}",
+  "\u{c}",
+  "\u{1f}",
+  "\u{85}",
+  "\u{a0}",
+  "\u{2003}",
+  "\u{200b}",
+  "\u{feff}",
+]
+
+// The browser keeps the tree as Newick and the cells by name, so a name that read back differently
+// would lose its cells at the next visit.
+test "a name reads back as it was, whatever is in it" {
+  for first in awkward {
+    for second in awkward {
+      for name in ["{first}{second}x", "x{first}{second}", "x{first}{second}y"] {
+        for label in ["'{name.replace("'", "''")}'", name] {
+          tree = parse("({label},other)") catch _ {
+            expect label == name
+            continue
+          }
+
+          expect tree_of(write(tree)) == tree
+        }
+      }
+    }
+  }
+}

@@ -12,8 +12,40 @@ pub data Study { title: Text, tree: Tree, columns: List<Trait> }
 pub data Stroke { column: Size, start: Size, end: Size, state: State? }
 
 pub fn Study.paint(edit self, stroke: Stroke) {
+  require stroke.column < @columns.size and max(stroke.start, stroke.end) < @tree.species().size
+  claim identical(self, Study { ..old self, columns: @columns })
+    and @columns.size == old @columns.size
+  claim every other in 0..@columns.size {
+    other == stroke.column or identical(@columns[other], (old @columns)[other])
+  }
+
+  claim @columns[stroke.column].name == (old @columns)[stroke.column].name
+    and @columns[stroke.column].states == (old @columns)[stroke.column].states
+
+  // The stroke's rows get its state, and no other cell changes.
+  spec stroked =
+    (old @tree).species()[min(stroke.start, stroke.end)..=max(stroke.start, stroke.end)]
+  claim every species: Text {
+    @columns[stroke.column].state_of(species)
+      == if stroked.has(species) {
+        stroke.state
+      } else {
+        (old @columns)[stroke.column].state_of(species)
+      }
+  }
+
   rows = @tree.species()[min(stroke.start, stroke.end)..=max(stroke.start, stroke.end)]
-  for species in rows { @columns[stroke.column].paint(species, stroke.state) }
+  edit column = @columns[stroke.column]
+  spec before = column
+  for row, species in rows {
+    invariant column.name == before.name and column.states == before.states
+    invariant every other: Text {
+      column.state_of(other)
+        == if rows[..row].has(other) { stroke.state } else { before.state_of(other) }
+    }
+
+    column.paint(species, stroke.state)
+  }
 }
 
 // A study with one trait, which is ready to paint.

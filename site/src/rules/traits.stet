@@ -30,7 +30,7 @@ pub fn Trait.state_of(self, species: Str) -> State? { @cells.get(species) }
 // Sets one cell, or makes it unknown.
 pub fn Trait.paint(edit self, species: Str, state: State?) {
   require (state else 0) < @states.size
-  claim @state_of(species) == state and @states == old @states
+  claim @state_of(species) == state and @states == old @states and @name == old @name
   claim every other: Text { other == species or @state_of(other) == old @state_of(other) }
 
   if state is some(known) { @cells[species] = known } else { _ = @cells.swap_remove(species) }
@@ -38,8 +38,27 @@ pub fn Trait.paint(edit self, species: Str, state: State?) {
 
 // Gives each species the cell that it had under its former name, and forgets all the others.
 pub fn Trait.carried_to(self, former_names: Map<Text, Text>) -> Trait {
+  claim result.name == @name and result.states == @states
+  claim every species: Text {
+    result.state_of(species)
+      == if former_names.get(species) is some(former) { @state_of(former) } else { none }
+  }
+
   var carried = Trait(@name, @states)
-  for species, former in former_names { carried.paint(species, @state_of(former)) }
+  for species, former in former_names {
+    invariant carried.name == @name and carried.states == @states
+    invariant every other: Text {
+      carried.state_of(other)
+        == if former_names.get(other) is some(name) and not _rest.has(other) {
+          @state_of(name)
+        } else {
+          none
+        }
+    }
+
+    carried.paint(species, @state_of(former))
+  }
+
   carried
 }
 
