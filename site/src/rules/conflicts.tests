@@ -51,3 +51,15 @@ test "no tree fits a loop through three states" {
   expect not all_trees.any(tree => is_fitted(tree, "001122") and is_fitted(tree, "011220"))
   expect all_trees.any(tree => is_fitted(tree, "001122") and is_fitted(tree, "01122?"))
 }
+
+test "a loop through all eight states is found, and any one unknown cell breaks it" {
+  (first, second) = ("0011223344556677", "0112233445566770")
+  species = List.filled_by(16, number => species_name(number))
+  found = find_all(species, [first, second].map(cells => trait_of(cells, state_count: 8)))
+  expect found.map(conflict => conflict.knot.size) == [16]
+  for row in 0..16 {
+    broken = "{second[..row]}?{second[row + 1..]}"
+    expect find_all(species, [first, broken].map(cells => trait_of(cells, state_count: 8)))
+      .is_empty()
+  }
+}

@@ -53,3 +53,23 @@ test "a reversal is only reported if every shortest history returns to the root'
 
   expect reversals > 0
 }
+
+// The proofs are about calls that return, so this is the largest tree that a verdict has to come
+// on.
+test "each of seven states is found to arise 35 times on a ladder of 500 species" {
+  var text = "s1"
+  for number in 2..=500 { text = "({text},s{number})" }
+  var column = trait_of("", state_count: 8)
+
+  // Every other species up to the 492nd has one of the seven, and all the rest have state 0.
+  for number in 1..=500 {
+    column.paint(
+      "s{number}",
+      if number % 2 == 0 and 4 <= number <= 492 { 1 + number / 2 % 7 } else { 0 },
+    )
+  }
+
+  expect examine(tree_of(text), column) == Finding { changes: 245, floor: 7 }
+  expect verdict_on(tree_of(text), column)
+    == :convergent(List.filled_by(7, index => Origins { state: index + 1, least: 35, most: 35 }))
+}
