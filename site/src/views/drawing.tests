@@ -1,40 +1,7 @@
-import test_tabs { BrowserTab, css, open_tab }
-import ../helpers { paste_tree, rows }
+import test_tabs { open_tab }
+import ../helpers { drawn_tree, paste_tree }
 
 with test_tabs
-
-data Spot { x: Text, y: F64 }
-data Line { from: Spot, to: Spot }
-
-// `end` is 1 for where a line starts, and 2 for where it stops.
-fn spot_of(tab: BrowserTab, line: Str, end: Int) -> Spot {
-  Spot {
-    x: tab.attribute(css(line), "x{end}") else panic("a line has an x"),
-    y: tab.attribute(css(line), "y{end}")?.to_float() else panic("a line has a y"),
-  }
-}
-
-// Reads the tree as a person does, by following the lines from the root to the names in the grid.
-fn drawn_tree(tab: BrowserTab) -> Text {
-  lines = List.filled_by(tab.count(css(".branch")), index => {
-    branch = ":nth-child({index + 1} of .branch)"
-    Line {
-      from: spot_of(tab, "{branch} > line:first-of-type", 1),
-      to: spot_of(tab, "{branch} > line:last-of-type", 2),
-    }
-  })
-
-  followed(lines, rows(tab), spot_of(tab, ".drawing > line:first-of-type", 2))
-}
-
-fn followed(lines: [Line], names: [Text], spot: Spot) -> Text {
-  ends = lines.filter(line => line.from == spot).map(line => line.to)
-  if ends.is_empty() {
-    return names[(spot.y / F64(row_height)).to_int_clamped(0, names.size)]
-  }
-
-  "({ends.map(end => followed(lines, names, end)).join(",")})"
-}
 
 test "the lines lead from the root to the names just as the pasted brackets do" {
   tab = open_tab("/")
