@@ -19,8 +19,6 @@ pub fn heights(tree: Tree) -> List<Int> {
       found[other] >= 0 and (tree.nodes[other].species is none or found[other] == 0)
     }
 
-    invariant every done in node..tree.size() { found[tree.parents[done]] > found[done] }
-
     parent = tree.parents[node]
     found[parent] = max(found[parent], found[node] + 1)
   }
@@ -59,7 +57,6 @@ pub fn place(tree: Tree) -> List<Point> {
     invariant tips_left == row_of(tree, node)
     invariant every done in node..tree.size() { is_placed(tree, rows, done) }
 
-    proof row_has_species(tree, node)
     if tree.children(node) is [first, .., last] {
       rows[node] = (rows[first] + rows[last]) / 2.0
     } else {
@@ -88,9 +85,6 @@ proof fn row_has_species(tree: Tree, node: Int) {
   claim if tree.nodes[node].species is some(species) {
     tree.species().get(row_of(tree, node)) == species
   }
-
-  prove tree.nodes == tree.nodes[..node + 1] + tree.nodes[node + 1..]
-  prove tree.species() == species_in(tree.nodes[..node + 1]) + species_in(tree.nodes[node + 1..])
 }
 
 // The rows of the species under a node, from the first to just after the last.

@@ -66,17 +66,14 @@ pub fn find_all(species: [Text], columns: [Trait]) -> List<Conflict> {
   cells = columns.map(column => species.map(name => column.state_of(name)))
   var found = List<Conflict>()
   for first in 0..columns.size {
-    invariant are_evident(species, columns, found)
     invariant every one in 0..first {
       every other in one + 1..columns.size {
         is_listed(found, one, other) or has_no_knot(species, columns[one], columns[other])
       }
     }
 
-    spec before = found
     for second in first + 1..columns.size {
       invariant are_evident(species, columns, found)
-      invariant every conflict in before { found.has(conflict) }
       invariant every other in first + 1..second {
         is_listed(found, first, other) or has_no_knot(species, columns[first], columns[other])
       }
@@ -87,12 +84,6 @@ pub fn find_all(species: [Text], columns: [Trait]) -> List<Conflict> {
       }
 
       knot = knot_in(seen)
-      prove if knot.is_empty() {
-        has_no_knot(species, columns[first], columns[second])
-      } else {
-        is_knot(species, columns[first], columns[second], knot)
-      }
-
       if not knot.is_empty() { found.push(Conflict { first, second, knot }) }
     }
   }

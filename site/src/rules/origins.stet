@@ -93,7 +93,6 @@ fn count_seen(tree: Tree, column: Trait) -> Int {
 
   var marks = List.filled(column.states.size, false)
   for node in 0..tree.size() {
-    invariant marks.size == column.states.size
     invariant every state in 0..marks.size {
       marks[state] == any done in 0..node { observed(tree, column, done) == State(state) }
     }
@@ -103,8 +102,6 @@ fn count_seen(tree: Tree, column: Trait) -> Int {
 
   var count = 0
   for state in 0..marks.size {
-    invariant count == range_list(0, state).count(other => is_seen(tree, column, other))
-
     if marks[state] { count += 1 }
   }
 

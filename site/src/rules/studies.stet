@@ -38,7 +38,6 @@ pub fn Study.paint(edit self, stroke: Stroke) {
   edit column = @columns[stroke.column]
   spec before = column
   for row, species in rows {
-    invariant column.name == before.name and column.states == before.states
     invariant every other: Text {
       column.state_of(other)
         == if rows[..row].has(other) { stroke.state } else { before.state_of(other) }

@@ -72,15 +72,7 @@ pub fn swapped(tree: Tree, swap: Swap) -> Tree? {
   proof same_species(lowered, upper)
   proof species_of_parts(before, upper, between, lower, after)
   proof species_of_parts(before, raised, between, lowered, after)
-  proof trading_places(
-    species_in(before),
-    species_in(upper),
-    species_in(between),
-    species_in(lower),
-    species_in(after),
-  )
   spec cuts = cuts_of(tree, swap)
-  proof parts_are_shifted(tree, cuts, raised, lowered, before + raised + between + lowered + after)
   nodes = before + raised + between + lowered + after
   proof shifted_is_outline(tree, cuts, nodes)
   rearranged = Tree(nodes)
@@ -179,7 +171,6 @@ pub fn neighbors(tree: Tree) -> List<Swap> {
 
   var found = List<Swap>()
   for node in 1..tree.size() {
-    invariant every swap in found { is_neighboring(tree, swap) }
     invariant every uncle: Size {
       every nephew: Size {
         if is_uncle(tree, uncle, nephew) and tree.parents[nephew] < node {
@@ -193,7 +184,6 @@ pub fn neighbors(tree: Tree) -> List<Swap> {
 
   spec near = found
   if tree.children(0) is [top, bottom] {
-    prove are_only_children(tree, 0, top, bottom)
     found.append(across_root(tree, top, bottom))
     found.append(past_root(tree, top, bottom))
     found.append(past_root(tree, bottom, top))
@@ -246,15 +236,6 @@ fn across_root(tree: Tree, top: Size, bottom: Size) -> List<Swap> {
 
   uppers = tree.children(top)
   lowers = tree.children(bottom)
-  prove every swap: Swap {
-    if crosses_root(tree, swap) { uppers.has(swap.upper) and lowers.has(swap.lower) }
-  } by {
-    parents_are_in_order(tree, swap.upper, swap.lower)
-  }
-
-  prove every upper in uppers {
-    every lower in lowers { upper < lower }
-  }
 
   // With two on each side, the first child's swaps give the same trees as the second's.
   if uppers is [first, second] and lowers is [left, right] {
@@ -279,7 +260,6 @@ fn past_root(tree: Tree, outer: Size, other: Size) -> List<Swap> {
   var found = List<Swap>()
   middles = tree.children(other)
   for at, middle in middles {
-    invariant every swap in found { is_neighboring(tree, swap) }
     invariant every inner in 1..tree.size() {
       if middles[..at].has(tree.parents[inner]) {
         found.has(Swap.between(outer, inner)) or has_narrow_forks(tree, inner)

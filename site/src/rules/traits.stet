@@ -46,7 +46,6 @@ pub fn Trait.carried_to(self, former_names: Map<Text, Text>) -> Trait {
 
   var carried = Trait(@name, @states)
   for species, former in former_names {
-    invariant carried.name == @name and carried.states == @states
     invariant every other: Text {
       carried.state_of(other)
         == if former_names.get(other) is some(name) and not _rest.has(other) {

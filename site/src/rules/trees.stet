@@ -65,11 +65,7 @@ pub fn Tree.new(take nodes: List<Node>) -> Tree {
   var parents: List<Size> = [0]
   for node in 1..nodes.size {
     invariant parents.size == node and are_parents(nodes, parents)
-    invariant every done in 1..node {
-      parents[done] < done and nodes[parents[done]].species is none
-    }
 
-    prove has_parent(nodes, node)
     var parent: Size = node - 1
     while parent > 0 and nodes[parent].depth >= nodes[node].depth {
       invariant parent < node
@@ -78,7 +74,6 @@ pub fn Tree.new(take nodes: List<Node>) -> Tree {
       parent = parents[parent]
     }
 
-    prove is_parent(nodes, parent, node) and nodes[parent].species is none
     parents.push(parent)
   }
 
@@ -153,6 +148,7 @@ pub fn joined(branches: [List<Node>]) -> List<Node> {
 
   var nodes: List<Node> = [Node { id: 0, depth: 0, species: none }]
   for count, branch in branches {
+    // Only the root may still lack children.
     invariant is_half_joined(nodes, count)
 
     moved = deepened(branch, 1)
@@ -171,8 +167,6 @@ pub fn numbered(nodes: [Node]) -> List<Node> {
   prove every node in 0..nodes.size {
     (if has_parent(nodes, node) { has_parent(renamed, node) })
       and if is_fork(nodes, node) { is_fork(renamed, node) }
-  } by {
-    keeps_relatives(nodes, renamed, 0, 0, node)
   }
 
   renamed

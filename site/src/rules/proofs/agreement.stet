@@ -179,16 +179,14 @@ proof fn all_fit(species: [Text], first: Trait, second: Trait) {
 
   if species.size == 1 {
     one_species_fits(species[0], first, second)
-    prove species == [species[0]]
     return
   }
 
   loose = loose_one(species, first, second)
   (name, others) = (species[loose], species.without(loose))
-  prove every other in others { species.has(other) }
+
+  // Leaving a species out can't make a knot.
   prove has_no_knot(others, first, second)
-  prove is_loose(others, first, second, name)
-  prove is_permutation(others + [name], species)
   all_fit(others, first, second)
   prove every smaller: Fitting {
     if is_fitting(smaller, others, first, second) { can_be_fitted(species, first, second) }
@@ -208,6 +206,6 @@ proof fn a_tree_fits_without_a_knot(species: [Text], first: Trait, second: Trait
     }
   } by {
     unrepeated_gains_only_new(fitting.tree, fitting.first)
-    unrepeated_gains_only_new(fitting.tree, fitting.second)
+    unrepeated_gains_only_new(fitting.tree, fitting.second)  // The same goes for the second trait.
   }
 }

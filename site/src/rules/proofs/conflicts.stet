@@ -40,10 +40,6 @@ proof fn unrepeated_gains_only_new(tree: Tree, history: [State]) {
   claim is_unrepeated(tree, history) == gains_only_new(tree, history, tree.size())
 
   unrepeated_so_far(tree, history, tree.size())
-  prove every state: State {
-    origins.appearances(tree, history, state, tree.size())
-      == origins.gains(tree, history, state) + Int(history[0] == state)
-  }
 }
 
 proof fn unrepeated_so_far(tree: Tree, history: [State], end: Int) {
@@ -56,11 +52,6 @@ proof fn unrepeated_so_far(tree: Tree, history: [State], end: Int) {
     node = end - 1
     unrepeated_so_far(tree, history, node)
     origins.used_states_appear(tree, history, history[node], node)
-    prove every state: State {
-      origins.appearances(tree, history, state, end)
-        == origins.appearances(tree, history, state, node)
-          + Int(history[node] == state and history[tree.parents[node]] != state)
-    }
   }
 }
 
@@ -92,7 +83,6 @@ proof fn no_tree_fits_a_knot(species: [Text], first: Trait, second: Trait, knot:
   prove every tree: Tree {
     if is_permutation(tree.species(), species) { not (fits(tree, first) and fits(tree, second)) }
   } by {
-    permutation_has_same_items(tree.species(), species)
     tree_does_not_fit(tree, first, second, knot)
   }
 }
@@ -117,7 +107,7 @@ proof fn tree_does_not_fit(tree: Tree, first: Trait, second: Trait, knot: [Combi
         and is_unrepeated(tree, one)
         and is_unrepeated(tree, other) {
       unrepeated_gains_only_new(tree, one)
-      unrepeated_gains_only_new(tree, other)
+      unrepeated_gains_only_new(tree, other)  // The same goes for the second trait.
       prove every shared in knot {
         any node in 0..tree.size() { one[node] == shared.first and other[node] == shared.second }
       }

@@ -225,6 +225,5 @@ proof fn constant_needs_no_change(tree: Tree, column: Trait, fewest: Int) {
     only = observed(tree, column, known else 0) else 0
     history = tree.nodes.map(_ => only)
     prove is_history(tree, column, history)
-    prove changes(tree, history) == 0
   }
 }

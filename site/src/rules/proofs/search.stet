@@ -65,28 +65,6 @@ spec fn has_rivals(tree: Tree, rival: Tree, column: Trait) -> Bool {
 proof fn rivals_add_up(tree: Tree, rival: Tree, columns: [Trait]) {
   require every column in columns { has_rivals(tree, rival, column) }
   claim is_no_longer(rival, tree, columns)
-
-  prove every counts: List<Int> {
-    every rival_counts: List<Int> {
-      if are_minimums(tree, columns, counts) and are_minimums(rival, columns, rival_counts) {
-        rival_counts.sum() <= counts.sum()
-      }
-    }
-  } by {
-    if are_minimums(tree, columns, counts) and are_minimums(rival, columns, rival_counts) {
-      smaller_sum(rival_counts, counts)
-    }
-  }
-}
-
-proof fn smaller_sum(smaller: [Int], larger: [Int]) {
-  require smaller.size == larger.size and every at in 0..larger.size { smaller[at] <= larger[at] }
-  claim smaller.sum() <= larger.sum()
-  decreases larger.size
-
-  if larger.size > 0 {
-    smaller_sum(smaller[..larger.size - 1], larger[..larger.size - 1])
-  }
 }
 
 // Whether a node differs from the parent that the swap gives it. `history` goes by the positions
@@ -162,12 +140,6 @@ proof fn same_changes(
       )
     }
   }
-
-  count_same(
-    nodes,
-    at => origins[at] < tree.size() and moved[at] != moved[after.parents[at]],
-    at => moved[at] != moved[after.parents[at]],
-  )
 }
 
 // The two ancestors that the swaps lie between trade states, which changes at most six branches.

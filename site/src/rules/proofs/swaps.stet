@@ -19,10 +19,6 @@ proof fn species_of_parts(a: [Node], b: [Node], c: [Node], d: [Node], e: [Node])
     == species_in(a) + species_in(b) + species_in(c) + species_in(d) + species_in(e)
 }
 
-proof fn trading_places(a: [Text], b: [Text], c: [Text], d: [Text], e: [Text]) {
-  claim is_permutation(a + d + c + b + e, a + b + c + d + e)
-}
-
 // Where the node at this position came from.
 spec fn unshifted(cuts: Cuts, at: Int) -> Int {
   if at < cuts.swap.upper or at >= cuts.lower_end { return at }
@@ -73,23 +69,6 @@ spec fn is_shifted(tree: Tree, cuts: Cuts, nodes: [Node]) -> Bool {
   }
 }
 
-proof fn parts_are_shifted(tree: Tree, cuts: Cuts, raised: [Node], lowered: [Node], nodes: [Node]) {
-  require are_cuts(tree, cuts)
-
-  spec drop = tree.nodes[cuts.swap.lower].depth - tree.nodes[cuts.swap.upper].depth
-
-  require trees.is_moved(tree.nodes[cuts.swap.lower..cuts.lower_end], raised, -drop)
-  require trees.is_moved(tree.nodes[cuts.swap.upper..cuts.upper_end], lowered, drop)
-  require nodes
-    == tree.nodes[..cuts.swap.upper]
-      + raised
-      + tree.nodes[cuts.upper_end..cuts.swap.lower]
-      + lowered
-      + tree.nodes[cuts.lower_end..]
-
-  claim is_shifted(tree, cuts, nodes)
-}
-
 proof fn parent_is_shifted(tree: Tree, cuts: Cuts, nodes: [Node], node: Int) {
   require is_shifted(tree, cuts, nodes) and 0 < node < tree.size()
   claim trees.is_parent(
@@ -97,9 +76,6 @@ proof fn parent_is_shifted(tree: Tree, cuts: Cuts, nodes: [Node], node: Int) {
     shifted(cuts, tree.parents[partner(cuts.swap, node)]),
     shifted(cuts, node),
   )
-
-  spec parent = tree.parents[partner(cuts.swap, node)]
-  prove trees.is_parent(tree.nodes, parent, partner(cuts.swap, node))
 }
 
 proof fn shifted_is_outline(tree: Tree, cuts: Cuts, nodes: [Node]) {
@@ -131,33 +107,12 @@ proof fn shifted_is_swap(tree: Tree, swap: Swap, after: Tree) {
     after.parents[shifted(cuts, node)] == shifted(cuts, tree.parents[partner(swap, node)])
   } by {
     parent_is_shifted(tree, cuts, after.nodes, node)
-    trees.parent_is_listed(
-      after,
-      shifted(cuts, tree.parents[partner(swap, node)]),
-      shifted(cuts, node),
-    )
   }
-}
-
-// Cousins come in the same order as their parents.
-proof fn parents_are_in_order(tree: Tree, upper: Size, lower: Size) {
-  require crosses_root(tree, Swap { upper, lower })
-  claim tree.parents[upper] < tree.parents[lower]
-
-  prove trees.is_parent(tree.nodes, tree.parents[upper], upper)
-    and trees.is_parent(tree.nodes, tree.parents[lower], lower)
 }
 
 proof fn neighbors_can_be_swapped(tree: Tree, swap: Swap) {
   require is_neighboring(tree, swap)
   claim swap.is_possible(tree)
-
-  spec above = tree.parents[swap.lower]
-  prove trees.is_parent(tree.nodes, above, swap.lower)
-  prove trees.is_parent(tree.nodes, tree.parents[swap.upper], swap.upper)
-  prove above == 0 or trees.is_parent(tree.nodes, tree.parents[above], above)
-  spec further = tree.parents[above]
-  prove above == 0 or further == 0 or trees.is_parent(tree.nodes, tree.parents[further], further)
 }
 
 spec fn has_narrow_forks(tree: Tree, inner: Size) -> Bool {
@@ -176,15 +131,6 @@ proof fn passing_is_covered(tree: Tree, outer: Size, inner: Size, found: [Swap])
   }
 
   claim any other in found { are_alike(tree, Swap.between(outer, inner), other) }
-
-  prove every uncle: Size {
-    every sibling: Size {
-      if is_in_narrow_forks(tree, inner, uncle, sibling) {
-        is_uncle(tree, uncle, sibling)
-          and are_rerooted(tree, Swap.between(outer, inner), Swap.between(sibling, uncle))
-      }
-    }
-  }
 }
 
 // `places` has each node's position once the swap is made, and `origins` leads back again.

@@ -27,21 +27,13 @@ proof fn joining_one_more(
   claim is_half_joined(after, count + 1)
 
   spec start = before.size
-  prove is_parent(after, 0, start)
-  prove is_parent(after, 0, 1)
   prove every node in 1..after.size {
     after[node].depth > 0
       and has_parent(after, node)
       and (after[node].species is not none or is_fork(after, node))
   } by {
-    if node < start {
-      keeps_relatives(before, after, 0, 0, node)
-    } else {
-      keeps_relatives(branch, after, start, 1, node - start)
-    }
+    if node >= start { keeps_relatives(branch, after, start, 1, node - start) }
   }
-
-  keeps_relatives(before, after, 0, 0, 0)
 }
 
 // A run of nodes has the same relations wherever it's put in a longer outline.
@@ -54,14 +46,6 @@ proof fn keeps_relatives(run: [Node], whole: [Node], start: Int, levels: Int, no
 
   claim if has_parent(run, node) { has_parent(whole, start + node) }
   claim if is_fork(run, node) { is_fork(whole, start + node) }
-
-  prove every parent in 0..run.size {
-    if is_parent(run, parent, node) { is_parent(whole, start + parent, start + node) }
-  }
-
-  prove every child in 0..run.size {
-    if is_parent(run, node, child) { is_parent(whole, start + node, start + child) }
-  }
 }
 
 // The outline gives a node only one parent.
@@ -169,11 +153,6 @@ proof fn graft_adds_species(
     species_in(before + fork + after),
     species_in(before + former + after) + [species],
   )
-
-  prove species_in(before + fork + after)
-    == species_in(before) + species_in(fork) + species_in(after)
-  prove species_in(before + former + after)
-    == species_in(before) + species_in(former) + species_in(after)
 }
 
 proof fn graft_is_outline(tree: Tree, tip: Int, species: Text, nodes: [Node], parents: [Size]) {
@@ -183,9 +162,6 @@ proof fn graft_is_outline(tree: Tree, tip: Int, species: Text, nodes: [Node], pa
 
   prove every at in 1..nodes.size {
     is_parent(nodes, parents[at], at) and nodes[parents[at]].species is none
-  } by {
-    source = before_graft(tip, at)
-    prove source == 0 or is_parent(tree.nodes, tree.parents[source], source)
   }
 
   prove every at in 0..nodes.size { nodes[at].species is not none or is_fork(nodes, at) } by {
@@ -194,8 +170,6 @@ proof fn graft_is_outline(tree: Tree, tip: Int, species: Text, nodes: [Node], pa
       if is_parent(tree.nodes, before_graft(tip, at), child) {
         is_parent(nodes, at, after_graft(tip, child))
       }
-    } by {
-      parent_is_listed(tree, before_graft(tip, at), child)
     }
   }
 }
