@@ -1,7 +1,8 @@
 // Tries each swap of neighboring branches, and keeps those that lower the total. It goes one swap
 // at a time, so that the page can stay responsive on a large tree.
+import ./neighbors { are_alike, is_neighboring }
 import ./parsimony { changes, is_history, is_minimum }
-import ./swaps { Swap, are_alike, is_neighboring, is_swap_of, partner, swapped }
+import ./swaps { Swap, is_swap_of, partner, swapped }
 import ./traits { State, Trait }
 import ./trees { Tree }
 
@@ -60,7 +61,7 @@ pub type Search {
       and suggestion.counts.sum() < @counts.sum()
   }
   // The candidates are the swaps of neighboring branches, and only they are suggested.
-  claim swaps.covers_neighbors(@tree, @candidates)
+  claim neighbors.covers_neighbors(@tree, @candidates)
   claim every swap in @candidates { is_neighboring(@tree, swap) and swap.is_possible(@tree) }
   claim every suggestion in @found { @candidates.has(suggestion.swap) }
   // Each one that has been tried is suggested, or doesn't help.
@@ -72,7 +73,7 @@ pub type Search {
 pub fn Search.new(tree: Tree, columns: [Trait]) -> Search {
   claim identical(result.tree, tree) and identical(result.columns, columns)
 
-  Search { tree, columns, counts: count_all(tree, columns), candidates: swaps.neighbors(tree) }
+  Search { tree, columns, counts: count_all(tree, columns), candidates: neighbors.swaps_in(tree) }
 }
 
 pub fn Search.is_done(self) -> Bool { @tried == @candidates.size }

@@ -30,7 +30,7 @@ test "every neighbor with a lower total is suggested" (
   tree = grown_tree(5, choices)
   columns = [first, second].map(cells => trait_of(spelled(cells), state_count: 3))
   total = slow_total(tree, columns)
-  better = swaps.neighbors(tree)
+  better = neighbors.swaps_in(tree)
     .filter(swap => swapped(tree, swap) is some(after) and slow_total(after, columns) < total)
   expect finished(tree, columns).found.map(suggestion => suggestion.swap) == better
 }

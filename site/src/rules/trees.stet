@@ -2,6 +2,7 @@
 // deeper. A node's position in the outline is what the other rules know it by.
 
 part proofs/trees
+part proofs/grafts
 
 // A tip has a species, and an ancestor has none. `id` stays with a node when branches are moved.
 pub data Node { id: Int, depth: Int, species: Text? }

@@ -163,7 +163,7 @@ spec fn adapted_history(
   (near, far) = (tree.parents[other.upper], tree.parents[other.lower])
   traded = history.with_item_at(near, history[far]).with_item_at(far, history[near])
   touched = [near, far, one.upper, one.lower, other.upper, other.lower]
-  if swaps.are_mirrored(tree, one, other) {
+  if neighbors.are_mirrored(tree, one, other) {
     only_these_differ(tree, one, other, history, traded, touched, tree.size())
     return traded
   }

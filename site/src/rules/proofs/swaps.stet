@@ -110,29 +110,6 @@ proof fn shifted_is_swap(tree: Tree, swap: Swap, after: Tree) {
   }
 }
 
-proof fn neighbors_can_be_swapped(tree: Tree, swap: Swap) {
-  require is_neighboring(tree, swap)
-  claim swap.is_possible(tree)
-}
-
-spec fn has_narrow_forks(tree: Tree, inner: Size) -> Bool {
-  any uncle: Size {
-    any sibling: Size { is_in_narrow_forks(tree, inner, uncle, sibling) }
-  }
-}
-
-proof fn passing_is_covered(tree: Tree, outer: Size, inner: Size, found: [Swap]) {
-  require passes_root(tree, outer, inner)
-  require found.has(Swap.between(outer, inner)) or has_narrow_forks(tree, inner)
-  require every uncle: Size {
-    every nephew: Size {
-      if is_uncle(tree, uncle, nephew) { found.has(Swap.between(nephew, uncle)) }
-    }
-  }
-
-  claim any other in found { are_alike(tree, Swap.between(outer, inner), other) }
-}
-
 // `places` has each node's position once the swap is made, and `origins` leads back again.
 pub spec fn are_places(
   tree: Tree,
