@@ -29,36 +29,81 @@ It's written in Stet, whose pages are experimental. It has been tried only in Ch
 ## The rules that it keeps
 
 A *history* gives a state to every ancestor and species, and agrees with each known cell. Its
-changes are the branches whose ends differ.
+changes are the branches whose ends differ. A trait *fits* a tree if it has a history in which no
+state appears twice.
 
-These are proved for every tree and grid, whenever the calculation returns:
+These are proved for every tree and grid, whenever the calculation returns.
+
+**The tree**
+
+- **The counts and the drawing use the same tree.** A tree is kept as an outline, and each node's
+  parent is the one that the outline gives it. A tip has no children, and an ancestor has two or
+  more (`trees.Tree`). Reading Newick and making a swap can give no other kind of tree. That the
+  outline is the one that the Newick spells is only tested.
+- Each tip is placed at its own species' row (`layout.place`). Placing the ancestors and drawing the
+  lines are only tested.
+
+**One trait**
 
 - **Each trait's count is the exact minimum.** Some history has that many changes, and none has
   fewer (`parsimony.fewest_changes`).
 - **An unknown cell never forces a change.** No shortest history changes on the branch to an
-  unknown tip, and making cells unknown never raises a count (`unknown_tip_never_changes`,
-  `knowing_less_never_costs_more`).
+  unknown tip, no change is marked there, and making cells unknown never raises a count
+  (`unknown_tip_never_changes`, `ancestors.trace`, `knowing_less_never_costs_more`).
 - **Ambiguous ancestors are ambiguous.** An ancestor is given every state that it has in some
   shortest history, and no other. A branch's change is certain if all of them change there, and
   possible if only some do (`ancestors.trace`).
+- **A state is said to have arisen twice just when it's gained twice or more in every shortest
+  history,** and the least and the most times are exact. If no state was, the verdict lists just
+  those that were in some. If none was in any, the trait fits the tree, or else every shortest
+  history returns to the root's state. It needs no change just when no two species are known to
+  differ (`origins.verdict_on`). Putting a verdict into words is only tested.
+- A count has extra changes just when its trait doesn't fit the tree (`origins.examine`).
+- Each history that you step to is a shortest one, and is marked just where it changes
+  (`histories.nth`, `ancestors.along`).
+
+**Conflicts**
+
+- **Two traits are listed as a conflict just when no tree of the species fits both.** Each
+  combination of states in the evidence occurs in the grid, in the species that are found for it
+  (`conflicts.find_all`, `witnesses`). That an unlisted pair has such a tree is proved for up to a
+  million species.
+
+**Swaps**
+
 - **A suggested swap keeps every species and lowers the total,** and its counts are exact too
-  (`search.Search`). A swap of your own also keeps every species (`swaps.swapped`).
-- Each history that you step to is a shortest one (`histories.nth`).
+  (`search.Search`).
+- **Every neighboring swap that helps is listed,** or else one that gives the same tree, apart from
+  its root and the order of its branches. The page can't take the list from an unfinished search
+  (`Search.ranked`). Choices and limits says which branches are neighbors.
+- Any swap, including one of your own, keeps every species. Its two branches get each other's
+  parents, and every other branch keeps its own (`swaps.swapped`).
+
+**The grid**
+
+- A stroke gives its state to its own rows' species, and changes no other cell (`Study.paint`).
+- When a trait's states are edited, each cell follows its state, and becomes unknown only if that
+  state is gone (`Draft.applied_to`).
+- When the tree is replaced, each species gets the cells of the one that it was matched with
+  (`Trait.carried_to`). Matching their names is only tested.
 
 These are only tested:
 
-- How many histories there are, and how often a state arose. Both are compared with trying every
-  history on small trees.
-- That two traits are listed as a conflict just when no tree fits both, which is compared with
-  trying every tree of five species. Of this, only the step that finds loops among the observed
-  combinations of states is proved.
-- That every neighboring swap that helps is listed, and that a swap moves just its two branches.
-- What the proofs start from: reading Newick and tables, working out each node's parent, and
-  looking up a species' cell.
+- That the calculations return, and don't panic. They're tried on up to 500 species.
+- How many histories there are, and that stepping shows each once. These are compared with trying
+  every history of 6 species, and the number with a plainer count on 26 species and up to 8 states.
+- That no swap is listed twice, and that what the proofs call neighbors takes in every swap that
+  changes just one inner branch. Both are tried on generated trees of 8 species.
+- Reading and writing Newick and tables, and so that a saved study opens as it was. A tree that's
+  read is compared with the generated shape that its text was written from.
 - That a cell which lists several states is refused, and that the trait editor refuses the same
   names. Both are tried on generated cells.
 - All that the page draws and does, including that it shows the proved answers for the study that's
-  open. Page tests read back the counts, colors, marks and lists.
+  open. Page tests read back the counts, colors, marks and lists. They also follow the drawn lines
+  to read the tree back, and check after runs of edits that the answers are for that tree and grid.
+
+These are checked at run time: a species can't be in a pasted or a saved tree twice, and a saved
+trait's cells have to be among its states. A save that fails either opens as the first example.
 
 ## Choices and limits
 
@@ -88,6 +133,9 @@ These are only tested:
 - If several states arose twice in only some of the shortest histories, the verdict lists them, as
   in "“0” or “1” may have arisen more than once". For just absent and present, in any case, it's
   "May have been lost more than once, or arisen more than once".
+- Two branches are *neighbors* if one inner branch lies between them. A root with two children is
+  only a point on the branch that joins them, so a swap can reach past it, and may then move the
+  root. In `(A,(B,(C,D,E)))`, A and C are neighbors, just as they are in `(A,B,(C,D,E))`.
 - Swaps look just one step away, so they can stop short of the best tree.
 - In a window at least 1200 wide there's always room for six columns, and the keys scroll the
   cursor clear of the tree and the names. To make that room the tree is drawn narrower, a very long

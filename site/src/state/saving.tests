@@ -40,6 +40,7 @@ test "a damaged save gives the first example" {
   for saved in [
     `not json`,
     `{"title":"x","newick":"(A,","columns":[]}`,
+    `{"title":"x","newick":"(A,B,a)","columns":[]}`,
     `{"title":"x","newick":"(A,B)","columns":[{"name":"n","states":["a","b"],"cells":{"A":5}}]}`,
   ] {
     tab = open_tab("/")
