@@ -38,6 +38,10 @@ test "the ways to write unknown aren't states" {
   expect first_column(",x\nA,Y\nB,N") == (["N", "Y"], "10??")
 }
 
+test "N is still unknown in a column of DNA that also has NA" {
+  expect first_column(",x\nA,G\nB,N\nC,NA\nSea turtle,A") == (["A", "G"], "1??0")
+}
+
 test "a column with one state gets a second" {
   expect first_column(",x\nA,present") == (["absent", "present"], "1???")
   expect first_column(",x\nA,red") == (["red", "not red"], "0???")
