@@ -100,6 +100,21 @@ fn table_of(cells: [Text], separator: csv.Separator = '\t') -> Text {
   writer.take_text()
 }
 
+// Whether N and "-" are unknown depends on the rest of their column.
+const codes: List<Text> = ["A", "g", "T", "N", "n", "-", "+", "Y"]
+
+const unknowns: List<Text> = ["", "?", "NA", "na", "N/A", "n/a", "unknown", "Unknown"]
+
+test "a column is read alike however its unknown cells are spelled" {
+  for spelling in unknowns {
+    for number in 0..codes.size.pow(3) {
+      known = [1, codes.size, codes.size.pow(2)].map(unit => codes[number / unit % codes.size])
+      expect read(table_of(known + [spelling]), six_species()).columns
+        == read(table_of(known), six_species()).columns
+    }
+  }
+}
+
 fn several_states(cell: Str, species: Str) -> Text {
   "“X” has a cell with several states, “{cell}”, for “{species}”. Choose one, or write “?”."
 }
