@@ -64,12 +64,17 @@ pub fn Trait.carried_to(self, former_names: Map<Text, Text>) -> Trait {
 // Whether a word in a table is a way to write "unknown", given all the words in its column.
 pub fn means_unknown(word: Str, column: [Text]) -> Bool {
   match word.lower_ascii() {
-    "" | "?" | "na" | "n/a" | "unknown" => true
     "-" => not column.has("+")
     "n" => column.any(other => is_base(other))
-      and column.all(other => is_base(other) or other is "" | "?" | "-" | "n" | "N")
-    else => false
+      and column.all(
+        other => is_base(other) or other is "-" | "n" | "N" or is_always_unknown(other)
+      )
+    else => is_always_unknown(word)
   }
+}
+
+fn is_always_unknown(word: Str) -> Bool {
+  word.lower_ascii() is "" | "?" | "na" | "n/a" | "unknown"
 }
 
 fn is_base(word: Str) -> Bool { word.upper_ascii() is "A" | "C" | "G" | "T" }
