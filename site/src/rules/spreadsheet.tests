@@ -42,6 +42,15 @@ test "N is still unknown in a column of DNA that also has NA" {
   expect first_column(",x\nA,G\nB,N\nC,NA\nSea turtle,A") == (["A", "G"], "1??0")
 }
 
+test "a state is the same with an underscore or a no-break space between its words" {
+  expect first_column(",x\nA,dark red\nB,dark_red\nC,dark\u{a0}red\nSea turtle,blue")
+    == (["dark red", "blue"], "0001")
+}
+
+test "a species is found with a no-break space between its words" {
+  expect read(",x\nA,0\nSea\u{a0}turtle,1", study()).strangers.is_empty()
+}
+
 test "a column with one state gets a second" {
   expect first_column(",x\nA,present") == (["absent", "present"], "1???")
   expect first_column(",x\nA,red") == (["red", "not red"], "0???")
