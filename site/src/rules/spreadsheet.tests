@@ -262,3 +262,34 @@ test "a refusal names the table's first such species, as the table spells it" {
   expect refusal("s,X\nMoth,a/b\nB,a") is none
   expect refusal("s,X\nMoth,a/b\nB,a/b") == several_states("a/b", "B")
 }
+
+type Meaning = dark_red | pale_red | sea_turtle
+
+const joints: List<Text> = [" ", "  ", "_", " _", "\u{a0}", "\u{2009}", "\u{202f}", "\u{3000}"]
+
+// One of the ways to write a name of two words.
+data Spelling { meaning: Meaning, joint: u8, is_upper: Bool }
+
+fn Spelling.text(self) -> Text {
+  text = @meaning.name.replace("_", pick(joints, @joint))
+  if @is_upper { text.upper_ascii() } else { text }
+}
+
+test "two spellings are one name just when they have the same words, wherever they're given" (
+  one: Spelling,
+  other: Spelling,
+) {
+  is_same = one.meaning == other.meaning
+  column = read(table_of([one.text(), other.text()]), six_species()).columns[0]
+  expect (column.state_of("A") == column.state_of("B")) == is_same
+  expect (Draft.of(Trait("X", [one.text(), other.text()])).problem([]) is not none) == is_same
+  expect (refusal("s,{one.text()},{other.text()}\nA,0,1") is not none) == is_same
+
+  named = Study.blank(tree_of("(A,'{one.text()}')"))
+  expect read("s,X\nA,0\n{other.text()},1", named).strangers.is_empty() == is_same
+}
+
+test "a list is refused even after a single state that has the same words" {
+  expect refusal_of_six(table_of(["red_or_brown", "red or brown"]))
+    == several_states("red or brown", "B")
+}
