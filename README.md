@@ -127,8 +127,10 @@ trait's cells have to be among its states. A save that fails either opens as the
   renamed, the editor won't save its trait, and an export that has it can't be pasted back.
 - A fork of three or more branches is counted as it's drawn. It isn't split to save changes.
 - Branch lengths and ancestors' labels are left out, and so aren't exported.
-- Species are matched by name, ignoring case and underscores. One that's renamed in the Newick is a
-  new species, whose cells are unknown. A tree with no species in common starts a new grid.
+- Names of species, traits and states are compared without regard to case, or to whether an
+  underscore or a space of any kind joins their words. So `Aa` and `aa` are one state.
+- Species are matched by name. One that's renamed in the Newick is a new species, whose cells are
+  unknown. A tree with no species in common starts a new grid.
 - A state *arose twice* if it's gained on two branches. The root's own state isn't a gain.
 - If several states arose twice in only some of the shortest histories, the verdict lists them, as
   in "“0” or “1” may have arisen more than once". For just absent and present, in any case, it's

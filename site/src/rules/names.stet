@@ -5,8 +5,10 @@ import unicode
 pub fn tidy(name: Str) -> Text { unicode.trim(name).words().list().join(" ") }
 
 // Names with the same key count as one, whatever their case, and whether their words are joined by
-// spaces or by Newick's underscores.
-pub fn key_of(name: Str) -> Text { unicode.name_key(tidy(name.replace("_", " "))) }
+// spaces of any kind or by Newick's underscores.
+pub fn key_of(name: Str) -> Text {
+  unicode.name_key(unicode.words(name.replace("_", " ")).join(" "))
+}
 
 // Returns the first name that repeats an earlier one.
 pub fn first_repeat(names: [Text]) -> Text? {

@@ -1,6 +1,5 @@
 // Reads and writes the grid as a table, with a row for each species and a column for each trait.
 import csv
-import unicode
 import ./names
 import ./studies { Study, max_traits }
 import ./traits { Trait, lists_several, max_states, means_unknown }
@@ -77,14 +76,15 @@ fn shape_problem(header: [Text], body: [List<Text>]) -> Text? {
 // `species` has each row's name in the tree, and `as_spelled` has it as the table spells it.
 fn read_column(name: Str, species: [Text], as_spelled: [Text], cells: [Text]) -> Trait
     fails Refusal {
-  states = states_among(cells)
-  lists = states.filter(state => lists_several(state))
+  spellings = Set.of(cells).into_list().filter(cell => not means_unknown(cell, cells))
+  lists = spellings.filter(spelling => lists_several(spelling))
   if cells.find_where(cell => lists.has(cell)) is some(row) {
     fail Refusal {
       message: "“{name}” has a cell with several states, “{cells[row]}”, for “{as_spelled[row]}”. Choose one, or write “?”.",
     }
   }
 
+  states = states_among(spellings)
   if states.size > max_states {
     fail Refusal {
       message: "“{name}” has {states.size} states, and a trait can have up to {max_states}.",
@@ -92,23 +92,20 @@ fn read_column(name: Str, species: [Text], as_spelled: [Text], cells: [Text]) ->
   }
 
   var column = Trait(name, with_at_least_two(states))
-  keys = column.states.map(state => unicode.name_key(state))
-  for row, cell in cells {
-    if not means_unknown(cell, cells) {
-      column.paint(species[row], keys.find(unicode.name_key(cell)))
-    }
-  }
-
+  keys = column.states.map(state => names.key_of(state))
+  meanings = Map.of(
+    spellings,
+    spelling => (spelling, keys.find(names.key_of(spelling)) else panic("it's one of the states")),
+  )
+  for row, cell in cells { column.paint(species[row], meanings.get(cell)) }
   column
 }
 
-// A column's states, once each whatever their case. Codes are sorted, and words stay in the order
-// they came, after any that means "absent".
-fn states_among(cells: [Text]) -> List<Text> {
+// A column's states, once each however they're spelled. Codes are sorted, and words stay in the
+// order they came, after any that means "absent".
+fn states_among(spellings: [Text]) -> List<Text> {
   var by_key = Map<Text, Text>()
-  for cell in cells {
-    if not means_unknown(cell, cells) { _ = by_key.get_or_insert(unicode.name_key(cell), cell) }
-  }
+  for spelling in spellings { _ = by_key.get_or_insert(names.key_of(spelling), spelling) }
 
   var states = by_key.values()
   if states.all(state => state.size == 1) { states.sort() }
