@@ -1,6 +1,7 @@
 import ./drafts { Draft }
 import ./helpers { Cell, species_name, spelled, trait_of, tree_of }
 import ./parsimony
+import ./traits { State }
 
 fn study() -> Study { Study.blank(tree_of("(A,(B,(C,Sea_turtle)))")) }
 
@@ -92,6 +93,17 @@ test "a written grid reads back with the same cells" (cells: [Cell; 4]) {
     expect again.state_of(species).map(state => again.states[state])
       == column.state_of(species).map(state => column.states[state])
   }
+}
+
+test "an exported “-” is still known when no species has “+”" {
+  var column = Trait("Spines", ["-", "+", "weak"])
+  for (species, state) in [("A", 0), ("B", 2), ("C", 0), ("D", 2)] {
+    column.paint(species, State(state))
+  }
+
+  original = Study { title: "", tree: tree_of("((A,B),(C,D))"), columns: [column] }
+  again = read(write(original), original).columns[0]
+  expect again.cells.size == 4 and parsimony.fewest_changes(original.tree, again) == 2
 }
 
 test "any text is either refused or read" (header: Text, first: Text, second: Text) {
