@@ -267,6 +267,62 @@ test "the editor takes a state's name just if its exported grid can be pasted ba
   expect is_taken == (refusal_of_six(write(study)) is none)
 }
 
+// For each row, the first row that has the same state, or none if its cell is unknown. The counts
+// depend on nothing else.
+fn likeness(study: Study, column: Trait) -> List<Size?> {
+  cells = study.tree.species().map(species => column.state_of(species))
+  cells.map(cell => if cell is none { none } else { cells.find(cell) })
+}
+
+// What some of these mean depends on which of the others are in their column.
+const touchy_names: List<Text> = ["-", "+", "N", "A", "[-]", "[[-]]", "x"]
+
+test "whichever states are painted, an exported grid is pasted back with the same cells" {
+  // Each name is left out, or is a state that no species has, or is one species' state.
+  for number in 0..3.pow(touchy_names.size) {
+    places = List.filled_by(touchy_names.size, place => place)
+    uses = places.map(place => number / 3.pow(place) % 3)
+    states = places.filter(place => uses[place] > 0).map(place => touchy_names[place])
+    if states.size < 2 { continue }
+    var column = Trait("X", states)
+    if Draft.of(column).problem([]) is not none { continue }
+    for row, name in touchy_names {
+      if uses[row] == 2 { column.paint(species_name(row), states.find(name)) }
+    }
+
+    original = Study { title: "", tree: tree_of("(A,B,C,D,E,F,G)"), columns: [column] }
+    expect likeness(original, read(write(original), original).columns[0])
+      == likeness(original, column)
+  }
+}
+
+const marks: List<Text> = ["a", "1", " ", ",", ";", "|", "\"", "'", "=", "+", "-", "@", "_"]
+
+fn marked_name(chosen: Pieces) -> Text {
+  names.tidy(chosen.map(number => pick(marks, number)).join(""))
+}
+
+test "names with separators, quotes and formulas are exported and pasted back" (
+  species: Pieces,
+  heading: Pieces,
+  state: Pieces,
+) {
+  name = marked_name(species) + "z"
+  var column = Trait(marked_name(heading), ["x", marked_name(state)])
+  if Draft.of(column).problem([]) is not none { return }
+  column.paint(name, 1)
+  column.paint("B", 0)
+  original = Study {
+    title: "",
+    tree: tree_of("('{name.replace("'", "''")}',B)"),
+    columns: [column],
+  }
+
+  again = read(write(original), original).columns[0]
+  expect again.name == column.name and again.states.sorted() == column.states.sorted()
+  expect again.state_of(name).map(known => again.states[known]) == column.states[1]
+}
+
 test "a refusal names the table's first such species, as the table spells it" {
   expect refusal("s,X\nsea_turtle,b/c\nA,a/b") == several_states("b/c", "sea_turtle")
 
