@@ -125,6 +125,9 @@ trait's cells have to be among its states. A save that fails either opens as the
 - The trait editor refuses the same spellings as a state's name, so that an exported grid can be
   pasted back. A saved study that has such a name opens with the same counts. Until that state is
   renamed, the editor won't save its trait, and an export that has it can't be pasted back.
+- An export puts a state in brackets if it would be read back as unknown. That's `[-]` when no
+  species has `+`, and `[N]` when all the others have a base. A state that no species has isn't
+  exported.
 - A fork of three or more branches is counted as it's drawn. It isn't split to save changes.
 - Branch lengths and ancestors' labels are left out, and so aren't exported.
 - Names of species, traits and states are compared without regard to case, or to whether an

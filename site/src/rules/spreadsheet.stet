@@ -128,17 +128,33 @@ fn with_at_least_two(states: [Text]) -> List<Text> {
 pub fn write(study: Study) -> Text {
   var writer = csv.Writer.for_people(',')
   writer.write_row(["Species"] + study.columns.map(column => column.name))
-  for species in study.tree.species() {
-    writer.write_cell(species)
-    for column in study.columns {
-      writer.write_cell(
-        if column.state_of(species) is some(state) { column.states[state] } else { "?" }
-      )
-    }
-
-    writer.end_row()
-  }
+  species = study.tree.species()
+  columns = study.columns.map(column => cells_of(column, species))
+  for row, name in species { writer.write_row([name] + columns.map(cells => cells[row])) }
 
   // Excel needs this mark to read the file as UTF-8.
   "\u{feff}{writer.take_text()}"
+}
+
+// A state that this column would make unknown, as "-" is when no species has "+", goes in brackets.
+fn cells_of(column: Trait, species: [Text]) -> List<Text> {
+  states = species.map(name => column.state_of(name))
+  painted = states.filter_map(state => column.states.get(try state))
+  spellings = column.states.map(name => if means_unknown(name, painted) {
+    bracketed(name, column.states)
+  } else {
+    name
+  })
+
+  states.map(state => spellings[state else return "?"])
+}
+
+// Adds as many brackets as it takes to differ from the names that are taken.
+fn bracketed(name: Str, taken: [Text]) -> Text {
+  var spelling = "[{name}]"
+  while taken.any(other => names.key_of(other) == names.key_of(spelling)) {
+    spelling = "[{spelling}]"
+  }
+
+  spelling
 }
