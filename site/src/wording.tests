@@ -36,3 +36,25 @@ test "whichever states are in doubt, each thing that may have happened is said t
     expect quoted == names and verdict.ends_with("” may have arisen more than once")
   }
 }
+
+const mixed_names: List<Text> = ["0", "1", "2", "7", "10", "1.5", "-1", "a", "B", "é", "2+", "red"]
+
+type Picks = List<u8> where 2 <= it.size <= 8
+
+test "each state has a symbol of its own, which can't be taken for another number" (picks: Picks) {
+  var left = copy mixed_names
+  var names = List<Text>()
+  for pick in picks { names.push(left.remove(Int(pick) % left.size)) }
+
+  shown = List.filled_by(names.size, state => symbol(Trait("X", names), state).lower_ascii())
+  expect Set.of(shown).size == names.size
+  for state, mark in shown {
+    expect mark.char_count() == 1 and mark != "?"
+
+    // It isn't the name of any other state.
+    expect (names.find_where(name => name.lower_ascii() == mark) else state) == state
+    if names[state].to_float() is not none and mark.to_float() is not none {
+      expect mark == names[state]
+    }
+  }
+}
