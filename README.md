@@ -128,6 +128,9 @@ trait's cells have to be among its states. A save that fails either opens as the
 - An export puts a state in brackets if it would be read back as unknown. That's `[-]` when no
   species has `+`, and `[N]` when all the others have a base. A state that no species has isn't
   exported.
+- A state's symbol is its position, from 0, unless every state's name is one character, or some name
+  is a number other than its position. Then a name of one character is its own symbol, and a longer
+  one gets a letter, so that 0, 2 and 10 are shown as 0, 2 and a.
 - A fork of three or more branches is counted as it's drawn. It isn't split to save changes.
 - Branch lengths and ancestors' labels are left out, and so aren't exported.
 - Names of species, traits and states are compared without regard to case, or to whether an

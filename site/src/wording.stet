@@ -1,6 +1,6 @@
 // How the page puts the rules' answers into words.
 import ./rules/origins { Origins, Verdict }
-import ./rules/traits { State, Trait }
+import ./rules/traits { State, Trait, max_states }
 import ./rules/trees { Tree }
 
 // Joins items as in "a, b or c".
@@ -30,11 +30,28 @@ pub fn either_state(column: Trait, states: [State]) -> Text {
   listed(states.map(state => column.states[state]), "or")
 }
 
-// The one character that stands for a state in the grid. That's its number, unless the states'
-// names are single characters already, as DNA's are.
+// The one character that stands for a state in the grid. That's its position, unless the states'
+// names are single characters already, as DNA's are, or a position could be taken for a name. Then
+// a single character stands for itself, and a longer name gets a letter.
 pub fn symbol(column: Trait, state: State?) -> Text {
   known = state else return "?"
-  if column.states.all(name => name.char_count() == 1) { column.states[known] } else { "{known}" }
+  if not column.states.all(is_single) and not has_misplaced_number(column) { return "{known}" }
+  if is_single(column.states[known]) { return column.states[known] }
+  free = letters.filter(letter => not column.states.any(name => name.lower_ascii() == letter))
+  free[column.states[..known].count(name => not is_single(name))]
+}
+
+// There are as many as a trait can have states.
+const letters: List<Text> = List.filled_by(max_states, place => "{Char(u8('a' + place))}")
+
+fn is_single(name: Str) -> Bool { name.char_count() == 1 }
+
+fn has_misplaced_number(column: Trait) -> Bool {
+  for position, name in column.states {
+    if name.to_float() is not none and name != "{position}" { return true }
+  }
+
+  false
 }
 
 expect listed(["a"], "or") == "a"
