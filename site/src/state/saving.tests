@@ -50,6 +50,19 @@ test "a damaged save gives the first example" {
   }
 }
 
+const unreadable =
+  "The study that's saved in this browser can't be read, so it isn't the one shown."
+
+test "a save whose tree can't be read is reported, and outlasts the next edit" {
+  saved = `{"title":"Years of work","newick":"(A,B,a)","columns":[]}`
+  tab = open_tab("/")
+  tab.store(:local, "traits-on-a-tree", saved, is_heard: false)
+  tab.reload()
+  was_told = tab.is_visible(unreadable)
+  tab.click(cell(1, 1))
+  expect tab.stored(:local, "traits-on-a-tree.unread") == saved and was_told
+}
+
 test "a saved state whose name lists several keeps its count, and can be renamed" {
   tab = open_tab("/")
   saved = `{"title":"Plants","newick":"(((A,B),(C,D)),(E,F));","columns":[{"name":"Life span",`
