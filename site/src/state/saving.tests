@@ -1,5 +1,5 @@
 import test_tabs { css, open_tab }
-import ../helpers { cell, column, counts, hold_and_move, rows, total }
+import ../helpers { cell, column, counts, hold_and_move, paste_tree, rows, total }
 
 with test_tabs
 
@@ -61,6 +61,24 @@ test "a save whose tree can't be read is reported, and outlasts the next edit" {
   was_told = tab.is_visible(unreadable)
   tab.click(cell(1, 1))
   expect tab.stored(:local, "traits-on-a-tree.unread") == saved and was_told
+}
+
+test "wherever a save is damaged, it either opens or is reported and kept" {
+  set_time_limit(120s)
+
+  tab = open_tab("/")
+  paste_tree(tab, "(Oak,(Fir,Pine))")
+  tab.click(cell(1, 1))
+  whole = tab.stored(:local, "traits-on-a-tree") else panic("an edit is saved")
+  for at in 0..whole.size by 7 {
+    damaged = "{whole[..at]}({whole[at + 1..]}"
+    tab.store(:local, "traits-on-a-tree", damaged, is_heard: false)
+    tab.reload()
+    has_opened = rows(tab).size == 3
+    expect tab.is_visible(unreadable) == not has_opened
+    tab.click(cell(1, 1))
+    expect has_opened or tab.stored(:local, "traits-on-a-tree.unread") == damaged
+  }
 }
 
 test "a saved state whose name lists several keeps its count, and can be renamed" {
