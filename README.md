@@ -103,7 +103,9 @@ These are only tested:
   to read the tree back, and check after runs of edits that the answers are for that tree and grid.
 
 These are checked at run time: a species can't be in a pasted or a saved tree twice, and a saved
-trait's cells have to be among its states. A save that fails either opens as the first example.
+trait's cells have to be among its states. If a save can't be read, the page says so and opens the
+first example. The next edit moves that save to "traits-on-a-tree.unread" in the browser's local
+storage.
 
 ## Choices and limits
 

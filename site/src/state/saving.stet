@@ -1,6 +1,7 @@
 // Keeps the open study in this browser.
 import json { Json }
 import storage
+import widgets/toasts
 import ../rules/newick
 import ../rules/studies { Study }
 import ../rules/traits { Trait }
@@ -10,13 +11,35 @@ import ./editor
 data Saved { title: Text = "", newick: Text = "", columns: List<Trait> = [] }
 Saved is Json
 
-live slot = storage.slot("traits-on-a-tree", Saved {}, on.outside_change: editor.follow_other_tab())
+live slot = storage.slot(
+  "traits-on-a-tree",
+  Saved {},
+  from_text: readable,
+  on.outside_change: editor.follow_other_tab(),
+)
 
-pub fn load() -> Study? {
-  saved = try @slot.found
-  tree = newick.parse(saved.newick) catch _ { return none }
-  Study { title: saved.title, tree, columns: saved.columns }
+// The slot keeps a copy of any text that it can't read, so it has to hear of every such failure.
+fn readable(text: Str) -> Saved? {
+  saved = json.decode_saved<Saved>(text) catch _ { return none }
+  if saved.study() is none { none } else { saved }
 }
+
+fn Saved.study(self) -> Study? {
+  tree = newick.parse(@newick) catch _ { return none }
+  Study { title: @title, tree, columns: @columns }
+}
+
+task report_unreadable {
+  run while @slot.is_unreadable
+
+  toasts.show(
+    "The study that's saved in this browser can't be read, so it isn't the one shown.",
+    kind: :error,
+    duration: 0s,
+  )
+}
+
+pub fn load() -> Study? { @slot.found?.study() }
 
 pub fn save(study: Study) {
   @slot.set(Saved { title: study.title, newick: newick.write(study.tree), columns: study.columns })

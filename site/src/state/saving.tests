@@ -73,6 +73,7 @@ test "wherever a save is damaged, it either opens or is reported and kept" {
   for at in 0..whole.size by 7 {
     damaged = "{whole[..at]}({whole[at + 1..]}"
     tab.store(:local, "traits-on-a-tree", damaged, is_heard: false)
+    tab.store(:local, "traits-on-a-tree.unread", none, is_heard: false)
     tab.reload()
     has_opened = rows(tab).size == 3
     expect tab.is_visible(unreadable) == not has_opened
