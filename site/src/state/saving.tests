@@ -1,5 +1,5 @@
-import test_tabs { css, open_tab }
-import ../helpers { cell, column, counts, hold_and_move, paste_tree, rows, total }
+import test_tabs { BrowserTab, css, open_tab }
+import ../helpers { cell, column, counts, hold_and_move, paste_table, paste_tree, rows, total }
 
 with test_tabs
 
@@ -12,6 +12,31 @@ test "work is still there after a reload" {
   painted = column(tab, 1)
   tab.reload()
   expect rows(tab)[0] == "Rice" and column(tab, 1) == painted and painted.starts_with("002")
+}
+
+// Pastes one fork of species, whose names start with `genus`, and a grid with every cell known.
+// Returns the number of bytes that were pasted.
+fn paste_study(tab: BrowserTab, genus: Str, species_count: Size, trait_count: Size) -> Int {
+  species = List.filled_by(species_count, number => "{genus} {number}")
+  tree_text = "({species.join(",")})"
+  var table_text = "Species" + List.filled_by(trait_count, number => ",t{number}").join("")
+  for row, name in species {
+    table_text.add("\n{name}{(if row == 0 { ",1" } else { ",0" }).repeat(trait_count)}")
+  }
+
+  paste_tree(tab, tree_text)
+  paste_table(tab, table_text)
+  tree_text.size + table_text.size
+}
+
+test "the largest study is still there after a reload, with names as long as GenBank's" {
+  set_time_limit(240s)
+
+  tab = open_tab("/")
+  _ = paste_study(tab, "MN908947.3 Drosophila melanogaster isolate Kenya", 500, 200)
+  expect total(tab) == "200"
+  tab.reload()
+  expect total(tab) == "200"
 }
 
 test "an example that replaces someone's work can be undone" {
