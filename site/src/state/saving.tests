@@ -39,6 +39,15 @@ test "the largest study is still there after a reload, with names as long as Gen
   expect total(tab) == "200"
 }
 
+test "a save is at most twice the size of the text that its study was pasted from" {
+  set_time_limit(120s)
+
+  tab = open_tab("/")
+  pasted = paste_study(tab, "x".repeat(each(1, 300)), 30, each(1, 40))
+  saved = tab.stored(:local, "traits-on-a-tree") else panic("an edit is saved")
+  expect saved.size <= 2 * pasted
+}
+
 test "an example that replaces someone's work can be undone" {
   tab = open_tab("/")
   tab.click(cell(1, 1))
