@@ -3,17 +3,28 @@ import json { Json }
 import storage
 import widgets/toasts
 import ../rules/newick
+import ../rules/packing { PackedGrid, pack }
 import ../rules/studies { Study }
 import ../rules/traits { Trait }
 import ./editor
 
 // The tree is kept as Newick, so that whatever is read back has been through the parser's checks.
-data Saved { title: Text = "", newick: Text = "", columns: List<Trait> = [] }
-Saved is Json
+data Saved { title: Text, newick: Text, grid: PackedGrid }
+
+Saved is Json {
+  is_saved = true
+  version = 2
+  fn upgrade(take old: SavedV1) -> Saved {
+    Saved { title: old.title, newick: old.newick, grid: pack(old.columns) }
+  }
+}
+
+data SavedV1 { title: Text = "", newick: Text = "", columns: List<Trait> = [] }
+SavedV1 is Json
 
 live slot = storage.slot(
   "traits-on-a-tree",
-  Saved {},
+  Saved { title: "", newick: "", grid: pack([]) },
   from_text: readable,
   on.outside_change: editor.follow_other_tab(),
 )
@@ -26,7 +37,7 @@ fn readable(text: Str) -> Saved? {
 
 fn Saved.study(self) -> Study? {
   tree = newick.parse(@newick) catch _ { return none }
-  Study { title: @title, tree, columns: @columns }
+  Study { title: @title, tree, columns: @grid.unpacked() }
 }
 
 task report_unreadable {
@@ -42,5 +53,9 @@ task report_unreadable {
 pub fn load() -> Study? { @slot.found?.study() }
 
 pub fn save(study: Study) {
-  @slot.set(Saved { title: study.title, newick: newick.write(study.tree), columns: study.columns })
+  @slot.set(Saved {
+    title: study.title,
+    newick: newick.write(study.tree),
+    grid: pack(study.columns),
+  })
 }
