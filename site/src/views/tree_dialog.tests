@@ -63,3 +63,10 @@ test "the title can be changed, and is kept" {
   tab.reload()
   expect tab.value("Title of the study") == "Amniotes"
 }
+
+test "a title that's still being typed outlasts a reload" {
+  tab = open_tab("/")
+  tab.type("Title of the study", "Amniotes")
+  tab.reload()
+  expect tab.value("Title of the study") == "Amniotes"
+}
