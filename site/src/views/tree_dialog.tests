@@ -70,3 +70,43 @@ test "a title that's still being typed outlasts a reload" {
   tab.reload()
   expect tab.value("Title of the study") == "Amniotes"
 }
+
+type Ending = enter | tab_away | turn_screen | visit_again | paint | paint_in_other_tab
+
+test "however the typing of a title ends, the title is kept" {
+  set_time_limit(120s)
+
+  tab = open_tab("/")
+  tab.type("Title of the study", "Land")
+  for key in ["space", "l", "i", "f", "e"] { tab.press(key) }
+  match Ending.all[each(0..Ending.all.size)] {
+    :enter => tab.press("enter")
+    :tab_away => tab.press("tab")
+    :turn_screen => tab.resize(600, 900)
+    :visit_again => tab.visit("/")
+    :paint => tab.click(cell(1, 1))
+    :paint_in_other_tab => open_tab("/").click(cell(1, 1))
+  }
+
+  wait(100ms)
+  expect tab.value("Title of the study") == "Land life"
+  expect open_tab("/").value("Title of the study") == "Land life"
+}
+
+test "the typing of a title is one step to undo, apart from the edits around it" {
+  tab = open_tab("/")
+  for (row, title) in [(1, "Land"), (2, "Sea")] {
+    tab.click(cell(row, 1))
+    tab.type("Title of the study", title)
+    for key in ["space", "1"] { tab.press(key) }
+  }
+
+  for (title, wings) in [
+    ("Land 1", "11"), ("Land 1", "10"), ("Wings and flippers", "10"), ("Wings and flippers", "00"),
+  ] {
+    tab.click("Undo")
+    expect tab.value("Title of the study") == title and column(tab, 1).starts_with(wings)
+  }
+
+  expect tab.is_disabled("Undo")
+}
