@@ -16,6 +16,9 @@ pub var selected: Size = 0
 // Each step is a whole copy of the study.
 var history = undo.History<Study>.new(max_steps: 200)
 
+// Whether the latest step was a change to the title, which more typing will add to.
+var is_retitling = false
+
 pub live species = @study.tree.species()
 pub live can_undo = @history.can_undo()
 pub live can_redo = @history.can_redo()
@@ -26,12 +29,20 @@ pub fn select(column: Size) {
   spotlight.follow_selection(column)
 }
 
-// Every edit comes through here, and is one step to undo.
+// Every edit but the title's comes through here, and is one step to undo.
 pub fn change_to(take next: Study) {
   if next == @study { return }
   before = copy @study.tree
   @history.record(replace(edit @study, next))
   after_edit(before)
+}
+
+// This is called for each key, since a field doesn't say when it's about to be removed or reloaded.
+pub fn retitle(title: Str) {
+  if not @is_retitling { @history.record(copy @study) }
+  @is_retitling = true
+  @study.title = title
+  saving.save(@study)
 }
 
 pub fn open(take next: Study) {
@@ -82,6 +93,7 @@ fn after_edit(before: Tree) {
 // Lets go of everything that pointed into the study as it was, and works it out afresh.
 fn follow_study(before: Tree) {
   @selected = min(@selected, max(@study.columns.size - 1, 0))
+  @is_retitling = false
   painting.cancel()
   spotlight.clear()
   motion.slide_from(before)

@@ -1,7 +1,5 @@
 // The tree and the grid, side by side in one box that scrolls.
 import ../layout
-import ../rules/names
-import ../rules/studies { Study }
 import ../state/editor
 import ../state/results
 import ./drawing { Drawing }
@@ -36,7 +34,7 @@ view Key() {
       aria-label="Title of the study"
       placeholder="Untitled"
       value={editor.study.title}
-      on.change={editor.change_to(Study { ..editor.study, title: names.tidy(value) })}
+      on.input={editor.retitle(value)}
     />
     <p class="total">
       <strong>"{results.total}"</strong>

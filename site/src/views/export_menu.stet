@@ -3,6 +3,7 @@ import browser
 import icons { Icon }
 import widgets/menus
 import widgets/toasts
+import ../rules/names
 import ../rules/newick
 import ../rules/spreadsheet
 import ../state/editor
@@ -33,6 +34,7 @@ action copy_tree() {
 }
 
 fn download(text: Str, extension: Str) {
-  name = if editor.study.title.is_empty() { "Untitled" } else { editor.study.title }
+  title = names.tidy(editor.study.title)
+  name = if title.is_empty() { "Untitled" } else { title }
   Files.download(File([text], "{name}.{extension}"))
 }
