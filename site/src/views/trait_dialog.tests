@@ -73,6 +73,16 @@ test "an edit keeps the cells that another tab painted while the form was open" 
   expect column(first, 1) == "100001000000000111" and first.is_visible("Trace Flight")
 }
 
+test "a trait that another tab has renamed isn't saved as a second, empty one" {
+  (first, second) = (open_tab("/"), open_tab("/"))
+  first.click("Edit Wings")
+  second.click("Edit Wings")
+  second.type("Name", "Flight")
+  second.click("Save")
+  if first.is_visible("Save") { first.click("Save") }
+  expect counts(first) == "2 4 2 2 1 1 3 2 2 4 3"
+}
+
 test "a state can't be given a name that lists several" {
   tab = open_tab("/")
   tab.click("Edit Wings")
