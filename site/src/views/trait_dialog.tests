@@ -1,5 +1,5 @@
 import test_tabs { css, open_tab, role }
-import ../helpers { cell, column, counts, paste_tree, total }
+import ../helpers { cell, column, counts, open_example, paste_table, paste_tree, total }
 
 with test_tabs
 
@@ -81,6 +81,45 @@ test "a trait that another tab has renamed isn't saved as a second, empty one" {
   second.click("Save")
   if first.is_visible("Save") { first.click("Save") }
   expect counts(first) == "2 4 2 2 1 1 3 2 2 4 3"
+}
+
+type Meddling = paint | rename | rename_state | delete | new_tree | example
+
+test "whatever another tab does meanwhile, editing a trait adds none, and it says if that's gone" {
+  set_time_limit(240s)
+
+  (first, second) = (open_tab("/"), open_tab("/"))
+  first.click("Edit Wings")
+  meddling = Meddling.all[each(0..Meddling.all.size)]
+  if meddling is :rename | :rename_state | :delete { second.click("Edit Wings") }
+  match meddling {
+    :paint => second.click(cell(1, 1))
+    :rename | :rename_state => {
+      second.type(if meddling == :rename { "Name" } else { "State 1" }, "Flight")
+      second.click("Save")
+    }
+    :delete => second.click("Delete trait")
+    :new_tree => paste_tree(second, "(Oak,(Fir,Pine))")
+    :example => open_example(second, "Plants that eat animals")
+  }
+
+  before = second.texts(css(".grid .name"))
+  is_gone = not before.has("Wings")
+  expect first.is_visible("Another tab has renamed or deleted “Wings”.") == is_gone
+  first.click(if is_gone { "Close" } else { "Save" })
+  expect first.texts(css(".grid .name")) == before and first.count(css("dialog")) == 0
+}
+
+test "a trait can't be added once another tab has filled the grid" {
+  set_time_limit(120s)
+
+  (first, second) = (open_tab("/"), open_tab("/"))
+  first.click("Add a trait")
+  first.type("Name", "One more")
+  paste_table(second, "Species{List.filled_by(200, number => ",t{number}").join("")}\nBat")
+  first.click("Save")
+  expect first.count(css(".count")) == 200
+  expect first.texts(css("dialog [role=alert]")) == ["This page takes up to 200 traits."]
 }
 
 test "a state can't be given a name that lists several" {
