@@ -1,5 +1,6 @@
 // A trait's name and states while they're being edited.
 import ./names
+import ./studies { max_traits }
 import ./traits { State, Trait, lists_several, max_states, means_unknown }
 
 // `source` is the state that this one was before the edit, or none if it's new.
@@ -27,6 +28,7 @@ fn Draft.state_names(self) -> List<Text> { @states.map(state => names.tidy(state
 // Says what has to be mended first, if anything does. `taken` has the other traits' names.
 pub fn Draft.problem(self, taken: [Text]) -> Text? {
   states = @state_names()
+  if taken.size >= max_traits { return "This page takes up to {max_traits} traits." }
   if names.key_of(@name).is_empty() { return "Give the trait a name." }
   if taken.any(other => names.key_of(other) == names.key_of(@name)) {
     return "Another trait has that name."

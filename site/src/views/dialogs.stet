@@ -2,7 +2,7 @@
 import ../state/swapping
 import ./help_dialog { HelpDialog }
 import ./table_dialog { TableDialog }
-import ./trait_dialog { TraitDialog }
+import ./trait_dialog { EditTraitDialog, NewTraitDialog }
 import ./tree_dialog { TreeDialog }
 
 pub type Dialog = tree | grid | new_trait | edit_trait(Text) | help
@@ -21,8 +21,8 @@ pub view Dialogs() {
   match @current {
     some(:tree) => <TreeDialog/>
     some(:grid) => <TableDialog/>
-    some(:new_trait) => <TraitDialog former_name={none}/>
-    some(:edit_trait(name)) => <TraitDialog former_name={name}/>
+    some(:new_trait) => <NewTraitDialog/>
+    some(:edit_trait(name)) => <EditTraitDialog name={name}/>
     some(:help) => <HelpDialog/>
     none => {}
   }

@@ -7,13 +7,22 @@ import ../rules/traits { Trait, max_states }
 import ../state/editor
 import ./dialogs
 
-// The trait is looked up by name each time, since another tab may edit the study meanwhile.
-pub view TraitDialog(former_name: Str?) {
-  live original = editor.study.columns.first_where(column => column.name == former_name)
-    else Trait("", ["absent", "present"])
+pub view NewTraitDialog() {
+  <TraitForm original={Trait("", ["absent", "present"])} is_new={true}/>
+}
 
-  // The draft is only good for the states that it was made from.
-  <TraitForm key={@original.states.join("\n")} original={@original} is_new={former_name is none}/>
+// The trait is looked up by name each time, since another tab may edit the study meanwhile.
+pub view EditTraitDialog(name: Str) {
+  if editor.study.columns.first_where(column => column.name == name) is some(original) {
+    // The draft is only good for the states that it was made from.
+    <TraitForm key={original.states.join("\n")} original={original} is_new={false}/>
+  } else {
+    <dialog.AlertDialog aria-label="Edit a trait" on.close={dialogs.close()}>
+      <h2>"Edit a trait"</h2>
+      <p>"Another tab has renamed or deleted “{name}”."</p>
+      <footer><button autofocus on.click={dialogs.close()}>"Close"</button></footer>
+    </dialog.AlertDialog>
+  }
 }
 
 view TraitForm(original: Trait, is_new: Bool) {
