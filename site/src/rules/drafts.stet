@@ -9,6 +9,12 @@ pub data StateDraft { key id: Int, name: Text, source: State? }
 pub data Draft { name: Text, states: List<StateDraft> }
 
 pub fn Draft.of(column: Trait) -> Draft {
+  claim result.name == column.name and result.states.size == column.states.size
+  claim every state in 0..column.states.size {
+    result.states[state].name == column.states[state]
+      and result.states[state].source == State(state)
+  }
+
   states = List.filled_by(column.states.size, state => StateDraft {
     id: state,
     name: column.states[state],
@@ -58,6 +64,8 @@ pub spec fn Draft.is_followed(self, before: State?, after: State?) -> Bool {
 // A cell follows its state to that state's new place. If the state is gone, it becomes unknown.
 pub fn Draft.applied_to(self, original: Trait) -> Trait {
   require 2 <= @states.size <= max_states
+  claim result.name == names.tidy(@name)
+  claim result.states == @states.map(state => names.tidy(state.name))
   claim every species: Text {
     @is_followed(original.state_of(species), result.state_of(species))
   }

@@ -67,6 +67,16 @@ pub fn Study.matches(self, wanted: [Text]) -> Map<Text, Text> {
 // Species that stay keep their cells, and new ones are unknown. If none stays, the old traits would
 // be no use, so the study starts over.
 pub fn Study.with_tree(self, tree: Tree) -> Study {
+  claim identical(result.tree, tree)
+  spec matched = @matches(tree.species())
+  claim if not matched.is_empty() {
+    result.title == @title
+      and result.columns.size == @columns.size
+      and every position in 0..@columns.size {
+        @columns[position].is_carried(matched, result.columns[position])
+      }
+  }
+
   staying = @matches(tree.species())
   if staying.is_empty() { return Study.blank(tree) }
   Study { title: @title, tree, columns: @columns.map(column => column.carried_to(staying)) }

@@ -36,13 +36,16 @@ pub fn Trait.paint(edit self, species: Str, state: State?) {
   if state is some(known) { @cells[species] = known } else { _ = @cells.swap_remove(species) }
 }
 
-// Gives each species the cell that it had under its former name, and forgets all the others.
-pub fn Trait.carried_to(self, former_names: Map<Text, Text>) -> Trait {
-  claim result.name == @name and result.states == @states
-  claim every species: Text {
-    result.state_of(species)
+// Each species has the cell that it had under its former name, and all the others are unknown.
+pub spec fn Trait.is_carried(self, former_names: Map<Text, Text>, after: Trait) -> Bool {
+  after.name == @name and after.states == @states and every species: Text {
+    after.state_of(species)
       == if former_names.get(species) is some(former) { @state_of(former) } else { none }
   }
+}
+
+pub fn Trait.carried_to(self, former_names: Map<Text, Text>) -> Trait {
+  claim @is_carried(former_names, result)
 
   var carried = Trait(@name, @states)
   for species, former in former_names {
