@@ -11,6 +11,22 @@ It's written in Stet, whose pages are experimental. It has been tried only in Ch
     stet prove          # proves the claims
     stet release        # writes the site to site/dist
 
+## Open questions
+
+The spec doesn't settle these. Each says what the page does today.
+
+- **Should case tell states apart?** A column of `AA`, `Aa` and `aa` is read as one state, and needs
+  no change. Keeping them apart would also split `Yes` from `yes`.
+- **Should more cells be refused, or taken as unknown?** `{AG}`, `(AG)`, `0;1`, `NaN`, a long dash
+  and DNA's `R` and `Y` are each a state of their own, and can add changes. A column with `R`, `Y`
+  or RNA's `U` isn't taken for DNA, so its `N` is a state too. These letters are also amino acids.
+- **May a suggested swap move the root?** It may, so `(A,(B,(C,D,E)))` can become `(C,(B,(A,D,E)))`,
+  with a new outgroup and other verdicts. Leaving those swaps out would miss some shorter trees.
+- **Should a fork of three or more be split to save changes?** It's counted as it's drawn, so
+  `(A,B,C,D)` with 1, 1, 0, 0 needs two changes, and no swap helps.
+- **Should a replaced study outlast a reload?** After an example or an unrelated tree replaces it,
+  only Undo brings it back, and a reload or another tab's edit clears Undo.
+
 ## Using it
 
 - **Paste a tree** in Newick, or open one of the three examples, which are simplified for teaching.
@@ -73,19 +89,21 @@ These are proved for every tree and grid, whenever the calculation returns.
 
 - **A suggested swap keeps every species and lowers the total,** and its counts are exact too
   (`search.Search`).
-- **Every neighboring swap that helps is listed,** or else one that gives the same tree, apart from
-  its root and the order of its branches. The page can't take the list from an unfinished search
-  (`Search.ranked`). Choices and limits says which branches are neighbors.
+- **Every neighboring swap that helps is listed,** or else its twin is (`neighbors.are_alike`). That
+  twins give the same tree, apart from its root and the order of its branches, is only tested. The
+  page can't take the list from an unfinished search (`Search.ranked`). Choices and limits says
+  which branches are neighbors.
 - Any swap, including one of your own, keeps every species. Its two branches get each other's
   parents, and every other branch keeps its own (`swaps.swapped`).
 
 **The grid**
 
 - A stroke gives its state to its own rows' species, and changes no other cell (`Study.paint`).
-- When a trait's states are edited, each cell follows its state, and becomes unknown only if that
-  state is gone (`Draft.applied_to`).
-- When the tree is replaced, each species gets the cells of the one that it was matched with
-  (`Trait.carried_to`). Matching their names is only tested.
+- When a trait is edited, it gets the states in its form. Each cell follows its state, and becomes
+  unknown only if that state is gone (`Draft.of`, `Draft.applied_to`).
+- When the tree is replaced and any species stays, every trait is kept, and each species gets the
+  cells of the one that it was matched with (`Study.with_tree`). Matching their names is only
+  tested.
 
 These are only tested:
 
@@ -94,8 +112,9 @@ These are only tested:
   every history of 6 species, and the number with a plainer count on 26 species and up to 8 states.
 - That no swap is listed twice, and that what the proofs call neighbors takes in every swap that
   changes just one inner branch. Both are tried on generated trees of 8 species.
-- Reading and writing Newick and tables, and so that a saved study opens as it was. A tree that's
-  read is compared with the generated shape that its text was written from.
+- Reading and writing Newick, tables and saves, and so that a saved study opens as it was, and an
+  exported grid is pasted back with the same cells. A tree that's read is compared with the
+  generated shape that its text was written from.
 - That a cell which lists several states is refused, and that the trait editor refuses the same
   names. Both are tried on generated cells.
 - All that the page draws and does, including that it shows the proved answers for the study that's
@@ -153,8 +172,10 @@ storage.
   the diamonds on inner branches, which Trace still lists. In a narrower window the tree scrolls
   with the traits.
 - It takes up to 500 species, 200 traits and 8 states to a trait. At that size an edit takes most
-  of a second, and the search for swaps goes on in the background for a while.
-- The browser keeps one study, which its tabs share. Another tab's edit clears Undo.
+  of a second, and the search for swaps goes on in the background. Wide forks make that much longer:
+  with 50 forks of 10 species it takes about ten minutes, and each edit starts it again.
+- The browser keeps one study, which its tabs share. Another tab's edit clears Undo. A browser
+  that's killed can lose the last minute's edits.
 
 ## The code
 

@@ -73,7 +73,7 @@ pub spec fn are_rerooted(tree: Tree, one: Swap, other: Swap) -> Bool {
       or is_in_narrow_forks(tree, inner, other.lower, other.upper))
 }
 
-// Only one of two such swaps has to be tried.
+// Two such swaps are twins, and only one of them has to be tried.
 pub spec fn are_alike(tree: Tree, one: Swap, other: Swap) -> Bool {
   one == other or are_mirrored(tree, one, other) or are_rerooted(tree, one, other)
 }

@@ -93,8 +93,7 @@ pub fn Search.try_next(edit self) {
 pub fn Search.ranked(self) -> List<Suggestion> {
   proved require @is_done()
 
-  // Every swap of neighboring branches that lowers the total is listed, or else one that gives the
-  // same tree, apart from its root and the order of its branches.
+  // Every swap of neighboring branches that lowers the total is listed, or else its twin is.
   claim every swap: Swap {
     if is_neighboring(@tree, swap) and helps(@tree, @columns, swap, @counts.sum()) {
       result.any(suggestion => are_alike(@tree, swap, suggestion.swap))
