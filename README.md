@@ -11,22 +11,6 @@ It's written in Stet, whose pages are experimental. It has been tried only in Ch
     stet prove          # proves the claims
     stet release        # writes the site to site/dist
 
-## Open questions
-
-The spec doesn't settle these. Each says what the page does today.
-
-- **Should case tell states apart?** A column of `AA`, `Aa` and `aa` is read as one state, and needs
-  no change. Keeping them apart would also split `Yes` from `yes`.
-- **Should more cells be refused, or taken as unknown?** `{AG}`, `(AG)`, `0;1`, `NaN`, a long dash
-  and DNA's `R` and `Y` are each a state of their own, and can add changes. A column with `R`, `Y`
-  or RNA's `U` isn't taken for DNA, so its `N` is a state too. These letters are also amino acids.
-- **May a suggested swap move the root?** It may, so `(A,(B,(C,D,E)))` can become `(C,(B,(A,D,E)))`,
-  with a new outgroup and other verdicts. Leaving those swaps out would miss some shorter trees.
-- **Should a fork of three or more be split to save changes?** It's counted as it's drawn, so
-  `(A,B,C,D)` with 1, 1, 0, 0 needs two changes, and no swap helps.
-- **Should a replaced study outlast a reload?** After an example or an unrelated tree replaces it,
-  only Undo brings it back, and a reload or another tab's edit clears Undo.
-
 ## Using it
 
 - **Paste a tree** in Newick, or open one of the three examples, which are simplified for teaching.
@@ -142,7 +126,12 @@ storage.
   - Two or more digits with spaces, commas, parentheses, braces, `/` or `&`, and nothing else, as in
     `{01}` or `0 1`.
 - That rule goes by spelling alone. "blue-green" is one state, whatever its author meant, and so
-  are `red-or-brown`, `red, brown` and `[10-20]`, while `km/h` is refused.
+  are `red-or-brown`, `red, brown`, `[10-20]`, `{AG}`, `(AG)` and `0;1`, while `km/h` is refused.
+- A table's preview has two warnings. Each names the first three such traits and counts the rest,
+  and the table can still be used.
+  - Spellings that differ only in case were joined into one state, as `AA`, `Aa` and `aa` are.
+  - A trait's states include a base and also `N`, `R` or `Y`, in any case. Those are counted as
+    states, though they may be codes for an uncertain base.
 - The trait editor refuses the same spellings as a state's name, so that an exported grid can be
   pasted back. A saved study that has such a name opens with the same counts. Until that state is
   renamed, the editor won't save its trait, and an export that has it can't be pasted back.
@@ -152,7 +141,8 @@ storage.
 - A state's symbol is its position, from 0, unless every state's name is one character, or some name
   is a number other than its position. Then a name of one character is its own symbol, and a longer
   one gets a letter, so that 0, 2 and 10 are shown as 0, 2 and a.
-- A fork of three or more branches is counted as it's drawn. It isn't split to save changes.
+- A fork of three or more branches is counted as it's drawn. It isn't split to save changes, so
+  `(A,B,C,D)` with 1, 1, 0, 0 needs two changes, and no swap helps.
 - Branch lengths and ancestors' labels are left out, and so aren't exported.
 - Names of species, traits and states are compared without regard to case, or to whether an
   underscore or a space of any kind joins their words. So `Aa` and `aa` are one state.
