@@ -158,3 +158,9 @@ test "a name reads back as it was, whatever is in it" {
     }
   }
 }
+
+test "a name in double quotes is one species, without its quotes" {
+  expect tree_of(`(("Homo sapiens","Pan, chimp"),Gorilla);`).species()
+    == ["Homo sapiens", "Pan, chimp", "Gorilla"]
+  expect refusal(`(("A,B),C);`) == (3, "This quote is never closed.")
+}

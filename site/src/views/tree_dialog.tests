@@ -1,5 +1,5 @@
 import test_tabs { css, open_tab, role, wait }
-import ../helpers { cell, column, counts, paste_tree, rows, total }
+import ../helpers { cell, column, counts, paste_table, paste_tree, rows, total }
 
 with test_tabs
 
@@ -54,6 +54,14 @@ test "a tree can come from a file, if that's text" {
   wait(100ms)
   tab.click("Use this tree")
   expect rows(tab) == ["Oak", "Fir", "Pine"]
+}
+
+test "a table's row is matched with a species that was in double quotes" {
+  tab = open_tab("/")
+  paste_tree(tab, `(("Homo sapiens","Pan, chimp"),Gorilla);`)
+  expect rows(tab) == ["Homo sapiens", "Pan, chimp", "Gorilla"]
+  paste_table(tab, "Species,Speech\nHomo sapiens,1\nGorilla,0")
+  expect column(tab, 1) == "1?0"
 }
 
 test "the title can be changed, and is kept" {
