@@ -164,3 +164,17 @@ test "a name in double quotes is one species, without its quotes" {
     == ["Homo sapiens", "Pan, chimp", "Gorilla"]
   expect refusal(`(("A,B),C);`) == (3, "This quote is never closed.")
 }
+
+type Picks = List<u8> where it.size <= 5
+
+test "whatever is in quotes of either kind is one name, and is the same once exported" (
+  picks: Picks,
+  has_label: Bool,
+) {
+  quote = each("'", "\"")
+  name = picks.map(pick => awkward[Int(pick) % awkward.size]).join("") + "x"
+  quoted = "{quote}{name.replace(quote, quote.repeat(2))}{quote}"
+  tree = tree_of("(( {quoted}:1,B){if has_label { quoted[..] } else { "" }},C);")
+  expect tree.species() == [names.tidy(name), "B", "C"]
+  expect tree_of(write(tree)) == tree
+}

@@ -130,3 +130,27 @@ test "a saved state whose name lists several keeps its count, and can be renamed
   tab.reload()
   expect tab.texts(css(".verdict strong")) == ["“biennial” arose twice"] and total(tab) == "2"
 }
+
+// These were saved when a double quote was a part of a name like any other.
+test "an earlier save keeps the double quotes in its names" {
+  set_time_limit(120s)
+
+  (first, second) = each((`\"A\"`, `\"B\"`), (`\"Pan`, `chimp\"`), (`\"A`, `B`), (`\"A\"`, `A`))
+  start = `{"title":"Old","newick":"((1st, 2nd), (C, D));",`
+  trait_start = `{"name":"X","states":["0","1"],"cells":`
+  version_1 = start + `"columns":[` + trait_start + `{"1st":1,"2nd":1,"C":0,"D":0}}]}`
+  version_2 = start
+    + `"stet_version":2,"grid":{"species":["1st","2nd","C","D"],"columns":[`
+    + trait_start
+    + `[1,1,0,0]}]}}`
+  saved = each(version_1, version_2).replace("1st", first).replace("2nd", second)
+  tab = open_tab("/")
+  tab.store(:local, "traits-on-a-tree", saved, is_heard: false)
+  for title in ["Old", "Saved again"] {
+    tab.reload()
+    expect tab.value("Title of the study") == title
+    expect rows(tab) == [first, second, "C", "D"].map(name => name.replace(`\`, ""))
+    expect column(tab, 1) == "1100" and total(tab) == "1"
+    tab.type("Title of the study", "Saved again")
+  }
+}

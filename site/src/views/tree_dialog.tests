@@ -64,6 +64,18 @@ test "a table's row is matched with a species that was in double quotes" {
   expect column(tab, 1) == "1?0"
 }
 
+test "a name that has double quotes keeps them, through an export and a reload" {
+  tab = open_tab("/")
+  paste_tree(tab, `(('"A"',B),C);`)
+  tab.click(cell(1, 1))
+  tab.click("Export")
+  tab.click("Copy the tree as Newick")
+  paste_tree(tab, tab.copied() else panic("the tree was copied"))
+  expect rows(tab) == [`"A"`, "B", "C"] and column(tab, 1) == "0??"
+  tab.reload()
+  expect rows(tab) == [`"A"`, "B", "C"] and column(tab, 1) == "0??"
+}
+
 test "the title can be changed, and is kept" {
   tab = open_tab("/")
   tab.type("Title of the study", "Amniotes")
