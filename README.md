@@ -143,6 +143,9 @@ storage.
   one gets a letter, so that 0, 2 and 10 are shown as 0, 2 and a.
 - A fork of three or more branches is counted as it's drawn. It isn't split to save changes, so
   `(A,B,C,D)` with 1, 1, 0, 0 needs two changes, and no swap helps.
+- A name in Newick may be in single or double quotes, and inside them that quote is written twice.
+  A study that was saved with double quotes in its names keeps them, and exports those names in
+  single quotes.
 - Branch lengths and ancestors' labels are left out, and so aren't exported.
 - Names of species, traits and states are compared without regard to case, or to whether an
   underscore or a space of any kind joins their words. So `Aa` and `aa` are one state.

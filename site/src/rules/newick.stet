@@ -8,14 +8,20 @@ pub const max_species = 500
 
 const name_enders = ascii_set("()[]:;,\r\n")
 const length_characters = ascii_set("0123456789.eE+-")
-const needing_quotes = ascii_set("()[]':;,_")
+const needing_quotes = ascii_set(`()[]'":;,_`)
 
-type Reader { input: scan.Scanner, seen: Set<Text> = Set() }
+type Reader { input: scan.Scanner, quotes: AsciiSet, seen: Set<Text> = Set() }
 
 // Branch lengths, comments and the labels of ancestors are read and left out.
-pub fn parse(text: Str) -> Tree fails scan.ParseError {
+pub fn parse(text: Str) -> Tree fails scan.ParseError { parse_with(text, ascii_set(`'"`)) }
+
+// Reads what any version of `write` gave. Earlier ones left a name such as "A" bare, with its
+// double quotes as a part of it.
+pub fn parse_saved(text: Str) -> Tree fails scan.ParseError { parse_with(text, ascii_set("'")) }
+
+fn parse_with(text: Str, quotes: AsciiSet) -> Tree fails scan.ParseError {
   comments = scan.Comments { open: "[", close: "]" }
-  var reader = Reader { input: scan.new(text.strip_prefix("\u{feff}") else text, comments) }
+  var reader = Reader { input: scan.new(text.strip_prefix("\u{feff}") else text, comments), quotes }
   if reader.input.skip_to_token() != '(' {
     fail reader.input.error("A tree starts with “(”, as in ((Bat, Whale), Eagle);")
   }
@@ -89,19 +95,20 @@ fn Reader.read_tip(edit self) -> Node fails scan.ParseError {
 }
 
 fn Reader.read_label(edit self) -> Text fails scan.ParseError {
-  if not @input.eat_token("'") {
+  if not (@input.skip_to_token() is some(byte) and @quotes.has(byte)) {
     return names.tidy(@input.eat_until_one_of(name_enders).replace("_", " "))
   }
 
-  opening = @input.offset() - 1
+  opening = @input.offset()
+  quote = "{@input.next() else panic("a quote is next")}"
   var label = ""
   loop {
-    label.add(@input.eat_until('\''))
-    if not @input.eat("'") { fail @input.error_at(opening, "This quote is never closed.") }
+    label.add(@input.eat_until_text(quote))
+    if not @input.eat(quote) { fail @input.error_at(opening, "This quote is never closed.") }
 
-    // Inside quotes, a quote is written twice.
-    if not @input.eat("'") { return names.tidy(label) }
-    label.add("'")
+    // Inside quotes, a quote of the same kind is written twice.
+    if not @input.eat(quote) { return names.tidy(label) }
+    label.add(quote)
   }
 }
 

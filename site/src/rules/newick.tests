@@ -152,7 +152,7 @@ test "a name reads back as it was, whatever is in it" {
             continue
           }
 
-          expect tree_of(write(tree)) == tree
+          expect tree_of(write(tree)) == tree and parse_saved(write(tree)) == tree
         }
       }
     }
@@ -176,5 +176,5 @@ test "whatever is in quotes of either kind is one name, and is the same once exp
   quoted = "{quote}{name.replace(quote, quote.repeat(2))}{quote}"
   tree = tree_of("(( {quoted}:1,B){if has_label { quoted[..] } else { "" }},C);")
   expect tree.species() == [names.tidy(name), "B", "C"]
-  expect tree_of(write(tree)) == tree
+  expect tree_of(write(tree)) == tree and parse_saved(write(tree)) == tree
 }

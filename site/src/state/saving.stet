@@ -36,7 +36,7 @@ fn readable(text: Str) -> Saved? {
 }
 
 fn Saved.study(self) -> Study? {
-  tree = newick.parse(@newick) catch _ { return none }
+  tree = newick.parse_saved(@newick) catch _ { return none }
   Study { title: @title, tree, columns: @grid.unpacked() }
 }
 
