@@ -361,3 +361,28 @@ test "a list is refused even after a single state that has the same words" {
   expect refusal_of_six(table_of(["red_or_brown", "red or brown"]))
     == several_states("red or brown", "B")
 }
+
+// A column's states, its cells from A downward, and its changes.
+fn outcome(cells: [Text]) -> (List<Text>, Text, Int) {
+  study = six_species()
+  column = (read(table_of(cells), study) catch e { panic("{e.message}") }).columns[0]
+  states = study.tree.species().map(species => column.state_of(species))
+  (
+    column.states,
+    states.map(state => state.map(known => "{known}") else "?").join(""),
+    parsimony.fewest_changes(study.tree, column),
+  )
+}
+
+test "missing data forces no change" {
+  cell = each("NaN", "nan", "#N/A", "N.A.", "–", "—", "−")
+  expect outcome(["1", cell, "1", "1", cell, "1"]) == (["0", "1"], "1?11?1", 0)
+}
+
+test "beside “+”, every dash is the one state “-”" {
+  expect outcome(["+", "+", "–", "-", "−", "—"]) == (["-", "+"], "110000", 1)
+}
+
+test "N is unknown in a column of RNA" {
+  expect outcome(["A", "N", "U", "U", "A", "N"]) == (["A", "U"], "0?110?", 1)
+}

@@ -31,6 +31,7 @@ test "a form that's half filled says what it lacks" {
     ("Name", "Tail", "Give each state a name."),
     ("State 1", "Absent", "Two states are called “Absent”."),
     ("State 1", "?", "“?” stands for an unknown cell, which every trait can have already."),
+    ("State 1", "NaN", "“NaN” stands for an unknown cell, which every trait can have already."),
   ] {
     tab.type(field, text)
     expect tab.texts(css("dialog [role=alert]")) == [problem]
