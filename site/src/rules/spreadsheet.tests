@@ -124,7 +124,10 @@ fn table_of(cells: [Text], separator: csv.Separator = '\t') -> Text {
 // Whether N and "-" are unknown depends on the rest of their column.
 const codes: List<Text> = ["A", "g", "T", "N", "n", "-", "+", "Y"]
 
-const unknowns: List<Text> = ["", "?", "NA", "na", "N/A", "n/a", "unknown", "Unknown"]
+const unknowns: List<Text> = [
+  "", "?", "NA", "na", "N/A", "n/a", "unknown", "Unknown", "NaN", "NAN", "#N/A", "#n/a", "N.A.",
+  "n.a.",
+]
 
 test "a column is read alike however its unknown cells are spelled" {
   for spelling in unknowns {
@@ -385,4 +388,42 @@ test "beside “+”, every dash is the one state “-”" {
 
 test "N is unknown in a column of RNA" {
   expect outcome(["A", "N", "U", "U", "A", "N"]) == (["A", "U"], "0?110?", 1)
+}
+
+// The words of each pair have to be read alike.
+const equivalents: List<(Text, Text)> = [
+  ("-", "–"), ("-", "—"), ("-", "−"), ("T", "U"), ("T", "u"), ("?", "NaN"), ("?", "#N/A"),
+  ("?", "n.a."),
+]
+
+test "in any company, a word is read as its equivalent is, in a table and in the trait editor" {
+  (usual, other) = equivalents[each(0..equivalents.size)]
+  study = six_species()
+  for first in codes {
+    for second in codes {
+      // T and U are both bases, but they aren't the same one.
+      if usual == "T" and (first == usual or second == usual) { continue }
+      (one, another) = ([first, other, second], [first, usual, second])
+      expect likeness(study, read(table_of(one), study).columns[0])
+        == likeness(study, read(table_of(another), study).columns[0])
+      expect (Draft.of(Trait("X", one)).problem([]) is none)
+        == (Draft.of(Trait("X", another)).problem([]) is none)
+    }
+  }
+}
+
+// An earlier save may have any of these as states, though the editor wouldn't take them now.
+const saved_names: List<Text> = ["-", "–", "—", "[–]", "+", "NaN", "N.A.", "N", "U"]
+
+test "whichever states a saved trait has, its export is pasted back with the same cells" {
+  for number in 0..2.pow(saved_names.size) {
+    states = saved_names.filter(name => number / 2.pow(saved_names.find(name) else 0) % 2 == 1)
+    if not 2 <= states.size <= max_states { continue }
+    var column = Trait("X", states)
+    for state in 0..states.size { column.paint(species_name(state), state) }
+
+    original = Study { title: "", tree: tree_of("(A,B,C,D,E,F,G,H,I)"), columns: [column] }
+    expect likeness(original, read(write(original), original).columns[0])
+      == likeness(original, column)
+  }
 }

@@ -154,3 +154,17 @@ test "an earlier save keeps the double quotes in its names" {
     tab.type("Title of the study", "Saved again")
   }
 }
+
+test "a saved state called NaN keeps its changes, and so does its export" {
+  tab = open_tab("/")
+  saved = `{"stet_version":2,"title":"Old","newick":"(((A, B), (C, D)), (E, F));","grid":{`
+    + `"species":["A","B","C","D","E","F"],`
+    + `"columns":[{"name":"X","states":["1","NaN"],"cells":[0,1,0,0,1,0]}]}}`
+  tab.store(:local, "traits-on-a-tree", saved, is_heard: false)
+  tab.reload()
+  expect tab.texts(css(".verdict strong")) == ["“NaN” arose twice"] and total(tab) == "2"
+  tab.click("Export")
+  tab.click("Download the grid as CSV")
+  paste_table(tab, tab.downloads()[0].text())
+  expect column(tab, 1) == "1a11a1" and total(tab) == "2"
+}
