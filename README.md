@@ -113,8 +113,11 @@ storage.
 ## Choices and limits
 
 - States are unordered, so any change counts as one. A cell has one state or is unknown. In a table,
-  a blank, `?`, `NA`, `N/A` and `unknown` are unknown, as are `-` in a column with no `+`, and `N`
-  in a column of DNA.
+  a blank, `?`, `NA`, `N/A`, `#N/A`, `N.A.`, `NaN` and `unknown` are unknown in any case, as are `-`
+  in a column with no `+`, and `N` in a column of DNA or RNA. An en dash, an em dash or a minus sign
+  alone is read as `-`.
+- The trait editor refuses a state's name that would be unknown by those rules. A saved study that
+  has one opens with the same counts, but the editor won't save its trait until that's renamed.
 - A table is refused if any other cell is spelled as a list of states. The refusal names the trait,
   the cell, and the first species in that column to have one. Rows for species that aren't in the
   tree are left out, whatever their cells say. These are the spellings:
@@ -136,8 +139,8 @@ storage.
   pasted back. A saved study that has such a name opens with the same counts. Until that state is
   renamed, the editor won't save its trait, and an export that has it can't be pasted back.
 - An export puts a state in brackets if it would be read back as unknown. That's `[-]` when no
-  species has `+`, and `[N]` when all the others have a base. A state that no species has isn't
-  exported.
+  species has `+`, `[N]` when all the others have a base, and `[NaN]` from an earlier save. A second
+  kind of dash in such a save gets brackets too. A state that no species has isn't exported.
 - A state's symbol is its position, from 0, unless every state's name is one character, or some name
   is a number other than its position. Then a name of one character is its own symbol, and a longer
   one gets a letter, so that 0, 2 and 10 are shown as 0, 2 and a.

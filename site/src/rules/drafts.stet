@@ -1,7 +1,7 @@
 // A trait's name and states while they're being edited.
 import ./names
 import ./studies { max_traits }
-import ./traits { State, Trait, lists_several, max_states, means_unknown }
+import ./traits { State, Trait, lists_several, max_states, means_unknown, with_plain_dash }
 
 // `source` is the state that this one was before the edit, or none if it's new.
 pub data StateDraft { key id: Int, name: Text, source: State? }
@@ -42,7 +42,10 @@ pub fn Draft.problem(self, taken: [Text]) -> Text? {
 
   if not 2 <= states.size <= max_states { return "A trait has from 2 to {max_states} states." }
   if states.any(state => state.is_empty()) { return "Give each state a name." }
-  if names.first_repeat(states) is some(state) { return "Two states are called “{state}”." }
+  if names.first_repeat(states.map(state => Text(with_plain_dash(state)))) is some(state) {
+    return "Two states are called “{state}”."
+  }
+
   if states.first_where(state => means_unknown(state, states)) is some(state) {
     return "“{state}” stands for an unknown cell, which every trait can have already."
   }

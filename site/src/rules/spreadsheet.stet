@@ -2,7 +2,7 @@
 import csv
 import ./names
 import ./studies { Study, max_traits }
-import ./traits { Trait, lists_several, max_states, means_unknown }
+import ./traits { Trait, lists_several, max_states, means_unknown, with_plain_dash }
 
 pub data Refusal { message: Text }
 
@@ -33,7 +33,7 @@ pub fn read(text: Str, study: Study) -> Reading fails Refusal {
   as_spelled = used.map(row => row[0])
   var columns = List<Trait>()
   for position in 1..header.size {
-    cells: List<Text> = used.map(row => row.get(position) else "")
+    cells: List<Text> = used.map(row => with_plain_dash(row.get(position) else ""))
     columns.push(read_column(header[position], species, as_spelled, cells))
   }
 
@@ -136,15 +136,17 @@ pub fn write(study: Study) -> Text {
   "\u{feff}{writer.take_text()}"
 }
 
-// A state that this column would make unknown, as "-" is when no species has "+", goes in brackets.
+// A state that would be misread goes in brackets. This column may make it unknown, as "-" is when
+// no species has "+", or join it to another, as with two kinds of dash in an earlier save.
 fn cells_of(column: Trait, species: [Text]) -> List<Text> {
   states = species.map(name => column.state_of(name))
   painted = states.filter_map(state => column.states.get(try state))
-  spellings = column.states.map(name => if means_unknown(name, painted) {
-    bracketed(name, column.states)
-  } else {
-    name
-  })
+  var spellings = List<Text>()
+  for name in column.states {
+    is_misread = means_unknown(name, painted)
+      or spellings.any(earlier => with_plain_dash(earlier) == with_plain_dash(name))
+    spellings.push(if is_misread { bracketed(name, column.states) } else { name })
+  }
 
   states.map(state => spellings[state else return "?"])
 }

@@ -64,23 +64,30 @@ pub fn Trait.carried_to(self, former_names: Map<Text, Text>) -> Trait {
   carried
 }
 
+// Word processors and spreadsheets put an en dash, an em dash or a minus sign in place of "-".
+pub fn with_plain_dash(word: Str) -> Str {
+  if word is "–" | "—" | "−" { "-" } else { word }
+}
+
 // Whether a word in a table is a way to write "unknown", given all the words in its column.
 pub fn means_unknown(word: Str, column: [Text]) -> Bool {
-  match word.lower_ascii() {
+  match with_plain_dash(word).lower_ascii() {
     "-" => not column.has("+")
     "n" => column.any(other => is_base(other))
       and column.all(
-        other => is_base(other) or other is "-" | "n" | "N" or is_always_unknown(other)
+        other => is_base(other)
+          or with_plain_dash(other) is "-" | "n" | "N"
+          or is_always_unknown(other)
       )
     else => is_always_unknown(word)
   }
 }
 
 fn is_always_unknown(word: Str) -> Bool {
-  word.lower_ascii() is "" | "?" | "na" | "n/a" | "unknown"
+  word.lower_ascii() is "" | "?" | "na" | "n/a" | "#n/a" | "n.a." | "nan" | "unknown"
 }
 
-fn is_base(word: Str) -> Bool { word.upper_ascii() is "A" | "C" | "G" | "T" }
+fn is_base(word: Str) -> Bool { word.upper_ascii() is "A" | "C" | "G" | "T" | "U" }
 
 expect means_unknown("-", ["0", "1", "-"]) and not means_unknown("-", ["+", "-"])
 expect means_unknown("N", ["A", "G", "N"]) and not means_unknown("N", ["Y", "N"])
