@@ -99,6 +99,7 @@ dialog h2 { font: 600 1.4rem/1.2 var(--font-heading) }
 .paste-box textarea { height: 11rem; font: 0.85rem/1.5 var(--font-mono, monospace); field-sizing: fixed; tab-size: 14 }
 .preview { min-height: 5rem }
 .preview p { margin: 0 }
+.preview p + p { margin-top: 8px }
 .preview ul { max-height: 7rem; margin: 8px 0 0; padding: 0; overflow: auto; font-size: 0.88rem; list-style: none }
 .preview li { margin: 0 }
 .preview code { padding: 0; background: none; white-space: pre-wrap; overflow-wrap: anywhere }

@@ -1,14 +1,23 @@
 // Reads and writes the grid as a table, with a row for each species and a column for each trait.
 import csv
+import unicode
 import ./names
 import ./studies { Study, max_traits }
 import ./traits { Trait, lists_several, max_states, means_unknown, with_plain_dash }
 
 pub data Refusal { message: Text }
 
+// Each of `groups` has spellings in this column that differ only in case, and so are one state.
+pub data CaseClash { column: Text, groups: List<List<Text>> }
+
 // `strangers` are the table's species that aren't in the tree, and `missing` are the tree's that
 // aren't in the table.
-pub data Reading { columns: List<Trait>, strangers: List<Text>, missing: List<Text> }
+pub data Reading {
+  columns: List<Trait>,
+  strangers: List<Text>,
+  missing: List<Text>,
+  case_clashes: List<CaseClash>,
+}
 
 // The first of each pair means that a feature is absent, so it's given the quiet color.
 const opposites: List<(Text, Text)> = [
@@ -31,16 +40,21 @@ pub fn read(text: Str, study: Study) -> Reading fails Refusal {
   used = body.filter(row => in_tree.has(row[0]))
   species = used.map(row => in_tree.get(row[0]) else panic("it was just found"))
   as_spelled = used.map(row => row[0])
-  var columns = List<Trait>()
+  var columns = List<Trait>(), case_clashes = List<CaseClash>()
   for position in 1..header.size {
     cells: List<Text> = used.map(row => with_plain_dash(row.get(position) else ""))
     columns.push(read_column(header[position], species, as_spelled, cells))
+    groups = differing_in_case(known_spellings(cells))
+    if not groups.is_empty() {
+      case_clashes.push(CaseClash { column: header[position], groups })
+    }
   }
 
   Reading {
     columns,
     strangers: listed.filter(name => not in_tree.has(name)),
     missing: study.tree.species().filter(name => not species.has(name)),
+    case_clashes,
   }
 }
 
@@ -76,7 +90,7 @@ fn shape_problem(header: [Text], body: [List<Text>]) -> Text? {
 // `species` has each row's name in the tree, and `as_spelled` has it as the table spells it.
 fn read_column(name: Str, species: [Text], as_spelled: [Text], cells: [Text]) -> Trait
     fails Refusal {
-  spellings = Set.of(cells).into_list().filter(cell => not means_unknown(cell, cells))
+  spellings = known_spellings(cells)
   lists = spellings.filter(spelling => lists_several(spelling))
   if cells.find_where(cell => lists.has(cell)) is some(row) {
     fail Refusal {
@@ -99,6 +113,20 @@ fn read_column(name: Str, species: [Text], as_spelled: [Text], cells: [Text]) ->
   )
   for row, cell in cells { column.paint(species[row], meanings.get(cell)) }
   column
+}
+
+fn known_spellings(cells: [Text]) -> List<Text> {
+  Set.of(cells).into_list().filter(cell => not means_unknown(cell, cells))
+}
+
+// An accent that's typed as one character or as two makes no difference in case.
+fn differing_in_case(spellings: [Text]) -> List<List<Text>> {
+  var groups = Map<Text, Set<Text>>()
+  for spelling in spellings {
+    groups.get_or_insert(unicode.name_key(spelling), Set()).add(unicode.nfc(spelling))
+  }
+
+  groups.values().filter(group => group.size > 1).map(group => group.into_list())
 }
 
 // A column's states, once each however they're spelled. Codes are sorted, and words stay in the

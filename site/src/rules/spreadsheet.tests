@@ -427,3 +427,27 @@ test "whichever states a saved trait has, its export is pasted back with the sam
       == likeness(original, column)
   }
 }
+
+fn case_groups(cells: [Text]) -> List<List<Text>> {
+  reading = read(table_of(cells), six_species()) catch e { panic("{e.message}") }
+  reading.case_clashes.flat_map(clash => clash.groups)
+}
+
+test "only known cells of the tree's species clash, and only if they differ just in case" {
+  expect case_groups(["yes", "No", "Yes", "no", "yes", "maybe"]) == [["yes", "Yes"], ["No", "no"]]
+  expect case_groups(["Été", "été"]) == [["Été", "été"]]
+  expect case_groups(["dark red", "dark_red", "é", "e\u{301}"]).is_empty()
+  expect case_groups(["A", "N", "n", "NaN", "nan"]).is_empty()
+  expect case_groups(["+", "-", "–"]).is_empty()
+  expect case_groups(["a", "a", "a", "a", "a", "a", "A"]).is_empty()
+}
+
+test "two spellings with the same joint clash just when they're one state and their case differs" (
+  one: Spelling,
+  meaning: Meaning,
+  is_upper: Bool,
+) {
+  other = Spelling { meaning, joint: one.joint, is_upper }
+  expect case_groups([one.text(), other.text()]).size
+    == Int(one.meaning == meaning and one.is_upper != is_upper)
+}

@@ -89,6 +89,12 @@ fn is_always_unknown(word: Str) -> Bool {
 
 fn is_base(word: Str) -> Bool { word.upper_ascii() is "A" | "C" | "G" | "T" | "U" }
 
+// Whether a state may be meant as a code for an uncertain base. It may as well be an amino acid.
+pub fn Trait.has_base_codes(self) -> Bool {
+  @states.any(state => is_base(state))
+    and @states.any(state => state.upper_ascii() is "N" | "R" | "Y")
+}
+
 expect means_unknown("-", ["0", "1", "-"]) and not means_unknown("-", ["+", "-"])
 expect means_unknown("N", ["A", "G", "N"]) and not means_unknown("N", ["Y", "N"])
 

@@ -55,6 +55,7 @@ view Preview(reading: Reading) {
   >
     {consequences(reading)}
   </p>
+  for warning in warnings(reading) { <p class="alert warning">{warning}</p> }
   <ul>
     for column in reading.columns key column.name {
       <li><strong>{column.name}</strong>": {column.states.join(", ")}"</li>
@@ -74,4 +75,31 @@ fn consequences(reading: Reading) -> Text {
   }
 
   report
+}
+
+// The table can't settle whether these states were read as they were meant.
+fn warnings(reading: Reading) -> List<Text> {
+  var found = List<Text>()
+  joined = reading.case_clashes.map(
+    clash => "“{clash.column}” ({clash.groups.map(group => group.join(", ")).join("; ")})"
+  )
+  if not joined.is_empty() {
+    found.push(
+      "Spellings that differ only in case were joined into one state in {first_three(joined)}. Rename them if they're different states."
+    )
+  }
+
+  coded = reading.columns.filter(column => column.has_base_codes()).map(column => "“{column.name}”")
+  if not coded.is_empty() {
+    found.push(
+      "N, R and Y are counted as states in {first_three(coded)}. Write “?” for an uncertain base."
+    )
+  }
+
+  found
+}
+
+fn first_three(items: [Text]) -> Text {
+  if items.size <= 3 { return wording.listed(items, "and") }
+  "{items[..3].join(", ")} and {items.size - 3} more"
 }

@@ -1,4 +1,4 @@
-import test_tabs { css, open_tab }
+import test_tabs { BrowserTab, css, open_tab }
 import ../helpers { column, counts, open_swaps, paste_table, paste_tree, rows, total }
 
 with test_tabs
@@ -68,4 +68,61 @@ test "a cell with two states is refused, and the open study stays as it was" {
   expect column(tab, 1) == "001100" and total(tab) == "1"
   paste_table(tab, text.replace("annual/perennial", "?"))
   expect column(tab, 1) == "0?00?0" and total(tab) == "0"
+}
+
+// Pastes a table whose columns each have a name and then cells for A to F, as in "X 0 0 1 1 ? 1".
+// Returns the warnings that its preview had.
+fn warnings_for(tab: BrowserTab, columns: [Text]) -> List<Text> {
+  words =
+    (["Species A B C D E F"] + columns).map(text => text.words().list().map(word => Text(word)))
+  tab.click("Paste a table")
+  tab.paste("Table", List.filled_by(7, row => words.map(cells => cells[row]).join(",")).join("\n"))
+  shown = tab.texts(css(".preview .warning"))
+  tab.click("Use this table")
+  shown
+}
+
+fn open_six() -> BrowserTab {
+  tab = open_tab("/")
+  paste_tree(tab, "(((A,B),(C,D)),(E,F));")
+  tab
+}
+
+test "spellings that were joined by their case are warned of, and the table can be used" {
+  tab = open_six()
+  expect warnings_for(tab, ["Genotype AA AA Aa Aa aa aa"]) == [
+    "Spellings that differ only in case were joined into one state in “Genotype” (AA, Aa, aa). Rename them if they're different states.",
+  ]
+  expect column(tab, 1) == "000000" and total(tab) == "0"
+}
+
+test "N, R or Y as a state beside a base is warned of, and the table can be used" {
+  set_time_limit(120s)
+
+  tab = open_six()
+  warning: Text = "N, R and Y are counted as states in “Site”. Write “?” for an uncertain base."
+  for (cells, is_warned, changes) in [
+    ("A N A R A N", true, "3"),
+    ("u u u u y y", true, "1"),
+    ("G G G G R R", true, "1"),
+    ("C C N N K K", true, "2"),
+    ("A A G G N N", false, "1"),
+    ("A N U U A N", false, "1"),
+    ("Y Y Y Y N N", false, "1"),
+  ] {
+    expect warnings_for(tab, ["Site {cells}"]) == List.filled(Int(is_warned), warning)
+    expect total(tab) == changes
+  }
+}
+
+test "each warning names the first three such traits, and counts the rest" {
+  tab = open_six()
+  sites = List.filled_by(5, number => "S{number + 1} A N A R A N")
+  genes = List.filled_by(4, number => "G{number + 1} B b B X x X")
+  expect warnings_for(tab, ["Tall 0 0 1 1 0 0"] + sites + genes) == [
+    "Spellings that differ only in case were joined into one state in “G1” (B, b; X, x), “G2” (B, b; X, x), “G3” (B, b; X, x) and 1 more. Rename them if they're different states.",
+    "N, R and Y are counted as states in “S1”, “S2”, “S3” and 2 more. Write “?” for an uncertain base.",
+  ]
+  expect warnings_for(tab, sites[..3])
+    == ["N, R and Y are counted as states in “S1”, “S2” and “S3”. Write “?” for an uncertain base."]
 }
