@@ -1,5 +1,5 @@
 import test_tabs { BrowserTab, css, open_tab }
-import ../helpers { column, drawn_tree, open_example, paste_table, paste_tree, total }
+import ../helpers { cell, column, drawn_tree, open_example, paste_table, paste_tree, total }
 
 with test_tabs
 
@@ -43,4 +43,74 @@ test "a study that a new tree replaced can be brought back after examples and a 
   tab.click("Undo")
   expect title(tab) == "Scrambled primates (made-up DNA)" and total(tab) == "20"
   expect offers(tab) == ["Bring back “Ferns”"]
+}
+
+type Opened = painted | untitled | edited_example | unedited_example | no_known_cell
+type Replacement = new_tree | example | brought_back
+
+test "whatever replaces a study, it's kept just if it has work in it, and every tab offers it" {
+  set_time_limit(600s)
+
+  (tab, other) = (open_tab("/"), open_tab("/"))
+  make_ferns(tab)
+  open_example(tab, "Plants that eat animals")
+  opened = Opened.all[each(0..Opened.all.size)]
+  if opened is :painted | :untitled | :no_known_cell {
+    paste_tree(tab, "(Oak,(Fir,Pine))")
+    tab.type("Title of the study", if opened == :untitled { " " } else { "Woods" })
+  }
+
+  if opened is not :no_known_cell { tab.click(cell(1, 1)) }
+  if opened == :unedited_example { tab.click("Undo") }
+  cells = column(tab, 1)
+  match Replacement.all[each(0..Replacement.all.size)] {
+    :new_tree => paste_tree(tab, "((P,Q),(R,S));")
+    :example => open_example(tab, "Wings and flippers")
+    :brought_back => open_example(tab, "Bring back “Ferns”")
+  }
+
+  (kept_title, kept_cells): (Str, Str) = match opened {
+    :painted => ("Woods", cells)
+    :untitled => ("Untitled", cells)
+    :edited_example => ("Plants that eat animals", cells)
+    :unedited_example | :no_known_cell => ("Ferns", "1010")
+  }
+
+  offer: Text = "Bring back “{kept_title}”"
+  expect offers(other) == [offer]
+  tab.reload()
+  open_example(tab, offer)
+  expect column(tab, 1) == kept_cells and column(other, 1) == kept_cells
+}
+
+test "a tree that has some of the species replaces nothing" {
+  tab = open_tab("/")
+  make_ferns(tab)
+  paste_tree(tab, "(A,(P,Q));")
+  expect offers(tab).is_empty()
+}
+
+test "undoing or redoing “Bring back” loses neither study" {
+  set_time_limit(120s)
+
+  tab = open_tab("/")
+  tab.set_reduced_motion(true)
+  make_ferns(tab)
+  paste_tree(tab, "(Oak,(Fir,Pine))")
+  tab.click(cell(1, 1))
+  open_example(tab, "Bring back “Ferns”")
+  tab.type("Title of the study", "Fronds")
+  tab.click(cell(1, 1))
+  for (step, shown, offered) in [
+    ("Undo", "Fronds", "My tree"), ("Undo", "Ferns", "My tree"), ("Undo", "My tree", "Ferns"),
+    ("Undo", "My tree", "Ferns"), ("Redo", "My tree", "Ferns"), ("Redo", "Ferns", "My tree"),
+    ("Redo", "Fronds", "My tree"), ("Undo", "Ferns", "My tree"), ("Undo", "My tree", "Ferns"),
+  ] {
+    tab.click(step)
+    expect title(tab) == shown and offers(tab) == ["Bring back “{offered}”"]
+  }
+
+  tab.reload()
+  open_example(tab, "Bring back “Ferns”")
+  expect shows_ferns(tab)
 }

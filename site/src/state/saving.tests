@@ -1,5 +1,5 @@
 import test_tabs { BrowserTab, css, open_tab }
-import ../helpers { cell, column, counts, hold_and_move, paste_table, paste_tree, rows, total }
+import ../helpers { cell, column, counts, hold_and_move, open_example, paste_table, paste_tree, rows, total }
 
 with test_tabs
 
@@ -36,6 +36,14 @@ test "the largest study is still there after a reload, with names as long as Gen
   _ = paste_study(tab, "MN908947.3 Drosophila melanogaster isolate Kenya", 500, 200)
   expect total(tab) == "200"
   tab.reload()
+  expect total(tab) == "200"
+
+  // The browser has room to keep it beside another that's as large.
+  tab.type("Title of the study", "Flies")
+  _ = paste_study(tab, "MN908947.3 Anopheles gambiae sensu stricto Uganda", 500, 199)
+  tab.reload()
+  expect total(tab) == "199"
+  open_example(tab, "Bring back “Flies”")
   expect total(tab) == "200"
 }
 
