@@ -24,6 +24,7 @@ It's written in Stet, whose pages are experimental. It has been tried only in Ch
 - **Conflicts** lists the pairs of traits that no tree fits, with the species that show it.
 - **Swaps** lists the swaps of neighboring branches that lower the total, and can keep making the
   best one. To try any other swap, click a dot on the tree.
+- **Bring back,** in the Examples menu, reopens the latest study that was replaced.
 - **Export** gives the tree as Newick and the grid as CSV.
 
 ## The rules that it keeps
@@ -170,8 +171,13 @@ storage.
 - It takes up to 500 species, 200 traits and 8 states to a trait. At that size an edit takes most
   of a second, and the search for swaps goes on in the background. Wide forks make that much longer:
   with 50 forks of 10 species it takes about ten minutes, and each edit starts it again.
-- The browser keeps one study, which its tabs share. Another tab's edit clears Undo. A browser
+- The browser keeps the open study, which its tabs share. Another tab's edit clears Undo. A browser
   that's killed can lose the last minute's edits.
+- It also keeps the latest study that was replaced by an example, by a tree with no species in
+  common or by "Bring back", unless that's an unedited example or has no known cell. A grid that a
+  pasted table replaced is only held by Undo.
+- "Bring back" is one step to undo. If it traded two studies, Undo and Redo trade them again, so
+  that neither is lost. If it replaced one that isn't kept, the menu goes on offering the same study.
 
 ## The code
 

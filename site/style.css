@@ -63,6 +63,7 @@
 
 .top-bar h1 { display: flex; align-items: center; gap: 8px; margin: 0 20px 0 0; font-size: 1.3rem; white-space: nowrap }
 .top-bar .inputs { display: flex; gap: 6px; margin-right: auto }
+.top-bar .bring-back { max-width: 24rem; height: auto; white-space: normal; overflow-wrap: anywhere }
 .top-bar h1 svg { color: var(--primary-text); rotate: 90deg }
 
 /* The marks for a change, as on the tree. */

@@ -20,6 +20,8 @@ pub fn Example.study(self) -> Study {
   Study { title: @title, tree, columns }
 }
 
+pub fn is_unedited(study: Study) -> Bool { Example.all.any(example => example.study() == study) }
+
 fn animals() -> (Tree, List<Trait>) {
   tree = tree_of("""
     (Frog,

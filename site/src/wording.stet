@@ -1,4 +1,5 @@
 // How the page puts the rules' answers into words.
+import ./rules/names
 import ./rules/origins { Origins, Verdict }
 import ./rules/traits { State, Trait, max_states }
 import ./rules/trees { Tree }
@@ -7,6 +8,11 @@ import ./rules/trees { Tree }
 pub fn listed(items: [Text], conjunction: Str) -> Text {
   if items.size < 2 { return items.join("") }
   "{items[..items.size - 1].join(", ")} {conjunction} {items[items.size - 1]}"
+}
+
+pub fn study_name(title: Str) -> Text {
+  name = names.tidy(title)
+  if name.is_empty() { "Untitled" } else { name }
 }
 
 // Names up to three species, or else the first and how many more there are.

@@ -52,6 +52,8 @@ pub fn Study.blank(tree: Tree) -> Study {
   Study { title: "My tree", tree, columns: [Trait("Trait 1", ["absent", "present"])] }
 }
 
+pub fn Study.has_known_cell(self) -> Bool { @columns.any(column => not column.cells.is_empty()) }
+
 // For each of `wanted` that's a species in this study, its name here, which may be spelled a little
 // differently.
 pub fn Study.matches(self, wanted: [Text]) -> Map<Text, Text> {

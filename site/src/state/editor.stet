@@ -13,8 +13,13 @@ import ./swapping
 pub var study: Study = saving.load() else Example.animals.study()
 pub var selected: Size = 0
 
+// Whether it was "Bring back" that led to the study as it is now.
+var was_brought_back = false
+
 // Each step is a whole copy of the study.
-var history = undo.History<Study>.new(max_steps: 200)
+data Step { study: Study, was_brought_back: Bool = false }
+
+var history = undo.History<Step>.new(max_steps: 200)
 
 // Whether the latest step was a change to the title, which more typing will add to.
 var is_retitling = false
@@ -33,13 +38,14 @@ pub fn select(column: Size) {
 pub fn change_to(take next: Study) {
   if next == @study { return }
   before = copy @study.tree
-  @history.record(replace(edit @study, next))
+  @history.record(go_to(Step { study: next }))
   after_edit(before)
 }
 
 // This is called for each key, since a field doesn't say when it's about to be removed or reloaded.
 pub fn retitle(title: Str) {
-  if not @is_retitling { @history.record(copy @study) }
+  if not @is_retitling { @history.record(go_to(Step { study: @study })) }
+
   @is_retitling = true
   @study.title = title
   saving.save(@study)
@@ -48,6 +54,24 @@ pub fn retitle(title: Str) {
 pub fn open(take next: Study) {
   change_to(next)
   select(0)
+}
+
+// Opens another study, and keeps this one to be brought back.
+pub fn replace_study(take next: Study) {
+  if next != @study { saving.keep(@study) }
+  open(next)
+}
+
+pub fn use_tree(tree: Tree) {
+  next = @study.with_tree(tree)
+  if @study.matches(tree.species()).is_empty() { replace_study(next) } else { change_to(next) }
+}
+
+pub fn bring_back() {
+  kept = saving.load_kept() else return
+  if kept == @study { return }
+  replace_study(kept)
+  @was_brought_back = true
 }
 
 // Puts a trait in place of the one with this name, or else at the end, and selects it.
@@ -69,20 +93,35 @@ pub fn remove_column(name: Str) {
 }
 
 pub fn step_back() {
-  before = copy @study.tree
-  if @history.undo(edit @study) { after_edit(before) }
+  var step = Step { study: @study, was_brought_back: @was_brought_back }
+  if @history.undo(edit step) { revisit(step, is_trade: @was_brought_back) }
 }
 
 pub fn step_forward() {
-  before = copy @study.tree
-  if @history.redo(edit @study) { after_edit(before) }
+  var step = Step { study: @study, was_brought_back: @was_brought_back }
+  if @history.redo(edit step) { revisit(step, is_trade: step.was_brought_back) }
+}
+
+// "Bring back" trades the open study for the kept one. To undo or redo it trades them again, or
+// else both would be the same study, and a reload would lose the other.
+fn revisit(step: Step, is_trade: Bool) {
+  if is_trade and saving.is_kept(step.study) { saving.keep(@study) }
+  after_edit(go_to(step).study.tree)
+}
+
+// Returns the step that was left.
+fn go_to(take step: Step) -> Step {
+  Step {
+    was_brought_back: replace(edit @was_brought_back, step.was_brought_back),
+    study: replace(edit @study, step.study),
+  }
 }
 
 // Undo would erase the other tab's work, so the history starts over.
 pub fn follow_other_tab() {
-  before = replace(edit @study, saving.load() else return)
+  before = go_to(Step { study: saving.load() else return })
   @history.clear()
-  follow_study(before.tree)
+  follow_study(before.study.tree)
 }
 
 fn after_edit(before: Tree) {

@@ -1,7 +1,8 @@
-// Keeps the open study in this browser.
+// Keeps the open study in this browser, and the latest one that was replaced.
 import json { Json }
 import storage
 import widgets/toasts
+import ../examples
 import ../rules/newick
 import ../rules/packing { PackedGrid, pack }
 import ../rules/studies { Study }
@@ -22,17 +23,27 @@ Saved is Json {
 data SavedV1 { title: Text = "", newick: Text = "", columns: List<Trait> = [] }
 SavedV1 is Json
 
+const blank = Saved { title: "", newick: "", grid: pack([]) }
+
 live slot = storage.slot(
   "traits-on-a-tree",
-  Saved { title: "", newick: "", grid: pack([]) },
+  blank,
   from_text: readable,
   on.outside_change: editor.follow_other_tab(),
 )
+
+live kept_slot = storage.slot("traits-on-a-tree-kept", blank, from_text: readable)
+
+pub live kept_title: Text? = @kept_slot.found?.title
 
 // The slot keeps a copy of any text that it can't read, so it has to hear of every such failure.
 fn readable(text: Str) -> Saved? {
   saved = json.decode_saved<Saved>(text) catch _ { return none }
   if saved.study() is none { none } else { saved }
+}
+
+fn Saved.of(study: Study) -> Saved {
+  Saved { title: study.title, newick: newick.write(study.tree), grid: pack(study.columns) }
 }
 
 fn Saved.study(self) -> Study? {
@@ -52,10 +63,13 @@ task report_unreadable {
 
 pub fn load() -> Study? { @slot.found?.study() }
 
-pub fn save(study: Study) {
-  @slot.set(Saved {
-    title: study.title,
-    newick: newick.write(study.tree),
-    grid: pack(study.columns),
-  })
+pub fn save(study: Study) { @slot.set(Saved.of(study)) }
+
+pub fn load_kept() -> Study? { @kept_slot.found?.study() }
+
+// A study that has no work in it mustn't push out one that has.
+pub fn keep(study: Study) {
+  if study.has_known_cell() and not examples.is_unedited(study) { @kept_slot.set(Saved.of(study)) }
 }
+
+pub fn is_kept(study: Study) -> Bool { @kept_slot.found == Saved.of(study) }

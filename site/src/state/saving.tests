@@ -1,5 +1,7 @@
 import test_tabs { BrowserTab, css, open_tab }
-import ../helpers { cell, column, counts, hold_and_move, open_example, paste_table, paste_tree, rows, total }
+import ../helpers {
+  cell, column, counts, hold_and_move, open_example, paste_table, paste_tree, rows, total,
+}
 
 with test_tabs
 

@@ -3,10 +3,10 @@ import browser
 import icons { Icon }
 import widgets/menus
 import widgets/toasts
-import ../rules/names
 import ../rules/newick
 import ../rules/spreadsheet
 import ../state/editor
+import ../wording
 
 pub view ExportMenu() {
   <menus.Menu class="ghost" aria-label="Export">
@@ -34,7 +34,5 @@ action copy_tree() {
 }
 
 fn download(text: Str, extension: Str) {
-  title = names.tidy(editor.study.title)
-  name = if title.is_empty() { "Untitled" } else { title }
-  Files.download(File([text], "{name}.{extension}"))
+  Files.download(File([text], "{wording.study_name(editor.study.title)}.{extension}"))
 }

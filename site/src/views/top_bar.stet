@@ -5,6 +5,8 @@ import widgets/toasts
 import ../examples { Example }
 import ../rules/studies { max_traits }
 import ../state/editor
+import ../state/saving
+import ../wording
 import ./dialogs
 import ./export_menu { ExportMenu }
 
@@ -56,12 +58,18 @@ view ExamplesMenu() {
     for example in Example.all {
       <menus.MenuItem on.click={open_example(example)}>{example.title}</menus.MenuItem>
     }
+    if saving.kept_title is some(title) {
+      <hr/>
+      <menus.MenuItem class="bring-back" on.click={editor.bring_back()}>
+        "Bring back “{wording.study_name(title)}”"
+      </menus.MenuItem>
+    }
   </menus.Menu>
 }
 
 fn open_example(example: Example) {
-  was_edited = Example.all.all(other => other.study() != editor.study)
-  editor.open(example.study())
+  was_edited = not examples.is_unedited(editor.study)
+  editor.replace_study(example.study())
   if was_edited {
     toasts.show("The example replaced your study. Undo brings yours back.")
   }

@@ -23,7 +23,7 @@ pub view TreeDialog() {
 
   fn use_tree() {
     :read(tree) = @reading else return
-    editor.change_to(editor.study.with_tree(tree))
+    editor.use_tree(tree)
     dialogs.close()
   }
 
