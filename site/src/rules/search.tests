@@ -46,3 +46,31 @@ test "a swap that helps is found beside a fork of three, wherever the root is" {
       == ["A", "C"]
   }
 }
+
+// The tree that each suggestion gives, and its total.
+fn suggested(text: Str, cells: Str) -> List<(Text, Int)> {
+  tree = tree_of(text)
+  finished(tree, [trait_of(cells)]).ranked().map(suggestion => {
+    after = swapped(tree, suggestion.swap) else panic("it was suggested")
+    (newick.write(after).replace(" ", ""), suggestion.counts.sum())
+  })
+}
+
+test "a suggestion keeps the outgroup" {
+  expect suggested("(A,(B,(C,D,E)));", "10011") == [("(A,(D,E,(B,C)));", 1)]
+}
+
+test "a swap with the branch toward the root is found, however far away the root is" {
+  (before, after) = each(
+    ("((A,B),(C,(D,E,F)));", "((A,B),(E,F,(C,D)));"),
+    ("(A,(B,(C,(D,E,F))));", "(A,(B,(E,F,(C,D))));"),
+    ("(A,B,(C,(D,E,F)));", "(A,B,(E,F,(C,D)));"),
+  )
+  expect suggested(before, "110011") == [(after, 1)]
+}
+
+test "a swap may cross the root, but doesn't split a fork" {
+  expect suggested("((A,B),(C,D));", "1010") == [("((A,C),(B,D));", 1)]
+  expect suggested("(A,B,C,D);", "1100").is_empty()
+  expect count_all(tree_of("(A,B,C,D);"), [trait_of("1100")]) == [2]
+}

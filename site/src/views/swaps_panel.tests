@@ -1,5 +1,7 @@
 import test_tabs { BrowserTab, css, open_tab, role, wait }
-import ../helpers { column, counts, open_example, open_swaps, rows, total }
+import ../helpers {
+  column, counts, drawn_tree, open_example, open_swaps, paste_table, paste_tree, rows, total,
+}
 
 with test_tabs
 
@@ -77,4 +79,28 @@ test "swapped rows slide to their places, even if the swap is undone on the way"
   tab.click("Undo")
   wait(1s)
   expect tab.bounding_box(top_of).y == start
+}
+
+test "a suggestion names and shades the branches that move, and the outgroup stays" {
+  set_time_limit(120s)
+
+  tab = open_tab("/")
+  paste_tree(tab, "(Lamprey,(Shark,(Frog,Lizard,Mouse)));")
+  paste_table(tab, "Species,X\nLamprey,1\nShark,0\nFrog,0\nLizard,1\nMouse,1")
+  open_swaps(tab)
+  expect tab.texts(css(".pair")) == ["Shark ⇄ Lizard and Mouse"]
+  expect tab.texts(css(".saving")) == ["2 → 1 change"]
+  button = "Swap Shark with Lizard and Mouse"
+  tab.hover(button)
+  for (side, species) in [(0, "Shark"), (1, "Lizard Mouse")] {
+    expect tab.texts(css("[data-shade='{side}'] .species")).join(" ") == species
+    expect tab.count(css(".shade[data-side='{side}']")) == side + 1
+  }
+
+  tab.click(each(button, "Keep making the best swap"))
+  wait(3s)
+  expect drawn_tree(tab) == "(Lamprey,(Lizard,Mouse,(Shark,Frog)))" and total(tab) == "1"
+  tab.click("Undo")
+  wait(1s)
+  expect drawn_tree(tab) == "(Lamprey,(Shark,(Frog,Lizard,Mouse)))" and total(tab) == "2"
 }
