@@ -69,3 +69,44 @@ pub fn shortest_by_trying_all(tree: Tree, column: Trait) -> List<List<State>> {
   least = histories.map(history => count_changes(tree, history)).min()
   histories.filter(history => count_changes(tree, history) == least)
 }
+
+// How these species are divided from the tree's others, as the side that has A.
+pub fn split_off(tree: Tree, species: [Text]) -> Text {
+  tree.species().filter(name => species.has(name) == species.has("A")).sorted().join("")
+}
+
+// The ways in which a tree's inner branches divide its species, which don't depend on the root.
+pub fn splits(tree: Tree) -> List<Text> {
+  var found = Set<Text>()
+  for node in 1..tree.size() {
+    side = split_off(tree, tree.species_under(node))
+    if 2 <= side.size <= tree.species().size - 2 { found.add(side) }
+  }
+
+  found.into_list().sorted()
+}
+
+// The nodes that are one branch away, whichever way it points.
+pub fn adjacent(tree: Tree, node: Size) -> List<Size> {
+  if node == 0 { tree.children(0) } else { tree.children(node) + [tree.parents[node]] }
+}
+
+// The Newick for all that's reached by going to `node`, and never back to `from`.
+pub fn beyond(tree: Tree, from: Size?, node: Size) -> Text {
+  if tree.nodes[node].species is some(species) { return species }
+  onward = adjacent(tree, node).filter(next => next != from)
+  "({onward.map(next => beyond(tree, node, next)).join(",")})"
+}
+
+// The same unrooted tree, with its root at each fork and on each branch.
+pub fn rootings(tree: Tree) -> List<Tree> {
+  var found = List<Tree>()
+  for node in 0..tree.size() {
+    if tree.nodes[node].species is none { found.push(tree_of(beyond(tree, none, node))) }
+    if node == 0 { continue }
+    parent = tree.parents[node]
+    found.push(tree_of("({beyond(tree, parent, node)},{beyond(tree, node, parent)})"))
+  }
+
+  found
+}

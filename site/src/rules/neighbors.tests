@@ -1,4 +1,4 @@
-import ./helpers { grown_tree, tree_of }
+import ./helpers { adjacent, beyond, grown_tree, rootings, split_off, splits, tree_of }
 import ./newick
 import ./swaps { swapped }
 
@@ -15,21 +15,6 @@ test "a branch trades places with its parent's sibling" {
 
 test "cousins on either side of the root are neighbors" {
   expect neighbors_of("((A,B),(C,D))")[4..] == ["((A, C), (B, D));", "((A, D), (C, B));"]
-}
-
-// The ways in which a tree's inner branches divide its species, which don't depend on the root.
-fn splits(tree: Tree) -> List<Text> {
-  all = tree.species().sorted()
-  var found = Set<Text>()
-  for node in 1..tree.size() {
-    under = tree.species_under(node)
-    side = all.filter(species => under.has(species) == under.has("A"))
-    if 2 <= side.size <= all.size - 2 { found.add(side.join("")) }
-  }
-
-  var sides = List<Text>()
-  for side in found { sides.push(side) }
-  sides.sorted()
 }
 
 test "all 2(n - 3) nearest-neighbor interchanges are tried" (choices: List<u8>) {
@@ -59,5 +44,38 @@ test "any swap that changes just one inner branch is tried, and none is tried tw
       after = splits(swapped(tree, Swap { upper, lower }) else continue)
       expect after.count(side => not before.has(side)) != 1 or reached.has(after)
     }
+  }
+}
+
+// A slow model that knows nothing of roots. Across each inner branch, it trades each branch at one
+// end for each at the other, and returns the splits that this leaves.
+fn unrooted_neighbors(rooted: Tree) -> Set<List<Text>> {
+  tree =
+    rootings(rooted).first_where(other => other.children(0).size > 2) else panic("it has a fork")
+  var found = Set<List<Text>>()
+  for near in 1..tree.size() {
+    (far, side) = (tree.parents[near], tree.species_under(near))
+    kept = splits(tree).filter(split => split != split_off(tree, side))
+    for leaving in adjacent(tree, near).filter(node => node != far) {
+      for coming in adjacent(tree, far).filter(node => node != near) {
+        (left, came) = (beyond(tree, near, leaving), beyond(tree, far, coming))
+        traded = tree.species()
+          .filter(name => came.contains(name) or (side.has(name) and not left.contains(name)))
+        found.add((kept + [split_off(tree, traded)]).sorted())
+      }
+    }
+  }
+
+  found
+}
+
+test "wherever the root is, the swaps that are tried give the same unrooted trees" (
+  choices: List<u8>,
+) {
+  tree = grown_tree(8, choices)
+  expected = unrooted_neighbors(tree)
+  for rooted in rootings(tree) {
+    reached = swaps_in(rooted).filter_map(swap => swapped(rooted, swap)).map(after => splits(after))
+    expect Set.of(reached.filter(after => after != splits(tree))) == expected
   }
 }

@@ -1,6 +1,6 @@
 // Tries each swap of neighboring branches, and keeps those that lower the total. It goes one swap
 // at a time, so that the page can stay responsive on a large tree.
-import ./neighbors { are_alike, is_neighboring }
+import ./neighbors { are_alike, are_only_children, is_neighboring }
 import ./parsimony { changes, is_history, is_minimum }
 import ./swaps { Swap, is_swap_of, partner, swapped }
 import ./traits { State, Trait }
@@ -44,6 +44,23 @@ pub spec fn is_no_help(tree: Tree, columns: [Trait], swap: Swap, total: Int) -> 
   }
 }
 
+// The root has two children, and one of them is this species.
+pub spec fn is_outgroup(tree: Tree, species: Text) -> Bool {
+  any tip: Size {
+    any rest: Size {
+      are_only_children(tree, 0, tip, rest) and tree.nodes[tip].species == species
+    }
+  }
+}
+
+pub spec fn keeps_outgroup(tree: Tree, after: Tree) -> Bool {
+  opaque
+
+  every species: Text {
+    if is_outgroup(tree, species) { is_outgroup(after, species) }
+  }
+}
+
 pub type Search {
   pub readonly tree: Tree,
   pub readonly columns: List<Trait>,
@@ -53,10 +70,12 @@ pub type Search {
   pub readonly found: List<Suggestion> = [],
 }
   claim are_minimums(@tree, @columns, @counts) and @tried <= @candidates.size
-  // A suggestion keeps every species, its counts are exact, and their total is lower.
+  // A suggestion keeps every species and any outgroup, its counts are exact, and their total is
+  // lower.
   claim every suggestion in @found {
     swapped(@tree, suggestion.swap) is some(after)
       and is_permutation(after.species(), @tree.species())
+      and keeps_outgroup(@tree, after)
       and are_minimums(after, @columns, suggestion.counts)
       and suggestion.counts.sum() < @counts.sum()
   }

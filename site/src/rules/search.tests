@@ -1,5 +1,6 @@
 import ./helpers {
-  Cell, count_changes, grown_tree, shortest_by_trying_all, spelled, trait_of, tree_of,
+  Cell, count_changes, grown_tree, rootings, shortest_by_trying_all, spelled, splits, trait_of,
+  tree_of,
 }
 import ./newick
 
@@ -73,4 +74,34 @@ test "a swap may cross the root, but doesn't split a fork" {
   expect suggested("((A,B),(C,D));", "1010") == [("((A,C),(B,D));", 1)]
   expect suggested("(A,B,C,D);", "1100").is_empty()
   expect count_all(tree_of("(A,B,C,D);"), [trait_of("1100")]) == [2]
+}
+
+// The species on each of the root's branches.
+fn root_groups(tree: Tree) -> List<List<Text>> {
+  tree.children(0).map(child => tree.species_under(child).sorted()).sorted()
+}
+
+test "every rooting gets the same suggestions, and only a swap at the root regroups its branches" (
+  first: [Cell; 7],
+  second: [Cell; 7],
+  choices: List<u8>,
+) {
+  columns = [first, second].map(cells => trait_of(spelled(cells), state_count: 3))
+  lists = rootings(grown_tree(7, choices)).map(tree => {
+    var reached = Set<(List<Text>, List<Int>)>()
+    for found in finished(tree, columns).ranked() {
+      after = swapped(tree, found.swap) else panic("it was suggested")
+      reached.add((splits(after), found.counts))
+
+      // Unless the one branch that's new is the root's own, the root is where it was.
+      lost = splits(tree).first_where(split => not splits(after).has(split))
+      is_at_root = root_groups(tree).any(group => helpers.split_off(tree, group) == lost)
+      expect after.children(0).size == tree.children(0).size
+      expect (root_groups(after) == root_groups(tree)) == not is_at_root
+    }
+
+    reached
+  })
+
+  expect lists.all(reached => reached == lists[0])
 }
