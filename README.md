@@ -74,12 +74,15 @@ These are proved for every tree and grid, whenever the calculation returns.
 
 - **A suggested swap keeps every species and lowers the total,** and its counts are exact too
   (`search.Search`).
+- **It keeps your outgroup.** If the root has two children and one is a single species, that same
+  species is one of the root's two children afterward (`search.keeps_outgroup`).
 - **Every neighboring swap that helps is listed,** or else its twin is (`neighbors.are_alike`). That
   twins give the same tree, apart from its root and the order of its branches, is only tested. The
   page can't take the list from an unfinished search (`Search.ranked`). Choices and limits says
   which branches are neighbors.
-- Any swap, including one of your own, keeps every species. Its two branches get each other's
-  parents, and every other branch keeps its own (`swaps.swapped`).
+- Any swap, including one of your own, keeps every species. The branches on its two sides get each
+  other's parents, and every other branch keeps its own (`swaps.swapped`, `Swap.sides`). That the
+  page names and shades those sides is only tested.
 
 **The grid**
 
@@ -97,9 +100,14 @@ These are only tested:
   every history of 6 species, and the number with a plainer count on 26 species and up to 8 states.
 - That no swap is listed twice, and that what the proofs call neighbors takes in every swap that
   changes just one inner branch. Both are tried on generated trees of 8 species.
+- That the trees suggested are the same wherever the root is, and that only a swap at the root's own
+  branches regroups them. Every rooting of generated trees of 7 and 8 species is tried, and the
+  swaps are compared with a model that has no root.
 - Reading and writing Newick, tables and saves, and so that a saved study opens as it was, and an
   exported grid is pasted back with the same cells. A tree that's read is compared with the
   generated shape that its text was written from.
+- Which cells are unknown, and which traits a table's preview warns of.
+- Which replaced study is kept, and that it can be brought back.
 - That a cell which lists several states is refused, and that the trait editor refuses the same
   names. Both are tried on generated cells.
 - All that the page draws and does, including that it shows the proved answers for the study that's
@@ -159,9 +167,14 @@ storage.
 - If several states arose twice in only some of the shortest histories, the verdict lists them, as
   in "“0” or “1” may have arisen more than once". For just absent and present, in any case, it's
   "May have been lost more than once, or arisen more than once".
-- Two branches are *neighbors* if one inner branch lies between them. A root with two children is
-  only a point on the branch that joins them, so a swap can reach past it, and may then move the
-  root. In `(A,(B,(C,D,E)))`, A and C are neighbors, just as they are in `(A,B,(C,D,E))`.
+- Two branches are *neighbors* if one inner branch lies between them. At every fork, the branch
+  that leads toward the root counts too. Trading it leaves the root where it was, so the other
+  branches at the two forks are the ones that move. In `(A,(B,(C,D,E)))`, C is a neighbor of the way
+  to A, and B trades places with D and E to give `(A,(D,E,(B,C)))`. A swap of your own always trades
+  just two branches.
+- A root with two children is only a point on the branch that joins them, so a swap can cross it, as
+  from `((A,B),(C,D))` to `((A,C),(B,D))`. A root with three or more is a fork like any other, whose
+  own branches can be swapped away. Two suggestions there may differ only in their roots.
 - Swaps look just one step away, so they can stop short of the best tree.
 - In a window at least 1200 wide there's always room for six columns, and the keys scroll the
   cursor clear of the tree and the names. To make that room the tree is drawn narrower, a very long

@@ -23,6 +23,11 @@ pub fn group_name(species: [Text], separator: Str) -> Text {
 // Names a branch by the species at its tips.
 pub fn branch_name(tree: Tree, node: Size) -> Text { group_name(tree.species_under(node), " + ") }
 
+// Names every branch on one side of a swap, since two swaps may differ in just the last.
+pub fn side_name(tree: Tree, nodes: [Size]) -> Text {
+  listed(nodes.map(node => branch_name(tree, node)), "and")
+}
+
 pub fn node_name(tree: Tree, node: Size) -> Text {
   if node == 0 { return "The root" }
   tree.nodes[node].species else "Ancestor of {branch_name(tree, node)}"

@@ -32,13 +32,6 @@ pub spec fn crosses_root(tree: Tree, swap: Swap) -> Bool {
     and are_only_children(tree, 0, tree.parents[swap.upper], tree.parents[swap.lower])
 }
 
-// For the same reason, each of those two children is a neighbor of the other's grandchildren.
-pub spec fn passes_root(tree: Tree, outer: Size, inner: Size) -> Bool {
-  0 < inner < tree.size()
-    and tree.parents[inner] != 0
-    and are_only_children(tree, 0, outer, tree.parents[tree.parents[inner]])
-}
-
 // The two branches are one inner branch apart. With forks of two, these swaps are the
 // nearest-neighbor interchanges.
 pub spec fn is_neighboring(tree: Tree, swap: Swap) -> Bool {
@@ -47,8 +40,7 @@ pub spec fn is_neighboring(tree: Tree, swap: Swap) -> Bool {
     and (is_uncle(tree, upper, lower)
       or is_uncle(tree, lower, upper)
       or crosses_root(tree, swap)
-      or passes_root(tree, upper, lower)
-      or passes_root(tree, lower, upper))
+      or swap.is_rootward(tree))
 }
 
 // In ((A,B),(C,D)), swapping A with C gives the same tree as swapping B with D.
@@ -65,17 +57,16 @@ pub spec fn is_in_narrow_forks(tree: Tree, inner: Size, uncle: Size, sibling: Si
     and are_only_children(tree, tree.parents[tree.parents[inner]], tree.parents[inner], uncle)
 }
 
-// In (A,(B,(C,D))), swapping A with C gives the same tree as swapping B with D, but for its root.
-pub spec fn are_rerooted(tree: Tree, one: Swap, other: Swap) -> Bool {
-  inner = if passes_root(tree, one.upper, one.lower) { one.lower } else { one.upper }
-  (passes_root(tree, one.upper, one.lower) or passes_root(tree, one.lower, one.upper))
-    and (is_in_narrow_forks(tree, inner, other.upper, other.lower)
-      or is_in_narrow_forks(tree, inner, other.lower, other.upper))
+// In (A,(B,(C,D))), swapping C with the way to the root is just swapping B with D.
+pub spec fn move_the_same(tree: Tree, one: Swap, other: Swap) -> Bool {
+  one.is_rootward(tree)
+    and (is_in_narrow_forks(tree, one.lower, other.upper, other.lower)
+      or is_in_narrow_forks(tree, one.lower, other.lower, other.upper))
 }
 
 // Two such swaps are twins, and only one of them has to be tried.
 pub spec fn are_alike(tree: Tree, one: Swap, other: Swap) -> Bool {
-  one == other or are_mirrored(tree, one, other) or are_rerooted(tree, one, other)
+  one == other or are_mirrored(tree, one, other) or move_the_same(tree, one, other)
 }
 
 pub spec fn covers_neighbors(tree: Tree, listed: [Swap]) -> Bool {
@@ -107,25 +98,15 @@ pub fn swaps_in(tree: Tree) -> List<Swap> {
   }
 
   spec near = found
-  if tree.children(0) is [top, bottom] {
-    found.append(across_root(tree, top, bottom))
-    found.append(past_root(tree, top, bottom))
-    found.append(past_root(tree, bottom, top))
-  }
-
+  if tree.children(0) is [top, bottom] { found.append(across_root(tree, top, bottom)) }
+  found.append(toward_root(tree))
   prove every swap in near { found.has(swap) }
   prove every swap: Swap {
     if is_neighboring(tree, swap) {
       any other in found { are_alike(tree, swap, other) }
     }
   } by {
-    if passes_root(tree, swap.upper, swap.lower) {
-      passing_is_covered(tree, swap.upper, swap.lower, found)
-    }
-
-    if passes_root(tree, swap.lower, swap.upper) {
-      passing_is_covered(tree, swap.lower, swap.upper, found)
-    }
+    if swap.is_rootward(tree) { rootward_is_covered(tree, swap, found) }
   }
 
   prove every swap in found { swap.is_possible(tree) } by { neighbors_can_be_swapped(tree, swap) }
@@ -146,7 +127,7 @@ fn with_uncles(tree: Tree, node: Size) -> List<Swap> {
 
   children = tree.children(node)
   if children.is_empty() { return [] }
-  pairings(tree.children(tree.parents[node]).filter(sibling => sibling != node), children)
+  pairings(tree.siblings(node), children)
 }
 
 fn across_root(tree: Tree, top: Size, bottom: Size) -> List<Swap> {
@@ -171,35 +152,32 @@ fn across_root(tree: Tree, top: Size, bottom: Size) -> List<Swap> {
   pairings(uppers, lowers)
 }
 
-// The swaps of one of the root's two children with the other's grandchildren.
-fn past_root(tree: Tree, outer: Size, other: Size) -> List<Swap> {
-  proved require are_only_children(tree, 0, outer, other)
-  claim every swap in result { is_neighboring(tree, swap) }
-  claim every inner: Size {
-    if passes_root(tree, outer, inner) {
-      result.has(Swap.between(outer, inner)) or has_narrow_forks(tree, inner)
-    }
+// The swap of each branch with the one that leads from its grandparent toward the root.
+fn toward_root(tree: Tree) -> List<Swap> {
+  claim every swap in result { swap.is_rootward(tree) }
+  claim every swap: Swap {
+    if swap.is_rootward(tree) { result.has(swap) or has_narrow_forks(tree, swap.lower) }
   }
 
   var found = List<Swap>()
-  middles = tree.children(other)
-  for at, middle in middles {
-    invariant every inner in 1..tree.size() {
-      if middles[..at].has(tree.parents[inner]) {
-        found.has(Swap.between(outer, inner)) or has_narrow_forks(tree, inner)
+  for lower in 1..tree.size() {
+    invariant every swap: Swap {
+      if swap.is_rootward(tree) and swap.lower < lower {
+        found.has(swap) or has_narrow_forks(tree, swap.lower)
       }
     }
 
-    // Between two forks of two, a swap that's already listed gives the same tree but for its root.
-    inners = tree.children(middle)
-    if middles is [first, second] and inners is [left, right] {
-      spec uncle = if middle == first { second } else { first }
-      prove is_in_narrow_forks(tree, left, uncle, right)
-        and is_in_narrow_forks(tree, right, uncle, left)
+    fork = tree.parents[lower]
+    swap = Swap { upper: tree.parents[fork], lower }
+    if not swap.is_rootward(tree) { continue }
+
+    // Between two forks of two, it's the swap of a sibling and an uncle, which is already listed.
+    if tree.siblings(lower) is [sibling] and tree.siblings(fork) is [uncle] {
+      prove is_in_narrow_forks(tree, lower, uncle, sibling)
       continue
     }
 
-    found.append(pairings([outer], inners))
+    found.push(swap)
   }
 
   found

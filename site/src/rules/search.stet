@@ -2,11 +2,12 @@
 // at a time, so that the page can stay responsive on a large tree.
 import ./neighbors { are_alike, are_only_children, is_neighboring }
 import ./parsimony { changes, is_history, is_minimum }
-import ./swaps { Swap, is_swap_of, partner, swapped }
+import ./swaps { Swap, is_swap_of, new_parent, swapped }
 import ./traits { State, Trait }
 import ./trees { Tree }
 
 part proofs/search
+part proofs/outgroup
 
 // `counts` has each trait's fewest changes once the swap is made.
 pub data Suggestion { swap: Swap, counts: List<Int> }
@@ -104,7 +105,11 @@ pub fn Search.try_next(edit self) {
   swap = @candidates[@tried]
   after = swapped(@tree, swap) else panic("neighbors can be swapped")
   counts = count_all(after, @columns)
-  if counts.sum() < @counts.sum() { @found.push(Suggestion { swap, counts }) }
+  if counts.sum() < @counts.sum() {
+    proof saving_keeps_outgroup(@tree, swap, after, @columns, @counts, counts)
+    @found.push(Suggestion { swap, counts })
+  }
+
   @tried += 1
 }
 

@@ -37,14 +37,17 @@ test "every neighbor with a lower total is suggested" (
 }
 
 test "a swap that helps is found beside a fork of three, wherever the root is" {
-  for text in ["(A,B,(C,D,E))", "(A,(B,(C,D,E)))", "(((C,D,E),B),A)"] {
+  for (text, moving) in [
+    ("(A,B,(C,D,E))", "A C"), ("(A,(B,(C,D,E)))", "B DE"), ("(((C,D,E),B),A)", "B DE"),
+  ] {
     tree = tree_of(text)
     found = finished(tree, [trait_of("10011")]).ranked()
     expect found.map(suggestion => suggestion.counts) == [[1]]
-    expect [found[0].swap.upper, found[0].swap.lower]
-        .flat_map(node => tree.species_under(node))
-        .sorted()
-      == ["A", "C"]
+    (uppers, lowers) = found[0].swap.sides(tree)
+    expect [uppers, lowers]
+        .map(side => side.flat_map(node => tree.species_under(node)).join(""))
+        .join(" ")
+      == moving
   }
 }
 

@@ -17,7 +17,8 @@ test "a swap changes the parents of its two nodes, and nothing else" (
 ) {
   tree = grown_tree(8, choices)
   swap = Swap.between(one % tree.size(), other % tree.size())
-  after = swapped(tree, swap) else return
+  if not swap.is_apart(tree) { return }
+  after = swapped(tree, swap) else panic("they're apart")
 
   // A tree that has just been read has each node's position as its id.
   for id in 1..tree.size() {
@@ -26,4 +27,16 @@ test "a swap changes the parents of its two nodes, and nothing else" (
   }
 
   expect tree_of(newick.write(after)).parents == after.parents
+}
+
+test "a rootward swap moves the other branches at its two forks, and nothing else" {
+  tree = tree_of("(A,(B,(C,(D,E),(F,G),H),(I,J)),K)")
+  swap = Swap { upper: 2, lower: 6 }
+  expect swap.sides(tree) == ([3, 13], [5, 9, 12])
+  expect swapped(tree, swap).map(after => newick.write(after))
+    == "(A, (C, (F, G), H, (B, (D, E), (I, J))), K);"
+
+  // The root has no branch above it, and a great-grandparent's is too far away.
+  expect swapped(tree, Swap { upper: 0, lower: 3 }) is none
+  expect swapped(tree, Swap { upper: 2, lower: 7 }) is none
 }

@@ -121,6 +121,17 @@ pub fn Tree.children(self, node: Size) -> List<Size> {
   children
 }
 
+pub fn Tree.siblings(self, node: Size) -> List<Size> {
+  require 0 < node < @nodes.size
+  claim not result.is_empty()
+  claim every other: Size {
+    result.has(other)
+      == (0 < other < @nodes.size and other != node and @parents[other] == @parents[node])
+  }
+
+  @children(@parents[node]).filter(other => other != node)
+}
+
 pub fn Tree.species_under(self, node: Size) -> List<Text> {
   species_in(@nodes[node..@end_of(node)])
 }

@@ -61,10 +61,15 @@ pub live evidence: List<(Size, Size)> = {
   cells
 }
 
-// The nodes whose branches are shaded on the board: the two halves of a swap, or one that is
-// picked.
-pub live shaded: List<Size> = match spotlight.current {
-  :swap(swap) => [swap.upper, swap.lower]
-  :node(node) | :trading(node) => [node]
+// `side` tells the two halves of a swap apart.
+pub data Shaded { key node: Size, side: Size = 0 }
+
+// The branches that are shaded on the board: those that a swap moves, or one that is picked.
+pub live shaded: List<Shaded> = match spotlight.current {
+  :swap(swap) => {
+    (uppers, lowers) = swap.sides(editor.study.tree)
+    uppers.map(node => Shaded { node }) + lowers.map(node => Shaded { node, side: 1 })
+  }
+  :node(node) | :trading(node) => [Shaded { node }]
   else => []
 }

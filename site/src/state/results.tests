@@ -42,9 +42,10 @@ fn expect_fresh_answers(tab: BrowserTab) {
 
   while not search.is_done() { search.try_next() }
   open_swaps(tab)
-  expect tab.texts(css(".pair")) == search.ranked().map(
-    found => "{wording.branch_name(tree, found.swap.upper)} ⇄ {wording.branch_name(tree, found.swap.lower)}"
-  )
+  expect tab.texts(css(".pair")) == search.ranked().map(found => {
+    (uppers, lowers) = found.swap.sides(tree)
+    "{wording.side_name(tree, uppers)} ⇄ {wording.side_name(tree, lowers)}"
+  })
 }
 
 test "after any run of edits, the answers are for the tree and the grid that are drawn" {

@@ -8,4 +8,4 @@ line.stripe { stroke-linecap: butt }
 [data-change="possible"] .change { fill: var(--paper); stroke: var(--foreground); scale: 0.8 }
 
 .shade { fill: var(--upper-wash) }
-.shade + .shade { fill: var(--lower-wash) }
+.shade[data-side="1"] { fill: var(--lower-wash) }

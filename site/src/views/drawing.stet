@@ -21,7 +21,7 @@ pub view Drawing() {
   live tree = editor.study.tree
 
   <svg class="drawing" height={editor.species.size * row_height} role="group" aria-label="The tree">
-    for node in results.shaded { <Shade node={node} at={motion.points[node]}/> }
+    for shaded in results.shaded { <Shade shaded={shaded} at={motion.points[shaded.node]}/> }
     <Stroke
       from={Point { ..motion.points[0], across: -0.04 }}
       to={motion.points[0]}
@@ -47,12 +47,13 @@ pub view Drawing() {
 }
 
 // A wash of color behind a whole branch.
-view Shade(node: Size, at: Point) {
-  (first, end) = layout.rows_under(editor.study.tree, node)
+view Shade(shaded: results.Shaded, at: Point) {
+  (first, end) = layout.rows_under(editor.study.tree, shaded.node)
   left = x_of(at) - 4.0
 
   <rect
     class="shade"
+    data-side={shaded.side}
     x="{left}%"
     y={first * row_height}
     width="{110.0 - left}%"

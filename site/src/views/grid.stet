@@ -13,7 +13,8 @@ import ../wording
 import ./swatch { Swatch }
 
 pub view Grid() {
-  live shaded_rows = results.shaded.map(node => layout.rows_under(editor.study.tree, node))
+  live shaded_rows =
+    results.shaded.map(shaded => (layout.rows_under(editor.study.tree, shaded.node), shaded.side))
 
   <table
     id="grid"
@@ -44,7 +45,8 @@ pub view Grid() {
       on.lostpointercapture={if event.target_is_self { painting.cancel() }}
     >
       for row, species in editor.species key row row_height 30 {
-        <Row row={row} species={species} shaded_rows={@shaded_rows}/>
+        side = @shaded_rows.first_where((((first, end), _)) => first <= row < end)?.1
+        <Row row={row} species={species} shaded_side={side}/>
       }
     </tbody>
   </table>
@@ -68,14 +70,14 @@ view Heading(position: Size, column: Trait, finding: Finding) {
   </th>
 }
 
-view Row(row: Size, species: Str, shaded_rows: [(Size, Size)]) {
+view Row(row: Size, species: Str, shaded_side: Size?) {
   // A row that's still sliding can't be painted, since a drag goes by where the rows will end up.
   offset = (motion.row_offsets.get(row) else 0.0) * F64(layout.row_height)
 
   <tr
     style.translate={if offset == 0.0 { "none" } else { "0 {offset}px" }}
     class.at-cursor={row == painting.cursor.line}
-    data-shade={shaded_rows.find_where(((first, end)) => first <= row < end)}
+    data-shade={shaded_side}
   >
     <th class="species" scope="row">{species}</th>
     for position, column in results.columns key position {

@@ -63,7 +63,7 @@ pub fn describe(node: Size) -> Text {
 fn partner_swap(node: Size) -> Swap? {
   :trading(picked) = spotlight.current else return none
   swap = Swap.between(picked, node)
-  if swap.is_possible(editor.study.tree) { swap } else { none }
+  if swap.is_apart(editor.study.tree) { swap } else { none }
 }
 
 fn pick(node: Size) {
@@ -91,10 +91,10 @@ pub fn focus(node: Size) {
   Window.focus("node-{node}")
 }
 
-// A branch's name, which scrolls to that branch when it's pressed.
-pub view BranchLink(node: Size) {
+// A branch's name, or that of a group that it leads, which scrolls to it when it's pressed.
+pub view BranchLink(node: Size, name: Str? = none) {
   <button class="plain branch-link" on.click={focus(node)}>
-    {wording.branch_name(editor.study.tree, node)}
+    {name else wording.branch_name(editor.study.tree, node)}
   </button>
 }
 

@@ -2,7 +2,8 @@
 .suggestion p { margin: 0 }
 .suggestion button { flex: none }
 
-.pair { line-height: 1.7 }
+/* Beside a wide fork, a swap may name hundreds of branches. */
+.pair { max-height: 12lh; overflow: auto; line-height: 1.7 }
 mark { display: inline-block; margin: 1px 0; padding: 0 6px; border-radius: 5px; color: inherit }
 mark.upper { background: var(--upper-wash) }
 mark.lower { background: var(--lower-wash) }

@@ -41,8 +41,9 @@ view SuggestionList(found: [Suggestion]) {
 }
 
 view SuggestionRow(suggestion: Suggestion) {
-  live upper = wording.branch_name(editor.study.tree, suggestion.swap.upper)
-  live lower = wording.branch_name(editor.study.tree, suggestion.swap.lower)
+  live sides = suggestion.swap.sides(editor.study.tree)
+  live upper = wording.side_name(editor.study.tree, @sides.0)
+  live lower = wording.side_name(editor.study.tree, @sides.1)
   live is_shown = spotlight.current == :swap(suggestion.swap)
 
   // Passing over the list mustn't interrupt a swap that's already being shown or chosen.
@@ -64,9 +65,9 @@ view SuggestionRow(suggestion: Suggestion) {
   >
     <div>
       <p class="pair">
-        <mark class="upper"><BranchLink node={suggestion.swap.upper}/></mark>
+        <mark class="upper"><BranchLink node={@sides.0[0]} name={@upper}/></mark>
         " ⇄ "
-        <mark class="lower"><BranchLink node={suggestion.swap.lower}/></mark>
+        <mark class="lower"><BranchLink node={@sides.1[0]} name={@lower}/></mark>
       </p>
       <p class="saving">
         "{results.settled_counts.sum()} → {wording.changes(suggestion.counts.sum())}"

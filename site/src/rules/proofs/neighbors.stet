@@ -12,14 +12,14 @@ spec fn has_narrow_forks(tree: Tree, inner: Size) -> Bool {
   }
 }
 
-proof fn passing_is_covered(tree: Tree, outer: Size, inner: Size, found: [Swap]) {
-  require passes_root(tree, outer, inner)
-  require found.has(Swap.between(outer, inner)) or has_narrow_forks(tree, inner)
+proof fn rootward_is_covered(tree: Tree, swap: Swap, found: [Swap]) {
+  require swap.is_rootward(tree)
+  require found.has(swap) or has_narrow_forks(tree, swap.lower)
   require every uncle: Size {
     every nephew: Size {
       if is_uncle(tree, uncle, nephew) { found.has(Swap.between(nephew, uncle)) }
     }
   }
 
-  claim any other in found { are_alike(tree, Swap.between(outer, inner), other) }
+  claim any other in found { are_alike(tree, swap, other) }
 }

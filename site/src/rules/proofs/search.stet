@@ -70,7 +70,7 @@ proof fn rivals_add_up(tree: Tree, rival: Tree, columns: [Trait]) {
 // Whether a node differs from the parent that the swap gives it. `history` goes by the positions
 // before the swap.
 spec fn differs(tree: Tree, swap: Swap, history: [State], node: Int) -> Bool {
-  history.get(node) != history.get(tree.parents.get(partner(swap, node)) else 0)
+  history.get(node) != history.get(new_parent(tree, swap, node))
 }
 
 spec fn changes_after(tree: Tree, swap: Swap, history: [State], end: Int) -> Int {
@@ -142,7 +142,8 @@ proof fn same_changes(
   }
 }
 
-// The two ancestors that the swaps lie between trade states, which changes at most six branches.
+// For mirrored swaps, the two ancestors that they lie between trade states, which changes at most
+// six branches. Other twins give each node the same parent, so the same history will do.
 spec fn adapted_history(
   tree: Tree,
   one: Swap,
@@ -159,18 +160,19 @@ spec fn adapted_history(
   claim changes_after(tree, other, result, tree.size())
     <= changes_after(tree, one, history, tree.size())
 
-  if one == other { return history }
+  if not neighbors.are_mirrored(tree, one, other) {
+    prove every node in 1..tree.size() {
+      new_parent(tree, one, node) == new_parent(tree, other, node)
+    }
+
+    return history
+  }
+
   (near, far) = (tree.parents[other.upper], tree.parents[other.lower])
   traded = history.with_item_at(near, history[far]).with_item_at(far, history[near])
   touched = [near, far, one.upper, one.lower, other.upper, other.lower]
-  if neighbors.are_mirrored(tree, one, other) {
-    only_these_differ(tree, one, other, history, traded, touched, tree.size())
-    return traded
-  }
-
-  rerooted = traded.with_item_at(0, history[max(near, far)])
-  only_these_differ(tree, one, other, history, rerooted, touched, tree.size())
-  rerooted
+  only_these_differ(tree, one, other, history, traded, touched, tree.size())
+  traded
 }
 
 spec fn saving_at(

@@ -99,7 +99,8 @@ proof fn shifted_is_outline(tree: Tree, cuts: Cuts, nodes: [Node]) {
 }
 
 proof fn shifted_is_swap(tree: Tree, swap: Swap, after: Tree) {
-  require swap.is_possible(tree) and is_shifted(tree, cuts_of(tree, swap), after.nodes)
+  require swap.is_apart(tree) and not swap.is_rootward(tree)
+  require is_shifted(tree, cuts_of(tree, swap), after.nodes)
   claim is_swap_of(tree, swap, after)
 
   spec cuts = cuts_of(tree, swap)
@@ -130,7 +131,7 @@ pub spec fn are_places(
       places[node] < tree.size()
         and origins[places[node]] == node
         and after.nodes[places[node]].species == tree.nodes[node].species
-        and (node == 0 or after.parents[places[node]] == places[tree.parents[partner(swap, node)]])
+        and (node == 0 or after.parents[places[node]] == places[new_parent(tree, swap, node)])
     }
 }
 
@@ -140,8 +141,14 @@ pub spec fn places_in(tree: Tree, swap: Swap, after: Tree) -> (List<Size>, List<
   require is_swap_of(tree, swap, after)
   claim are_places(tree, swap, after, result.0, result.1)
 
+  nodes = range_list(0, tree.size())
+  if swap.is_rootward(tree) {
+    nest = nest_of(tree, swap)
+    branches_nest(tree, swap)
+    return (nodes.map(node => Size(turned(nest, node))), nodes.map(at => Size(unturned(nest, at))))
+  }
+
   cuts = cuts_of(tree, swap)
   prove are_cuts(tree, cuts)
-  nodes = range_list(0, tree.size())
   (nodes.map(node => Size(shifted(cuts, node))), nodes.map(at => Size(unshifted(cuts, at))))
 }
