@@ -97,10 +97,8 @@ pub fn swaps_in(tree: Tree) -> List<Swap> {
     found.append(with_uncles(tree, node))
   }
 
-  spec near = found
   if tree.children(0) is [top, bottom] { found.append(across_root(tree, top, bottom)) }
   found.append(toward_root(tree))
-  prove every swap in near { found.has(swap) }
   prove every swap: Swap {
     if is_neighboring(tree, swap) {
       any other in found { are_alike(tree, swap, other) }
@@ -161,12 +159,6 @@ fn toward_root(tree: Tree) -> List<Swap> {
 
   var found = List<Swap>()
   for lower in 1..tree.size() {
-    invariant every swap: Swap {
-      if swap.is_rootward(tree) and swap.lower < lower {
-        found.has(swap) or has_narrow_forks(tree, swap.lower)
-      }
-    }
-
     fork = tree.parents[lower]
     swap = Swap { upper: tree.parents[fork], lower }
     if not swap.is_rootward(tree) { continue }

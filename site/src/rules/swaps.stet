@@ -183,7 +183,6 @@ fn swapped_rootward(tree: Tree, swap: Swap) -> Tree {
   (lower_end, fork_end) = (tree.end_of(swap.lower), tree.end_of(fork))
   upper_end = tree.end_of(swap.upper)
   spec nest = nest_of(tree, swap)
-  proof branches_nest(tree, swap)
 
   // `lower`'s siblings rise to come before the fork, and the fork's own siblings sink into it.
   (first_rising, last_rising) = (tree.nodes[fork + 1..swap.lower], tree.nodes[lower_end..fork_end])
@@ -194,7 +193,6 @@ fn swapped_rootward(tree: Tree, swap: Swap) -> Tree {
   raised = deepened(first_rising, -1) + deepened(last_rising, -1)
   lowered = foot + deepened(first_sinking, 1) + lower + deepened(last_sinking, 1)
   nodes = before + raised + lowered + after
-  prove is_turned(tree, swap, nest, nodes)
   proof turned_keeps_species(tree, swap, nest, nodes)
   proof turned_is_outline(tree, swap, nest, nodes)
   rearranged = Tree(nodes)

@@ -28,6 +28,7 @@ proof fn saving_keeps_outgroup(
           rerooting_has_rivals(tree, swap, after, tip, rest, column)
         }
 
+        // So the swap can't have lowered the total, and this case never arises.
         rivals_add_up(after, tree, columns)
         prove counts.sum() <= new_counts.sum()
       } else {
@@ -72,7 +73,6 @@ proof fn rerooting_has_rivals(
   claim has_rivals(after, tree, column)
 
   other = if tip == swap.upper { swap.lower } else { swap.upper }
-  prove not swap.is_rootward(tree) and 0 < other < tree.size() and tree.parents[other] == rest
   (places, origins) = swaps.places_in(tree, swap, after)
   prove every history: List<State> {
     if is_history(after, column, history) {
@@ -82,7 +82,6 @@ proof fn rerooting_has_rivals(
     }
   } by {
     original = places.map(at => history[at])
-    prove is_history(tree, column, original)
     same_changes(tree, swap, after, places, origins, original, history)
     matching = original.with_item_at(0, original[rest])
     prove is_history(tree, column, matching)

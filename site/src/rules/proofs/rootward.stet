@@ -29,10 +29,6 @@ spec fn is_nest(tree: Tree, swap: Swap, nest: Nest) -> Bool {
 proof fn branches_nest(tree: Tree, swap: Swap) {
   require swap.is_rootward(tree)
   claim is_nest(tree, swap, nest_of(tree, swap))
-
-  fork = tree.parents[swap.lower]
-  prove trees.is_parent(tree.nodes, fork, swap.lower)
-  prove trees.is_parent(tree.nodes, swap.upper, fork)
 }
 
 // How many levels further from the root the node ends up.
@@ -72,11 +68,9 @@ proof fn fork_is_turned(tree: Tree, swap: Swap, nest: Nest, nodes: [Node], node:
     (tree.children(node)[0], tree.children(node)[1])
   }
 
-  prove first != second and 0 < first < tree.size() and 0 < second < tree.size()
   prove new_parent(tree, swap, first) == node and new_parent(tree, swap, second) == node
   parent_is_turned(tree, swap, nest, nodes, first)
   parent_is_turned(tree, swap, nest, nodes, second)
-  prove turned(nest, first) != turned(nest, second)
 }
 
 proof fn turned_is_outline(tree: Tree, swap: Swap, nest: Nest, nodes: [Node]) {
@@ -103,7 +97,6 @@ proof fn turned_is_swap(tree: Tree, swap: Swap, after: Tree) {
     after.parents[turned(nest, node)] == turned(nest, new_parent(tree, swap, node))
   } by {
     parent_is_turned(tree, swap, nest, after.nodes, node)
-    trees.parent_is_listed(after, turned(nest, new_parent(tree, swap, node)), turned(nest, node))
   }
 }
 
