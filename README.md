@@ -22,8 +22,9 @@ It's written in Stet, whose pages are experimental. It has been tried only in Ch
   the traits scroll sideways.
 - **Summary** has each trait's count and verdict.
 - **Conflicts** lists the pairs of traits that no tree fits, with the species that show it.
-- **Swaps** lists the swaps of neighboring branches that lower the total, and can keep making the
-  best one. To try any other swap, click a dot on the tree.
+- **Swaps** lists the swaps of neighboring branches that lower the total, names and shades the
+  branches that each would move, and can keep making the best one. To try any other swap, click a
+  dot on the tree.
 - **Bring back,** in the Examples menu, reopens the latest study that was replaced.
 - **Export** gives the tree as Newick and the grid as CSV.
 
@@ -190,7 +191,7 @@ storage.
   common or by "Bring back", unless that's an unedited example or has no known cell. A grid that a
   pasted table replaced is only held by Undo.
 - "Bring back" is one step to undo. If it traded two studies, Undo and Redo trade them again, so
-  that neither is lost. If it replaced one that isn't kept, the menu goes on offering the same study.
+  that neither is lost. If it replaced one that isn't kept, the menu still offers the same study.
 
 ## The code
 
