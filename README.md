@@ -16,6 +16,9 @@ It's written in Stet, whose pages are experimental. It has been tried only in Ch
 - **Paste a tree** in Newick, or open one of the three examples, which are simplified for teaching.
 - **Paint the grid.** Click a cell, drag down a column, or use the arrows and type a state's symbol
   or `?`. You can also **paste a table** from a spreadsheet. Every edit can be undone.
+- **Add to cell,** the switch by the brushes, lets you give a cell several states.
+- **NEXUS** goes in either dialog. "Paste a table" puts its matrix on the open tree. "Paste a tree"
+  takes its tree, and if there's a matrix too, opens both as a new study.
 - **Trace** a trait by clicking its name. A solid diamond is a change that all of its shortest
   histories have, and a hollow one is in only some. You can step through those histories.
 - In a window at least 1200 wide, the tree, the species' names and the total **stay in view** while
@@ -122,35 +125,51 @@ storage.
 
 ## Choices and limits
 
-- States are unordered, so any change counts as one. A cell has one state or is unknown. In a table,
-  a blank, `?`, `NA`, `N/A`, `#N/A`, `N.A.`, `NaN` and `unknown` are unknown in any case, as are `-`
+- States are unordered, so any change counts as one. A cell has one state or several, or is unknown.
+  Several mean "one of these", even for a variable species.
+- **Conflicts use only cells of one state.** A cell of several counts as unknown there, so two
+  traits that have such cells may be unlisted though no tree fits both.
+- A trait with cells of several states can have extra changes though no state appears twice. Its
+  verdict is "Another tree needs fewer changes" if no other is true.
+- While "Add to cell" is on, a state's brush or its symbol adds that state to the cell. Unknown and
+  "the next state" still replace the cell, and after several states the next is the trait's first.
+- In a table, a blank, `?`, `NA`, `N/A`, `#N/A`, `N.A.`, `NaN` and `unknown` are unknown in any case, as are `-`
   in a column with no `+`, and `N` in a column of DNA or RNA. An en dash, an em dash or a minus sign
   alone is read as `-`.
 - The trait editor refuses a state's name that would be unknown by those rules. A saved study that
   has one opens with the same counts, but the editor won't save its trait until that's renamed.
+- A table's cell has several states if it's spelled in one of these ways. An unknown part makes the
+  whole cell unknown. The preview counts such cells, and names the first three traits with any.
+  - Names joined by `/`, `&`, `|` or the word "or" between spaces, in any case. No name may be
+    blank, or have a comma, a semicolon, or a bracket or an opening quote without its partner.
+  - Two or more single digits, or capital bases, in `()`, `[]` or `{}`. They're run together, as in
+    `{01}`, or all set apart by spaces, commas, semicolons or those joiners. `?` may be among them.
 - A table is refused if any other cell is spelled as a list of states. The refusal names the trait,
   the cell, and the first species in that column to have one. Rows for species that aren't in the
   tree are left out, whatever their cells say. These are the spellings:
-  - `/`, `&`, `|` or the separate word "or", in any case, with other text on both sides, as in
-    `annual/perennial` or `red (or brown)`.
+  - `/`, `&`, `|` or the separate word "or", with other text on both sides, as in `red (or brown)`
+    or `red, green or blue`.
   - Two or more digits in square brackets, with nothing else but spaces, `,`, `;` or `+`, as in
-    `[01]`.
+    `[10 11]`.
   - Numbers joined by `+`, as in `0+1`.
   - Two or more digits with spaces, commas, parentheses, braces, `/` or `&`, and nothing else, as in
-    `{01}` or `0 1`.
-- That rule goes by spelling alone. "blue-green" is one state, whatever its author meant, and so
-  are `red-or-brown`, `red, brown`, `[10-20]`, `{AG}`, `(AG)` and `0;1`, while `km/h` is refused.
+    `{10,11}` or `0 1`.
+- Those rules go by spelling alone. "blue-green" is one state, whatever its author meant, and so are
+  `red-or-brown`, `red, brown`, `[10-20]`, `{ag}`, `{AN}` and `0;1`, while `km/h` is two.
 - A table's preview has two warnings. Each names the first three such traits and counts the rest,
   and the table can still be used.
   - Spellings that differ only in case were joined into one state, as `AA`, `Aa` and `aa` are.
   - A trait's states include a base and also `N`, `R` or `Y`, in any case. Those are counted as
     states, though they may be codes for an uncertain base.
-- The trait editor refuses the same spellings as a state's name, so that an exported grid can be
-  pasted back. A saved study that has such a name opens with the same counts. Until that state is
-  renamed, the editor won't save its trait, and an export that has it can't be pasted back.
+- An export joins a cell's states by "or", since a spreadsheet would take `1/2` for a date.
+- **An export marks a name that's spelled like a list with backticks,** as in
+  `` `absent or reduced` ``, and writes any backtick inside it twice. In a cell of several states it
+  also marks a name that couldn't be joined by the rule above. A table reads a marked name as one
+  state, without its marks. Backticks round a name that needs none are a part of that name.
 - An export puts a state in brackets if it would be read back as unknown. That's `[-]` when no
   species has `+`, `[N]` when all the others have a base, and `[NaN]` from an earlier save. A second
-  kind of dash in such a save gets brackets too. A state that no species has isn't exported.
+  spelling of one name in such a save, like another kind of dash, gets brackets too. A state that no
+  species has isn't exported.
 - A state's symbol is its position, from 0, unless every state's name is one character, or some name
   is a number other than its position. Then a name of one character is its own symbol, and a longer
   one gets a letter, so that 0, 2 and 10 are shown as 0, 2 and a.
@@ -187,11 +206,30 @@ storage.
   with 50 forks of 10 species it takes about ten minutes, and each edit starts it again.
 - The browser keeps the open study, which its tabs share. Another tab's edit clears Undo. A browser
   that's killed can lose the last minute's edits.
-- It also keeps the latest study that was replaced by an example, by a tree with no species in
-  common or by "Bring back", unless that's an unedited example or has no known cell. A grid that a
-  pasted table replaced is only held by Undo.
+- It also keeps the latest study that was replaced by an example, by a NEXUS tree with its matrix,
+  by a tree with no species in common or by "Bring back", unless that's an unedited example or has
+  no known cell. A grid that a pasted table replaced is only held by Undo.
 - "Bring back" is one step to undo. If it traded two studies, Undo and Redo trade them again, so
   that neither is lost. If it replaced one that isn't kept, the menu still offers the same study.
+
+## NEXUS
+
+- It reads TREES with TRANSLATE, and DATA or CHARACTERS of type STANDARD, DNA or RNA. Comments and
+  other blocks are skipped, so traits are unordered and unweighted, and none is excluded. Of several
+  trees or matrices the first is used. "Paste a table" doesn't look at the trees.
+- FORMAT may have DATATYPE, SYMBOLS, MISSING, GAP, MATCHCHAR and INTERLEAVE, and also LABELS and
+  NOTOKENS, which change nothing. Anything else there is refused, and so is ELIMINATE.
+- Without SYMBOLS, standard states are the digits. In DNA and RNA, SYMBOLS adds to the four bases.
+  A symbol may be in either case. MISSING is `?` unless it's given, and there's no GAP unless it is.
+- Missing cells, gaps and the base `N` are unknown, as is a cell that lists one of them. `{01}`,
+  `(01)` and the other IUPAC codes are several states.
+- Every row has to have NCHAR cells and only declared symbols, even if its species isn't in the
+  tree. If the matrix's block gives NTAX, there have to be that many rows.
+- A trait is named as in "3. Leaf shape" or "Character 3". It has its labeled states and any others
+  that the tree's species have, in the symbols' order. If that's fewer than two, the first unused
+  symbols make up the number.
+- A state is named by its symbol if its label is missing, is a word for unknown, or is also the
+  label or the name of another state. So two states with one label are both named by their symbols.
 
 ## The code
 
