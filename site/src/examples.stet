@@ -1,7 +1,8 @@
 // The studies that come with the page. They're simplified for teaching.
 import ./rules/newick
 import ./rules/studies { Study }
-import ./rules/traits { State, Trait }
+import ./rules/state_sets { State }
+import ./rules/traits { Trait }
 import ./rules/trees { Tree }
 
 pub table Example | title: Str {

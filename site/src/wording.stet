@@ -1,7 +1,8 @@
 // How the page puts the rules' answers into words.
 import ./rules/names
 import ./rules/origins { Origins, Verdict }
-import ./rules/traits { State, Trait, max_states }
+import ./rules/state_sets { State, max_states }
+import ./rules/traits { Trait }
 import ./rules/trees { Tree }
 
 // Joins items as in "a, b or c".

@@ -1,6 +1,7 @@
 // What all of a trait's shortest histories say about each ancestor and each branch.
 import ./parsimony { Tally, is_best_step, is_minimum, is_shortest }
-import ./traits { State, Trait }
+import ./state_sets { State }
+import ./traits { Trait }
 import ./trees { Tree }
 
 part proofs/ancestors

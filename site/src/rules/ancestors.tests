@@ -1,4 +1,4 @@
-import ./helpers { Cell, grown_tree, shortest_by_trying_all, spelled, trait_of, tree_of }
+import ./helpers { AnyCell, grown_tree, shortest_by_trying_all, trait_of, trait_with, tree_of }
 
 test "the rest of the tree settles an ancestor whose children differ" {
   // The nodes are the root, A, (B,(C,D)), B, (C,D), C and D.
@@ -20,9 +20,9 @@ test "with nothing known, every state is possible and nothing changes" {
   expect found.changes.all(change => change == :none_needed)
 }
 
-test "it says what trying every history does" (cells: [Cell; 6], choices: List<u8>) {
+test "it says what trying every history does" (cells: [AnyCell; 6], choices: List<u8>) {
   tree = grown_tree(6, choices)
-  column = trait_of(spelled(cells), state_count: 3)
+  column = trait_with(cells)
   shortest = shortest_by_trying_all(tree, column)
   found = trace(tree, column)
   for node in 0..tree.size() {

@@ -6,7 +6,8 @@
 // A species counts only if both of its cells are known.
 import ./origins { fits, is_unrepeated }
 import ./parsimony { is_history, observed }
-import ./traits { State, Trait, max_states }
+import ./state_sets { State, max_states }
+import ./traits { Trait }
 import ./trees { Tree }
 
 part proofs/conflicts
@@ -31,7 +32,7 @@ pub spec fn can_agree(species: [Text], first: Trait, second: Trait) -> Bool {
 
 pub spec fn is_witnessed(species: [Text], first: Trait, second: Trait, one: Combination) -> Bool {
   any name in species {
-    first.cells.get(name) == one.first and second.cells.get(name) == one.second
+    first.state_of(name) == one.first and second.state_of(name) == one.second
   }
 }
 
@@ -186,8 +187,8 @@ pub fn witnesses(species: [Text], first: Trait, second: Trait, shared: Combinati
   claim every name: Text {
     result.has(name)
       == (species.has(name)
-        and first.cells.get(name) == shared.first
-        and second.cells.get(name) == shared.second)
+        and first.state_of(name) == shared.first
+        and second.state_of(name) == shared.second)
   }
 
   species.filter(

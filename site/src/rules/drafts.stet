@@ -1,7 +1,8 @@
 // A trait's name and states while they're being edited.
 import ./names
 import ./studies { max_traits }
-import ./traits { State, Trait, lists_several, max_states, means_unknown, with_plain_dash }
+import ./state_sets { State, StateSet, max_states }
+import ./traits { Trait, lists_several, means_unknown, with_plain_dash }
 
 // `source` is the state that this one was before the edit, or none if it's new.
 pub data StateDraft { key id: Int, name: Text, source: State? }
@@ -57,33 +58,42 @@ pub fn Draft.problem(self, taken: [Text]) -> Text? {
   none
 }
 
-pub spec fn Draft.is_followed(self, before: State?, after: State?) -> Bool {
-  match after {
-    some(state) => before is not none and state < @states.size and @states[state].source == before
-    none => before is none or every draft in @states { draft.source != before }
+// The cell has just the states whose sources it had before.
+pub spec fn Draft.is_followed(self, before: StateSet, after: StateSet) -> Bool {
+  every state: State {
+    after.has(state)
+      == (state < @states.size and @states[state].source is some(source) and before.has(source))
   }
 }
 
-// A cell follows its state to that state's new place. If the state is gone, it becomes unknown.
+fn Draft.followed(self, before: StateSet) -> StateSet {
+  require @states.size <= max_states
+  claim @is_followed(before, result)
+
+  places = List.filled_by(@states.size, state => State(state))
+  StateSet.of(places.filter(state => @states[state].source is some(source) and before.has(source)))
+}
+
+// A cell follows its states to their new places. If they're all gone, it becomes unknown.
 pub fn Draft.applied_to(self, original: Trait) -> Trait {
   require 2 <= @states.size <= max_states
   claim result.name == names.tidy(@name)
   claim result.states == @states.map(state => names.tidy(state.name))
   claim every species: Text {
-    @is_followed(original.state_of(species), result.state_of(species))
+    @is_followed(original.cell_of(species), result.cell_of(species))
   }
 
   var revised = Trait(names.tidy(@name), @state_names())
-  for species, state in original.cells {
+  for species, cell in original.cells {
     invariant every other: Text {
       if _rest.has(other) {
-        revised.state_of(other) is none
+        revised.cell_of(other).is_empty()
       } else {
-        @is_followed(original.state_of(other), revised.state_of(other))
+        @is_followed(original.cell_of(other), revised.cell_of(other))
       }
     }
 
-    revised.paint(species, @states.find_where(draft => draft.source == state))
+    revised.set_cell(species, @followed(cell))
   }
 
   revised

@@ -1,6 +1,7 @@
 // Small trees and traits for the rules' tests, and a slow model that tries every history.
 import ./newick
-import ./traits { State, Trait }
+import ./state_sets { State, StateSet }
+import ./traits { Trait }
 import ./trees { Tree }
 
 pub fn tree_of(text: Str) -> Tree {
@@ -28,11 +29,18 @@ pub fn grown_tree(count: Int, choices: [u8]) -> Tree {
   tree_of(branches[0])
 }
 
-// Makes a trait from a cell for each of A, B, C and so on, as in "01?1".
+// Makes a trait from a cell for each of A, B, C and so on, as in "01?1" or "0(12)?1".
 pub fn trait_of(cells: Str, state_count: Int = 2) -> Trait {
   var column = Trait("Trait", List.filled_by(state_count, state => "state {state}"))
-  for number, cell in cells.bytes {
-    if cell != '?' { column.paint(species_name(number), State(cell - '0')) }
+  var number = 0, is_inside = false
+  for mark in cells.bytes {
+    species = species_name(number)
+    if mark is '(' | ')' { is_inside = mark == '(' }
+    if mark.is_digit() {
+      column.set_cell(species, column.cell_of(species).union(StateSet.just(State(mark - '0'))))
+    }
+
+    if not is_inside { number += 1 }
   }
 
   column
@@ -42,6 +50,22 @@ pub type Cell = zero | one | two | unknown
 
 pub fn spelled(cells: [Cell]) -> Text {
   cells.map(cell => if cell == :unknown { "?" } else { "{Int(cell)}" }).join("")
+}
+
+// A cell of any kind, for a trait of three states.
+pub table AnyCell | spelling: Str {
+  zero            | "0"
+  one             | "1"
+  two             | "2"
+  unknown         | "?"
+  zero_or_one     | "(01)"
+  zero_or_two     | "(02)"
+  one_or_two      | "(12)"
+  all_three       | "(012)"
+}
+
+pub fn trait_with(cells: [AnyCell]) -> Trait {
+  trait_of(cells.map(cell => Text(cell.spelling)).join(""), state_count: 3)
 }
 
 pub fn count_changes(tree: Tree, history: [State]) -> Int {
@@ -57,9 +81,9 @@ pub fn shortest_by_trying_all(tree: Tree, column: Trait) -> List<List<State>> {
   var histories: List<List<State>> = [[]]
   for node in tree.nodes {
     var longer = List<List<State>>()
-    known = column.cells.get(node.species else "")
+    known = column.cell_of(node.species else "").list()
     for state in 0..column.states.size {
-      if known is not none and known != state { continue }
+      if not known.is_empty() and not known.has(state) { continue }
       for history in histories { longer.push(history + [state]) }
     }
 

@@ -1,6 +1,7 @@
 // Counts a trait's shortest histories, and picks them out one at a time.
 import ./parsimony { Tally, is_best_step }
-import ./traits { State, Trait }
+import ./state_sets { State }
+import ./traits { Trait }
 import ./trees { Tree }
 
 // The number can double with every few species, so counting stops here.

@@ -1,9 +1,9 @@
 import random
-import ./helpers { Cell, grown_tree, shortest_by_trying_all, spelled, trait_of, tree_of }
+import ./helpers { AnyCell, grown_tree, shortest_by_trying_all, trait_of, trait_with, tree_of }
 
-test "each shortest history is listed once" (cells: [Cell; 6], choices: List<u8>) {
+test "each shortest history is listed once" (cells: [AnyCell; 6], choices: List<u8>) {
   tree = grown_tree(6, choices)
-  column = trait_of(spelled(cells), state_count: 3)
+  column = trait_with(cells)
   listed = List.filled_by(Size(count(tree, column)), number => nth(tree, column, number))
   expect listed.sorted() == shortest_by_trying_all(tree, column).sorted()
 }
@@ -25,10 +25,10 @@ test "too many histories to count can still be stepped through" {
 // The fewest changes below a node that has each state, and the number of ways to have so few. This
 // goes by the whole costs, and shares nothing with the tally.
 fn costs_and_ways(tree: Tree, column: Trait, node: Size) -> List<(Int, i128)> {
-  known = column.cells.get(tree.nodes[node].species else "")
+  known = column.cell_of(tree.nodes[node].species else "").list()
   var table = List.filled_by(
     column.states.size,
-    state => (if known is none or known == state { 0 } else { 1000 }, i128(1)),
+    state => (if known.is_empty() or known.has(state) { 0 } else { 1000 }, i128(1)),
   )
   for child in tree.children(node) {
     below = costs_and_ways(tree, column, child)

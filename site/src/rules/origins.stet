@@ -1,7 +1,8 @@
 // How often each state of a trait arose, over all of its shortest histories.
 import ./histories { options_after, root_options }
 import ./parsimony { Tally, changes, is_history, is_shortest, observed }
-import ./traits { State, Trait }
+import ./state_sets { State }
+import ./traits { Trait }
 import ./trees { Tree }
 
 part proofs/origins
@@ -33,7 +34,7 @@ pub spec fn fits(tree: Tree, column: Trait) -> Bool {
 // Some species in the tree is known to have the state.
 pub spec fn is_seen(tree: Tree, column: Trait, state: Int) -> Bool {
   any node in 0..tree.size() {
-    observed(tree, column, node) is some(known) and known == state
+    observed(tree, column, node).only() is some(known) and known == state
   }
 }
 
@@ -94,10 +95,10 @@ fn count_seen(tree: Tree, column: Trait) -> Int {
   var marks = List.filled(column.states.size, false)
   for node in 0..tree.size() {
     invariant every state in 0..marks.size {
-      marks[state] == any done in 0..node { observed(tree, column, done) == State(state) }
+      marks[state] == any done in 0..node { observed(tree, column, done).only() == State(state) }
     }
 
-    if observed(tree, column, node) is some(state) { marks[state] = true }
+    if observed(tree, column, node).only() is some(state) { marks[state] = true }
   }
 
   var count = 0
@@ -112,8 +113,8 @@ fn count_seen(tree: Tree, column: Trait) -> Int {
 pub spec fn is_constant(tree: Tree, column: Trait) -> Bool {
   every one in 0..tree.size() {
     every other in 0..tree.size() {
-      if observed(tree, column, one) is some(first)
-          and observed(tree, column, other) is some(second) {
+      if observed(tree, column, one).only() is some(first)
+          and observed(tree, column, other).only() is some(second) {
         first == second
       }
     }

@@ -1,11 +1,17 @@
 // The grid as it's saved, with each species' name just once. A browser gives a page about 5 MB,
 // which a large grid would overfill if it had a name in every cell.
 import json { Json }
-import ./traits { State, Trait, max_states }
+import ./old_saves { PackedGridV2 }
+import ./state_sets { StateSet, max_states }
+import ./traits { Trait }
 
-type PackedTrait { name: Text, states: List<Text>, cells: List<State?> }
+// JSON would write a list of bytes as base64.
+type Bits = Int where 0 <= it < 256
+
+// Each cell is the bits of its set of states.
+type PackedTrait { name: Text, states: List<Text>, cells: List<Bits> }
   claim 2 <= @states.size <= max_states
-  claim every cell in @cells { (cell else 0) < @states.size }
+  claim every cell in @cells { StateSet { bits: u8(cell) }.is_among(@states.size) }
 
 pub PackedTrait is Json
 
@@ -27,7 +33,20 @@ pub fn pack(columns: [Trait]) -> PackedGrid {
     columns: columns.map(column => PackedTrait {
       name: column.name,
       states: column.states,
-      cells: species.map(name => column.state_of(name)),
+      cells: species.map(name => Bits(column.cell_of(name).bits)),
+    }),
+  }
+}
+
+pub fn PackedGrid.upgraded(grid: PackedGridV2) -> PackedGrid {
+  claim never panics
+
+  PackedGrid {
+    species: grid.species,
+    columns: grid.columns.map(column => PackedTrait {
+      name: column.name,
+      states: column.states,
+      cells: column.cells.map(state => Bits(StateSet.just(state).bits)),
     }),
   }
 }
@@ -35,7 +54,10 @@ pub fn pack(columns: [Trait]) -> PackedGrid {
 pub fn PackedGrid.unpacked(self) -> List<Trait> {
   @columns.map(packed => {
     var column = Trait(packed.name, packed.states)
-    for row, name in @species { column.paint(name, packed.cells[row]) }
+    for row, name in @species {
+      column.set_cell(name, StateSet { bits: u8(packed.cells[row]) })
+    }
+
     column
   })
 }

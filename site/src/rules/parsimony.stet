@@ -1,25 +1,29 @@
 // Finds the fewest changes that explain a trait on a tree.
 //
-// A history gives every node a state, and agrees with each cell that's known. Any state can change
-// to any other, and each change counts as one.
-import ./traits { State, Trait }
+// A history gives every node a state, which for a known cell is one of that cell's own. Any state
+// can change to any other, and each change counts as one.
+import ./state_sets { State, StateSet, max_states }
+import ./traits { Trait }
 import ./trees { Tree }
 
 part proofs/parsimony
 
-// What the grid says about a node. That's none for an ancestor, and for an unknown cell.
-pub fn observed(tree: Tree, column: Trait, node: Size) -> State? {
+// What the grid says about a node. That's empty for an ancestor, and for an unknown cell.
+pub fn observed(tree: Tree, column: Trait, node: Size) -> StateSet {
   require node < tree.size()
   claim result
-    == if tree.nodes[node].species is some(species) { column.cells.get(species) } else { none }
+    == if tree.nodes[node].species is some(species) {
+      column.cells.get(species) else StateSet {}
+    } else {
+      StateSet {}
+    }
 
-  column.state_of(try tree.nodes[node].species)
+  column.cell_of(tree.nodes[node].species else return StateSet {})
 }
 
 pub spec fn is_history(tree: Tree, column: Trait, history: [State]) -> Bool {
   history.size == tree.size() and every node in 0..tree.size() {
-    history[node] < column.states.size
-      and if observed(tree, column, node) is some(state) { history[node] == state }
+    history[node] < column.states.size and observed(tree, column, node).allows(history[node])
   }
 }
 
@@ -62,7 +66,7 @@ pub proof fn unknown_tip_never_changes(tree: Tree, column: Trait, history: List<
   inheriting_saves_a_change(tree, history, inheriting, tip, tree.size())
 }
 
-// Making cells unknown never raises the count.
+// Making cells unknown, or adding states to known ones, never raises the count.
 pub proof fn knowing_less_never_costs_more(
   tree: Tree,
   more: Trait,
@@ -71,7 +75,12 @@ pub proof fn knowing_less_never_costs_more(
   after: Int,
 ) {
   require less.states == more.states
-  require every species, state in less.cells { more.state_of(species) == state }
+  require every species, cell in less.cells {
+    every state in 0..max_states {
+      more.cells.has(species) and if more.cell_of(species).has(state) { cell.has(state) }
+    }
+  }
+
   require is_minimum(tree, more, before) and is_minimum(tree, less, after)
   claim after <= before
 }
@@ -122,22 +131,23 @@ pub fn tally(tree: Tree, column: Trait) -> Tally {
 }
 
 // Takes the cost that can't be avoided out of a node's costs, and returns it.
-fn settle(edit costs: List<Int>, known: State?) -> Int {
-  proved require costs.size > 0 and (known else 0) < costs.size
-  claim costs.size == old costs.size and is_settled(costs, known)
+fn settle(edit costs: List<Int>, cell: StateSet) -> Int {
+  proved require costs.size > 0 and cell.is_among(costs.size)
+  claim costs.size == old costs.size and is_settled(costs, cell)
   claim every state in 0..costs.size {
-    if known is none or known == state { costs[state] + result == (old costs)[state] }
+    if cell.allows(state) { costs[state] + result == (old costs)[state] }
   }
 
-  if known is some(state) {
-    unavoidable = costs[state]
-    costs.fill(ruled_out)
-    costs[state] = 0
-    return unavoidable
+  var cheapest: Int? = none
+  for state, cost in costs {
+    if cell.allows(state) { cheapest = min(cheapest else cost, cost) }
   }
 
-  least = costs.min() else panic("a trait has states")
-  for edit cost in costs { cost -= least }
+  least = cheapest else panic("a cell allows some state")
+  for state, edit cost in costs {
+    cost = if cell.allows(state) { cost - least } else { ruled_out }
+  }
+
   least
 }
 

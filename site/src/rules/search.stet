@@ -3,7 +3,8 @@
 import ./neighbors { are_alike, are_only_children, is_neighboring }
 import ./parsimony { changes, is_history, is_minimum }
 import ./swaps { Swap, is_swap_of, new_parent, swapped }
-import ./traits { State, Trait }
+import ./state_sets { State }
+import ./traits { Trait }
 import ./trees { Tree }
 
 part proofs/search

@@ -3,7 +3,8 @@ import csv
 import unicode
 import ./names
 import ./studies { Study, max_traits }
-import ./traits { Trait, lists_several, max_states, means_unknown, with_plain_dash }
+import ./state_sets { max_states }
+import ./traits { Trait, lists_several, means_unknown, with_plain_dash }
 
 pub data Refusal { message: Text }
 

@@ -1,7 +1,7 @@
 import ./drafts { Draft }
 import ./helpers { Cell, species_name, spelled, trait_of, tree_of }
 import ./parsimony
-import ./traits { State }
+import ./state_sets { State }
 
 fn study() -> Study { Study.blank(tree_of("(A,(B,(C,Sea_turtle)))")) }
 

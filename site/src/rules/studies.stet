@@ -1,6 +1,7 @@
 // A study is the whole document: a tree, and the grid of traits beside it.
 import ./names
-import ./traits { State, Trait }
+import ./state_sets { State, StateSet }
+import ./traits { Trait }
 import ./trees { Tree }
 
 // Each edit compares every pair of traits, which takes a noticeable moment at this many.
@@ -26,11 +27,11 @@ pub fn Study.paint(edit self, stroke: Stroke) {
   spec stroked =
     (old @tree).species()[min(stroke.start, stroke.end)..=max(stroke.start, stroke.end)]
   claim every species: Text {
-    @columns[stroke.column].state_of(species)
+    @columns[stroke.column].cell_of(species)
       == if stroked.has(species) {
-        stroke.state
+        StateSet.just(stroke.state)
       } else {
-        (old @columns)[stroke.column].state_of(species)
+        (old @columns)[stroke.column].cell_of(species)
       }
   }
 
@@ -39,8 +40,8 @@ pub fn Study.paint(edit self, stroke: Stroke) {
   spec before = column
   for row, species in rows {
     invariant every other: Text {
-      column.state_of(other)
-        == if rows[..row].has(other) { stroke.state } else { before.state_of(other) }
+      column.cell_of(other)
+        == if rows[..row].has(other) { StateSet.just(stroke.state) } else { before.cell_of(other) }
     }
 
     column.paint(species, stroke.state)

@@ -1,23 +1,16 @@
 // A trait is one column of the grid.
-import json { Json }
 import unicode
+import ./state_sets { State, StateSet, max_states }
 
-// The page has a color for each state, and more than this many are hard to tell apart.
-pub const max_states = 8
-
-// A state's position among its trait's states.
-pub type State = Size
-
-// `cells` has the state of each species, by name. A species that isn't there is unknown.
+// `cells` has the states of each species, by name. Several mean "one of these", and a species that
+// isn't there is unknown.
 pub type Trait {
   pub name: Text,
   pub readonly states: List<Text>,
-  pub readonly cells: Map<Text, State> = Map(),
+  pub readonly cells: Map<Text, StateSet> = Map(),
 }
   claim 2 <= @states.size <= max_states
-  claim every _, state in @cells { state < @states.size }
-
-pub Trait is Json
+  claim every _, cell in @cells { not cell.is_empty() and cell.is_among(@states.size) }
 
 pub fn Trait.new(name: Str, states: [Text]) -> Trait {
   require 2 <= states.size <= max_states
@@ -25,22 +18,34 @@ pub fn Trait.new(name: Str, states: [Text]) -> Trait {
   Trait { name, states }
 }
 
-pub fn Trait.state_of(self, species: Str) -> State? { @cells.get(species) }
+// An unknown cell is empty.
+pub fn Trait.cell_of(self, species: Str) -> StateSet { @cells.get(species) else StateSet {} }
 
-// Sets one cell, or makes it unknown.
+// This is none for a cell of several states, as well as for an unknown one.
+pub fn Trait.state_of(self, species: Str) -> State? { @cell_of(species).only() }
+
+pub fn Trait.set_cell(edit self, species: Str, cell: StateSet) {
+  require cell.is_among(@states.size)
+  claim @cell_of(species) == cell and @states == old @states and @name == old @name
+  claim every other: Text { other == species or @cell_of(other) == old @cell_of(other) }
+
+  if cell.is_empty() { _ = @cells.swap_remove(species) } else { @cells[species] = cell }
+}
+
+// Gives a cell just one state, or makes it unknown.
 pub fn Trait.paint(edit self, species: Str, state: State?) {
   require (state else 0) < @states.size
-  claim @state_of(species) == state and @states == old @states and @name == old @name
-  claim every other: Text { other == species or @state_of(other) == old @state_of(other) }
+  claim @cell_of(species) == StateSet.just(state) and @states == old @states and @name == old @name
+  claim every other: Text { other == species or @cell_of(other) == old @cell_of(other) }
 
-  if state is some(known) { @cells[species] = known } else { _ = @cells.swap_remove(species) }
+  @set_cell(species, StateSet.just(state))
 }
 
 // Each species has the cell that it had under its former name, and all the others are unknown.
 pub spec fn Trait.is_carried(self, former_names: Map<Text, Text>, after: Trait) -> Bool {
   after.name == @name and after.states == @states and every species: Text {
-    after.state_of(species)
-      == if former_names.get(species) is some(former) { @state_of(former) } else { none }
+    after.cell_of(species)
+      == if former_names.get(species) is some(former) { @cell_of(former) } else { StateSet {} }
   }
 }
 
@@ -50,15 +55,15 @@ pub fn Trait.carried_to(self, former_names: Map<Text, Text>) -> Trait {
   var carried = Trait(@name, @states)
   for species, former in former_names {
     invariant every other: Text {
-      carried.state_of(other)
+      carried.cell_of(other)
         == if former_names.get(other) is some(name) and not _rest.has(other) {
-          @state_of(name)
+          @cell_of(name)
         } else {
-          none
+          StateSet {}
         }
     }
 
-    carried.paint(species, @state_of(former))
+    carried.set_cell(species, @cell_of(former))
   }
 
   carried

@@ -1,7 +1,8 @@
 // Painting the grid, by pointer or by keys.
 import extra/data_table/cells { Cell, Move }
 import ../rules/studies { Stroke, Study }
-import ../rules/traits { State, Trait }
+import ../rules/state_sets { State }
+import ../rules/traits { Trait }
 import ./editor
 import ./spotlight
 

@@ -4,9 +4,9 @@ import storage
 import widgets/toasts
 import ../examples
 import ../rules/newick
+import ../rules/old_saves { PackedGridV2, TraitV1 }
 import ../rules/packing { PackedGrid, pack }
 import ../rules/studies { Study }
-import ../rules/traits { Trait }
 import ./editor
 
 // The tree is kept as Newick, so that whatever is read back has been through the parser's checks.
@@ -14,13 +14,22 @@ data Saved { title: Text, newick: Text, grid: PackedGrid }
 
 Saved is Json {
   is_saved = true
-  version = 2
-  fn upgrade(take old: SavedV1) -> Saved {
-    Saved { title: old.title, newick: old.newick, grid: pack(old.columns) }
+  version = 3
+  fn upgrade(take old: SavedV2) -> Saved {
+    Saved { title: old.title, newick: old.newick, grid: PackedGrid.upgraded(old.grid) }
   }
 }
 
-data SavedV1 { title: Text = "", newick: Text = "", columns: List<Trait> = [] }
+data SavedV2 { title: Text, newick: Text, grid: PackedGridV2 }
+
+SavedV2 is Json {
+  version = 2
+  fn upgrade(take old: SavedV1) -> SavedV2 {
+    SavedV2 { title: old.title, newick: old.newick, grid: PackedGridV2.of(old.columns) }
+  }
+}
+
+data SavedV1 { title: Text = "", newick: Text = "", columns: List<TraitV1> = [] }
 SavedV1 is Json
 
 const blank = Saved { title: "", newick: "", grid: pack([]) }

@@ -85,6 +85,8 @@ test "a damaged save gives the first example" {
     `not json`,
     `{"title":"x","newick":"(A,","columns":[]}`,
     `{"title":"x","newick":"(A,B,a)","columns":[]}`,
+    `{"stet_version":2,"title":"x","newick":"(A,B)","grid":{"species":["A"],"columns":[{"name":"n","states":["a","b"],"cells":[2]}]}}`,
+    `{"stet_version":2,"title":"x","newick":"(A,B)","grid":{"species":["A"],"columns":[{"name":"n","states":["a","b"],"cells":[]}]}}`,
     `{"title":"x","newick":"(A,B)","columns":[{"name":"n","states":["a","b"],"cells":{"A":5}}]}`,
   ] {
     tab = open_tab("/")
@@ -177,4 +179,15 @@ test "a saved state called NaN keeps its changes, and so does its export" {
   tab.click("Download the grid as CSV")
   paste_table(tab, tab.downloads()[0].text())
   expect column(tab, 1) == "1a11a1" and total(tab) == "2"
+}
+
+test "a study that was kept before cells had several states is brought back as it was" {
+  tab = open_tab("/")
+  saved = `{"stet_version":2,"title":"Old","newick":"((A, B), (C, D));","grid":{`
+    + `"species":["D","A","B","C"],`
+    + `"columns":[{"name":"X","states":["a","b","c","d"],"cells":[3,0,null,2]}]}}`
+  tab.store(:local, "traits-on-a-tree-kept", saved, is_heard: false)
+  tab.reload()
+  open_example(tab, "Bring back “Old”")
+  expect column(tab, 1) == "a?cd" and total(tab) == "2"
 }

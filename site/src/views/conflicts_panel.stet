@@ -2,7 +2,7 @@
 import fields
 import extra/data_table
 import ../rules/conflicts { Conflict }
-import ../rules/traits { State }
+import ../rules/state_sets { State }
 import ../state/editor
 import ../state/results
 import ../state/spotlight

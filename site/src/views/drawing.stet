@@ -2,7 +2,7 @@
 // fit.
 import ../layout { Point, row_height }
 import ../rules/ancestors { Change }
-import ../rules/traits { State }
+import ../rules/state_sets { State }
 import ../state/editor
 import ../state/motion
 import ../state/results

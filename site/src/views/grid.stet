@@ -3,7 +3,8 @@ import unicode
 import extra/data_table/cells
 import ../layout
 import ../rules/origins { Finding }
-import ../rules/traits { State, Trait }
+import ../rules/state_sets { State }
+import ../rules/traits { Trait }
 import ../state/editor
 import ../state/motion
 import ../state/painting

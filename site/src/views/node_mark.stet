@@ -1,6 +1,6 @@
 // The dot at each ancestor and tip. Pressing one picks its branch, to read about or to swap.
 import ../rules/swaps { Swap }
-import ../rules/traits { State }
+import ../rules/state_sets { State }
 import ../state/editor
 import ../state/results
 import ../state/spotlight

@@ -1,4 +1,5 @@
-import ../rules/traits { State, Trait }
+import ../rules/state_sets { State }
+import ../rules/traits { Trait }
 import ../wording
 
 // A small tile in a state's color, as in the grid.

@@ -3,7 +3,8 @@ import icons { Icon }
 import ../rules/ancestors { Ancestry }
 import ../rules/histories
 import ../rules/origins { Finding }
-import ../rules/traits { State, Trait }
+import ../rules/state_sets { State }
+import ../rules/traits { Trait }
 import ../state/editor
 import ../state/results
 import ../state/spotlight

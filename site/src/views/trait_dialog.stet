@@ -3,7 +3,8 @@ import icons { Icon }
 import widgets/dialog
 import widgets/toasts
 import ../rules/drafts { Draft }
-import ../rules/traits { Trait, max_states }
+import ../rules/state_sets { max_states }
+import ../rules/traits { Trait }
 import ../state/editor
 import ./dialogs
 

@@ -35,19 +35,19 @@ spec fn are_known(species: [Text], first: Trait, second: Trait) -> Bool {
 }
 
 spec fn combination_of(first: Trait, second: Trait, name: Text) -> Combination {
-  Combination { first: first.cells.get(name) else 0, second: second.cells.get(name) else 0 }
+  Combination { first: first.state_of(name) else 0, second: second.state_of(name) else 0 }
 }
 
 spec fn is_loose(species: [Text], first: Trait, second: Trait, name: Text) -> Bool {
   not (first.cells.has(name) and second.cells.has(name))
     or (are_known(species, first, second)
       and ((every other in species {
-        first.cells.get(other) != first.cells.get(name)
-          or second.cells.get(other) == second.cells.get(name)
+        first.state_of(other) != first.state_of(name)
+          or second.state_of(other) == second.state_of(name)
       })
         or every other in species {
-          second.cells.get(other) != second.cells.get(name)
-            or first.cells.get(other) == first.cells.get(name)
+          second.state_of(other) != second.state_of(name)
+            or first.state_of(other) == first.state_of(name)
         }))
 }
 
@@ -96,12 +96,12 @@ spec fn place_for(
   opaque
 
   require is_fitting(fitting, species, first, second) and is_loose(species, first, second, name)
-  claim suits(fitting.first, first.cells.get(name), result)
-    and suits(fitting.second, second.cells.get(name), result)
+  claim suits(fitting.first, first.state_of(name), result)
+    and suits(fitting.second, second.state_of(name), result)
   claim fitting.tree.nodes[result].species is not none
 
-  by_first = fitting.first.find_where(state => first.cells.get(name) == state)
-  by_second = fitting.second.find_where(state => second.cells.get(name) == state)
+  by_first = fitting.first.find_where(state => first.state_of(name) == state)
+  by_second = fitting.second.find_where(state => second.state_of(name) == state)
   one = tip_below(fitting, first, second, by_first else by_second else 0)
   other = tip_below(fitting, first, second, by_second else by_first else 0)
   permutation_has_same_items(fitting.tree.species(), species)
@@ -111,7 +111,7 @@ spec fn place_for(
   prove fitting.tree.nodes[other].species is some(beside)
     and fitting.tree.species().has(beside)
     and species.has(beside)
-  if suits(fitting.second, second.cells.get(name), one) { one } else { other }
+  if suits(fitting.second, second.state_of(name), one) { one } else { other }
 }
 
 spec fn grafted_history(
@@ -124,11 +124,11 @@ spec fn grafted_history(
 ) -> List<State> {
   opaque
 
-  require is_tidy(tree, column, history) and suits(history, column.cells.get(name), tip)
+  require is_tidy(tree, column, history) and suits(history, column.state_of(name), tip)
   require trees.is_grafted(tree, tip, name, after.nodes, after.parents)
   claim is_tidy(after, column, result)
 
-  state = column.cells.get(name) else history[tip]
+  state = column.state_of(name) else history[tip]
   longer = range_list(0, after.size())
     .map(at => if at == tip + 2 { state } else { history[trees.before_graft(tip, at)] })
   prove is_history(after, column, longer)

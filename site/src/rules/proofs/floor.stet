@@ -221,8 +221,9 @@ proof fn constant_needs_no_change(tree: Tree, column: Trait, fewest: Int) {
   }
 
   if is_constant(tree, column) {
-    known = range_list(0, tree.size()).first_where(node => observed(tree, column, node) is not none)
-    only = observed(tree, column, known else 0) else 0
+    known = range_list(0, tree.size())
+      .first_where(node => observed(tree, column, node).only() is not none)
+    only = observed(tree, column, known else 0).only() else 0
     history = tree.nodes.map(_ => only)
     prove is_history(tree, column, history)
   }

@@ -39,9 +39,9 @@ pub spec fn has_shape(tree: Tree, column: Trait, extra: [List<Int>]) -> Bool {
   extra.size == tree.size() and every row in extra { row.size == column.states.size }
 }
 
-pub spec fn is_settled(costs: [Int], known: State?) -> Bool {
+pub spec fn is_settled(costs: [Int], cell: StateSet) -> Bool {
   costs.has(0) and every state in 0..costs.size {
-    costs[state] >= 0 and (known is none or known == state or costs[state] > 1)
+    costs[state] >= 0 and (cell.allows(state) or costs[state] > 1)
   }
 }
 
