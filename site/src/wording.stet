@@ -80,6 +80,7 @@ pub fn headline(column: Trait, verdict: Verdict) -> Text {
       listed(states.map(origins => "{arose(column.states[origins.state])} {times(origins)}"), "and")
     :reversed => "went back to the ancestral state"
     :unclear(states) => in_doubt(states.map(origins => column.states[origins.state]))
+    :improvable => "another tree needs fewer changes"
   }
 
   if phrase.starts_with("“") { phrase } else { phrase[..1].upper_ascii() + phrase[1..] }
@@ -112,13 +113,18 @@ fn times(origins: Origins) -> Text {
   if origins.least == origins.most { count } else { "at least {count}" }
 }
 
-pub fn explanation(verdict: Verdict) -> Str {
+pub fn explanation(column: Trait, verdict: Verdict) -> Str {
   match verdict {
     :constant => "No two species are known to differ. Paint some cells to give the trait a history."
     :fits => "Each state appears just once, and is inherited from there. No tree could do better."
     :convergent(_) => "Every shortest history has separate origins. On this tree, the likeness doesn't all come from one ancestor."
     :reversed =>
       "In every shortest history, a lineage left the root's state and later returned to it."
+    // With a choice of states in some cell, a shortest history may repeat none.
+    :unclear(_) if column.has_cell_of_several() =>
+      "Equally short histories tell this in different ways, and another tree needs fewer changes."
     :unclear(_) => "Some state has to appear more than once, but equally short histories tell that in different ways."
+    :improvable =>
+      "On another tree, the cells of several states could be explained with fewer states in all."
   }
 }

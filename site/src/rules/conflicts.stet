@@ -4,7 +4,7 @@
 // For two states each, that's when all four combinations are seen. In general it's when the
 // combinations form a loop, each sharing a state with the next (Estabrook and McMorris, 1977).
 // A species counts only if both of its cells are known.
-import ./origins { fits, is_unrepeated }
+import ./origins { can_be_unrepeated, is_unrepeated }
 import ./parsimony { is_history, observed }
 import ./state_sets { State, max_states }
 import ./traits { Trait }
@@ -26,7 +26,9 @@ pub spec fn can_agree(species: [Text], first: Trait, second: Trait) -> Bool {
   opaque
 
   any tree: Tree {
-    is_permutation(tree.species(), species) and fits(tree, first) and fits(tree, second)
+    is_permutation(tree.species(), species)
+      and can_be_unrepeated(tree, first)
+      and can_be_unrepeated(tree, second)
   }
 }
 

@@ -1,4 +1,4 @@
-import ./helpers { Cell, species_name, spelled, trait_of, tree_of }
+import ./helpers { Cell, joinings, species_name, spelled, trait_of, tree_of }
 
 fn conflicts_in(columns: [Str]) -> List<Conflict> {
   species = List.filled_by(columns[0].size, number => species_name(number))
@@ -18,22 +18,6 @@ test "a loop through three states is found, without its loose end" {
   expect found[0].knot.map(one => (one.first, one.second))
     == [(0, 0), (0, 1), (1, 1), (1, 2), (2, 0), (2, 2)]
   expect conflicts_in(["001122", "01122?"]).is_empty()
-}
-
-// Every way to join these branches two at a time. Some shapes come more than once.
-fn joinings(branches: [Text]) -> List<Text> {
-  if branches.size <= 3 { return ["({branches.join(",")})"] }
-  var all = List<Text>()
-  for later in 1..branches.size {
-    for earlier in 0..later {
-      var rest: List<Text> = branches
-      rest[earlier] = "({branches[earlier]},{branches[later]})"
-      _ = rest.remove(later)
-      all.append(joinings(rest))
-    }
-  }
-
-  all
 }
 
 fn is_fitted(tree: Tree, cells: Str) -> Bool {

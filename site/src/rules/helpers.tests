@@ -134,3 +134,19 @@ pub fn rootings(tree: Tree) -> List<Tree> {
 
   found
 }
+
+// Every way to join these branches two at a time. Some shapes come more than once.
+pub fn joinings(branches: [Text]) -> List<Text> {
+  if branches.size <= 3 { return ["({branches.join(",")})"] }
+  var all = List<Text>()
+  for later in 1..branches.size {
+    for earlier in 0..later {
+      var rest: List<Text> = branches
+      rest[earlier] = "({branches[earlier]},{branches[later]})"
+      _ = rest.remove(later)
+      all.append(joinings(rest))
+    }
+  }
+
+  all
+}

@@ -1,7 +1,7 @@
 // How often each state of a trait arose, over all of its shortest histories.
 import ./histories { options_after, root_options }
 import ./parsimony { Tally, changes, is_history, is_shortest, observed }
-import ./state_sets { State }
+import ./state_sets { State, StateSet }
 import ./traits { Trait }
 import ./trees { Tree }
 
@@ -23,7 +23,7 @@ pub spec fn is_unrepeated(tree: Tree, history: [State]) -> Bool {
   every state: State { gains(tree, history, state) + Int(history[0] == state) <= 1 }
 }
 
-pub spec fn fits(tree: Tree, column: Trait) -> Bool {
+pub spec fn can_be_unrepeated(tree: Tree, column: Trait) -> Bool {
   opaque
 
   any history: List<State> {
@@ -31,15 +31,29 @@ pub spec fn fits(tree: Tree, column: Trait) -> Bool {
   }
 }
 
-// Some species in the tree is known to have the state.
-pub spec fn is_seen(tree: Tree, column: Trait, state: Int) -> Bool {
-  any node in 0..tree.size() {
-    observed(tree, column, node).only() is some(known) and known == state
+// These states give every known cell one of its own. Even with no such cell, the root needs one.
+pub spec fn is_cover(tree: Tree, column: Trait, chosen: StateSet) -> Bool {
+  not chosen.is_empty() and every node in 0..tree.size() {
+    observed(tree, column, node).is_empty() or observed(tree, column, node).overlaps(chosen)
   }
 }
 
-pub spec fn seen_count(tree: Tree, column: Trait) -> Int {
-  range_list(0, column.states.size).count(state => is_seen(tree, column, state))
+// This is one less than the fewest states that will do.
+pub spec fn is_floor(tree: Tree, column: Trait, floor: Int) -> Bool {
+  (any chosen: StateSet {
+    is_cover(tree, column, chosen) and chosen.size() == floor + 1
+  })
+    and every chosen: StateSet {
+      if is_cover(tree, column, chosen) { chosen.size() > floor }
+    }
+}
+
+pub spec fn fits(tree: Tree, column: Trait) -> Bool {
+  opaque
+
+  any count: Int {
+    parsimony.is_minimum(tree, column, count) and is_floor(tree, column, count)
+  }
 }
 
 // The least and the most branches on which a shortest history changes to a state.
@@ -65,12 +79,19 @@ pub spec fn can_gain(tree: Tree, column: Trait, state: State, times: Int) -> Boo
 }
 
 // What a trait says about the tree.
-// - `constant`: no two species are known to differ.
-// - `fits`: each state appears just once.
+// - `constant`: one state will do for every species.
+// - `fits`: no tree needs fewer changes, and each state appears just once.
 // - `convergent`: these states arose twice or more in every shortest history.
 // - `reversed`: no state arose twice, but in every history a lineage returned to the root's state.
 // - `unclear`: each of these states arose twice or more in some histories, but not in all.
-pub type Verdict = constant | fits | convergent(List<Origins>) | reversed | unclear(List<Origins>)
+// - `improvable`: none of those is true, which takes a cell of several states.
+pub type Verdict =
+  | constant
+  | fits
+  | convergent(List<Origins>)
+  | reversed
+  | unclear(List<Origins>)
+  | improvable
 
 // `floor` is what the trait would need on a tree that suited it perfectly.
 pub data Finding { changes: Int, floor: Int }
@@ -79,45 +100,55 @@ pub fn Finding.extra(self) -> Int { @changes - @floor }
 
 pub fn examine(tree: Tree, column: Trait) -> Finding {
   claim parsimony.is_minimum(tree, column, result.changes)
-  claim result.floor == max(seen_count(tree, column) - 1, 0) and result.floor <= result.changes
-
-  // A count has extra changes just when some state has to appear twice.
+  claim is_floor(tree, column, result.floor) and 0 <= result.floor <= result.changes
   claim (result.extra() == 0) == fits(tree, column)
 
+  // With no extra changes, no state appears twice in any shortest history.
+  claim every history: List<State> {
+    if result.extra() == 0 and is_shortest(tree, column, history) { is_unrepeated(tree, history) }
+  }
+
+  // If each cell has one state, a count has extra changes just when some state has to appear twice.
+  claim column.has_cell_of_several() or (result.extra() == 0) == can_be_unrepeated(tree, column)
+
   fewest = parsimony.fewest_changes(tree, column)
-  proof floor_is_met_by_fitting(tree, column, fewest)
-  Finding { changes: fewest, floor: max(count_seen(tree, column) - 1, 0) }
+  floor = fewest_states(tree, column) - 1
+  proof floor_is_met_by_fitting(tree, column, fewest, floor)
+  Finding { changes: fewest, floor }
 }
 
-fn count_seen(tree: Tree, column: Trait) -> Int {
-  claim result == seen_count(tree, column)
+// There are few enough sets of states to try them all.
+fn fewest_states(tree: Tree, column: Trait) -> Int {
+  claim is_floor(tree, column, result - 1)
 
-  var marks = List.filled(column.states.size, false)
+  var kinds = List<StateSet>()
   for node in 0..tree.size() {
-    invariant every state in 0..marks.size {
-      marks[state] == any done in 0..node { observed(tree, column, done).only() == State(state) }
+    cell = observed(tree, column, node)
+    if not cell.is_empty() and not kinds.has(cell) { kinds.push(cell) }
+  }
+
+  var fewest = StateSet { bits: 255 }
+  for bits in 1..255 {
+    chosen = StateSet { bits: u8(bits) }
+    if chosen.size() < fewest.size() and kinds.all(cell => cell.overlaps(chosen)) {
+      fewest = chosen
     }
-
-    if observed(tree, column, node).only() is some(state) { marks[state] = true }
   }
 
-  var count = 0
-  for state in 0..marks.size {
-    if marks[state] { count += 1 }
-  }
-
-  count
+  fewest.size()
 }
 
-// No two species are known to differ.
+// Some state is in every known cell.
 pub spec fn is_constant(tree: Tree, column: Trait) -> Bool {
-  every one in 0..tree.size() {
-    every other in 0..tree.size() {
-      if observed(tree, column, one).only() is some(first)
-          and observed(tree, column, other).only() is some(second) {
-        first == second
-      }
-    }
+  any state: State {
+    every node in 0..tree.size() { observed(tree, column, node).allows(state) }
+  }
+}
+
+// In every shortest history, a lineage goes back to the root's state.
+pub spec fn always_returns(tree: Tree, column: Trait) -> Bool {
+  every history: List<State> {
+    if is_shortest(tree, column, history) { gains(tree, history, history[0]) >= 1 }
   }
 }
 
@@ -153,6 +184,8 @@ pub spec fn tells_repeats(tree: Tree, column: Trait, verdict: Verdict) -> Bool {
       and every history: List<State> {
         if is_shortest(tree, column, history) { gains(tree, history, history[0]) == 1 }
       }
+    :improvable => (every state: State { not may_have_arisen_twice(tree, column, state) })
+      and not always_returns(tree, column)
   }
 }
 
@@ -161,6 +194,7 @@ pub fn verdict_on(tree: Tree, column: Trait) -> Verdict {
   claim (result == :constant) == is_constant(tree, column)
   claim (result is :constant | :fits) == fits(tree, column)
   claim fits(tree, column) or tells_repeats(tree, column, result)
+  claim result != :improvable or column.has_cell_of_several()
 
   // A state is never said to have arisen more often than it does in some shortest history.
   claim if result is :convergent(listed) {
@@ -196,7 +230,15 @@ fn repeats(tree: Tree, column: Trait) -> Verdict {
   certain = all.filter(origins => origins.least >= 2)
   if not certain.is_empty() { return :convergent(certain) }
   possible = all.filter(origins => origins.most >= 2)
-  if possible.is_empty() { :reversed } else { :unclear(possible) }
+  if not possible.is_empty() { return :unclear(possible) }
+  if is_root_regained(tree, column, counted) { :reversed } else { :improvable }
+}
+
+fn is_root_regained(tree: Tree, column: Trait, counted: Tally) -> Bool {
+  proved require parsimony.is_tally(tree, column, counted)
+  claim result == always_returns(tree, column)
+
+  root_options(counted.extra[0]).all(root => best_scores(tree, column, counted, root, -1)[root] < 0)
 }
 
 fn origins_of(tree: Tree, column: Trait, counted: Tally, target: State) -> Origins {
@@ -215,6 +257,16 @@ fn best_score(tree: Tree, column: Trait, counted: Tally, target: State, points: 
   proved require parsimony.is_tally(tree, column, counted) and (points == 1 or points == -1)
   claim is_best_score(tree, column, target, points, result)
 
+  scores = best_scores(tree, column, counted, target, points)
+  root_options(counted.extra[0]).map(root => scores[root]).max()
+    else panic("the root has a best state")
+}
+
+// The same for each state that the root can have, among just the histories that give it that one.
+fn best_scores(tree: Tree, column: Trait, counted: Tally, target: State, points: Int) -> List<Int> {
+  proved require parsimony.is_tally(tree, column, counted) and (points == 1 or points == -1)
+  claim are_best_scores(tree, column, counted, target, points, result)
+
   var below = List.filled(tree.size(), List.filled(column.states.size, 0))
   spec var through = below
   for node in reverse 1..tree.size() {
@@ -232,10 +284,8 @@ fn best_score(tree: Tree, column: Trait, counted: Tally, target: State, points: 
     spec through = through.with_item_at(node, best)
   }
 
-  score = root_options(counted.extra[0]).map(state => below[0][state]).max()
-    else panic("the root has a best state")
-  proof root_has_best_score(tree, column, counted, target, points, below, through, score)
-  score
+  proof root_has_best_scores(tree, column, counted, target, points, below, through)
+  below[0]
 }
 
 // The highest score of a node's branch and all below it, if its parent has `inherited`. `extra` and

@@ -1,4 +1,7 @@
-import ./helpers { Cell, grown_tree, shortest_by_trying_all, spelled, trait_of, tree_of }
+import ./helpers {
+  AnyCell, count_changes, grown_tree, joinings, shortest_by_trying_all, trait_of, trait_with,
+  tree_of,
+}
 
 fn finding(newick: Str, cells: Str) -> Finding { examine(tree_of(newick), trait_of(cells)) }
 
@@ -29,9 +32,9 @@ fn count_gains(tree: Tree, history: [State], state: State) -> Int {
   count
 }
 
-test "origins are what trying every history finds" (cells: [Cell; 7], choices: List<u8>) {
+test "origins are what trying every history finds" (cells: [AnyCell; 7], choices: List<u8>) {
   tree = grown_tree(7, choices)
-  column = trait_of(spelled(cells), state_count: 3)
+  column = trait_with(cells)
   shortest = shortest_by_trying_all(tree, column)
   for state in 0..3 {
     counts = shortest.map(history => count_gains(tree, history, state))
@@ -72,4 +75,52 @@ test "each of seven states is found to arise 35 times on a ladder of 500 species
   expect examine(tree_of(text), column) == Finding { changes: 245, floor: 7 }
   expect verdict_on(tree_of(text), column)
     == :convergent(List.filled_by(7, index => Origins { state: index + 1, least: 35, most: 35 }))
+}
+
+test "cells of several states are counted from the fewest states that will do" {
+  tree = tree_of("(((A,B),(C,D)),(E,F));")
+  cases: List<(Text, Int, Int, Int, Verdict)> = [
+    ("0(01)0000", 0, 0, 1, :constant),
+    ("0(12)0000", 1, 1, 2, :fits),
+    ("(12)(13)0000", 1, 1, 1, :fits),
+    ("(01)(01)(12)(12)(02)(02)", 1, 1, 8, :fits),
+    ("0(12)0(13)00", 2, 1, 4, :unclear([Origins { state: 1, least: 0, most: 2 }])),
+    ("(12)0(12)(02)(02)1", 2, 1, 1, :improvable),
+  ]
+  for (cells, needed, floor, count, expected) in cases {
+    column = trait_of(cells, state_count: 4)
+    expect examine(tree, column) == Finding { changes: needed, floor }
+    expect histories.count(tree, column) == count and verdict_on(tree, column) == expected
+  }
+}
+
+test "the floor is the least count that any tree gives" (cells: [AnyCell; 5], choices: List<u8>) {
+  column = trait_with(cells)
+  counts =
+    joinings(["A", "B", "C", "D", "E"]).map(text => parsimony.fewest_changes(tree_of(text), column))
+  expect counts.min() == examine(grown_tree(5, choices), column).floor
+}
+
+test "the verdict is the first that's true of all the shortest histories" (
+  cells: [AnyCell; 7],
+  choices: List<u8>,
+) {
+  tree = grown_tree(7, choices)
+  column = trait_with(cells)
+  shortest = shortest_by_trying_all(tree, column)
+  states: List<State> = [0, 1, 2]
+  found = verdict_on(tree, column)
+  if count_changes(tree, shortest[0]) == 0 {
+    expect found == :constant
+  } else if examine(tree, column).extra() == 0 {
+    expect found == :fits
+  } else if states.any(state => shortest.all(history => count_gains(tree, history, state) >= 2)) {
+    expect found is :convergent(_)
+  } else if states.any(state => shortest.any(history => count_gains(tree, history, state) >= 2)) {
+    expect found is :unclear(_)
+  } else if shortest.all(history => count_gains(tree, history, history[0]) > 0) {
+    expect found == :reversed
+  } else {
+    expect found == :improvable
+  }
 }

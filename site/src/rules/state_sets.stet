@@ -41,6 +41,12 @@ pub fn StateSet.union(self, other: StateSet) -> StateSet {
   StateSet { bits: @bits | other.bits }
 }
 
+pub fn StateSet.overlaps(self, other: StateSet) -> Bool {
+  claim result == any state in 0..max_states { @has(state) and other.has(state) }
+
+  (@bits & other.bits) != 0
+}
+
 pub fn StateSet.is_empty(self) -> Bool {
   claim result == every state in 0..max_states { not @has(state) }
 
@@ -54,7 +60,13 @@ pub fn StateSet.is_among(self, count: Size) -> Bool {
   count >= max_states or (@bits >> count) == 0
 }
 
-pub fn StateSet.is_several(self) -> Bool { @bits.count_ones() > 1 }
+pub fn StateSet.size(self) -> Int {
+  claim result == range_list(0, max_states).count(state => @has(state))
+
+  @bits.count_ones()
+}
+
+pub fn StateSet.is_several(self) -> Bool { @size() > 1 }
 
 // The state, if there's exactly one.
 pub fn StateSet.only(self) -> State? {

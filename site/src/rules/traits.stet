@@ -24,6 +24,8 @@ pub fn Trait.cell_of(self, species: Str) -> StateSet { @cells.get(species) else 
 // This is none for a cell of several states, as well as for an unknown one.
 pub fn Trait.state_of(self, species: Str) -> State? { @cell_of(species).only() }
 
+pub fn Trait.has_cell_of_several(self) -> Bool { @cells.any((_, cell) => cell.is_several()) }
+
 pub fn Trait.set_cell(edit self, species: Str, cell: StateSet) {
   require cell.is_among(@states.size)
   claim @cell_of(species) == cell and @states == old @states and @name == old @name

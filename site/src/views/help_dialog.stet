@@ -14,7 +14,7 @@ pub view HelpDialog() {
       "Click a trait's name to trace it. A solid diamond is a change that every shortest history has, and a hollow one is in only some of them. An ancestor that could have had several states gets a slice for each. The slices aren't probabilities."
     </p>
     <p>
-      "An orange count is higher than it would be on an ideal tree, so some state of that trait appears more than once."
+      "An orange count is higher than it would be on an ideal tree. If each of its cells has one state, then some state of that trait appears more than once."
     </p>
     <h3>"Painting"</h3>
     <p>

@@ -68,6 +68,14 @@ fn overview(lines: [Line]) -> Text {
   }
 
   consistency = F64(results.total - extra) / F64(results.total)
-  "Of {wording.changes(results.total)}, {extra} {if extra == 1 { "is" } else { "are" }} extra, because a state appears more than once. "
+  has_choice =
+    lines.any(line => line.extra > 0 and results.columns[line.position].has_cell_of_several())
+  reason = if has_choice {
+    "compared with each trait's ideal tree"
+  } else {
+    "because a state appears more than once"
+  }
+
+  "Of {wording.changes(results.total)}, {extra} {if extra == 1 { "is" } else { "are" }} extra, {reason}. "
     + "That's a consistency index of {consistency.to_fixed(2)}."
 }

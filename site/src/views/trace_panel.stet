@@ -32,7 +32,7 @@ pub view TracePanel() {
   </header>
   <div class="verdict" class.repeats={finding.extra() > 0} role="status">
     <strong>{wording.headline(column, verdict)}</strong>
-    <p>{wording.explanation(verdict)}</p>
+    <p>{wording.explanation(column, verdict)}</p>
   </div>
   if finding.changes > 0 and results.on_branches is some(ancestry) {
     if results.history_count > 1 { <HistoryStepper count={results.history_count}/> }

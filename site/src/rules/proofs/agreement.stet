@@ -202,7 +202,7 @@ proof fn a_tree_fits_without_a_knot(species: [Text], first: Trait, second: Trait
   all_fit(species, first, second)
   prove every fitting: Fitting {
     if is_fitting(fitting, species, first, second) {
-      fits(fitting.tree, first) and fits(fitting.tree, second)
+      can_be_unrepeated(fitting.tree, first) and can_be_unrepeated(fitting.tree, second)
     }
   } by {
     unrepeated_gains_only_new(fitting.tree, fitting.first)

@@ -81,7 +81,9 @@ proof fn no_tree_fits_a_knot(species: [Text], first: Trait, second: Trait, knot:
   claim not can_agree(species, first, second)
 
   prove every tree: Tree {
-    if is_permutation(tree.species(), species) { not (fits(tree, first) and fits(tree, second)) }
+    if is_permutation(tree.species(), species) {
+      not (can_be_unrepeated(tree, first) and can_be_unrepeated(tree, second))
+    }
   } by {
     tree_does_not_fit(tree, first, second, knot)
   }
@@ -89,7 +91,7 @@ proof fn no_tree_fits_a_knot(species: [Text], first: Trait, second: Trait, knot:
 
 proof fn tree_does_not_fit(tree: Tree, first: Trait, second: Trait, knot: [Combination]) {
   require is_knot(tree.species(), first, second, knot)
-  claim not (fits(tree, first) and fits(tree, second))
+  claim not (can_be_unrepeated(tree, first) and can_be_unrepeated(tree, second))
 
   prove every name in tree.species() {
     any node in 0..tree.size() { tree.nodes[node].species == name }

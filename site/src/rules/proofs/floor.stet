@@ -1,9 +1,21 @@
-// Why a trait fits a tree just when its count is at the floor.
+// Why no count is below the floor, and how that's related to states that appear twice.
 //
 // Each state that a history uses appears at least once, and each appearance but the root's is a
 // change. So it has at least one change for each state but one, and just that if none is repeated.
-// A state that no species has can be painted over with a neighbor's, which saves a change.
+// If each cell has one state, then a state that no species has can be painted over with a
+// neighbor's, which saves a change.
 part of origins
+
+// Some species in the tree has just this state.
+spec fn is_seen(tree: Tree, column: Trait, state: Int) -> Bool {
+  any node in 0..tree.size() {
+    observed(tree, column, node).only() is some(known) and known == state
+  }
+}
+
+spec fn seen_count(tree: Tree, column: Trait) -> Int {
+  range_list(0, column.states.size).count(state => is_seen(tree, column, state))
+}
 
 // How many of the states below `bound` the history uses.
 spec fn used(history: [State], bound: Int) -> Int {
@@ -162,7 +174,7 @@ proof fn painting_over_keeps_others(before: [State], after: [State], from: State
 spec fn without_unseen(tree: Tree, column: Trait, history: List<State>) -> List<State> {
   opaque
 
-  require is_history(tree, column, history)
+  require is_history(tree, column, history) and not column.has_cell_of_several()
   claim is_history(tree, column, result)
   claim changes(tree, result)
     <= max(seen_count(tree, column) - 1, 0) + repeat_count(tree, column, history)
@@ -182,24 +194,42 @@ spec fn without_unseen(tree: Tree, column: Trait, history: List<State>) -> List<
   without_unseen(tree, column, painted)
 }
 
-proof fn floor_is_met_by_fitting(tree: Tree, column: Trait, fewest: Int) {
-  require parsimony.is_minimum(tree, column, fewest)
+// The states that a history uses are a cover.
+proof fn floor_is_below_used(tree: Tree, column: Trait, history: List<State>, floor: Int) {
+  require is_history(tree, column, history) and is_floor(tree, column, floor)
+  claim floor < used(history, column.states.size)
 
-  spec floor = max(seen_count(tree, column) - 1, 0)
-  claim floor <= fewest and (fewest == floor) == fits(tree, column)
+  prove is_cover(tree, column, StateSet.of(history))
+}
+
+// A cover has every state that's some species' only one.
+proof fn floor_counts_seen(tree: Tree, column: Trait, floor: Int) {
+  require is_floor(tree, column, floor)
+  claim max(seen_count(tree, column) - 1, 0) <= floor
+}
+
+pub proof fn floor_is_met_by_fitting(tree: Tree, column: Trait, fewest: Int, floor: Int) {
+  require parsimony.is_minimum(tree, column, fewest) and is_floor(tree, column, floor)
+  claim 0 <= floor <= fewest and (fewest == floor) == fits(tree, column)
   claim every history: List<State> {
-    if is_shortest(tree, column, history) { is_unrepeated(tree, history) == (fewest == floor) }
+    if fewest == floor and is_shortest(tree, column, history) { is_unrepeated(tree, history) }
   }
 
+  claim column.has_cell_of_several() or (fewest == floor) == can_be_unrepeated(tree, column)
+
+  floor_counts_seen(tree, column, floor)
   prove every history: List<State> {
     if is_history(tree, column, history) {
       changes(tree, history) >= floor
         and (if changes(tree, history) == floor { is_unrepeated(tree, history) })
-        and if is_unrepeated(tree, history) { fewest <= floor }
+        and if is_unrepeated(tree, history) and not column.has_cell_of_several() { fewest <= floor }
     }
   } by {
     repeats_are_counted(tree, column, history)
-    prove is_history(tree, column, without_unseen(tree, column, history))
+    floor_is_below_used(tree, column, history, floor)
+    if not column.has_cell_of_several() {
+      prove is_history(tree, column, without_unseen(tree, column, history))
+    }
   }
 }
 
@@ -220,11 +250,10 @@ proof fn constant_needs_no_change(tree: Tree, column: Trait, fewest: Int) {
     }
   }
 
-  if is_constant(tree, column) {
-    known = range_list(0, tree.size())
-      .first_where(node => observed(tree, column, node).only() is not none)
-    only = observed(tree, column, known else 0).only() else 0
-    history = tree.nodes.map(_ => only)
+  prove every only: State {
+    if every node in 0..tree.size() { observed(tree, column, node).allows(only) } { fewest == 0 }
+  } by {
+    history = tree.nodes.map(_ => if only < column.states.size { only } else { 0 })
     prove is_history(tree, column, history)
   }
 }

@@ -13,6 +13,32 @@ spec fn is_best_score(tree: Tree, column: Trait, target: State, points: Int, sco
     }
 }
 
+spec fn are_best_scores(
+  tree: Tree,
+  column: Trait,
+  counted: Tally,
+  target: State,
+  points: Int,
+  scores: [Int],
+) -> Bool {
+  require parsimony.has_shape(tree, column, counted.extra)
+
+  scores.size == column.states.size
+    and (every root in 0..scores.size {
+      counted.extra[0][root] != 0 or any history: List<State> {
+        is_shortest(tree, column, history)
+          and history[0] == root
+          and points * gains(tree, history, target) == scores[root]
+      }
+    })
+    and every history: List<State> {
+      if is_shortest(tree, column, history) {
+        counted.extra[0][history[0]] == 0
+          and points * gains(tree, history, target) <= scores[history[0]]
+      }
+    }
+}
+
 spec fn step_score(
   below: [Int],
   inherited: State,
@@ -265,7 +291,7 @@ spec fn highest_scoring(
   start + [State(next else 0)]
 }
 
-proof fn root_has_best_score(
+proof fn root_has_best_scores(
   tree: Tree,
   column: Trait,
   counted: Tally,
@@ -273,33 +299,34 @@ proof fn root_has_best_score(
   points: Int,
   below: [List<Int>],
   through: [List<Int>],
-  score: Int,
 ) {
   require parsimony.is_tally(tree, column, counted) and (points == 1 or points == -1)
   require is_scored_from(tree, column, counted, target, points, below, through, 1)
-  require any root in 0..column.states.size {
-    counted.extra[0][root] == 0 and below[0][root] == score
-  }
-
-  require every root in 0..column.states.size {
-    counted.extra[0][root] != 0 or below[0][root] <= score
-  }
-
-  claim is_best_score(tree, column, target, points, score)
+  claim are_best_scores(tree, column, counted, target, points, below[0])
 
   prove every history: List<State> {
-    if is_shortest(tree, column, history) { points * gains(tree, history, target) <= score }
+    if is_shortest(tree, column, history) {
+      counted.extra[0][history[0]] == 0
+        and points * gains(tree, history, target) <= below[0][history[0]]
+    }
   } by {
     parsimony.shortest_is_thrifty(tree, column, counted, history)
     gains_are_covered(tree, column, counted, target, points, below, through, history, 1)
   }
 
-  root = range_list(0, column.states.size)
-    .first_where(state => counted.extra[0][state] == 0 and below[0][state] == score)
-  best =
-    highest_scoring(tree, column, counted, target, points, below, through, root else 0, tree.size())
-  parsimony.shortest_is_thrifty(tree, column, counted, best)
-  gains_are_covered(tree, column, counted, target, points, below, through, best, 1)
+  prove every root in 0..column.states.size {
+    if counted.extra[0][root] == 0 {
+      any history: List<State> {
+        is_shortest(tree, column, history)
+          and history[0] == root
+          and points * gains(tree, history, target) == below[0][root]
+      }
+    }
+  } by {
+    best = highest_scoring(tree, column, counted, target, points, below, through, root, tree.size())
+    parsimony.shortest_is_thrifty(tree, column, counted, best)
+    gains_are_covered(tree, column, counted, target, points, below, through, best, 1)
+  }
 }
 
 proof fn missing_state_never_arises(tree: Tree, column: Trait, state: State) {
