@@ -46,6 +46,11 @@
   color: var(--muted-foreground);
 }
 
+.swatch.several { grid-auto-flow: column; grid-auto-columns: minmax(0, 1fr); place-items: stretch; overflow: hidden; background: none }
+.swatch.several > * { display: grid; place-content: center; background: var(--tile); color: var(--on-tile) }
+.swatch.stacked { grid-template-rows: 1fr 1fr; font-size: 9px }
+.swatch.stacked > :last-child:nth-child(odd) { grid-row: span 2 }
+
 .named-swatch { display: inline-flex; align-items: center; gap: 6px }
 
 .app { display: flex; flex-direction: column; height: 100dvh; background: var(--paper) }

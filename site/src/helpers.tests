@@ -13,6 +13,11 @@ pub fn column(tab: BrowserTab, number: Int) -> Text {
   tab.texts(css(".grid td:nth-of-type({number})")).join("")
 }
 
+// The same, with a space between the cells, as in "0 12 ?".
+pub fn cells_in(tab: BrowserTab, number: Int) -> Text {
+  tab.texts(css(".grid td:nth-of-type({number})")).map(text => text.words().list().join("")).join(" ")
+}
+
 // The branches whose change is "certain" or "possible".
 pub fn marked(tab: BrowserTab, change: Str) -> List<Text> {
   selector = ".branch[data-change={change}]:has(.change)"
@@ -91,4 +96,11 @@ pub fn paste_table(tab: BrowserTab, text: Str) {
   tab.click("Paste a table")
   tab.paste("Table", text)
   tab.click("Use this table")
+}
+
+pub const six_species = "(((A,B),(C,D)),(E,F));"
+
+// A table of one trait, X, with these cells from A downward.
+pub fn table_with(cells: [Text]) -> Text {
+  "Species\tX" + List.filled_by(cells.size, row => "\n{"ABCDEF"[row..=row]}\t{cells[row]}").join("")
 }

@@ -1,7 +1,7 @@
 // How the page puts the rules' answers into words.
 import ./rules/names
 import ./rules/origins { Origins, Verdict }
-import ./rules/state_sets { State, max_states }
+import ./rules/state_sets { State, StateSet, max_states }
 import ./rules/traits { Trait }
 import ./rules/trees { Tree }
 
@@ -38,8 +38,18 @@ pub fn state_name(column: Trait, state: State?) -> Text {
   column.states[state else return "unknown"]
 }
 
+pub fn cell_name(column: Trait, cell: StateSet) -> Text {
+  if cell.is_several() { either_state(column, cell.list()) } else { state_name(column, cell.only()) }
+}
+
+// Beside other states, a name such as "absent or reduced" needs quotes to be read as one.
 pub fn either_state(column: Trait, states: [State]) -> Text {
-  listed(states.map(state => column.states[state]), "or")
+  spellings: List<Text> = states.map(state => {
+    name = column.states[state]
+    if states.size > 1 and traits.lists_several(name) { "“{name}”" } else { name }
+  })
+
+  listed(spellings, "or")
 }
 
 // The one character that stands for a state in the grid. That's its position, unless the states'

@@ -1,6 +1,6 @@
 // A study is the whole document: a tree, and the grid of traits beside it.
 import ./names
-import ./state_sets { State, StateSet }
+import ./state_sets { State, StateSet, max_states }
 import ./traits { Trait }
 import ./trees { Tree }
 
@@ -10,7 +10,17 @@ pub const max_traits = 200
 pub data Study { title: Text, tree: Tree, columns: List<Trait> }
 
 // One state painted down a column, from one row to another in either order. None is unknown.
-pub data Stroke { column: Size, start: Size, end: Size, state: State? }
+// `is_added` keeps the states that each cell has already.
+pub data Stroke { column: Size, start: Size, end: Size, state: State?, is_added: Bool = false }
+
+pub fn Stroke.over(self, cell: StateSet) -> StateSet {
+  require (@state else 0) < max_states
+  claim every state: State {
+    result.has(state) == (@state == state or (@is_added and cell.has(state)))
+  }
+
+  if @is_added { cell.union(StateSet.just(@state)) } else { StateSet.just(@state) }
+}
 
 pub fn Study.paint(edit self, stroke: Stroke) {
   require stroke.column < @columns.size and max(stroke.start, stroke.end) < @tree.species().size
@@ -29,7 +39,7 @@ pub fn Study.paint(edit self, stroke: Stroke) {
   claim every species: Text {
     @columns[stroke.column].cell_of(species)
       == if stroked.has(species) {
-        StateSet.just(stroke.state)
+        stroke.over((old @columns)[stroke.column].cell_of(species))
       } else {
         (old @columns)[stroke.column].cell_of(species)
       }
@@ -41,10 +51,10 @@ pub fn Study.paint(edit self, stroke: Stroke) {
   for row, species in rows {
     invariant every other: Text {
       column.cell_of(other)
-        == if rows[..row].has(other) { StateSet.just(stroke.state) } else { before.cell_of(other) }
+        == if rows[..row].has(other) { stroke.over(before.cell_of(other)) } else { before.cell_of(other) }
     }
 
-    column.paint(species, stroke.state)
+    column.set_cell(species, stroke.over(column.cell_of(species)))
   }
 }
 

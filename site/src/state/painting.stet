@@ -6,10 +6,15 @@ import ../rules/traits { Trait }
 import ./editor
 import ./spotlight
 
-// `next` moves a cell on to its next state, and from the last one to unknown.
+// `next` moves a cell on to its next state, and from the last one to unknown. After unknown or
+// several states comes the first.
 pub type Brush = next | state(State) | unknown
 
 var chosen_brush = Brush.next
+
+// Whether a chosen state is added to a cell, or replaces what's there.
+pub var is_adding = false
+
 var cursor_row: Size = 0
 
 // The stroke that's being dragged. It's shown at once, but isn't an edit until it's finished.
@@ -25,6 +30,8 @@ pub live cursor = Cell { line: min(@cursor_row, editor.species.size - 1), column
 
 pub fn choose(brush: Brush) { @chosen_brush = brush }
 
+pub fn set_adding(is_on: Bool) { @is_adding = is_on }
+
 pub fn begin(column: Size, row: Size) {
   @chosen_brush = @brush
   editor.select(column)
@@ -33,7 +40,7 @@ pub fn begin(column: Size, row: Size) {
   // This trait doesn't have the brush's state, so the press only selects it.
   if @brush != @chosen_brush { return }
   spotlight.clear()
-  @stroke = Stroke { column, start: row, end: row, state: brushed() }
+  @stroke = stroke_at_cursor(@brush)
 }
 
 pub fn drag_to(row: Int) {
@@ -59,19 +66,18 @@ pub fn move_cursor(move: Move) {
   editor.select(next.column)
 }
 
-pub fn paint_at_cursor(state: State?) {
-  Cell { line, column } = @cursor
-  editor.change_to(painted(Stroke { column, start: line, end: line, state }))
-}
+pub fn paint_at_cursor(brush: Brush) { editor.change_to(painted(stroke_at_cursor(brush))) }
 
-// What the brush would put in the cell at the cursor.
-pub fn brushed() -> State? {
-  column = editor.study.columns[editor.selected]
-  match @brush {
-    :next => state_after(column, column.state_of(editor.species[@cursor.line]))
-    :state(state) => state
+fn stroke_at_cursor(brush: Brush) -> Stroke {
+  Cell { line, column } = @cursor
+  selected = editor.study.columns[column]
+  state: State? = match brush {
+    :next => state_after(selected, selected.state_of(editor.species[line]))
+    :state(chosen) => chosen
     :unknown => none
   }
+
+  Stroke { column, start: line, end: line, state, is_added: @is_adding and brush is :state(_) }
 }
 
 fn state_after(column: Trait, state: State?) -> State? {

@@ -11,7 +11,7 @@ import ../state/painting
 import ../state/results
 import ../state/spotlight
 import ../wording
-import ./swatch { Swatch }
+import ./swatch { CellSwatch }
 
 pub view Grid() {
   live shaded_rows =
@@ -82,17 +82,17 @@ view Row(row: Size, species: Str, shaded_side: Size?) {
   >
     <th class="species" scope="row">{species}</th>
     for position, column in results.columns key position {
-      state = column.state_of(species)
+      cell = column.cell_of(species)
       <td
         id="cell-{row}-{position}"
         class.selected={position == editor.selected}
         class.evidence={results.evidence.has((row, Size(position)))}
-        aria-label="{species}, {column.name}: {wording.state_name(column, state)}"
+        aria-label="{species}, {column.name}: {wording.cell_name(column, cell)}"
         on.pointerdown={
           if is_plain_press(event) and offset == 0.0 { painting.begin(position, row) }
         }
       >
-        <Swatch column={column} state={state}/>
+        <CellSwatch column={column} cell={cell}/>
       </td>
     }
   </tr>
@@ -116,7 +116,7 @@ fn press(key: KeyEvent) -> Bool {
 
   if key.ctrl or key.meta or key.alt { return false }
   if key.key is " " | "Enter" {
-    painting.paint_at_cursor(painting.brushed())
+    painting.paint_at_cursor(painting.brush)
     show_cursor()
     return true
   }
@@ -125,7 +125,7 @@ fn press(key: KeyEvent) -> Bool {
   if state is none and key.key is not "?" | "Delete" | "Backspace" { return false }
 
   // Moving on lets a whole column be typed in one go.
-  painting.paint_at_cursor(state)
+  painting.paint_at_cursor(if state is some(typed) { :state(typed) } else { :unknown })
   move_cursor(:down)
   true
 }

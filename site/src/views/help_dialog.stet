@@ -20,6 +20,9 @@ pub view HelpDialog() {
     <p>
       "Click a cell, or drag down a column. With the keys, move by the arrows, and type a state's symbol or “?”. Your work stays in this browser."
     </p>
+    <p>
+      "To give a cell several states, turn on “Add to cell”, and paint or type another. That means “one of these”, so each history gives the species just one."
+    </p>
     <shortcuts.Sheet commands={commands.all}/>
     <footer><button on.click={dialogs.close()}>"Close"</button></footer>
   </dialog.Dialog>

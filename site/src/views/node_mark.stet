@@ -12,12 +12,12 @@ const radius = 7.0
 // Tab stops at just one of the dots, and the arrow keys go on from there.
 var tab_stop: Size = 0
 
-// A pie with an equal slice for each possible state. It's hollow for a species whose cell is
-// unknown.
+// A pie with an equal slice for each of an ancestor's possible states, or of a species' cell. It's
+// hollow if that cell is unknown.
 pub view NodeMark(node: Size) {
   live states = possible_at(node)
   live species = editor.study.tree.nodes[node].species
-  live is_unknown = @species is some(name) and results.traced?.state_of(name) is none
+  live is_unknown = @species is not none and @states.is_empty()
 
   <g
     id="node-{node}"
@@ -46,14 +46,18 @@ pub view NodeMark(node: Size) {
   </g>
 }
 
-fn possible_at(node: Size) -> List<State> { results.ancestry?.states.get(node) else [] }
+fn possible_at(node: Size) -> List<State> {
+  column = results.traced else return []
+  if editor.study.tree.nodes[node].species is some(species) { return column.cell_of(species).list() }
+  results.ancestry?.states.get(node) else []
+}
 
 pub fn describe(node: Size) -> Text {
   tree = editor.study.tree
   name = wording.node_name(tree, node)
   column = results.traced else return name
   if tree.nodes[node].species is some(species) {
-    return "{name}: {wording.state_name(column, column.state_of(species))}"
+    return "{name}: {wording.cell_name(column, column.cell_of(species))}"
   }
 
   "{name}: {wording.either_state(column, possible_at(node))}"

@@ -1,4 +1,4 @@
-import ../rules/state_sets { State }
+import ../rules/state_sets { State, StateSet }
 import ../rules/traits { Trait }
 import ../wording
 
@@ -11,6 +11,19 @@ pub view Swatch(column: Trait, state: State?) {
   >
     {wording.symbol(column, state)}
   </span>
+}
+
+// A cell of several states is split into a part for each, in two rows if there are more than three.
+pub view CellSwatch(column: Trait, cell: StateSet) {
+  if cell.is_several() {
+    <span class="swatch several" class.stacked={cell.size() > 3} aria-hidden="true">
+      for state in cell.list() {
+        <span data-state={state}>{wording.symbol(column, state)}</span>
+      }
+    </span>
+  } else {
+    <Swatch column={column} state={cell.only()}/>
+  }
 }
 
 pub view NamedSwatch(column: Trait, state: State?) {

@@ -18,3 +18,4 @@
 .hint { flex: 1 1 7rem; font-size: 0.78rem; line-height: 1.2; text-align: right; white-space: normal }
 button { flex: none }
 button[aria-pressed="true"] { background: var(--paper); box-shadow: inset 0 0 0 2px var(--primary) }
+.adding { flex: none; margin: 0 0 0 10px; font-size: inherit }
