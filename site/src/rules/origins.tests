@@ -101,26 +101,50 @@ test "the floor is the least count that any tree gives" (cells: [AnyCell; 5], ch
   expect counts.min() == examine(grown_tree(5, choices), column).floor
 }
 
-test "the verdict is the first that's true of all the shortest histories" (
-  cells: [AnyCell; 7],
-  choices: List<u8>,
-) {
-  tree = grown_tree(7, choices)
-  column = trait_with(cells)
+// The first verdict that's true of the shortest histories, without its list of states.
+fn verdict_by_trying_all(tree: Tree, column: Trait) -> Verdict {
   shortest = shortest_by_trying_all(tree, column)
   states: List<State> = [0, 1, 2]
-  found = verdict_on(tree, column)
-  if count_changes(tree, shortest[0]) == 0 {
-    expect found == :constant
-  } else if examine(tree, column).extra() == 0 {
-    expect found == :fits
-  } else if states.any(state => shortest.all(history => count_gains(tree, history, state) >= 2)) {
-    expect found is :convergent(_)
-  } else if states.any(state => shortest.any(history => count_gains(tree, history, state) >= 2)) {
-    expect found is :unclear(_)
-  } else if shortest.all(history => count_gains(tree, history, history[0]) > 0) {
-    expect found == :reversed
-  } else {
-    expect found == :improvable
+  if count_changes(tree, shortest[0]) == 0 { return :constant }
+  if examine(tree, column).extra() == 0 { return :fits }
+  if states.any(state => shortest.all(history => count_gains(tree, history, state) >= 2)) {
+    return :convergent([])
   }
+
+  if states.any(state => shortest.any(history => count_gains(tree, history, state) >= 2)) {
+    return :unclear([])
+  }
+
+  if shortest.all(history => count_gains(tree, history, history[0]) > 0) {
+    :reversed
+  } else {
+    :improvable
+  }
+}
+
+fn kind_of(found: Verdict) -> Verdict {
+  match found {
+    :convergent(_) => :convergent([])
+    :unclear(_) => :unclear([])
+    else => found
+  }
+}
+
+test "the verdict is the first that's true" (cells: [AnyCell; 7], choices: List<u8>) {
+  (tree, column) = (grown_tree(7, choices), trait_with(cells))
+  expect kind_of(verdict_on(tree, column)) == verdict_by_trying_all(tree, column)
+}
+
+// Generated traits seldom come to the last two verdicts.
+test "a reversal is told from a trait that only another tree would suit" {
+  tree = tree_of("(A,B,(C,(D,(E,F))))")
+  var reached = List<Verdict>()
+  for number in 0..AnyCell.all.size.pow(3) {
+    varied = [1, 8, 64].map(unit => AnyCell.all[number / unit % 8].spelling)
+    column = trait_of("{varied[0]}0{varied[1]}(12)1{varied[2]}", state_count: 3)
+    reached.push(kind_of(verdict_on(tree, column)))
+    expect reached.last() == verdict_by_trying_all(tree, column)
+  }
+
+  expect reached.has(:reversed) and reached.has(:improvable)
 }
