@@ -98,6 +98,12 @@ pub fn paste_table(tab: BrowserTab, text: Str) {
   tab.click("Use this table")
 }
 
+pub fn paste_export(tab: BrowserTab) {
+  tab.click("Export")
+  tab.click("Download the grid as CSV")
+  paste_table(tab, tab.downloads().last()?.text() else panic("the grid was downloaded"))
+}
+
 pub const six_species = "(((A,B),(C,D)),(E,F));"
 
 // A table of one trait, X, with these cells from A downward.

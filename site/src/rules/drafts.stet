@@ -2,7 +2,7 @@
 import ./names
 import ./studies { max_traits }
 import ./state_sets { State, StateSet, max_states }
-import ./traits { Trait, lists_several, means_unknown, with_plain_dash }
+import ./traits { Trait, means_unknown, with_plain_dash }
 
 // `source` is the state that this one was before the edit, or none if it's new.
 pub data StateDraft { key id: Int, name: Text, source: State? }
@@ -49,10 +49,6 @@ pub fn Draft.problem(self, taken: [Text]) -> Text? {
 
   if states.first_where(state => means_unknown(state, states)) is some(state) {
     return "“{state}” stands for an unknown cell, which every trait can have already."
-  }
-
-  if states.first_where(state => lists_several(state)) is some(state) {
-    return "“{state}” reads as several states, so a table that has it would be refused. Choose another name."
   }
 
   none

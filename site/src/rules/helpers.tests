@@ -150,3 +150,11 @@ pub fn joinings(branches: [Text]) -> List<Text> {
 
   all
 }
+
+// These species' cells by the names of their states, as in "red red/blue ?".
+pub fn named_cells(column: Trait, species: [Text]) -> Text {
+  species
+    .map(name => column.cell_of(name).list().map(state => column.states[state]).join("/"))
+    .map(cell => if cell.is_empty() { "?" } else { cell })
+    .join(" ")
+}

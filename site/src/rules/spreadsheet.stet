@@ -2,8 +2,9 @@
 import csv
 import unicode
 import ./names
+import ./spellings
+import ./state_sets { StateSet, max_states }
 import ./studies { Study, max_traits }
-import ./state_sets { max_states }
 import ./traits { Trait, lists_several, means_unknown, with_plain_dash }
 
 pub data Refusal { message: Text }
@@ -43,9 +44,10 @@ pub fn read(text: Str, study: Study) -> Reading fails Refusal {
   as_spelled = used.map(row => row[0])
   var columns = List<Trait>(), case_clashes = List<CaseClash>()
   for position in 1..header.size {
-    cells: List<Text> = used.map(row => with_plain_dash(row.get(position) else ""))
-    columns.push(read_column(header[position], species, as_spelled, cells))
-    groups = differing_in_case(known_spellings(cells))
+    cells: List<Text> = used.map(row => row.get(position) else "")
+    meanings = known_cells(header[position], as_spelled, cells)
+    columns.push(read_column(header[position], species, cells, meanings))
+    groups = differing_in_case(names_among(meanings))
     if not groups.is_empty() {
       case_clashes.push(CaseClash { column: header[position], groups })
     }
@@ -88,18 +90,31 @@ fn shape_problem(header: [Text], body: [List<Text>]) -> Text? {
   "The row for “{long_row[0]}” has more cells than the first row."
 }
 
-// `species` has each row's name in the tree, and `as_spelled` has it as the table spells it.
-fn read_column(name: Str, species: [Text], as_spelled: [Text], cells: [Text]) -> Trait
+// The names that each kind of known cell lists. `species` has each row's name as the table spells
+// it.
+fn known_cells(heading: Str, species: [Text], cells: [Text]) -> Map<Text, List<Text>>
     fails Refusal {
-  spellings = known_spellings(cells)
-  lists = spellings.filter(spelling => lists_several(spelling))
-  if cells.find_where(cell => lists.has(cell)) is some(row) {
-    fail Refusal {
-      message: "“{name}” has a cell with several states, “{cells[row]}”, for “{as_spelled[row]}”. Choose one, or write “?”.",
+  var meanings = Map<Text, List<Text>>()
+  for row, cell in cells {
+    if meanings.has(cell) { continue }
+    meanings[cell] = spellings.names_in(cell) else fail Refusal {
+      message: "“{heading}” has a cell with several states, “{cell}”, for “{species[row]}”. Join them by “/”, or write “?”.",
     }
   }
 
-  states = states_among(spellings)
+  words = names_among(meanings)
+  meanings.retain((_, listed) => not listed.any(word => means_unknown(word, words)))
+  meanings
+}
+
+fn names_among(meanings: Map<Text, List<Text>>) -> List<Text> {
+  Set.of(meanings.values().flat_map(listed => listed)).into_list()
+}
+
+// `species` has each row's name in the tree.
+fn read_column(name: Str, species: [Text], cells: [Text], meanings: Map<Text, List<Text>>) -> Trait
+    fails Refusal {
+  states = states_among(names_among(meanings))
   if states.size > max_states {
     fail Refusal {
       message: "“{name}” has {states.size} states, and a trait can have up to {max_states}.",
@@ -108,23 +123,25 @@ fn read_column(name: Str, species: [Text], as_spelled: [Text], cells: [Text]) ->
 
   var column = Trait(name, with_at_least_two(states))
   keys = column.states.map(state => names.key_of(state))
-  meanings = Map.of(
-    spellings,
-    spelling => (spelling, keys.find(names.key_of(spelling)) else panic("it's one of the states")),
-  )
-  for row, cell in cells { column.paint(species[row], meanings.get(cell)) }
+  var sets = Map<Text, StateSet>()
+  for cell, listed in meanings {
+    sets[cell] = StateSet.of(
+      listed.map(word => keys.find(names.key_of(word)) else panic("it's one of the states"))
+    )
+  }
+
+  for row, cell in cells {
+    if sets.get(cell) is some(set) { column.set_cell(species[row], set) }
+  }
+
   column
 }
 
-fn known_spellings(cells: [Text]) -> List<Text> {
-  Set.of(cells).into_list().filter(cell => not means_unknown(cell, cells))
-}
-
 // An accent that's typed as one character or as two makes no difference in case.
-fn differing_in_case(spellings: [Text]) -> List<List<Text>> {
+fn differing_in_case(words: [Text]) -> List<List<Text>> {
   var groups = Map<Text, Set<Text>>()
-  for spelling in spellings {
-    groups.get_or_insert(unicode.name_key(spelling), Set()).add(unicode.nfc(spelling))
+  for word in words {
+    groups.get_or_insert(unicode.name_key(word), Set()).add(unicode.nfc(word))
   }
 
   groups.values().filter(group => group.size > 1).map(group => group.into_list())
@@ -132,9 +149,9 @@ fn differing_in_case(spellings: [Text]) -> List<List<Text>> {
 
 // A column's states, once each however they're spelled. Codes are sorted, and words stay in the
 // order they came, after any that means "absent".
-fn states_among(spellings: [Text]) -> List<Text> {
+fn states_among(words: [Text]) -> List<Text> {
   var by_key = Map<Text, Text>()
-  for spelling in spellings { _ = by_key.get_or_insert(names.key_of(spelling), spelling) }
+  for word in words { _ = by_key.get_or_insert(names.key_of(word), word) }
 
   var states = by_key.values()
   if states.all(state => state.size == 1) { states.sort() }
@@ -168,16 +185,21 @@ pub fn write(study: Study) -> Text {
 // A state that would be misread goes in brackets. This column may make it unknown, as "-" is when
 // no species has "+", or join it to another, as with two kinds of dash in an earlier save.
 fn cells_of(column: Trait, species: [Text]) -> List<Text> {
-  states = species.map(name => column.state_of(name))
-  painted = states.filter_map(state => column.states.get(try state))
-  var spellings = List<Text>()
-  for name in column.states {
+  cells = species.map(name => column.cell_of(name))
+  kinds = Set.of(cells).into_list().filter(cell => not cell.is_empty())
+  painted = kinds.flat_map(cell => cell.list()).map(state => column.states[state])
+  var words: List<Text> = column.states
+  for state, name in column.states {
     is_misread = means_unknown(name, painted)
-      or spellings.any(earlier => with_plain_dash(earlier) == with_plain_dash(name))
-    spellings.push(if is_misread { bracketed(name, column.states) } else { name })
+      or column.states[..state].any(
+        earlier => names.key_of(with_plain_dash(earlier)) == names.key_of(with_plain_dash(name))
+      )
+    if is_misread { words[state] = bracketed(name, words) }
   }
 
-  states.map(state => spellings[state else return "?"])
+  spelled =
+    Map.of(kinds, cell => (cell, spellings.cell_for(cell.list().map(state => words[state]))))
+  cells.map(cell => spelled.get(cell) else "?")
 }
 
 // Adds as many brackets as it takes to differ from the names that are taken.

@@ -1,5 +1,5 @@
 import ./drafts { Draft }
-import ./helpers { Cell, species_name, spelled, trait_of, tree_of }
+import ./helpers { AnyCell, named_cells, species_name, trait_with, tree_of }
 import ./parsimony
 import ./state_sets { State }
 
@@ -69,8 +69,8 @@ test "a table that would be misread is refused" {
   expect refusal("s,x\nB,1\nA,0,1") == "The row for “A” has more cells than the first row."
   expect refusal("s,x\nMoth,0")
     == "No species in the first column is in the tree. Paste the tree first."
-  expect refusal("s,x\nA,0/1")
-    == "“x” has a cell with several states, “0/1”, for “A”. Choose one, or write “?”."
+  expect refusal("s,x\nA,0+1")
+    == "“x” has a cell with several states, “0+1”, for “A”. Join them by “/”, or write “?”."
   expect refusal("s{List.filled_by(201, n => ",t{n}").join("")}\nA")
     == "This page takes up to 200 traits."
 }
@@ -83,16 +83,19 @@ test "a trait can't have more states than there are colors" {
   }
 }
 
-test "a written grid reads back with the same cells" (cells: [Cell; 4]) {
-  var column = trait_of(spelled(cells), state_count: 3)
+// The names in each cell, whatever order the trait has its states in.
+fn sorted_cells(study: Study, column: Trait) -> List<List<Text>> {
+  study.tree.species()
+    .map(species => column.cell_of(species).list().map(state => column.states[state]).sorted())
+}
+
+test "a written grid reads back with the same cells" (cells: [AnyCell; 4]) {
+  var column = trait_with(cells)
   column.name = `=Tail, "long"`
   original = Study { title: "", tree: tree_of("((A,B),(C,D))"), columns: [column] }
   again = read(write(original), original).columns[0]
   expect again.name == column.name
-  for species in original.tree.species() {
-    expect again.state_of(species).map(state => again.states[state])
-      == column.state_of(species).map(state => column.states[state])
-  }
+  expect sorted_cells(original, again) == sorted_cells(original, column)
 }
 
 test "an exported “-” is still known when no species has “+”" {
@@ -140,7 +143,7 @@ test "a column is read alike however its unknown cells are spelled" {
 }
 
 fn several_states(cell: Str, species: Str) -> Text {
-  "“X” has a cell with several states, “{cell}”, for “{species}”. Choose one, or write “?”."
+  "“X” has a cell with several states, “{cell}”, for “{species}”. Join them by “/”, or write “?”."
 }
 
 fn refusal_of_six(text: Str) -> Text? {
@@ -148,9 +151,74 @@ fn refusal_of_six(text: Str) -> Text? {
   none
 }
 
-test "the usual ways to list two states are refused" {
-  cell = each("[01]", "[0 1]", "0+1", "0|1", "0 or 1", "0 OR 1", "A/G", "herb & shrub", "0/1")
+// The cells of a table's one trait, as in "0 1/2 ?".
+fn read_back(cells: [Text]) -> Text {
+  reading = read(table_of(cells), six_species()) catch e { panic("{e.message}") }
+  named_cells(reading.columns[0], six_species().tree.species()[..cells.size])
+}
+
+test "the usual ways to list two states are read" {
+  cell = each(
+    "[01]",
+    "[0 1]",
+    "0|1",
+    "0 or 1",
+    "0 OR 1",
+    "0/1",
+    "1 & 0",
+    "(10)",
+    `{0, 1}`,
+    "(0/1)",
+    "[0;1]",
+    "(0 or 1)",
+    "0/1/0",
+  )
+  expect read_back(["0", "0", cell, "0", "1", "1"]) == "0 0 0/1 0 1 1"
+  expect read_back(["A/G", "herb & shrub", "WA/OR"]) == "A/G herb/shrub WA/OR"
+  expect read_back(["WA | OR | CA", "WA / OR / CA"]) == "WA/OR/CA WA/OR/CA"
+  expect read_back(["G", `{AG}`, "[A G]", "(AG)", "(U,C)", "[GG]"]) == "G A/G A/G A/G C/U G"
+  expect read_back(["red (dark) or blue", "[10-20]/[20-30]"]) == "red (dark)/blue [10-20]/[20-30]"
+}
+
+test "a list that could be misread is refused" {
+  cell = each(
+    "0+1",
+    `{10,11}`,
+    "red (or brown)",
+    "red, green or blue",
+    "0 1",
+    "0,1",
+    "[0+1]",
+    `{01 2}`,
+   
+    "red (dark or light)",
+    "(red/blue)",
+    "spines and/or hairs",
+    "0//1",
+    "0/1/",
+    "a or or b",
+    "0+1/2",
+    `{AG}/T`,
+    "'absent or reduced'",
+    "a; b/c",
+  )
   expect refusal_of_six(table_of(["0", "0", cell, "0", "1", "1"])) == several_states(cell, "C")
+}
+
+test "an unknown part makes a cell unknown, and its other parts aren't states" {
+  cell = each("2/?", "?|2", "2 or N/A", "#N/A & 2", "NA/2", "2/-", "2/–", `{2?}`, "(?, 2)")
+  expect outcome(["1", cell, "1", "1", cell, "1"]) == (["0", "1"], "1?11?1", 0)
+
+  // N and "-" go by all the names in their column.
+  expect read_back(["A/N", "N", "A/G", `{CT}`]) == "? ? A/G C/T"
+  expect read_back(["B/N", "N", "A"]) == "N/B N A"
+  expect read_back(["+/-", "−"]) == "-/+ -"
+}
+
+test "the limit on states counts those in lists" {
+  expect read_back([`{0123}`, "4/5/6/7"]) == "0/1/2/3 4/5/6/7"
+  expect refusal_of_six(table_of([`{0123}`, "4/5/6/7/8"]))
+    == "“X” has 9 states, and a trait can have up to 8."
 }
 
 test "a cell that only looks a little like a list is one state" {
@@ -175,9 +243,45 @@ test "a cell that only looks a little like a list is one state" {
 
 // Each of these is the name of one state, though most have a piece of a list's spelling.
 const single_names: List<Text> = [
-  "annual", "dark red", "blue-green", "orange", "color morph", "thorn", "OR", "or less",
-  "d'or type", "gold-or-so", "é", "A", "0", "10", "1.5", "2+", "+1", "A+B", "1e+5", "[1]", "[red]",
-  "[10-20]", "[12 mm]", "/a", "a&", "|",
+  "annual",
+  "dark red",
+  "blue-green",
+  "orange",
+  "color morph",
+  "thorn",
+  "OR",
+  "or less",
+  "d'or type",
+  "gold-or-so",
+  "é",
+  "A",
+  "0",
+  "10",
+  "1.5",
+  "2+",
+  "+1",
+  "A+B",
+  "1e+5",
+  "[1]",
+  "[red]",
+  "[10-20]",
+  "[12 mm]",
+  "/a",
+  "a&",
+  "|",
+  "red, brown",
+  `{ag}`,
+  `{AN}`,
+  "(2C)", "(01]",
+  "0;1",
+  "`red`",
+  "a`b",
+]
+
+// These can be joined to others as they are.
+const joinable_names: List<Text> = [
+  "annual", "dark red", "color morph", "OR", "d'or type", "é", "A", "0", "10", "1.5", "2+", "A+B",
+  "[1]", "[10-20]",
 ]
 
 const numbers: List<Text> = ["0", "1", "12", "0.5", "2,5", "-1"]
@@ -190,10 +294,20 @@ data Listing { way: Way, gap: Gap, first: u8, second: u8, more: u8? }
 
 fn pick(choices: [Text], number: u8) -> Text { choices[Int(number) % choices.size] }
 
-fn Listing.cell(self) -> Text {
+fn Listing.names(self) -> List<Text> {
   chosen = [@first, @second] + (@more.map(number => List.filled(1, number)) else [])
-  words = chosen.map(number => pick(single_names, number))
-  digits = chosen.map(number => "{number % 10}")
+  match @way {
+    :plus => chosen.map(number => pick(numbers, number))
+    :brackets | :bracketed_commas => chosen.map(number => "{number % 10}")
+    :aside => chosen.map(number => pick(single_names, number))
+    else => chosen.map(number => pick(joinable_names, number))
+  }
+}
+
+fn Listing.is_refused(self) -> Bool { @way is :aside | :plus }
+
+fn Listing.cell(self) -> Text {
+  words = @names()
   gap = match @gap {
     :tight => ""
     :space => " "
@@ -208,15 +322,15 @@ fn Listing.cell(self) -> Text {
     :word => words.join("{space}or{space}")
     :loud_word => words.join("{space}OR{space}")
     :aside => "{words[0]}{gap}(Or{space}{words[1]})"
-    :plus => chosen.map(number => pick(numbers, number)).join("{gap}+{gap}")
-    :brackets => "[{digits.join(gap)}]"
-    :bracketed_commas => "[{gap}{digits.join(",{gap}")}{gap}]"
+    :plus => words.join("{gap}+{gap}")
+    :brackets => "[{words.join(gap)}]"
+    :bracketed_commas => "[{gap}{words.join(",{gap}")}{gap}]"
   }
 }
 
 type Entry = single(u8) | unknown | several(Listing)
 
-test "a column is refused at its first list, and otherwise has a state for each name" (
+test "a column is refused at its first unclear list, and otherwise each cell has its names" (
   entries: [Entry; 6],
 ) {
   cells: List<Text> = entries.map(entry => match entry {
@@ -226,22 +340,34 @@ test "a column is refused at its first list, and otherwise has a state for each 
   })
 
   text = table_of(cells, each(',', '\t', ';'))
-  if entries.find_where(entry => entry is :several(_)) is some(row) {
+  if entries.find_where(entry => entry is :several(listing) and listing.is_refused()) is some(row) {
     expect refusal_of_six(text) == several_states(cells[row], species_name(row))
     return
   }
 
-  column = read(text, six_species()).columns[0]
-  for row, cell in cells {
-    expect (column.state_of(species_name(row)).map(state => column.states[state]) else "N/A")
-      == cell
+  meant: List<List<Text>> = entries.map(entry => match entry {
+    :single(number) => [pick(single_names, number)]
+    :unknown => []
+    :several(listing) => Set.of(listing.names()).into_list().sorted()
+  })
+
+  count = Set.of(meant.flat_map(listed => listed)).size
+  if count > max_states {
+    expect refusal_of_six(text) == "“X” has {count} states, and a trait can have up to 8."
+  } else {
+    expect sorted_cells(six_species(), read(text, six_species()).columns[0]) == meant
   }
 }
 
-test "every way of listing is refused, in a table and in the trait editor" (listing: Listing) {
-  cell = listing.cell()
-  expect refusal_of_six(table_of(["x", cell])) == several_states(cell, "B")
-  expect Draft.of(Trait("X", ["x", cell])).problem([]) is not none
+test "the trait editor takes every way of listing as a name, and its export is one state" (
+  listing: Listing,
+) {
+  var column = Trait("X", ["x", listing.cell()])
+  expect Draft.of(column).problem([]) is none
+  column.paint("A", 0)
+  column.paint("B", 1)
+  study = Study { ..six_species(), columns: [column] }
+  expect likeness(study, read(write(study), study).columns[0]) == likeness(study, column)
 }
 
 // With its second state painted too, since the page makes that one up if the table has no other.
@@ -255,26 +381,100 @@ test "any trait that a table gives can be saved in the editor, exported and past
   expect read(write(study), study).columns[0].states.sorted() == study.columns[0].states.sorted()
 }
 
-const pieces: List<Text> = ["0", "1", "a", "or", " ", "/", "&", "|", "+", "-", "[", "]", "(", ","]
+const pieces: List<Text> = [
+  "0",
+  "1",
+  "a",
+  "or",
+  " ",
+  "/",
+  "&",
+  "|",
+  "+",
+  "-",
+  "[",
+  "]",
+  "(",
+  ",",
+  ")",
+  " or ",
+  "`",
+  "A",
+  "N",
+  "?",
+  "'",
+  "\"",
+  `{`,
+  `}`,
+]
 
 type Pieces = List<u8> where it.size <= 7
 
-test "the editor takes a state's name just if its exported grid can be pasted back" (
-  chosen: Pieces,
+test "whatever the editor calls three states, their cells are exported and pasted back" (
+  chosen: [Pieces; 3],
+  cells: [AnyCell; 6],
 ) {
-  name = names.tidy(chosen.map(number => pick(pieces, number)).join(""))
-  if name is "" | "-" { return }
-  var study = Study { ..six_species(), columns: [Trait("X", ["x", name])] }
-  study.columns[0].paint("A", 1)
-  is_taken = Draft.of(study.columns[0]).problem([]) is none
-  expect is_taken == (refusal_of_six(write(study)) is none)
+  var draft = Draft.of(trait_with(cells))
+  for state, edit entry in draft.states {
+    entry.name = chosen[state].map(number => pick(pieces, number)).join("")
+      + if chosen[state].is_empty() { "x{state}" } else { "" }
+  }
+
+  if draft.problem([]) is not none { return }
+  column = draft.applied_to(trait_with(cells))
+  study = Study { ..six_species(), columns: [column] }
+  again = read(write(study), study).columns[0]
+  expect likeness(study, again) == likeness(study, column)
+
+  // Only these two are renamed, where they'd be unknown.
+  if not column.states.any(name => name is "-" | "N") {
+    expect sorted_cells(study, again) == sorted_cells(study, column)
+  }
 }
 
-// For each row, the first row that has the same state, or none if its cell is unknown. The counts
-// depend on nothing else.
-fn likeness(study: Study, column: Trait) -> List<Size?> {
-  cells = study.tree.species().map(species => column.state_of(species))
-  cells.map(cell => if cell is none { none } else { cells.find(cell) })
+test "any name of up to three pieces is pasted back, alone and on either side of another" {
+  set_time_limit(120s)
+
+  choices = pieces + [""]
+  for number in 0..choices.size.pow(3) {
+    name = names.tidy(
+      [1, choices.size, choices.size.pow(2)]
+        .map(unit => choices[number / unit % choices.size])
+        .join("")
+    )
+    if traits.is_always_unknown(name) { continue }
+    cases: List<List<Text>> = [[name], [name, "1"], ["1", name], [name, name, name]]
+    for states in cases {
+      expect spellings.names_in(spellings.cell_for(states)) == states
+    }
+  }
+}
+
+test "an export joins states by “or”, and marks a name that's spelled like a list" {
+  var column = Trait("X", ["N", "A", "absent or reduced", "red, brown", `{AG}`])
+  cells: List<List<State>> = [[0, 1], [2], [1, 2], [3], [3, 4], []]
+  for row, states in cells { column.set_cell(species_name(row), StateSet.of(states)) }
+  study = Study { ..six_species(), columns: [column] }
+  expect rows_of(write(study))[1..].map(row => row[1]) == [
+    "N or A",
+    "`absent or reduced`",
+    "A or `absent or reduced`",
+    "red, brown",
+    "`red, brown` or `\{AG}`",
+    "?",
+  ]
+  expect read(write(study), study).columns == [column]
+}
+
+// For each state that some species has, the rows that have it. The counts depend on nothing else.
+fn likeness(study: Study, column: Trait) -> List<List<Text>> {
+  List
+    .filled_by(
+      column.states.size,
+      state => study.tree.species().filter(species => column.cell_of(species).has(state)),
+    )
+    .filter(having => not having.is_empty())
+    .sorted()
 }
 
 // What some of these mean depends on which of the others are in their column.
@@ -327,11 +527,11 @@ test "names with separators, quotes and formulas are exported and pasted back" (
 }
 
 test "a refusal names the table's first such species, as the table spells it" {
-  expect refusal("s,X\nsea_turtle,b/c\nA,a/b") == several_states("b/c", "sea_turtle")
+  expect refusal("s,X\nsea_turtle,1+2\nA,0+1") == several_states("1+2", "sea_turtle")
 
   // A row that's left out has no cells to count.
-  expect refusal("s,X\nMoth,a/b\nB,a") is none
-  expect refusal("s,X\nMoth,a/b\nB,a/b") == several_states("a/b", "B")
+  expect refusal("s,X\nMoth,0+1\nB,a") is none
+  expect refusal("s,X\nMoth,0+1\nB,0+1") == several_states("0+1", "B")
 }
 
 type Meaning = dark_red | pale_red | sea_turtle
@@ -360,9 +560,8 @@ test "two spellings are one name just when they have the same words, wherever th
   expect read("s,X\nA,0\n{other.text()},1", named).strangers.is_empty() == is_same
 }
 
-test "a list is refused even after a single state that has the same words" {
-  expect refusal_of_six(table_of(["red_or_brown", "red or brown"]))
-    == several_states("red or brown", "B")
+test "a list is read as one even after a single state that has the same words" {
+  expect read_back(["red_or_brown", "red or brown"]) == "red_or_brown red/brown"
 }
 
 // A column's states, its cells from A downward, and its changes.
@@ -413,7 +612,7 @@ test "in any company, a word is read as its equivalent is, in a table and in the
 }
 
 // An earlier save may have any of these as states, though the editor wouldn't take them now.
-const saved_names: List<Text> = ["-", "–", "—", "[–]", "+", "NaN", "N.A.", "N", "U"]
+const saved_names: List<Text> = ["-", "–", "—", "[–]", "+", "NaN", "N.A.", "N", "U", "#N/A", "u"]
 
 test "whichever states a saved trait has, its export is pasted back with the same cells" {
   for number in 0..2.pow(saved_names.size) {
@@ -421,6 +620,7 @@ test "whichever states a saved trait has, its export is pasted back with the sam
     if not 2 <= states.size <= max_states { continue }
     var column = Trait("X", states)
     for state in 0..states.size { column.paint(species_name(state), state) }
+    column.set_cell("I", StateSet.of([0, states.size - 1]))
 
     original = Study { title: "", tree: tree_of("(A,B,C,D,E,F,G,H,I)"), columns: [column] }
     expect likeness(original, read(write(original), original).columns[0])
@@ -435,6 +635,7 @@ fn case_groups(cells: [Text]) -> List<List<Text>> {
 
 test "only known cells of the tree's species clash, and only if they differ just in case" {
   expect case_groups(["yes", "No", "Yes", "no", "yes", "maybe"]) == [["yes", "Yes"], ["No", "no"]]
+  expect case_groups(["a/b", "B"]) == [["b", "B"]] and case_groups(["a/?", "A"]).is_empty()
   expect case_groups(["Été", "été"]) == [["Été", "été"]]
   expect case_groups(["dark red", "dark_red", "é", "e\u{301}"]).is_empty()
   expect case_groups(["A", "N", "n", "NaN", "nan"]).is_empty()

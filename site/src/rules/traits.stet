@@ -90,11 +90,11 @@ pub fn means_unknown(word: Str, column: [Text]) -> Bool {
   }
 }
 
-fn is_always_unknown(word: Str) -> Bool {
+pub fn is_always_unknown(word: Str) -> Bool {
   word.lower_ascii() is "" | "?" | "na" | "n/a" | "#n/a" | "n.a." | "nan" | "unknown"
 }
 
-fn is_base(word: Str) -> Bool { word.upper_ascii() is "A" | "C" | "G" | "T" | "U" }
+pub fn is_base(word: Str) -> Bool { word.upper_ascii() is "A" | "C" | "G" | "T" | "U" }
 
 // Whether a state may be meant as a code for an uncertain base. It may as well be an amino acid.
 pub fn Trait.has_base_codes(self) -> Bool {

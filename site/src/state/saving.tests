@@ -1,6 +1,7 @@
 import test_tabs { BrowserTab, css, open_tab }
 import ../helpers {
-  cell, column, counts, hold_and_move, open_example, paste_table, paste_tree, rows, total,
+  cell, column, counts, hold_and_move, open_example, paste_export, paste_table, paste_tree, rows,
+  total,
 }
 
 with test_tabs
@@ -190,4 +191,16 @@ test "a study that was kept before cells had several states is brought back as i
   tab.reload()
   open_example(tab, "Bring back “Old”")
   expect column(tab, 1) == "a?cd" and total(tab) == "2"
+}
+
+test "a saved state that's now spelled like a list stays one state, and so does its export" {
+  tab = open_tab("/")
+  saved = `{"stet_version":2,"title":"Old","newick":"(((A, B), (C, D)), (E, F));","grid":{`
+    + `"species":["A","B","C","D","E","F"],`
+    + `"columns":[{"name":"X","states":["G","{AG}"],"cells":[0,1,0,0,1,0]}]}}`
+  tab.store(:local, "traits-on-a-tree", saved, is_heard: false)
+  tab.reload()
+  expect tab.texts(css(".verdict strong")) == [`“{AG}” arose twice`] and total(tab) == "2"
+  paste_export(tab)
+  expect tab.texts(css(".verdict strong")) == [`“{AG}” arose twice`] and total(tab) == "2"
 }

@@ -55,6 +55,7 @@ view Preview(reading: Reading) {
   >
     {consequences(reading)}
   </p>
+  if several_states(reading) is some(report) { <p class="alert">{report}</p> }
   for warning in warnings(reading) { <p class="alert warning">{warning}</p> }
   <ul>
     for column in reading.columns key column.name {
@@ -75,6 +76,14 @@ fn consequences(reading: Reading) -> Text {
   }
 
   report
+}
+
+fn several_states(reading: Reading) -> Text? {
+  count = reading.columns.sum(column => column.cells.count((_, cell) => cell.is_several()))
+  if count == 0 { return none }
+  having =
+    reading.columns.filter(column => column.has_cell_of_several()).map(column => "“{column.name}”")
+  "{count.with_noun("cell has", "cells have")} several states, in {first_three(having)}."
 }
 
 // The table can't settle whether these states were read as they were meant.

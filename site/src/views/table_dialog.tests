@@ -1,5 +1,8 @@
 import test_tabs { BrowserTab, css, open_tab }
-import ../helpers { column, counts, open_swaps, paste_table, paste_tree, rows, total }
+import ../helpers {
+  cells_in, colors, column, counts, marked, open_swaps, paste_export, paste_table, paste_tree, rows,
+  table_with, total,
+}
 
 with test_tabs
 
@@ -53,20 +56,20 @@ test "an exported tree and grid give the same study in another browser" {
   expect column(other, 4) == column(tab, 4)
 }
 
-test "a cell with two states is refused, and the open study stays as it was" {
+test "an unclear list of states is refused, and the open study stays as it was" {
   tab = open_tab("/")
   paste_tree(tab, "(((A,B),(C,D)),(E,F));")
   paste_table(tab, "Species,Tall\nA,0\nB,0\nC,1\nD,1\nE,0\nF,0")
-  text = "Species,Life span\nA,annual\nB,annual/perennial\nC,annual\nD,annual\nE,annual/perennial\nF,annual"
+  text = "Species,Life span\nA,annual\nB,annual (or perennial)\nC,annual\nD,annual\nE,annual (or perennial)\nF,annual"
   tab.click("Paste a table")
   tab.type("Table", text)
   expect tab.is_disabled("Use this table")
   expect tab.texts(css(".preview")) == [
-    "“Life span” has a cell with several states, “annual/perennial”, for “B”. Choose one, or write “?”.",
+    "“Life span” has a cell with several states, “annual (or perennial)”, for “B”. Join them by “/”, or write “?”.",
   ]
   tab.click("Cancel")
   expect column(tab, 1) == "001100" and total(tab) == "1"
-  paste_table(tab, text.replace("annual/perennial", "?"))
+  paste_table(tab, text.replace("annual (or perennial)", "?"))
   expect column(tab, 1) == "0?00?0" and total(tab) == "0"
 }
 
@@ -125,4 +128,55 @@ test "each warning names the first three such traits, and counts the rest" {
   ]
   expect warnings_for(tab, sites[..3])
     == ["N, R and Y are counted as states in “S1”, “S2” and “S3”. Write “?” for an uncertain base."]
+}
+
+test "a cell of two states is previewed, shown and traced, however it's spelled" {
+  set_time_limit(120s)
+
+  tab = open_six()
+  for spelling in ["1/2", "1&2", "1|2", "1 or 2", `{12}`, "(1,2)", "[1 2]"] {
+    tab.click("Paste a table")
+    tab.paste("Table", table_with(["0", spelling, "0", "0", "0", "0"]))
+    expect tab.texts(css(".preview p"))
+      == ["1 trait for 6 species.", "1 cell has several states, in “X”."]
+    tab.click("Use this table")
+    expect cells_in(tab, 1) == "0 12 0 0 0 0" and total(tab) == "1"
+  }
+
+  expect tab.texts(css(".verdict strong")) == ["Fits the tree"]
+  expect tab.attribute(css("#cell-1-0"), "aria-label") == "B, X: 1 or 2"
+    and colors(tab, "B: 1 or 2") == [1, 2]
+  expect marked(tab, "certain") == ["B"] and marked(tab, "possible").is_empty()
+  expect tab.count(css(".node:not(.tip)[aria-label$=': 0']")) == 5
+  expect tab.texts(css(".panel h3"))[0].lower_ascii() == "2 equally short histories"
+  for change in ["0 → 1", "0 → 2"] {
+    tab.click("Next history")
+    expect tab.texts(css(".changes .what")) == [change]
+  }
+
+  for (spelling, cells) in [
+    ("0/1", "0 01 0 0 0 0"), ("1/?", "0 ? 0 0 0 0"), ("N/A", "0 ? 0 0 0 0"),
+  ] {
+    paste_table(tab, table_with(["0", spelling, "0", "0", "0", "0"]))
+    expect cells_in(tab, 1) == cells and total(tab) == "0"
+  }
+
+  paste_table(tab, table_with(["G", `{AG}`, "G", "G", "(AG)", "G"]))
+  expect cells_in(tab, 1) == "G AG G G AG G" and total(tab) == "0"
+}
+
+test "the preview counts the cells of several states, and names the first three traits" {
+  tab = open_six()
+  tab.click("Paste a table")
+  tab.paste("Table", "s,P,Q,R,S,T\nA,0/1,0/0,0/1/2,0/1,0/1\nB,0/1,1/?,0,0,0\nMoth,0/1,0/1")
+  expect tab.texts(css(".preview p"))[1]
+    == "5 cells have several states, in “P”, “R”, “S” and 1 more."
+}
+
+test "a cell that's both N and A is exported and pasted back" {
+  tab = open_six()
+  paste_table(tab, table_with(["B", "N&A", "B", "B", "B", "B"]))
+  expect cells_in(tab, 1) == "B NA B B B B" and total(tab) == "1"
+  paste_export(tab)
+  expect cells_in(tab, 1) == "B NA B B B B" and total(tab) == "1"
 }

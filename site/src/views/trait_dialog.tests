@@ -1,5 +1,7 @@
 import test_tabs { css, open_tab, role }
-import ../helpers { cell, column, counts, open_example, paste_table, paste_tree, total }
+import ../helpers {
+  cell, column, counts, open_example, paste_export, paste_table, paste_tree, total,
+}
 
 with test_tabs
 
@@ -123,15 +125,15 @@ test "a trait can't be added once another tab has filled the grid" {
   expect first.texts(css("dialog [role=alert]")) == ["This page takes up to 200 traits."]
 }
 
-test "a state can't be given a name that lists several" {
+test "a state can be given a name that's spelled like a list" {
   tab = open_tab("/")
   tab.click("Edit Wings")
   tab.type("State 1", "red/brown")
   tab.click("Save")
-  expect tab.texts(css("dialog [role=alert]")) == [
-    "“red/brown” reads as several states, so a table that has it would be refused. Choose another name.",
-  ]
-  tab.type("State 1", "red-brown")
-  tab.click("Save")
-  expect tab.attribute(cell(6, 1), "aria-label") == "Bat, Wings: red-brown" and total(tab) == "26"
+  expect tab.attribute(cell(6, 1), "aria-label") == "Bat, Wings: red/brown" and total(tab) == "26"
+  paste_export(tab)
+  expect tab.attribute(cell(6, 1), "aria-label") == "Bat, Wings: red/brown" and total(tab) == "26"
+  tab.click("Add to cell")
+  tab.press_in(css("#grid"), "1")
+  expect tab.attribute(cell(1, 1), "aria-label") == "Frog, Wings: absent or “red/brown”"
 }
