@@ -3,7 +3,7 @@
 // Two traits disagree if there's no tree at all on which each of their states appears just once.
 // For two states each, that's when all four combinations are seen. In general it's when the
 // combinations form a loop, each sharing a state with the next (Estabrook and McMorris, 1977).
-// A species counts only if both of its cells are known.
+// A species counts only if each of its two cells has just one state.
 import ./origins { can_be_unrepeated, is_unrepeated }
 import ./parsimony { is_history, observed }
 import ./state_sets { State, max_states }
@@ -21,7 +21,7 @@ pub data Conflict { first: Size, second: Size, knot: List<Combination> }
 
 pub fn Conflict.involves(self, column: Size) -> Bool { @first == column or @second == column }
 
-// Some tree of just these species fits both traits.
+// On some tree of just these species, neither trait has to repeat a state.
 pub spec fn can_agree(species: [Text], first: Trait, second: Trait) -> Bool {
   opaque
 
@@ -29,6 +29,23 @@ pub spec fn can_agree(species: [Text], first: Trait, second: Trait) -> Bool {
     is_permutation(tree.species(), species)
       and can_be_unrepeated(tree, first)
       and can_be_unrepeated(tree, second)
+  }
+}
+
+// `narrowed` has the trait's cells of one state, and is unknown in all the others.
+pub spec fn is_narrowed(column: Trait, narrowed: Trait) -> Bool {
+  not narrowed.has_cell_of_several()
+    and every name: Text { narrowed.state_of(name) == column.state_of(name) }
+}
+
+// The traits can agree if their cells of several states are left out.
+pub spec fn can_agree_narrowed(species: [Text], first: Trait, second: Trait) -> Bool {
+  opaque
+
+  every one: Trait {
+    every other: Trait {
+      if is_narrowed(first, one) and is_narrowed(second, other) { can_agree(species, one, other) }
+    }
   }
 }
 
@@ -57,11 +74,13 @@ pub fn find_all(species: [Text], columns: [Trait]) -> List<Conflict> {
       and not can_agree(species, columns[conflict.first], columns[conflict.second])
   }
 
-  // For any other pair, some tree does. The limit only keeps that tree small enough to exist.
+  // For any other pair, some tree fits their cells of one state. The limit only keeps that tree
+  // small enough to exist.
   claim if 0 < species.size <= 1_000_000 {
     every first in 0..columns.size {
       every second in first + 1..columns.size {
-        is_listed(result, first, second) or can_agree(species, columns[first], columns[second])
+        is_listed(result, first, second)
+          or can_agree_narrowed(species, columns[first], columns[second])
       }
     }
   }
@@ -100,12 +119,12 @@ pub fn find_all(species: [Text], columns: [Trait]) -> List<Conflict> {
   prove every first in columns {
     every second in columns {
       if 0 < species.size <= 1_000_000 and has_no_knot(species, first, second) {
-        can_agree(species, first, second)
+        can_agree_narrowed(species, first, second)
       }
     }
   } by {
     if 0 < species.size <= 1_000_000 and has_no_knot(species, first, second) {
-      a_tree_fits_without_a_knot(species, first, second)
+      narrowed_traits_agree(species, first, second)
     }
   }
 

@@ -1,4 +1,4 @@
-import ./helpers { Cell, joinings, species_name, spelled, trait_of, tree_of }
+import ./helpers { AnyCell, Cell, joinings, species_name, spelled, trait_of, trait_with, tree_of }
 
 fn conflicts_in(columns: [Str]) -> List<Conflict> {
   species = List.filled_by(columns[0].size, number => species_name(number))
@@ -46,4 +46,19 @@ test "a loop through all eight states is found, and any one unknown cell breaks 
     expect find_all(species, [first, broken].map(cells => trait_of(cells, state_count: 8)))
       .is_empty()
   }
+}
+
+test "a cell of several states is no more evidence than an unknown one" (
+  first: [AnyCell; 6],
+  second: [AnyCell; 6],
+) {
+  species = List.filled_by(6, number => species_name(number))
+  narrowed = [first, second].map(cells => cells.map(cell => if cell.spelling.size > 1 {
+    AnyCell.unknown
+  } else {
+    cell
+  }))
+
+  expect find_all(species, [trait_with(first), trait_with(second)])
+    == find_all(species, narrowed.map(cells => trait_with(cells)))
 }

@@ -1,6 +1,6 @@
 import ./helpers {
-  Cell, count_changes, grown_tree, rootings, shortest_by_trying_all, spelled, splits, trait_of,
-  tree_of,
+  AnyCell, Cell, count_changes, grown_tree, rootings, shortest_by_trying_all, spelled, splits,
+  trait_of, trait_with, tree_of,
 }
 import ./newick
 
@@ -24,12 +24,12 @@ fn slow_total(tree: Tree, columns: [Trait]) -> Int {
 }
 
 test "every neighbor with a lower total is suggested" (
-  first: [Cell; 5],
-  second: [Cell; 5],
+  first: [AnyCell; 5],
+  second: [AnyCell; 5],
   choices: List<u8>,
 ) {
   tree = grown_tree(5, choices)
-  columns = [first, second].map(cells => trait_of(spelled(cells), state_count: 3))
+  columns = [first, second].map(cells => trait_with(cells))
   total = slow_total(tree, columns)
   better = neighbors.swaps_in(tree)
     .filter(swap => swapped(tree, swap) is some(after) and slow_total(after, columns) < total)

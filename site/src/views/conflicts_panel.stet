@@ -13,13 +13,21 @@ pub view ConflictsPanel() {
   var is_narrowed = false
   live shown =
     results.disagreements.filter(conflict => not @is_narrowed or conflict.involves(editor.selected))
+  live has_cell_of_several = editor.study.columns.any(column => column.has_cell_of_several())
 
   if results.disagreements.is_empty() {
-    <p class="empty">"No two traits disagree. For each pair, there's a tree that fits both."</p>
+    <p class="empty">
+      if @has_cell_of_several {
+        "No two traits disagree in their cells of one state. Cells of several states aren't compared."
+      } else {
+        "No two traits disagree. For each pair, there's a tree that fits both."
+      }
+    </p>
     return
   }
   <p class="lead">
     "No tree fits both traits of a pair, so in one of them a state has to appear twice. Choose a pair to see why."
+    if @has_cell_of_several { " Cells of several states aren't compared." }
   </p>
   <label>
     <input type="checkbox" checked={edit @is_narrowed}/>

@@ -1,5 +1,5 @@
 import test_tabs { BrowserTab, css, open_tab }
-import ../helpers { cell, colors, marked, paste_table, paste_tree, total }
+import ../helpers { cell, colors, marked, paste_table, paste_tree, six_species, table_with, total }
 
 with test_tabs
 
@@ -92,4 +92,44 @@ test "a verdict on several states lists them, and says the rest once" {
     tab.click("Summary")
     expect tab.texts(css(".summary td small")) == [verdict]
   }
+}
+
+test "with cells of several states, nothing says that a state has to appear twice" {
+  set_time_limit(120s)
+
+  tab = open_tab("/")
+  paste_tree(tab, six_species)
+  paste_table(tab, table_with(["1/2", "1/3", "0", "0", "0", "0"]))
+  expect headline(tab) == "Fits the tree" and tab.texts(css(".score")) == ["1 change"]
+  expect colors(tab, "Ancestor of A + B: 1") == [1] and tab.count(css(".stepper")) == 0
+
+  cases: List<(List<Text>, Text, Text)> = [
+    (
+      ["0", "1/2", "0", "1/3", "0", "0"],
+      "“1” may have arisen more than once",
+      "4 equally short histories",
+    ),
+    (
+      ["1/2", "0", "1/2", "0/2", "0/2", "1"],
+      "Another tree needs fewer changes",
+      "where it changed",
+    ),
+  ]
+  for (cells, verdict, heading) in cases {
+    paste_table(tab, table_with(cells))
+    tab.click("Trace")
+    expect headline(tab) == verdict
+      and tab.texts(css(".score")) == ["2 changes; an ideal tree needs 1"]
+    expect tab.texts(css(".panel h3"))[0].lower_ascii() == heading
+    expect not tab.has_text(css(".verdict p"), "appear")
+    tab.click("Summary")
+    expect tab.texts(css(".summary td small")) == [verdict]
+    expect tab.texts(css(".lead")) == [
+      "Of 2 changes, 1 is extra, compared with each trait's ideal tree. That's a consistency index of 0.50.",
+    ]
+  }
+
+  paste_table(tab, table_with(["1", "0", "1", "0", "?", "?"]))
+  tab.click("Trace")
+  expect tab.has_text(css(".verdict p"), "Some state has to appear more than once")
 }

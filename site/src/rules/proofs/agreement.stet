@@ -8,6 +8,10 @@ part of conflicts
 // A tree with a history of each trait.
 data Fitting { tree: Tree, first: List<State>, second: List<State> }
 
+spec fn are_narrow(first: Trait, second: Trait) -> Bool {
+  not first.has_cell_of_several() and not second.has_cell_of_several()
+}
+
 // The history repeats no state, and each ancestor has the state of its first child.
 spec fn is_tidy(tree: Tree, column: Trait, history: [State]) -> Bool {
   is_history(tree, column, history)
@@ -30,8 +34,12 @@ spec fn suits(history: [State], cell: State?, node: Int) -> Bool {
     and if cell is some(state) { history[node] == state or not history.has(state) }
 }
 
+spec fn is_known(first: Trait, second: Trait, name: Text) -> Bool {
+  first.state_of(name) is not none and second.state_of(name) is not none
+}
+
 spec fn are_known(species: [Text], first: Trait, second: Trait) -> Bool {
-  every name in species { first.cells.has(name) and second.cells.has(name) }
+  every name in species { is_known(first, second, name) }
 }
 
 spec fn combination_of(first: Trait, second: Trait, name: Text) -> Combination {
@@ -39,7 +47,7 @@ spec fn combination_of(first: Trait, second: Trait, name: Text) -> Combination {
 }
 
 spec fn is_loose(species: [Text], first: Trait, second: Trait, name: Text) -> Bool {
-  not (first.cells.has(name) and second.cells.has(name))
+  not is_known(first, second, name)
     or (are_known(species, first, second)
       and ((every other in species {
         first.state_of(other) != first.state_of(name)
@@ -57,10 +65,7 @@ spec fn loose_one(species: [Text], first: Trait, second: Trait) -> Int {
   require 0 < species.size <= 1_000_000 and has_no_knot(species, first, second)
   claim 0 <= result < species.size and is_loose(species, first, second, species[result])
 
-  if species.find_where(name => not (first.cells.has(name) and second.cells.has(name)))
-      is some(at) {
-    return at
-  }
+  if species.find_where(name => not is_known(first, second, name)) is some(at) { return at }
 
   all = species.map(name => combination_of(first, second, name))
   prove every one in all { is_witnessed(species, first, second, one) }
@@ -96,6 +101,7 @@ spec fn place_for(
   opaque
 
   require is_fitting(fitting, species, first, second) and is_loose(species, first, second, name)
+  require are_narrow(first, second)
   claim suits(fitting.first, first.state_of(name), result)
     and suits(fitting.second, second.state_of(name), result)
   claim fitting.tree.nodes[result].species is not none
@@ -125,6 +131,7 @@ spec fn grafted_history(
   opaque
 
   require is_tidy(tree, column, history) and suits(history, column.state_of(name), tip)
+  require not column.has_cell_of_several()
   require trees.is_grafted(tree, tip, name, after.nodes, after.parents)
   claim is_tidy(after, column, result)
 
@@ -141,6 +148,7 @@ spec fn can_be_fitted(species: [Text], first: Trait, second: Trait) -> Bool {
 }
 
 proof fn one_species_fits(only: Text, first: Trait, second: Trait) {
+  require are_narrow(first, second)
   claim can_be_fitted([only], first, second)
 
   alone = combination_of(first, second, only)
@@ -158,6 +166,7 @@ proof fn one_more_fits(
 ) {
   require others.size < 1_000_000 and is_permutation(others + [name], species)
   require is_fitting(smaller, others, first, second) and is_loose(others, first, second, name)
+  require are_narrow(first, second)
   claim can_be_fitted(species, first, second)
 
   tip = place_for(smaller, others, first, second, name)
@@ -174,6 +183,7 @@ proof fn one_more_fits(
 
 proof fn all_fit(species: [Text], first: Trait, second: Trait) {
   require 0 < species.size <= 1_000_000 and has_no_knot(species, first, second)
+  require are_narrow(first, second)
   claim can_be_fitted(species, first, second)
   decreases species.size
 
@@ -197,6 +207,7 @@ proof fn all_fit(species: [Text], first: Trait, second: Trait) {
 
 proof fn a_tree_fits_without_a_knot(species: [Text], first: Trait, second: Trait) {
   require 0 < species.size <= 1_000_000 and has_no_knot(species, first, second)
+  require are_narrow(first, second)
   claim can_agree(species, first, second)
 
   all_fit(species, first, second)
@@ -207,5 +218,24 @@ proof fn a_tree_fits_without_a_knot(species: [Text], first: Trait, second: Trait
   } by {
     unrepeated_gains_only_new(fitting.tree, fitting.first)
     unrepeated_gains_only_new(fitting.tree, fitting.second)  // The same goes for the second trait.
+  }
+}
+
+proof fn narrowed_traits_agree(species: [Text], first: Trait, second: Trait) {
+  require 0 < species.size <= 1_000_000 and has_no_knot(species, first, second)
+  claim can_agree_narrowed(species, first, second)
+
+  prove every one: Trait {
+    every other: Trait {
+      if is_narrowed(first, one) and is_narrowed(second, other) { can_agree(species, one, other) }
+    }
+  } by {
+    if is_narrowed(first, one) and is_narrowed(second, other) {
+      prove every knot: List<Combination> {
+        if is_knot(species, one, other, knot) { is_knot(species, first, second, knot) }
+      }
+
+      a_tree_fits_without_a_knot(species, one, other)
+    }
   }
 }
