@@ -158,3 +158,33 @@ pub fn named_cells(column: Trait, species: [Text]) -> Text {
     .map(cell => if cell.is_empty() { "?" } else { cell })
     .join(" ")
 }
+
+pub const published = """
+  #NEXUS
+  [A made-up study; it's small]
+  begin data;
+    dimensions ntax=5 nchar=4;
+    format symbols="0 1 2" missing=? gap=-;
+    charstatelabels 1 Leaf_shape / round oval narrow,
+      2 Petals / 'absent or reduced' large, 4 Fruit / dry unknown;
+    matrix
+      Acer_rubrum       0000
+      'Bellis perennis' \{12}10?
+      Carex             00 [checked] 11
+      Draba             11(01)-
+      Erica             0010
+    ;
+  end;
+  begin assumptions; typeset * paper = ord: 1; end;
+  begin trees;
+    translate 1 Acer_rubrum, 2 'Bellis perennis', 3 Carex, 4 Draba, 5 Erica;
+    tree one = [&R] (((1:0.1,2:0.2),(3,4)),5);
+    tree two = (1,(2,(3,(4,5))));
+  end;
+  """
+
+// That file without the block that has this name.
+pub fn published_without(block: Str) -> Text {
+  (before, rest) = published.cut_text("begin {block};")
+  before + (rest?.cut_text("end;").1 else panic("the file has that block"))
+}

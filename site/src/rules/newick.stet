@@ -10,18 +10,23 @@ const name_enders = ascii_set("()[]:;,\r\n")
 const length_characters = ascii_set("0123456789.eE+-")
 const needing_quotes = ascii_set(`()[]'":;,_`)
 
-type Reader { input: scan.Scanner, quotes: AsciiSet, seen: Set<Text> = Set() }
+type Reader { input: scan.Scanner, quotes: AsciiSet, full_names: Map<Text, Text>, seen: Set<Text> = Set() }
 
 // Branch lengths, comments and the labels of ancestors are read and left out.
-pub fn parse(text: Str) -> Tree fails scan.ParseError { parse_with(text, ascii_set(`'"`)) }
+pub fn parse(text: Str) -> Tree fails scan.ParseError { parse_translated(text, Map()) }
+
+// A tip whose label's key is in `full_names` gets the name that's there.
+pub fn parse_translated(text: Str, full_names: Map<Text, Text>) -> Tree fails scan.ParseError {
+  parse_with(text, ascii_set(`'"`), full_names)
+}
 
 // Reads what any version of `write` gave. Earlier ones left a name such as "A" bare, with its
 // double quotes as a part of it.
-pub fn parse_saved(text: Str) -> Tree fails scan.ParseError { parse_with(text, ascii_set("'")) }
+pub fn parse_saved(text: Str) -> Tree fails scan.ParseError { parse_with(text, ascii_set("'"), Map()) }
 
-fn parse_with(text: Str, quotes: AsciiSet) -> Tree fails scan.ParseError {
+fn parse_with(text: Str, quotes: AsciiSet, full_names: Map<Text, Text>) -> Tree fails scan.ParseError {
   comments = scan.Comments { open: "[", close: "]" }
-  var reader = Reader { input: scan.new(text.strip_prefix("\u{feff}") else text, comments), quotes }
+  var reader = Reader { input: scan.new(text.strip_prefix("\u{feff}") else text, comments), quotes, full_names }
   if reader.input.skip_to_token() != '(' {
     fail reader.input.error("A tree starts with “(”, as in ((Bat, Whale), Eagle);")
   }
@@ -76,7 +81,8 @@ fn Reader.read_branch(edit self) -> List<Node> {
 fn Reader.read_tip(edit self) -> Node fails scan.ParseError {
   _ = @input.skip_to_token()
   start = @input.offset()
-  name = @read_label()
+  label = @read_label()
+  name: Text = @full_names.get(names.key_of(label)) else label
   if name.is_empty() {
     fail @input.error_at(start, "A species' name is missing here.")
   }

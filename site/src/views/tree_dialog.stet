@@ -1,20 +1,26 @@
-// Takes a tree in Newick, and says what it will do to the grid before it's used.
+// Takes a tree in Newick or NEXUS, and says what it will do to the grid before it's used.
 import scan
 import widgets/dialog
 import ../rules/newick
+import ../rules/nexus/blocks { is_nexus }
+import ../rules/nexus/files { Contents }
 import ../rules/trees { Tree }
 import ../state/editor
 import ../wording
 import ./dialogs
 import ./paste_box { PasteBox }
 
-type Reading = blank | read(Tree) | refused(scan.ParseError)
+type Reading = blank | read(Contents) | mistaken(scan.ParseError) | refused(Text)
 
 const excerpt_length = 24
 
 fn reading_of(text: Str) -> Reading {
   if text.is_blank() { return :blank }
-  :read(newick.parse(text) catch mistake { return :refused(mistake) })
+  if is_nexus(text) {
+    return :read(files.read_tree(text) catch refusal { return :refused(refusal.message) })
+  }
+
+  :read(Contents { tree: newick.parse(text) catch mistake { return :mistaken(mistake) } })
 }
 
 pub view TreeDialog() {
@@ -22,8 +28,8 @@ pub view TreeDialog() {
   live reading = reading_of(@text)
 
   fn use_tree() {
-    :read(tree) = @reading else return
-    editor.use_tree(tree)
+    :read(contents) = @reading else return
+    editor.use_tree(contents.tree)
     dialogs.close()
   }
 
@@ -31,7 +37,7 @@ pub view TreeDialog() {
     <form on.submit={use_tree()}>
       <h2>"Paste a tree"</h2>
       <p class="muted">
-        "Write it in Newick format, where brackets group the closest relatives. Branch lengths and ancestors' labels are left out."
+        "Write it in Newick format, where brackets group the closest relatives, or give a NEXUS file. Branch lengths and ancestors' labels are left out."
       </p>
       <PasteBox label="Newick" placeholder="((Bat, Whale), (Eagle, Gecko));" text={edit @text}>
         <button type="button" class="small" on.click={@text = newick.write(editor.study.tree)}>
@@ -41,8 +47,11 @@ pub view TreeDialog() {
       <div class="preview" role="status">
         match @reading {
           :blank => {}
-          :read(tree) => <p class="alert">{consequences(tree)}</p>
-          :refused(mistake) => <Mistake text={@text} mistake={mistake}/>
+          :read(contents) => <p class="alert">
+            {([consequences(contents.tree)] + contents.notes).join(" ")}
+          </p>
+          :mistaken(mistake) => <Mistake text={@text} mistake={mistake}/>
+          :refused(message) => <p class="alert danger">{message}</p>
         }
       </div>
       <footer>

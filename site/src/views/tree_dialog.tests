@@ -1,5 +1,6 @@
 import test_tabs { css, open_tab, role, wait }
-import ../helpers { cell, column, counts, paste_table, paste_tree, rows, total }
+import ../helpers { cell, column, counts, drawn_tree, paste_table, paste_tree, rows, total }
+import ../rules/helpers as samples { published_without }
 
 with test_tabs
 
@@ -129,4 +130,29 @@ test "the typing of a title is one step to undo, apart from the edits around it"
   }
 
   expect tab.is_disabled("Undo")
+}
+
+test "a NEXUS file with no matrix is taken as its tree would be in Newick" {
+  tab = open_tab("/")
+  tab.set_reduced_motion(true)
+  paste_tree(tab, "(Carex,(Oak,Erica))")
+  paste_table(tab, "Species,Woody\nCarex,0\nOak,1\nErica,1")
+  tab.click("Paste a tree")
+  tab.paste("Newick", published_without("data"))
+  expect tab.texts(css(".preview")) == [
+    "5 species. Added as unknown: Acer rubrum, Bellis perennis, Draba. Removed from the grid: Oak. The first of 2 trees is used.",
+  ]
+  tab.click("Use this tree")
+  expect drawn_tree(tab) == "(((Acer rubrum,Bellis perennis),(Carex,Draba)),Erica)"
+  expect column(tab, 1) == "??0?1"
+}
+
+test "a NEXUS file with no tree is refused" {
+  tab = open_tab("/")
+  tab.click("Paste a tree")
+  tab.paste("Newick", published_without("trees"))
+  expect tab.has_text(css(".preview .danger"), "This file has no tree.")
+    and tab.is_disabled("Use this tree")
+  tab.click("Cancel")
+  expect total(tab) == "26" and tab.is_disabled("Undo")
 }
