@@ -1,6 +1,7 @@
 // Small trees and traits for the rules' tests, and a slow model that tries every history.
 import ./newick
 import ./state_sets { State, StateSet }
+import ./studies { Study }
 import ./traits { Trait }
 import ./trees { Tree }
 
@@ -187,4 +188,15 @@ pub const published = """
 pub fn published_without(block: Str) -> Text {
   (before, rest) = published.cut_text("begin {block};")
   before + (rest?.cut_text("end;").1 else panic("the file has that block"))
+}
+
+// For each state that some species has, the rows that have it. The counts depend on nothing else.
+pub fn likeness(study: Study, column: Trait) -> List<List<Text>> {
+  List
+    .filled_by(
+      column.states.size,
+      state => study.tree.species().filter(species => column.cell_of(species).has(state)),
+    )
+    .filter(having => not having.is_empty())
+    .sorted()
 }

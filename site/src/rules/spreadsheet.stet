@@ -13,12 +13,28 @@ pub data Refusal { message: Text }
 pub data CaseClash { column: Text, groups: List<List<Text>> }
 
 // `strangers` are the table's species that aren't in the tree, and `missing` are the tree's that
-// aren't in the table.
+// aren't in the table. `notes` say what else the source had that isn't used.
 pub data Reading {
   columns: List<Trait>,
   strangers: List<Text>,
   missing: List<Text>,
-  case_clashes: List<CaseClash>,
+  case_clashes: List<CaseClash> = [],
+  notes: List<Text> = [],
+}
+
+// `listed` has the species of the source's rows, as it spells them.
+pub fn Reading.new(take columns: List<Trait>, listed: [Text], study: Study) -> Reading {
+  in_tree = study.matches(listed)
+  found = in_tree.values()
+  Reading {
+    columns,
+    strangers: listed.filter(name => not in_tree.has(name)),
+    missing: study.tree.species().filter(name => not found.has(name)),
+  }
+}
+
+pub fn too_many_states(heading: Str, count: Size) -> Refusal {
+  Refusal { message: "“{heading}” has {count} states, and a trait can have up to {max_states}." }
 }
 
 // The first of each pair means that a feature is absent, so it's given the quiet color.
@@ -53,12 +69,7 @@ pub fn read(text: Str, study: Study) -> Reading fails Refusal {
     }
   }
 
-  Reading {
-    columns,
-    strangers: listed.filter(name => not in_tree.has(name)),
-    missing: study.tree.species().filter(name => not species.has(name)),
-    case_clashes,
-  }
+  Reading { ..Reading(columns, listed, study), case_clashes }
 }
 
 // The rows that have anything in them, without the empty cells at their ends.
@@ -115,11 +126,7 @@ fn names_among(meanings: Map<Text, List<Text>>) -> List<Text> {
 fn read_column(name: Str, species: [Text], cells: [Text], meanings: Map<Text, List<Text>>) -> Trait
     fails Refusal {
   states = states_among(names_among(meanings))
-  if states.size > max_states {
-    fail Refusal {
-      message: "“{name}” has {states.size} states, and a trait can have up to {max_states}.",
-    }
-  }
+  if states.size > max_states { fail too_many_states(name, states.size) }
 
   var column = Trait(name, with_at_least_two(states))
   keys = column.states.map(state => names.key_of(state))

@@ -1,5 +1,5 @@
 import ./drafts { Draft }
-import ./helpers { AnyCell, named_cells, species_name, trait_with, tree_of }
+import ./helpers { AnyCell, likeness, named_cells, species_name, trait_with, tree_of }
 import ./parsimony
 import ./state_sets { State }
 
@@ -464,17 +464,6 @@ test "an export joins states by “or”, and marks a name that's spelled like a
     "?",
   ]
   expect read(write(study), study).columns == [column]
-}
-
-// For each state that some species has, the rows that have it. The counts depend on nothing else.
-fn likeness(study: Study, column: Trait) -> List<List<Text>> {
-  List
-    .filled_by(
-      column.states.size,
-      state => study.tree.species().filter(species => column.cell_of(species).has(state)),
-    )
-    .filter(having => not having.is_empty())
-    .sorted()
 }
 
 // What some of these mean depends on which of the others are in their column.

@@ -1,8 +1,9 @@
 import test_tabs { BrowserTab, css, open_tab }
 import ../helpers {
-  cells_in, colors, column, counts, marked, open_swaps, paste_export, paste_table, paste_tree, rows,
-  table_with, total,
+  cells_in, colors, column, counts, drawn_tree, marked, open_swaps, paste_export, paste_table,
+  paste_tree, rows, table_with, total,
 }
+import ../rules/helpers as samples { published }
 
 with test_tabs
 
@@ -179,4 +180,22 @@ test "a cell that's both N and A is exported and pasted back" {
   expect cells_in(tab, 1) == "B NA B B B B" and total(tab) == "1"
   paste_export(tab)
   expect cells_in(tab, 1) == "B NA B B B B" and total(tab) == "1"
+}
+
+test "a NEXUS matrix goes on the open tree, unless it's refused" {
+  tab = open_tab("/")
+  tab.set_reduced_motion(true)
+  paste_tree(tab, "(((Acer_rubrum,Carex),(Bellis_perennis,Draba)),Erica);")
+  tab.click("Paste a table")
+  tab.type("Table", published.replace("0010", "001"))
+  expect tab.texts(css(".preview")) == ["The row for “Erica” has 3 cells, and should have 4."]
+  expect tab.is_disabled("Use this table")
+  tab.type("Table", published)
+  expect tab.texts(css(".preview p")) == [
+    "4 traits for 5 species. Traits are counted unordered and unweighted, whatever the file says.",
+    "2 cells have several states, in “1. Leaf shape” and “Character 3”.",
+  ]
+  tab.click("Use this table")
+  expect drawn_tree(tab) == "(((Acer rubrum,Carex),(Bellis perennis,Draba)),Erica)"
+  expect counts(tab) == "1 1 2 1"
 }

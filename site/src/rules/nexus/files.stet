@@ -1,10 +1,16 @@
-// Takes a tree from a NEXUS file.
+// Takes a tree or a grid from a NEXUS file.
 import scan
 import ../names
 import ../newick
-import ../spreadsheet { Refusal }
+import ../spreadsheet { Reading, Refusal, too_many_states }
+import ../state_sets { StateSet, max_states }
+import ../studies { Study }
+import ../traits { Trait }
 import ../trees { Tree }
 import ./blocks { Block, Command, blocks_in }
+import ./formats { Format }
+import ./labels { Labels, labels_of }
+import ./rows { Row, rows_of }
 
 // `notes` say what was left out.
 pub data Contents { tree: Tree, notes: List<Text> = [] }
@@ -18,6 +24,12 @@ pub fn read_tree(text: Str) -> Contents fails Refusal {
   Contents {
     tree: first_tree(text, block),
     notes: first_of(holders.sum(holder => holder.commands.count(is_tree)), "trees"),
+  }
+}
+
+pub fn read_grid(text: Str, study: Study) -> Reading fails Refusal {
+  grid_in(blocks_in(text), study) else fail Refusal {
+    message: "This file has no matrix. If it has a tree, give it to “Paste a tree”.",
   }
 }
 
@@ -60,4 +72,45 @@ fn translations(block: Block) -> Map<Text, Text> fails Refusal {
   }
 
   full_names
+}
+
+// This is none if the file has no matrix.
+fn grid_in(all: [Block], study: Study) -> Reading? fails Refusal {
+  holders = all.filter(
+    block => block.name is "data" | "characters"
+      and block.commands.any(command => command.name == "matrix")
+  )
+  block = try holders.first()
+  format = Format.of(block)
+  rows = rows_of(block, format)
+  listed = rows.map(row => row.species)
+  in_tree = study.matches(listed)
+  if in_tree.is_empty() {
+    fail Refusal { message: "No species in the matrix is in the tree." }
+  }
+
+  used = rows.filter_map(row => Row { ..row, species: try in_tree.get(row.species) })
+  var columns = List<Trait>()
+  for position, labels in labels_of(block, rows[0].cells.size) {
+    columns.push(column_of(used, position, labels, format.symbols))
+  }
+
+  var notes = first_of(holders.size, "matrices")
+  notes.push("Traits are counted unordered and unweighted, whatever the file says.")
+  Reading { ..Reading(columns, listed, study), notes }
+}
+
+fn column_of(rows: [Row], position: Size, labels: Labels, symbols: [Text]) -> Trait fails Refusal {
+  name = labels.trait_name(position)
+  places = labels.places(rows.flat_map(row => row.cells[position]))
+  if places.size > max_states { fail too_many_states(name, places.size) }
+
+  var column = Trait(name, labels.state_names(places, symbols))
+  for row in rows {
+    states: List<Size> =
+      row.cells[position].map(place => places.find(place) else panic("it's a used symbol"))
+    column.set_cell(row.species, StateSet.of(states))
+  }
+
+  column
 }
