@@ -4,10 +4,12 @@ import widgets/dialog
 import ../rules/newick
 import ../rules/nexus/blocks { is_nexus }
 import ../rules/nexus/files { Contents }
+import ../rules/studies { Study }
 import ../rules/trees { Tree }
 import ../state/editor
 import ../wording
 import ./dialogs
+import ./grid_preview { GridPreview }
 import ./paste_box { PasteBox }
 
 type Reading = blank | read(Contents) | mistaken(scan.ParseError) | refused(Text)
@@ -29,7 +31,12 @@ pub view TreeDialog() {
 
   fn use_tree() {
     :read(contents) = @reading else return
-    editor.use_tree(contents.tree)
+    if contents.grid is some(grid) {
+      editor.replace_study(Study { ..Study.blank(contents.tree), columns: grid.columns })
+    } else {
+      editor.use_tree(contents.tree)
+    }
+
     dialogs.close()
   }
 
@@ -47,9 +54,7 @@ pub view TreeDialog() {
       <div class="preview" role="status">
         match @reading {
           :blank => {}
-          :read(contents) => <p class="alert">
-            {([consequences(contents.tree)] + contents.notes).join(" ")}
-          </p>
+          :read(contents) => <Preview contents={contents}/>
           :mistaken(mistake) => <Mistake text={@text} mistake={mistake}/>
           :refused(message) => <p class="alert danger">{message}</p>
         }
@@ -60,6 +65,18 @@ pub view TreeDialog() {
       </footer>
     </form>
   </dialog.AlertDialog>
+}
+
+view Preview(contents: Contents) {
+  count = contents.tree.species().size
+  report: Text = if contents.grid is none {
+    consequences(contents.tree)
+  } else {
+    "{count} species. The tree and its matrix open as a new study, in place of this one."
+  }
+
+  <p class="alert">{([report] + contents.notes).join(" ")}</p>
+  if contents.grid is some(grid) { <GridPreview reading={grid} species_count={count}/> }
 }
 
 fn consequences(tree: Tree) -> Text {

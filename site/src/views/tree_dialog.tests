@@ -1,6 +1,9 @@
 import test_tabs { css, open_tab, role, wait }
-import ../helpers { cell, column, counts, drawn_tree, paste_table, paste_tree, rows, total }
-import ../rules/helpers as samples { published_without }
+import ../helpers {
+  cell, cells_in, column, counts, drawn_tree, open_example, paste_export, paste_table, paste_tree,
+  rows, total,
+}
+import ../rules/helpers as samples { published, published_without }
 
 with test_tabs
 
@@ -147,12 +150,74 @@ test "a NEXUS file with no matrix is taken as its tree would be in Newick" {
   expect column(tab, 1) == "??0?1"
 }
 
-test "a NEXUS file with no tree is refused" {
+test "a NEXUS file with no tree, or with a matrix that can't be read, is refused" {
   tab = open_tab("/")
   tab.click("Paste a tree")
-  tab.paste("Newick", published_without("trees"))
-  expect tab.has_text(css(".preview .danger"), "This file has no tree.")
-    and tab.is_disabled("Use this tree")
+  for (text, reason) in [
+    (published_without("trees"), "This file has no tree."),
+    (published.replace("0010", "0013"), "The row for “Erica” has “3”"),
+    (published.replace("translate", "title"), "No species in the matrix is in the tree."),
+  ] {
+    tab.type("Newick", text)
+    expect tab.has_text(css(".preview .danger"), reason) and tab.is_disabled("Use this tree")
+  }
+
   tab.click("Cancel")
   expect total(tab) == "26" and tab.is_disabled("Undo")
+}
+
+test "a NEXUS tree and its matrix open as a new study, which can be exported and edited" {
+  set_time_limit(120s)
+
+  tab = open_tab("/")
+  tab.click("Paste a tree")
+  tab.paste("Newick", published)
+  expect tab.texts(css(".preview p")) == [
+    "5 species. The tree and its matrix open as a new study, in place of this one. The first of 2 trees is used.",
+    "4 traits for 5 species. Traits are counted unordered and unweighted, whatever the file says.",
+    "2 cells have several states, in “1. Leaf shape” and “Character 3”.",
+  ]
+  expect tab.texts(css(".preview li")) == [
+    "1. Leaf shape: round, oval, narrow",
+    "2. Petals: absent or reduced, large",
+    "Character 3: 0, 1",
+    "4. Fruit: dry, 1",
+  ]
+  tab.click("Use this tree")
+  expect drawn_tree(tab) == "(((Acer rubrum,Bellis perennis),(Carex,Draba)),Erica)"
+  for turn in 0..2 {
+    if turn == 1 { paste_export(tab) }
+    expect counts(tab) == "2 2 1 1"
+    expect [1, 2, 3, 4].map(number => cells_in(tab, number))
+      == ["0 12 0 1 0", "0 1 0 1 0", "0 0 1 01 1", "0 ? 1 ? 0"]
+    expect tab.attribute(cell(2, 1), "aria-label")
+      == "Bellis perennis, 1. Leaf shape: oval or narrow"
+    expect tab.attribute(cell(1, 2), "aria-label") == "Acer rubrum, 2. Petals: absent or reduced"
+  }
+
+  tab.click("Trace 2. Petals")
+  tab.click("Edit 2. Petals")
+  tab.click("Save")
+  expect tab.count(role(:dialog)) == 0 and counts(tab) == "2 2 1 1"
+}
+
+test "the study that a NEXUS file replaces is one Undo away, and can be brought back" {
+  set_time_limit(120s)
+
+  // It's replaced even though it shares a species with the file.
+  tab = open_tab("/")
+  tab.set_reduced_motion(true)
+  paste_tree(tab, "(Carex,(Oak,Fir))")
+  paste_table(tab, "Species,Woody\nCarex,0\nOak,1\nFir,1")
+  tab.type("Title of the study", "Woods")
+  paste_tree(tab, published)
+  expect tab.value("Title of the study") == "My tree" and counts(tab) == "2 2 1 1"
+  tab.click("Undo")
+  expect tab.value("Title of the study") == "Woods" and column(tab, 1) == "011"
+  tab.click("Redo")
+  tab.reload()
+  open_example(tab, "Bring back “Woods”")
+  expect rows(tab) == ["Carex", "Oak", "Fir"] and column(tab, 1) == "011"
+  open_example(tab, "Bring back “My tree”")
+  expect cells_in(tab, 1) == "0 12 0 1 0"
 }

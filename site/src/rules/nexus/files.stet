@@ -1,4 +1,4 @@
-// Takes a tree or a grid from a NEXUS file.
+// Takes a tree, a grid or both from a NEXUS file.
 import scan
 import ../names
 import ../newick
@@ -12,17 +12,20 @@ import ./formats { Format }
 import ./labels { Labels, labels_of }
 import ./rows { Row, rows_of }
 
-// `notes` say what was left out.
-pub data Contents { tree: Tree, notes: List<Text> = [] }
+// `grid` is the file's matrix on that tree, if it has one. `notes` say what was left out.
+pub data Contents { tree: Tree, grid: Reading? = none, notes: List<Text> = [] }
 
 pub fn read_tree(text: Str) -> Contents fails Refusal {
-  holders = blocks_in(text).filter(block => block.name == "trees" and block.commands.any(is_tree))
+  all = blocks_in(text)
+  holders = all.filter(block => block.name == "trees" and block.commands.any(is_tree))
   block = holders.first() else fail Refusal {
     message: "This file has no tree. If it has a matrix, give it to “Paste a table”.",
   }
 
+  tree = first_tree(text, block)
   Contents {
-    tree: first_tree(text, block),
+    tree,
+    grid: grid_in(all, Study.blank(tree)),
     notes: first_of(holders.sum(holder => holder.commands.count(is_tree)), "trees"),
   }
 }
