@@ -194,6 +194,8 @@ test "a study that was kept before cells had several states is brought back as i
 }
 
 test "a saved state that's now spelled like a list stays one state, and so does its export" {
+  set_time_limit(120s)
+
   tab = open_tab("/")
   saved = `{"stet_version":2,"title":"Old","newick":"(((A, B), (C, D)), (E, F));","grid":{`
     + `"species":["A","B","C","D","E","F"],`

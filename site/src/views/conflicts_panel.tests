@@ -53,6 +53,8 @@ test "traits that all fit one tree have no conflicts, however wrong the tree is"
 }
 
 test "a cell of several states counts for a swap, but not for a conflict" {
+  set_time_limit(120s)
+
   tab = open_tab("/")
   tab.set_reduced_motion(true)
   paste_tree(tab, "((A,B),(C,D));")

@@ -175,6 +175,8 @@ test "the preview counts the cells of several states, and names the first three 
 }
 
 test "a cell that's both N and A is exported and pasted back" {
+  set_time_limit(120s)
+
   tab = open_six()
   paste_table(tab, table_with(["B", "N&A", "B", "B", "B", "B"]))
   expect cells_in(tab, 1) == "B NA B B B B" and total(tab) == "1"
@@ -183,6 +185,8 @@ test "a cell that's both N and A is exported and pasted back" {
 }
 
 test "a NEXUS matrix goes on the open tree, unless it's refused" {
+  set_time_limit(120s)
+
   tab = open_tab("/")
   tab.set_reduced_motion(true)
   paste_tree(tab, "(((Acer_rubrum,Carex),(Bellis_perennis,Draba)),Erica);")

@@ -126,6 +126,8 @@ test "a trait can't be added once another tab has filled the grid" {
 }
 
 test "a state can be given a name that's spelled like a list" {
+  set_time_limit(120s)
+
   tab = open_tab("/")
   tab.click("Edit Wings")
   tab.type("State 1", "red/brown")

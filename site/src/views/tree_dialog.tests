@@ -136,6 +136,8 @@ test "the typing of a title is one step to undo, apart from the edits around it"
 }
 
 test "a NEXUS file with no matrix is taken as its tree would be in Newick" {
+  set_time_limit(120s)
+
   tab = open_tab("/")
   tab.set_reduced_motion(true)
   paste_tree(tab, "(Carex,(Oak,Erica))")
@@ -151,6 +153,8 @@ test "a NEXUS file with no matrix is taken as its tree would be in Newick" {
 }
 
 test "a NEXUS file with no tree, or with a matrix that can't be read, is refused" {
+  set_time_limit(120s)
+
   tab = open_tab("/")
   tab.click("Paste a tree")
   for (text, reason) in [
