@@ -15,7 +15,9 @@ pub fn column(tab: BrowserTab, number: Int) -> Text {
 
 // The same, with a space between the cells, as in "0 12 ?".
 pub fn cells_in(tab: BrowserTab, number: Int) -> Text {
-  tab.texts(css(".grid td:nth-of-type({number})")).map(text => text.words().list().join("")).join(" ")
+  tab.texts(css(".grid td:nth-of-type({number})"))
+    .map(text => text.words().list().join(""))
+    .join(" ")
 }
 
 // The branches whose change is "certain" or "possible".

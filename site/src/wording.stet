@@ -39,7 +39,11 @@ pub fn state_name(column: Trait, state: State?) -> Text {
 }
 
 pub fn cell_name(column: Trait, cell: StateSet) -> Text {
-  if cell.is_several() { either_state(column, cell.list()) } else { state_name(column, cell.only()) }
+  if cell.is_several() {
+    either_state(column, cell.list())
+  } else {
+    state_name(column, cell.only())
+  }
 }
 
 // Beside other states, a name such as "absent or reduced" needs quotes to be read as one.

@@ -10,7 +10,12 @@ const name_enders = ascii_set("()[]:;,\r\n")
 const length_characters = ascii_set("0123456789.eE+-")
 const needing_quotes = ascii_set(`()[]'":;,_`)
 
-type Reader { input: scan.Scanner, quotes: AsciiSet, full_names: Map<Text, Text>, seen: Set<Text> = Set() }
+type Reader {
+  input: scan.Scanner,
+  quotes: AsciiSet,
+  full_names: Map<Text, Text>,
+  seen: Set<Text> = Set(),
+}
 
 // Branch lengths, comments and the labels of ancestors are read and left out.
 pub fn parse(text: Str) -> Tree fails scan.ParseError { parse_translated(text, Map()) }
@@ -22,11 +27,19 @@ pub fn parse_translated(text: Str, full_names: Map<Text, Text>) -> Tree fails sc
 
 // Reads what any version of `write` gave. Earlier ones left a name such as "A" bare, with its
 // double quotes as a part of it.
-pub fn parse_saved(text: Str) -> Tree fails scan.ParseError { parse_with(text, ascii_set("'"), Map()) }
+pub fn parse_saved(text: Str) -> Tree fails scan.ParseError {
+  parse_with(text, ascii_set("'"), Map())
+}
 
-fn parse_with(text: Str, quotes: AsciiSet, full_names: Map<Text, Text>) -> Tree fails scan.ParseError {
+fn parse_with(text: Str, quotes: AsciiSet, full_names: Map<Text, Text>) -> Tree
+    fails scan.ParseError {
   comments = scan.Comments { open: "[", close: "]" }
-  var reader = Reader { input: scan.new(text.strip_prefix("\u{feff}") else text, comments), quotes, full_names }
+  var reader = Reader {
+    input: scan.new(text.strip_prefix("\u{feff}") else text, comments),
+    quotes,
+    full_names,
+  }
+
   if reader.input.skip_to_token() != '(' {
     fail reader.input.error("A tree starts with “(”, as in ((Bat, Whale), Eagle);")
   }

@@ -1,7 +1,7 @@
 // How often each state of a trait arose, over all of its shortest histories.
 import ./histories { options_after, root_options }
 import ./parsimony { Tally, changes, is_history, is_shortest, observed }
-import ./state_sets { State, StateSet }
+import ./state_sets { State, StateSet, max_states }
 import ./traits { Trait }
 import ./trees { Tree }
 
@@ -117,19 +117,53 @@ pub fn examine(tree: Tree, column: Trait) -> Finding {
   Finding { changes: fewest, floor }
 }
 
+// No tree of the same species needs fewer changes than the floor.
+pub proof fn no_tree_beats_the_floor(
+  tree: Tree,
+  other: Tree,
+  column: Trait,
+  floor: Int,
+  count: Int,
+) {
+  require is_permutation(other.species(), tree.species())
+  require is_floor(tree, column, floor) and parsimony.is_minimum(other, column, count)
+  claim floor <= count
+
+  prove every chosen: StateSet {
+    is_cover(tree, column, chosen) == is_cover(other, column, chosen)
+  } by {
+    cover_goes_by_species(tree, column, chosen)
+    cover_goes_by_species(other, column, chosen)
+    permutation_has_same_items(other.species(), tree.species())
+  }
+
+  floor_is_met_by_fitting(other, column, count, floor)
+}
+
 // There are few enough sets of states to try them all.
 fn fewest_states(tree: Tree, column: Trait) -> Int {
   claim is_floor(tree, column, result - 1)
 
   var kinds = List<StateSet>()
   for node in 0..tree.size() {
+    invariant every kind: StateSet {
+      kinds.has(kind)
+        == (not kind.is_empty() and any done in 0..node { observed(tree, column, done) == kind })
+    }
+
     cell = observed(tree, column, node)
     if not cell.is_empty() and not kinds.has(cell) { kinds.push(cell) }
   }
 
   var fewest = StateSet { bits: 255 }
   for bits in 1..255 {
+    invariant is_cover(tree, column, fewest)
+    invariant every tried: StateSet {
+      if tried.bits < bits and is_cover(tree, column, tried) { tried.size() >= fewest.size() }
+    }
+
     chosen = StateSet { bits: u8(bits) }
+    prove is_cover(tree, column, chosen) == every cell in kinds { cell.overlaps(chosen) }
     if chosen.size() < fewest.size() and kinds.all(cell => cell.overlaps(chosen)) {
       fewest = chosen
     }
@@ -238,7 +272,19 @@ fn is_root_regained(tree: Tree, column: Trait, counted: Tally) -> Bool {
   proved require parsimony.is_tally(tree, column, counted)
   claim result == always_returns(tree, column)
 
-  root_options(counted.extra[0]).all(root => best_scores(tree, column, counted, root, -1)[root] < 0)
+  for root in 0..column.states.size {
+    invariant every history: List<State> {
+      if is_shortest(tree, column, history) and history[0] < root {
+        gains(tree, history, history[0]) >= 1
+      }
+    }
+
+    if best_scores(tree, column, counted, root, -1)[root] >= 0 and counted.extra[0][root] == 0 {
+      return false
+    }
+  }
+
+  true
 }
 
 fn origins_of(tree: Tree, column: Trait, counted: Tally, target: State) -> Origins {
@@ -258,8 +304,10 @@ fn best_score(tree: Tree, column: Trait, counted: Tally, target: State, points: 
   claim is_best_score(tree, column, target, points, result)
 
   scores = best_scores(tree, column, counted, target, points)
-  root_options(counted.extra[0]).map(root => scores[root]).max()
+  score = root_options(counted.extra[0]).map(root => scores[root]).max()
     else panic("the root has a best state")
+  prove every root in 0..scores.size { counted.extra[0][root] != 0 or scores[root] <= score }
+  score
 }
 
 // The same for each state that the root can have, among just the histories that give it that one.

@@ -40,6 +40,15 @@ pub fn pack(columns: [Trait]) -> PackedGrid {
 
 pub fn PackedGrid.upgraded(grid: PackedGridV2) -> PackedGrid {
   claim never panics
+  claim result.species == grid.species and result.columns.size == grid.columns.size
+
+  // Each trait is as it was, and each cell has just the state that it had.
+  claim every position, before in grid.columns {
+    after = result.columns[position]
+    after.name == before.name
+      and after.states == before.states
+      and every row, state in before.cells { after.cells[row] == StateSet.just(state).bits }
+  }
 
   PackedGrid {
     species: grid.species,

@@ -140,6 +140,13 @@ fn settle(edit costs: List<Int>, cell: StateSet) -> Int {
 
   var cheapest: Int? = none
   for state, cost in costs {
+    invariant every done in 0..state {
+      if cell.allows(done) { cheapest is some(low) and low <= costs[done] }
+    }
+
+    invariant cheapest is none
+      or any done in 0..state { cell.allows(done) and cheapest == costs[done] }
+
     if cell.allows(state) { cheapest = min(cheapest else cost, cost) }
   }
 

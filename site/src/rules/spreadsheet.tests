@@ -190,7 +190,7 @@ test "a list that could be misread is refused" {
     "0,1",
     "[0+1]",
     `{01 2}`,
-   
+
     "red (dark or light)",
     "(red/blue)",
     "spines and/or hairs",
@@ -272,7 +272,8 @@ const single_names: List<Text> = [
   "red, brown",
   `{ag}`,
   `{AN}`,
-  "(2C)", "(01]",
+  "(2C)",
+  "(01]",
   "0;1",
   "`red`",
   "a`b",

@@ -33,7 +33,7 @@ pub fn Study.paint(edit self, stroke: Stroke) {
   claim @columns[stroke.column].name == (old @columns)[stroke.column].name
     and @columns[stroke.column].states == (old @columns)[stroke.column].states
 
-  // The stroke's rows get its state, and no other cell changes.
+  // The stroke's rows get its state, alone or beside their own, and no other cell changes.
   spec stroked =
     (old @tree).species()[min(stroke.start, stroke.end)..=max(stroke.start, stroke.end)]
   claim every species: Text {
@@ -51,7 +51,11 @@ pub fn Study.paint(edit self, stroke: Stroke) {
   for row, species in rows {
     invariant every other: Text {
       column.cell_of(other)
-        == if rows[..row].has(other) { stroke.over(before.cell_of(other)) } else { before.cell_of(other) }
+        == if rows[..row].has(other) {
+          stroke.over(before.cell_of(other))
+        } else {
+          before.cell_of(other)
+        }
     }
 
     column.set_cell(species, stroke.over(column.cell_of(species)))

@@ -48,7 +48,10 @@ pub view NodeMark(node: Size) {
 
 fn possible_at(node: Size) -> List<State> {
   column = results.traced else return []
-  if editor.study.tree.nodes[node].species is some(species) { return column.cell_of(species).list() }
+  if editor.study.tree.nodes[node].species is some(species) {
+    return column.cell_of(species).list()
+  }
+
   results.ancestry?.states.get(node) else []
 }
 

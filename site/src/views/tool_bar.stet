@@ -26,7 +26,12 @@ view Brushes(column: Trait) {
     }
     <BrushButton brush={:unknown}><NamedSwatch column={column} state={none}/></BrushButton>
     <label class="adding">
-      <input type="checkbox" role="switch" checked={painting.is_adding} on.change={painting.set_adding(checked)}/>
+      <input
+        type="checkbox"
+        role="switch"
+        checked={painting.is_adding}
+        on.change={painting.set_adding(checked)}
+      />
       "Add to cell"
     </label>
     <span class="muted hint wide-only">"Click a cell, or drag down a column."</span>

@@ -4,8 +4,8 @@ import unicode
 import ../names
 import ../spreadsheet { Refusal }
 
-// `name` is in lower case. Comments in `body` are blanked, so each byte is still as far past `start`
-// as it is in the file.
+// `name` is in lower case. Comments in `body` are blanked, so each byte is still as far past
+// `start` as it is in the file.
 pub data Command { name: Text, body: Text, start: Size }
 
 pub data Block { name: Text, commands: List<Command> = [] }
@@ -44,7 +44,7 @@ pub fn Block.bodies_of(self, name: Str) -> List<Text> {
 }
 
 const command_marks = ascii_set(`;['"`)
-const before_quote = ascii_set(" \t\r\n=,()/*")
+const before_quote = ascii_set(" \t\r\n=,;()]/*")
 const letters = ascii_set_where(byte => byte.is_letter())
 
 fn read_command(edit input: Scanner) -> Command fails Refusal {
@@ -61,7 +61,7 @@ fn read_command(edit input: Scanner) -> Command fails Refusal {
     }
 
     // Inside a word, as in 5'_end, a quote is a character like any other.
-    is_opening = before_quote.has(text.bytes.last() else ' ')
+    is_opening = before_quote.has(input.text[at - 1])
     if is_opening { _ = read_quoted(edit input) } else { _ = input.next() }
     text.add(input.text_since(at))
   }
@@ -92,7 +92,9 @@ fn read_quoted(edit input: Scanner) -> Text fails Refusal {
   var word = ""
   loop {
     word.add(input.eat_until_text(quote))
-    if not input.eat(quote) { fail refusal_at(input.text, opening, "This quote is never closed.") }
+    if not input.eat(quote) {
+      fail refusal_at(input.text, opening, "This quote is never closed.")
+    }
 
     // Inside quotes, a quote of the same kind is written twice.
     if not input.eat(quote) { return word }

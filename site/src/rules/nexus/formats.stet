@@ -53,7 +53,8 @@ pub fn Format.of(block: Block) -> Format fails Refusal {
     }
   }
 
-  symbols = symbols_in(settings.get("symbols") else if bases.is_empty() { "0123456789" } else { "" }, bases)
+  symbols =
+    symbols_in(settings.get("symbols") else if bases.is_empty() { "0123456789" } else { "" }, bases)
   keys = symbols.map(symbol => symbol.upper_ascii())
   var meanings = Map<Char, Entry>()
   for place, key in keys { meanings[key] = :symbols([place]) }
@@ -66,7 +67,9 @@ pub fn Format.of(block: Block) -> Format fails Refusal {
   if mark_for(settings, "gap") is some(mark) { meanings[mark] = :symbols([]) }
   meanings[mark_for(settings, "missing") else '?'] = :symbols([])
   Format {
-    symbols: symbols.map(symbol => "{if bases.has(symbol.upper_ascii()) { symbol.upper_ascii() } else { symbol }}"),
+    symbols: symbols.map(
+      symbol => "{if bases.has(symbol.upper_ascii()) { symbol.upper_ascii() } else { symbol }}"
+    ),
     is_interleaved: settings.get("interleave") is some(value) and is_yes(value),
     meanings,
   }
@@ -94,7 +97,9 @@ fn symbols_in(declared: Str, bases: [Char]) -> List<Char> fails Refusal {
   if declared.has('~') { fail unread("symbols={declared}") }
   symbols = Set.of(declared.chars.list().filter(c => c != ',' and not c.is_space())).into_list()
   if names.first_repeat(symbols.map(symbol => "{symbol}")) is some(symbol) {
-    fail Refusal { message: "SYMBOLS has “{symbol}” in both cases, which this page can't tell apart." }
+    fail Refusal {
+      message: "SYMBOLS has “{symbol}” in both cases, which this page can't tell apart.",
+    }
   }
 
   bases.filter(base => not symbols.any(symbol => symbol.upper_ascii() == base)) + symbols
@@ -127,9 +132,13 @@ fn Format.meaning_of(self, mark: Char, species: Str) -> Entry fails Refusal {
 }
 
 // An unknown part makes the whole cell unknown.
-fn Format.read_list(self, edit input: Scanner, closing: Ascii, species: Str) -> Entry fails Refusal {
+fn Format.read_list(self, edit input: Scanner, closing: Ascii, species: Str) -> Entry
+    fails Refusal {
   marks = input.eat_until(closing).chars.list().filter(mark => mark != ',' and not mark.is_space())
-  unclear = Refusal { message: "The row for “{species}” has brackets that don't hold a list of states." }
+  unclear = Refusal {
+    message: "The row for “{species}” has brackets that don't hold a list of states.",
+  }
+
   if input.next() is none or marks.is_empty() { fail unclear }
 
   var parts = List<List<Size>>()

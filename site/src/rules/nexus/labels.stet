@@ -77,7 +77,12 @@ pub fn Labels.state_names(self, places: [Size], symbols: [Text]) -> List<Text> {
   })
 
   loop {
-    next = List.filled_by(places.size, state => if is_unfit(chosen[state], chosen) { plain[state] } else { chosen[state] })
+    next = List.filled_by(places.size, state => if is_unfit(chosen[state], chosen) {
+      plain[state]
+    } else {
+      chosen[state]
+    })
+
     if next == chosen { return chosen }
     chosen = next
   }

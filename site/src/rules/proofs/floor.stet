@@ -194,21 +194,54 @@ spec fn without_unseen(tree: Tree, column: Trait, history: List<State>) -> List<
   without_unseen(tree, column, painted)
 }
 
+proof fn cover_goes_by_species(tree: Tree, column: Trait, chosen: StateSet) {
+  claim is_cover(tree, column, chosen)
+    == (not chosen.is_empty() and every name in tree.species() {
+      column.cell_of(name).is_empty() or column.cell_of(name).overlaps(chosen)
+    })
+
+  prove every name in tree.species() {
+    any node in 0..tree.size() { tree.nodes[node].species == name }
+  }
+
+  prove every node in 0..tree.size() {
+    if tree.nodes[node].species is some(name) { tree.species().has(name) }
+  }
+}
+
 // The states that a history uses are a cover.
 proof fn floor_is_below_used(tree: Tree, column: Trait, history: List<State>, floor: Int) {
   require is_history(tree, column, history) and is_floor(tree, column, floor)
   claim floor < used(history, column.states.size)
 
-  prove is_cover(tree, column, StateSet.of(history))
+  chosen = StateSet.of(history)
+  prove is_cover(tree, column, chosen)
+  prove every bound in 0..=max_states {
+    range_list(0, bound).count(state => chosen.has(state))
+      == used(history, min(bound, column.states.size))
+  }
 }
 
 // A cover has every state that's some species' only one.
 proof fn floor_counts_seen(tree: Tree, column: Trait, floor: Int) {
   require is_floor(tree, column, floor)
   claim max(seen_count(tree, column) - 1, 0) <= floor
+
+  prove every chosen: StateSet {
+    if is_cover(tree, column, chosen) { max(seen_count(tree, column), 1) <= chosen.size() }
+  } by {
+    prove every state in 0..max_states {
+      if is_seen(tree, column, state) { chosen.has(state) }
+    }
+
+    prove every bound in 0..=max_states {
+      range_list(0, min(bound, column.states.size)).count(state => is_seen(tree, column, state))
+        <= range_list(0, bound).count(state => chosen.has(state))
+    }
+  }
 }
 
-pub proof fn floor_is_met_by_fitting(tree: Tree, column: Trait, fewest: Int, floor: Int) {
+proof fn floor_is_met_by_fitting(tree: Tree, column: Trait, fewest: Int, floor: Int) {
   require parsimony.is_minimum(tree, column, fewest) and is_floor(tree, column, floor)
   claim 0 <= floor <= fewest and (fewest == floor) == fits(tree, column)
   claim every history: List<State> {
