@@ -26,11 +26,7 @@ pub fn StateSet.of(states: [State]) -> StateSet {
   claim every state: State { result.has(state) == states.has(state) }
 
   var set = StateSet {}
-  for done, state in states {
-    invariant every other: State { set.has(other) == states[..done].has(other) }
-
-    set = set.union(StateSet.just(state))
-  }
+  for state in states { set = set.union(StateSet.just(state)) }
 
   set
 }

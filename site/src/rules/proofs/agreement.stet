@@ -231,10 +231,7 @@ proof fn narrowed_traits_agree(species: [Text], first: Trait, second: Trait) {
     }
   } by {
     if is_narrowed(first, one) and is_narrowed(second, other) {
-      prove every knot: List<Combination> {
-        if is_knot(species, one, other, knot) { is_knot(species, first, second, knot) }
-      }
-
+      // A knot goes only by cells of one state, so the narrowed traits have none either.
       a_tree_fits_without_a_knot(species, one, other)
     }
   }

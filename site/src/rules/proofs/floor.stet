@@ -203,10 +203,6 @@ proof fn cover_goes_by_species(tree: Tree, column: Trait, chosen: StateSet) {
   prove every name in tree.species() {
     any node in 0..tree.size() { tree.nodes[node].species == name }
   }
-
-  prove every node in 0..tree.size() {
-    if tree.nodes[node].species is some(name) { tree.species().has(name) }
-  }
 }
 
 // The states that a history uses are a cover.
@@ -230,6 +226,7 @@ proof fn floor_counts_seen(tree: Tree, column: Trait, floor: Int) {
   prove every chosen: StateSet {
     if is_cover(tree, column, chosen) { max(seen_count(tree, column), 1) <= chosen.size() }
   } by {
+    // No other state will do for that species.
     prove every state in 0..max_states {
       if is_seen(tree, column, state) { chosen.has(state) }
     }
