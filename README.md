@@ -33,9 +33,10 @@ It's written in Stet, whose pages are experimental. It has been tried only in Ch
 
 ## The rules that it keeps
 
-A *history* gives a state to every ancestor and species, and agrees with each known cell. Its
-changes are the branches whose ends differ. A trait *fits* a tree if it has a history in which no
-state appears twice.
+A *history* gives a state to every ancestor and species, and a species whose cell is known gets one
+of that cell's states. Its changes are the branches whose ends differ. A trait's *floor* is one less
+than the fewest states that give every known cell one of its own. It *fits* a tree if its count is
+at the floor, and any changes above that are *extra*.
 
 These are proved for every tree and grid, whenever the calculation returns.
 
@@ -50,29 +51,35 @@ These are proved for every tree and grid, whenever the calculation returns.
 
 **One trait**
 
-- **Each trait's count is the exact minimum.** Some history has that many changes, and none has
-  fewer (`parsimony.fewest_changes`).
+- **Each trait's count is the exact minimum,** over all the ways to choose one state in each cell.
+  Some history has that many changes, and none has fewer (`parsimony.fewest_changes`).
 - **An unknown cell never forces a change.** No shortest history changes on the branch to an
-  unknown tip, no change is marked there, and making cells unknown never raises a count
-  (`unknown_tip_never_changes`, `ancestors.trace`, `knowing_less_never_costs_more`).
+  unknown tip, no change is marked there, and making cells unknown or adding states to known ones
+  never raises a count (`unknown_tip_never_changes`, `ancestors.trace`,
+  `knowing_less_never_costs_more`).
 - **Ambiguous ancestors are ambiguous.** An ancestor is given every state that it has in some
   shortest history, and no other. A branch's change is certain if all of them change there, and
   possible if only some do (`ancestors.trace`).
 - **A state is said to have arisen twice just when it's gained twice or more in every shortest
   history,** and the least and the most times are exact. If no state was, the verdict lists just
   those that were in some. If none was in any, the trait fits the tree, or else every shortest
-  history returns to the root's state. It needs no change just when no two species are known to
-  differ (`origins.verdict_on`). Putting a verdict into words is only tested.
-- A count has extra changes just when its trait doesn't fit the tree (`origins.examine`).
+  history returns to the root's state, or else the verdict is that another tree needs fewer changes.
+  That last one takes a cell of several states. A trait needs no change just when one state is in
+  every known cell (`origins.verdict_on`). Putting a verdict into words is only tested.
+- **The floor is exact, and no tree of the same species needs fewer changes** (`origins.examine`,
+  `no_tree_beats_the_floor`). That some tree needs just that many is only tested, on every tree of 5
+  species.
+- If a trait fits, no state appears twice in any of its shortest histories. If each of its cells has
+  one state, it has extra changes just when some state has to appear twice (`origins.examine`).
 - Each history that you step to is a shortest one, and is marked just where it changes
   (`histories.nth`, `ancestors.along`).
 
 **Conflicts**
 
-- **Two traits are listed as a conflict just when no tree of the species fits both.** Each
-  combination of states in the evidence occurs in the grid, in the species that are found for it
-  (`conflicts.find_all`, `witnesses`). That an unlisted pair has such a tree is proved for up to a
-  million species.
+- **If two traits are listed as a conflict, no tree of the species fits both.** For any other pair,
+  some tree fits both once their cells of several states are made unknown. That's proved for up to a
+  million species. Each combination of states in the evidence occurs in the grid, in the species
+  that are found for it (`conflicts.find_all`, `witnesses`).
 
 **Swaps**
 
@@ -90,9 +97,11 @@ These are proved for every tree and grid, whenever the calculation returns.
 
 **The grid**
 
-- A stroke gives its state to its own rows' species, and changes no other cell (`Study.paint`).
-- When a trait is edited, it gets the states in its form. Each cell follows its state, and becomes
-  unknown only if that state is gone (`Draft.of`, `Draft.applied_to`).
+- A stroke gives its state to its own rows' species, and changes no other cell. One that adds keeps
+  the states that those cells had, and any other replaces them (`Study.paint`). Which strokes add is
+  only tested.
+- When a trait is edited, it gets the states in its form. Each cell keeps just those of its states
+  that are left, and so becomes unknown only if none is (`Draft.of`, `Draft.applied_to`).
 - When the tree is replaced and any species stays, every trait is kept, and each species gets the
   cells of the one that it was matched with (`Study.with_tree`). Matching their names is only
   tested.
@@ -107,13 +116,13 @@ These are only tested:
 - That the trees suggested are the same wherever the root is, and that only a swap at the root's own
   branches regroups them. Every rooting of generated trees of 7 and 8 species is tried, and the
   swaps are compared with a model that has no root.
-- Reading and writing Newick, tables and saves, and so that a saved study opens as it was, and an
-  exported grid is pasted back with the same cells. A tree that's read is compared with the
-  generated shape that its text was written from.
+- Reading NEXUS, and reading and writing Newick, tables and saves. So it's only tested that a saved
+  study opens as it was, and that an exported grid is pasted back with the same cells, which is
+  tried on generated names. A tree that's read is compared with the generated shape that its text
+  was written from.
 - Which cells are unknown, and which traits a table's preview warns of.
 - Which replaced study is kept, and that it can be brought back.
-- That a cell which lists several states is refused, and that the trait editor refuses the same
-  names. Both are tried on generated cells.
+- Which states a table's cell lists, and which lists are refused. Both are tried on generated cells.
 - All that the page draws and does, including that it shows the proved answers for the study that's
   open. Page tests read back the counts, colors, marks and lists. They also follow the drawn lines
   to read the tree back, and check after runs of edits that the answers are for that tree and grid.
@@ -133,15 +142,16 @@ storage.
   verdict is "Another tree needs fewer changes" if no other is true.
 - While "Add to cell" is on, a state's brush or its symbol adds that state to the cell. Unknown and
   "the next state" still replace the cell, and after several states the next is the trait's first.
-- In a table, a blank, `?`, `NA`, `N/A`, `#N/A`, `N.A.`, `NaN` and `unknown` are unknown in any case, as are `-`
-  in a column with no `+`, and `N` in a column of DNA or RNA. An en dash, an em dash or a minus sign
-  alone is read as `-`.
+- In a table, a blank, `?`, `NA`, `N/A`, `#N/A`, `N.A.`, `NaN` and `unknown` are unknown in any
+  case, as are `-` in a column with no `+`, and `N` in a column of DNA or RNA. An en dash, an em
+  dash or a minus sign alone is read as `-`.
 - The trait editor refuses a state's name that would be unknown by those rules. A saved study that
   has one opens with the same counts, but the editor won't save its trait until that's renamed.
 - A table's cell has several states if it's spelled in one of these ways. An unknown part makes the
   whole cell unknown. The preview counts such cells, and names the first three traits with any.
   - Names joined by `/`, `&`, `|` or the word "or" between spaces, in any case. No name may be
-    blank, or have a comma, a semicolon, or a bracket or an opening quote without its partner.
+    blank, be spelled as a list, or have a comma, a semicolon, a stray "or" as in `and/or`, or a
+    bracket or an opening quote without its partner. `N/A` is one part, unless `/` joins it on.
   - Two or more single digits, or capital bases, in `()`, `[]` or `{}`. They're run together, as in
     `{01}`, or all set apart by spaces, commas, semicolons or those joiners. `?` may be among them.
 - A table is refused if any other cell is spelled as a list of states. The refusal names the trait,
@@ -220,21 +230,25 @@ storage.
 - FORMAT may have DATATYPE, SYMBOLS, MISSING, GAP, MATCHCHAR and INTERLEAVE, and also LABELS and
   NOTOKENS, which change nothing. Anything else there is refused, and so is ELIMINATE.
 - Without SYMBOLS, standard states are the digits. In DNA and RNA, SYMBOLS adds to the four bases.
-  A symbol may be in either case. MISSING is `?` unless it's given, and there's no GAP unless it is.
+  A symbol may be in either case, so two that differ only in case are refused, as is a range such as
+  `0~9`. MISSING is `?` unless it's given, and there's no GAP unless it is.
 - Missing cells, gaps and the base `N` are unknown, as is a cell that lists one of them. `{01}`,
   `(01)` and the other IUPAC codes are several states.
 - Every row has to have NCHAR cells and only declared symbols, even if its species isn't in the
-  tree. If the matrix's block gives NTAX, there have to be that many rows.
+  tree. If the matrix's block gives NTAX, there have to be that many rows. Each row starts a line,
+  unless the whole matrix is on one.
 - A trait is named as in "3. Leaf shape" or "Character 3". It has its labeled states and any others
   that the tree's species have, in the symbols' order. If that's fewer than two, the first unused
   symbols make up the number.
 - A state is named by its symbol if its label is missing, is a word for unknown, or is also the
   label or the name of another state. So two states with one label are both named by their symbols.
+  A state that's past the last symbol and needs a name is called by its place, as in "state 4".
+- A label for a trait that the matrix doesn't have is refused, since the others may be out of step.
 
 ## The code
 
-In site/src, rules/ has the calculations and their claims, with the lemmas in rules/proofs/.
-state/ has what the page remembers, and views/ has what it draws.
+In site/src, rules/ has the calculations and their claims, with the lemmas in rules/proofs/ and
+the NEXUS reader in rules/nexus/. state/ has what the page remembers, and views/ has what it draws.
 
 It uses Stet's data table, panes, undo, uploads, dialogs, menus, tabs, toasts, tooltips and
 shortcuts. These parts were left out:
