@@ -84,10 +84,17 @@ fn is_plain(name: Str) -> Bool {
   words = unicode.words(name)
   not words.is_empty()
     and name.find_in(list_marks) is none
-    and (words.size == 1 or not words.any(word => word.lower_ascii() == "or"))
+    and not has_stray_or(name)
     and is_closed(name)
     and not lists_several(name)
     and codes_in_brackets(words.join(" ")) is none
+}
+
+// Brackets set a word apart as spaces do. By itself, OR may be Oregon.
+fn has_stray_or(name: Str) -> Bool {
+  name.lower_ascii() != "or" and unicode
+    .split_where(name, c => c.is_space() or c is '(' | ')' | '[' | ']' | '{' | '}')
+    .any(word => word.lower_ascii() == "or")
 }
 
 // Each bracket has its partner, and so does a quote at the start.

@@ -201,6 +201,7 @@ test "a list that could be misread is refused" {
     `{AG}/T`,
     "'absent or reduced'",
     "a; b/c",
+    "a&(Or annual)",
   )
   expect refusal_of_six(table_of(["0", "0", cell, "0", "1", "1"])) == several_states(cell, "C")
 }
