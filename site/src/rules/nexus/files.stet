@@ -7,7 +7,7 @@ import ../state_sets { StateSet, max_states }
 import ../studies { Study }
 import ../traits { Trait }
 import ../trees { Tree }
-import ./blocks { Block, Command, blocks_in }
+import ./blocks { Block, Command, blocks_in, is_nexus }
 import ./formats { Format }
 import ./labels { Labels, labels_of }
 import ./rows { Row, rows_of }
@@ -16,6 +16,8 @@ import ./rows { Row, rows_of }
 pub data Contents { tree: Tree, grid: Reading? = none, notes: List<Text> = [] }
 
 pub fn read_tree(text: Str) -> Contents fails Refusal {
+  require is_nexus(text)
+
   all = blocks_in(text)
   holders = all.filter(block => block.name == "trees" and block.commands.any(is_tree))
   block = holders.first() else fail Refusal {
@@ -31,6 +33,8 @@ pub fn read_tree(text: Str) -> Contents fails Refusal {
 }
 
 pub fn read_grid(text: Str, study: Study) -> Reading fails Refusal {
+  require is_nexus(text)
+
   grid_in(blocks_in(text), study) else fail Refusal {
     message: "This file has no matrix. If it has a tree, give it to “Paste a tree”.",
   }
