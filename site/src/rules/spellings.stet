@@ -92,9 +92,10 @@ fn is_plain(name: Str) -> Bool {
 
 // Brackets set a word apart as spaces do. By itself, OR may be Oregon.
 fn has_stray_or(name: Str) -> Bool {
-  name.lower_ascii() != "or" and unicode
-    .split_where(name, c => c.is_space() or c is '(' | ')' | '[' | ']' | '{' | '}')
-    .any(word => word.lower_ascii() == "or")
+  name.lower_ascii() != "or"
+    and unicode
+      .split_where(name, c => c.is_space() or c is '(' | ')' | '[' | ']' | '{' | '}')
+      .any(word => word.lower_ascii() == "or")
 }
 
 // Each bracket has its partner, and so does a quote at the start.
