@@ -29,7 +29,40 @@ It's written in Stet, whose pages are experimental. It has been tried only in Ch
   branches that each would move, and can keep making the best one. To try any other swap, click a
   dot on the tree.
 - **Bring back,** in the Examples menu, reopens the latest study that was replaced.
-- **Export** gives the tree as Newick and the grid as CSV.
+- **Export** gives the tree as Newick, and the grid and the list of changes as CSV.
+
+## The list of changes
+
+"Download the changes as CSV" gives a file such as "My tree changes.csv", for every trait on the
+tree that's shown. After its headings, it has one row for each change. So a trait has as many rows
+as its count, and the rows add up to the total. Downloading changes nothing, and adds no step to
+undo.
+
+| Column | What it has |
+|-|-|
+| Branch | The branch, named as Trace names it. `C + 3 more` is the group of four that starts at C. |
+| Trait | The trait's name. |
+| From | The state at the branch's end toward the root. |
+| To | The state at its other end. It's one state, even if the species' cell has several. |
+| Certainty | Whether the trait's other shortest histories have this change too. |
+
+**A trait may have several equally short histories, and the file lists just one of them.** It's the
+one that Trace calls "History 1", whichever is being shown, and it's no likelier than the others.
+So read Certainty before you say that a change marks a group:
+
+| Certainty | What it means | Diamond |
+|-|-|-|
+| in all histories | Every shortest history has this change, between these states. | solid |
+| in all histories but the states vary | They all change on this branch, but some have another From or To. | solid |
+| in some histories | Some shortest history has no change on this branch. | hollow |
+
+- A hollow diamond has no row if its change is only in the other histories.
+- Branches come in the order of their first species, from the top of the drawing, and a group comes
+  before the branches inside it. On one branch, traits come in the grid's order.
+- A trait that needs no change has no row. If none needs one, the file has just its headings.
+- Names are written as they are, in quotes where CSV needs them, and without the grid export's
+  backticks or brackets. But one that a spreadsheet could run as a formula, such as `=1+1` or `-ve`,
+  gets a `'` before its sign, as it does in the grid's export. A lone `+` or `-` doesn't.
 
 ## The rules that it keeps
 
@@ -227,11 +260,13 @@ storage.
 - It reads TREES with TRANSLATE, and DATA or CHARACTERS of type STANDARD, DNA or RNA. Comments and
   other blocks are skipped, so traits are unordered and unweighted, and none is excluded. Of several
   trees or matrices the first is used. "Paste a table" doesn't look at the trees.
-- FORMAT may have DATATYPE, SYMBOLS, MISSING, GAP, MATCHCHAR and INTERLEAVE, and also LABELS and
-  NOTOKENS, which change nothing. Anything else there is refused, and so is ELIMINATE.
+- FORMAT may have DATATYPE, SYMBOLS, MISSING, GAP, MATCHCHAR and INTERLEAVE, and also LABELS,
+  NOTOKENS and RESPECTCASE, which change nothing. Anything else there is refused, and so is
+  ELIMINATE.
 - Without SYMBOLS, standard states are the digits. In DNA and RNA, SYMBOLS adds to the four bases.
-  A symbol may be in either case, so two that differ only in case are refused, as is a range such as
-  `0~9`. MISSING is `?` unless it's given, and there's no GAP unless it is.
+  A symbol may be in either case, even with RESPECTCASE, so two that differ only in case are
+  refused, as is a range such as `0~9`. MISSING is `?` unless it's given, and there's no GAP unless
+  it is.
 - Missing cells, gaps and the base `N` are unknown, as is a cell that lists one of them. `{01}`,
   `(01)` and the other IUPAC codes are several states.
 - Every row has to have NCHAR cells and only declared symbols, even if its species isn't in the
