@@ -1,7 +1,7 @@
 import test_tabs { BrowserTab, css, open_tab }
 import ../helpers {
   cells_in, colors, column, counts, drawn_tree, marked, open_swaps, paste_export, paste_table,
-  paste_tree, rows, table_with, total,
+  paste_tree, rows, six_species, table_with, total,
 }
 import ../rules/helpers as samples { published }
 
@@ -202,4 +202,33 @@ test "a NEXUS matrix goes on the open tree, unless it's refused" {
   tab.click("Use this table")
   expect drawn_tree(tab) == "(((Acer rubrum,Carex),(Bellis perennis,Draba)),Erica)"
   expect counts(tab) == "1 1 2 1"
+}
+
+test "a matrix with RESPECTCASE is taken, unless two of its symbols differ only in case" {
+  set_time_limit(120s)
+
+  text = """
+    #NEXUS
+    BEGIN CHARACTERS;
+      DIMENSIONS NCHAR=1;
+      FORMAT DATATYPE = STANDARD RESPECTCASE GAP = - MISSING = ? SYMBOLS = "  0 1";
+      MATRIX
+        A 1
+        B 1
+        C 0
+        D 0
+        E 0
+        F 0
+      ;
+    END;
+    """
+  tab = open_tab("/")
+  paste_tree(tab, six_species)
+  paste_table(tab, text)
+  expect column(tab, 1) == "110000" and counts(tab) == "1"
+  tab.click("Paste a table")
+  tab.type("Table", text.replace(`"  0 1"`, `"0 1 a A"`))
+  expect tab.texts(css(".preview"))
+    == ["SYMBOLS has “A” in both cases, which this page can't tell apart."]
+  expect tab.is_disabled("Use this table")
 }

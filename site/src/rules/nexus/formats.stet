@@ -20,9 +20,10 @@ const base_codes: List<(Char, List<Size>)> = [
   ('B', [1, 2, 3]), ('D', [0, 2, 3]), ('H', [0, 1, 3]), ('V', [0, 1, 2]), ('N', []),
 ]
 
-// The last two only say what's so by default.
+// LABELS and NOTOKENS only say what's so by default, and RESPECTCASE is passed over.
 const known_settings: List<Text> = [
   "datatype", "symbols", "missing", "gap", "matchchar", "interleave", "labels", "notokens",
+  "respectcase",
 ]
 
 // Each word of a command such as FORMAT, in lower case, with the value after its "=" or else "".

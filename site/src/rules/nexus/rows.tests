@@ -82,9 +82,28 @@ test "wherever a row is of the wrong length or has an undeclared symbol, its spe
     == "The row for “A” has “x”, which isn't one of the file's symbols."
 }
 
+test "a matrix is read or refused just as it would be without RESPECTCASE" {
+  word = each("respectcase", "RESPECTCASE", "RespectCase=yes")
+  for (settings, matrix, expected) in [
+    ("", "A 01", "A: 0 1"),
+    ("interleave", "A 0\nA 1", "A: 0 1"),
+    (`symbols="a B"`, "A Ab", "A: a B"),
+    ("datatype=dna missing=x", "A aX", "A: A ?"),
+    (
+      `symbols="0 1 a A"`,
+      "A 01",
+      "SYMBOLS has “A” in both cases, which this page can't tell apart.",
+    ),
+  ] {
+    for format in [settings, "{word} {settings}", "{settings} {word}"] {
+      expect outcome("nchar=2", format, matrix) == expected
+    }
+  }
+}
+
 test "a matrix that would be misread is refused" {
   for setting in [
-    "transpose", "nolabels", "tokens", "respectcase", "labels=no", "interleave=2", "gap=--",
+    "transpose", "nolabels", "tokens", "labels=no", "interleave=2", "gap=--",
     "symbols=0~9",
   ] {
     expect outcome("nchar=1", setting, "A 0")
