@@ -3,9 +3,11 @@ import browser
 import icons { Icon }
 import widgets/menus
 import widgets/toasts
+import ../changes_csv
 import ../rules/newick
 import ../rules/spreadsheet
 import ../state/editor
+import ../state/results
 import ../wording
 
 pub view ExportMenu() {
@@ -14,11 +16,16 @@ pub view ExportMenu() {
       <Icon name={icons.download}/><span class="wide-only">"Export"</span>
     }
     <menus.MenuItem on.click={copy_tree()}>"Copy the tree as Newick"</menus.MenuItem>
-    <menus.MenuItem on.click={download("{newick.write(editor.study.tree)}\n", "nwk")}>
+    <menus.MenuItem on.click={download("{newick.write(editor.study.tree)}\n", ".nwk")}>
       "Download the tree"
     </menus.MenuItem>
-    <menus.MenuItem on.click={download(spreadsheet.write(editor.study), "csv")}>
+    <menus.MenuItem on.click={download(spreadsheet.write(editor.study), ".csv")}>
       "Download the grid as CSV"
+    </menus.MenuItem>
+    <menus.MenuItem
+      on.click={download(changes_csv.write(editor.study.tree, results.columns), " changes.csv")}
+    >
+      "Download the changes as CSV"
     </menus.MenuItem>
   </menus.Menu>
 }
@@ -33,6 +40,6 @@ action copy_tree() {
   }
 }
 
-fn download(text: Str, extension: Str) {
-  Files.download(File([text], "{wording.study_name(editor.study.title)}.{extension}"))
+fn download(text: Str, ending: Str) {
+  Files.download(File([text], "{wording.study_name(editor.study.title)}{ending}"))
 }
