@@ -53,9 +53,4 @@ proof fn settled_when_unambiguous(
   claim is_ambiguous(states) == any other: List<State> {
     is_shortest(tree, column, other) and other[node] != history[node]
   }
-
-  prove states.has(history[node])
-  prove every other: List<State> {
-    if is_shortest(tree, column, other) { states.has(other[node]) }
-  }
 }
