@@ -107,6 +107,16 @@ These are proved for every tree and grid, whenever the calculation returns.
 - Each history that you step to is a shortest one, and is marked just where it changes
   (`histories.nth`, `ancestors.along`).
 
+**The list of changes**
+
+- **Each trait has exactly as many rows as its count,** and they're the changes of one shortest
+  history, each listed once (`change_list.rows_for`). That it's "History 1" is only tested.
+- **A change is said to be in all histories just when every shortest history has it,** with the same
+  From and To. It's said to be in some just when one of them has no change on its branch.
+- Rows are in the outline's order, and on one branch in the grid's. That the outline goes by first
+  species, with a group before its branches, is only tested. So is writing the rows as CSV, with
+  their names and their certainty in words.
+
 **Conflicts**
 
 - **If two traits are listed as a conflict, no tree of the species fits both.** For any other pair,
@@ -153,6 +163,7 @@ These are only tested:
   study opens as it was, and that an exported grid is pasted back with the same cells, which is
   tried on generated names. A tree that's read is compared with the generated shape that its text
   was written from.
+- That downloading the changes leaves the study and Undo alone.
 - Which cells are unknown, and which traits a table's preview warns of.
 - Which replaced study is kept, and that it can be brought back.
 - Which states a table's cell lists, and which lists are refused. Both are tried on generated cells.
