@@ -67,20 +67,21 @@ So read Certainty before you say that a change marks a group:
 ## The rules that it keeps
 
 A *history* gives a state to every ancestor and species, and a species whose cell is known gets one
-of that cell's states. Its changes are the branches whose ends differ. A trait's *floor* is one less
-than the fewest states that give every known cell one of its own. It *fits* a tree if its count is
-at the floor, and any changes above that are *extra*.
+of that cell's states. Its changes are the branches whose ends differ, and a *shortest* history has
+the fewest. A trait's *floor* is one less than the fewest states that give every known cell one of
+its own, so it's 2 for cells of red, white and blue. The trait *fits* a tree if its count is at the
+floor, and any changes above that are *extra*.
 
-These are proved for every tree and grid, whenever the calculation returns.
+The rules below are proved for every tree and grid that the page takes, whenever the calculation
+returns. The proofs cover the calculations alone. **Reading what you paste, and drawing, wording and
+exporting the answers, are only tested.** So check a table's preview: a cell such as `missing` is
+read as a state, and `NA` as unknown.
 
 **The tree**
 
-- **The counts and the drawing use the same tree.** A tree is kept as an outline, and each node's
-  parent is the one that the outline gives it. A tip has no children, and an ancestor has two or
-  more (`trees.Tree`). Reading Newick and making a swap can give no other kind of tree. That the
-  outline is the one that the Newick spells is only tested.
-- Each tip is placed at its own species' row (`layout.place`). Placing the ancestors and drawing the
-  lines are only tested.
+- **A tree is always well formed,** whether it was pasted or made by a swap. It has one root, each
+  ancestor has two or more children, and a species has none (`trees.Tree`).
+- Each tip is given its own species' row of the grid (`layout.place`).
 
 **One trait**
 
@@ -93,12 +94,15 @@ These are proved for every tree and grid, whenever the calculation returns.
 - **Ambiguous ancestors are ambiguous.** An ancestor is given every state that it has in some
   shortest history, and no other. A branch's change is certain if all of them change there, and
   possible if only some do (`ancestors.trace`).
-- **A state is said to have arisen twice just when it's gained twice or more in every shortest
-  history,** and the least and the most times are exact. If no state was, the verdict lists just
-  those that were in some. If none was in any, the trait fits the tree, or else every shortest
-  history returns to the root's state, or else the verdict is that another tree needs fewer changes.
-  That last one takes a cell of several states. A trait needs no change just when one state is in
-  every known cell (`origins.verdict_on`). Putting a verdict into words is only tested.
+- **A state is found to have arisen twice just when it's gained twice or more in every shortest
+  history.** The least and the most times are exact (`origins.verdict_on`).
+- If no state surely arose twice, the trait's verdict is the first of these that's true
+  (`origins.verdict_on`):
+  - It needs no change, as one state is in every known cell.
+  - It fits the tree.
+  - Some states arose twice in some shortest histories, and just those are listed.
+  - Every shortest history goes back to the root's state.
+  - Its count is above the floor for another reason, which takes a cell of several states.
 - **The floor is exact, and no tree of the same species needs fewer changes** (`origins.examine`,
   `no_tree_beats_the_floor`). That some tree needs just that many is only tested, on every tree of 5
   species.
@@ -112,17 +116,15 @@ These are proved for every tree and grid, whenever the calculation returns.
 - **Each trait has exactly as many rows as its count,** and they're the changes of one shortest
   history, each listed once (`change_list.rows_for`). That it's "History 1" is only tested.
 - **A change is said to be in all histories just when every shortest history has it,** with the same
-  From and To. It's said to be in some just when one of them has no change on its branch.
-- Rows are in the outline's order, and on one branch in the grid's. That the outline goes by first
-  species, with a group before its branches, is only tested. So is writing the rows as CSV, with
-  their names and their certainty in words.
+  From and To. It's said to be in some just when a shortest history has no change on its branch.
+- Rows follow the order in which the tree keeps its branches, and on one branch the grid's order.
+  That this goes from the top of the drawing, with a group before its branches, is only tested.
 
 **Conflicts**
 
 - **If two traits are listed as a conflict, no tree of the species fits both.** For any other pair,
-  some tree fits both once their cells of several states are made unknown. That's proved for up to a
-  million species. Each combination of states in the evidence occurs in the grid, in the species
-  that are found for it (`conflicts.find_all`, `witnesses`).
+  some tree fits both once their cells of several states are made unknown (`conflicts.find_all`).
+- The species that are given as evidence have the states that they're listed with (`witnesses`).
 
 **Swaps**
 
@@ -130,24 +132,23 @@ These are proved for every tree and grid, whenever the calculation returns.
   (`search.Search`).
 - **It keeps your outgroup.** If the root has two children and one is a single species, that same
   species is one of the root's two children afterward (`search.keeps_outgroup`).
-- **Every neighboring swap that helps is listed,** or else its twin is (`neighbors.are_alike`). That
-  twins give the same tree, apart from its root and the order of its branches, is only tested. The
-  page can't take the list from an unfinished search (`Search.ranked`). Choices and limits says
-  which branches are neighbors.
+- **Every swap of neighboring branches that lowers the total is listed,** or else its twin is
+  (`Search.ranked`). In `((A,B),(C,D))`, swapping A with C is the twin of swapping B with D. That
+  twins give the same tree, apart from its root and the order of its branches, is only tested.
+  "Choices and limits" says which branches are neighbors.
 - Any swap, including one of your own, keeps every species. The branches on its two sides get each
-  other's parents, and every other branch keeps its own (`swaps.swapped`, `Swap.sides`). That the
-  page names and shades those sides is only tested.
+  other's parents, and every other branch keeps its own (`swaps.swapped`, `Swap.sides`).
 
 **The grid**
 
-- A stroke gives its state to its own rows' species, and changes no other cell. One that adds keeps
-  the states that those cells had, and any other replaces them (`Study.paint`). Which strokes add is
-  only tested.
-- When a trait is edited, it gets the states in its form. Each cell keeps just those of its states
-  that are left, and so becomes unknown only if none is (`Draft.of`, `Draft.applied_to`).
-- When the tree is replaced and any species stays, every trait is kept, and each species gets the
-  cells of the one that it was matched with (`Study.with_tree`). Matching their names is only
-  tested.
+- Painting gives the state to the cells that you paint, and changes no other. It either adds to
+  their states or replaces them (`Study.paint`). That "Add to cell" chooses which is only tested.
+- When a trait is edited, each cell keeps just those of its states that are left, and so becomes
+  unknown only if none is (`Draft.of`, `Draft.applied_to`). Keeping track of the states while you
+  add and remove them in the form is only tested.
+- When you paste a tree with no matrix, and any species stays, every trait is kept and those species
+  keep their cells (`Study.with_tree`). Matching them by name is only tested. The other species'
+  cells are dropped, and a NEXUS tree that has a matrix replaces all of the traits.
 
 These are only tested:
 
@@ -163,12 +164,12 @@ These are only tested:
   study opens as it was, and that an exported grid is pasted back with the same cells, which is
   tried on generated names. A tree that's read is compared with the generated shape that its text
   was written from.
-- That downloading the changes leaves the study and Undo alone.
+- Writing the list of changes as CSV, and that downloading it leaves the study and Undo alone.
 - Which cells are unknown, and which traits a table's preview warns of.
 - Which replaced study is kept, and that it can be brought back.
 - Which states a table's cell lists, and which lists are refused. Both are tried on generated cells.
-- All that the page draws and does, including that it shows the proved answers for the study that's
-  open. Page tests read back the counts, colors, marks and lists. They also follow the drawn lines
+- All that the page draws, says and does, including that it shows the proved answers for the open
+  study. Page tests read back the counts, colors, marks and lists. They also follow the drawn lines
   to read the tree back, and check after runs of edits that the answers are for that tree and grid.
 
 These are checked at run time: a species can't be in a pasted or a saved tree twice, and a saved
