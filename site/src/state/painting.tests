@@ -1,5 +1,5 @@
-import test_tabs { BrowserTab, css, open_tab }
-import ../helpers { column, hold_and_move, open_example, total }
+import test_tabs { BrowserTab, css, open_tab, role }
+import ../helpers { cell, column, hold_and_move, open_example, total }
 
 with test_tabs
 
@@ -82,4 +82,127 @@ test "a drag down a column paints a run, which one Undo takes back" {
   expect painted == ["Crocodile", "Tyrannosaurus", "Ostrich"].map(name => "{name}, Milk: present")
   tab.click("Undo")
   expect column(tab, 5) == milk and total(tab) == "26" and tab.is_disabled("Undo")
+}
+
+fn scroll_to_end(tab: BrowserTab) {
+  tab.scroll_by(css("#board"), 5000.0, 5000.0)
+  tab.scroll_by(css("h1"), 0.0, 5000.0)
+}
+
+// The rows in which at least so many pixels of a column's height can be seen, counted from 1.
+fn rows_in_view(tab: BrowserTab, number: Int, pixels: F64) -> List<Int> {
+  (board, corner) = (tab.bounding_box(css("#board")), tab.bounding_box(css("thead .species")))
+  boxes = tab.bounding_boxes(css(".grid td:nth-of-type({number})"))
+  List.filled_by(boxes.size, row => row + 1).filter(row => {
+    box = boxes[row - 1]
+    top = max(max(corner.y + corner.height, 0.0), box.y)
+    min(board.y + board.height, box.y + box.height) - top >= pixels
+      and corner.x + corner.width < box.x + box.width / 2.0 < board.x + board.width
+  })
+}
+
+// The brush has to be "unknown". This undoes what the steps painted.
+fn expect_painted(tab: BrowserTab, number: Int, rows: [Int], steps: fn()) {
+  before = tab.texts(css(".grid td"))
+  width = tab.count(css(".count"))
+  var expected = copy before
+  for row in rows { expected[(row - 1) * width + number - 1] = "?" }
+  steps()
+  expect tab.texts(css(".grid td")) == expected
+  if expected != before { tab.press("ctrl+z") }
+}
+
+type Gesture = slipping_click | double_click | drag
+
+// Each press is in another trait than the last, so the panel and the brushes change their heights.
+test "a gesture paints just the cells that were under its path when it began, in any window" {
+  set_time_limit(240s)
+
+  (width, height) = each((860, 900), (480, 800), (1000, 500), (1366, 650))
+  tab = open_at(width, height)
+  open_example(tab, each("Wings and flippers", "Plants that eat animals"))
+  tab.click(role(:button, "unknown"))
+  count = tab.count(css(".count"))
+  for turn in 0..count * Gesture.all.size {
+    number = turn % count + 1
+    scroll_to_end(tab)
+    rows = rows_in_view(tab, number, 20.0)
+    if rows.size < 3 { continue }
+    row = rows[turn % (rows.size - 2)]
+    spot = middle_of(tab, cell(row, number))
+    match Gesture.all[turn / count] {
+      :slipping_click =>
+        expect_painted(tab, number, [row], () => press_and_move(tab, spot, 1.0, 1.0))
+      :double_click => expect_painted(tab, number, [row], () => {
+        for _ in 0..2 { press_and_move(tab, spot, 0.0, 0.0) }
+      })
+      :drag => expect_painted(
+        tab,
+        number,
+        [row, row + 1, row + 2],
+        () => press_and_move(tab, spot, 0.0, 60.0),
+      )
+    }
+
+    expect middle_of(tab, cell(row, number)).y == spot.y
+  }
+}
+
+fn open_half_scrolled() -> BrowserTab {
+  tab = open_at(1366, 500)
+  tab.click(role(:button, "unknown"))
+  tab.scroll_by(css("#board"), 0.0, 120.0)
+  tab
+}
+
+test "a click paints its own cell, wherever in it the press is and whichever way it slips" {
+  set_time_limit(120s)
+
+  tab = open_half_scrolled()
+  middle = middle_of(tab, cell(8, 2))
+  for offset in [-14.0, 0.0, 14.0] {
+    for slip in [-3.0, 0.0, 3.0] {
+      spot = Spot { ..middle, y: middle.y + offset }
+      expect_painted(tab, 2, [8], () => press_and_move(tab, spot, 1.0, slip))
+    }
+  }
+}
+
+test "a held pointer paints a run when its wheel turns, and not when something else moves the grid" {
+  set_time_limit(120s)
+
+  tab = open_half_scrolled()
+  spot = middle_of(tab, cell(8, 2))
+  expect_painted(tab, 2, [8], () => {
+    move_to(tab, spot)
+    tab.pointer_down()
+
+    // The bar at the top wraps onto a second line.
+    tab.resize(900, 500)
+    move_to(tab, Spot { ..spot, x: spot.x + 1.0 })
+    expect middle_of(tab, cell(8, 2)).y > spot.y + 15.0
+    tab.pointer_up()
+  })
+
+  moved = middle_of(tab, cell(8, 2))
+  expect_painted(tab, 2, [8, 9, 10], () => {
+    move_to(tab, moved)
+    tab.pointer_down()
+    tab.scroll_by(cell(8, 2), 0.0, 60.0)
+    move_to(tab, Spot { ..moved, x: moved.x + 1.0 })
+    tab.pointer_up()
+  })
+}
+
+test "a drag past the edge of the board paints no row that's out of sight" {
+  set_time_limit(120s)
+
+  tab = open_half_scrolled()
+  rows = rows_in_view(tab, 2, 1.0)
+  spot = middle_of(tab, cell(8, 2))
+  expect rows[0] > 1 and rows[rows.size - 1] < 18
+  expect_painted(tab, 2, rows.filter(row => row <= 8), () => press_and_move(tab, spot, 0.0, -200.0))
+  expect_painted(tab, 2, rows.filter(row => row >= 8), () => {
+    press_and_move(tab, spot, 0.0, 495.0 - spot.y)
+  })
 }
