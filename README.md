@@ -185,6 +185,10 @@ storage.
   traits that have such cells may be unlisted though no tree fits both.
 - A trait with cells of several states can have extra changes though no state appears twice. Its
   verdict is "Another tree needs fewer changes" if no other is true.
+- **A click or a drag paints only the cells that you aim at.** The grid doesn't scroll when a press
+  makes the panel or the brushes shorter, so some blank room may be left at the end. A press is a
+  click until the pointer has moved over 4 pixels up or down, or its wheel has turned. A drag past
+  the board's edge stops at the last row in sight.
 - While "Add to cell" is on, a state's brush or its symbol adds that state to the cell. Unknown and
   "the next state" still replace the cell, and after several states the next is the trait's first.
 - In a table, a blank, `?`, `NA`, `N/A`, `#N/A`, `N.A.`, `NaN` and `unknown` are unknown in any

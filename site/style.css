@@ -115,7 +115,7 @@ dialog.help-dialog { width: min(36rem, 100vw - 24px); max-width: none }
 .help-dialog h2 { outline: none }
 
 @media (width < 900px) {
-  .app { height: auto; min-height: 100dvh }
+  .app { height: auto; min-height: calc(100dvh + var(--page-top)) }
   .panel { border-top: 1px solid var(--border) }
   .top-bar { gap: 6px 0; padding: 8px 12px }
   .top-bar h1 { margin-right: auto; font-size: 1.1rem }

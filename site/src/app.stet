@@ -3,6 +3,7 @@ import widgets/shortcuts
 import widgets/toasts
 import widgets/tooltips
 import ./commands
+import ./state/scrolling
 import ./views/dialogs { Dialogs }
 import ./views/top_bar { TopBar }
 import ./views/workspace { Workspace }
@@ -14,6 +15,7 @@ view Page() {
 
   <div
     class="app"
+    style.--page-top="{scrolling.page_top}px"
     on.keydown={
       if @listener.press(event, commands.all) is some(shortcut) { commands.run(shortcut) }
     }

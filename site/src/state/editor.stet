@@ -7,6 +7,7 @@ import ../rules/trees { Tree }
 import ./motion
 import ./painting
 import ./saving
+import ./scrolling
 import ./spotlight
 import ./swapping
 
@@ -135,6 +136,7 @@ fn follow_study(before: Tree) {
   @is_retitling = false
   painting.cancel()
   spotlight.clear()
+  if before != @study.tree { scrolling.release() }
   motion.slide_from(before)
   swapping.search_again()
 }

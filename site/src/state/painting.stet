@@ -4,6 +4,7 @@ import ../rules/studies { Stroke, Study }
 import ../rules/state_sets { State }
 import ../rules/traits { Trait }
 import ./editor
+import ./scrolling
 import ./spotlight
 
 // `next` moves a cell on to its next state, and from the last one to unknown. After unknown or
@@ -33,6 +34,7 @@ pub fn choose(brush: Brush) { @chosen_brush = brush }
 pub fn set_adding(is_on: Bool) { @is_adding = is_on }
 
 pub fn begin(column: Size, row: Size) {
+  scrolling.hold()
   @chosen_brush = @brush
   editor.select(column)
   @cursor_row = row

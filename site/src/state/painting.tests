@@ -1,5 +1,5 @@
 import test_tabs { BrowserTab, css, open_tab, role }
-import ../helpers { cell, column, hold_and_move, open_example, total }
+import ../helpers { cell, column, hold_and_move, open_example, paste_tree, six_species, total }
 
 with test_tabs
 
@@ -205,4 +205,28 @@ test "a drag past the edge of the board paints no row that's out of sight" {
   expect_painted(tab, 2, rows.filter(row => row >= 8), () => {
     press_and_move(tab, spot, 0.0, 495.0 - spot.y)
   })
+}
+
+test "a drag downward paints nothing above it when the brushes grow over the pressed row" {
+  set_time_limit(120s)
+
+  tab = open_at(1150, 500)
+  tab.click(role(:button, "unknown"))
+  open_example(tab, "Plants that eat animals")
+  tab.click("Trace Rootless")
+  board = tab.bounding_box(css("#board"))
+  tab.scroll_by(css("#board"), 0.0, middle_of(tab, cell(12, 1)).y + 4.0 - board.y - board.height)
+  spot = middle_of(tab, cell(12, 1))
+  expect_painted(tab, 1, [12], () => press_and_move(tab, spot, 0.0, 8.0))
+  expect not rows_in_view(tab, 1, 1.0).has(12)
+}
+
+test "a smaller tree isn't left scrolled out of sight by a press in a larger one" {
+  set_time_limit(120s)
+
+  tab = open_at(each(860, 1366), 500)
+  scroll_to_end(tab)
+  tab.click(cell(18, 1))
+  paste_tree(tab, six_species)
+  expect rows_in_view(tab, 1, 30.0) == [1, 2, 3, 4, 5, 6]
 }

@@ -3,6 +3,7 @@
 .board {
   --heading-height: 132px;
   --names-width: 14rem;
+  position: relative;
   display: flex;
   flex: 1;
   align-items: flex-start;
@@ -11,6 +12,9 @@
   overflow: auto;
   scroll-padding: var(--heading-height) 0 0 var(--names-width);
 }
+
+/* However tall the board gets, it can stay scrolled to the top of this. */
+.scroll-room { position: absolute; width: 1px; height: 100% }
 
 .tree-side { flex: 1 0 var(--tree-width); max-width: max(var(--tree-width), 640px); margin: 0 6px 0 20px }
 

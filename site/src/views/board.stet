@@ -2,6 +2,7 @@
 import ../layout
 import ../state/editor
 import ../state/results
+import ../state/scrolling
 import ./drawing { Drawing }
 import ./grid { Grid }
 import ./tool_bar { ToolBar }
@@ -17,6 +18,7 @@ pub view Board() {
       style.--row-height="{layout.row_height}px"
       style.--tree-width="{@tree_width}px"
     >
+      <div class="scroll-room" style.top="{scrolling.board_top}px"></div>
       <div class="tree-side">
         <Key/>
         <Drawing/>
