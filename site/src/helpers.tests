@@ -81,6 +81,12 @@ pub fn hold_and_move(tab: BrowserTab, from: Str, to: Str) {
   tab.hover(to)
 }
 
+// Clicks wherever the pointer was left, whatever has come to be there.
+pub fn click_in_place(tab: BrowserTab) {
+  tab.pointer_down()
+  tab.pointer_up()
+}
+
 pub fn open_swaps(tab: BrowserTab) { tab.click(css("[role=tab]:nth-child(4)")) }
 
 pub fn open_example(tab: BrowserTab, title: Str) {
