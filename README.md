@@ -189,6 +189,8 @@ storage.
   makes the panel or the brushes shorter, so some blank room may be left at the end. A press is a
   click until the pointer has moved over 4 pixels up or down, or its wheel has turned. A drag past
   the board's edge stops at the last row in sight.
+- If a click closes a dialog or a menu, or moves the grid under the pointer, more clicks in that
+  place do nothing for half a second. Quick clicks that are all on the grid all paint.
 - While "Add to cell" is on, a state's brush or its symbol adds that state to the cell. Unknown and
   "the next state" still replace the cell, and after several states the next is the trait's first.
 - In a table, a blank, `?`, `NA`, `N/A`, `#N/A`, `N.A.`, `NaN` and `unknown` are unknown in any

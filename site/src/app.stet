@@ -5,6 +5,7 @@ import widgets/tooltips
 import ./commands
 import ./state/scrolling
 import ./views/dialogs { Dialogs }
+import ./views/double_clicks
 import ./views/top_bar { TopBar }
 import ./views/workspace { Workspace }
 
@@ -16,6 +17,7 @@ view Page() {
   <div
     class="app"
     style.--page-top="{scrolling.page_top}px"
+    on.mount={double_clicks.watch()}
     on.keydown={
       if @listener.press(event, commands.all) is some(shortcut) { commands.run(shortcut) }
     }

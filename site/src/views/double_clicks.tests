@@ -111,3 +111,17 @@ test "quick clicks on the grid all paint, even just after a dialog has closed" {
   for _ in 0..3 { click_in_place(tab) }
   expect column(tab, 1) == "?10001000000000111"
 }
+
+test "a tap paints where a finger that was scrolling came down earlier" {
+  tab = open_tab("/")
+  tab.click("Paste a table")
+  (button, grid) = (tab.bounding_box("Cancel"), tab.bounding_box(css("#grid")))
+  tab.finger_down("Cancel", 20.0, 10.0)
+  tab.cancel_touch()
+  tab.press("escape")
+  wait(1s)
+  before = tab.texts(css(".grid td"))
+  tab.finger_down(css("#grid"), button.x - grid.x + 20.0, button.y - grid.y + 10.0)
+  tab.finger_up()
+  expect tab.texts(css(".grid td")) != before
+}
