@@ -643,3 +643,9 @@ test "two spellings with the same joint clash just when they're one state and th
   expect case_groups([one.text(), other.text()]).size
     == Int(one.meaning == meaning and one.is_upper != is_upper)
 }
+
+test "1 and 1.0 are one state, and 1.5 and 1.50 are two" {
+  expect outcome(["1", "1.0", "1", "0", "0.0", "0"]) == (["0", "1"], "111000", 2)
+  expect outcome(["1", "10", "1.0", "1.00", "1", "1"]) == (["1", "10"], "010000", 1)
+  expect outcome(["1.5", "1.50", "1.5", "1.5", "1.5", "1.5"]) == (["1.5", "1.50"], "010000", 1)
+}
