@@ -649,3 +649,59 @@ test "1 and 1.0 are one state, and 1.5 and 1.50 are two" {
   expect outcome(["1", "10", "1.0", "1.00", "1", "1"]) == (["1", "10"], "010000", 1)
   expect outcome(["1.5", "1.50", "1.5", "1.5", "1.5", "1.5"]) == (["1.5", "1.50"], "010000", 1)
 }
+
+const wholes: List<Text> = ["0", "1", "10", "100", "-1", "+1", "−2", "01"]
+
+table Ending  | spelling: Str | is_whole: Bool {
+  bare        | ""            | true
+  one_zero    | ".0"          | true
+  three_zeros | ".000"        | true
+  half        | ".5"          | false
+  padded_half | ".50"         | false
+  hundredth   | ".01"         | false
+  two_points  | ".0.0"        | false
+  unit        | ".0 m"        | false
+}
+
+data Number { whole: u8, ending: Ending }
+
+// Few numbers are used at once, so that a column often has one of them twice.
+fn Number.digits(self, shift: u8) -> Text { pick(wholes, @whole % 3 + shift % 8) }
+
+fn Number.text(self, shift: u8) -> Text { "{@digits(shift)}{@ending.spelling}" }
+
+fn Number.is_same(self, other: Number) -> Bool {
+  @whole % 3 == other.whole % 3
+    and (@ending == other.ending or (@ending.is_whole and other.ending.is_whole))
+}
+
+test "each number in a column, alone or in a list, is named as the first that's the same" (
+  given: [Number; 7],
+  shift: u8,
+) {
+  spelled = given.map(number => number.text(shift))
+  meant =
+    given.map(number => (given.first_where(other => other.is_same(number)) else number).text(shift))
+  column = read(table_of(spelled[..5] + ["{spelled[5]} or {spelled[6]}"]), six_species()).columns[0]
+  expect sorted_cells(six_species(), column)
+    == meant[..5].map(name => List.filled(1, name)) + [Set.of(meant[5..]).into_list().sorted()]
+}
+
+test "a trait whose states are spellings of one number is pasted back with the same cells" (
+  given: [Number; 3],
+  shift: u8,
+  cells: [AnyCell; 6],
+) {
+  var draft = Draft.of(trait_with(cells))
+  for state, edit entry in draft.states { entry.name = given[state].text(shift) }
+  if Set.of(draft.states.map(entry => entry.name)).size < 3 { return }
+  expect draft.problem([]) is none
+  column = draft.applied_to(trait_with(cells))
+  study = Study { ..six_species(), columns: [column] }
+  expect likeness(study, read(write(study), study).columns[0]) == likeness(study, column)
+}
+
+test "only a state is the same with a point and zeros, and only if it's a whole number" {
+  reading = read("s,1,1.0\n1,v1,1.\n1.0,v1.0,1", Study.blank(tree_of("(1,1.0)")))
+  expect reading.columns.map(column => named_cells(column, ["1", "1.0"])) == ["v1 v1.0", "1. 1"]
+}

@@ -206,3 +206,17 @@ test "a saved state that's now spelled like a list stays one state, and so does 
   paste_export(tab)
   expect tab.texts(css(".verdict strong")) == [`“{AG}” arose twice`] and total(tab) == "2"
 }
+
+test "a saved trait with the states 1 and 1.0 keeps its changes, and so does its export" {
+  set_time_limit(120s)
+
+  tab = open_tab("/")
+  saved = `{"stet_version":2,"title":"Old","newick":"(((A, B), (C, D)), (E, F));","grid":{`
+    + `"species":["A","B","C","D","E","F"],`
+    + `"columns":[{"name":"X","states":["0","1","1.0","0.0"],"cells":[1,2,1,0,3,0]}]}}`
+  tab.store(:local, "traits-on-a-tree", saved, is_heard: false)
+  tab.reload()
+  expect column(tab, 1) == "1a10b0" and total(tab) == "4"
+  paste_export(tab)
+  expect column(tab, 1) == "1a10b0" and total(tab) == "4"
+}
