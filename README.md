@@ -228,9 +228,9 @@ storage.
   also marks a name that couldn't be joined by the rule above. A table reads a marked name as one
   state, without its marks. Backticks round a name that needs none are a part of that name.
 - An export puts a state in brackets if it would be read back as unknown. That's `[-]` when no
-  species has `+`, `[N]` when all the others have a base, and `[NaN]` from an earlier save. A second
-  spelling of one name in such a save, like another kind of dash, gets brackets too. A state that no
-  species has isn't exported.
+  species has `+`, `[N]` when all the others have a base, and `[NaN]` from an earlier save. A state
+  that a table would join to an earlier one gets brackets too, such as `[1.0]` beside `1`, or another
+  kind of dash in such a save. A state that no species has isn't exported.
 - A state's symbol is its position, from 0, unless every state's name is one character, or some name
   is a number other than its position. Then a name of one character is its own symbol, and a longer
   one gets a letter, so that 0, 2 and 10 are shown as 0, 2 and a.
@@ -242,6 +242,10 @@ storage.
 - Branch lengths and ancestors' labels are left out, and so aren't exported.
 - Names of species, traits and states are compared without regard to case, or to whether an
   underscore or a space of any kind joins their words. So `Aa` and `aa` are one state.
+- In a table's column, a whole number with a point and only zeros after it is the same state as that
+  number, and is named as the column first spells it. So `1`, `1.0` and `1.000` are one state. **Other
+  numbers go by their spelling,** so `1.5` and `1.50` are two, as are `1` and `01`. The trait editor,
+  NEXUS and saved studies keep `1` and `1.0` apart, and so do the names of species and traits.
 - Species are matched by name. One that's renamed in the Newick is a new species, whose cells are
   unknown. A tree with no species in common starts a new grid.
 - A state *arose twice* if it's gained on two branches. The root's own state isn't a gain.

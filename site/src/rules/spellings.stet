@@ -1,5 +1,6 @@
 // How a table spells a cell's states. Backticks set off a name that would be read as a list.
 import unicode
+import ./names
 import ./traits { is_always_unknown, is_base, lists_several, with_plain_dash }
 
 // The names in a tidied cell, any of which may be a word for unknown. It's none if the cell is
@@ -17,6 +18,22 @@ pub fn names_in(cell: Str) -> List<Text>? {
 pub fn cell_for(states: [Text]) -> Text {
   if states is [only] and names_in(only) == [with_plain_dash(only)] { return only }
   states.map(name => if is_plain(name) { name } else { "`{name.replace("`", "``")}`" }).join(" or ")
+}
+
+const signs: List<Text> = ["-", "−", "+"]
+
+// In a table's column, names with the same key are one state. A whole number may have a point and
+// zeros after it, as some programs write it.
+pub fn state_key(name: Str) -> Text {
+  key = names.key_of(with_plain_dash(name))
+  (whole, fraction) = key.cut('.')
+  digits = signs.filter_map(sign => whole.strip_prefix(sign)).first() else whole
+  is_whole = fraction is some(zeros) and is_run_of(zeros, "0") and is_run_of(digits, "0123456789")
+  if is_whole { whole } else { key }
+}
+
+fn is_run_of(text: Str, allowed: Str) -> Bool {
+  not text.is_empty() and text.bytes.all(byte => allowed.bytes.has(byte))
 }
 
 const joiners: List<Text> = [" or ", "&", "|"]

@@ -2,10 +2,10 @@
 import csv
 import unicode
 import ./names
-import ./spellings
+import ./spellings { state_key }
 import ./state_sets { StateSet, max_states }
 import ./studies { Study, max_traits }
-import ./traits { Trait, lists_several, means_unknown, with_plain_dash }
+import ./traits { Trait, lists_several, means_unknown }
 
 pub data Refusal { message: Text }
 
@@ -129,11 +129,11 @@ fn read_column(name: Str, species: [Text], cells: [Text], meanings: Map<Text, Li
   if states.size > max_states { fail too_many_states(name, states.size) }
 
   var column = Trait(name, with_at_least_two(states))
-  keys = column.states.map(state => names.key_of(state))
+  keys = column.states.map(state => state_key(state))
   var sets = Map<Text, StateSet>()
   for cell, listed in meanings {
     sets[cell] = StateSet.of(
-      listed.map(word => keys.find(names.key_of(word)) else panic("it's one of the states"))
+      listed.map(word => keys.find(state_key(word)) else panic("it's one of the states"))
     )
   }
 
@@ -158,7 +158,7 @@ fn differing_in_case(words: [Text]) -> List<List<Text>> {
 // order they came, after any that means "absent".
 fn states_among(words: [Text]) -> List<Text> {
   var by_key = Map<Text, Text>()
-  for word in words { _ = by_key.get_or_insert(names.key_of(word), word) }
+  for word in words { _ = by_key.get_or_insert(state_key(word), word) }
 
   var states = by_key.values()
   if states.all(state => state.size == 1) { states.sort() }
@@ -190,7 +190,7 @@ pub fn write(study: Study) -> Text {
 }
 
 // A state that would be misread goes in brackets. This column may make it unknown, as "-" is when
-// no species has "+", or join it to another, as with two kinds of dash in an earlier save.
+// no species has "+", or join it to another, as with 1 and 1.0.
 fn cells_of(column: Trait, species: [Text]) -> List<Text> {
   cells = species.map(name => column.cell_of(name))
   kinds = Set.of(cells).into_list().filter(cell => not cell.is_empty())
@@ -199,7 +199,7 @@ fn cells_of(column: Trait, species: [Text]) -> List<Text> {
   for state, name in column.states {
     is_misread = means_unknown(name, painted)
       or column.states[..state].any(
-        earlier => names.key_of(with_plain_dash(earlier)) == names.key_of(with_plain_dash(name))
+        earlier => painted.has(earlier) and state_key(earlier) == state_key(name)
       )
     if is_misread { words[state] = bracketed(name, words) }
   }

@@ -705,3 +705,11 @@ test "only a state is the same with a point and zeros, and only if it's a whole 
   reading = read("s,1,1.0\n1,v1,1.\n1.0,v1.0,1", Study.blank(tree_of("(1,1.0)")))
   expect reading.columns.map(column => named_cells(column, ["1", "1.0"])) == ["v1 v1.0", "1. 1"]
 }
+
+test "an export brackets a second spelling of a number only if some species has the first" {
+  var study = Study { ..six_species(), columns: [Trait("X", ["1", "1.0"])] }
+  study.columns[0].paint("A", 1)
+  expect rows_of(write(study))[1] == ["A", "1.0"]
+  study.columns[0].paint("B", 0)
+  expect rows_of(write(study))[1..3] == [["A", "[1.0]"], ["B", "1"]]
+}

@@ -218,5 +218,7 @@ test "a saved trait with the states 1 and 1.0 keeps its changes, and so does its
   tab.reload()
   expect column(tab, 1) == "1a10b0" and total(tab) == "4"
   paste_export(tab)
-  expect column(tab, 1) == "1a10b0" and total(tab) == "4"
+  expect total(tab) == "4"
+  expect List.filled_by(6, row => tab.name_of(cell(row + 1, 1)))
+    == ["A, X: 1", "B, X: [1.0]", "C, X: 1", "D, X: 0", "E, X: [0.0]", "F, X: 0"]
 }
