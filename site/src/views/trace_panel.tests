@@ -133,3 +133,36 @@ test "with cells of several states, nothing says that a state has to appear twic
   tab.click("Trace")
   expect tab.has_text(css(".verdict p"), "Some state has to appear more than once")
 }
+
+fn expect_verdict(tab: BrowserTab, verdict: Str) {
+  tab.click("Trace")
+  expect headline(tab) == verdict
+  tab.click("Summary")
+  expect tab.texts(css(".summary td small")) == [verdict]
+}
+
+test "beside another state that arose twice, absent and present are named" {
+  set_time_limit(120s)
+
+  tab = open_tab("/")
+  paste_tree(tab, """
+    #NEXUS
+    BEGIN DATA; DIMENSIONS NCHAR=1;
+    CHARSTATELABELS 1 Eyes / present reduced absent;
+    MATRIX A 1 B 0 C 2 D 0 E 1 F 0 G 2 H 0 I 0;
+    END;
+    BEGIN TREES; TREE t = (((A,B),(C,D)),((E,F),(G,H)),I); END;
+    """)
+  expect total(tab) == "4"
+  expect_verdict(tab, "“reduced” arose twice and “absent” arose twice")
+  for (cells, verdict) in [
+    (
+      "reduced absent present absent reduced absent present absent absent",
+      "“reduced” arose twice and “present” arose twice",
+    ),
+    ("absent present present present absent present present present present", "Was lost twice"),
+  ] {
+    paste_table(tab, table_with(cells.words().list().map(word => Text(word))))
+    expect_verdict(tab, verdict)
+  }
+}
