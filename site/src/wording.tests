@@ -58,3 +58,46 @@ test "each state has a symbol of its own, which can't be taken for another numbe
     }
   }
 }
+
+// Reads a verdict as a person does, into each state and how often it's said to have arisen. A
+// clause with no name goes on about the state before it, or else is about the feature itself.
+fn understood(verdict: Str) -> List<Text> {
+  var found = List<Text>(), subject: Text? = none
+  for clause in verdict.replace(" and ", ", ").split_text(", ") {
+    (before, after) = clause.cut_text("” ")
+    if after is not none { subject = before.replace("“", "") }
+    rest = (after else clause).lower_ascii()
+    found.push(
+      if rest.strip_prefix("was lost ") is some(often) {
+        if subject is some(name) { "a loss of {name} {often}" } else { "absent {often}" }
+      } else {
+        "{subject else "present"} {rest.replace("arose ", "")}"
+      }
+    )
+  }
+
+  found
+}
+
+type Arisen = List<u8> where 1 <= it.size <= 5
+
+test "whichever states arose repeatedly, each is understood to have arisen as often as it did" (
+  choices: Arisen,
+) {
+  var left = copy state_names
+  var names = List<Text>()
+  for choice in choices { names.push(left.remove(Int(choice) % left.size)) }
+
+  repeats = List.filled_by(names.size, index => Origins {
+    state: index + 1,
+    least: index + 3,
+    most: index + 3,
+  })
+
+  verdict = headline(Trait("X", ["at the root"] + names), :convergent(repeats))
+  expect understood(verdict)
+    == List.filled_by(names.size, index => "{names[index]} {index + 3} times")
+
+  is_plain = names.all(name => name is "absent" | "present")
+  expect verdict.split_text("“").list().size - 1 == if is_plain { 0 } else { names.size }
+}
