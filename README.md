@@ -249,6 +249,9 @@ storage.
 - Species are matched by name. One that's renamed in the Newick is a new species, whose cells are
   unknown. A tree with no species in common starts a new grid.
 - A state *arose twice* if it's gained on two branches. The root's own state isn't a gain.
+- A verdict on just `present` or `absent`, or both, says "arose" and "was lost". If any other state
+  arose twice, each one is named, in the trait's order, as in "“reduced” arose twice and “absent”
+  arose twice". There `Present` and `Absent` count as other states.
 - If several states arose twice in only some of the shortest histories, the verdict lists them, as
   in "“0” or “1” may have arisen more than once". For just absent and present, in any case, it's
   "May have been lost more than once, or arisen more than once".

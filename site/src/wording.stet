@@ -90,8 +90,7 @@ pub fn headline(column: Trait, verdict: Verdict) -> Text {
   phrase: Text = match verdict {
     :constant => "no change needed"
     :fits => "fits the tree"
-    :convergent(states) =>
-      listed(states.map(origins => "{arose(column.states[origins.state])} {times(origins)}"), "and")
+    :convergent(states) => repeated(column, states)
     :reversed => "went back to the ancestral state"
     :unclear(states) => in_doubt(states.map(origins => column.states[origins.state]))
     :improvable => "another tree needs fewer changes"
@@ -100,10 +99,19 @@ pub fn headline(column: Trait, verdict: Verdict) -> Text {
   if phrase.starts_with("“") { phrase } else { phrase[..1].upper_ascii() + phrase[1..] }
 }
 
-table arose(state: Str) -> Text {
-  "present" => "arose"
-  "absent"  => "was lost"
-  else      => "“{state}” arose"
+// After a named state, a bare "was lost" would be said of that state. So all are named, or none is.
+fn repeated(column: Trait, states: [Origins]) -> Text {
+  are_named = states.any(origins => column.states[origins.state] is not "present" | "absent")
+  listed(
+    states.map(origins => "{arose(column.states[origins.state], are_named)} {times(origins)}"),
+    "and",
+  )
+}
+
+table arose(state: Str, is_named: Bool) -> Text {
+  "present" | false => "arose"
+  "absent"  | false => "was lost"
+  _         | _     => "“{state}” arose"
 }
 
 // Each of these states may have arisen more than once.
