@@ -713,3 +713,46 @@ test "an export brackets a second spelling of a number only if some species has 
   study.columns[0].paint("B", 0)
   expect rows_of(write(study))[1..3] == [["A", "[1.0]"], ["B", "1"]]
 }
+
+// Each trait as in "X: red blue ?, 1", which ends with its changes.
+fn traits_in(text: Str) -> List<Text> {
+  study = six_species()
+  reading = read(text, study) catch e { return [e.message] }
+  reading.columns.map(column => {
+    changes = parsimony.fewest_changes(study.tree, column)
+    "{column.name}: {named_cells(column, study.tree.species())}, {changes}"
+  })
+}
+
+test "an export whose names have semicolons is pasted back" {
+  var column = Trait("Skin; color", ["red; dull", "blue; bright"])
+  for row in 0..6 {
+    column.paint(species_name(row), if row < 2 { 0 } else { 1 })
+  }
+
+  expect traits_in(write(Study { ..six_species(), columns: [column] }))
+    == ["Skin; color:{" red; dull".repeat(2)}{" blue; bright".repeat(4)}, 1"]
+}
+
+test "a table with tabs may have commas in all of its names" {
+  text = """
+    Species\tTail, length\tSkin, color, dorsal
+    A\tlong, thin\tred
+    B\tlong, thin\tred
+    C\tshort, thick\tred
+    D\tshort, thick\tblue
+    E\tshort, thick\tblue
+    F\tshort, thick\tblue
+    """
+  expect traits_in(text) == [
+    "Tail, length:{" long, thin".repeat(2)}{" short, thick".repeat(4)}, 1",
+    "Skin, color, dorsal: red red red blue blue blue, 2",
+  ]
+}
+
+test "a table with tabs may have quotes that aren't round a whole cell" {
+  text = "Species\tSize\nA\tunder 5\"\nB\tunder 5\""
+    + ["C", "D", "E", "F", `"Aus" bus`].map(name => "\n{name}\tover 5\"").join("")
+  expect traits_in(text) == ["Size:{` under 5"`.repeat(2)}{` over 5"`.repeat(4)}, 1"]
+  expect read(text, six_species()).strangers == [`"Aus" bus`]
+}

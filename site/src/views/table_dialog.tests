@@ -232,3 +232,31 @@ test "a matrix with RESPECTCASE is taken, unless two of its symbols differ only 
     == ["SYMBOLS has “A” in both cases, which this page can't tell apart."]
   expect tab.is_disabled("Use this table")
 }
+
+test "an export whose names have semicolons is pasted back, as text and as a file" {
+  set_time_limit(120s)
+
+  tab = open_six()
+  paste_table(tab, table_with(["a", "a", "b", "b", "b", "b"]))
+  tab.click("Edit X")
+  tab.type("Name", "Skin; color")
+  tab.type("State 0", "red; dull")
+  tab.type("State 1", "blue; bright")
+  tab.click("Save")
+  tab.click("Export")
+  tab.click("Download the grid as CSV")
+  file = tab.downloads()[0]
+  paste_table(tab, table_with(["?"]))
+
+  tab.click("Paste a table")
+  if each(false, true) {
+    tab.add_file(file.name, "text/csv", file.body)
+    tab.drop_files("Table", [file.name])
+  } else {
+    tab.paste("Table", file.text())
+  }
+
+  expect tab.texts(css(".preview li")) == ["Skin; color: red; dull, blue; bright"]
+  tab.click("Use this table")
+  expect column(tab, 1) == "001111" and total(tab) == "1"
+}
