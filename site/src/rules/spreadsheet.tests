@@ -756,3 +756,99 @@ test "a table with tabs may have quotes that aren't round a whole cell" {
   expect traits_in(text) == ["Size:{` under 5"`.repeat(2)}{` over 5"`.repeat(4)}, 1"]
   expect read(text, six_species()).strangers == [`"Aus" bus`]
 }
+
+const separators: List<Text> = [",", ";", "|", "\t"]
+
+// The same mark is in every name, as it has to be to mislead a guess at the separator.
+fn punctuated(start: Str, mark: u8, chosen: Pieces) -> Text {
+  names.tidy("{start}{pick(separators, mark)}z{marked_name(chosen)}")
+}
+
+test "an export is pasted back however much of its punctuation looks like separators" (
+  mark: u8,
+  repeats: u8,
+  chosen: [Pieces; 5],
+) {
+  species = [punctuated("A", mark, chosen[0]), punctuated("B", mark, chosen[1])]
+  heading = punctuated("X", mark, chosen[2]) + punctuated("", mark, []).repeat(Int(repeats % 4))
+  states = [punctuated("p", mark, chosen[3]), punctuated("q", mark, chosen[4])]
+  var column = Trait(heading, states)
+  for row, name in species { column.paint(name, State(row)) }
+  tree = tree_of("({species.map(name => "'{name.replace("'", "''")}'").join(",")})")
+  study = Study { title: "", tree, columns: [column] }
+  expect read(write(study), study).columns == [column]
+}
+
+fn in_quotes(cell: Str) -> Text { `"` + cell.replace(`"`, `""`) + `"` }
+
+test "punctuation inside quotes never decides how a table is split" (
+  mark: u8,
+  chosen: [Pieces; 6],
+  is_first_bare: Bool,
+  ends_in_crlf: Bool,
+) {
+  separator = separators[each(0..separators.size)]
+  var lines = List<Text>(), meant = List<List<Text>>()
+  for row in 0..3 {
+    cells = [chosen[2 * row], chosen[2 * row + 1]].map(
+      more => "a{pick(separators, mark)}z{more.map(number => pick(separators, number)).join("")}"
+    )
+    first = if is_first_bare { "A" } else { cells[0] }
+    lines.push(
+      (if is_first_bare { first } else { in_quotes(first) }) + separator + in_quotes(cells[1])
+    )
+    meant.push([names.tidy(first), names.tidy(cells[1])])
+  }
+
+  expect rows_of(lines.join(if ends_in_crlf { "\r\n" } else { "\n" })) == meant
+}
+
+type Quoting = bare | at_start | whole
+
+data TabbedCell { quoting: Quoting, chosen: Pieces }
+
+fn TabbedCell.meaning(self) -> Text {
+  name =
+    names.tidy("z" + @chosen.map(number => pick([" ", ",", ";", "|", `"`, "a"], number)).join(""))
+  if @quoting == :at_start { in_quotes(name) + " z" } else { name }
+}
+
+fn TabbedCell.written(self) -> Text {
+  if @quoting == :whole { in_quotes(@meaning()) } else { @meaning() }
+}
+
+test "with a tab among the headings, each cell is as it's written unless it's wholly in quotes" (
+  cells: [TabbedCell; 6],
+) {
+  (start, ending) = each(("", "\n"), ("\u{feff}", "\r\n"), (" \n\n", "\n"))
+  rows = [cells[..2], cells[2..4], cells[4..]]
+  text = start + rows.map(row => row.map(cell => cell.written()).join("\t")).join(ending)
+  expect rows_of(text) == rows.map(row => row.map(cell => cell.meaning()))
+}
+
+const table_pieces: List<Text> = [
+  "a",
+  "1",
+  ",",
+  ";",
+  "|",
+  "\t",
+  "\n",
+  "\r\n",
+  `"`,
+  `"a,;|"`,
+  "\"\t\n\"",
+  " ",
+]
+
+test "a table that's strict CSV at its likeliest separator is read as that" (
+  mark: u8,
+  body: List<u8>,
+) {
+  text =
+    "Species{pick(separators, mark)}X\n" + body.map(number => pick(table_pieces, number)).join("")
+  likeliest = if pick(separators, mark) == "\t" { '\t' } else { csv.guess_separator(text) }
+  strict = csv.rows(text, likeliest) catch _ { return }
+  expect rows_of(text)
+    == rows_of(strict.map(row => (row + [""]).map(cell => in_quotes(cell)).join("\t")).join("\n"))
+}
