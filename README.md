@@ -193,6 +193,14 @@ storage.
   place do nothing for half a second. Quick clicks that are all on the grid all paint.
 - While "Add to cell" is on, a state's brush or its symbol adds that state to the cell. Unknown and
   "the next state" still replace the cell, and after several states the next is the trait's first.
+- **A table is split at tabs if its line of headings has a tab outside quotes.** That's its first
+  line that isn't blank. A cell that isn't wholly in quotes is then taken as it's written, such as
+  `under 5"` or `"Aus" bus`. But a cell that starts with a quote runs on to the next lone quote, even
+  in another cell or row, if that one ends a cell.
+- Any other table is strict CSV, with commas, semicolons or `|`. It's split at the mark that's beside
+  its quoted cells, and punctuation inside quotes never decides. With no quoted cell, the mark is
+  guessed from the first 20 rows. That can go wrong if the headings and every row have two kinds of
+  mark, so put such names in quotes, or use tabs.
 - In a table, a blank, `?`, `NA`, `N/A`, `#N/A`, `N.A.`, `NaN` and `unknown` are unknown in any
   case, as are `-` in a column with no `+`, and `N` in a column of DNA or RNA. An en dash, an em
   dash or a minus sign alone is read as `-`.

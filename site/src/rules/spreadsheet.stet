@@ -3,6 +3,7 @@ import csv
 import unicode
 import ./names
 import ./spellings { state_key }
+import ./splitting
 import ./state_sets { StateSet, max_states }
 import ./studies { Study, max_traits }
 import ./traits { Trait, lists_several, means_unknown }
@@ -74,7 +75,7 @@ pub fn read(text: Str, study: Study) -> Reading fails Refusal {
 
 // The rows that have anything in them, without the empty cells at their ends.
 fn rows_of(text: Str) -> List<List<Text>> fails Refusal {
-  var rows = csv.rows(text, csv.guess_separator(text)) catch e {
+  var rows = splitting.rows(text) catch e {
     fail Refusal { message: "The table can't be read: {e}." }
   }
 

@@ -821,6 +821,13 @@ test "with a tab among the headings, each cell is as it's written unless it's wh
   cells: [TabbedCell; 6],
 ) {
   (start, ending) = each(("", "\n"), ("\u{feff}", "\r\n"), (" \n\n", "\n"))
+
+  // A quote after a separator could open a cell of CSV, and the first tab would then be in quotes.
+  if cells[0].quoting != :whole
+      and separators.any(mark => cells[0].written().contains(mark + `"`)) {
+    return
+  }
+
   rows = [cells[..2], cells[2..4], cells[4..]]
   text = start + rows.map(row => row.map(cell => cell.written()).join("\t")).join(ending)
   expect rows_of(text) == rows.map(row => row.map(cell => cell.meaning()))
@@ -851,4 +858,12 @@ test "a table that's strict CSV at its likeliest separator is read as that" (
   strict = csv.rows(text, likeliest) catch _ { return }
   expect rows_of(text)
     == rows_of(strict.map(row => (row + [""]).map(cell => in_quotes(cell)).join("\t")).join("\n"))
+}
+
+test "a first heading may have a quote after a space" {
+  expect rows_of("Species \"new\tOver 5\"") == [[`Species "new`, `Over 5"`]]
+}
+
+test "a misplaced quote in CSV is refused at its own line, whatever is inside the other quotes" {
+  expect refusal("s,\"x;y;z\"\nA,\"a;b\"\nB,\"a;b\"\nC,5\"")?.contains("on line 4") == true
 }
