@@ -759,7 +759,7 @@ test "a table with tabs may have quotes that aren't round a whole cell" {
 
 const separators: List<Text> = [",", ";", "|", "\t"]
 
-// The same mark is in every name, as it has to be to mislead a guess at the separator.
+// The same mark is in every row, as it has to be to mislead a guess at the separator.
 fn punctuated(start: Str, mark: u8, chosen: Pieces) -> Text {
   names.tidy("{start}{pick(separators, mark)}z{marked_name(chosen)}")
 }
@@ -768,11 +768,12 @@ test "an export is pasted back however much of its punctuation looks like separa
   mark: u8,
   repeats: u8,
   chosen: [Pieces; 5],
+  are_states_plain: Bool,
 ) {
   species = [punctuated("A", mark, chosen[0]), punctuated("B", mark, chosen[1])]
   heading = punctuated("X", mark, chosen[2]) + punctuated("", mark, []).repeat(Int(repeats % 4))
   states = [punctuated("p", mark, chosen[3]), punctuated("q", mark, chosen[4])]
-  var column = Trait(heading, states)
+  var column = Trait(heading, if are_states_plain { ["p", "q"] } else { states })
   for row, name in species { column.paint(name, State(row)) }
   tree = tree_of("({species.map(name => "'{name.replace("'", "''")}'").join(",")})")
   study = Study { title: "", tree, columns: [column] }
@@ -866,4 +867,12 @@ test "a first heading may have a quote after a space" {
 
 test "a misplaced quote in CSV is refused at its own line, whatever is inside the other quotes" {
   expect refusal("s,\"x;y;z\"\nA,\"a;b\"\nB,\"a;b\"\nC,5\"")?.contains("on line 4") == true
+}
+
+test "an export is pasted back with bars in its headings and in every species" {
+  var column = Trait("COI|site|12", ["A", "G"])
+  column.paint("gi|1", 0)
+  column.paint("gi|2", 1)
+  study = Study { title: "", tree: tree_of("('gi|1','gi|2')"), columns: [column] }
+  expect read(write(study), study).columns == [column]
 }
