@@ -200,7 +200,7 @@ storage.
 - Any other table is strict CSV, with commas, semicolons or `|`. It's split at the mark that's beside
   its quoted cells, and punctuation inside quotes never decides. With no quoted cell, the mark is
   guessed from the first 20 rows. That can go wrong if the headings and every row have two kinds of
-  mark, so put such names in quotes, or use tabs.
+  mark, so put such names in quotes, or use tabs. An export has a quoted cell whenever it needs one.
 - In a table, a blank, `?`, `NA`, `N/A`, `#N/A`, `N.A.`, `NaN` and `unknown` are unknown in any
   case, as are `-` in a column with no `+`, and `N` in a column of DNA or RNA. An en dash, an em
   dash or a minus sign alone is read as `-`.

@@ -186,8 +186,13 @@ pub fn write(study: Study) -> Text {
   columns = study.columns.map(column => cells_of(column, species))
   for row, name in species { writer.write_row([name] + columns.map(cells => cells[row])) }
 
+  // The writer doesn't quote a bar. One cell in quotes keeps the table from being split at those.
+  var text = writer.take_text()
+  has_bar = study.columns.any(column => column.name.has('|'))
+  if has_bar and text.strip_prefix("Species") is some(rest) { text = `"Species"` + rest }
+
   // Excel needs this mark to read the file as UTF-8.
-  "\u{feff}{writer.take_text()}"
+  "\u{feff}{text}"
 }
 
 // A state that would be misread goes in brackets. This column may make it unknown, as "-" is when
