@@ -298,8 +298,8 @@ storage.
   ELIMINATE.
 - Without SYMBOLS, standard states are the digits. In DNA and RNA, SYMBOLS adds to the four bases.
   A symbol may be in either case, even with RESPECTCASE, so two that differ only in case are
-  refused, as is a range such as `0~9`. MISSING is `?` unless it's given, and there's no GAP unless
-  it is.
+  refused, as is a range such as `0~9`. So is a symbol in SYMBOLS that differs only in case from
+  MISSING or GAP. MISSING is `?` unless it's given, and there's no GAP unless it is.
 - Missing cells, gaps and the base `N` are unknown, as is a cell that lists one of them. `{01}`,
   `(01)` and the other IUPAC codes are several states.
 - Every row has to have NCHAR cells and only declared symbols, even if its species isn't in the

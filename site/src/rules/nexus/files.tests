@@ -255,3 +255,18 @@ test "a file that's cut short or damaged anywhere is refused or read" {
     }
   }
 }
+
+fn changes_with(settings: Str, cells: Str) -> Text {
+  matrix = List.filled_by(6, row => "{species_name(row)} {cells[row..=row]}").join("\n")
+  text = "#NEXUS begin data; dimensions nchar=1; format {settings}; matrix\n{matrix}\n; end;"
+  study = Study.blank(tree_of("(((A,B),(C,D)),(E,F));"))
+  column = (read_grid(text, study) catch e { return e.message }).columns[0]
+  "{parsimony.fewest_changes(study.tree, column)}"
+}
+
+test "a state isn't taken for MISSING in another case, though a base's code may be" {
+  expect changes_with(each("", "RESPECTCASE ") + `SYMBOLS="n y" MISSING=N`, "ynynnn")
+    == "SYMBOLS has “n” and MISSING is “N”, which this page can't tell apart."
+  expect changes_with(`SYMBOLS="n y" MISSING=?`, "ynynnn") == "2"
+  expect changes_with("DATATYPE=DNA MISSING=N", "AnACCC") == "2"
+}

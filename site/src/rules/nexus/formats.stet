@@ -1,5 +1,6 @@
 // What the symbols of a NEXUS matrix mean, as its FORMAT says.
 import scan { Scanner }
+import unicode
 import ../names
 import ../spreadsheet { Refusal }
 import ./blocks { Block }
@@ -56,6 +57,7 @@ pub fn Format.of(block: Block) -> Format fails Refusal {
 
   symbols =
     symbols_in(settings.get("symbols") else if bases.is_empty() { "0123456789" } else { "" }, bases)
+  if case_clash(settings) is some(message) { fail Refusal { message } }
   keys = symbols.map(symbol => symbol.upper_ascii())
   var meanings = Map<Char, Entry>()
   for place, key in keys { meanings[key] = :symbols([place]) }
@@ -104,6 +106,18 @@ fn symbols_in(declared: Str, bases: [Char]) -> List<Char> fails Refusal {
   }
 
   bases.filter(base => not symbols.any(symbol => symbol.upper_ascii() == base)) + symbols
+}
+
+// Cells are read in either case, so such a symbol would be taken for an unknown cell.
+fn case_clash(settings: Map<Text, Text>) -> Text? {
+  declared = (try settings.get("symbols")).chars.list().map(symbol => "{symbol}")
+  for word in ["missing", "gap"] {
+    mark = settings.get(word) else continue
+    symbol = declared.first_where(one => one != mark and unicode.equals_no_case(one, mark)) else continue
+    return "SYMBOLS has “{symbol}” and {word.upper_ascii()} is “{mark}”, which this page can't tell apart."
+  }
+
+  none
 }
 
 fn mark_for(settings: Map<Text, Text>, word: Str) -> Char? fails Refusal {

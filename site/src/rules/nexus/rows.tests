@@ -141,3 +141,18 @@ test "a matrix that would be misread is refused" {
     expect outcome(dimensions, settings, matrix) == message
   }
 }
+
+test "a declared symbol is refused just if it differs only in case from MISSING or GAP" {
+  (word, start) = (each("MISSING", "GAP"), each("", "respectcase", "datatype=dna"))
+  for symbol in ["n", "N", "x", "X", "é", "É"] {
+    for mark in ["n", "N", "x", "X", "é", "É", "?"] {
+      is_clash = ["nN", "Nn", "xX", "Xx", "éÉ", "Éé"].has(symbol + mark)
+      expect outcome("nchar=2", "{start} symbols=\"{symbol} 0\" {word}={mark}", "A 0{mark}")
+        == if is_clash {
+          "SYMBOLS has “{symbol}” and {word} is “{mark}”, which this page can't tell apart."
+        } else {
+          "A: 0 ?"
+        }
+    }
+  }
+}
