@@ -15,7 +15,7 @@ It's written in Stet, whose pages are experimental. It has been tried only in Ch
 
 - **Paste a tree** in Newick, or open one of the three examples, which are simplified for teaching.
 - **Paint the grid.** Click a cell, drag down a column, or use the arrows and type a state's symbol
-  or `?`. You can also **paste a table** from a spreadsheet. Every edit can be undone.
+  or `?`. You can also **paste a table** from a spreadsheet. The latest 200 edits can be undone.
 - **Add to cell,** the switch by the brushes, lets you give a cell several states.
 - **NEXUS** goes in either dialog. "Paste a table" puts its matrix on the open tree. "Paste a tree"
   takes its tree, and if there's a matrix too, opens both as a new study.
@@ -168,6 +168,11 @@ These are only tested:
 - Which cells are unknown, and which traits a table's preview warns of.
 - Which replaced study is kept, and that it can be brought back.
 - Which states a table's cell lists, and which lists are refused. Both are tried on generated cells.
+- Where a table is split, and which of its numbers are one state. Both are tried on generated
+  tables.
+- That a verdict's words are true of each state, which is tried on generated lists of states.
+- That a click or a drag paints just the cells that it was aimed at, which is tried in four windows
+  that are scrolled to their ends, and that a double click paints nothing behind a dialog or a menu.
 - All that the page draws, says and does, including that it shows the proved answers for the open
   study. Page tests read back the counts, colors, marks and lists. They also follow the drawn lines
   to read the tree back, and check after runs of edits that the answers are for that tree and grid.
@@ -195,12 +200,13 @@ storage.
   "the next state" still replace the cell, and after several states the next is the trait's first.
 - **A table is split at tabs if its line of headings has a tab outside quotes.** That's its first
   line that isn't blank. A cell that isn't wholly in quotes is then taken as it's written, such as
-  `under 5"` or `"Aus" bus`. But a cell that starts with a quote runs on to the next lone quote, even
-  in another cell or row, if that one ends a cell.
-- Any other table is strict CSV, with commas, semicolons or `|`. It's split at the mark that's beside
-  its quoted cells, and punctuation inside quotes never decides. With no quoted cell, the mark is
-  guessed from the first 20 rows. That can go wrong if the headings and every row have two kinds of
-  mark, so put such names in quotes, or use tabs. An export has a quoted cell whenever it needs one.
+  `under 5"` or `"Aus" bus`. But a cell that starts with a quote runs on to the next lone quote,
+  even in another cell or row, if that one ends a cell.
+- Any other table is strict CSV, with commas, semicolons or `|`. It's split at the mark that's
+  beside its quoted cells, and punctuation inside quotes never decides. With no quoted cell, the
+  mark is guessed from the first 20 rows. That can go wrong if the headings and every row have two
+  kinds of mark, so put such names in quotes, or use tabs. An export has a quoted cell whenever it
+  needs one.
 - In a table, a blank, `?`, `NA`, `N/A`, `#N/A`, `N.A.`, `NaN` and `unknown` are unknown in any
   case, as are `-` in a column with no `+`, and `N` in a column of DNA or RNA. An en dash, an em
   dash or a minus sign alone is read as `-`.
@@ -237,8 +243,8 @@ storage.
   state, without its marks. Backticks round a name that needs none are a part of that name.
 - An export puts a state in brackets if it would be read back as unknown. That's `[-]` when no
   species has `+`, `[N]` when all the others have a base, and `[NaN]` from an earlier save. A state
-  that a table would join to an earlier one gets brackets too, such as `[1.0]` beside `1`, or another
-  kind of dash in such a save. A state that no species has isn't exported.
+  that a table would join to an earlier one gets brackets too, such as `[1.0]` beside `1`, or
+  another kind of dash in such a save. A state that no species has isn't exported.
 - A state's symbol is its position, from 0, unless every state's name is one character, or some name
   is a number other than its position. Then a name of one character is its own symbol, and a longer
   one gets a letter, so that 0, 2 and 10 are shown as 0, 2 and a.
@@ -247,13 +253,17 @@ storage.
 - A name in Newick may be in single or double quotes, and inside them that quote is written twice.
   A study that was saved with double quotes in its names keeps them, and exports those names in
   single quotes.
+- A tree that's marked as unrooted, as by `[&U]`, is rooted as it's written. The root decides
+  whether a change is called a gain or a loss.
+- Files have to be in UTF-8. One in UTF-16, or in Windows-1252 with an accent, is refused.
 - Branch lengths and ancestors' labels are left out, and so aren't exported.
 - Names of species, traits and states are compared without regard to case, or to whether an
   underscore or a space of any kind joins their words. So `Aa` and `aa` are one state.
 - In a table's column, a whole number with a point and only zeros after it is the same state as that
-  number, and is named as the column first spells it. So `1`, `1.0` and `1.000` are one state. **Other
-  numbers go by their spelling,** so `1.5` and `1.50` are two, as are `1` and `01`. The trait editor,
-  NEXUS and saved studies keep `1` and `1.0` apart, and so do the names of species and traits.
+  number, and is named as the column first spells it. So `1`, `1.0` and `1.000` are one state.
+  **Other numbers go by their spelling,** so `1.5` and `1.50` are two, as are `1` and `01`. The
+  trait editor, NEXUS and saved studies keep `1` and `1.0` apart, and so do the names of species and
+  traits.
 - Species are matched by name. One that's renamed in the Newick is a new species, whose cells are
   unknown. A tree with no species in common starts a new grid.
 - A state *arose twice* if it's gained on two branches. The root's own state isn't a gain.
@@ -285,6 +295,8 @@ storage.
 - It also keeps the latest study that was replaced by an example, by a NEXUS tree with its matrix,
   by a tree with no species in common or by "Bring back", unless that's an unedited example or has
   no known cell. A grid that a pasted table replaced is only held by Undo.
+- Undo holds 200 steps, and each cell that's typed is one. It doesn't restore what "Bring back" had:
+  if you open an example and undo that, the study that was kept before is still gone.
 - "Bring back" is one step to undo. If it traded two studies, Undo and Redo trade them again, so
   that neither is lost. If it replaced one that isn't kept, the menu still offers the same study.
 
