@@ -116,5 +116,6 @@ pub const six_species = "(((A,B),(C,D)),(E,F));"
 
 // A table of one trait, X, with these cells from A downward.
 pub fn table_with(cells: [Text]) -> Text {
-  "Species\tX" + List.filled_by(cells.size, row => "\n{"ABCDEFGHI"[row..=row]}\t{cells[row]}").join("")
+  "Species\tX"
+    + List.filled_by(cells.size, row => "\n{"ABCDEFGHI"[row..=row]}\t{cells[row]}").join("")
 }

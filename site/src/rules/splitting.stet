@@ -65,7 +65,8 @@ fn cell_end(text: Str, start: Size, enders: AsciiSet) -> Size {
   text[start..].find_in(enders).map(size => start + size) else text.size
 }
 
-// Just past the quote that closes one at `start`. It's none if no quote opens there, or none closes.
+// Just past the quote that closes one at `start`. It's none if no quote opens there, or none
+// closes.
 fn quoted_end(text: Str, start: Size) -> Size? {
   var at = start
   while text.bytes.get(at) == '"' { at += (try text.bytes[at + 1..].find('"')) + 2 }

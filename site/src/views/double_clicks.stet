@@ -16,25 +16,27 @@ const finger_reach = 24.0
 
 // The press that the next one may be the second half of.
 var first: Press? = none
-var is_dropping = false
+
+// Whether the latest press is being dropped, with the clicks that come of it.
+var is_stray = false
 
 // These listeners hear each event before anything on the page does.
 pub fn watch() {
   window.on_pointerdown(event => begin(event), capture: true)
-  window.on_pointerup(_ => if not @is_dropping { forget_soon() }, capture: true)
-  window.on_mousedown(event => screen(event), capture: true)
-  window.on_click(event => screen(event), capture: true)
-  window.on_dblclick(event => screen(event), capture: true)
+  window.on_pointerup(_ => if not @is_stray { forget_soon() }, capture: true)
+  window.on_mousedown(event => drop_if_stray(event), capture: true)
+  window.on_click(event => drop_if_stray(event), capture: true)
+  window.on_dblclick(event => drop_if_stray(event), capture: true)
 }
 
 fn begin(event: browser.PointerEvent) {
   press = Press { surface: surface_of(event), x: event.client_x, y: event.client_y }
   reach = if event.pointer_type == "mouse" { mouse_reach } else { finger_reach }
-  @is_dropping = @first is some(earlier)
+  @is_stray = @first is some(earlier)
     and press.surface != :popup
     and press.surface != earlier.surface
     and (press.x - earlier.x).hypot(press.y - earlier.y) <= reach
-  if @is_dropping { return event.stop_propagation() }
+  if @is_stray { return event.stop_propagation() }
   @first = press
   forget_soon()
 }
@@ -45,8 +47,8 @@ fn surface_of(event: browser.PointerEvent) -> Surface {
 }
 
 // A click that's made by a key has a count of 0.
-fn screen(event: MouseEvent) {
-  if not @is_dropping or event.detail == 0 { return }
+fn drop_if_stray(event: MouseEvent) {
+  if not @is_stray or event.detail == 0 { return }
   event.stop_propagation()
   event.prevent_default()
 }
@@ -58,5 +60,5 @@ action forget_soon() {
   // The time that the page takes over the first click doesn't count.
   _ = await Window.next_frame()
   await sleep(double_click_time)
-  (@first, @is_dropping) = (none, false)
+  (@first, @is_stray) = (none, false)
 }

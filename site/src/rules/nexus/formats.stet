@@ -113,8 +113,11 @@ fn case_clash(settings: Map<Text, Text>) -> Text? {
   declared = (try settings.get("symbols")).chars.list().map(symbol => "{symbol}")
   for word in ["missing", "gap"] {
     mark = settings.get(word) else continue
-    symbol = declared.first_where(one => one != mark and unicode.equals_no_case(one, mark)) else continue
-    return "SYMBOLS has “{symbol}” and {word.upper_ascii()} is “{mark}”, which this page can't tell apart."
+    for symbol in declared {
+      if symbol != mark and unicode.equals_no_case(symbol, mark) {
+        return "SYMBOLS has “{symbol}” and {word.upper_ascii()} is “{mark}”, which this page can't tell apart."
+      }
+    }
   }
 
   none
