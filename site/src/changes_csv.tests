@@ -1,8 +1,6 @@
-import ./rules/helpers { tree_of }
+import ./rules/helpers { six_species, tree_of }
 import ./rules/spreadsheet
 import ./rules/studies { Study }
-
-const six_species = "(((A,B),(C,D)),(E,F));"
 
 // The file's lines after its headings, for a grid that's given as a table.
 fn lines_for(newick: Str, grid: Str) -> List<Text> {

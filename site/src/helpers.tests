@@ -1,10 +1,15 @@
-// Ways to read the page back, for its tests.
-import test_tabs { BrowserTab, css }
+// Ways to use the page and to read it back, for its tests.
+import test_tabs { BrowserTab, css, open_tab }
 import ./layout { row_height }
+import ./rules/helpers as samples { six_species }
 
 pub fn counts(tab: BrowserTab) -> Text { tab.texts(css(".count")).join(" ") }
 
 pub fn total(tab: BrowserTab) -> Text { tab.texts(css(".total strong")).join("") }
+
+pub fn title(tab: BrowserTab) -> Text { tab.value("Title of the study") }
+
+pub fn headline(tab: BrowserTab) -> Text { tab.texts(css(".verdict strong")).join("") }
 
 pub fn rows(tab: BrowserTab) -> List<Text> { tab.texts(css("tbody .species")) }
 
@@ -87,11 +92,12 @@ pub fn click_in_place(tab: BrowserTab) {
   tab.pointer_up()
 }
 
-pub fn open_swaps(tab: BrowserTab) { tab.click(css("[role=tab]:nth-child(4)")) }
+// One of the panel's tabs, whose text may end with a count.
+pub fn section(name: Str) -> Text { css("[role=tab]", showing: name) }
 
-pub fn open_example(tab: BrowserTab, title: Str) {
+pub fn open_example(tab: BrowserTab, item: Str) {
   tab.click("Examples")
-  tab.click(title)
+  tab.click(item)
 }
 
 pub fn paste_tree(tab: BrowserTab, newick: Str) {
@@ -106,16 +112,22 @@ pub fn paste_table(tab: BrowserTab, text: Str) {
   tab.click("Use this table")
 }
 
-pub fn paste_export(tab: BrowserTab) {
-  tab.click("Export")
-  tab.click("Download the grid as CSV")
-  paste_table(tab, tab.downloads().last()?.text() else panic("the grid was downloaded"))
+pub fn open_six_species() -> BrowserTab {
+  tab = open_tab("/")
+  paste_tree(tab, six_species)
+  tab
 }
 
-pub const six_species = "(((A,B),(C,D)),(E,F));"
+pub fn export(tab: BrowserTab, item: Str) {
+  tab.click("Export")
+  tab.click(item)
+}
 
-// A table of one trait, X, with these cells from A downward.
-pub fn table_with(cells: [Text]) -> Text {
-  "Species\tX"
-    + List.filled_by(cells.size, row => "\n{"ABCDEFGHI"[row..=row]}\t{cells[row]}").join("")
+pub fn latest_download(tab: BrowserTab) -> Text {
+  tab.downloads().last()?.text() else panic("something was downloaded")
+}
+
+pub fn paste_export(tab: BrowserTab) {
+  export(tab, "Download the grid as CSV")
+  paste_table(tab, latest_download(tab))
 }

@@ -1,4 +1,5 @@
 // Small trees and traits for the rules' tests, and a slow model that tries every history.
+import csv
 import ./newick
 import ./state_sets { State, StateSet }
 import ./studies { Study }
@@ -10,6 +11,25 @@ pub fn tree_of(text: Str) -> Tree {
 }
 
 pub fn species_name(number: Int) -> Text { "{Char(u8('A' + number))}" }
+
+pub const six_species = "(((A,B),(C,D)),(E,F));"
+
+pub fn study_of(newick: Str) -> Study { Study.blank(tree_of(newick)) }
+
+// The deepest tree of this many species, which are named s1, s2 and so on.
+pub fn ladder(count: Int) -> Text {
+  var text = "s1"
+  for number in 2..=count { text = "({text},s{number})" }
+  text
+}
+
+// A table of one trait, X, with these cells from A downward.
+pub fn table_with(cells: [Text], separator: csv.Separator = '\t') -> Text {
+  var writer = csv.Writer.for_people(separator)
+  writer.write_row(["Species", "X"])
+  for row, cell in cells { writer.write_row([species_name(row), cell]) }
+  writer.take_text()
+}
 
 // Grows a tree of `count` species, named A, B, C and so on, by joining two or three branches at a
 // time. Every shape with forks of two or three comes from some `choices`.

@@ -1,4 +1,4 @@
-import ./helpers { grown_tree, tree_of }
+import ./helpers { grown_tree, ladder, tree_of }
 
 type Count = Int where 2 <= it <= 12
 
@@ -51,8 +51,7 @@ test "a mistake is explained where it is" {
 }
 
 test "the deepest tree that's allowed is read, and one more species is refused" {
-  var text = "s1"
-  for number in 2..=500 { text = "({text},s{number})" }
+  text = ladder(500)
   expect tree_of(text).species().size == 500
   expect refusal("({text},extra)")?.1 == "This page takes up to 500 species."
 }

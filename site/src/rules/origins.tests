@@ -1,6 +1,6 @@
 import ./helpers {
-  AnyCell, count_changes, grown_tree, joinings, shortest_by_trying_all, trait_of, trait_with,
-  tree_of,
+  AnyCell, count_changes, grown_tree, joinings, ladder, shortest_by_trying_all, six_species,
+  trait_of, trait_with, tree_of,
 }
 
 fn finding(newick: Str, cells: Str) -> Finding { examine(tree_of(newick), trait_of(cells)) }
@@ -60,8 +60,7 @@ test "a reversal is only reported if every shortest history returns to the root'
 // The proofs are about calls that return, so this is the largest tree that a verdict has to come
 // on.
 test "each of seven states is found to arise 35 times on a ladder of 500 species" {
-  var text = "s1"
-  for number in 2..=500 { text = "({text},s{number})" }
+  tree = tree_of(ladder(500))
   var column = trait_of("", state_count: 8)
 
   // Every other species up to the 492nd has one of the seven, and all the rest have state 0.
@@ -72,13 +71,13 @@ test "each of seven states is found to arise 35 times on a ladder of 500 species
     )
   }
 
-  expect examine(tree_of(text), column) == Finding { changes: 245, floor: 7 }
-  expect verdict_on(tree_of(text), column)
+  expect examine(tree, column) == Finding { changes: 245, floor: 7 }
+  expect verdict_on(tree, column)
     == :convergent(List.filled_by(7, index => Origins { state: index + 1, least: 35, most: 35 }))
 }
 
 test "cells of several states are counted from the fewest states that will do" {
-  tree = tree_of("(((A,B),(C,D)),(E,F));")
+  tree = tree_of(six_species)
   cases: List<(Text, Int, Int, Int, Verdict)> = [
     ("0(01)0000", 0, 0, 1, :constant),
     ("0(12)0000", 1, 1, 2, :fits),

@@ -1,9 +1,12 @@
 import ./drafts { Draft }
-import ./helpers { AnyCell, likeness, named_cells, species_name, trait_with, tree_of }
+import ./helpers {
+  AnyCell, likeness, named_cells, six_species, species_name, study_of, table_with, trait_with,
+  tree_of,
+}
 import ./parsimony
 import ./state_sets { State }
 
-fn study() -> Study { Study.blank(tree_of("(A,(B,(C,Sea_turtle)))")) }
+fn study() -> Study { study_of("(A,(B,(C,Sea_turtle)))") }
 
 // The states of a table's first trait, and its cells from the top of the tree.
 fn first_column(text: Str) -> (List<Text>, Text) {
@@ -78,7 +81,7 @@ test "a table that would be misread is refused" {
 test "a trait can't have more states than there are colors" {
   nine = List.filled_by(9, n => "s{n}")
   table_text = "s,x\n" + nine.map(name => "{name},{name}").join("\n")
-  expect read(table_text, Study.blank(tree_of("({nine.join(",")})"))) fails Refusal {
+  expect read(table_text, study_of("({nine.join(",")})")) fails Refusal {
     message: "“x” has 9 states, and a trait can have up to 8.",
   }
 }
@@ -114,16 +117,6 @@ test "any text is either refused or read" (header: Text, first: Text, second: Te
   expect not reading.columns.is_empty()
 }
 
-fn six_species() -> Study { Study.blank(tree_of("(((A,B),(C,D)),(E,F));")) }
-
-// A table of one trait, X, with these cells from A downward.
-fn table_of(cells: [Text], separator: csv.Separator = '\t') -> Text {
-  var writer = csv.Writer.for_people(separator)
-  writer.write_row(["Species", "X"])
-  for row, cell in cells { writer.write_row([species_name(row), cell]) }
-  writer.take_text()
-}
-
 // Whether N and "-" are unknown depends on the rest of their column.
 const codes: List<Text> = ["A", "g", "T", "N", "n", "-", "+", "Y"]
 
@@ -136,8 +129,8 @@ test "a column is read alike however its unknown cells are spelled" {
   for spelling in unknowns {
     for number in 0..codes.size.pow(3) {
       known = [1, codes.size, codes.size.pow(2)].map(unit => codes[number / unit % codes.size])
-      expect read(table_of(known + [spelling]), six_species()).columns
-        == read(table_of(known), six_species()).columns
+      expect read(table_with(known + [spelling]), study_of(six_species)).columns
+        == read(table_with(known), study_of(six_species)).columns
     }
   }
 }
@@ -147,14 +140,14 @@ fn several_states(cell: Str, species: Str) -> Text {
 }
 
 fn refusal_of_six(text: Str) -> Text? {
-  _ = read(text, six_species()) catch e { return e.message }
+  _ = read(text, study_of(six_species)) catch e { return e.message }
   none
 }
 
 // The cells of a table's one trait, as in "0 1/2 ?".
 fn read_back(cells: [Text]) -> Text {
-  reading = read(table_of(cells), six_species()) catch e { panic("{e.message}") }
-  named_cells(reading.columns[0], six_species().tree.species()[..cells.size])
+  reading = read(table_with(cells), study_of(six_species)) catch e { panic("{e.message}") }
+  named_cells(reading.columns[0], study_of(six_species).tree.species()[..cells.size])
 }
 
 test "the usual ways to list two states are read" {
@@ -203,7 +196,7 @@ test "a list that could be misread is refused" {
     "a; b/c",
     "a&(Or annual)",
   )
-  expect refusal_of_six(table_of(["0", "0", cell, "0", "1", "1"])) == several_states(cell, "C")
+  expect refusal_of_six(table_with(["0", "0", cell, "0", "1", "1"])) == several_states(cell, "C")
 }
 
 test "an unknown part makes a cell unknown, and its other parts aren't states" {
@@ -218,7 +211,7 @@ test "an unknown part makes a cell unknown, and its other parts aren't states" {
 
 test "the limit on states counts those in lists" {
   expect read_back([`{0123}`, "4/5/6/7"]) == "0/1/2/3 4/5/6/7"
-  expect refusal_of_six(table_of([`{0123}`, "4/5/6/7/8"]))
+  expect refusal_of_six(table_with([`{0123}`, "4/5/6/7/8"]))
     == "“X” has 9 states, and a trait can have up to 8."
 }
 
@@ -233,9 +226,9 @@ test "a cell that only looks a little like a list is one state" {
     (["2+", "2+", "1", "1", "10", "10"], ["2+", "1", "10"], 2),
   ]
   for (cells, states, changes) in cases {
-    column = read(table_of(cells), six_species()).columns[0]
+    column = read(table_with(cells), study_of(six_species)).columns[0]
     expect column.states == states
-    expect parsimony.fewest_changes(six_species().tree, column) == changes
+    expect parsimony.fewest_changes(study_of(six_species).tree, column) == changes
     for row, cell in cells {
       expect column.state_of(species_name(row)) == states.find(cell)
     }
@@ -341,7 +334,7 @@ test "a column is refused at its first unclear list, and otherwise each cell has
     :several(listing) => listing.cell()
   })
 
-  text = table_of(cells, each(',', '\t', ';'))
+  text = table_with(cells, each(',', '\t', ';'))
   if entries.find_where(entry => entry is :several(listing) and listing.is_refused()) is some(row) {
     expect refusal_of_six(text) == several_states(cells[row], species_name(row))
     return
@@ -357,7 +350,8 @@ test "a column is refused at its first unclear list, and otherwise each cell has
   if count > max_states {
     expect refusal_of_six(text) == "“X” has {count} states, and a trait can have up to 8."
   } else {
-    expect sorted_cells(six_species(), read(text, six_species()).columns[0]) == meant
+    expect sorted_cells(study_of(six_species), read(text, study_of(six_species)).columns[0])
+      == meant
   }
 }
 
@@ -368,15 +362,15 @@ test "the trait editor takes every way of listing as a name, and its export is o
   expect Draft.of(column).problem([]) is none
   column.paint("A", 0)
   column.paint("B", 1)
-  study = Study { ..six_species(), columns: [column] }
+  study = Study { ..study_of(six_species), columns: [column] }
   expect likeness(study, read(write(study), study).columns[0]) == likeness(study, column)
 }
 
 // With its second state painted too, since the page makes that one up if the table has no other.
 test "any trait that a table gives can be saved in the editor, exported and pasted back" {
   name = single_names[each(0..single_names.size)]
-  var study = six_species()
-  study.columns = read(table_of([name]), study).columns
+  var study = study_of(six_species)
+  study.columns = read(table_with([name]), study).columns
   expect study.columns[0].states.has(name) and Draft.of(study.columns[0]).problem([]) is none
   study.columns[0].paint("B", 0)
   study.columns[0].paint("C", 1)
@@ -424,7 +418,7 @@ test "whatever the editor calls three states, their cells are exported and paste
 
   if draft.problem([]) is not none { return }
   column = draft.applied_to(trait_with(cells))
-  study = Study { ..six_species(), columns: [column] }
+  study = Study { ..study_of(six_species), columns: [column] }
   again = read(write(study), study).columns[0]
   expect likeness(study, again) == likeness(study, column)
 
@@ -456,7 +450,7 @@ test "an export joins states by “or”, and marks a name that's spelled like a
   var column = Trait("X", ["N", "A", "absent or reduced", "red, brown", `{AG}`])
   cells: List<List<State>> = [[0, 1], [2], [1, 2], [3], [3, 4], []]
   for row, states in cells { column.set_cell(species_name(row), StateSet.of(states)) }
-  study = Study { ..six_species(), columns: [column] }
+  study = Study { ..study_of(six_species), columns: [column] }
   expect rows_of(write(study))[1..].map(row => row[1]) == [
     "N or A",
     "`absent or reduced`",
@@ -542,12 +536,12 @@ test "two spellings are one name just when they have the same words, wherever th
   other: Spelling,
 ) {
   is_same = one.meaning == other.meaning
-  column = read(table_of([one.text(), other.text()]), six_species()).columns[0]
+  column = read(table_with([one.text(), other.text()]), study_of(six_species)).columns[0]
   expect (column.state_of("A") == column.state_of("B")) == is_same
   expect (Draft.of(Trait("X", [one.text(), other.text()])).problem([]) is not none) == is_same
   expect (refusal("s,{one.text()},{other.text()}\nA,0,1") is not none) == is_same
 
-  named = Study.blank(tree_of("(A,'{one.text()}')"))
+  named = study_of("(A,'{one.text()}')")
   expect read("s,X\nA,0\n{other.text()},1", named).strangers.is_empty() == is_same
 }
 
@@ -557,8 +551,8 @@ test "a list is read as one even after a single state that has the same words" {
 
 // A column's states, its cells from A downward, and its changes.
 fn outcome(cells: [Text]) -> (List<Text>, Text, Int) {
-  study = six_species()
-  column = (read(table_of(cells), study) catch e { panic("{e.message}") }).columns[0]
+  study = study_of(six_species)
+  column = (read(table_with(cells), study) catch e { panic("{e.message}") }).columns[0]
   states = study.tree.species().map(species => column.state_of(species))
   (
     column.states,
@@ -588,14 +582,14 @@ const equivalents: List<(Text, Text)> = [
 
 test "in any company, a word is read as its equivalent is, in a table and in the trait editor" {
   (usual, other) = equivalents[each(0..equivalents.size)]
-  study = six_species()
+  study = study_of(six_species)
   for first in codes {
     for second in codes {
       // T and U are both bases, but they aren't the same one.
       if usual == "T" and (first == usual or second == usual) { continue }
       (one, another) = ([first, other, second], [first, usual, second])
-      expect likeness(study, read(table_of(one), study).columns[0])
-        == likeness(study, read(table_of(another), study).columns[0])
+      expect likeness(study, read(table_with(one), study).columns[0])
+        == likeness(study, read(table_with(another), study).columns[0])
       expect (Draft.of(Trait("X", one)).problem([]) is none)
         == (Draft.of(Trait("X", another)).problem([]) is none)
     }
@@ -620,7 +614,7 @@ test "whichever states a saved trait has, its export is pasted back with the sam
 }
 
 fn case_groups(cells: [Text]) -> List<List<Text>> {
-  reading = read(table_of(cells), six_species()) catch e { panic("{e.message}") }
+  reading = read(table_with(cells), study_of(six_species)) catch e { panic("{e.message}") }
   reading.case_clashes.flat_map(clash => clash.groups)
 }
 
@@ -682,8 +676,11 @@ test "each number in a column, alone or in a list, is named as the first that's 
   spelled = given.map(number => number.text(shift))
   meant =
     given.map(number => (given.first_where(other => other.is_same(number)) else number).text(shift))
-  column = read(table_of(spelled[..5] + ["{spelled[5]} or {spelled[6]}"]), six_species()).columns[0]
-  expect sorted_cells(six_species(), column)
+  column = read(
+    table_with(spelled[..5] + ["{spelled[5]} or {spelled[6]}"]),
+    study_of(six_species),
+  ).columns[0]
+  expect sorted_cells(study_of(six_species), column)
     == meant[..5].map(name => List.filled(1, name)) + [Set.of(meant[5..]).into_list().sorted()]
 }
 
@@ -697,17 +694,17 @@ test "a trait whose states are spellings of one number is pasted back with the s
   if Set.of(draft.states.map(entry => entry.name)).size < 3 { return }
   expect draft.problem([]) is none
   column = draft.applied_to(trait_with(cells))
-  study = Study { ..six_species(), columns: [column] }
+  study = Study { ..study_of(six_species), columns: [column] }
   expect likeness(study, read(write(study), study).columns[0]) == likeness(study, column)
 }
 
 test "only a state is the same with a point and zeros, and only if it's a whole number" {
-  reading = read("s,1,1.0\n1,v1,1.\n1.0,v1.0,1", Study.blank(tree_of("(1,1.0)")))
+  reading = read("s,1,1.0\n1,v1,1.\n1.0,v1.0,1", study_of("(1,1.0)"))
   expect reading.columns.map(column => named_cells(column, ["1", "1.0"])) == ["v1 v1.0", "1. 1"]
 }
 
 test "an export brackets a second spelling of a number only if some species has the first" {
-  var study = Study { ..six_species(), columns: [Trait("X", ["1", "1.0"])] }
+  var study = Study { ..study_of(six_species), columns: [Trait("X", ["1", "1.0"])] }
   study.columns[0].paint("A", 1)
   expect rows_of(write(study))[1] == ["A", "1.0"]
   study.columns[0].paint("B", 0)
@@ -716,7 +713,7 @@ test "an export brackets a second spelling of a number only if some species has 
 
 // Each trait as in "X: red blue ?, 1", which ends with its changes.
 fn traits_in(text: Str) -> List<Text> {
-  study = six_species()
+  study = study_of(six_species)
   reading = read(text, study) catch e { return [e.message] }
   reading.columns.map(column => {
     changes = parsimony.fewest_changes(study.tree, column)
@@ -730,7 +727,7 @@ test "an export whose names have semicolons is pasted back" {
     column.paint(species_name(row), if row < 2 { 0 } else { 1 })
   }
 
-  expect traits_in(write(Study { ..six_species(), columns: [column] }))
+  expect traits_in(write(Study { ..study_of(six_species), columns: [column] }))
     == ["Skin; color:{" red; dull".repeat(2)}{" blue; bright".repeat(4)}, 1"]
 }
 
@@ -754,7 +751,7 @@ test "a table with tabs may have quotes that aren't round a whole cell" {
   text = "Species\tSize\nA\tunder 5\"\nB\tunder 5\""
     + ["C", "D", "E", "F", `"Aus" bus`].map(name => "\n{name}\tover 5\"").join("")
   expect traits_in(text) == ["Size:{` under 5"`.repeat(2)}{` over 5"`.repeat(4)}, 1"]
-  expect read(text, six_species()).strangers == [`"Aus" bus`]
+  expect read(text, study_of(six_species)).strangers == [`"Aus" bus`]
 }
 
 const separators: List<Text> = [",", ";", "|", "\t"]

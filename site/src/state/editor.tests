@@ -1,5 +1,5 @@
 import test_tabs { BrowserTab, css, open_tab }
-import ../helpers { cell, column, drawn_tree, open_example, paste_table, paste_tree, total }
+import ../helpers { cell, column, drawn_tree, open_example, paste_table, paste_tree, title, total }
 
 with test_tabs
 
@@ -10,8 +10,6 @@ fn offers(tab: BrowserTab) -> List<Text> {
   tab.press("escape")
   items[3..]
 }
-
-fn title(tab: BrowserTab) -> Text { tab.value("Title of the study") }
 
 fn make_ferns(tab: BrowserTab) {
   paste_tree(tab, "((A,B),(C,D));")

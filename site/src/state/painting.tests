@@ -1,5 +1,6 @@
 import test_tabs { BrowserTab, css, open_tab, role }
-import ../helpers { cell, column, hold_and_move, open_example, paste_tree, six_species, total }
+import ../helpers { cell, column, hold_and_move, open_example, paste_tree, total }
+import ../rules/helpers as samples { six_species }
 
 with test_tabs
 

@@ -1,6 +1,6 @@
 import random
 import test_tabs { BrowserTab, css, open_tab, wait }
-import ../helpers { cell, column, counts, drawn_tree, open_swaps, paste_table, paste_tree, rows }
+import ../helpers { cell, column, counts, drawn_tree, paste_table, paste_tree, rows, section }
 import ../rules/helpers as samples { trait_of, tree_of }
 import ../rules/search { Search }
 import ../wording
@@ -36,12 +36,12 @@ fn expect_fresh_answers(tab: BrowserTab) {
     expect verdict == wording.headline(named, origins.verdict_on(tree, listed))
   }
 
-  tab.click(css("[role=tab]:nth-child(3)"))
+  tab.click(section("Conflicts"))
   expect tab.texts(css(".choice")) == find_all(tree.species(), shown)
     .map(pair => "{trait_names[pair.first]} against {trait_names[pair.second]}")
 
   while not search.is_done() { search.try_next() }
-  open_swaps(tab)
+  tab.click(section("Swaps"))
   expect tab.texts(css(".pair")) == search.ranked().map(found => {
     (uppers, lowers) = found.swap.sides(tree)
     "{wording.side_name(tree, uppers)} ⇄ {wording.side_name(tree, lowers)}"

@@ -1,15 +1,14 @@
-import test_tabs { BrowserTab, css, open_tab }
+import test_tabs { BrowserTab, open_tab }
 import ../helpers {
-  cell, column, counts, hold_and_move, open_example, paste_export, paste_table, paste_tree, rows,
-  total,
+  cell, column, counts, headline, hold_and_move, open_example, paste_export, paste_table,
+  paste_tree, rows, title, total,
 }
 
 with test_tabs
 
 test "work is still there after a reload" {
   tab = open_tab("/")
-  tab.click("Examples")
-  tab.click("Plants that eat animals")
+  open_example(tab, "Plants that eat animals")
   expect counts(tab) == "9 6 2 2 1 1"
   tab.click(cell(3, 1))
   painted = column(tab, 1)
@@ -62,8 +61,7 @@ test "a save is at most twice the size of the text that its study was pasted fro
 test "an example that replaces someone's work can be undone" {
   tab = open_tab("/")
   tab.click(cell(1, 1))
-  tab.click("Examples")
-  tab.click("Scrambled primates (made-up DNA)")
+  open_example(tab, "Scrambled primates (made-up DNA)")
   expect tab.is_visible("The example replaced your study. Undo brings yours back.")
   expect column(tab, 1) == "AAAAAAGAG"
   tab.click("Undo")
@@ -74,8 +72,7 @@ test "another tab's edit is shown, and can't be erased by Undo or by a stroke un
   (first, second) = (open_tab("/"), open_tab("/"))
   first.click(cell(1, 1))
   hold_and_move(first, cell(17, 9), cell(18, 9))
-  second.click("Examples")
-  second.click("Scrambled primates (made-up DNA)")
+  open_example(second, "Scrambled primates (made-up DNA)")
   first.pointer_up()
   expect rows(first)[0] == "Lemur" and first.is_disabled("Undo")
   expect counts(first) == counts(second)
@@ -141,7 +138,7 @@ test "a saved state whose name lists several keeps its count, and can be renamed
   tab.type("State 1", "biennial")
   tab.click("Save")
   tab.reload()
-  expect tab.texts(css(".verdict strong")) == ["“biennial” arose twice"] and total(tab) == "2"
+  expect headline(tab) == "“biennial” arose twice" and total(tab) == "2"
 }
 
 // These were saved when a double quote was a part of a name like any other.
@@ -159,9 +156,9 @@ test "an earlier save keeps the double quotes in its names" {
   saved = each(version_1, version_2).replace("1st", first).replace("2nd", second)
   tab = open_tab("/")
   tab.store(:local, "traits-on-a-tree", saved, is_heard: false)
-  for title in ["Old", "Saved again"] {
+  for expected in ["Old", "Saved again"] {
     tab.reload()
-    expect tab.value("Title of the study") == title
+    expect title(tab) == expected
     expect rows(tab) == [first, second, "C", "D"].map(name => name.replace(`\`, ""))
     expect column(tab, 1) == "1100" and total(tab) == "1"
     tab.type("Title of the study", "Saved again")
@@ -175,10 +172,8 @@ test "a saved state called NaN keeps its changes, and so does its export" {
     + `"columns":[{"name":"X","states":["1","NaN"],"cells":[0,1,0,0,1,0]}]}}`
   tab.store(:local, "traits-on-a-tree", saved, is_heard: false)
   tab.reload()
-  expect tab.texts(css(".verdict strong")) == ["“NaN” arose twice"] and total(tab) == "2"
-  tab.click("Export")
-  tab.click("Download the grid as CSV")
-  paste_table(tab, tab.downloads()[0].text())
+  expect headline(tab) == "“NaN” arose twice" and total(tab) == "2"
+  paste_export(tab)
   expect column(tab, 1) == "1a11a1" and total(tab) == "2"
 }
 
@@ -202,9 +197,9 @@ test "a saved state that's now spelled like a list stays one state, and so does 
     + `"columns":[{"name":"X","states":["G","{AG}"],"cells":[0,1,0,0,1,0]}]}}`
   tab.store(:local, "traits-on-a-tree", saved, is_heard: false)
   tab.reload()
-  expect tab.texts(css(".verdict strong")) == [`“{AG}” arose twice`] and total(tab) == "2"
+  expect headline(tab) == `“{AG}” arose twice` and total(tab) == "2"
   paste_export(tab)
-  expect tab.texts(css(".verdict strong")) == [`“{AG}” arose twice`] and total(tab) == "2"
+  expect headline(tab) == `“{AG}” arose twice` and total(tab) == "2"
 }
 
 test "a saved trait with the states 1 and 1.0 keeps its changes, and so does its export" {

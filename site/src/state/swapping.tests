@@ -1,5 +1,6 @@
 import test_tabs { BrowserTab, css, open_tab, wait }
-import ../helpers { cell, open_swaps, paste_table, paste_tree, total }
+import ../helpers { cell, paste_table, paste_tree, section, total }
+import ../rules/helpers as samples { ladder }
 
 with test_tabs
 
@@ -7,8 +8,7 @@ with test_tabs
 // trait the first 250 species have a 1, except that the 250th and the 251st are the wrong way
 // round.
 fn open_ladder() -> BrowserTab {
-  var newick = "s1", table_text = "Species,a,b,c,d"
-  for number in 2..=500 { newick = "({newick},s{number})" }
+  var table_text = "Species,a,b,c,d"
   for number in 1..=500 {
     table_text.add(
       "\ns{number}{(if number < 250 or number == 251 { ",1" } else { ",0" }).repeat(4)}"
@@ -16,8 +16,8 @@ fn open_ladder() -> BrowserTab {
   }
 
   tab = open_tab("/")
-  paste_tree(tab, newick)
-  open_swaps(tab)
+  paste_tree(tab, ladder(500))
+  tab.click(section("Swaps"))
   paste_table(tab, table_text)
   tab
 }

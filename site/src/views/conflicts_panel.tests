@@ -1,11 +1,12 @@
 import test_tabs { BrowserTab, css, open_tab, role }
-import ../helpers { cell, drawn_tree, open_swaps, paste_table, paste_tree, table_with, total }
+import ../helpers { cell, drawn_tree, open_example, paste_table, paste_tree, section, total }
+import ../rules/helpers as samples { table_with }
 
 with test_tabs
 
 fn open_conflicts() -> BrowserTab {
   tab = open_tab("/")
-  tab.click(css("[role=tab]:nth-child(3)"))
+  tab.click(section("Conflicts"))
   tab
 }
 
@@ -46,10 +47,9 @@ test "making the only witness unknown ends a conflict" {
 
 test "traits that all fit one tree have no conflicts, however wrong the tree is" {
   tab = open_conflicts()
-  tab.click("Examples")
-  tab.click("Scrambled primates (made-up DNA)")
+  open_example(tab, "Scrambled primates (made-up DNA)")
   expect tab.has_text(role(:tabpanel), "No two traits disagree.")
-  expect tab.texts(css("[role=tab]:nth-child(3) .badge")) == ["0"]
+  expect tab.texts(section("Conflicts")) == ["Conflicts 0"]
 }
 
 test "a cell of several states counts for a swap, but not for a conflict" {
@@ -59,14 +59,14 @@ test "a cell of several states counts for a swap, but not for a conflict" {
   tab.set_reduced_motion(true)
   paste_tree(tab, "((A,B),(C,D));")
   paste_table(tab, table_with(["0", "1/2", "0", "1"]))
-  open_swaps(tab)
+  tab.click(section("Swaps"))
   expect total(tab) == "2" and tab.count(css(".suggestion")) == 1
   tab.click(css(".suggestion > button"))
   expect drawn_tree(tab) == "((A,C),(B,D))" and total(tab) == "1"
   tab.click("Undo")
 
   paste_table(tab, "Species,X,Y\nA,0,0\nB,1/2,0\nC,0,1\nD,1,1")
-  tab.click(css("[role=tab]:nth-child(3)"))
+  tab.click(section("Conflicts"))
   expect tab.texts(css(".panel .empty")) == [
     "No two traits disagree in their cells of one state. Cells of several states aren't compared.",
   ]

@@ -1,5 +1,5 @@
 import test_tabs { BrowserTab, css, open_tab, wait }
-import ../helpers { cell, click_in_place, column, paste_table, paste_tree }
+import ../helpers { cell, click_in_place, column, paste_table, paste_tree, section }
 
 with test_tabs
 
@@ -98,7 +98,7 @@ test "a second click paints nothing when the first has scrolled the grid under t
   tab = open_wide_grid()
   tab.click("Summary")
   tab.scroll_by(css("h1"), 0.0, 600.0)
-  tab.click(css("[role=tab]:nth-child(4)"))
+  tab.click(section("Swaps"))
   expect_second_click_dropped(tab)
 }
 

@@ -1,22 +1,21 @@
 import csv
 import test_tabs { BrowserTab, css, open_tab }
 import ../helpers {
-  cell, column, counts, drawn_tree, hold_and_move, paste_table, paste_tree, six_species, table_with,
+  cell, column, counts, drawn_tree, export, hold_and_move, latest_download, paste_table, paste_tree,
   total,
 }
+import ../rules/helpers as samples { six_species, table_with }
 
 with test_tabs
 
 // The rows of the latest download, after its headings.
 fn latest_rows(tab: BrowserTab) -> List<List<Text>> {
-  text = tab.downloads().last()?.text() else panic("something was downloaded")
-  rows = csv.rows(text, ',') catch e { panic("the download can't be read: {e}") }
+  rows = csv.rows(latest_download(tab), ',') catch e { panic("the download can't be read: {e}") }
   rows[1..]
 }
 
 fn download_changes(tab: BrowserTab) -> List<List<Text>> {
-  tab.click("Export")
-  tab.click("Download the changes as CSV")
+  export(tab, "Download the changes as CSV")
   latest_rows(tab)
 }
 
@@ -65,7 +64,7 @@ test "the file follows the tree that's shown, and a download is no step to undo"
   expect listed(tab) == ["A + C, X, 0, 1"]
   expect drawn_tree(tab) == "(((A,C),(B,D)),(E,F))" and column(tab, 1) == "110000"
   tab.click("Undo")
-  expect drawn_tree(tab) == "(((A,B),(C,D)),(E,F))"
+  expect "{drawn_tree(tab)};" == six_species
   expect listed(tab) == ["A, X, 0, 1", "C, X, 0, 1"]
   expect not tab.is_disabled("Redo")
 }

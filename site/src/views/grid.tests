@@ -1,8 +1,9 @@
 import test_tabs { BrowserTab, css, open_tab, role }
 import ../helpers {
-  cell, cells_in, colors, column, counts, hold_and_move, marked, paste_table, paste_tree,
-  six_species, table_with, total,
+  cell, cells_in, colors, column, counts, hold_and_move, marked, open_six_species, paste_table,
+  paste_tree, total,
 }
+import ../rules/helpers as samples { table_with }
 
 with test_tabs
 
@@ -114,8 +115,7 @@ test "a click paints one cell when the board is scrolled, and a right click pain
 
 // The states are red, white and blue, and the cells are red, red, blue, blue, red and unknown.
 fn open_flag() -> BrowserTab {
-  tab = open_tab("/")
-  paste_tree(tab, six_species)
+  tab = open_six_species()
   paste_table(tab, table_with(["red", "white", "blue", "blue", "red", "?"]))
   tab.focus(css("#grid"))
   for key in ["down", "0"] { tab.press(key) }

@@ -1,6 +1,6 @@
 import test_tabs { BrowserTab, css, open_tab, role, wait }
 import ../helpers {
-  column, counts, drawn_tree, open_example, open_swaps, paste_table, paste_tree, rows, total,
+  column, counts, drawn_tree, open_example, paste_table, paste_tree, rows, section, total,
 }
 
 with test_tabs
@@ -8,13 +8,13 @@ with test_tabs
 fn open_puzzle() -> BrowserTab {
   tab = open_tab("/")
   open_example(tab, "Scrambled primates (made-up DNA)")
-  open_swaps(tab)
+  tab.click(section("Swaps"))
   tab
 }
 
 test "a suggestion gives its saving, and the traits that gain or lose by it" {
   tab = open_tab("/")
-  open_swaps(tab)
+  tab.click(section("Swaps"))
   expect tab.texts(css(".pair"))[0] == "Cow ⇄ Dolphin"
   expect tab.texts(css(".saving"))[0] == "26 → 25 changes"
   expect tab.texts(css(".effects"))[0] == "Hooves (−1), Covering (+1), Grazes (−1)"
@@ -26,7 +26,7 @@ test "every swap that helps is listed" {
     == ["Macaque ⇄ Marmoset", "Orangutan ⇄ Gibbon", "Chimpanzee ⇄ Gorilla"]
   expect tab.texts(css(".lead:has(+ ul)"))
     == ["3 of the 14 swaps of neighboring branches would lower the total."]
-  expect tab.texts(css("[role=tab]:nth-child(4) .badge")) == ["3"]
+  expect tab.texts(section("Swaps")) == ["Swaps 3"]
 }
 
 test "a suggestion is shaded while it's pointed at, and made just once by a double click" {
@@ -87,7 +87,7 @@ test "a suggestion names and shades the branches that move, and the outgroup sta
   tab = open_tab("/")
   paste_tree(tab, "(Lamprey,(Shark,(Frog,Lizard,Mouse)));")
   paste_table(tab, "Species,X\nLamprey,1\nShark,0\nFrog,0\nLizard,1\nMouse,1")
-  open_swaps(tab)
+  tab.click(section("Swaps"))
   expect tab.texts(css(".pair")) == ["Shark ⇄ Lizard and Mouse"]
   expect tab.texts(css(".saving")) == ["2 → 1 change"]
   button = "Swap Shark with Lizard and Mouse"

@@ -1,9 +1,9 @@
 import test_tabs { BrowserTab, css, open_tab }
 import ../helpers {
-  cells_in, colors, column, counts, drawn_tree, marked, open_swaps, paste_export, paste_table,
-  paste_tree, rows, six_species, table_with, total,
+  cells_in, colors, column, counts, drawn_tree, export, headline, marked, open_six_species,
+  paste_export, paste_table, paste_tree, rows, section, total,
 }
-import ../rules/helpers as samples { published }
+import ../rules/helpers as samples { published, table_with }
 
 with test_tabs
 
@@ -37,11 +37,10 @@ test "an exported tree and grid give the same study in another browser" {
   set_time_limit(120s)
 
   tab = open_tab("/")
-  open_swaps(tab)
+  tab.click(section("Swaps"))
   tab.click("Swap Cow with Dolphin")
   for item in ["Copy the tree as Newick", "Download the tree", "Download the grid as CSV"] {
-    tab.click("Export")
-    tab.click(item)
+    export(tab, item)
   }
 
   files = tab.downloads()
@@ -58,8 +57,7 @@ test "an exported tree and grid give the same study in another browser" {
 }
 
 test "an unclear list of states is refused, and the open study stays as it was" {
-  tab = open_tab("/")
-  paste_tree(tab, "(((A,B),(C,D)),(E,F));")
+  tab = open_six_species()
   paste_table(tab, "Species,Tall\nA,0\nB,0\nC,1\nD,1\nE,0\nF,0")
   text = "Species,Life span\nA,annual\nB,annual (or perennial)\nC,annual\nD,annual\nE,annual (or perennial)\nF,annual"
   tab.click("Paste a table")
@@ -86,14 +84,8 @@ fn warnings_for(tab: BrowserTab, columns: [Text]) -> List<Text> {
   shown
 }
 
-fn open_six() -> BrowserTab {
-  tab = open_tab("/")
-  paste_tree(tab, "(((A,B),(C,D)),(E,F));")
-  tab
-}
-
 test "spellings that were joined by their case are warned of, and the table can be used" {
-  tab = open_six()
+  tab = open_six_species()
   expect warnings_for(tab, ["Genotype AA AA Aa Aa aa aa"]) == [
     "Spellings that differ only in case were joined into one state in “Genotype” (AA, Aa, aa). Rename them if they're different states.",
   ]
@@ -103,7 +95,7 @@ test "spellings that were joined by their case are warned of, and the table can 
 test "N, R or Y as a state beside a base is warned of, and the table can be used" {
   set_time_limit(120s)
 
-  tab = open_six()
+  tab = open_six_species()
   warning: Text = "N, R and Y are counted as states in “Site”. Write “?” for an uncertain base."
   for (cells, is_warned, changes) in [
     ("A N A R A N", true, "3"),
@@ -120,7 +112,7 @@ test "N, R or Y as a state beside a base is warned of, and the table can be used
 }
 
 test "each warning names the first three such traits, and counts the rest" {
-  tab = open_six()
+  tab = open_six_species()
   sites = List.filled_by(5, number => "S{number + 1} A N A R A N")
   genes = List.filled_by(4, number => "G{number + 1} B b B X x X")
   expect warnings_for(tab, ["Tall 0 0 1 1 0 0"] + sites + genes) == [
@@ -134,7 +126,7 @@ test "each warning names the first three such traits, and counts the rest" {
 test "a cell of two states is previewed, shown and traced, however it's spelled" {
   set_time_limit(120s)
 
-  tab = open_six()
+  tab = open_six_species()
   for spelling in ["1/2", "1&2", "1|2", "1 or 2", `{12}`, "(1,2)", "[1 2]"] {
     tab.click("Paste a table")
     tab.paste("Table", table_with(["0", spelling, "0", "0", "0", "0"]))
@@ -144,7 +136,7 @@ test "a cell of two states is previewed, shown and traced, however it's spelled"
     expect cells_in(tab, 1) == "0 12 0 0 0 0" and total(tab) == "1"
   }
 
-  expect tab.texts(css(".verdict strong")) == ["Fits the tree"]
+  expect headline(tab) == "Fits the tree"
   expect tab.attribute(css("#cell-1-0"), "aria-label") == "B, X: 1 or 2"
     and colors(tab, "B: 1 or 2") == [1, 2]
   expect marked(tab, "certain") == ["B"] and marked(tab, "possible").is_empty()
@@ -167,7 +159,7 @@ test "a cell of two states is previewed, shown and traced, however it's spelled"
 }
 
 test "the preview counts the cells of several states, and names the first three traits" {
-  tab = open_six()
+  tab = open_six_species()
   tab.click("Paste a table")
   tab.paste("Table", "s,P,Q,R,S,T\nA,0/1,0/0,0/1/2,0/1,0/1\nB,0/1,1/?,0,0,0\nMoth,0/1,0/1")
   expect tab.texts(css(".preview p"))[1]
@@ -177,7 +169,7 @@ test "the preview counts the cells of several states, and names the first three 
 test "a cell that's both N and A is exported and pasted back" {
   set_time_limit(120s)
 
-  tab = open_six()
+  tab = open_six_species()
   paste_table(tab, table_with(["B", "N&A", "B", "B", "B", "B"]))
   expect cells_in(tab, 1) == "B NA B B B B" and total(tab) == "1"
   paste_export(tab)
@@ -222,8 +214,7 @@ test "a matrix with RESPECTCASE is taken, unless two of its symbols differ only 
       ;
     END;
     """
-  tab = open_tab("/")
-  paste_tree(tab, six_species)
+  tab = open_six_species()
   paste_table(tab, text)
   expect column(tab, 1) == "110000" and counts(tab) == "1"
   tab.click("Paste a table")
@@ -236,15 +227,14 @@ test "a matrix with RESPECTCASE is taken, unless two of its symbols differ only 
 test "an export whose names have semicolons is pasted back, as text and as a file" {
   set_time_limit(120s)
 
-  tab = open_six()
+  tab = open_six_species()
   paste_table(tab, table_with(["a", "a", "b", "b", "b", "b"]))
   tab.click("Edit X")
   tab.type("Name", "Skin; color")
   tab.type("State 0", "red; dull")
   tab.type("State 1", "blue; bright")
   tab.click("Save")
-  tab.click("Export")
-  tab.click("Download the grid as CSV")
+  export(tab, "Download the grid as CSV")
   file = tab.downloads()[0]
   paste_table(tab, table_with(["?"]))
 

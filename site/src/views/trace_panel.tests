@@ -1,9 +1,10 @@
 import test_tabs { BrowserTab, css, open_tab }
-import ../helpers { cell, colors, marked, paste_table, paste_tree, six_species, table_with, total }
+import ../helpers {
+  cell, colors, headline, marked, open_six_species, paste_table, paste_tree, total,
+}
+import ../rules/helpers as samples { table_with }
 
 with test_tabs
-
-fn headline(tab: BrowserTab) -> Text { tab.texts(css(".verdict strong")).join("") }
 
 fn listed_changes(tab: BrowserTab) -> List<Text> {
   whats = tab.texts(css(".changes .what"))
@@ -71,8 +72,7 @@ test "a history is let go when its trait is changed or left" {
 }
 
 test "a verdict on several states lists them, and says the rest once" {
-  tab = open_tab("/")
-  paste_tree(tab, "(((A,B),(C,D)),(E,F));")
+  tab = open_six_species()
   for (cells, changes, verdict) in [
     ("1 0 1 0 ? ?", "2", "“0” or “1” may have arisen more than once"),
     (
@@ -82,11 +82,7 @@ test "a verdict on several states lists them, and says the rest once" {
     ),
     ("a b c a b c", "4", "“a”, “b” or “c” may have arisen more than once"),
   ] {
-    words = cells.words().list()
-    paste_table(
-      tab,
-      "Species,X\n" + List.filled_by(6, row => "{"ABCDEF"[row..=row]},{words[row]}").join("\n"),
-    )
+    paste_table(tab, table_with(cells.words().list().map(word => Text(word))))
     tab.click("Trace")
     expect total(tab) == changes and headline(tab) == verdict
     tab.click("Summary")
@@ -97,8 +93,7 @@ test "a verdict on several states lists them, and says the rest once" {
 test "with cells of several states, nothing says that a state has to appear twice" {
   set_time_limit(120s)
 
-  tab = open_tab("/")
-  paste_tree(tab, six_species)
+  tab = open_six_species()
   paste_table(tab, table_with(["1/2", "1/3", "0", "0", "0", "0"]))
   expect headline(tab) == "Fits the tree" and tab.texts(css(".score")) == ["1 change"]
   expect colors(tab, "Ancestor of A + B: 1") == [1] and tab.count(css(".stepper")) == 0

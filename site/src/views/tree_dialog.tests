@@ -1,7 +1,7 @@
 import test_tabs { css, open_tab, role, wait }
 import ../helpers {
-  cell, cells_in, column, counts, drawn_tree, open_example, paste_export, paste_table, paste_tree,
-  rows, total,
+  cell, cells_in, column, counts, drawn_tree, export, open_example, paste_export, paste_table,
+  paste_tree, rows, title, total,
 }
 import ../rules/helpers as samples { published, published_without }
 
@@ -12,7 +12,7 @@ test "a tree of new species starts a blank grid, which can be painted" {
   paste_tree(tab, "((Oak:1.5,Beech),(Fir,Larch,Pine)95);")
   expect rows(tab) == ["Oak", "Beech", "Fir", "Larch", "Pine"]
   expect column(tab, 1) == "?????" and counts(tab) == "0"
-  expect tab.value("Title of the study") == "My tree"
+  expect title(tab) == "My tree"
   tab.focus(css("#grid"))
   for key in ["1", "0", "0", "1", "0"] { tab.press(key) }
   expect total(tab) == "2"
@@ -72,8 +72,7 @@ test "a name that has double quotes keeps them, through an export and a reload" 
   tab = open_tab("/")
   paste_tree(tab, `(('"A"',B),C);`)
   tab.click(cell(1, 1))
-  tab.click("Export")
-  tab.click("Copy the tree as Newick")
+  export(tab, "Copy the tree as Newick")
   paste_tree(tab, tab.copied() else panic("the tree was copied"))
   expect rows(tab) == [`"A"`, "B", "C"] and column(tab, 1) == "0??"
   tab.reload()
@@ -85,14 +84,14 @@ test "the title can be changed, and is kept" {
   tab.type("Title of the study", "Amniotes")
   tab.press("enter")
   tab.reload()
-  expect tab.value("Title of the study") == "Amniotes"
+  expect title(tab) == "Amniotes"
 }
 
 test "a title that's still being typed outlasts a reload" {
   tab = open_tab("/")
   tab.type("Title of the study", "Amniotes")
   tab.reload()
-  expect tab.value("Title of the study") == "Amniotes"
+  expect title(tab) == "Amniotes"
 }
 
 type Ending = enter | tab_away | turn_screen | visit_again | paint | paint_in_other_tab
@@ -113,23 +112,23 @@ test "however the typing of a title ends, the title is kept" {
   }
 
   wait(100ms)
-  expect tab.value("Title of the study") == "Land life"
-  expect open_tab("/").value("Title of the study") == "Land life"
+  expect title(tab) == "Land life"
+  expect title(open_tab("/")) == "Land life"
 }
 
 test "the typing of a title is one step to undo, apart from the edits around it" {
   tab = open_tab("/")
-  for (row, title) in [(1, "Land"), (2, "Sea")] {
+  for (row, typed) in [(1, "Land"), (2, "Sea")] {
     tab.click(cell(row, 1))
-    tab.type("Title of the study", title)
+    tab.type("Title of the study", typed)
     for key in ["space", "1"] { tab.press(key) }
   }
 
-  for (title, wings) in [
+  for (shown, wings) in [
     ("Land 1", "11"), ("Land 1", "10"), ("Wings and flippers", "10"), ("Wings and flippers", "00"),
   ] {
     tab.click("Undo")
-    expect tab.value("Title of the study") == title and column(tab, 1).starts_with(wings)
+    expect title(tab) == shown and column(tab, 1).starts_with(wings)
   }
 
   expect tab.is_disabled("Undo")
@@ -215,9 +214,9 @@ test "the study that a NEXUS file replaces is one Undo away, and can be brought 
   paste_table(tab, "Species,Woody\nCarex,0\nOak,1\nFir,1")
   tab.type("Title of the study", "Woods")
   paste_tree(tab, published)
-  expect tab.value("Title of the study") == "My tree" and counts(tab) == "2 2 1 1"
+  expect title(tab) == "My tree" and counts(tab) == "2 2 1 1"
   tab.click("Undo")
-  expect tab.value("Title of the study") == "Woods" and column(tab, 1) == "011"
+  expect title(tab) == "Woods" and column(tab, 1) == "011"
   tab.click("Redo")
   tab.reload()
   open_example(tab, "Bring back “Woods”")

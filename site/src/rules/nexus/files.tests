@@ -1,7 +1,7 @@
 import ../drafts { Draft }
 import ../helpers {
-  AnyCell, grown_tree, likeness, named_cells, published, published_without, species_name,
-  trait_with, tree_of,
+  AnyCell, grown_tree, likeness, named_cells, published, published_without, six_species,
+  species_name, study_of, trait_with, tree_of,
 }
 import ../parsimony
 
@@ -77,10 +77,10 @@ test "a tree that can't be read is refused, with its place in the file" {
 }
 
 fn five_species() -> Study {
-  Study.blank(tree_of("(((Acer_rubrum,Carex),(Bellis_perennis,Draba)),Erica);"))
+  study_of("(((Acer_rubrum,Carex),(Bellis_perennis,Draba)),Erica);")
 }
 
-fn four_species() -> Study { Study.blank(tree_of("((A,B),(C,D));")) }
+fn four_species() -> Study { study_of("((A,B),(C,D));") }
 
 // Each trait's name, its states, its cells from the top of the tree, and its changes.
 fn described(text: Str, study: Study) -> List<Text> {
@@ -259,7 +259,7 @@ test "a file that's cut short or damaged anywhere is refused or read" {
 fn changes_with(settings: Str, cells: Str) -> Text {
   matrix = List.filled_by(6, row => "{species_name(row)} {cells[row..=row]}").join("\n")
   text = "#NEXUS begin data; dimensions nchar=1; format {settings}; matrix\n{matrix}\n; end;"
-  study = Study.blank(tree_of("(((A,B),(C,D)),(E,F));"))
+  study = study_of(six_species)
   column = (read_grid(text, study) catch e { return e.message }).columns[0]
   "{parsimony.fewest_changes(study.tree, column)}"
 }
