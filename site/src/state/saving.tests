@@ -3,6 +3,7 @@ import ../helpers {
   cell, column, counts, headline, hold_and_move, open_example, paste_export, paste_table,
   paste_tree, rows, title, total,
 }
+import ../rules/helpers as samples { six_species }
 
 with test_tabs
 
@@ -78,18 +79,52 @@ test "another tab's edit is shown, and can't be erased by Undo or by a stroke un
   expect counts(first) == counts(second)
 }
 
+// Loads the page again with this text in its storage, as an earlier visit might have left it.
+fn reload_with(tab: BrowserTab, saved: Str, key: Str = "traits-on-a-tree") {
+  tab.store(:local, key, saved, is_heard: false)
+  tab.reload()
+}
+
+// These two are the text that earlier versions saved, for a study of one trait. They're written
+// out, and never made by today's code, which could drift without a test noticing.
+fn version_1(newick: Str, states: Str, cells: Str) -> Text {
+  `{"title":"Old","newick":"$newick","columns":[{"name":"X","states":$states,"cells":$cells}]}`
+    .replace("$newick", newick)
+    .replace("$states", states)
+    .replace("$cells", cells)
+}
+
+fn version_2(newick: Str, species: Str, states: Str, cells: Str) -> Text {
+  (
+    `{"stet_version":2,"title":"Old","newick":"$newick","grid":{"species":$species,`
+      + `"columns":[{"name":"X","states":$states,"cells":$cells}]}}`
+  )
+    .replace("$newick", newick)
+    .replace("$species", species)
+    .replace("$states", states)
+    .replace("$cells", cells)
+}
+
+// Opens a save of version 2, whose cells are for A to F.
+fn open_version_2(states: Str, cells: Str) -> BrowserTab {
+  tab = open_tab("/")
+  newick = "(((A, B), (C, D)), (E, F));"
+  reload_with(tab, version_2(newick, `["A","B","C","D","E","F"]`, states, cells))
+  tab
+}
+
 test "a damaged save gives the first example" {
-  for saved in [
+  damaged: List<Text> = [
     `not json`,
     `{"title":"x","newick":"(A,","columns":[]}`,
     `{"title":"x","newick":"(A,B,a)","columns":[]}`,
-    `{"stet_version":2,"title":"x","newick":"(A,B)","grid":{"species":["A"],"columns":[{"name":"n","states":["a","b"],"cells":[2]}]}}`,
-    `{"stet_version":2,"title":"x","newick":"(A,B)","grid":{"species":["A"],"columns":[{"name":"n","states":["a","b"],"cells":[]}]}}`,
-    `{"title":"x","newick":"(A,B)","columns":[{"name":"n","states":["a","b"],"cells":{"A":5}}]}`,
-  ] {
+    version_2("(A,B)", `["A"]`, `["a","b"]`, "[2]"),
+    version_2("(A,B)", `["A"]`, `["a","b"]`, "[]"),
+    version_1("(A,B)", `["a","b"]`, `{"A":5}`),
+  ]
+  for saved in damaged {
     tab = open_tab("/")
-    tab.store(:local, "traits-on-a-tree", saved, is_heard: false)
-    tab.reload()
+    reload_with(tab, saved)
     expect total(tab) == "26"
   }
 }
@@ -100,8 +135,7 @@ const unreadable =
 test "a save whose tree can't be read is reported, and outlasts the next edit" {
   saved = `{"title":"Years of work","newick":"(A,B,a)","columns":[]}`
   tab = open_tab("/")
-  tab.store(:local, "traits-on-a-tree", saved, is_heard: false)
-  tab.reload()
+  reload_with(tab, saved)
   was_told = tab.is_visible(unreadable)
   tab.click(cell(1, 1))
   expect tab.stored(:local, "traits-on-a-tree.unread") == saved and was_told
@@ -116,9 +150,8 @@ test "wherever a save is damaged, it either opens or is reported and kept" {
   whole = tab.stored(:local, "traits-on-a-tree") else panic("an edit is saved")
   for at in 0..whole.size by 7 {
     damaged = "{whole[..at]}({whole[at + 1..]}"
-    tab.store(:local, "traits-on-a-tree", damaged, is_heard: false)
     tab.store(:local, "traits-on-a-tree.unread", none, is_heard: false)
-    tab.reload()
+    reload_with(tab, damaged)
     has_opened = rows(tab).size == 3
     expect tab.is_visible(unreadable) == not has_opened
     tab.click(cell(1, 1))
@@ -128,12 +161,11 @@ test "wherever a save is damaged, it either opens or is reported and kept" {
 
 test "a saved state whose name lists several keeps its count, and can be renamed" {
   tab = open_tab("/")
-  saved = `{"title":"Plants","newick":"(((A,B),(C,D)),(E,F));","columns":[{"name":"Life span",`
-    + `"states":["annual","annual/perennial"],"cells":{"A":0,"B":1,"C":0,"D":0,"E":1,"F":0}}]}`
-  tab.store(:local, "traits-on-a-tree", saved, is_heard: false)
-  tab.reload()
+  saved =
+    version_1(six_species, `["annual","annual/perennial"]`, `{"A":0,"B":1,"C":0,"D":0,"E":1,"F":0}`)
+  reload_with(tab, saved)
   expect column(tab, 1) == "010010" and total(tab) == "2"
-  tab.click("Edit Life span")
+  tab.click("Edit X")
   expect tab.value("State 1") == "annual/perennial"
   tab.type("State 1", "biennial")
   tab.click("Save")
@@ -146,32 +178,24 @@ test "an earlier save keeps the double quotes in its names" {
   set_time_limit(120s)
 
   (first, second) = each((`\"A\"`, `\"B\"`), (`\"Pan`, `chimp\"`), (`\"A`, `B`), (`\"A\"`, `A`))
-  start = `{"title":"Old","newick":"((1st, 2nd), (C, D));",`
-  trait_start = `{"name":"X","states":["0","1"],"cells":`
-  version_1 = start + `"columns":[` + trait_start + `{"1st":1,"2nd":1,"C":0,"D":0}}]}`
-  version_2 = start
-    + `"stet_version":2,"grid":{"species":["1st","2nd","C","D"],"columns":[`
-    + trait_start
-    + `[1,1,0,0]}]}}`
-  saved = each(version_1, version_2).replace("1st", first).replace("2nd", second)
+  (newick, states) = ("((1st, 2nd), (C, D));", `["0","1"]`)
+  saved = each(
+    version_1(newick, states, `{"1st":1,"2nd":1,"C":0,"D":0}`),
+    version_2(newick, `["1st","2nd","C","D"]`, states, "[1,1,0,0]"),
+  )
   tab = open_tab("/")
-  tab.store(:local, "traits-on-a-tree", saved, is_heard: false)
+  reload_with(tab, saved.replace("1st", first).replace("2nd", second))
   for expected in ["Old", "Saved again"] {
-    tab.reload()
     expect title(tab) == expected
     expect rows(tab) == [first, second, "C", "D"].map(name => name.replace(`\`, ""))
     expect column(tab, 1) == "1100" and total(tab) == "1"
     tab.type("Title of the study", "Saved again")
+    tab.reload()
   }
 }
 
 test "a saved state called NaN keeps its changes, and so does its export" {
-  tab = open_tab("/")
-  saved = `{"stet_version":2,"title":"Old","newick":"(((A, B), (C, D)), (E, F));","grid":{`
-    + `"species":["A","B","C","D","E","F"],`
-    + `"columns":[{"name":"X","states":["1","NaN"],"cells":[0,1,0,0,1,0]}]}}`
-  tab.store(:local, "traits-on-a-tree", saved, is_heard: false)
-  tab.reload()
+  tab = open_version_2(`["1","NaN"]`, "[0,1,0,0,1,0]")
   expect headline(tab) == "“NaN” arose twice" and total(tab) == "2"
   paste_export(tab)
   expect column(tab, 1) == "1a11a1" and total(tab) == "2"
@@ -179,11 +203,8 @@ test "a saved state called NaN keeps its changes, and so does its export" {
 
 test "a study that was kept before cells had several states is brought back as it was" {
   tab = open_tab("/")
-  saved = `{"stet_version":2,"title":"Old","newick":"((A, B), (C, D));","grid":{`
-    + `"species":["D","A","B","C"],`
-    + `"columns":[{"name":"X","states":["a","b","c","d"],"cells":[3,0,null,2]}]}}`
-  tab.store(:local, "traits-on-a-tree-kept", saved, is_heard: false)
-  tab.reload()
+  saved = version_2("((A, B), (C, D));", `["D","A","B","C"]`, `["a","b","c","d"]`, "[3,0,null,2]")
+  reload_with(tab, saved, key: "traits-on-a-tree-kept")
   open_example(tab, "Bring back “Old”")
   expect column(tab, 1) == "a?cd" and total(tab) == "2"
 }
@@ -191,12 +212,7 @@ test "a study that was kept before cells had several states is brought back as i
 test "a saved state that's now spelled like a list stays one state, and so does its export" {
   set_time_limit(120s)
 
-  tab = open_tab("/")
-  saved = `{"stet_version":2,"title":"Old","newick":"(((A, B), (C, D)), (E, F));","grid":{`
-    + `"species":["A","B","C","D","E","F"],`
-    + `"columns":[{"name":"X","states":["G","{AG}"],"cells":[0,1,0,0,1,0]}]}}`
-  tab.store(:local, "traits-on-a-tree", saved, is_heard: false)
-  tab.reload()
+  tab = open_version_2(`["G","{AG}"]`, "[0,1,0,0,1,0]")
   expect headline(tab) == `“{AG}” arose twice` and total(tab) == "2"
   paste_export(tab)
   expect headline(tab) == `“{AG}” arose twice` and total(tab) == "2"
@@ -205,12 +221,7 @@ test "a saved state that's now spelled like a list stays one state, and so does 
 test "a saved trait with the states 1 and 1.0 keeps its changes, and so does its export" {
   set_time_limit(120s)
 
-  tab = open_tab("/")
-  saved = `{"stet_version":2,"title":"Old","newick":"(((A, B), (C, D)), (E, F));","grid":{`
-    + `"species":["A","B","C","D","E","F"],`
-    + `"columns":[{"name":"X","states":["0","1","1.0","0.0"],"cells":[1,2,1,0,3,0]}]}}`
-  tab.store(:local, "traits-on-a-tree", saved, is_heard: false)
-  tab.reload()
+  tab = open_version_2(`["0","1","1.0","0.0"]`, "[1,2,1,0,3,0]")
   expect column(tab, 1) == "1a10b0" and total(tab) == "4"
   paste_export(tab)
   expect total(tab) == "4"
