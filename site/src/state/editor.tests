@@ -1,4 +1,4 @@
-import test_tabs { BrowserTab, css, open_tab }
+import test_tabs { BrowserTab, css, open_tab, wait }
 import ../helpers { cell, column, drawn_tree, open_example, paste_table, paste_tree, title, total }
 
 with test_tabs
@@ -111,4 +111,69 @@ test "undoing or redoing “Bring back” loses neither study" {
   tab.reload()
   open_example(tab, "Bring back “Ferns”")
   expect shows_ferns(tab)
+}
+
+test "an example that replaces someone's work can be undone" {
+  tab = open_tab("/")
+  tab.click(cell(1, 1))
+  open_example(tab, "Scrambled primates (made-up DNA)")
+  expect tab.is_visible("The example replaced your study. Undo brings yours back.")
+  expect column(tab, 1) == "AAAAAAGAG"
+  tab.click("Undo")
+  expect total(tab) == "27"
+}
+
+test "the title can be changed, and is kept" {
+  tab = open_tab("/")
+  tab.type("Title of the study", "Amniotes")
+  tab.press("enter")
+  tab.reload()
+  expect title(tab) == "Amniotes"
+}
+
+test "a title that's still being typed outlasts a reload" {
+  tab = open_tab("/")
+  tab.type("Title of the study", "Amniotes")
+  tab.reload()
+  expect title(tab) == "Amniotes"
+}
+
+type Ending = enter | tab_away | turn_screen | visit_again | paint | paint_in_other_tab
+
+test "however the typing of a title ends, the title is kept" {
+  set_time_limit(120s)
+
+  tab = open_tab("/")
+  tab.type("Title of the study", "Land")
+  for key in ["space", "l", "i", "f", "e"] { tab.press(key) }
+  match Ending.all[each(0..Ending.all.size)] {
+    :enter => tab.press("enter")
+    :tab_away => tab.press("tab")
+    :turn_screen => tab.resize(600, 900)
+    :visit_again => tab.visit("/")
+    :paint => tab.click(cell(1, 1))
+    :paint_in_other_tab => open_tab("/").click(cell(1, 1))
+  }
+
+  wait(100ms)
+  expect title(tab) == "Land life"
+  expect title(open_tab("/")) == "Land life"
+}
+
+test "the typing of a title is one step to undo, apart from the edits around it" {
+  tab = open_tab("/")
+  for (row, typed) in [(1, "Land"), (2, "Sea")] {
+    tab.click(cell(row, 1))
+    tab.type("Title of the study", typed)
+    for key in ["space", "1"] { tab.press(key) }
+  }
+
+  for (shown, wings) in [
+    ("Land 1", "11"), ("Land 1", "10"), ("Wings and flippers", "10"), ("Wings and flippers", "00"),
+  ] {
+    tab.click("Undo")
+    expect title(tab) == shown and column(tab, 1).starts_with(wings)
+  }
+
+  expect tab.is_disabled("Undo")
 }

@@ -59,16 +59,6 @@ test "a save is at most twice the size of the text that its study was pasted fro
   expect saved.size <= 2 * pasted
 }
 
-test "an example that replaces someone's work can be undone" {
-  tab = open_tab("/")
-  tab.click(cell(1, 1))
-  open_example(tab, "Scrambled primates (made-up DNA)")
-  expect tab.is_visible("The example replaced your study. Undo brings yours back.")
-  expect column(tab, 1) == "AAAAAAGAG"
-  tab.click("Undo")
-  expect total(tab) == "27"
-}
-
 test "another tab's edit is shown, and can't be erased by Undo or by a stroke under way" {
   (first, second) = (open_tab("/"), open_tab("/"))
   first.click(cell(1, 1))

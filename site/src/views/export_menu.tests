@@ -1,8 +1,8 @@
 import csv
 import test_tabs { BrowserTab, css, open_tab }
 import ../helpers {
-  cell, column, counts, drawn_tree, export, hold_and_move, latest_download, paste_table, paste_tree,
-  total,
+  cell, cells_in, column, counts, drawn_tree, export, hold_and_move, latest_download,
+  open_six_species, paste_export, paste_table, paste_tree, rows, section, total,
 }
 import ../rules/helpers as samples { six_species, table_with }
 
@@ -96,4 +96,75 @@ test "the rows add up to the total even in the middle of a drag" {
   tab.press_in("Export", "enter")
   tab.press_in("Download the changes as CSV", "enter")
   expect total(tab) == "27" and latest_rows(tab).size == 27
+}
+
+test "an exported tree and grid give the same study in another browser" {
+  set_time_limit(120s)
+
+  tab = open_tab("/")
+  tab.click(section("Swaps"))
+  tab.click("Swap Cow with Dolphin")
+  for item in ["Copy the tree as Newick", "Download the tree", "Download the grid as CSV"] {
+    export(tab, item)
+  }
+
+  files = tab.downloads()
+  expect files.map(file => file.name) == ["Wings and flippers.nwk", "Wings and flippers.csv"]
+  expect tab.copied() == files[0].text().trim()
+    and files[0].text().contains("(Dolphin, (Hippo, Cow))")
+
+  other = open_tab("/", browser: "colleague")
+  paste_tree(other, "(Oak,Fir)")
+  paste_tree(other, files[0].text())
+  paste_table(other, files[1].text())
+  expect rows(other) == rows(tab) and counts(other) == "2 4 1 2 1 1 3 2 2 5 2"
+  expect column(other, 4) == column(tab, 4)
+}
+
+test "a cell that's both N and A is exported and pasted back" {
+  set_time_limit(120s)
+
+  tab = open_six_species()
+  paste_table(tab, table_with(["B", "N&A", "B", "B", "B", "B"]))
+  expect cells_in(tab, 1) == "B NA B B B B" and total(tab) == "1"
+  paste_export(tab)
+  expect cells_in(tab, 1) == "B NA B B B B" and total(tab) == "1"
+}
+
+test "an export whose names have semicolons is pasted back, as text and as a file" {
+  set_time_limit(120s)
+
+  tab = open_six_species()
+  paste_table(tab, table_with(["a", "a", "b", "b", "b", "b"]))
+  tab.click("Edit X")
+  tab.type("Name", "Skin; color")
+  tab.type("State 0", "red; dull")
+  tab.type("State 1", "blue; bright")
+  tab.click("Save")
+  export(tab, "Download the grid as CSV")
+  file = tab.downloads()[0]
+  paste_table(tab, table_with(["?"]))
+
+  tab.click("Paste a table")
+  if each(false, true) {
+    tab.add_file(file.name, "text/csv", file.body)
+    tab.drop_files("Table", [file.name])
+  } else {
+    tab.paste("Table", file.text())
+  }
+
+  expect tab.texts(css(".preview li")) == ["Skin; color: red; dull, blue; bright"]
+  tab.click("Use this table")
+  expect column(tab, 1) == "001111" and total(tab) == "1"
+}
+
+test "a name that has double quotes keeps them, through an export and a reload" {
+  tab = open_tab("/")
+  paste_tree(tab, `(('"A"',B),C);`)
+  tab.click(cell(1, 1))
+  export(tab, "Copy the tree as Newick")
+  paste_tree(tab, tab.copied() else panic("the tree was copied"))
+  expect rows(tab) == [`"A"`, "B", "C"] and column(tab, 1) == "0??"
+  tab.reload()
+  expect rows(tab) == [`"A"`, "B", "C"] and column(tab, 1) == "0??"
 }

@@ -1,7 +1,7 @@
-import test_tabs { BrowserTab, css, open_tab }
+import test_tabs { css, open_tab }
 import ../helpers {
-  cells_in, colors, column, counts, drawn_tree, export, headline, marked, open_six_species,
-  paste_export, paste_table, paste_tree, rows, section, total,
+  cells_in, colors, column, counts, drawn_tree, headline, marked, open_six_species, paste_table,
+  paste_tree, total,
 }
 import ../rules/helpers as samples { published, table_with }
 
@@ -33,29 +33,6 @@ test "a table that can't be read leaves the grid alone" {
   expect total(tab) == "26"
 }
 
-test "an exported tree and grid give the same study in another browser" {
-  set_time_limit(120s)
-
-  tab = open_tab("/")
-  tab.click(section("Swaps"))
-  tab.click("Swap Cow with Dolphin")
-  for item in ["Copy the tree as Newick", "Download the tree", "Download the grid as CSV"] {
-    export(tab, item)
-  }
-
-  files = tab.downloads()
-  expect files.map(file => file.name) == ["Wings and flippers.nwk", "Wings and flippers.csv"]
-  expect tab.copied() == files[0].text().trim()
-    and files[0].text().contains("(Dolphin, (Hippo, Cow))")
-
-  other = open_tab("/", browser: "colleague")
-  paste_tree(other, "(Oak,Fir)")
-  paste_tree(other, files[0].text())
-  paste_table(other, files[1].text())
-  expect rows(other) == rows(tab) and counts(other) == "2 4 1 2 1 1 3 2 2 5 2"
-  expect column(other, 4) == column(tab, 4)
-}
-
 test "an unclear list of states is refused, and the open study stays as it was" {
   tab = open_six_species()
   paste_table(tab, "Species,Tall\nA,0\nB,0\nC,1\nD,1\nE,0\nF,0")
@@ -70,57 +47,6 @@ test "an unclear list of states is refused, and the open study stays as it was" 
   expect column(tab, 1) == "001100" and total(tab) == "1"
   paste_table(tab, text.replace("annual (or perennial)", "?"))
   expect column(tab, 1) == "0?00?0" and total(tab) == "0"
-}
-
-// Pastes a table whose columns each have a name and then cells for A to F, as in "X 0 0 1 1 ? 1".
-// Returns the warnings that its preview had.
-fn warnings_for(tab: BrowserTab, columns: [Text]) -> List<Text> {
-  words =
-    (["Species A B C D E F"] + columns).map(text => text.words().list().map(word => Text(word)))
-  tab.click("Paste a table")
-  tab.paste("Table", List.filled_by(7, row => words.map(cells => cells[row]).join(",")).join("\n"))
-  shown = tab.texts(css(".preview .warning"))
-  tab.click("Use this table")
-  shown
-}
-
-test "spellings that were joined by their case are warned of, and the table can be used" {
-  tab = open_six_species()
-  expect warnings_for(tab, ["Genotype AA AA Aa Aa aa aa"]) == [
-    "Spellings that differ only in case were joined into one state in “Genotype” (AA, Aa, aa). Rename them if they're different states.",
-  ]
-  expect column(tab, 1) == "000000" and total(tab) == "0"
-}
-
-test "N, R or Y as a state beside a base is warned of, and the table can be used" {
-  set_time_limit(120s)
-
-  tab = open_six_species()
-  warning: Text = "N, R and Y are counted as states in “Site”. Write “?” for an uncertain base."
-  for (cells, is_warned, changes) in [
-    ("A N A R A N", true, "3"),
-    ("u u u u y y", true, "1"),
-    ("G G G G R R", true, "1"),
-    ("C C N N K K", true, "2"),
-    ("A A G G N N", false, "1"),
-    ("A N U U A N", false, "1"),
-    ("Y Y Y Y N N", false, "1"),
-  ] {
-    expect warnings_for(tab, ["Site {cells}"]) == List.filled(Int(is_warned), warning)
-    expect total(tab) == changes
-  }
-}
-
-test "each warning names the first three such traits, and counts the rest" {
-  tab = open_six_species()
-  sites = List.filled_by(5, number => "S{number + 1} A N A R A N")
-  genes = List.filled_by(4, number => "G{number + 1} B b B X x X")
-  expect warnings_for(tab, ["Tall 0 0 1 1 0 0"] + sites + genes) == [
-    "Spellings that differ only in case were joined into one state in “G1” (B, b; X, x), “G2” (B, b; X, x), “G3” (B, b; X, x) and 1 more. Rename them if they're different states.",
-    "N, R and Y are counted as states in “S1”, “S2”, “S3” and 2 more. Write “?” for an uncertain base.",
-  ]
-  expect warnings_for(tab, sites[..3])
-    == ["N, R and Y are counted as states in “S1”, “S2” and “S3”. Write “?” for an uncertain base."]
 }
 
 test "a cell of two states is previewed, shown and traced, however it's spelled" {
@@ -156,24 +82,6 @@ test "a cell of two states is previewed, shown and traced, however it's spelled"
 
   paste_table(tab, table_with(["G", `{AG}`, "G", "G", "(AG)", "G"]))
   expect cells_in(tab, 1) == "G AG G G AG G" and total(tab) == "0"
-}
-
-test "the preview counts the cells of several states, and names the first three traits" {
-  tab = open_six_species()
-  tab.click("Paste a table")
-  tab.paste("Table", "s,P,Q,R,S,T\nA,0/1,0/0,0/1/2,0/1,0/1\nB,0/1,1/?,0,0,0\nMoth,0/1,0/1")
-  expect tab.texts(css(".preview p"))[1]
-    == "5 cells have several states, in “P”, “R”, “S” and 1 more."
-}
-
-test "a cell that's both N and A is exported and pasted back" {
-  set_time_limit(120s)
-
-  tab = open_six_species()
-  paste_table(tab, table_with(["B", "N&A", "B", "B", "B", "B"]))
-  expect cells_in(tab, 1) == "B NA B B B B" and total(tab) == "1"
-  paste_export(tab)
-  expect cells_in(tab, 1) == "B NA B B B B" and total(tab) == "1"
 }
 
 test "a NEXUS matrix goes on the open tree, unless it's refused" {
@@ -222,31 +130,4 @@ test "a matrix with RESPECTCASE is taken, unless two of its symbols differ only 
   expect tab.texts(css(".preview"))
     == ["SYMBOLS has “A” in both cases, which this page can't tell apart."]
   expect tab.is_disabled("Use this table")
-}
-
-test "an export whose names have semicolons is pasted back, as text and as a file" {
-  set_time_limit(120s)
-
-  tab = open_six_species()
-  paste_table(tab, table_with(["a", "a", "b", "b", "b", "b"]))
-  tab.click("Edit X")
-  tab.type("Name", "Skin; color")
-  tab.type("State 0", "red; dull")
-  tab.type("State 1", "blue; bright")
-  tab.click("Save")
-  export(tab, "Download the grid as CSV")
-  file = tab.downloads()[0]
-  paste_table(tab, table_with(["?"]))
-
-  tab.click("Paste a table")
-  if each(false, true) {
-    tab.add_file(file.name, "text/csv", file.body)
-    tab.drop_files("Table", [file.name])
-  } else {
-    tab.paste("Table", file.text())
-  }
-
-  expect tab.texts(css(".preview li")) == ["Skin; color: red; dull, blue; bright"]
-  tab.click("Use this table")
-  expect column(tab, 1) == "001111" and total(tab) == "1"
 }

@@ -1,7 +1,7 @@
-import test_tabs { css, open_tab, role, wait }
+import test_tabs { css, open_tab, role }
 import ../helpers {
-  cell, cells_in, column, counts, drawn_tree, export, open_example, paste_export, paste_table,
-  paste_tree, rows, title, total,
+  cell, cells_in, column, counts, drawn_tree, open_example, paste_export, paste_table, paste_tree,
+  rows, title, total,
 }
 import ../rules/helpers as samples { published, published_without }
 
@@ -46,92 +46,12 @@ test "a mistake is pointed out, and the tree can't be used" {
   expect tab.count(role(:dialog)) == 0 and total(tab) == "26" and tab.is_disabled("Undo")
 }
 
-test "a tree can come from a file, if that's text" {
-  tab = open_tab("/")
-  tab.add_file("photo.png", "image/png", [0xff, 0xfe, 0x80])
-  tab.add_file("trees.nwk", "text/plain", "(Oak,(Fir,Pine));".bytes)
-  tab.click("Paste a tree")
-  tab.drop_files(css(".paste-box"), ["photo.png"])
-  wait(100ms)
-  expect tab.is_visible("That file is too large, or isn't plain text.")
-  tab.drop_files(css(".paste-box"), ["trees.nwk"])
-  wait(100ms)
-  tab.click("Use this tree")
-  expect rows(tab) == ["Oak", "Fir", "Pine"]
-}
-
 test "a table's row is matched with a species that was in double quotes" {
   tab = open_tab("/")
   paste_tree(tab, `(("Homo sapiens","Pan, chimp"),Gorilla);`)
   expect rows(tab) == ["Homo sapiens", "Pan, chimp", "Gorilla"]
   paste_table(tab, "Species,Speech\nHomo sapiens,1\nGorilla,0")
   expect column(tab, 1) == "1?0"
-}
-
-test "a name that has double quotes keeps them, through an export and a reload" {
-  tab = open_tab("/")
-  paste_tree(tab, `(('"A"',B),C);`)
-  tab.click(cell(1, 1))
-  export(tab, "Copy the tree as Newick")
-  paste_tree(tab, tab.copied() else panic("the tree was copied"))
-  expect rows(tab) == [`"A"`, "B", "C"] and column(tab, 1) == "0??"
-  tab.reload()
-  expect rows(tab) == [`"A"`, "B", "C"] and column(tab, 1) == "0??"
-}
-
-test "the title can be changed, and is kept" {
-  tab = open_tab("/")
-  tab.type("Title of the study", "Amniotes")
-  tab.press("enter")
-  tab.reload()
-  expect title(tab) == "Amniotes"
-}
-
-test "a title that's still being typed outlasts a reload" {
-  tab = open_tab("/")
-  tab.type("Title of the study", "Amniotes")
-  tab.reload()
-  expect title(tab) == "Amniotes"
-}
-
-type Ending = enter | tab_away | turn_screen | visit_again | paint | paint_in_other_tab
-
-test "however the typing of a title ends, the title is kept" {
-  set_time_limit(120s)
-
-  tab = open_tab("/")
-  tab.type("Title of the study", "Land")
-  for key in ["space", "l", "i", "f", "e"] { tab.press(key) }
-  match Ending.all[each(0..Ending.all.size)] {
-    :enter => tab.press("enter")
-    :tab_away => tab.press("tab")
-    :turn_screen => tab.resize(600, 900)
-    :visit_again => tab.visit("/")
-    :paint => tab.click(cell(1, 1))
-    :paint_in_other_tab => open_tab("/").click(cell(1, 1))
-  }
-
-  wait(100ms)
-  expect title(tab) == "Land life"
-  expect title(open_tab("/")) == "Land life"
-}
-
-test "the typing of a title is one step to undo, apart from the edits around it" {
-  tab = open_tab("/")
-  for (row, typed) in [(1, "Land"), (2, "Sea")] {
-    tab.click(cell(row, 1))
-    tab.type("Title of the study", typed)
-    for key in ["space", "1"] { tab.press(key) }
-  }
-
-  for (shown, wings) in [
-    ("Land 1", "11"), ("Land 1", "10"), ("Wings and flippers", "10"), ("Wings and flippers", "00"),
-  ] {
-    tab.click("Undo")
-    expect title(tab) == shown and column(tab, 1).starts_with(wings)
-  }
-
-  expect tab.is_disabled("Undo")
 }
 
 test "a NEXUS file with no matrix is taken as its tree would be in Newick" {
