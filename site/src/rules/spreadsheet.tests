@@ -58,6 +58,14 @@ test "a species is found with a no-break space between its words" {
 test "a column with one state gets a second" {
   expect first_column(",x\nA,present") == (["absent", "present"], "1???")
   expect first_column(",x\nA,red") == (["red", "not red"], "0???")
+  for (cell, states) in [
+    ("or less", ["or less", "other"]),
+    ("YES", ["no", "YES"]),
+    ("none", ["none", "some"]),
+  ] {
+    expect read(table_with(List.filled(6, Text(cell))), study_of(six_species)).columns[0].states
+      == states.map(state => Text(state))
+  }
 }
 
 test "a table that would be misread is refused" {
@@ -872,4 +880,11 @@ test "an export is pasted back with bars in its headings and in every species" {
   column.paint("gi|2", 1)
   study = Study { title: "", tree: tree_of("('gi|1','gi|2')"), columns: [column] }
   expect read(write(study), study).columns == [column]
+}
+
+test "an export's first heading is in quotes just if a trait's name has a bar" {
+  for (name, headings) in [("X|Y", `"Species",X|Y,Z`), ("X", "Species,X,Z")] {
+    columns = [Trait(name, ["0", "1"]), Trait("Z", ["0", "1"])]
+    expect write(Study { ..study_of(six_species), columns }).starts_with("\u{feff}{headings}\r\n")
+  }
 }

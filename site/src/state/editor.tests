@@ -1,5 +1,8 @@
 import test_tabs { BrowserTab, css, open_tab, wait }
-import ../helpers { cell, column, drawn_tree, open_example, paste_table, paste_tree, title, total }
+import ../helpers {
+  cell, column, drawn_tree, open_example, open_six_species, paste_table, paste_tree, title, total,
+}
+import ../rules/helpers as samples { table_with }
 
 with test_tabs
 
@@ -111,6 +114,31 @@ test "undoing or redoing “Bring back” loses neither study" {
   tab.reload()
   open_example(tab, "Bring back “Ferns”")
   expect shows_ferns(tab)
+}
+
+test "Undo and Redo trade the studies at “Bring back”, and not at a pasted tree after it" {
+  set_time_limit(120s)
+
+  tab = open_six_species()
+  tab.set_reduced_motion(true)
+  paste_table(tab, table_with(["1", "0", "1", "0", "0", "0"]))
+  tab.type("Title of the study", "Ferns")
+  paste_tree(tab, "((P,Q),(R,S));")
+  paste_table(tab, "Species,X\nP,1\nQ,1\nR,0\nS,0")
+  tab.type("Title of the study", "Mosses")
+  open_example(tab, "Bring back “Ferns”")
+  paste_tree(tab, "((A,C),(B,D));")
+  expect title(tab) == "Ferns" and total(tab) == "1" and offers(tab) == ["Bring back “Mosses”"]
+  for (step, shown, changes, offered) in [
+    ("Undo", "Ferns", "2", "Mosses"),
+    ("Undo", "Mosses", "1", "Ferns"),
+    ("Redo", "Ferns", "2", "Mosses"),
+    ("Redo", "Ferns", "1", "Mosses"),
+  ] {
+    tab.click(step)
+    expect title(tab) == shown and total(tab) == changes
+    expect offers(tab) == ["Bring back “{offered}”"]
+  }
 }
 
 test "an example that replaces someone's work can be undone" {

@@ -85,6 +85,19 @@ test "a drag down a column paints a run, which one Undo takes back" {
   expect column(tab, 5) == milk and total(tab) == "26" and tab.is_disabled("Undo")
 }
 
+test "a drag that turns back paints only as far as where it's let go" {
+  set_time_limit(120s)
+
+  tab = open_at(1366, 768)
+  painted = changed_by(tab, () => {
+    hold_and_move(tab, cell_of("Frog, Wings"), cell_of("Human, Wings"))
+    tab.hover(cell_of("Platypus, Wings"))
+    tab.pointer_up()
+  })
+
+  expect painted == ["Frog, Wings: present", "Platypus, Wings: present"] and total(tab) == "28"
+}
+
 fn scroll_to_end(tab: BrowserTab) {
   tab.scroll_by(css("#board"), 5000.0, 5000.0)
   tab.scroll_by(css("h1"), 0.0, 5000.0)

@@ -168,3 +168,15 @@ test "a name that has double quotes keeps them, through an export and a reload" 
   tab.reload()
   expect rows(tab) == [`"A"`, "B", "C"] and column(tab, 1) == "0??"
 }
+
+test "a number keeps its first spelling in lists, from the preview to the export" {
+  tab = open_six_species()
+  tab.click("Paste a table")
+  tab.paste("Table", table_with(["1.0/2", "1", "2.00", `{12}`, "2", "?"]))
+  expect tab.texts(css(".preview p"))[1] == "2 cells have several states, in “X”."
+  expect tab.texts(css(".preview li")) == ["X: 1.0, 2"]
+  tab.click("Use this table")
+  expect total(tab) == "1"
+  export(tab, "Download the grid as CSV")
+  expect latest_rows(tab).map(row => row[1]) == ["1.0 or 2", "1.0", "2", "1.0 or 2", "2", "?"]
+}

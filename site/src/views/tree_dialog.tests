@@ -46,6 +46,21 @@ test "a mistake is pointed out, and the tree can't be used" {
   expect tab.count(role(:dialog)) == 0 and total(tab) == "26" and tab.is_disabled("Undo")
 }
 
+test "an unclosed quote is placed in Newick and in NEXUS, and a doubled one is a part of the name" {
+  (text, place, marks): (Str, Str, List<Text>) = each(
+    ("((A,B),\n (C,'D''s));", "Line 2, column 5", ["'"]),
+    ("#NEXUS\nBEGIN TREES;\nTREE t = ((A,B),(C,'D''s)); END;", "Line 3, column 20", []),
+  )
+  tab = open_tab("/")
+  tab.click("Paste a tree")
+  tab.type("Newick", text)
+  expect tab.texts(css(".preview p")) == ["{place}: This quote is never closed."]
+  expect tab.texts(css(".preview mark")) == marks and tab.count(css(".preview code")) == marks.size
+  tab.type("Newick", text.replace("''s", "''s'"))
+  tab.click("Use this tree")
+  expect rows(tab) == ["A", "B", "C", "D's"]
+}
+
 test "a table's row is matched with a species that was in double quotes" {
   tab = open_tab("/")
   paste_tree(tab, `(("Homo sapiens","Pan, chimp"),Gorilla);`)
@@ -122,6 +137,31 @@ test "a NEXUS tree and its matrix open as a new study, which can be exported and
   tab.click("Edit 2. Petals")
   tab.click("Save")
   expect tab.count(role(:dialog)) == 0 and counts(tab) == "2 2 1 1"
+}
+
+test "a NEXUS matrix is matched with its file's tree, and not with the open one" {
+  tab = open_tab("/")
+  tab.click("Paste a tree")
+  tab.paste(
+    "Newick",
+    """
+      #NEXUS
+      BEGIN DATA; DIMENSIONS NCHAR=1;
+      MATRIX
+      A 1
+      B 0
+      C 1
+      Moth 0
+      ;
+      END;
+      BEGIN TREES; TREE t = ((A,B),(C,D)); END;
+      """,
+  )
+  expect tab.texts(css(".preview p"))[1].starts_with(
+    "1 trait for 3 species. Left out, as not in the tree: Moth. Unknown, as not in the table: D."
+  )
+  tab.click("Use this tree")
+  expect column(tab, 1) == "101?" and total(tab) == "1"
 }
 
 test "the study that a NEXUS file replaces is one Undo away, and can be brought back" {
