@@ -1,6 +1,7 @@
 // How the page puts the rules' answers into words.
 import ./rules/names
 import ./rules/origins { Origins, Verdict }
+import ./rules/spellings { looks_like_list }
 import ./rules/state_sets { State, StateSet, max_states }
 import ./rules/traits { Trait }
 import ./rules/trees { Tree }
@@ -50,7 +51,7 @@ pub fn cell_name(column: Trait, cell: StateSet) -> Text {
 pub fn either_state(column: Trait, states: [State]) -> Text {
   spellings: List<Text> = states.map(state => {
     name = column.states[state]
-    if states.size > 1 and traits.lists_several(name) { "“{name}”" } else { name }
+    if states.size > 1 and looks_like_list(name) { "“{name}”" } else { name }
   })
 
   listed(spellings, "or")

@@ -1,8 +1,9 @@
 // A trait's name and states while they're being edited.
 import ./names
+import ./spellings { means_unknown, with_plain_dash }
 import ./studies { max_traits }
 import ./state_sets { State, StateSet, max_states }
-import ./traits { Trait, means_unknown, with_plain_dash }
+import ./traits { Trait }
 
 // `source` is the state that this one was before the edit, or none if it's new.
 pub data StateDraft { key id: Int, name: Text, source: State? }

@@ -2,11 +2,11 @@
 import csv
 import unicode
 import ./names
-import ./spellings { state_key }
+import ./spellings { looks_like_list, means_unknown, names_among, state_key }
 import ./splitting
 import ./state_sets { StateSet, max_states }
 import ./studies { Study, max_traits }
-import ./traits { Trait, lists_several, means_unknown }
+import ./traits { Trait }
 
 pub data Refusal { message: Text }
 
@@ -58,11 +58,13 @@ pub fn read(text: Str, study: Study) -> Reading fails Refusal {
 
   used = body.filter(row => in_tree.has(row[0]))
   species = used.map(row => in_tree.get(row[0]) else panic("it was just found"))
-  as_spelled = used.map(row => row[0])
   var columns = List<Trait>(), case_clashes = List<CaseClash>()
   for position in 1..header.size {
     cells: List<Text> = used.map(row => row.get(position) else "")
-    meanings = known_cells(header[position], as_spelled, cells)
+    meanings = spellings.known_cells(cells) catch unclear {
+      fail unclear_list(header[position], used[unclear.row][0], cells[unclear.row])
+    }
+
     columns.push(read_column(header[position], species, cells, meanings))
     groups = differing_in_case(names_among(meanings))
     if not groups.is_empty() {
@@ -102,25 +104,11 @@ fn shape_problem(header: [Text], body: [List<Text>]) -> Text? {
   "The row for “{long_row[0]}” has more cells than the first row."
 }
 
-// The names that each kind of known cell lists. `species` has each row's name as the table spells
-// it.
-fn known_cells(heading: Str, species: [Text], cells: [Text]) -> Map<Text, List<Text>>
-    fails Refusal {
-  var meanings = Map<Text, List<Text>>()
-  for row, cell in cells {
-    if meanings.has(cell) { continue }
-    meanings[cell] = spellings.names_in(cell) else fail Refusal {
-      message: "“{heading}” has a cell with several states, “{cell}”, for “{species[row]}”. Join them by “/”, or write “?”.",
-    }
+// `species` is as the table spells it.
+fn unclear_list(heading: Str, species: Str, cell: Str) -> Refusal {
+  Refusal {
+    message: "“{heading}” has a cell with several states, “{cell}”, for “{species}”. Join them by “/”, or write “?”.",
   }
-
-  words = names_among(meanings)
-  meanings.retain((_, listed) => not listed.any(word => means_unknown(word, words)))
-  meanings
-}
-
-fn names_among(meanings: Map<Text, List<Text>>) -> List<Text> {
-  Set.of(meanings.values().flat_map(listed => listed)).into_list()
 }
 
 // `species` has each row's name in the tree.
@@ -176,7 +164,7 @@ fn with_at_least_two(states: [Text]) -> List<Text> {
   }
 
   // After "not", a name such as "or less" would read as a list.
-  [only, if lists_several("not {only}") { "other" } else { "not {only}" }]
+  [only, if looks_like_list("not {only}") { "other" } else { "not {only}" }]
 }
 
 pub fn write(study: Study) -> Text {

@@ -446,7 +446,7 @@ test "any name of up to three pieces is pasted back, alone and on either side of
         .map(unit => choices[number / unit % choices.size])
         .join("")
     )
-    if traits.is_always_unknown(name) { continue }
+    if spellings.is_always_unknown(name) { continue }
     cases: List<List<Text>> = [[name], [name, "1"], ["1", name], [name, name, name]]
     for states in cases {
       expect spellings.names_in(spellings.cell_for(states)) == states

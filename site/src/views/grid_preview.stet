@@ -1,4 +1,5 @@
 // Shows how a table or a matrix was understood, before it's used.
+import ../rules/spellings { has_base_codes }
 import ../rules/spreadsheet { Reading }
 import ../wording
 
@@ -53,7 +54,8 @@ fn warnings(reading: Reading) -> List<Text> {
     )
   }
 
-  coded = reading.columns.filter(column => column.has_base_codes()).map(column => "“{column.name}”")
+  coded =
+    reading.columns.filter(column => has_base_codes(column.states)).map(column => "“{column.name}”")
   if not coded.is_empty() {
     found.push(
       "N, R and Y are counted as states in {first_three(coded)}. Write “?” for an uncertain base."

@@ -2,7 +2,7 @@
 import scan { Scanner }
 import ../names
 import ../spreadsheet { Refusal }
-import ../traits { means_unknown, with_plain_dash }
+import ../spellings { means_unknown, with_plain_dash }
 import ./blocks { Block, read_name, read_names }
 
 // `states` has a label for each of the first symbols. A label that's missing is blank.
