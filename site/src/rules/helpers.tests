@@ -1,6 +1,8 @@
 // Small trees and traits for the rules' tests, and a slow model that tries every history.
 import csv
+import ./grid_csv
 import ./newick
+import ./spreadsheet
 import ./state_sets { State, StateSet }
 import ./studies { Study }
 import ./traits { Trait }
@@ -219,4 +221,9 @@ pub fn likeness(study: Study, column: Trait) -> List<List<Text>> {
     )
     .filter(having => not having.is_empty())
     .sorted()
+}
+
+// The study's traits, once its grid has been exported and read as a table.
+pub fn pasted_back(study: Study) -> List<Trait> {
+  (spreadsheet.read(grid_csv.write(study), study) catch e { panic("{e.message}") }).columns
 }

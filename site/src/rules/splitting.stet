@@ -1,7 +1,21 @@
 // Splits the text of a table into rows and cells.
 import csv
+import ./names
+import ./readings { Refusal }
 
-pub fn rows(text: Str) -> List<List<Text>> fails csv.ParseError {
+// The rows that have anything in them, tidied and without the empty cells at their ends.
+pub fn rows_of(text: Str) -> List<List<Text>> fails Refusal {
+  var rows = split(text) catch e { fail Refusal { message: "The table can't be read: {e}." } }
+
+  for edit row in rows {
+    row = row.map(cell => names.tidy(csv.unescape_formula(cell)))
+    while row.last() == "" { _ = row.pop() }
+  }
+
+  rows.filter(row => not row.is_empty())
+}
+
+fn split(text: Str) -> List<List<Text>> fails csv.ParseError {
   unmarked = text.strip_prefix("\u{feff}") else text
   if has_tab_in_headings(unmarked) { return csv.rows(with_stray_quotes_kept(unmarked), '\t') }
 

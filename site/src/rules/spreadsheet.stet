@@ -1,42 +1,12 @@
-// Reads and writes the grid as a table, with a row for each species and a column for each trait.
-import csv
+// Reads the grid from a table, with a row for each species and a column for each trait.
 import unicode
 import ./names
-import ./spellings { looks_like_list, means_unknown, names_among, state_key }
-import ./splitting
+import ./readings { CaseClash, Reading, Refusal, too_many_states }
+import ./spellings { looks_like_list, names_among, state_key }
+import ./splitting { rows_of }
 import ./state_sets { StateSet, max_states }
 import ./studies { Study, max_traits }
 import ./traits { Trait }
-
-pub data Refusal { message: Text }
-
-// Each of `groups` has spellings in this column that differ only in case, and so are one state.
-pub data CaseClash { column: Text, groups: List<List<Text>> }
-
-// `strangers` are the table's species that aren't in the tree, and `missing` are the tree's that
-// aren't in the table. `notes` say what else the source had that isn't used.
-pub data Reading {
-  columns: List<Trait>,
-  strangers: List<Text>,
-  missing: List<Text>,
-  case_clashes: List<CaseClash> = [],
-  notes: List<Text> = [],
-}
-
-// `listed` has the species of the source's rows, as it spells them.
-pub fn Reading.new(take columns: List<Trait>, listed: [Text], study: Study) -> Reading {
-  in_tree = study.matches(listed)
-  found = in_tree.values()
-  Reading {
-    columns,
-    strangers: listed.filter(name => not in_tree.has(name)),
-    missing: study.tree.species().filter(name => not found.has(name)),
-  }
-}
-
-pub fn too_many_states(heading: Str, count: Size) -> Refusal {
-  Refusal { message: "“{heading}” has {count} states, and a trait can have up to {max_states}." }
-}
 
 // The first of each pair means that a feature is absent, so it's given the quiet color.
 const opposites: List<(Text, Text)> = [
@@ -73,20 +43,6 @@ pub fn read(text: Str, study: Study) -> Reading fails Refusal {
   }
 
   Reading { ..Reading(columns, listed, study), case_clashes }
-}
-
-// The rows that have anything in them, without the empty cells at their ends.
-fn rows_of(text: Str) -> List<List<Text>> fails Refusal {
-  var rows = splitting.rows(text) catch e {
-    fail Refusal { message: "The table can't be read: {e}." }
-  }
-
-  for edit row in rows {
-    row = row.map(cell => names.tidy(csv.unescape_formula(cell)))
-    while row.last() == "" { _ = row.pop() }
-  }
-
-  rows.filter(row => not row.is_empty())
 }
 
 fn shape_problem(header: [Text], body: [List<Text>]) -> Text? {
@@ -165,50 +121,4 @@ fn with_at_least_two(states: [Text]) -> List<Text> {
 
   // After "not", a name such as "or less" would read as a list.
   [only, if looks_like_list("not {only}") { "other" } else { "not {only}" }]
-}
-
-pub fn write(study: Study) -> Text {
-  var writer = csv.Writer.for_people(',')
-  writer.write_row(["Species"] + study.columns.map(column => column.name))
-  species = study.tree.species()
-  columns = study.columns.map(column => cells_of(column, species))
-  for row, name in species { writer.write_row([name] + columns.map(cells => cells[row])) }
-
-  // The writer doesn't quote a bar. One cell in quotes keeps the table from being split at those.
-  var text = writer.take_text()
-  has_bar = study.columns.any(column => column.name.has('|'))
-  if has_bar and text.strip_prefix("Species") is some(rest) { text = `"Species"` + rest }
-
-  // Excel needs this mark to read the file as UTF-8.
-  "\u{feff}{text}"
-}
-
-// A state that would be misread goes in brackets. This column may make it unknown, as "-" is when
-// no species has "+", or join it to another, as with 1 and 1.0.
-fn cells_of(column: Trait, species: [Text]) -> List<Text> {
-  cells = species.map(name => column.cell_of(name))
-  kinds = Set.of(cells).into_list().filter(cell => not cell.is_empty())
-  painted = kinds.flat_map(cell => cell.list()).map(state => column.states[state])
-  var words: List<Text> = column.states
-  for state, name in column.states {
-    is_misread = means_unknown(name, painted)
-      or column.states[..state].any(
-        earlier => painted.has(earlier) and state_key(earlier) == state_key(name)
-      )
-    if is_misread { words[state] = bracketed(name, words) }
-  }
-
-  spelled =
-    Map.of(kinds, cell => (cell, spellings.cell_for(cell.list().map(state => words[state]))))
-  cells.map(cell => spelled.get(cell) else "?")
-}
-
-// Adds as many brackets as it takes to differ from the names that are taken.
-fn bracketed(name: Str, taken: [Text]) -> Text {
-  var spelling = "[{name}]"
-  while taken.any(other => names.key_of(other) == names.key_of(spelling)) {
-    spelling = "[{spelling}]"
-  }
-
-  spelling
 }

@@ -1,7 +1,9 @@
+import csv
 import ./drafts { Draft }
+import ./grid_csv { write }
 import ./helpers {
-  AnyCell, likeness, named_cells, six_species, species_name, study_of, table_with, trait_with,
-  tree_of,
+  AnyCell, likeness, named_cells, pasted_back, six_species, species_name, study_of, table_with,
+  trait_with, tree_of,
 }
 import ./parsimony
 import ./state_sets { State }
@@ -104,7 +106,7 @@ test "a written grid reads back with the same cells" (cells: [AnyCell; 4]) {
   var column = trait_with(cells)
   column.name = `=Tail, "long"`
   original = Study { title: "", tree: tree_of("((A,B),(C,D))"), columns: [column] }
-  again = read(write(original), original).columns[0]
+  again = pasted_back(original)[0]
   expect again.name == column.name
   expect sorted_cells(original, again) == sorted_cells(original, column)
 }
@@ -116,7 +118,7 @@ test "an exported “-” is still known when no species has “+”" {
   }
 
   original = Study { title: "", tree: tree_of("((A,B),(C,D))"), columns: [column] }
-  again = read(write(original), original).columns[0]
+  again = pasted_back(original)[0]
   expect again.cells.size == 4 and parsimony.fewest_changes(original.tree, again) == 2
 }
 
@@ -371,7 +373,7 @@ test "the trait editor takes every way of listing as a name, and its export is o
   column.paint("A", 0)
   column.paint("B", 1)
   study = Study { ..study_of(six_species), columns: [column] }
-  expect likeness(study, read(write(study), study).columns[0]) == likeness(study, column)
+  expect likeness(study, pasted_back(study)[0]) == likeness(study, column)
 }
 
 // With its second state painted too, since the page makes that one up if the table has no other.
@@ -382,7 +384,7 @@ test "any trait that a table gives can be saved in the editor, exported and past
   expect study.columns[0].states.has(name) and Draft.of(study.columns[0]).problem([]) is none
   study.columns[0].paint("B", 0)
   study.columns[0].paint("C", 1)
-  expect read(write(study), study).columns[0].states.sorted() == study.columns[0].states.sorted()
+  expect pasted_back(study)[0].states.sorted() == study.columns[0].states.sorted()
 }
 
 const pieces: List<Text> = [
@@ -427,7 +429,7 @@ test "whatever the editor calls three states, their cells are exported and paste
   if draft.problem([]) is not none { return }
   column = draft.applied_to(trait_with(cells))
   study = Study { ..study_of(six_species), columns: [column] }
-  again = read(write(study), study).columns[0]
+  again = pasted_back(study)[0]
   expect likeness(study, again) == likeness(study, column)
 
   // Only these two are renamed, where they'd be unknown.
@@ -467,7 +469,7 @@ test "an export joins states by “or”, and marks a name that's spelled like a
     "`red, brown` or `\{AG}`",
     "?",
   ]
-  expect read(write(study), study).columns == [column]
+  expect pasted_back(study) == [column]
 }
 
 // What some of these mean depends on which of the others are in their column.
@@ -487,8 +489,7 @@ test "whichever states are painted, an exported grid is pasted back with the sam
     }
 
     original = Study { title: "", tree: tree_of("(A,B,C,D,E,F,G)"), columns: [column] }
-    expect likeness(original, read(write(original), original).columns[0])
-      == likeness(original, column)
+    expect likeness(original, pasted_back(original)[0]) == likeness(original, column)
   }
 }
 
@@ -514,7 +515,7 @@ test "names with separators, quotes and formulas are exported and pasted back" (
     columns: [column],
   }
 
-  again = read(write(original), original).columns[0]
+  again = pasted_back(original)[0]
   expect again.name == column.name and again.states.sorted() == column.states.sorted()
   expect again.state_of(name).map(known => again.states[known]) == column.states[1]
 }
@@ -616,8 +617,7 @@ test "whichever states a saved trait has, its export is pasted back with the sam
     column.set_cell("I", StateSet.of([0, states.size - 1]))
 
     original = Study { title: "", tree: tree_of("(A,B,C,D,E,F,G,H,I)"), columns: [column] }
-    expect likeness(original, read(write(original), original).columns[0])
-      == likeness(original, column)
+    expect likeness(original, pasted_back(original)[0]) == likeness(original, column)
   }
 }
 
@@ -703,7 +703,7 @@ test "a trait whose states are spellings of one number is pasted back with the s
   expect draft.problem([]) is none
   column = draft.applied_to(trait_with(cells))
   study = Study { ..study_of(six_species), columns: [column] }
-  expect likeness(study, read(write(study), study).columns[0]) == likeness(study, column)
+  expect likeness(study, pasted_back(study)[0]) == likeness(study, column)
 }
 
 test "only a state is the same with a point and zeros, and only if it's a whole number" {
@@ -782,7 +782,7 @@ test "an export is pasted back however much of its punctuation looks like separa
   for row, name in species { column.paint(name, State(row)) }
   tree = tree_of("({species.map(name => "'{name.replace("'", "''")}'").join(",")})")
   study = Study { title: "", tree, columns: [column] }
-  expect read(write(study), study).columns == [column]
+  expect pasted_back(study) == [column]
 }
 
 fn in_quotes(cell: Str) -> Text { `"` + cell.replace(`"`, `""`) + `"` }
@@ -879,7 +879,7 @@ test "an export is pasted back with bars in its headings and in every species" {
   column.paint("gi|1", 0)
   column.paint("gi|2", 1)
   study = Study { title: "", tree: tree_of("('gi|1','gi|2')"), columns: [column] }
-  expect read(write(study), study).columns == [column]
+  expect pasted_back(study) == [column]
 }
 
 test "an export's first heading is in quotes just if a trait's name has a bar" {

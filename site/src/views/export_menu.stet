@@ -4,8 +4,8 @@ import icons { Icon }
 import widgets/menus
 import widgets/toasts
 import ../changes_csv
+import ../rules/grid_csv
 import ../rules/newick
-import ../rules/spreadsheet
 import ../state/editor
 import ../state/results
 import ../wording
@@ -19,7 +19,7 @@ pub view ExportMenu() {
     <menus.MenuItem on.click={download("{newick.write(editor.study.tree)}\n", ".nwk")}>
       "Download the tree"
     </menus.MenuItem>
-    <menus.MenuItem on.click={download(spreadsheet.write(editor.study), ".csv")}>
+    <menus.MenuItem on.click={download(grid_csv.write(editor.study), ".csv")}>
       "Download the grid as CSV"
     </menus.MenuItem>
     <menus.MenuItem

@@ -1,6 +1,6 @@
 // Shows how a table or a matrix was understood, before it's used.
+import ../rules/readings { Reading }
 import ../rules/spellings { has_base_codes }
-import ../rules/spreadsheet { Reading }
 import ../wording
 
 // `species_count` is that of the tree which the grid will go on.

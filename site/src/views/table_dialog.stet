@@ -2,7 +2,8 @@
 import widgets/dialog
 import ../rules/nexus/blocks { is_nexus }
 import ../rules/nexus/files
-import ../rules/spreadsheet { Reading }
+import ../rules/readings { Reading }
+import ../rules/spreadsheet
 import ../rules/studies { Study }
 import ../state/editor
 import ./dialogs

@@ -2,7 +2,7 @@
 import scan { Scanner }
 import unicode
 import ../names
-import ../spreadsheet { Refusal }
+import ../readings { Refusal }
 
 // `name` is in lower case. Comments in `body` are blanked, so each byte is still as far past
 // `start` as it is in the file.

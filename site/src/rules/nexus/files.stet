@@ -2,7 +2,7 @@
 import scan
 import ../names
 import ../newick
-import ../spreadsheet { Reading, Refusal, too_many_states }
+import ../readings { Reading, Refusal, too_many_states }
 import ../state_sets { StateSet, max_states }
 import ../studies { Study }
 import ../traits { Trait }

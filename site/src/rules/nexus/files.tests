@@ -1,7 +1,7 @@
 import ../drafts { Draft }
 import ../helpers {
-  AnyCell, grown_tree, likeness, named_cells, published, published_without, six_species,
-  species_name, study_of, trait_with, tree_of,
+  AnyCell, grown_tree, likeness, named_cells, pasted_back, published, published_without,
+  six_species, species_name, study_of, trait_with, tree_of,
 }
 import ../parsimony
 
@@ -240,7 +240,7 @@ test "whatever its labels, a trait has its matrix's cells, and can be edited and
   var study = four_species()
   study.columns = read_grid("#NEXUS " + data_block("statelabels 1 {labeled};", rows), study).columns
   expect Draft.of(study.columns[0]).problem([]) is none
-  for column in [study.columns[0], spreadsheet.read(spreadsheet.write(study), study).columns[0]] {
+  for column in [study.columns[0], pasted_back(study)[0]] {
     expect likeness(study, column) == likeness(study, trait_with(cells))
   }
 }

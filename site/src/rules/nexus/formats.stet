@@ -2,7 +2,7 @@
 import scan { Scanner }
 import unicode
 import ../names
-import ../spreadsheet { Refusal }
+import ../readings { Refusal }
 import ./blocks { Block }
 
 // A cell, by its symbols' places among the declared ones. One with no symbol is unknown.

@@ -1,7 +1,7 @@
 // Names the traits of a NEXUS matrix, and their states.
 import scan { Scanner }
 import ../names
-import ../spreadsheet { Refusal }
+import ../readings { Refusal }
 import ../spellings { means_unknown, with_plain_dash }
 import ./blocks { Block, read_name, read_names }
 

@@ -2,7 +2,7 @@
 import scan { Scanner }
 import unicode
 import ../names
-import ../spreadsheet { Refusal }
+import ../readings { Refusal }
 import ../studies { max_traits }
 import ./blocks { Block }
 import ./formats { Entry, Format, settings_of }
