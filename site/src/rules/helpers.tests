@@ -2,6 +2,7 @@
 import csv
 import ./grid_csv
 import ./newick
+import ./parsimony
 import ./spreadsheet
 import ./state_sets { State, StateSet }
 import ./studies { Study }
@@ -17,6 +18,10 @@ pub fn species_name(number: Int) -> Text { "{Char(u8('A' + number))}" }
 pub const six_species = "(((A,B),(C,D)),(E,F));"
 
 pub fn study_of(newick: Str) -> Study { Study.blank(tree_of(newick)) }
+
+pub fn study_with(column: Trait, newick: Str = six_species) -> Study {
+  Study { ..study_of(newick), columns: [column] }
+}
 
 // The deepest tree of this many species, which are named s1, s2 and so on.
 pub fn ladder(count: Int) -> Text {
@@ -174,12 +179,21 @@ pub fn joinings(branches: [Text]) -> List<Text> {
   all
 }
 
-// These species' cells by the names of their states, as in "red red/blue ?".
-pub fn named_cells(column: Trait, species: [Text]) -> Text {
-  species
+// The names of each species' states, from the top of the tree, whatever order the trait has them
+// in.
+pub fn sorted_cells(study: Study, column: Trait) -> List<List<Text>> {
+  study.tree.species()
+    .map(species => column.cell_of(species).list().map(state => column.states[state]).sorted())
+}
+
+// A trait's name, its states, its cells from the top of the tree and its changes, as in
+// "Color (red, blue): red red/blue blue ?: 1".
+pub fn described(tree: Tree, column: Trait) -> Text {
+  cells = tree.species()
     .map(name => column.cell_of(name).list().map(state => column.states[state]).join("/"))
     .map(cell => if cell.is_empty() { "?" } else { cell })
-    .join(" ")
+  changes = parsimony.fewest_changes(tree, column)
+  "{column.name} ({column.states.join(", ")}): {cells.join(" ")}: {changes}"
 }
 
 pub const published = """

@@ -2,70 +2,77 @@ import csv
 import ./drafts { Draft }
 import ./grid_csv { write }
 import ./helpers {
-  AnyCell, likeness, named_cells, pasted_back, six_species, species_name, study_of, table_with,
-  trait_with, tree_of,
+  AnyCell, described, likeness, pasted_back, six_species, sorted_cells, species_name, study_of,
+  study_with, table_with, trait_with,
 }
 import ./parsimony
 import ./state_sets { State }
 
-fn study() -> Study { study_of("(A,(B,(C,Sea_turtle)))") }
-
-// The states of a table's first trait, and its cells from the top of the tree.
-fn first_column(text: Str) -> (List<Text>, Text) {
-  column = (read(text, study()) catch e { panic("{e.message}") }).columns[0]
-  (
-    column.states,
-    study().tree
-      .species()
-      .map(name => column.state_of(name).map(state => "{state}") else "?")
-      .join(""),
-  )
+// Each trait of a table, or else why it's refused.
+fn traits_in(text: Str, newick: Str = six_species) -> List<Text> {
+  study = study_of(newick)
+  reading = read(text, study) catch e { return [e.message] }
+  reading.columns.map(column => described(study.tree, column))
 }
 
-fn refusal(text: Str) -> Text? {
-  _ = read(text, study()) catch e { return e.message }
+fn refusal(text: Str, newick: Str = six_species) -> Text? {
+  _ = read(text, study_of(newick)) catch e { return e.message }
   none
 }
+
+// How a table of one trait is read, with these cells from A downward.
+fn reading_of(cells: [Text]) -> Reading {
+  read(table_with(cells), study_of(six_species)) catch e { panic("{e.message}") }
+}
+
+const with_turtle = "(A,(B,(C,Sea_turtle)))"
 
 test "rows are matched by name, in any order and with any usual separator" {
   separator = each(",", "\t", ";")
   text =
     "Species,Wings,Legs\nsea_turtle,No,4\n\nB,Yes,2\nMoth,yes,6\nA, no ,\n".replace(",", separator)
-  expect first_column(text) == (["No", "Yes"], "01?0")
-  reading = read(text, study())
+  expect traits_in(text, newick: with_turtle)
+    == ["Wings (No, Yes): No Yes ? No: 1", "Legs (2, 4): ? 2 ? 4: 1"]
+  reading = read(text, study_of(with_turtle))
   expect reading.strangers == ["Moth"] and reading.missing == ["C"]
   expect reading.columns[1].states == ["2", "4"]
 }
 
 test "the ways to write unknown aren't states" {
-  expect first_column(",x\nA,?\nB,NA\nC,-\nSea turtle\n") == (["absent", "present"], "????")
-  expect first_column(",x\nA,G\nB,N\nC,-\nSea turtle,A") == (["A", "G"], "1??0")
-  expect first_column(",x\nA,+\nB,-\nC,?") == (["-", "+"], "10??")
-  expect first_column(",x\nA,Y\nB,N") == (["N", "Y"], "10??")
+  expect traits_in(",x\nA,?\nB,NA\nC,-\nSea turtle\n", newick: with_turtle)
+    == ["x (absent, present): ? ? ? ?: 0"]
+  expect traits_in(",x\nA,G\nB,N\nC,-\nSea turtle,A", newick: with_turtle)
+    == ["x (A, G): G ? ? A: 1"]
+  expect traits_in(",x\nA,+\nB,-\nC,?", newick: with_turtle) == ["x (-, +): + - ? ?: 1"]
+  expect traits_in(",x\nA,Y\nB,N", newick: with_turtle) == ["x (N, Y): Y N ? ?: 1"]
 }
 
 test "N is still unknown in a column of DNA that also has NA" {
-  expect first_column(",x\nA,G\nB,N\nC,NA\nSea turtle,A") == (["A", "G"], "1??0")
+  expect traits_in(",x\nA,G\nB,N\nC,NA\nSea turtle,A", newick: with_turtle)
+    == ["x (A, G): G ? ? A: 1"]
 }
 
 test "a state is the same with an underscore or a no-break space between its words" {
-  expect first_column(",x\nA,dark red\nB,dark_red\nC,dark\u{a0}red\nSea turtle,blue")
-    == (["dark red", "blue"], "0001")
+  expect traits_in(
+    ",x\nA,dark red\nB,dark_red\nC,dark\u{a0}red\nSea turtle,blue",
+    newick: with_turtle,
+  ) == ["x (dark red, blue): dark red dark red dark red blue: 1"]
 }
 
 test "a species is found with a no-break space between its words" {
-  expect read(",x\nA,0\nSea\u{a0}turtle,1", study()).strangers.is_empty()
+  expect read(",x\nA,0\nSea\u{a0}turtle,1", study_of(with_turtle)).strangers.is_empty()
 }
 
 test "a column with one state gets a second" {
-  expect first_column(",x\nA,present") == (["absent", "present"], "1???")
-  expect first_column(",x\nA,red") == (["red", "not red"], "0???")
+  expect traits_in(",x\nA,present", newick: with_turtle)
+    == ["x (absent, present): present ? ? ?: 0"]
+  expect traits_in(",x\nA,red", newick: with_turtle) == ["x (red, not red): red ? ? ?: 0"]
   for (cell, states) in [
     ("or less", ["or less", "other"]),
     ("YES", ["no", "YES"]),
     ("none", ["none", "some"]),
   ] {
-    expect read(table_with(List.filled(6, Text(cell))), study_of(six_species)).columns[0].states
+    expect reading_of(List.filled(6, Text(cell))).columns[0].states
       == states.map(state => Text(state))
   }
 }
@@ -91,21 +98,14 @@ test "a table that would be misread is refused" {
 test "a trait can't have more states than there are colors" {
   nine = List.filled_by(9, n => "s{n}")
   table_text = "s,x\n" + nine.map(name => "{name},{name}").join("\n")
-  expect read(table_text, study_of("({nine.join(",")})")) fails Refusal {
-    message: "“x” has 9 states, and a trait can have up to 8.",
-  }
-}
-
-// The names in each cell, whatever order the trait has its states in.
-fn sorted_cells(study: Study, column: Trait) -> List<List<Text>> {
-  study.tree.species()
-    .map(species => column.cell_of(species).list().map(state => column.states[state]).sorted())
+  expect refusal(table_text, newick: "({nine.join(",")})")
+    == "“x” has 9 states, and a trait can have up to 8."
 }
 
 test "a written grid reads back with the same cells" (cells: [AnyCell; 4]) {
   var column = trait_with(cells)
   column.name = `=Tail, "long"`
-  original = Study { title: "", tree: tree_of("((A,B),(C,D))"), columns: [column] }
+  original = study_with(column, newick: "((A,B),(C,D))")
   again = pasted_back(original)[0]
   expect again.name == column.name
   expect sorted_cells(original, again) == sorted_cells(original, column)
@@ -117,13 +117,13 @@ test "an exported “-” is still known when no species has “+”" {
     column.paint(species, State(state))
   }
 
-  original = Study { title: "", tree: tree_of("((A,B),(C,D))"), columns: [column] }
+  original = study_with(column, newick: "((A,B),(C,D))")
   again = pasted_back(original)[0]
   expect again.cells.size == 4 and parsimony.fewest_changes(original.tree, again) == 2
 }
 
 test "any text is either refused or read" (header: Text, first: Text, second: Text) {
-  reading = read("s,{header}\nA,{first}\nB,{second}", study()) catch _ { return }
+  reading = read("s,{header}\nA,{first}\nB,{second}", study_of(with_turtle)) catch _ { return }
   expect not reading.columns.is_empty()
 }
 
@@ -139,25 +139,13 @@ test "a column is read alike however its unknown cells are spelled" {
   for spelling in unknowns {
     for number in 0..codes.size.pow(3) {
       known = [1, codes.size, codes.size.pow(2)].map(unit => codes[number / unit % codes.size])
-      expect read(table_with(known + [spelling]), study_of(six_species)).columns
-        == read(table_with(known), study_of(six_species)).columns
+      expect reading_of(known + [spelling]).columns == reading_of(known).columns
     }
   }
 }
 
 fn several_states(cell: Str, species: Str) -> Text {
   "“X” has a cell with several states, “{cell}”, for “{species}”. Join them by “/”, or write “?”."
-}
-
-fn refusal_of_six(text: Str) -> Text? {
-  _ = read(text, study_of(six_species)) catch e { return e.message }
-  none
-}
-
-// The cells of a table's one trait, as in "0 1/2 ?".
-fn read_back(cells: [Text]) -> Text {
-  reading = read(table_with(cells), study_of(six_species)) catch e { panic("{e.message}") }
-  named_cells(reading.columns[0], study_of(six_species).tree.species()[..cells.size])
 }
 
 test "the usual ways to list two states are read" {
@@ -176,11 +164,15 @@ test "the usual ways to list two states are read" {
     "(0 or 1)",
     "0/1/0",
   )
-  expect read_back(["0", "0", cell, "0", "1", "1"]) == "0 0 0/1 0 1 1"
-  expect read_back(["A/G", "herb & shrub", "WA/OR"]) == "A/G herb/shrub WA/OR"
-  expect read_back(["WA | OR | CA", "WA / OR / CA"]) == "WA/OR/CA WA/OR/CA"
-  expect read_back(["G", `{AG}`, "[A G]", "(AG)", "(U,C)", "[GG]"]) == "G A/G A/G A/G C/U G"
-  expect read_back(["red (dark) or blue", "[10-20]/[20-30]"]) == "red (dark)/blue [10-20]/[20-30]"
+  expect traits_in(table_with(["0", "0", cell, "0", "1", "1"])) == ["X (0, 1): 0 0 0/1 0 1 1: 1"]
+  expect traits_in(table_with(["A/G", "herb & shrub", "WA/OR"]))
+    == ["X (A, G, herb, shrub, WA, OR): A/G herb/shrub WA/OR ? ? ?: 2"]
+  expect traits_in(table_with(["WA | OR | CA", "WA / OR / CA"]))
+    == ["X (WA, OR, CA): WA/OR/CA WA/OR/CA ? ? ? ?: 0"]
+  expect traits_in(table_with(["G", `{AG}`, "[A G]", "(AG)", "(U,C)", "[GG]"]))
+    == ["X (A, C, G, U): G A/G A/G A/G C/U G: 1"]
+  expect traits_in(table_with(["red (dark) or blue", "[10-20]/[20-30]"]))
+    == ["X (red (dark), blue, [10-20], [20-30]): red (dark)/blue [10-20]/[20-30] ? ? ? ?: 1"]
 }
 
 test "a list that could be misread is refused" {
@@ -206,22 +198,24 @@ test "a list that could be misread is refused" {
     "a; b/c",
     "a&(Or annual)",
   )
-  expect refusal_of_six(table_with(["0", "0", cell, "0", "1", "1"])) == several_states(cell, "C")
+  expect refusal(table_with(["0", "0", cell, "0", "1", "1"])) == several_states(cell, "C")
 }
 
 test "an unknown part makes a cell unknown, and its other parts aren't states" {
   cell = each("2/?", "?|2", "2 or N/A", "#N/A & 2", "NA/2", "2/-", "2/–", `{2?}`, "(?, 2)")
-  expect outcome(["1", cell, "1", "1", cell, "1"]) == (["0", "1"], "1?11?1", 0)
+  expect traits_in(table_with(["1", cell, "1", "1", cell, "1"])) == ["X (0, 1): 1 ? 1 1 ? 1: 0"]
 
   // N and "-" go by all the names in their column.
-  expect read_back(["A/N", "N", "A/G", `{CT}`]) == "? ? A/G C/T"
-  expect read_back(["B/N", "N", "A"]) == "N/B N A"
-  expect read_back(["+/-", "−"]) == "-/+ -"
+  expect traits_in(table_with(["A/N", "N", "A/G", `{CT}`]))
+    == ["X (A, C, G, T): ? ? A/G C/T ? ?: 1"]
+  expect traits_in(table_with(["B/N", "N", "A"])) == ["X (N, A, B): N/B N A ? ? ?: 1"]
+  expect traits_in(table_with(["+/-", "−"])) == ["X (-, +): -/+ - ? ? ? ?: 0"]
 }
 
 test "the limit on states counts those in lists" {
-  expect read_back([`{0123}`, "4/5/6/7"]) == "0/1/2/3 4/5/6/7"
-  expect refusal_of_six(table_with([`{0123}`, "4/5/6/7/8"]))
+  expect traits_in(table_with([`{0123}`, "4/5/6/7"]))
+    == ["X (0, 1, 2, 3, 4, 5, 6, 7): 0/1/2/3 4/5/6/7 ? ? ? ?: 1"]
+  expect refusal(table_with([`{0123}`, "4/5/6/7/8"]))
     == "“X” has 9 states, and a trait can have up to 8."
 }
 
@@ -236,7 +230,7 @@ test "a cell that only looks a little like a list is one state" {
     (["2+", "2+", "1", "1", "10", "10"], ["2+", "1", "10"], 2),
   ]
   for (cells, states, changes) in cases {
-    column = read(table_with(cells), study_of(six_species)).columns[0]
+    column = reading_of(cells).columns[0]
     expect column.states == states
     expect parsimony.fewest_changes(study_of(six_species).tree, column) == changes
     for row, cell in cells {
@@ -346,7 +340,7 @@ test "a column is refused at its first unclear list, and otherwise each cell has
 
   text = table_with(cells, each(',', '\t', ';'))
   if entries.find_where(entry => entry is :several(listing) and listing.is_refused()) is some(row) {
-    expect refusal_of_six(text) == several_states(cells[row], species_name(row))
+    expect refusal(text) == several_states(cells[row], species_name(row))
     return
   }
 
@@ -358,7 +352,7 @@ test "a column is refused at its first unclear list, and otherwise each cell has
 
   count = Set.of(meant.flat_map(listed => listed)).size
   if count > max_states {
-    expect refusal_of_six(text) == "“X” has {count} states, and a trait can have up to 8."
+    expect refusal(text) == "“X” has {count} states, and a trait can have up to 8."
   } else {
     expect sorted_cells(study_of(six_species), read(text, study_of(six_species)).columns[0])
       == meant
@@ -372,15 +366,14 @@ test "the trait editor takes every way of listing as a name, and its export is o
   expect Draft.of(column).problem([]) is none
   column.paint("A", 0)
   column.paint("B", 1)
-  study = Study { ..study_of(six_species), columns: [column] }
+  study = study_with(column)
   expect likeness(study, pasted_back(study)[0]) == likeness(study, column)
 }
 
 // With its second state painted too, since the page makes that one up if the table has no other.
 test "any trait that a table gives can be saved in the editor, exported and pasted back" {
   name = single_names[each(0..single_names.size)]
-  var study = study_of(six_species)
-  study.columns = read(table_with([name]), study).columns
+  var study = study_with(reading_of([name]).columns[0])
   expect study.columns[0].states.has(name) and Draft.of(study.columns[0]).problem([]) is none
   study.columns[0].paint("B", 0)
   study.columns[0].paint("C", 1)
@@ -428,7 +421,7 @@ test "whatever the editor calls three states, their cells are exported and paste
 
   if draft.problem([]) is not none { return }
   column = draft.applied_to(trait_with(cells))
-  study = Study { ..study_of(six_species), columns: [column] }
+  study = study_with(column)
   again = pasted_back(study)[0]
   expect likeness(study, again) == likeness(study, column)
 
@@ -460,7 +453,7 @@ test "an export joins states by “or”, and marks a name that's spelled like a
   var column = Trait("X", ["N", "A", "absent or reduced", "red, brown", `{AG}`])
   cells: List<List<State>> = [[0, 1], [2], [1, 2], [3], [3, 4], []]
   for row, states in cells { column.set_cell(species_name(row), StateSet.of(states)) }
-  study = Study { ..study_of(six_species), columns: [column] }
+  study = study_with(column)
   expect rows_of(write(study))[1..].map(row => row[1]) == [
     "N or A",
     "`absent or reduced`",
@@ -488,7 +481,7 @@ test "whichever states are painted, an exported grid is pasted back with the sam
       if uses[row] == 2 { column.paint(species_name(row), states.find(name)) }
     }
 
-    original = Study { title: "", tree: tree_of("(A,B,C,D,E,F,G)"), columns: [column] }
+    original = study_with(column, newick: "(A,B,C,D,E,F,G)")
     expect likeness(original, pasted_back(original)[0]) == likeness(original, column)
   }
 }
@@ -509,11 +502,7 @@ test "names with separators, quotes and formulas are exported and pasted back" (
   if Draft.of(column).problem([]) is not none { return }
   column.paint(name, 1)
   column.paint("B", 0)
-  original = Study {
-    title: "",
-    tree: tree_of("('{name.replace("'", "''")}',B)"),
-    columns: [column],
-  }
+  original = study_with(column, newick: "('{name.replace("'", "''")}',B)")
 
   again = pasted_back(original)[0]
   expect again.name == column.name and again.states.sorted() == column.states.sorted()
@@ -521,7 +510,8 @@ test "names with separators, quotes and formulas are exported and pasted back" (
 }
 
 test "a refusal names the table's first such species, as the table spells it" {
-  expect refusal("s,X\nsea_turtle,1+2\nA,0+1") == several_states("1+2", "sea_turtle")
+  expect refusal("s,X\nsea_turtle,1+2\nA,0+1", newick: with_turtle)
+    == several_states("1+2", "sea_turtle")
 
   // A row that's left out has no cells to count.
   expect refusal("s,X\nMoth,0+1\nB,a") is none
@@ -545,7 +535,7 @@ test "two spellings are one name just when they have the same words, wherever th
   other: Spelling,
 ) {
   is_same = one.meaning == other.meaning
-  column = read(table_with([one.text(), other.text()]), study_of(six_species)).columns[0]
+  column = reading_of([one.text(), other.text()]).columns[0]
   expect (column.state_of("A") == column.state_of("B")) == is_same
   expect (Draft.of(Trait("X", [one.text(), other.text()])).problem([]) is not none) == is_same
   expect (refusal("s,{one.text()},{other.text()}\nA,0,1") is not none) == is_same
@@ -555,32 +545,21 @@ test "two spellings are one name just when they have the same words, wherever th
 }
 
 test "a list is read as one even after a single state that has the same words" {
-  expect read_back(["red_or_brown", "red or brown"]) == "red_or_brown red/brown"
-}
-
-// A column's states, its cells from A downward, and its changes.
-fn outcome(cells: [Text]) -> (List<Text>, Text, Int) {
-  study = study_of(six_species)
-  column = (read(table_with(cells), study) catch e { panic("{e.message}") }).columns[0]
-  states = study.tree.species().map(species => column.state_of(species))
-  (
-    column.states,
-    states.map(state => state.map(known => "{known}") else "?").join(""),
-    parsimony.fewest_changes(study.tree, column),
-  )
+  expect traits_in(table_with(["red_or_brown", "red or brown"]))
+    == ["X (red_or_brown, red, brown): red_or_brown red/brown ? ? ? ?: 1"]
 }
 
 test "missing data forces no change" {
   cell = each("NaN", "nan", "#N/A", "N.A.", "–", "—", "−")
-  expect outcome(["1", cell, "1", "1", cell, "1"]) == (["0", "1"], "1?11?1", 0)
+  expect traits_in(table_with(["1", cell, "1", "1", cell, "1"])) == ["X (0, 1): 1 ? 1 1 ? 1: 0"]
 }
 
 test "beside “+”, every dash is the one state “-”" {
-  expect outcome(["+", "+", "–", "-", "−", "—"]) == (["-", "+"], "110000", 1)
+  expect traits_in(table_with(["+", "+", "–", "-", "−", "—"])) == ["X (-, +): + + - - - -: 1"]
 }
 
 test "N is unknown in a column of RNA" {
-  expect outcome(["A", "N", "U", "U", "A", "N"]) == (["A", "U"], "0?110?", 1)
+  expect traits_in(table_with(["A", "N", "U", "U", "A", "N"])) == ["X (A, U): A ? U U A ?: 1"]
 }
 
 // The words of each pair have to be read alike.
@@ -597,8 +576,8 @@ test "in any company, a word is read as its equivalent is, in a table and in the
       // T and U are both bases, but they aren't the same one.
       if usual == "T" and (first == usual or second == usual) { continue }
       (one, another) = ([first, other, second], [first, usual, second])
-      expect likeness(study, read(table_with(one), study).columns[0])
-        == likeness(study, read(table_with(another), study).columns[0])
+      expect likeness(study, reading_of(one).columns[0])
+        == likeness(study, reading_of(another).columns[0])
       expect (Draft.of(Trait("X", one)).problem([]) is none)
         == (Draft.of(Trait("X", another)).problem([]) is none)
     }
@@ -616,14 +595,13 @@ test "whichever states a saved trait has, its export is pasted back with the sam
     for state in 0..states.size { column.paint(species_name(state), state) }
     column.set_cell("I", StateSet.of([0, states.size - 1]))
 
-    original = Study { title: "", tree: tree_of("(A,B,C,D,E,F,G,H,I)"), columns: [column] }
+    original = study_with(column, newick: "(A,B,C,D,E,F,G,H,I)")
     expect likeness(original, pasted_back(original)[0]) == likeness(original, column)
   }
 }
 
 fn case_groups(cells: [Text]) -> List<List<Text>> {
-  reading = read(table_with(cells), study_of(six_species)) catch e { panic("{e.message}") }
-  reading.case_clashes.flat_map(clash => clash.groups)
+  reading_of(cells).case_clashes.flat_map(clash => clash.groups)
 }
 
 test "only known cells of the tree's species clash, and only if they differ just in case" {
@@ -647,9 +625,11 @@ test "two spellings with the same joint clash just when they're one state and th
 }
 
 test "1 and 1.0 are one state, and 1.5 and 1.50 are two" {
-  expect outcome(["1", "1.0", "1", "0", "0.0", "0"]) == (["0", "1"], "111000", 2)
-  expect outcome(["1", "10", "1.0", "1.00", "1", "1"]) == (["1", "10"], "010000", 1)
-  expect outcome(["1.5", "1.50", "1.5", "1.5", "1.5", "1.5"]) == (["1.5", "1.50"], "010000", 1)
+  expect traits_in(table_with(["1", "1.0", "1", "0", "0.0", "0"])) == ["X (0, 1): 1 1 1 0 0 0: 2"]
+  expect traits_in(table_with(["1", "10", "1.0", "1.00", "1", "1"]))
+    == ["X (1, 10): 1 10 1 1 1 1: 1"]
+  expect traits_in(table_with(["1.5", "1.50", "1.5", "1.5", "1.5", "1.5"]))
+    == ["X (1.5, 1.50): 1.5 1.50 1.5 1.5 1.5 1.5: 1"]
 }
 
 const wholes: List<Text> = ["0", "1", "10", "100", "-1", "+1", "−2", "01"]
@@ -684,10 +664,7 @@ test "each number in a column, alone or in a list, is named as the first that's 
   spelled = given.map(number => number.text(shift))
   meant =
     given.map(number => (given.first_where(other => other.is_same(number)) else number).text(shift))
-  column = read(
-    table_with(spelled[..5] + ["{spelled[5]} or {spelled[6]}"]),
-    study_of(six_species),
-  ).columns[0]
+  column = reading_of(spelled[..5] + ["{spelled[5]} or {spelled[6]}"]).columns[0]
   expect sorted_cells(study_of(six_species), column)
     == meant[..5].map(name => List.filled(1, name)) + [Set.of(meant[5..]).into_list().sorted()]
 }
@@ -702,31 +679,21 @@ test "a trait whose states are spellings of one number is pasted back with the s
   if Set.of(draft.states.map(entry => entry.name)).size < 3 { return }
   expect draft.problem([]) is none
   column = draft.applied_to(trait_with(cells))
-  study = Study { ..study_of(six_species), columns: [column] }
+  study = study_with(column)
   expect likeness(study, pasted_back(study)[0]) == likeness(study, column)
 }
 
 test "only a state is the same with a point and zeros, and only if it's a whole number" {
-  reading = read("s,1,1.0\n1,v1,1.\n1.0,v1.0,1", study_of("(1,1.0)"))
-  expect reading.columns.map(column => named_cells(column, ["1", "1.0"])) == ["v1 v1.0", "1. 1"]
+  expect traits_in("s,1,1.0\n1,v1,1.\n1.0,v1.0,1", newick: "(1,1.0)")
+    == ["1 (v1, v1.0): v1 v1.0: 1", "1.0 (1., 1): 1. 1: 1"]
 }
 
 test "an export brackets a second spelling of a number only if some species has the first" {
-  var study = Study { ..study_of(six_species), columns: [Trait("X", ["1", "1.0"])] }
+  var study = study_with(Trait("X", ["1", "1.0"]))
   study.columns[0].paint("A", 1)
   expect rows_of(write(study))[1] == ["A", "1.0"]
   study.columns[0].paint("B", 0)
   expect rows_of(write(study))[1..3] == [["A", "[1.0]"], ["B", "1"]]
-}
-
-// Each trait as in "X: red blue ?, 1", which ends with its changes.
-fn traits_in(text: Str) -> List<Text> {
-  study = study_of(six_species)
-  reading = read(text, study) catch e { return [e.message] }
-  reading.columns.map(column => {
-    changes = parsimony.fewest_changes(study.tree, column)
-    "{column.name}: {named_cells(column, study.tree.species())}, {changes}"
-  })
 }
 
 test "an export whose names have semicolons is pasted back" {
@@ -735,8 +702,9 @@ test "an export whose names have semicolons is pasted back" {
     column.paint(species_name(row), if row < 2 { 0 } else { 1 })
   }
 
-  expect traits_in(write(Study { ..study_of(six_species), columns: [column] }))
-    == ["Skin; color:{" red; dull".repeat(2)}{" blue; bright".repeat(4)}, 1"]
+  expect traits_in(write(study_with(column))) == [
+    "Skin; color (red; dull, blue; bright):{" red; dull".repeat(2)}{" blue; bright".repeat(4)}: 1",
+  ]
 }
 
 test "a table with tabs may have commas in all of its names" {
@@ -750,15 +718,16 @@ test "a table with tabs may have commas in all of its names" {
     F\tshort, thick\tblue
     """
   expect traits_in(text) == [
-    "Tail, length:{" long, thin".repeat(2)}{" short, thick".repeat(4)}, 1",
-    "Skin, color, dorsal: red red red blue blue blue, 2",
+    "Tail, length (long, thin, short, thick):{" long, thin".repeat(2)}{" short, thick".repeat(4)}: 1",
+    "Skin, color, dorsal (red, blue): red red red blue blue blue: 2",
   ]
 }
 
 test "a table with tabs may have quotes that aren't round a whole cell" {
   text = "Species\tSize\nA\tunder 5\"\nB\tunder 5\""
     + ["C", "D", "E", "F", `"Aus" bus`].map(name => "\n{name}\tover 5\"").join("")
-  expect traits_in(text) == ["Size:{` under 5"`.repeat(2)}{` over 5"`.repeat(4)}, 1"]
+  expect traits_in(text)
+    == [`Size (under 5", over 5"):` + ` under 5"`.repeat(2) + ` over 5"`.repeat(4) + ": 1"]
   expect read(text, study_of(six_species)).strangers == [`"Aus" bus`]
 }
 
@@ -780,8 +749,8 @@ test "an export is pasted back however much of its punctuation looks like separa
   states = [punctuated("p", mark, chosen[3]), punctuated("q", mark, chosen[4])]
   var column = Trait(heading, if are_states_plain { ["p", "q"] } else { states })
   for row, name in species { column.paint(name, State(row)) }
-  tree = tree_of("({species.map(name => "'{name.replace("'", "''")}'").join(",")})")
-  study = Study { title: "", tree, columns: [column] }
+  newick = "({species.map(name => "'{name.replace("'", "''")}'").join(",")})"
+  study = study_with(column, newick: newick)
   expect pasted_back(study) == [column]
 }
 
@@ -878,7 +847,7 @@ test "an export is pasted back with bars in its headings and in every species" {
   var column = Trait("COI|site|12", ["A", "G"])
   column.paint("gi|1", 0)
   column.paint("gi|2", 1)
-  study = Study { title: "", tree: tree_of("('gi|1','gi|2')"), columns: [column] }
+  study = study_with(column, newick: "('gi|1','gi|2')")
   expect pasted_back(study) == [column]
 }
 

@@ -1,9 +1,8 @@
 import ../drafts { Draft }
 import ../helpers {
-  AnyCell, grown_tree, likeness, named_cells, pasted_back, published, published_without,
-  six_species, species_name, study_of, trait_with, tree_of,
+  AnyCell, described, grown_tree, likeness, pasted_back, published, published_without, six_species,
+  species_name, study_of, trait_with, tree_of,
 }
-import ../parsimony
 
 fn newick_in(text: Str) -> Text {
   newick.write((read_tree(text) catch e { return e.message }).tree)
@@ -82,13 +81,10 @@ fn five_species() -> Study {
 
 fn four_species() -> Study { study_of("((A,B),(C,D));") }
 
-// Each trait's name, its states, its cells from the top of the tree, and its changes.
-fn described(text: Str, study: Study) -> List<Text> {
+// Each trait of a file's matrix, or else why it's refused.
+fn matrix_in(text: Str, study: Study) -> List<Text> {
   reading = read_grid(text, study) catch e { return [e.message] }
-  reading.columns.map(column => {
-    cells = named_cells(column, study.tree.species())
-    "{column.name} ({column.states.join(", ")}): {cells}: {parsimony.fewest_changes(study.tree, column)}"
-  })
+  reading.columns.map(column => described(study.tree, column))
 }
 
 test "a matrix is put on the open tree, with labels of either kind" {
@@ -96,7 +92,7 @@ test "a matrix is put on the open tree, with labels of either kind" {
   apart = before
     + "charlabels Leaf_shape Petals _ Fruit; statelabels 1 round oval narrow, 2 'absent or reduced' large, 4 dry unknown;"
     + (rest?.cut(';').1 else "")
-  expect described(each(Text(published), apart, published_without("trees")), five_species()) == [
+  expect matrix_in(each(Text(published), apart, published_without("trees")), five_species()) == [
     "1. Leaf shape (round, oval, narrow): round round oval/narrow oval round: 1",
     "2. Petals (absent or reduced, large): absent or reduced absent or reduced large large absent or reduced: 1",
     "Character 3 (0, 1): 0 1 0 0/1 1: 2",
@@ -140,10 +136,10 @@ test "a fault in the matrix or in its labels is refused" {
     ),
     ("dry unknown", "a b c d e f g h i", "“4. Fruit” has 9 states, and a trait can have up to 8."),
   ] {
-    expect described(published.replace(right, wrong), five_species()) == [message]
+    expect matrix_in(published.replace(right, wrong), five_species()) == [message]
   }
 
-  expect described(published, four_species()) == ["No species in the matrix is in the tree."]
+  expect matrix_in(published, four_species()) == ["No species in the matrix is in the tree."]
 }
 
 test "an interleaved matrix of DNA is read, with its codes and its MATCHCHAR" {
@@ -166,7 +162,7 @@ test "an interleaved matrix of DNA is read, with its codes and its MATCHCHAR" {
       ;
     END;
     """
-  expect described(text, four_species()) == [
+  expect matrix_in(text, four_species()) == [
     "Character 1 (A, G): A A/G G G: 1",
     "Character 2 (C, T): C C/T C C: 0",
     "Character 3 (C, G, T): G C G C/T: 2",
@@ -182,7 +178,7 @@ test "the first matrix is used, and its species are matched as a table's are" {
   text =
     "#NEXUS " + data_block("", "b 7\nMoth 5\nA 2") + data_block("format datatype=protein;", "A W")
   reading = read_grid(text + "begin trees; tree broken = (; end;", four_species())
-  expect described(text, four_species()) == ["Character 1 (2, 7): 2 7 ? ?: 1"]
+  expect matrix_in(text, four_species()) == ["Character 1 (2, 7): 2 7 ? ?: 1"]
   expect reading.strangers == ["Moth"] and reading.missing == ["C", "D"]
   expect reading.notes == [
     "The first of 2 matrices is used.",
@@ -251,22 +247,19 @@ test "a file that's cut short or damaged anywhere is refused or read" {
   for at in "#NEXUS".size..published.size {
     for ending in ["", "'", "[", "(", ";", "=", ",", "\n", "é"] {
       text = published[..at] + ending + if ending.is_empty() { "" } else { published[at + 1..] }
-      expect not described(text, five_species()).is_empty() and not newick_in(text).is_empty()
+      expect not matrix_in(text, five_species()).is_empty() and not newick_in(text).is_empty()
     }
   }
 }
 
-fn changes_with(settings: Str, cells: Str) -> Text {
-  matrix = List.filled_by(6, row => "{species_name(row)} {cells[row..=row]}").join("\n")
-  text = "#NEXUS begin data; dimensions nchar=1; format {settings}; matrix\n{matrix}\n; end;"
-  study = study_of(six_species)
-  column = (read_grid(text, study) catch e { return e.message }).columns[0]
-  "{parsimony.fewest_changes(study.tree, column)}"
+fn read_as(settings: Str, cells: Str) -> List<Text> {
+  rows = List.filled_by(6, row => "{species_name(row)} {cells[row..=row]}").join("\n")
+  matrix_in("#NEXUS " + data_block("format {settings};", rows), study_of(six_species))
 }
 
 test "a state isn't taken for MISSING in another case, though a base's code may be" {
-  expect changes_with(each("", "RESPECTCASE ") + `SYMBOLS="n y" MISSING=N`, "ynynnn")
-    == "SYMBOLS has “n” and MISSING is “N”, which this page can't tell apart."
-  expect changes_with(`SYMBOLS="n y" MISSING=?`, "ynynnn") == "2"
-  expect changes_with("DATATYPE=DNA MISSING=N", "AnACCC") == "2"
+  expect read_as(each("", "RESPECTCASE ") + `SYMBOLS="n y" MISSING=N`, "ynynnn")
+    == ["SYMBOLS has “n” and MISSING is “N”, which this page can't tell apart."]
+  expect read_as(`SYMBOLS="n y" MISSING=?`, "ynynnn") == ["Character 1 (n, y): y n y n n n: 2"]
+  expect read_as("DATATYPE=DNA MISSING=N", "AnACCC") == ["Character 1 (A, C): A ? A C C C: 2"]
 }
