@@ -1,6 +1,7 @@
 // Reads and writes Newick, the usual text for a tree, as in "((Bat,Whale),Eagle);".
 import scan
 import ./names
+import ./quoting { read_quoted }
 import ./trees { Node, Tree }
 
 // Every edit recounts the whole grid, and beyond this many rows the page would feel slow.
@@ -114,21 +115,11 @@ fn Reader.read_tip(edit self) -> Node fails scan.ParseError {
 }
 
 fn Reader.read_label(edit self) -> Text fails scan.ParseError {
-  if not (@input.skip_to_token() is some(byte) and @quotes.has(byte)) {
-    return names.tidy(@input.eat_until_one_of(name_enders).replace("_", " "))
+  if @input.skip_to_token() is some(byte) and @quotes.has(byte) {
+    return names.tidy(read_quoted(edit @input))
   }
 
-  opening = @input.offset()
-  quote = "{@input.next() else panic("a quote is next")}"
-  var label = ""
-  loop {
-    label.add(@input.eat_until_text(quote))
-    if not @input.eat(quote) { fail @input.error_at(opening, "This quote is never closed.") }
-
-    // Inside quotes, a quote of the same kind is written twice.
-    if not @input.eat(quote) { return names.tidy(label) }
-    label.add(quote)
-  }
+  names.tidy(@input.eat_until_one_of(name_enders).replace("_", " "))
 }
 
 fn Reader.skip_length(edit self) fails scan.ParseError {

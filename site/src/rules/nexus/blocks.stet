@@ -2,6 +2,7 @@
 import scan { Scanner }
 import unicode
 import ../names
+import ../quoting
 import ../readings { Refusal }
 
 // `name` is in lower case. Comments in `body` are blanked, so each byte is still as far past
@@ -87,18 +88,8 @@ fn skip_comment(edit input: Scanner) fails Refusal {
 }
 
 fn read_quoted(edit input: Scanner) -> Text fails Refusal {
-  opening = input.offset()
-  quote = "{input.next() else panic("a quote is next")}"
-  var word = ""
-  loop {
-    word.add(input.eat_until_text(quote))
-    if not input.eat(quote) {
-      fail refusal_at(input.text, opening, "This quote is never closed.")
-    }
-
-    // Inside quotes, a quote of the same kind is written twice.
-    if not input.eat(quote) { return word }
-    word.add(quote)
+  quoting.read_quoted(edit input) catch mistake {
+    fail refusal_at(input.text, mistake.offset, mistake.message)
   }
 }
 
