@@ -48,33 +48,29 @@ pub fn settings_of(block: Block, command: Str) -> Map<Text, Text> fails Refusal 
 pub fn Format.of(block: Block) -> Format fails Refusal {
   settings = settings_of(block, "format")
   bases = bases_of(settings.get("datatype") else "standard")
-  for word, value in settings {
-    if not known_settings.has(word) { fail unread(word) }
-    if word is "interleave" | "labels" | "notokens" and not is_yes(value) {
-      if word != "interleave" or value.lower_ascii() != "no" { fail unread("{word}={value}") }
-    }
-  }
+  check_settings(settings)
+  declared = declared_symbols(settings, bases)
+  check_case(declared, settings)
 
+  // Any bases that aren't declared come first.
   symbols =
-    symbols_in(settings.get("symbols") else if bases.is_empty() { "0123456789" } else { "" }, bases)
-  if case_clash(settings) is some(message) { fail Refusal { message } }
-  keys = symbols.map(symbol => symbol.upper_ascii())
-  var meanings = Map<Char, Entry>()
-  for place, key in keys { meanings[key] = :symbols([place]) }
-  if not bases.is_empty() {
-    places = bases.map(base => keys.find(base) else panic("each base is a symbol"))
-    for (code, meant) in base_codes { meanings[code] = :symbols(meant.map(base => places[base])) }
-  }
-
-  if mark_for(settings, "matchchar") is some(mark) { meanings[mark] = :same_as_first }
-  if mark_for(settings, "gap") is some(mark) { meanings[mark] = :symbols([]) }
-  meanings[mark_for(settings, "missing") else '?'] = :symbols([])
+    bases.filter(base => not declared.any(symbol => symbol.upper_ascii() == base)) + declared
   Format {
     symbols: symbols.map(
       symbol => "{if bases.has(symbol.upper_ascii()) { symbol.upper_ascii() } else { symbol }}"
     ),
     is_interleaved: settings.get("interleave") is some(value) and is_yes(value),
-    meanings,
+    meanings: meanings_of(symbols, bases, settings),
+  }
+}
+
+// A setting that isn't understood may change what the cells mean.
+fn check_settings(settings: Map<Text, Text>) fails Refusal {
+  for word, value in settings {
+    if not known_settings.has(word) { fail unread(word) }
+    if word is "interleave" | "labels" | "notokens" and not is_yes(value) {
+      if word != "interleave" or value.lower_ascii() != "no" { fail unread("{word}={value}") }
+    }
   }
 }
 
@@ -95,32 +91,44 @@ fn bases_of(data_type: Str) -> List<Char> fails Refusal {
   }
 }
 
-// Any bases that aren't declared come first.
-fn symbols_in(declared: Str, bases: [Char]) -> List<Char> fails Refusal {
+fn declared_symbols(settings: Map<Text, Text>, bases: [Char]) -> List<Char> fails Refusal {
+  declared = settings.get("symbols") else if bases.is_empty() { "0123456789" } else { "" }
   if declared.has('~') { fail unread("symbols={declared}") }
-  symbols = Set.of(declared.chars.list().filter(c => c != ',' and not c.is_space())).into_list()
-  if names.first_repeat(symbols.map(symbol => "{symbol}")) is some(symbol) {
-    fail Refusal {
-      message: "SYMBOLS has “{symbol}” in both cases, which this page can't tell apart.",
-    }
-  }
-
-  bases.filter(base => not symbols.any(symbol => symbol.upper_ascii() == base)) + symbols
+  Set.of(declared.chars.list().filter(c => c != ',' and not c.is_space())).into_list()
 }
 
-// Cells are read in either case, so such a symbol would be taken for an unknown cell.
-fn case_clash(settings: Map<Text, Text>) -> Text? {
-  declared = (try settings.get("symbols")).chars.list().map(symbol => "{symbol}")
+// Cells are read in either case. So a symbol can't differ only in case from another, or from a mark
+// for an unknown cell.
+fn check_case(declared: [Char], settings: Map<Text, Text>) fails Refusal {
+  symbols: List<Text> = declared.map(symbol => "{symbol}")
+  if names.first_repeat(symbols) is some(symbol) { fail too_alike("“{symbol}” in both cases") }
   for word in ["missing", "gap"] {
     mark = settings.get(word) else continue
-    for symbol in declared {
-      if symbol != mark and unicode.equals_no_case(symbol, mark) {
-        return "SYMBOLS has “{symbol}” and {word.upper_ascii()} is “{mark}”, which this page can't tell apart."
-      }
-    }
+    symbol =
+      symbols.first_where(one => one != mark and unicode.equals_no_case(one, mark)) else continue
+    fail too_alike("“{symbol}” and {word.upper_ascii()} is “{mark}”")
+  }
+}
+
+fn too_alike(symbols: Str) -> Refusal {
+  Refusal { message: "SYMBOLS has {symbols}, which this page can't tell apart." }
+}
+
+// If one character has two meanings, the later one here is used.
+fn meanings_of(symbols: [Char], bases: [Char], settings: Map<Text, Text>) -> Map<Char, Entry>
+    fails Refusal {
+  keys = symbols.map(symbol => symbol.upper_ascii())
+  var meanings = Map<Char, Entry>()
+  for place, key in keys { meanings[key] = :symbols([place]) }
+  if not bases.is_empty() {
+    places = bases.map(base => keys.find(base) else panic("each base is a symbol"))
+    for (code, meant) in base_codes { meanings[code] = :symbols(meant.map(base => places[base])) }
   }
 
-  none
+  if mark_for(settings, "matchchar") is some(mark) { meanings[mark] = :same_as_first }
+  if mark_for(settings, "gap") is some(mark) { meanings[mark] = :symbols([]) }
+  meanings[mark_for(settings, "missing") else '?'] = :symbols([])
+  meanings
 }
 
 fn mark_for(settings: Map<Text, Text>, word: Str) -> Char? fails Refusal {
