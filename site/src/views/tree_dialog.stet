@@ -1,6 +1,4 @@
 // Takes a tree in Newick or NEXUS, and says what it will do to the grid before it's used.
-import scan
-import widgets/dialog
 import ../rules/newick
 import ../rules/nexus/blocks { is_nexus }
 import ../rules/nexus/files { Contents }
@@ -8,15 +6,10 @@ import ../rules/studies { Study }
 import ../rules/trees { Tree }
 import ../state/editor
 import ../wording
-import ./dialogs
 import ./grid_preview { GridPreview }
-import ./paste_box { PasteBox }
+import ./paste_dialog { Outcome, PasteDialog }
 
-type Reading = blank | read(Contents) | mistaken(scan.ParseError) | refused(Text)
-
-const excerpt_length = 24
-
-fn reading_of(text: Str) -> Reading {
+fn outcome_of(text: Str) -> Outcome<Contents> {
   if text.is_blank() { return :blank }
   if is_nexus(text) {
     return :read(files.read_tree(text) catch refusal { return :refused(refusal.message) })
@@ -27,44 +20,30 @@ fn reading_of(text: Str) -> Reading {
 
 pub view TreeDialog() {
   var text = ""
-  live reading = reading_of(@text)
+  live outcome = outcome_of(@text)
 
-  fn use_tree() {
-    :read(contents) = @reading else return
-    if contents.grid is some(grid) {
-      editor.replace_study(Study { ..Study.blank(contents.tree), columns: grid.columns })
-    } else {
-      editor.use_tree(contents.tree)
-    }
+  <PasteDialog
+    noun="tree"
+    help="Write it in Newick format, where brackets group the closest relatives, or give a NEXUS file. Branch lengths and ancestors' labels are left out."
+    label="Newick"
+    placeholder="((Bat, Whale), (Eagle, Gecko));"
+    text={edit @text}
+    outcome={@outcome}
+    on.use={use(value)}
+  >
+    view preview(contents) { <Preview contents={contents}/> }
+    <button type="button" class="small" on.click={@text = newick.write(editor.study.tree)}>
+      "Start from the open tree"
+    </button>
+  </PasteDialog>
+}
 
-    dialogs.close()
+fn use(contents: Contents) {
+  if contents.grid is some(grid) {
+    editor.replace_study(Study { ..Study.blank(contents.tree), columns: grid.columns })
+  } else {
+    editor.use_tree(contents.tree)
   }
-
-  <dialog.AlertDialog class="paste-dialog" aria-label="Paste a tree" on.close={dialogs.close()}>
-    <form on.submit={use_tree()}>
-      <h2>"Paste a tree"</h2>
-      <p class="muted">
-        "Write it in Newick format, where brackets group the closest relatives, or give a NEXUS file. Branch lengths and ancestors' labels are left out."
-      </p>
-      <PasteBox label="Newick" placeholder="((Bat, Whale), (Eagle, Gecko));" text={edit @text}>
-        <button type="button" class="small" on.click={@text = newick.write(editor.study.tree)}>
-          "Start from the open tree"
-        </button>
-      </PasteBox>
-      <div class="preview" role="status">
-        match @reading {
-          :blank => {}
-          :read(contents) => <Preview contents={contents}/>
-          :mistaken(mistake) => <Mistake text={@text} mistake={mistake}/>
-          :refused(message) => <p class="alert danger">{message}</p>
-        }
-      </div>
-      <footer>
-        <button type="button" on.click={dialogs.close()}>"Cancel"</button>
-        <button class="primary" disabled={@reading is not :read(_)}>"Use this tree"</button>
-      </footer>
-    </form>
-  </dialog.AlertDialog>
 }
 
 view Preview(contents: Contents) {
@@ -99,24 +78,4 @@ fn consequences(tree: Tree) -> Text {
   }
 
   report
-}
-
-// A tree is often one long line, so this quotes the place as well as numbering it.
-view Mistake(text: Str, mistake: scan.ParseError) {
-  line = text.lines().get(mistake.line - 1) else ""
-  characters = line.chars.list().map(character => "{character}")
-  at = min(mistake.column - 1, characters.size)
-
-  <div class="alert danger">
-    <div>
-      <p>"Line {mistake.line}, column {mistake.column}: {mistake.message}"</p>
-      <code>
-        {characters[max(at - excerpt_length, 0)..at].join("")}
-        <mark>{characters.get(at) else " "}</mark>
-        {characters[min(at + 1, characters.size)..min(at + excerpt_length, characters.size)].join(
-          ""
-        )}
-      </code>
-    </div>
-  </div>
 }
