@@ -64,6 +64,8 @@ pub fn Study.paint(edit self, stroke: Stroke) {
 
 // A study with one trait, which is ready to paint.
 pub fn Study.blank(tree: Tree) -> Study {
+  claim identical(result.tree, tree)
+
   Study { title: "My tree", tree, columns: [Trait("Trait 1", ["absent", "present"])] }
 }
 
@@ -81,20 +83,33 @@ pub fn Study.matches(self, wanted: [Text]) -> Map<Text, Text> {
   found
 }
 
-// Species that stay keep their cells, and new ones are unknown. If none stays, the old traits would
-// be no use, so the study starts over.
+// The species that a new tree brings to a study, and those that it leaves out.
+pub data Turnover { added: List<Text>, dropped: List<Text> }
+
+// It's none if no species stays. The old traits would then be no use, so the tree starts a new
+// study.
+pub fn Study.turnover(self, tree: Tree) -> Turnover? {
+  claim (result is none) == @matches(tree.species()).is_empty()
+
+  species = tree.species()
+  staying = @matches(species)
+  if staying.is_empty() { return none }
+  kept = Set.of(staying.values())
+  Turnover {
+    added: species.filter(name => not staying.has(name)),
+    dropped: @tree.species().filter(name => not kept.has(name)),
+  }
+}
+
+// Species that stay keep their cells, and new ones are unknown.
 pub fn Study.with_tree(self, tree: Tree) -> Study {
   claim identical(result.tree, tree)
-  spec matched = @matches(tree.species())
-  claim if not matched.is_empty() {
-    result.title == @title
-      and result.columns.size == @columns.size
-      and every position in 0..@columns.size {
-        @columns[position].is_carried(matched, result.columns[position])
-      }
-  }
+  claim result.title == @title
+    and result.columns.size == @columns.size
+    and every position in 0..@columns.size {
+      @columns[position].is_carried(@matches(tree.species()), result.columns[position])
+    }
 
   staying = @matches(tree.species())
-  if staying.is_empty() { return Study.blank(tree) }
   Study { title: @title, tree, columns: @columns.map(column => column.carried_to(staying)) }
 }

@@ -64,8 +64,11 @@ pub fn replace_study(take next: Study) {
 }
 
 pub fn use_tree(tree: Tree) {
-  next = @study.with_tree(tree)
-  if @study.matches(tree.species()).is_empty() { replace_study(next) } else { change_to(next) }
+  if @study.turnover(tree) is none {
+    replace_study(Study.blank(tree))
+  } else {
+    change_to(@study.with_tree(tree))
+  }
 }
 
 pub fn bring_back() {

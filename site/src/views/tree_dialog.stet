@@ -2,7 +2,7 @@
 import ../rules/newick
 import ../rules/nexus/blocks { is_nexus }
 import ../rules/nexus/files { Contents }
-import ../rules/studies { Study }
+import ../rules/studies { Study, Turnover }
 import ../rules/trees { Tree }
 import ../state/editor
 import ../wording
@@ -59,16 +59,9 @@ view Preview(contents: Contents) {
 }
 
 fn consequences(tree: Tree) -> Text {
-  species = tree.species()
-  staying = editor.study.matches(species)
-  var report = "{species.size} species."
-  if staying.is_empty() {
-    return "{report} None is in the study that's open, so this starts a new grid."
-  }
-
-  added = species.filter(name => not staying.has(name))
-  kept = staying.values()
-  dropped = editor.species.filter(name => not kept.has(name))
+  var report = "{tree.species().size} species."
+  Turnover { added, dropped } = editor.study.turnover(tree)
+    else return "{report} None is in the study that's open, so this starts a new grid."
   if not added.is_empty() {
     report.add(" Added as unknown: {wording.group_name(added, ", ")}.")
   }

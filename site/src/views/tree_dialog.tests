@@ -9,7 +9,11 @@ with test_tabs
 
 test "a tree of new species starts a blank grid, which can be painted" {
   tab = open_tab("/")
-  paste_tree(tab, "((Oak:1.5,Beech),(Fir,Larch,Pine)95);")
+  tab.click("Paste a tree")
+  tab.paste("Newick", "((Oak:1.5,Beech),(Fir,Larch,Pine)95);")
+  expect tab.texts(css(".preview"))
+    == ["5 species. None is in the study that's open, so this starts a new grid."]
+  tab.click("Use this tree")
   expect rows(tab) == ["Oak", "Beech", "Fir", "Larch", "Pine"]
   expect column(tab, 1) == "?????" and counts(tab) == "0"
   expect title(tab) == "My tree"
