@@ -11,21 +11,26 @@ import ./scrolling
 import ./spotlight
 import ./swapping
 
-pub var study: Study = saving.load() else Example.animals.study()
-pub var selected: Size = 0
-
-// Whether it was "Bring back" that led to the study as it is now.
-var was_brought_back = false
-
-// Each step is a whole copy of the study.
+// A whole copy of the study, and whether it was "Bring back" that led to it.
 data Step { study: Study, was_brought_back: Bool = false }
 
+var current = Step { study: saving.load() else Example.animals.study() }
 var history = undo.History<Step>.new(max_steps: 200)
 
 // Whether the latest step was a change to the title, which more typing will add to.
 var is_retitling = false
 
-pub live species = @study.tree.species()
+pub var selected: Size = 0
+
+pub live study: Study = @current.study
+
+// Whatever reads `study` is worked out again at each key of the title. So read just the part that
+// you need.
+pub live title: Text = @current.study.title
+pub live tree: Tree = @current.study.tree
+pub live columns: List<Trait> = @current.study.columns
+
+pub live species = @tree.species()
 pub live can_undo = @history.can_undo()
 pub live can_redo = @history.can_redo()
 
@@ -35,20 +40,22 @@ pub fn select(column: Size) {
   spotlight.follow_selection(column)
 }
 
+pub fn change_to(take next: Study) { take_step(Step { study: next }) }
+
 // Every edit but the title's comes through here, and is one step to undo.
-pub fn change_to(take next: Study) {
-  if next == @study { return }
-  before = copy @study.tree
-  @history.record(go_to(Step { study: next }))
+fn take_step(take next: Step) {
+  if next.study == @study { return }
+  before = copy @tree
+  @history.record(replace(edit @current, next))
   after_edit(before)
 }
 
 // This is called for each key, since a field doesn't say when it's about to be removed or reloaded.
+// The first key starts a step, and the others add to it.
 pub fn retitle(title: Str) {
-  if not @is_retitling { @history.record(go_to(Step { study: @study })) }
-
+  left = replace(edit @current, Step { study: Study { ..@study, title } })
+  if not @is_retitling { @history.record(left) }
   @is_retitling = true
-  @study.title = title
   saving.save(@study)
 }
 
@@ -58,9 +65,10 @@ pub fn open(take next: Study) {
 }
 
 // Opens another study, and keeps this one to be brought back.
-pub fn replace_study(take next: Study) {
+pub fn replace_study(take next: Study, was_brought_back: Bool = false) {
   if next != @study { saving.keep(@study) }
-  open(next)
+  take_step(Step { study: next, was_brought_back })
+  select(0)
 }
 
 pub fn use_tree(tree: Tree) {
@@ -73,9 +81,7 @@ pub fn use_tree(tree: Tree) {
 
 pub fn bring_back() {
   kept = saving.load_kept() else return
-  if kept == @study { return }
-  replace_study(kept)
-  @was_brought_back = true
+  if kept != @study { replace_study(kept, was_brought_back: true) }
 }
 
 // Puts a trait in place of the one with this name, or else at the end, and selects it.
@@ -93,37 +99,31 @@ pub fn put_column(former_name: Str?, take column: Trait) {
 }
 
 pub fn remove_column(name: Str) {
-  change_to(Study { ..@study, columns: @study.columns.filter(column => column.name != name) })
+  change_to(Study { ..@study, columns: @columns.filter(column => column.name != name) })
 }
 
 pub fn step_back() {
-  var step = Step { study: @study, was_brought_back: @was_brought_back }
-  if @history.undo(edit step) { revisit(step, is_trade: @was_brought_back) }
+  left = copy @current
+  if @history.undo(edit @current) { after_revisit(left.study, is_trade: left.was_brought_back) }
 }
 
 pub fn step_forward() {
-  var step = Step { study: @study, was_brought_back: @was_brought_back }
-  if @history.redo(edit step) { revisit(step, is_trade: step.was_brought_back) }
+  left = copy @current
+  if @history.redo(edit @current) {
+    after_revisit(left.study, is_trade: @current.was_brought_back)
+  }
 }
 
 // "Bring back" trades the open study for the kept one. To undo or redo it trades them again, or
 // else both would be the same study, and a reload would lose the other.
-fn revisit(step: Step, is_trade: Bool) {
-  if is_trade and saving.is_kept(step.study) { saving.keep(@study) }
-  after_edit(go_to(step).study.tree)
-}
-
-// Returns the step that was left.
-fn go_to(take step: Step) -> Step {
-  Step {
-    was_brought_back: replace(edit @was_brought_back, step.was_brought_back),
-    study: replace(edit @study, step.study),
-  }
+fn after_revisit(left: Study, is_trade: Bool) {
+  if is_trade and saving.is_kept(@study) { saving.keep(left) }
+  after_edit(left.tree)
 }
 
 // Undo would erase the other tab's work, so the history starts over.
 pub fn follow_other_tab() {
-  before = go_to(Step { study: saving.load() else return })
+  before = replace(edit @current, Step { study: saving.load() else return })
   @history.clear()
   follow_study(before.study.tree)
 }
@@ -135,11 +135,11 @@ fn after_edit(before: Tree) {
 
 // Lets go of everything that pointed into the study as it was, and works it out afresh.
 fn follow_study(before: Tree) {
-  @selected = min(@selected, max(@study.columns.size - 1, 0))
+  @selected = min(@selected, max(@columns.size - 1, 0))
   @is_retitling = false
   painting.cancel()
   spotlight.clear()
-  if before != @study.tree { scrolling.release() }
+  if before != @tree { scrolling.release() }
   motion.slide_from(before)
   swapping.search_again()
 }

@@ -9,7 +9,7 @@ const slide_milliseconds = 450.0
 var starts: List<Point> = []
 var progress = 0.0
 
-pub live destinations = layout.place(editor.study.tree)
+pub live destinations = layout.place(editor.tree)
 
 pub live points: List<Point> = if @starts.is_empty() {
   @destinations
@@ -24,7 +24,7 @@ pub live points: List<Point> = if @starts.is_empty() {
 pub live row_offsets: List<F64> = {
   var offsets = List<F64>()
   for node, point in @points {
-    if editor.study.tree.nodes[node].species is not none {
+    if editor.tree.nodes[node].species is not none {
       offsets.push(point.row - @destinations[node].row)
     }
   }
@@ -36,11 +36,9 @@ pub action slide_from(before: Tree) {
   restart if running
 
   (@starts, @progress) = ([], 0.0)
-  if before == editor.study.tree or Window.matches_media("(prefers-reduced-motion: reduce)") {
-    return
-  }
+  if before == editor.tree or Window.matches_media("(prefers-reduced-motion: reduce)") { return }
 
-  @starts = layout.former_places(before, editor.study.tree) else return
+  @starts = layout.former_places(before, editor.tree) else return
   began = await Window.next_frame()
   while @progress < 1.0 {
     now = await Window.next_frame()

@@ -23,7 +23,7 @@ pub var stroke: Stroke? = none
 
 // A state that the selected trait doesn't have can't be painted with.
 pub live brush: Brush = match @chosen_brush {
-  :state(state) if state >= (editor.study.columns.get(editor.selected)?.states.size else 0) => :next
+  :state(state) if state >= (editor.columns.get(editor.selected)?.states.size else 0) => :next
   else => @chosen_brush
 }
 
@@ -62,7 +62,7 @@ pub fn painted(stroke: Stroke) -> Study {
 }
 
 pub fn move_cursor(move: Move) {
-  last = Cell { line: editor.species.size - 1, column: editor.study.columns.size - 1 }
+  last = Cell { line: editor.species.size - 1, column: editor.columns.size - 1 }
   next = @cursor.after(move, last, 10)
   @cursor_row = next.line
   editor.select(next.column)
@@ -72,7 +72,7 @@ pub fn paint_at_cursor(brush: Brush) { editor.change_to(painted(stroke_at_cursor
 
 fn stroke_at_cursor(brush: Brush) -> Stroke {
   Cell { line, column } = @cursor
-  selected = editor.study.columns[column]
+  selected = editor.columns[column]
   state: State? = match brush {
     :next => state_after(selected, selected.state_of(editor.species[line]))
     :state(chosen) => chosen

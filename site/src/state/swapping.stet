@@ -22,7 +22,7 @@ task search_at_start { search_again() }
 pub action search_again() {
   restart if running
 
-  var search = Search(editor.study.tree, editor.study.columns)
+  var search = Search(editor.tree, editor.columns)
   (@suggestions, @tried, @to_try) = (none, 0, search.candidates.size)
   swaps_per_turn = nodes_per_turn.ceil_div(search.tree.size() * (search.columns.size + 1))
   while not search.is_done() {
@@ -37,7 +37,7 @@ pub action search_again() {
 }
 
 pub fn make(swap: Swap) {
-  tree = swaps.swapped(editor.study.tree, swap) else return
+  tree = swaps.swapped(editor.tree, swap) else return
   editor.change_to(Study { ..editor.study, tree })
 }
 

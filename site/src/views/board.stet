@@ -9,7 +9,7 @@ import ./tool_bar { ToolBar }
 
 pub view Board() {
   // A deep tree needs more room, but it mustn't push the grid far out of sight.
-  live tree_width = (layout.heights(editor.study.tree)[0] * 32).clamp(200, 760)
+  live tree_width = (layout.heights(editor.tree)[0] * 32).clamp(200, 760)
 
   <div class="easel">
     <div
@@ -35,7 +35,7 @@ view Key() {
       class="title"
       aria-label="Title of the study"
       placeholder="Untitled"
-      value={editor.study.title}
+      value={editor.title}
       on.input={editor.retitle(value)}
     />
     <p class="total">

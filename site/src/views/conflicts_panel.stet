@@ -13,7 +13,7 @@ pub view ConflictsPanel() {
   var is_narrowed = false
   live shown =
     results.disagreements.filter(conflict => not @is_narrowed or conflict.involves(editor.selected))
-  live has_cell_of_several = editor.study.columns.any(column => column.has_cell_of_several())
+  live has_cell_of_several = editor.columns.any(column => column.has_cell_of_several())
 
   if results.disagreements.is_empty() {
     <p class="empty">
@@ -60,14 +60,14 @@ view Pair(conflict: Conflict) {
   </li>
 }
 
-fn name_of(column: Size) -> Text { editor.study.columns[column].name }
+fn name_of(column: Size) -> Text { editor.columns[column].name }
 
 data Witnesses { species: Text, first: State, second: State }
 Witnesses is fields.Fields
 
 view Evidence(conflict: Conflict) {
-  live first = editor.study.columns[conflict.first]
-  live second = editor.study.columns[conflict.second]
+  live first = editor.columns[conflict.first]
+  live second = editor.columns[conflict.second]
   live lines = conflict.knot.map(shared => Witnesses {
     species: wording.group_name(conflicts.witnesses(editor.species, @first, @second, shared), ", "),
     first: shared.first,

@@ -18,7 +18,7 @@ fn y_of(point: Point) -> F64 { (point.row + 0.5) * F64(row_height) }
 fn states_at(node: Size) -> List<State> { results.on_branches?.states.get(node) else [] }
 
 pub view Drawing() {
-  live tree = editor.study.tree
+  live tree = editor.tree
 
   <svg class="drawing" height={editor.species.size * row_height} role="group" aria-label="The tree">
     for shaded in results.shaded { <Shade shaded={shaded} at={motion.points[shaded.node]}/> }
@@ -48,7 +48,7 @@ pub view Drawing() {
 
 // A wash of color behind a whole branch.
 view Shade(shaded: results.Shaded, at: Point) {
-  (first, end) = layout.rows_under(editor.study.tree, shaded.node)
+  (first, end) = layout.rows_under(editor.tree, shaded.node)
   left = x_of(at) - 4.0
 
   <rect

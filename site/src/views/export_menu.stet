@@ -16,14 +16,14 @@ pub view ExportMenu() {
       <Icon name={icons.download}/><span class="wide-only">"Export"</span>
     }
     <menus.MenuItem on.click={copy_tree()}>"Copy the tree as Newick"</menus.MenuItem>
-    <menus.MenuItem on.click={download("{newick.write(editor.study.tree)}\n", ".nwk")}>
+    <menus.MenuItem on.click={download("{newick.write(editor.tree)}\n", ".nwk")}>
       "Download the tree"
     </menus.MenuItem>
     <menus.MenuItem on.click={download(grid_csv.write(editor.study), ".csv")}>
       "Download the grid as CSV"
     </menus.MenuItem>
     <menus.MenuItem
-      on.click={download(changes_csv.write(editor.study.tree, results.columns), " changes.csv")}
+      on.click={download(changes_csv.write(editor.tree, results.columns), " changes.csv")}
     >
       "Download the changes as CSV"
     </menus.MenuItem>
@@ -33,7 +33,7 @@ pub view ExportMenu() {
 action copy_tree() {
   skip if running
 
-  if await Clipboard.write(newick.write(editor.study.tree)) {
+  if await Clipboard.write(newick.write(editor.tree)) {
     toasts.show("The tree was copied.", kind: :success)
   } else {
     toasts.show("This browser wouldn't copy the tree. You can download it instead.", kind: :error)
@@ -41,5 +41,5 @@ action copy_tree() {
 }
 
 fn download(text: Str, ending: Str) {
-  Files.download(File([text], "{wording.study_name(editor.study.title)}{ending}"))
+  Files.download(File([text], "{wording.study_name(editor.title)}{ending}"))
 }

@@ -24,7 +24,7 @@ pub view Grid() {
   var is_dragging = false
 
   live shaded_rows =
-    results.shaded.map(shaded => (layout.rows_under(editor.study.tree, shaded.node), shaded.side))
+    results.shaded.map(shaded => (layout.rows_under(editor.tree, shaded.node), shaded.side))
 
   task drag_by_wheel {
     run while painting.stroke is not none

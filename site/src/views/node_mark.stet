@@ -16,7 +16,7 @@ var tab_stop: Size = 0
 // hollow if that cell is unknown.
 pub view NodeMark(node: Size) {
   live states = possible_at(node)
-  live species = editor.study.tree.nodes[node].species
+  live species = editor.tree.nodes[node].species
   live is_unknown = @species is not none and @states.is_empty()
 
   <g
@@ -26,7 +26,7 @@ pub view NodeMark(node: Size) {
     class.ambiguous={@states.size > 1}
     class.partner={partner_swap(node) is not none}
     role="button"
-    tabindex={if node == min(@tab_stop, editor.study.tree.size() - 1) { 0 } else { -1 }}
+    tabindex={if node == min(@tab_stop, editor.tree.size() - 1) { 0 } else { -1 }}
     aria-label={describe(node)}
     data-tip={describe(node)}
     on.click={pick(node)}
@@ -48,15 +48,13 @@ pub view NodeMark(node: Size) {
 
 fn possible_at(node: Size) -> List<State> {
   column = results.traced else return []
-  if editor.study.tree.nodes[node].species is some(species) {
-    return column.cell_of(species).list()
-  }
+  if editor.tree.nodes[node].species is some(species) { return column.cell_of(species).list() }
 
   results.ancestry?.states.get(node) else []
 }
 
 pub fn describe(node: Size) -> Text {
-  tree = editor.study.tree
+  tree = editor.tree
   name = wording.node_name(tree, node)
   column = results.traced else return name
   if tree.nodes[node].species is some(species) {
@@ -70,7 +68,7 @@ pub fn describe(node: Size) -> Text {
 fn partner_swap(node: Size) -> Swap? {
   :trading(picked) = spotlight.current else return none
   swap = Swap.between(picked, node)
-  if swap.is_apart(editor.study.tree) { swap } else { none }
+  if swap.is_apart(editor.tree) { swap } else { none }
 }
 
 fn pick(node: Size) {
@@ -81,7 +79,7 @@ fn pick(node: Size) {
 
 // Returns false if the key means nothing on a node.
 fn press(node: Size, key: Str) -> Bool {
-  tree = editor.study.tree
+  tree = editor.tree
   match key {
     "Enter" | " " => pick(node)
     "ArrowLeft" => focus(if node == 0 { 0 } else { tree.parents[node] })
@@ -101,7 +99,7 @@ pub fn focus(node: Size) {
 // A branch's name, or that of a group that it leads, which scrolls to it when it's pressed.
 pub view BranchLink(node: Size, name: Str? = none) {
   <button class="plain branch-link" on.click={focus(node)}>
-    {name else wording.branch_name(editor.study.tree, node)}
+    {name else wording.branch_name(editor.tree, node)}
   </button>
 }
 

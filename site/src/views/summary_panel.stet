@@ -47,7 +47,7 @@ view Headline(position: Size) {
   live column = results.columns.get(position)
 
   if @column is some(shown) {
-    <small>{wording.headline(shown, origins.verdict_on(editor.study.tree, shown))}</small>
+    <small>{wording.headline(shown, origins.verdict_on(editor.tree, shown))}</small>
   }
 }
 

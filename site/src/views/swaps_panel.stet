@@ -41,9 +41,9 @@ view SuggestionList(found: [Suggestion]) {
 }
 
 view SuggestionRow(suggestion: Suggestion) {
-  live sides = suggestion.swap.sides(editor.study.tree)
-  live upper = wording.side_name(editor.study.tree, @sides.0)
-  live lower = wording.side_name(editor.study.tree, @sides.1)
+  live sides = suggestion.swap.sides(editor.tree)
+  live upper = wording.side_name(editor.tree, @sides.0)
+  live lower = wording.side_name(editor.tree, @sides.1)
   live is_shown = spotlight.current == :swap(suggestion.swap)
 
   // Passing over the list mustn't interrupt a swap that's already being shown or chosen.
@@ -91,9 +91,7 @@ fn effects(suggestion: Suggestion) -> Text {
   for position, count in suggestion.counts {
     rise = count - results.settled_counts[position]
     if rise != 0 {
-      parts.push(
-        "{editor.study.columns[position].name} ({if rise < 0 { "−" } else { "+" }}{rise.abs()})"
-      )
+      parts.push("{editor.columns[position].name} ({if rise < 0 { "−" } else { "+" }}{rise.abs()})")
     }
   }
 

@@ -68,7 +68,7 @@ view PickedBranch(node: Size) {
 view PartnerPrompt(node: Size) {
   <div class="tool-bar picked">
     <span role="status">
-      "Choose a ringed dot to trade places with {wording.branch_name(editor.study.tree, node)}."
+      "Choose a ringed dot to trade places with {wording.branch_name(editor.tree, node)}."
     </span>
     <button class="ghost small" on.click={spotlight.clear()}>"Cancel"</button>
   </div>

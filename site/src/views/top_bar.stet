@@ -22,7 +22,7 @@ pub view TopBar() {
       </button>
       <button
         class="ghost"
-        disabled={editor.study.columns.size >= max_traits}
+        disabled={editor.columns.size >= max_traits}
         on.click={dialogs.open(:new_trait)}
       >
         <Icon name={icons.plus}/>"Add a trait"

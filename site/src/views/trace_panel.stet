@@ -15,7 +15,7 @@ import ./node_mark { BranchLink }
 pub view TracePanel() {
   column = results.traced else return
   finding = results.findings[editor.selected]
-  verdict = origins.verdict_on(editor.study.tree, column)
+  verdict = origins.verdict_on(editor.tree, column)
 
   <header class="trait-heading">
     <hgroup>
@@ -94,7 +94,7 @@ fn changing_branches(ancestry: Ancestry) -> List<Size> {
 }
 
 view ChangeList(column: Trait, ancestry: Ancestry) {
-  tree = editor.study.tree
+  tree = editor.tree
 
   <section>
     <h3>"Where it changed"</h3>

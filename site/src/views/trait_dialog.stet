@@ -14,7 +14,7 @@ pub view NewTraitDialog() {
 
 // The trait is looked up by name each time, since another tab may edit the study meanwhile.
 pub view EditTraitDialog(name: Str) {
-  if editor.study.columns.first_where(column => column.name == name) is some(original) {
+  if editor.columns.first_where(column => column.name == name) is some(original) {
     // The draft is only good for the states that it was made from.
     <TraitForm key={original.states.join("\n")} original={original} is_new={false}/>
   } else {
@@ -29,8 +29,7 @@ pub view EditTraitDialog(name: Str) {
 view TraitForm(original: Trait, is_new: Bool) {
   var draft = Draft.of(original)
   var was_submitted = false
-  live others =
-    editor.study.columns.map(column => column.name).filter(name => name != original.name)
+  live others = editor.columns.map(column => column.name).filter(name => name != original.name)
   live problem = @draft.problem(@others)
   live lost = original.cells.size - @draft.applied_to(original).cells.size
   heading = if is_new { "Add a trait" } else { "Edit a trait" }

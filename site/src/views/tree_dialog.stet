@@ -32,7 +32,7 @@ pub view TreeDialog() {
     on.use={use(value)}
   >
     view preview(contents) { <Preview contents={contents}/> }
-    <button type="button" class="small" on.click={@text = newick.write(editor.study.tree)}>
+    <button type="button" class="small" on.click={@text = newick.write(editor.tree)}>
       "Start from the open tree"
     </button>
   </PasteDialog>
