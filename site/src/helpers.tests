@@ -1,7 +1,7 @@
 // Ways to use the page and to read it back, for its tests.
 import test_tabs { BrowserTab, css, open_tab }
 import ./layout { row_height }
-import ./rules/helpers as samples { six_species }
+import ./rules/helpers as samples { ladder, six_species }
 
 pub fn counts(tab: BrowserTab) -> Text { tab.texts(css(".count")).join(" ") }
 
@@ -131,3 +131,24 @@ pub fn paste_export(tab: BrowserTab) {
   export(tab, "Download the grid as CSV")
   paste_table(tab, latest_download(tab))
 }
+
+// A ladder of 500 species, which is the largest and deepest tree that the page takes. In every
+// trait the first 250 species have a 1, except that the 250th and the 251st are the wrong way
+// round.
+pub fn open_deepest_tree() -> BrowserTab {
+  var table_text = "Species,a,b,c,d"
+  for number in 1..=500 {
+    table_text.add(
+      "\ns{number}{(if number < 250 or number == 251 { ",1" } else { ",0" }).repeat(4)}"
+    )
+  }
+
+  tab = open_tab("/")
+  paste_tree(tab, ladder(500))
+  tab.click(section("Swaps"))
+  paste_table(tab, table_text)
+  tab
+}
+
+// The Wings column of the first example, before any edit.
+pub const example_wings = "000001000000000111"

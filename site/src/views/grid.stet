@@ -1,12 +1,10 @@
 // The grid of species and traits, whose rows line up with the tips of the tree.
 import page
-import unicode
-import extra/data_table/cells
 import ../layout
 import ../rules/origins { Finding }
-import ../rules/state_sets { State }
 import ../rules/traits { Trait }
 import ../state/editor
+import ../state/grid_keys
 import ../state/motion
 import ../state/painting
 import ../state/results
@@ -47,8 +45,8 @@ pub view Grid() {
     tabindex="0"
     aria-label="Traits of each species"
     aria-activedescendant="cell-{painting.cursor.line}-{painting.cursor.column}"
-    on.keydown={if event.target_is_self and press(event) { event.prevent_default() }}
-    on.keyup={if event.target_is_self and event.key == "Tab" { show_cursor() }}
+    on.keydown={if event.target_is_self and grid_keys.press(event) { event.prevent_default() }}
+    on.keyup={if event.target_is_self and event.key == "Tab" { grid_keys.show_cursor() }}
   >
     <thead>
       <tr>
@@ -132,44 +130,4 @@ fn row_at(pointer: PointerEvent, pressed_y: F64) -> Int {
   bottom = max(min(board.y + board.height, F64(Window.size().1)) - 1.0, pressed_y)
   y = pointer.y - pointer.client_y + max(top, min(pointer.client_y, bottom))
   (y / F64(layout.row_height)).to_int_clamped(0, editor.species.size)
-}
-
-// Returns false if the key means nothing in the grid.
-fn press(key: KeyEvent) -> Bool {
-  column = results.traced else return false
-  if painting.stroke is not none { return false }
-  if cells.move_for(key.key, key.ctrl or key.meta, false) is some(move) {
-    move_cursor(move)
-    return true
-  }
-
-  if key.ctrl or key.meta or key.alt { return false }
-  if key.key is " " | "Enter" {
-    painting.paint_at_cursor(painting.brush)
-    show_cursor()
-    return true
-  }
-
-  state = state_typed(column, key.key)
-  if state is none and key.key is not "?" | "Delete" | "Backspace" { return false }
-
-  // Moving on lets a whole column be typed in one go.
-  painting.paint_at_cursor(if state is some(typed) { :state(typed) } else { :unknown })
-  move_cursor(:down)
-  true
-}
-
-fn state_typed(column: Trait, key: Str) -> State? {
-  symbols = List.filled_by(column.states.size, state => wording.symbol(column, state))
-  symbols.find_where(symbol => unicode.equals_no_case(symbol, key))
-}
-
-fn move_cursor(move: cells.Move) {
-  painting.move_cursor(move)
-  show_cursor()
-}
-
-fn show_cursor() {
-  Window.reveal_row("board", "{painting.cursor.line}")
-  Window.scroll_into_view("cell-{painting.cursor.line}-{painting.cursor.column}")
 }

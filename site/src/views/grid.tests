@@ -1,13 +1,11 @@
 import test_tabs { BrowserTab, css, open_tab, role }
 import ../helpers {
-  cell, cells_in, colors, column, counts, hold_and_move, marked, open_six_species, paste_table,
-  paste_tree, total,
+  cell, cells_in, colors, column, counts, example_wings, hold_and_move, marked, open_six_species,
+  paste_table, total,
 }
 import ../rules/helpers as samples { table_with }
 
 with test_tabs
-
-const wings = "000001000000000111"
 
 test "a click moves a cell through its states, and the tree follows" {
   tab = open_tab("/")
@@ -19,7 +17,7 @@ test "a click moves a cell through its states, and the tree follows" {
   tab.click(cell(1, 1))
   expect column(tab, 1) == "?00001000000000111" and total(tab) == "26"
   tab.click(cell(1, 1))
-  expect column(tab, 1) == wings
+  expect column(tab, 1) == example_wings
 }
 
 test "a drag paints one column, and is one step to undo" {
@@ -31,7 +29,7 @@ test "a drag paints one column, and is one step to undo" {
   tab.hover(cell(12, 1))
   expect column(tab, 1) == "011111000000000111" and column(tab, 2) == "000000010010100010"
   tab.click("Undo")
-  expect column(tab, 1) == wings and tab.is_disabled("Undo")
+  expect column(tab, 1) == example_wings and tab.is_disabled("Undo")
   tab.press("ctrl+shift+z")
   expect column(tab, 1) == "011111000000000111"
 }
@@ -50,7 +48,7 @@ test "Escape or Undo in the middle of a drag drops the stroke" {
     hold_and_move(tab, cell(1, 1), cell(3, 1))
     tab.press(key)
     tab.pointer_up()
-    expect column(tab, 1) == wings
+    expect column(tab, 1) == example_wings
   }
 
   expect total(tab) == "26"
@@ -63,30 +61,11 @@ test "a brush paints its own state, and only in a trait that has it" {
   tab.click(cell(15, 10))
   expect column(tab, 10) == "011111111002223333"
   tab.click(cell(1, 1))
-  expect column(tab, 1) == wings
+  expect column(tab, 1) == example_wings
   expect tab.texts(css(".brushes [aria-pressed=true]")) == ["the next state"]
   tab.click(role(:button, "unknown"))
   tab.click(cell(6, 1))
   expect column(tab, 1) == "00000?000000000111" and counts(tab).starts_with("1 4")
-}
-
-test "a column can be typed" {
-  tab = open_tab("/")
-  tab.focus(css("#grid"))
-  for key in ["right", "1", "?", "7", "down", "space", "ctrl+down", "delete", "1"] {
-    tab.press(key)
-  }
-
-  expect column(tab, 2) == "1?0100010010100011" and column(tab, 1) == wings
-}
-
-test "a state that's a number is shown and typed as that number, even beside one of two digits" {
-  tab = open_tab("/")
-  paste_tree(tab, "((A,B),(C,D))")
-  paste_table(tab, "Species,Toes\nA,2\nB,1\nC,0\nD,10")
-  expect column(tab, 1).starts_with("210")
-  tab.press_in(css("#grid"), "1")
-  expect tab.attribute(cell(1, 1), "aria-label") == "A, Toes: 1"
 }
 
 test "a finger paints by tapping, and paints nothing by scrolling" {
@@ -95,7 +74,7 @@ test "a finger paints by tapping, and paints nothing by scrolling" {
   tab.visit("/")
   tab.finger_down(cell(1, 1), 5.0, 5.0)
   tab.cancel_touch()
-  expect column(tab, 1) == wings
+  expect column(tab, 1) == example_wings
   tab.tap(cell(2, 1))
   expect column(tab, 1) == "010001000000000111"
 }
@@ -176,12 +155,4 @@ test "only a chosen state is added, and only while the switch is on" {
   tab.click(cell(1, 1))
   for key in ["ctrl+down", "1"] { tab.press(key) }
   expect cells_in(tab, 1) == "2 ? 2 0 ? 1"
-}
-
-test "the keys still undo while the switch has the focus" {
-  tab = open_tab("/")
-  tab.click(cell(1, 1))
-  tab.click("Add to cell")
-  tab.press("ctrl+z")
-  expect column(tab, 1) == wings
 }
