@@ -1,7 +1,7 @@
 // The keyboard shortcuts that work all over the page.
 import widgets/shortcuts { Command }
 import ./state/editor
-import ./state/painting
+import ./state/presses
 import ./state/spotlight
 import ./state/swapping
 
@@ -18,7 +18,7 @@ pub fn run(shortcut: Shortcut) {
     :undo => editor.step_back()
     :redo => editor.step_forward()
     :cancel => {
-      painting.cancel()
+      presses.cancel()
       swapping.stop_climbing()
       spotlight.clear()
     }

@@ -5,9 +5,8 @@ import ../rules/studies { Study }
 import ../rules/traits { Trait }
 import ../rules/trees { Tree }
 import ./motion
-import ./painting
+import ./presses
 import ./saving
-import ./scrolling
 import ./spotlight
 import ./swapping
 
@@ -137,9 +136,9 @@ fn after_edit(before: Tree) {
 fn follow_study(before: Tree) {
   @selected = min(@selected, max(@columns.size - 1, 0))
   @is_retitling = false
-  painting.cancel()
+  presses.cancel()
   spotlight.clear()
-  if before != @tree { scrolling.release() }
+  if before != @tree { presses.release_scroll_room() }
   motion.slide_from(before)
   swapping.search_again()
 }

@@ -5,12 +5,13 @@ import ../rules/state_sets { State }
 import ../rules/traits { Trait }
 import ../wording
 import ./painting
+import ./presses
 import ./results
 
 // Returns false if the key means nothing in the grid.
 pub fn press(key: KeyEvent) -> Bool {
   column = results.traced else return false
-  if painting.stroke is not none { return false }
+  if presses.stroke is not none { return false }
   if cells.move_for(key.key, key.ctrl or key.meta, false) is some(move) {
     move_cursor(move)
     return true

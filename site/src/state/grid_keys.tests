@@ -1,5 +1,5 @@
 import test_tabs { css, open_tab, wait }
-import ../helpers { cell, column, example_wings, open_deepest_tree, paste_table, paste_tree }
+import ../helpers { cell, column, example_wings, open_deepest_tree }
 
 with test_tabs
 
@@ -11,15 +11,6 @@ test "a column can be typed" {
   }
 
   expect column(tab, 2) == "1?0100010010100011" and column(tab, 1) == example_wings
-}
-
-test "a state that's a number is shown and typed as that number, even beside one of two digits" {
-  tab = open_tab("/")
-  paste_tree(tab, "((A,B),(C,D))")
-  paste_table(tab, "Species,Toes\nA,2\nB,1\nC,0\nD,10")
-  expect column(tab, 1).starts_with("210")
-  tab.press_in(css("#grid"), "1")
-  expect tab.attribute(cell(1, 1), "aria-label") == "A, Toes: 1"
 }
 
 test "the keys still undo while the switch has the focus" {

@@ -1,11 +1,9 @@
-// Painting the grid, by pointer or by keys.
+// The brush and the cursor, which both presses.stet and grid_keys.stet paint with.
 import extra/data_table/cells { Cell, Move }
 import ../rules/studies { Stroke, Study }
 import ../rules/state_sets { State }
 import ../rules/traits { Trait }
 import ./editor
-import ./scrolling
-import ./spotlight
 
 // `next` moves a cell on to its next state, and from the last one to unknown. After unknown or
 // several states comes the first.
@@ -17,9 +15,6 @@ var chosen_brush = Brush.next
 pub var is_adding = false
 
 var cursor_row: Size = 0
-
-// The stroke that's being dragged. It's shown at once, but isn't an edit until it's finished.
-pub var stroke: Stroke? = none
 
 // A state that the selected trait doesn't have can't be painted with.
 pub live brush: Brush = match @chosen_brush {
@@ -33,27 +28,14 @@ pub fn choose(brush: Brush) { @chosen_brush = brush }
 
 pub fn set_adding(is_on: Bool) { @is_adding = is_on }
 
-pub fn begin(column: Size, row: Size) {
-  scrolling.hold()
+// Moves the cursor to a pressed cell, and returns the stroke that the brush makes there. It's none
+// if this trait doesn't have the brush's state, so that the press only selects it.
+pub fn stroke_from(column: Size, row: Size) -> Stroke? {
   @chosen_brush = @brush
   editor.select(column)
   @cursor_row = row
-
-  // This trait doesn't have the brush's state, so the press only selects it.
-  if @brush != @chosen_brush { return }
-  spotlight.clear()
-  @stroke = stroke_at_cursor(@brush)
+  if @brush == @chosen_brush { stroke_at_cursor(@brush) } else { none }
 }
-
-pub fn drag_to(row: Int) {
-  if edit @stroke is some(stroke) { stroke.end = row.clamp(0, editor.species.size - 1) }
-}
-
-pub fn finish() {
-  if @stroke.take() is some(stroke) { editor.change_to(painted(stroke)) }
-}
-
-pub fn cancel() { @stroke = none }
 
 pub fn painted(stroke: Stroke) -> Study {
   var study = copy editor.study

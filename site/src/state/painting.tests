@@ -1,246 +1,87 @@
 import test_tabs { BrowserTab, css, open_tab, role }
-import ../helpers { cell, column, hold_and_move, open_example, paste_tree, total }
-import ../rules/helpers as samples { six_species }
+import ../helpers {
+  cell, cells_in, colors, column, counts, example_wings, hold_and_move, open_six_species,
+  paste_table, total,
+}
+import ../rules/helpers as samples { table_with }
 
 with test_tabs
 
-// Each cell by its species and trait, as in "Bat, Wings".
-fn cell_of(name: Str) -> Text { css("td[aria-label^='{name}:']") }
-
-// A place in the window, which stays where it is when the page moves.
-data Spot { x: F64, y: F64 }
-
-fn middle_of(tab: BrowserTab, target: Str) -> Spot {
-  box = tab.bounding_box(target)
-  Spot { x: box.x + box.width / 2.0, y: box.y + box.height / 2.0 }
-}
-
-fn move_to(tab: BrowserTab, spot: Spot) {
-  page = tab.bounding_box(css(".app"))
-  tab.point_at(css(".app"), spot.x - page.x, spot.y - page.y)
-}
-
-fn press_and_move(tab: BrowserTab, from: Spot, across: F64, down: F64) {
-  move_to(tab, from)
-  tab.pointer_down()
-  move_to(tab, Spot { x: from.x + across, y: from.y + down })
-  tab.pointer_up()
-}
-
-// The labels of the cells that these steps change, as in "Bat, Wings: unknown".
-fn changed_by(tab: BrowserTab, steps: fn()) -> List<Text> {
-  before = tab.texts(css(".grid td"))
-  steps()
-  width = tab.count(css(".count"))
-  var changed = List<Text>()
-  for place, text in tab.texts(css(".grid td")) {
-    if text != before[place] {
-      changed.push(tab.name_of(css("#cell-{place / width}-{place % width}")))
-    }
-  }
-
-  changed
-}
-
-fn open_at(width: Int, height: Int) -> BrowserTab {
+test "a brush paints its own state, and only in a trait that has it" {
   tab = open_tab("/")
-  tab.resize(width, height)
+  tab.click("Trace Covering")
+  tab.click(role(:button, "feathers"))
+  tab.click(cell(15, 10))
+  expect column(tab, 10) == "011111111002223333"
+  tab.click(cell(1, 1))
+  expect column(tab, 1) == example_wings
+  expect tab.texts(css(".brushes [aria-pressed=true]")) == ["the next state"]
+  tab.click(role(:button, "unknown"))
+  tab.click(cell(6, 1))
+  expect column(tab, 1) == "00000?000000000111" and counts(tab).starts_with("1 4")
+}
+
+// The states are red, white and blue, and the cells are red, red, blue, blue, red and unknown.
+fn open_flag() -> BrowserTab {
+  tab = open_six_species()
+  paste_table(tab, table_with(["red", "white", "blue", "blue", "red", "?"]))
+  tab.focus(css("#grid"))
+  for key in ["down", "0"] { tab.press(key) }
   tab
 }
 
-test "a click that slips paints one cell at the bottom of a narrow page" {
+test "a stroke adds its state to each cell, and removing that state takes it out again" {
   set_time_limit(120s)
 
-  (name, state) = each(("Eagle, Milk", "present"), ("Penguin, Flippers", "unknown"))
-  tab = open_at(860, 900)
-  tab.click("Trace Flippers")
-  tab.scroll_by(css("h1"), 0.0, 5000.0)
-  expect changed_by(tab, () => press_and_move(tab, middle_of(tab, cell_of(name)), 1.0, 0.0))
-    == ["{name}: {state}"]
-}
+  tab = open_flag()
+  tab.click("Add to cell")
+  tab.click(role(:button, "white"))
+  hold_and_move(tab, cell(4, 1), cell(6, 1))
+  tab.pointer_up()
+  expect cells_in(tab, 1) == "0 0 2 12 01 1" and total(tab) == "2"
+  expect tab.attribute(cell(4, 1), "aria-label") == "D, X: white or blue"
+  expect tab.count(css("#cell-3-0 :is([data-state='1'], [data-state='2'])")) == 2
 
-test "a click that slips paints one cell at the end of the board" {
-  set_time_limit(120s)
-
-  tab = open_at(1366, 650)
-  open_example(tab, "Plants that eat animals")
-  tab.scroll_by(css("#board"), 0.0, 5000.0)
-  middle = middle_of(tab, cell_of("Roridula, Rootless"))
-  expect changed_by(tab, () => press_and_move(tab, Spot { ..middle, y: middle.y - 6.0 }, 1.0, 0.0))
-    == ["Roridula, Rootless: present"]
-}
-
-test "a drag down a column paints a run, which one Undo takes back" {
-  set_time_limit(120s)
-
-  tab = open_at(1366, 768)
-  milk = column(tab, 5)
-  painted = changed_by(tab, () => {
-    hold_and_move(tab, cell_of("Crocodile, Milk"), cell_of("Ostrich, Milk"))
-    tab.pointer_up()
-  })
-
-  expect painted == ["Crocodile", "Tyrannosaurus", "Ostrich"].map(name => "{name}, Milk: present")
+  // Every shortest history gives D blue, but its tip shows the whole cell.
+  expect colors(tab, "D: white or blue") == [1, 2]
   tab.click("Undo")
-  expect column(tab, 5) == milk and total(tab) == "26" and tab.is_disabled("Undo")
+  expect cells_in(tab, 1) == "0 0 2 2 0 ?"
+  tab.click("Redo")
+  tab.reload()
+  expect cells_in(tab, 1) == "0 0 2 12 01 1" and total(tab) == "2"
+
+  tab.click("Edit X")
+  tab.click("Remove state 1")
+  expect tab.is_visible("1 cell will become unknown.")
+  tab.click("Save")
+  expect cells_in(tab, 1) == "0 0 1 1 0 ?" and total(tab) == "1"
+  expect tab.attribute(cell(4, 1), "aria-label") == "D, X: blue"
 }
 
-test "a drag that turns back paints only as far as where it's let go" {
+test "only a chosen state is added, and only while the switch is on" {
   set_time_limit(120s)
 
-  tab = open_at(1366, 768)
-  painted = changed_by(tab, () => {
-    hold_and_move(tab, cell_of("Frog, Wings"), cell_of("Human, Wings"))
-    tab.hover(cell_of("Platypus, Wings"))
-    tab.pointer_up()
-  })
+  tab = open_flag()
+  expect not tab.is_checked("Add to cell")
+  tab.click("Add to cell")
+  tab.focus(css("#grid"))
+  for key in ["ctrl+up", "1", "2", "2", "1", "2", "0"] { tab.press(key) }
+  expect cells_in(tab, 1) == "01 02 2 12 02 0"
 
-  expect painted == ["Frog, Wings: present", "Platypus, Wings: present"] and total(tab) == "28"
-}
-
-fn scroll_to_end(tab: BrowserTab) {
-  tab.scroll_by(css("#board"), 5000.0, 5000.0)
-  tab.scroll_by(css("h1"), 0.0, 5000.0)
-}
-
-// The rows in which at least so many pixels of a column's height can be seen, counted from 1.
-fn rows_in_view(tab: BrowserTab, number: Int, pixels: F64) -> List<Int> {
-  (board, corner) = (tab.bounding_box(css("#board")), tab.bounding_box(css("thead .species")))
-  boxes = tab.bounding_boxes(css(".grid td:nth-of-type({number})"))
-  List.filled_by(boxes.size, row => row + 1).filter(row => {
-    box = boxes[row - 1]
-    top = max(max(corner.y + corner.height, 0.0), box.y)
-    min(board.y + board.height, box.y + box.height) - top >= pixels
-      and corner.x + corner.width < box.x + box.width / 2.0 < board.x + board.width
-  })
-}
-
-// The brush has to be "unknown". This undoes what the steps painted.
-fn expect_painted(tab: BrowserTab, number: Int, rows: [Int], steps: fn()) {
-  before = tab.texts(css(".grid td"))
-  width = tab.count(css(".count"))
-  var expected = copy before
-  for row in rows { expected[(row - 1) * width + number - 1] = "?" }
-  steps()
-  expect tab.texts(css(".grid td")) == expected
-  if expected != before { tab.press("ctrl+z") }
-}
-
-type Gesture = slipping_click | double_click | drag
-
-// Each press is in another trait than the last, so the panel and the brushes change their heights.
-test "a gesture paints just the cells that were under its path when it began, in any window" {
-  set_time_limit(240s)
-
-  (width, height) = each((860, 900), (480, 800), (1000, 500), (1366, 650))
-  tab = open_at(width, height)
-  open_example(tab, each("Wings and flippers", "Plants that eat animals"))
+  // These are "the next state" on several states and on one, and then unknown.
+  tab.click(cell(4, 1))
+  tab.click(cell(6, 1))
+  for key in ["up", "?"] { tab.press(key) }
+  expect cells_in(tab, 1) == "01 02 2 0 ? 1"
+  tab.click(role(:button, "blue"))
+  tab.press_in(css("#grid"), "space")
   tab.click(role(:button, "unknown"))
-  count = tab.count(css(".count"))
-  for turn in 0..count * Gesture.all.size {
-    number = turn % count + 1
-    scroll_to_end(tab)
-    rows = rows_in_view(tab, number, 20.0)
-    if rows.size < 3 { continue }
-    row = rows[turn % (rows.size - 2)]
-    spot = middle_of(tab, cell(row, number))
-    match Gesture.all[turn / count] {
-      :slipping_click =>
-        expect_painted(tab, number, [row], () => press_and_move(tab, spot, 1.0, 1.0))
-      :double_click => expect_painted(tab, number, [row], () => {
-        for _ in 0..2 { press_and_move(tab, spot, 0.0, 0.0) }
-      })
-      :drag => expect_painted(
-        tab,
-        number,
-        [row, row + 1, row + 2],
-        () => press_and_move(tab, spot, 0.0, 60.0),
-      )
-    }
+  tab.click(cell(2, 1))
+  expect cells_in(tab, 1) == "01 ? 2 0 ? 12"
 
-    expect middle_of(tab, cell(row, number)).y == spot.y
-  }
-}
-
-fn open_half_scrolled() -> BrowserTab {
-  tab = open_at(1366, 500)
-  tab.click(role(:button, "unknown"))
-  tab.scroll_by(css("#board"), 0.0, 120.0)
-  tab
-}
-
-test "a click paints its own cell, wherever in it the press is and whichever way it slips" {
-  set_time_limit(120s)
-
-  tab = open_half_scrolled()
-  middle = middle_of(tab, cell(8, 2))
-  for offset in [-14.0, 0.0, 14.0] {
-    for slip in [-3.0, 0.0, 3.0] {
-      spot = Spot { ..middle, y: middle.y + offset }
-      expect_painted(tab, 2, [8], () => press_and_move(tab, spot, 1.0, slip))
-    }
-  }
-}
-
-test "a held pointer paints a run when its wheel turns, and not when something else moves the grid" {
-  set_time_limit(120s)
-
-  tab = open_half_scrolled()
-  spot = middle_of(tab, cell(8, 2))
-  expect_painted(tab, 2, [8], () => {
-    move_to(tab, spot)
-    tab.pointer_down()
-
-    // The bar at the top wraps onto a second line.
-    tab.resize(900, 500)
-    move_to(tab, Spot { ..spot, x: spot.x + 1.0 })
-    expect middle_of(tab, cell(8, 2)).y > spot.y + 15.0
-    tab.pointer_up()
-  })
-
-  moved = middle_of(tab, cell(8, 2))
-  expect_painted(tab, 2, [8, 9, 10], () => {
-    move_to(tab, moved)
-    tab.pointer_down()
-    tab.scroll_by(cell(8, 2), 0.0, 60.0)
-    move_to(tab, Spot { ..moved, x: moved.x + 1.0 })
-    tab.pointer_up()
-  })
-}
-
-test "a drag past the edge of the board paints no row that's out of sight" {
-  set_time_limit(120s)
-
-  tab = open_half_scrolled()
-  rows = rows_in_view(tab, 2, 1.0)
-  spot = middle_of(tab, cell(8, 2))
-  expect rows[0] > 1 and rows[rows.size - 1] < 18
-  expect_painted(tab, 2, rows.filter(row => row <= 8), () => press_and_move(tab, spot, 0.0, -200.0))
-  expect_painted(tab, 2, rows.filter(row => row >= 8), () => {
-    press_and_move(tab, spot, 0.0, 495.0 - spot.y)
-  })
-}
-
-test "a drag downward paints nothing above it when the brushes grow over the pressed row" {
-  set_time_limit(120s)
-
-  tab = open_at(1150, 500)
-  tab.click(role(:button, "unknown"))
-  open_example(tab, "Plants that eat animals")
-  tab.click("Trace Rootless")
-  board = tab.bounding_box(css("#board"))
-  tab.scroll_by(css("#board"), 0.0, middle_of(tab, cell(12, 1)).y + 4.0 - board.y - board.height)
-  spot = middle_of(tab, cell(12, 1))
-  expect_painted(tab, 1, [12], () => press_and_move(tab, spot, 0.0, 8.0))
-  expect not rows_in_view(tab, 1, 1.0).has(12)
-}
-
-test "a smaller tree isn't left scrolled out of sight by a press in a larger one" {
-  set_time_limit(120s)
-
-  tab = open_at(each(860, 1366), 500)
-  scroll_to_end(tab)
-  tab.click(cell(18, 1))
-  paste_tree(tab, six_species)
-  expect rows_in_view(tab, 1, 30.0) == [1, 2, 3, 4, 5, 6]
+  tab.click("Add to cell")
+  tab.click(role(:button, "blue"))
+  tab.click(cell(1, 1))
+  for key in ["ctrl+down", "1"] { tab.press(key) }
+  expect cells_in(tab, 1) == "2 ? 2 0 ? 1"
 }

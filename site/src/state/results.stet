@@ -6,9 +6,10 @@ import ../rules/origins { Finding }
 import ../rules/traits { Trait }
 import ./editor
 import ./painting
+import ./presses
 import ./spotlight
 
-pub live columns: List<Trait> = match painting.stroke {
+pub live columns: List<Trait> = match presses.stroke {
   some(stroke) => painting.painted(stroke).columns
   none => editor.columns
 }
@@ -22,7 +23,7 @@ pub live settled_counts = @settled_findings.map(finding => finding.changes)
 
 pub live findings: List<Finding> = {
   var all = copy @settled_findings
-  if painting.stroke is some(stroke) {
+  if presses.stroke is some(stroke) {
     all[stroke.column] = origins.examine(editor.tree, @columns[stroke.column])
   }
 

@@ -1,8 +1,8 @@
 // The tree and the grid, side by side in one box that scrolls.
 import ../layout
 import ../state/editor
+import ../state/presses
 import ../state/results
-import ../state/scrolling
 import ./drawing { Drawing }
 import ./grid { Grid }
 import ./tool_bar { ToolBar }
@@ -18,7 +18,7 @@ pub view Board() {
       style.--row-height="{layout.row_height}px"
       style.--tree-width="{@tree_width}px"
     >
-      <div class="scroll-room" style.top="{scrolling.board_top}px"></div>
+      <div class="scroll-room" style.top="{presses.board_top}px"></div>
       <div class="tree-side">
         <Key/>
         <Drawing/>
