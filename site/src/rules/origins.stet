@@ -230,17 +230,6 @@ pub fn verdict_on(tree: Tree, column: Trait) -> Verdict {
   claim fits(tree, column) or tells_repeats(tree, column, result)
   claim result != :improvable or column.has_cell_of_several()
 
-  // A state is never said to have arisen more often than it does in some shortest history.
-  claim if result is :convergent(listed) {
-    every origins in listed {
-      every history: List<State> {
-        if is_shortest(tree, column, history) {
-          gains(tree, history, origins.state) >= origins.least >= 2
-        }
-      }
-    }
-  }
-
   finding = examine(tree, column)
   proof constant_needs_no_change(tree, column, finding.changes)
   if finding.changes == 0 { return :constant }

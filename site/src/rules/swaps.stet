@@ -4,7 +4,11 @@ import ./trees { Node, Tree, deepened, species_in }
 part proofs/swaps
 part proofs/rootward
 
-// The nodes at the foot of two branches. `upper` comes first in the outline.
+// Two nodes, each of which stands for the branch that leads to it. `upper` comes first in the
+// outline. There are two kinds of swap:
+// - If neither node is inside the other, their branches trade places (`is_apart`).
+// - If `upper` is `lower`'s grandparent, `lower` trades with the way to the root, and it's the
+//   other branches at the two forks that move (`is_rootward`).
 pub data Swap { upper: Size, lower: Size }
 
 pub fn Swap.between(one: Size, other: Size) -> Swap {
