@@ -175,11 +175,5 @@ pub fn joined(branches: [List<Node>]) -> List<Node> {
 pub fn numbered(nodes: [Node]) -> List<Node> {
   claim if is_outline(nodes) { is_outline(result) }
 
-  renamed = List.filled_by(nodes.size, node => Node { ..nodes[node], id: node })
-  prove every node in 0..nodes.size {
-    (if has_parent(nodes, node) { has_parent(renamed, node) })
-      and if is_fork(nodes, node) { is_fork(renamed, node) }
-  }
-
-  renamed
+  List.filled_by(nodes.size, node => Node { ..nodes[node], id: node })
 }

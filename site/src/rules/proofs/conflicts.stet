@@ -110,10 +110,6 @@ proof fn tree_does_not_fit(tree: Tree, first: Trait, second: Trait, knot: [Combi
         and is_unrepeated(tree, other) {
       unrepeated_gains_only_new(tree, one)
       unrepeated_gains_only_new(tree, other)  // The same goes for the second trait.
-      prove every shared in knot {
-        any node in 0..tree.size() { one[node] == shared.first and other[node] == shared.second }
-      }
-
       knot_is_never_reached(tree, one, other, knot, tree.size())
     }
   }

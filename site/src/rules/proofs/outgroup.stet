@@ -84,7 +84,6 @@ proof fn rerooting_has_rivals(
     original = places.map(at => history[at])
     same_changes(tree, swap, after, places, origins, original, history)
     matching = original.with_item_at(0, original[rest])
-    prove is_history(tree, column, matching)
     rerooting_saves_nothing(tree, swap, tip, rest, other, original, matching, tree.size())
   }
 }

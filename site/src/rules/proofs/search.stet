@@ -105,7 +105,6 @@ proof fn alike_swaps_have_rivals(
     same_changes(tree, one, first, to_first, from_first, original, history)
     adapted = adapted_history(tree, one, other, column, original)
     matching = from_second.map(node => adapted[node])
-    prove is_history(second, column, matching)
     same_changes(tree, other, second, to_second, from_second, adapted, matching)
   }
 }
