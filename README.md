@@ -1,15 +1,56 @@
 # Traits on a Tree
 
-A web page that traces traits onto a family tree of species. It counts the fewest changes that
-explain each trait, colors the ancestors' possible states, and shows which features arose twice.
-It runs in the browser with no server, and keeps your study there.
+This is a web page for a biologist who has a family tree of species, and wants to know how their
+traits evolved on it. It counts the fewest changes that explain each trait, colors the ancestors'
+possible states, and shows which features arose twice. It also finds the traits that disagree about
+the tree, and the swaps of branches that would need fewer changes. It runs in the browser with no
+server, and keeps your study there.
 
-It's written in Stet, whose pages are experimental. It has been tried only in Chromium.
+**The calculations are proved.** Each count is the exact minimum for its tree, an unknown cell never
+forces a change, an ambiguous ancestor gets all of its possible states, and a suggested swap keeps
+every species and lowers the total. **Reading what you paste, and drawing, wording, saving and
+exporting the answers, are only tested.** So check a table's preview before you use it.
+[The rules that it keeps](#the-rules-that-it-keeps) has the details.
 
-    stet run --watch    # serves it at http://127.0.0.1:8080, and needs Node 22.15 or later
-    stet test           # runs the tests, which need Chromium
-    stet prove          # proves the claims
-    stet release        # writes the site to site/dist
+## Starting it
+
+The page is written in Stet, whose pages are experimental, and it has been tried only in Chromium.
+You need Stet, and Node 22.15 or later. Run this in the project's folder, and then open
+http://127.0.0.1:8080.
+
+    stet run --watch
+
+To put the page on a web site, run `stet release`, which writes its files to site/dist.
+
+## A first study
+
+Click "Paste a tree", paste this line, and click "Use this tree". It's in Newick format, where
+brackets group the closest relatives.
+
+    (Frog,((Mouse,Bat),(Eagle,(Lizard,Crocodile))));
+
+Then click "Paste a table", paste these lines, and click "Use this table".
+
+    Species,Wings,Milk,Gizzard
+    Frog,absent,absent,absent
+    Mouse,absent,present,absent
+    Bat,present,present,absent
+    Eagle,present,absent,present
+    Lizard,absent,absent,absent
+    Crocodile,absent,absent,present
+
+The page says "5 changes in all", and marks the two gains of wings on the branches to Bat and Eagle.
+Its Summary tab gives each trait's count and verdict.
+
+| Trait | Changes | Verdict |
+|-|-|-|
+| Wings | 2 | Arose twice |
+| Gizzard | 2 | May have arisen more than once |
+| Milk | 1 | Fits the tree |
+
+The Conflicts tab lists "Wings against Milk" and "Wings against Gizzard", since no tree fits both
+traits of either pair. The Swaps tab suggests "Eagle ⇄ Lizard", with "5 → 4 changes". Click "Swap",
+and Eagle moves next to Crocodile, so that the gizzard needs only one change.
 
 ## Using it
 
