@@ -10,7 +10,7 @@ server, and keeps your study there.
 forces a change, an ambiguous ancestor gets all of its possible states, and a suggested swap keeps
 every species and lowers the total. **Reading what you paste, and drawing, wording, saving and
 exporting the answers, are only tested.** So check a table's preview before you use it.
-[The rules that it keeps](#the-rules-that-it-keeps) has the details.
+[What is proved](#what-is-proved) has the details.
 
 ## Starting it
 
@@ -56,23 +56,189 @@ and Eagle moves next to Crocodile, so that the gizzard needs only one change.
 
 - **Paste a tree** in Newick, or open one of the three examples, which are simplified for teaching.
 - **Paint the grid.** Click a cell, drag down a column, or use the arrows and type a state's symbol
-  or `?`. You can also **paste a table** from a spreadsheet. The latest 200 edits can be undone.
-- **Add to cell,** the switch by the brushes, lets you give a cell several states.
-- **NEXUS** goes in either dialog. "Paste a table" puts its matrix on the open tree. "Paste a tree"
-  takes its tree, and if there's a matrix too, opens both as a new study.
+  or `?`. To give a cell several states, turn on "Add to cell", the switch by the brushes.
+- **Paste a table** from a spreadsheet to replace the whole grid. Either dialog also takes NEXUS.
 - **Trace** a trait by clicking its name. A solid diamond is a change that all of its shortest
   histories have, and a hollow one is in only some. You can step through those histories.
-- In a window at least 1200 wide, the tree, the species' names and the total **stay in view** while
-  the traits scroll sideways.
 - **Summary** has each trait's count and verdict.
 - **Conflicts** lists the pairs of traits that no tree fits, with the species that show it.
 - **Swaps** lists the swaps of neighboring branches that lower the total, names and shades the
   branches that each would move, and can keep making the best one. To try any other swap, click a
   dot on the tree.
-- **Bring back,** in the Examples menu, reopens the latest study that was replaced.
+- **Undo** takes back an edit. **Bring back,** in the Examples menu, reopens the latest study that
+  was replaced.
 - **Export** gives the tree as Newick, and the grid and the list of changes as CSV.
 
-## The list of changes
+## Choices and limits
+
+### Counts, conflicts and verdicts
+
+A *history* gives a state to every ancestor and species, and a species whose cell is known gets one
+of that cell's states. Its changes are the branches whose ends differ, and a *shortest* history has
+the fewest. A trait's *floor* is one less than the fewest states that give every known cell one of
+its own, so it's 2 for cells of red, white and blue. The trait *fits* a tree if its count is at the
+floor, and any changes above that are *extra*.
+
+- States are unordered, so any change counts as one. A cell has one state or several, or is unknown.
+  Several mean "one of these", even for a variable species.
+- A fork of three or more branches is counted as it's drawn. It isn't split to save changes, so
+  `(A,B,C,D)` with 1, 1, 0, 0 needs two changes, and no swap helps. On such a fork a feature can be
+  said to have arisen twice though its species may be sisters, and the page doesn't warn of that.
+- **Conflicts use only cells of one state.** A cell of several counts as unknown there, so two
+  traits that have such cells may be unlisted though no tree fits both.
+- A state *arose twice* if it's gained on two branches. The root's own state isn't a gain, so the
+  root decides whether a change is called a gain or a loss.
+- A verdict on just `present` or `absent`, or both, says "arose" and "was lost". If any other state
+  arose twice, each one is named, in the trait's order, as in "“reduced” arose twice and “absent”
+  arose twice". There `Present` and `Absent` count as other states.
+- If several states arose twice in only some of the shortest histories, the verdict lists them, as
+  in "“0” or “1” may have arisen more than once". For just absent and present, in any case, it's
+  "May have been lost more than once, or arisen more than once".
+- A trait with cells of several states can have extra changes though no state appears twice. Its
+  verdict is "Another tree needs fewer changes" if no other is true.
+
+### Swaps
+
+- Two branches are *neighbors* if one inner branch lies between them. At every fork, the branch
+  that leads toward the root counts too. Trading it leaves the root where it was, so the other
+  branches at the two forks are the ones that move. In `(A,(B,(C,D,E)))`, C is a neighbor of the way
+  to A, and B trades places with D and E to give `(A,(D,E,(B,C)))`. A swap of your own always trades
+  just two branches.
+- A root with two children is only a point on the branch that joins them, so a swap can cross it, as
+  from `((A,B),(C,D))` to `((A,C),(B,D))`. A root with three or more is a fork like any other, whose
+  own branches can be swapped away. Two suggestions there may differ only in their roots.
+- Swaps look just one step away, so they can stop short of the best tree.
+
+### Trees and names
+
+- Names of species, traits and states are compared without regard to case, or to whether an
+  underscore or a space of any kind joins their words. So `Aa` and `aa` are one state.
+- Species are matched by name. One that's renamed in the Newick is a new species, whose cells are
+  unknown. A tree with no species in common starts a new grid.
+- A name in Newick may be in single or double quotes, and inside them that quote is written twice.
+  A study that was saved with double quotes in its names keeps them, and exports those names in
+  single quotes.
+- A tree that's marked as unrooted, as by `[&U]`, is rooted as it's written, with no warning.
+- Branch lengths and ancestors' labels are left out, and so aren't exported.
+
+### Painting
+
+- **A click or a drag paints only the cells that you aim at.** The grid doesn't scroll when a press
+  makes the panel or the brushes shorter, so some blank room may be left at the end. A press is a
+  click until the pointer has moved over 4 pixels up or down, or its wheel has turned. A drag past
+  the board's edge stops at the last row in sight.
+- If a click closes a dialog or a menu, or moves the grid under the pointer, more clicks in that
+  place do nothing for half a second. Quick clicks that are all on the grid all paint.
+- While "Add to cell" is on, a state's brush or its symbol adds that state to the cell. Unknown and
+  "the next state" still replace the cell, and after several states the next is the trait's first.
+- A state's symbol is its position, from 0, unless every state's name is one character, or some name
+  is a number other than its position. Then a name of one character is its own symbol, and a longer
+  one gets a letter, so that 0, 2 and 10 are shown as 0, 2 and a.
+
+### Files, and splitting a table into cells
+
+- A file has to be in UTF-8, and have at most 5,000,000 bytes. One in UTF-16, or in Windows-1252
+  with an accent, is refused. The box and its preview then still show whatever they had before.
+- **A table is split at tabs if its line of headings has a tab outside quotes.** That's its first
+  line that isn't blank. A cell that isn't wholly in quotes is then taken as it's written, such as
+  `under 5"` or `"Aus" bus`. But a cell that starts with a quote runs on to the next lone quote,
+  even in another cell or row, if that one ends a cell.
+- Any other table is strict CSV, with commas, semicolons or `|`. It's split at the mark that's
+  beside its quoted cells, and punctuation inside quotes never decides. With no quoted cell, the
+  mark is guessed from the first 20 rows. That can go wrong if the headings and every row have two
+  kinds of mark, so put such names in quotes, or use tabs.
+- A table whose lines end in a lone CR, as older Mac spreadsheets write them, is refused.
+
+### Reading a table's cells
+
+**These rules go by spelling alone,** whatever the table's author meant. Rows for species that
+aren't in the tree are left out, whatever their cells say.
+
+- **A cell is unknown** if it's blank, or is `?`, `NA`, `N/A`, `#N/A`, `N.A.`, `NaN` or `unknown`
+  in any case. So is `-` in a column with no `+`, and `N` in a column of DNA or RNA. An en dash, an
+  em dash or a minus sign alone is read as `-`.
+  - That can hide a real state, such as `NA` for North America, `N` for nocturnal beside just `C`,
+    or `-` for absent beside `x` or `++`. The preview lists the states, but doesn't warn of this.
+  - The trait editor refuses a state's name that would be unknown by these rules. A saved study that
+    has one opens with the same counts, but the editor won't save its trait until that's renamed.
+- **A cell has several states** if it's spelled in one of these ways. An unknown part makes the
+  whole cell unknown. The preview counts such cells, and names the first three traits with any.
+  - Names joined by `/`, `&`, `|` or the word "or" between spaces, in any case. No name may be
+    blank, be spelled as a list, or have a comma, a semicolon, a stray "or" as in `and/or`, or a
+    bracket or an opening quote without its partner. `N/A` is one part, unless `/` joins it on.
+    So `km/h`, `2/5` and `w/o spots` are each two states.
+  - Two or more single digits, or capital bases, in `()`, `[]` or `{}`. They're run together, as in
+    `{01}`, or all set apart by spaces, commas, semicolons or those joiners. `?` may be among them.
+- **The table is refused** if any other cell is spelled as a list of states. The refusal names the
+  trait, the cell, and the first species in that column to have one. These are the spellings:
+  - `/`, `&`, `|` or the separate word "or", with other text on both sides, as in `red (or brown)`
+    or `red, green or blue`.
+  - Two or more digits in square brackets, with nothing else but spaces, `,`, `;` or `+`, as in
+    `[10 11]`.
+  - Numbers joined by `+`, as in `0+1`.
+  - Two or more digits with spaces, commas, parentheses, braces, `/` or `&`, and nothing else, as in
+    `{10,11}` or `0 1`.
+- **Any other cell is one state,** as are `blue-green`, `red-or-brown`, `red, brown`, `[10-20]`,
+  `{ag}`, `{AN}` and `0;1`. So other ways to write an unknown or uncertain cell can force a change,
+  with no warning. Among them are `missing`, `inapplicable`, `n.d.`, `NULL`, `.`, `--`, `??`, `(?)`,
+  `0?`, `01`, `0-1`, and the codes `W`, `S`, `K` and `X` for bases.
+- In a table's column, a whole number with a point and only zeros after it is the same state as that
+  number, and is named as the column first spells it. So `1`, `1.0` and `1.000` are one state.
+  **Other numbers go by their spelling,** so `1.5` and `1.50` are two, as are `1` and `01`. The
+  trait editor, NEXUS and saved studies keep `1` and `1.0` apart, and so do the names of species and
+  traits.
+- A table's preview has two warnings. Each names the first three such traits and counts the rest,
+  and the table can still be used.
+  - Spellings that differ only in case were joined into one state, as `AA`, `Aa` and `aa` are.
+  - A trait's states include a base and also `N`, `R` or `Y`, in any case. Those are counted as
+    states, though they may be codes for an uncertain base.
+
+### NEXUS
+
+- "Paste a table" puts a file's matrix on the open tree, and doesn't look at its trees. "Paste a
+  tree" takes its tree, and if there's a matrix too, opens both as a new study. If that matrix is
+  refused, as one of proteins or of over 200 traits is, the tree isn't offered alone.
+- It reads TREES with TRANSLATE, and DATA or CHARACTERS of type STANDARD, DNA or RNA. Of several
+  trees or matrices the first is used.
+- Comments and other blocks are skipped, so traits are unordered and unweighted, and none is
+  excluded, even by EXSET. A tree that numbers the species of its TAXA block, with no TRANSLATE, is
+  read as having species named 1, 2 and so on.
+- FORMAT may have DATATYPE, SYMBOLS, MISSING, GAP, MATCHCHAR and INTERLEAVE, and also LABELS,
+  NOTOKENS and RESPECTCASE, which change nothing. Anything else there is refused, and so is
+  ELIMINATE.
+- Without SYMBOLS, standard states are the digits. In DNA and RNA, SYMBOLS adds to the four bases.
+  A symbol may be in either case, even with RESPECTCASE, so two that differ only in case are
+  refused, as is a range such as `0~9`. So is a symbol in SYMBOLS that differs only in case from
+  MISSING or GAP. MISSING is `?` unless it's given, and there's no GAP unless it is.
+- Missing cells, gaps and the base `N` are unknown, as is a cell that lists one of them. `{01}`,
+  `(01)` and the other IUPAC codes are several states.
+- Every row has to have NCHAR cells and only declared symbols, even if its species isn't in the
+  tree. If the matrix's block gives NTAX, there have to be that many rows. Each row starts a line,
+  unless the whole matrix is on one.
+- A trait is named as in "3. Leaf shape" or "Character 3". It has its labeled states and any others
+  that the tree's species have, in the symbols' order. If that's fewer than two, the first unused
+  symbols make up the number.
+- A state is named by its symbol if its label is missing, is a word for unknown, or is also the
+  label or the name of another state. So two states with one label are both named by their symbols.
+  A state that's past the last symbol and needs a name is called by its place, as in "state 4".
+- A label for a trait that the matrix doesn't have is refused, since the others may be out of step.
+
+### Exporting the grid
+
+- An export joins a cell's states by "or", since a spreadsheet would take `1/2` for a date. A state
+  that no species has isn't exported.
+- **An export marks a name that's spelled like a list with backticks,** as in
+  `` `absent or reduced` ``, and writes any backtick inside it twice. In a cell of several states it
+  also marks a name that couldn't be joined by the rule above. A table reads a marked name as one
+  state, without its marks. Backticks round a name that needs none are a part of that name.
+- An export puts a state in brackets if it would be read back as unknown. That's `[-]` when no
+  species has `+`, `[N]` when all the others have a base, and `[NaN]` from an earlier save. A state
+  that a table would join to an earlier one gets brackets too, such as `[1.0]` beside `1`, or
+  another kind of dash in such a save.
+- An export has a quoted cell whenever it needs one to be split at its commas. So its first heading
+  is in quotes if a trait's name has a `|`.
+
+### Exporting the list of changes
 
 "Download the changes as CSV" gives a file such as "My tree changes.csv", for every trait on the
 tree that's shown. After its headings, it has one row for each change. So a trait has as many rows
@@ -105,18 +271,45 @@ So read Certainty before you say that a change marks a group:
   backticks or brackets. But one that a spreadsheet could run as a formula, such as `=1+1` or `-ve`,
   gets a `'` before its sign, as it does in the grid's export. A lone `+` or `-` doesn't.
 
-## The rules that it keeps
+### Undo, and what the browser keeps
 
-A *history* gives a state to every ancestor and species, and a species whose cell is known gets one
-of that cell's states. Its changes are the branches whose ends differ, and a *shortest* history has
-the fewest. A trait's *floor* is one less than the fewest states that give every known cell one of
-its own, so it's 2 for cells of red, white and blue. The trait *fits* a tree if its count is at the
-floor, and any changes above that are *extra*.
+- The browser keeps the open study, which its tabs share. A browser that's killed can lose the last
+  minute's edits.
+- If a save can't be read, the page says so and opens the first example. The next edit moves that
+  save to "traits-on-a-tree.unread" in the browser's local storage.
+- Undo holds the latest 200 steps, and each cell that's typed is one. Another tab's edit clears it.
+- **The browser keeps one more study, for "Bring back".** It's the latest that was replaced by an
+  example, by a NEXUS tree with its matrix, by a tree with no species in common or by "Bring back",
+  unless that's an unedited example or has no known cell. One click edits an example, which can then
+  take the place of your own study.
+- **Only Undo holds any other work that's replaced,** so a reload loses it. That goes for a grid
+  that a pasted table replaced, the cells of species that a pasted tree dropped, and a study whose
+  traits are named but not painted.
+- "Bring back" is one step to undo. If it traded two studies, Undo and Redo trade them again, so
+  that neither is lost. If it replaced one that isn't kept, the menu still offers the same study.
+  Undo doesn't otherwise restore what "Bring back" had: if you open an example and undo that, the
+  study that was kept before is still gone.
+
+### Large studies
+
+- The page takes up to 500 species, 200 traits and 8 states to a trait. At that size an edit takes
+  most of a second.
+- The search for swaps goes on in the background. At that size it takes about 40 seconds with forks
+  of two, and up to about ten minutes with 50 forks of 10 species. Each edit starts it again, and so
+  does each step of "Keep making the best swap".
+- In a window at least 1200 wide, the tree, the species' names and the total stay in view while the
+  traits scroll sideways. There's always room for six columns, and the keys scroll the cursor clear
+  of the tree and the names. To make that room the tree is drawn narrower, a very long name is cut
+  short, and the divider stops 640 from the left. In a deep tree the dots may then cover the
+  diamonds on inner branches, which Trace still lists. In a narrower window the tree scrolls with
+  the traits.
+
+## What is proved
 
 The rules below are proved for every tree and grid that the page takes, whenever the calculation
-returns. The proofs cover the calculations alone. **Reading what you paste, and drawing, wording and
-exporting the answers, are only tested.** So check a table's preview: a cell such as `missing` is
-read as a state, and `NA` as unknown.
+returns. The proofs cover the calculations alone. The names in brackets say where to find their
+claims, and the words *history*, *floor* and *fits* are explained
+[above](#counts-conflicts-and-verdicts).
 
 **The tree**
 
@@ -176,7 +369,7 @@ read as a state, and `NA` as unknown.
 - **Every swap of neighboring branches that lowers the total is listed,** or else its twin is
   (`Search.ranked`). In `((A,B),(C,D))`, swapping A with C is the twin of swapping B with D. That
   twins give the same tree, apart from its root and the order of its branches, is only tested.
-  "Choices and limits" says which branches are neighbors.
+  [Swaps](#swaps) says which branches are neighbors.
 - Any swap, including one of your own, keeps every species. The branches on its two sides get each
   other's parents, and every other branch keeps its own (`swaps.swapped`, `Swap.sides`).
 
@@ -188,10 +381,13 @@ read as a state, and `NA` as unknown.
   unknown only if none is (`Draft.of`, `Draft.applied_to`). Keeping track of the states while you
   add and remove them in the form is only tested.
 - When you paste a tree with no matrix, and any species stays, every trait is kept and those species
-  keep their cells (`Study.with_tree`). Matching them by name is only tested. The other species'
-  cells are dropped, and a NEXUS tree that has a matrix replaces all of the traits.
+  keep their cells (`Study.turnover`, `Study.with_tree`). Matching them by name, and that the page
+  acts on the answer, are only tested. The other species' cells are dropped, and a NEXUS tree that
+  has a matrix replaces all of the traits.
 
-These are only tested:
+## What is only tested
+
+Tests check these things, but no proof covers them:
 
 - That the calculations return, and don't panic. They're tried on up to 500 species.
 - How many histories there are, and that stepping shows each once. These are compared with trying
@@ -218,160 +414,28 @@ These are only tested:
   study. Page tests read back the counts, colors, marks and lists. They also follow the drawn lines
   to read the tree back, and check after runs of edits that the answers are for that tree and grid.
 
-These are checked at run time: a species can't be in a pasted or a saved tree twice, and a saved
-trait's cells have to be among its states. If a save can't be read, the page says so and opens the
-first example. The next edit moves that save to "traits-on-a-tree.unread" in the browser's local
-storage.
-
-## Choices and limits
-
-- States are unordered, so any change counts as one. A cell has one state or several, or is unknown.
-  Several mean "one of these", even for a variable species.
-- **Conflicts use only cells of one state.** A cell of several counts as unknown there, so two
-  traits that have such cells may be unlisted though no tree fits both.
-- A trait with cells of several states can have extra changes though no state appears twice. Its
-  verdict is "Another tree needs fewer changes" if no other is true.
-- **A click or a drag paints only the cells that you aim at.** The grid doesn't scroll when a press
-  makes the panel or the brushes shorter, so some blank room may be left at the end. A press is a
-  click until the pointer has moved over 4 pixels up or down, or its wheel has turned. A drag past
-  the board's edge stops at the last row in sight.
-- If a click closes a dialog or a menu, or moves the grid under the pointer, more clicks in that
-  place do nothing for half a second. Quick clicks that are all on the grid all paint.
-- While "Add to cell" is on, a state's brush or its symbol adds that state to the cell. Unknown and
-  "the next state" still replace the cell, and after several states the next is the trait's first.
-- **A table is split at tabs if its line of headings has a tab outside quotes.** That's its first
-  line that isn't blank. A cell that isn't wholly in quotes is then taken as it's written, such as
-  `under 5"` or `"Aus" bus`. But a cell that starts with a quote runs on to the next lone quote,
-  even in another cell or row, if that one ends a cell.
-- Any other table is strict CSV, with commas, semicolons or `|`. It's split at the mark that's
-  beside its quoted cells, and punctuation inside quotes never decides. With no quoted cell, the
-  mark is guessed from the first 20 rows. That can go wrong if the headings and every row have two
-  kinds of mark, so put such names in quotes, or use tabs. An export has a quoted cell whenever it
-  needs one.
-- In a table, a blank, `?`, `NA`, `N/A`, `#N/A`, `N.A.`, `NaN` and `unknown` are unknown in any
-  case, as are `-` in a column with no `+`, and `N` in a column of DNA or RNA. An en dash, an em
-  dash or a minus sign alone is read as `-`.
-- The trait editor refuses a state's name that would be unknown by those rules. A saved study that
-  has one opens with the same counts, but the editor won't save its trait until that's renamed.
-- A table's cell has several states if it's spelled in one of these ways. An unknown part makes the
-  whole cell unknown. The preview counts such cells, and names the first three traits with any.
-  - Names joined by `/`, `&`, `|` or the word "or" between spaces, in any case. No name may be
-    blank, be spelled as a list, or have a comma, a semicolon, a stray "or" as in `and/or`, or a
-    bracket or an opening quote without its partner. `N/A` is one part, unless `/` joins it on.
-  - Two or more single digits, or capital bases, in `()`, `[]` or `{}`. They're run together, as in
-    `{01}`, or all set apart by spaces, commas, semicolons or those joiners. `?` may be among them.
-- A table is refused if any other cell is spelled as a list of states. The refusal names the trait,
-  the cell, and the first species in that column to have one. Rows for species that aren't in the
-  tree are left out, whatever their cells say. These are the spellings:
-  - `/`, `&`, `|` or the separate word "or", with other text on both sides, as in `red (or brown)`
-    or `red, green or blue`.
-  - Two or more digits in square brackets, with nothing else but spaces, `,`, `;` or `+`, as in
-    `[10 11]`.
-  - Numbers joined by `+`, as in `0+1`.
-  - Two or more digits with spaces, commas, parentheses, braces, `/` or `&`, and nothing else, as in
-    `{10,11}` or `0 1`.
-- Those rules go by spelling alone. "blue-green" is one state, whatever its author meant, and so are
-  `red-or-brown`, `red, brown`, `[10-20]`, `{ag}`, `{AN}` and `0;1`, while `km/h` is two.
-- A table's preview has two warnings. Each names the first three such traits and counts the rest,
-  and the table can still be used.
-  - Spellings that differ only in case were joined into one state, as `AA`, `Aa` and `aa` are.
-  - A trait's states include a base and also `N`, `R` or `Y`, in any case. Those are counted as
-    states, though they may be codes for an uncertain base.
-- An export joins a cell's states by "or", since a spreadsheet would take `1/2` for a date.
-- **An export marks a name that's spelled like a list with backticks,** as in
-  `` `absent or reduced` ``, and writes any backtick inside it twice. In a cell of several states it
-  also marks a name that couldn't be joined by the rule above. A table reads a marked name as one
-  state, without its marks. Backticks round a name that needs none are a part of that name.
-- An export puts a state in brackets if it would be read back as unknown. That's `[-]` when no
-  species has `+`, `[N]` when all the others have a base, and `[NaN]` from an earlier save. A state
-  that a table would join to an earlier one gets brackets too, such as `[1.0]` beside `1`, or
-  another kind of dash in such a save. A state that no species has isn't exported.
-- A state's symbol is its position, from 0, unless every state's name is one character, or some name
-  is a number other than its position. Then a name of one character is its own symbol, and a longer
-  one gets a letter, so that 0, 2 and 10 are shown as 0, 2 and a.
-- A fork of three or more branches is counted as it's drawn. It isn't split to save changes, so
-  `(A,B,C,D)` with 1, 1, 0, 0 needs two changes, and no swap helps.
-- A name in Newick may be in single or double quotes, and inside them that quote is written twice.
-  A study that was saved with double quotes in its names keeps them, and exports those names in
-  single quotes.
-- A tree that's marked as unrooted, as by `[&U]`, is rooted as it's written. The root decides
-  whether a change is called a gain or a loss.
-- Files have to be in UTF-8. One in UTF-16, or in Windows-1252 with an accent, is refused.
-- Branch lengths and ancestors' labels are left out, and so aren't exported.
-- Names of species, traits and states are compared without regard to case, or to whether an
-  underscore or a space of any kind joins their words. So `Aa` and `aa` are one state.
-- In a table's column, a whole number with a point and only zeros after it is the same state as that
-  number, and is named as the column first spells it. So `1`, `1.0` and `1.000` are one state.
-  **Other numbers go by their spelling,** so `1.5` and `1.50` are two, as are `1` and `01`. The
-  trait editor, NEXUS and saved studies keep `1` and `1.0` apart, and so do the names of species and
-  traits.
-- Species are matched by name. One that's renamed in the Newick is a new species, whose cells are
-  unknown. A tree with no species in common starts a new grid.
-- A state *arose twice* if it's gained on two branches. The root's own state isn't a gain.
-- A verdict on just `present` or `absent`, or both, says "arose" and "was lost". If any other state
-  arose twice, each one is named, in the trait's order, as in "“reduced” arose twice and “absent”
-  arose twice". There `Present` and `Absent` count as other states.
-- If several states arose twice in only some of the shortest histories, the verdict lists them, as
-  in "“0” or “1” may have arisen more than once". For just absent and present, in any case, it's
-  "May have been lost more than once, or arisen more than once".
-- Two branches are *neighbors* if one inner branch lies between them. At every fork, the branch
-  that leads toward the root counts too. Trading it leaves the root where it was, so the other
-  branches at the two forks are the ones that move. In `(A,(B,(C,D,E)))`, C is a neighbor of the way
-  to A, and B trades places with D and E to give `(A,(D,E,(B,C)))`. A swap of your own always trades
-  just two branches.
-- A root with two children is only a point on the branch that joins them, so a swap can cross it, as
-  from `((A,B),(C,D))` to `((A,C),(B,D))`. A root with three or more is a fork like any other, whose
-  own branches can be swapped away. Two suggestions there may differ only in their roots.
-- Swaps look just one step away, so they can stop short of the best tree.
-- In a window at least 1200 wide there's always room for six columns, and the keys scroll the
-  cursor clear of the tree and the names. To make that room the tree is drawn narrower, a very long
-  name is cut short, and the divider stops 640 from the left. In a deep tree the dots may then cover
-  the diamonds on inner branches, which Trace still lists. In a narrower window the tree scrolls
-  with the traits.
-- It takes up to 500 species, 200 traits and 8 states to a trait. At that size an edit takes most
-  of a second, and the search for swaps goes on in the background. Wide forks make that much longer:
-  with 50 forks of 10 species it takes about ten minutes, and each edit starts it again.
-- The browser keeps the open study, which its tabs share. Another tab's edit clears Undo. A browser
-  that's killed can lose the last minute's edits.
-- It also keeps the latest study that was replaced by an example, by a NEXUS tree with its matrix,
-  by a tree with no species in common or by "Bring back", unless that's an unedited example or has
-  no known cell. A grid that a pasted table replaced is only held by Undo.
-- Undo holds 200 steps, and each cell that's typed is one. It doesn't restore what "Bring back" had:
-  if you open an example and undo that, the study that was kept before is still gone.
-- "Bring back" is one step to undo. If it traded two studies, Undo and Redo trade them again, so
-  that neither is lost. If it replaced one that isn't kept, the menu still offers the same study.
-
-## NEXUS
-
-- It reads TREES with TRANSLATE, and DATA or CHARACTERS of type STANDARD, DNA or RNA. Comments and
-  other blocks are skipped, so traits are unordered and unweighted, and none is excluded. Of several
-  trees or matrices the first is used. "Paste a table" doesn't look at the trees.
-- FORMAT may have DATATYPE, SYMBOLS, MISSING, GAP, MATCHCHAR and INTERLEAVE, and also LABELS,
-  NOTOKENS and RESPECTCASE, which change nothing. Anything else there is refused, and so is
-  ELIMINATE.
-- Without SYMBOLS, standard states are the digits. In DNA and RNA, SYMBOLS adds to the four bases.
-  A symbol may be in either case, even with RESPECTCASE, so two that differ only in case are
-  refused, as is a range such as `0~9`. So is a symbol in SYMBOLS that differs only in case from
-  MISSING or GAP. MISSING is `?` unless it's given, and there's no GAP unless it is.
-- Missing cells, gaps and the base `N` are unknown, as is a cell that lists one of them. `{01}`,
-  `(01)` and the other IUPAC codes are several states.
-- Every row has to have NCHAR cells and only declared symbols, even if its species isn't in the
-  tree. If the matrix's block gives NTAX, there have to be that many rows. Each row starts a line,
-  unless the whole matrix is on one.
-- A trait is named as in "3. Leaf shape" or "Character 3". It has its labeled states and any others
-  that the tree's species have, in the symbols' order. If that's fewer than two, the first unused
-  symbols make up the number.
-- A state is named by its symbol if its label is missing, is a word for unknown, or is also the
-  label or the name of another state. So two states with one label are both named by their symbols.
-  A state that's past the last symbol and needs a name is called by its place, as in "state 4".
-- A label for a trait that the matrix doesn't have is refused, since the others may be out of step.
+Two rules are checked at run time. A species can't be in a pasted or a saved tree twice, and a saved
+trait's cells have to be among its states.
 
 ## The code
 
-In site/src, rules/ has the calculations and their claims, with the lemmas in rules/proofs/ and
-the NEXUS reader in rules/nexus/. state/ has what the page remembers, and views/ has what it draws.
+`stet test` runs the tests, which need Chromium, and `stet prove` proves the claims. The code is in
+site/src, and each file's tests are beside it.
 
-It uses Stet's data table, panes, undo, uploads, dialogs, menus, tabs, toasts, tooltips and
+| Where | What it has |
+|-|-|
+| rules/ | The calculations and their claims, with the lemmas in rules/proofs/. |
+| rules/newick.stet, rules/nexus/ | Newick, and the NEXUS reader. Both read quotes by rules/quoting.stet. |
+| rules/spreadsheet.stet | The table's reader, for which rules/splitting.stet finds the cells. |
+| rules/spellings.stet | Why a cell is unknown, has one state or several, or is refused. |
+| rules/readings.stet | What the table's reader and the NEXUS reader both give. |
+| rules/grid_csv.stet, changes_csv.stet | The exports of the grid and of the list of changes. |
+| state/ | What the page remembers. state/editor.stet has the open study, Undo and "Bring back". |
+| state/presses.stet, state/grid_keys.stet | A press on the grid from start to end, and the grid's keys. |
+| views/ | What the page draws, with layout.stet's places and wording.stet's words. |
+| helpers.tests, rules/helpers.tests, rules/table_samples.tests | What the tests of the page, of the rules and of tables share. |
+
+The page uses Stet's data table, panes, undo, uploads, dialogs, menus, tabs, toasts, tooltips and
 shortcuts. These parts were left out:
 
 - **The data table's grid,** for the painted grid. It edits the fields of a record by typing, while
